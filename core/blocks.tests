@@ -1,0 +1,54 @@
+fn is_set(mask: u64, lane: Int) -> Bool { (mask >> lane) & 1 == 1 }
+
+fn expect_compacts(block: Block, mask: u64) {
+  var expected = List<u8>(), out = [u8(0); 64]
+  for lane, byte in block {
+    if is_set(mask, lane) {
+      expected.push(if byte is 'A'..='Z' { byte + 32 } else { byte })
+    }
+  }
+
+  size = compact_lower(block, mask, edit out)
+  expect out[..size] == expected
+}
+
+test "compaction keeps just the masked bytes, in order" (block: Block, mask: u64) {
+  expect_compacts(block, mask)
+  expect_compacts(block, ~mask)
+}
+
+test "every mask of 8 lanes compacts, in every group" {
+  block = block_at("ABCDEFGHIJKLMNOPQRSTUVWXYZ@[`0123456789 !#$%&'()*+,-./:;<=>?^_É", 0)
+  for group in 0..8 {
+    for lanes in 0..256 {
+      expect_compacts(block, u64(lanes) << (group * 8))
+      expect_compacts(block, ~(u64(lanes) << (group * 8)))
+    }
+  }
+}
+
+test "a set's mask marks just its members" (members: List<u8>) {
+  every_byte = List.filled_by(256, byte => u8(byte))
+  set = ByteSet.new(byte => members.has(byte))
+  for index in 0..4 {
+    mask = set.mask(block_at(every_byte, index))
+    for lane in 0..64 {
+      expect is_set(mask, lane) == members.has(u8(index * 64 + lane))
+    }
+  }
+}
+
+test "clearing a range leaves the other bytes kept" {
+  edges = [0, 1, 63, 64, 65, 127, 128, 129, 192, 200]
+  for size in edges {
+    for end in edges.filter(edge => edge <= size) {
+      for start in edges.filter(edge => edge < end) {
+        var kept = full_masks(size)
+        clear_range(edit kept, start, end)
+        for at in 0..kept.size * 64 {
+          expect is_set(kept[at / 64], at % 64) == (at < start or end <= at < size)
+        }
+      }
+    }
+  }
+}
