@@ -1,0 +1,111 @@
+// Maps offsets between a text and what's left of it, by counting the bits of the compaction masks.
+
+import masks
+import ./blocks { block_size, lanes_below }
+
+// A running count is kept for each cache line of masks, so the map takes 9 bytes for each block.
+const group_size = 8
+
+pub type PositionMap {
+  // A bit for each byte of the original, which is set if the byte was retained.
+  pub readonly kept: List<u64>,
+  // How many bytes were retained before each group of masks.
+  counts: List<Size>,
+  // How many bytes were retained in all.
+  pub readonly size: Size,
+}
+  claim @size == count_kept(@kept)
+  claim @counts.size == @kept.size.ceil_div(group_size)
+  claim every group, count in @counts { count == count_kept(@kept[..group * group_size]) }
+
+spec fn count_kept(kept: [u64]) -> Int { kept.sum(mask => mask.count_ones()) }
+
+// True if the byte at `original` was retained, and just `folded` bytes before it were.
+pub spec fn PositionMap.pairs(self, folded: Int, original: Int) -> Bool {
+  if not 0 <= original < @kept.size * 64 { return false }
+  index = original / 64
+  is_nth_bit(@kept[index], folded - count_kept(@kept[..index]), original % 64)
+}
+
+spec fn is_nth_bit(mask: u64, n: Int, lane: Int) -> Bool {
+  has_bit(mask, lane) and count_below(mask, lane) == n
+}
+
+pub simd fn PositionMap.new(take kept: List<u64>) -> PositionMap {
+  claim result.kept == old kept
+
+  var counts = List<Size>(), size: Size = 0
+  for index, mask in kept {
+    invariant size == count_kept(kept[..index])
+    invariant counts.size == index.ceil_div(group_size)
+    invariant every group, count in counts { count == count_kept(kept[..group * group_size]) }
+
+    if index % group_size == 0 { counts.push(size) }
+    size += mask.count_ones()
+  }
+
+  PositionMap { kept, counts, size }
+}
+
+// Returns where the retained byte at `folded` is in the original.
+pub fn PositionMap.original_offset(self, folded: Size) -> Size {
+  require folded < @size
+  claim @pairs(folded, result)
+
+  group = @counts.partition_point(count => count <= folded) - 1
+  var index = group * group_size, remaining = folded - @counts[group]
+  while remaining >= @kept[index].count_ones() {
+    invariant 0 <= remaining and remaining == folded - count_kept(@kept[..index])
+    decreases @kept.size - index
+
+    remaining -= @kept[index].count_ones()
+    index += 1
+  }
+
+  index * block_size + nth_bit(@kept[index], remaining)
+}
+
+// Returns how many of the bytes before `original` were retained.
+pub fn PositionMap.count_before(self, original: Size) -> Size {
+  require original < @kept.size * block_size
+  claim if has_bit(@kept[original / 64], original % 64) { @pairs(result, original) }
+
+  index = original / block_size
+  group = index / group_size
+  in_group = @kept[group * group_size..index].sum(mask => mask.count_ones())
+  @counts[group] + in_group + count_below(@kept[index], original % block_size)
+}
+
+// Returns the lane of the set bit that has `n` set bits below it.
+fn nth_bit(mask: u64, n: masks.Lane64) -> masks.Lane64 {
+  require n < mask.count_ones()
+  claim is_nth_bit(mask, n, result)
+
+  // The bit is always in `low..high`.
+  var low = 0, high = 64
+  while high - low > 1 {
+    invariant 0 <= low < high <= 64
+    invariant count_below(mask, low) <= n < count_below(mask, high)
+
+    middle = (low + high) / 2
+    if count_below(mask, middle) <= n { low = middle } else { high = middle }
+  }
+
+  proof count_steps_at_set_bits(mask, low)
+  low
+}
+
+// Counts the set bits in the lanes before `lane`.
+inline fn count_below(mask: u64, lane: Int) -> Int {
+  require 0 <= lane <= 64
+
+  if lane == 64 { mask.count_ones() } else { (mask & lanes_below(lane)).count_ones() }
+}
+
+// The claims share `count_below` with the code, so this says what it is without using a mask.
+proof fn count_steps_at_set_bits(mask: u64, lane: masks.Lane64) {
+  claim count_below(mask, 0) == 0
+  claim count_below(mask, lane + 1) == count_below(mask, lane) + Int(has_bit(mask, lane)) by {
+    cases lane
+  }
+}
