@@ -1,0 +1,62 @@
+// Folds a text in one pass. Vector code decides ASCII characters a block at a time, and the others
+// are decided one by one before their block is compacted.
+
+import masks
+import ./blocks { ByteSet, block_size }
+import ./characters
+import ./position_map { PositionMap }
+import ./rules { Rules }
+
+pub data Folded { text: Text, map: PositionMap } where text.size == map.size
+
+// A character to write over the compacted bytes at this offset.
+type Replacement { at: Size, char: Char }
+
+pub simd fn fold(text: Str, rules: Rules) -> Folded {
+  ignored_ascii = ByteSet.new(byte => byte < 0x80 and characters.is_ignored(Char(byte), rules))
+  var kept = blocks.full_masks(text.size)
+  var out = List.filled(kept.size * block_size, u8(0)), size: Size = 0
+  var replacements = List<Replacement>()
+  for index in 0..kept.size {
+    block = blocks.block_at(text, index)
+    var undecided = masks.bitmask_x64(k => block[k] >= 0xc0)
+    kept[index] &= ~ignored_ascii.mask(block)
+
+    while undecided != 0 {
+      lane = masks.first_set_bit(undecided)
+      undecided = masks.clear_first_set_bit(undecided)
+      at = index * block_size + lane
+      folded_at = size + (kept[index] & blocks.lanes_below(lane)).count_ones()
+      (c, width) = text.bytes.decode_char(at) else panic("only first bytes are left undecided")
+
+      var retained = 0
+      if not characters.is_ignored(c, rules) {
+        folded = characters.fold_case(c)
+        retained = folded.utf8_size()
+        if folded != c {
+          replacements.push(Replacement { at: folded_at, char: folded })
+        }
+      }
+
+      if retained < width { blocks.clear_range(edit kept, at + retained, at + width) }
+    }
+
+    size += blocks.compact_lower(block, kept[index], edit out[size..size + block_size])
+  }
+
+  out.truncate(size)
+
+  // These wait until now because a character can run on into the next block.
+  overwrite(edit out, replacements)
+  folded_text = out.into_text() else panic("characters are kept or replaced whole")
+  Folded { text: folded_text, map: PositionMap.new(kept) }
+}
+
+fn overwrite(edit out: [u8], replacements: [Replacement]) {
+  var encoded = ""
+  for replacement in replacements {
+    encoded.clear()
+    encoded.push_char(replacement.char)
+    out[replacement.at..replacement.at + encoded.size].copy_from(encoded.bytes)
+  }
+}

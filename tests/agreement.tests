@@ -1,0 +1,57 @@
+// Compares the package with the plain version.
+
+import quotefold { Rules, Transcript }
+import random
+import ./plain
+
+const words: List<Text> = ["a", "b", "A", "no", "No", "Order", "of", "1", "25"]
+const letters: List<Text> = ["É", "é", "e\u{301}", "ẞ", "\u{212a}", "Ⱥ", "ⱥ", "𐐀", "議"]
+const marks: List<Text> = [".", ",", ":", "%", "|", "£", "’", "—", "\u{ad}", "\u{0}"]
+const spaces: List<Text> = [" ", " ", " ", "\t", "\u{a0}", "\n", "\n", "\n", "\r\n", "\r", "\u{c}"]
+const pieces = words + letters + marks + spaces
+
+// Long enough to cross several groups of masks, and dense with whatever the rules mention.
+fn any_text(edit rng: random.Rng) -> Text {
+  var text = ""
+  for _ in 0..rng.below(400) { text.add(pieces[rng.below(pieces.size)]) }
+  text
+}
+
+const sample_rules: List<Rules> = [Rules {}, Rules { ignore: "|É%", keep: "%’," }]
+
+fn expect_same_folding(text: Str, rules: Rules) {
+  transcript = Transcript.new(text, rules)
+  expected = plain.fold(text, rules)
+  expect transcript.folded_text().bytes == expected.map(each => each.byte)
+  for at, retained in expected { expect transcript.original_offset(at) == retained.offset }
+}
+
+test "any text folds and maps back as in the plain version, under any rules" (
+  text: Text,
+  rules: Rules,
+) {
+  expect_same_folding(text, rules)
+}
+
+test "awkward transcripts fold and map back as in the plain version" (seed: u32) {
+  var rng = random.new(seed)
+  text = any_text(edit rng)
+  for rules in sample_rules { expect_same_folding(text, rules) }
+}
+
+test "every piece folds the same wherever the edge of a block cuts it" {
+  for piece in pieces {
+    for padding in 58..=64 {
+      for filler in ["x", "7"] {
+        expect_same_folding(filler.repeat(padding) + piece, Rules {})
+        expect_same_folding(filler.repeat(padding) + piece + filler, Rules {})
+      }
+    }
+  }
+}
+
+test "every character of the common scripts folds as in the plain version" {
+  var text = ""
+  for code in 0..0x3100 { text.push_char(try Char.of(u32(code))) }
+  expect_same_folding(text, Rules {})
+}
