@@ -1,8 +1,60 @@
 // Decides what becomes of each character.
 
 import unicode
+import ./lines
 import ./rules { Rules }
 
+pub type Treatment = retained | ignored | broken_word
+
+// Decides about `c`, which is the character at this offset.
+pub fn treatment(text: Str, at: Size, c: Char, rules: Rules) -> Treatment {
+  require at + c.utf8_size() <= text.size
+
+  end = at + c.utf8_size()
+  if is_hyphen(c) and is_letter(char_before(text, at)) and lines.is_at_line_end(text, end) {
+    return :broken_word
+  }
+
+  if not is_ignored(c, rules) { return :retained }
+  if rules.ignore.chars.has(c) { return :ignored }
+  is_kept = changes_meaning(char_before(text, at), c, char_at(text, end), rules)
+  if is_kept { :retained } else { :ignored }
+}
+
+// True for a hyphen that's part of a word or a number, as in re-sign and -5, and for a point in a
+// number. A hyphen that stands alone or is doubled is a dash, which is ordinary punctuation.
+fn changes_meaning(before: Char, c: Char, after: Char, rules: Rules) -> Bool {
+  if is_hyphen(c) {
+    (is_in_word(before) or is_in_word(after)) and not is_hyphen(before) and not is_hyphen(after)
+  } else {
+    before.is_digit() and after.is_digit() and rules.keep_between_digits.chars.has(c)
+  }
+}
+
+// A text reads as if it had a line end on each side.
+fn char_at(text: [u8], at: Size) -> Char {
+  (c, _) = text.decode_char(at) else return '\n'
+  c
+}
+
+fn char_before(text: [u8], at: Size) -> Char {
+  for width in 1..=4 {
+    if text.decode_char(at - width) is some((c, _)) { return c }
+  }
+
+  '\n'
+}
+
+fn is_hyphen(c: Char) -> Bool { c is '-' | '\u{2010}' | '\u{2011}' }
+
+fn is_in_word(c: Char) -> Bool { c.is_digit() or is_letter(c) }
+
+// An accent or a vowel sign counts, since a word can be broken after one.
+pub fn is_letter(c: Char) -> Bool {
+  unicode.is_letter(c) or unicode.category(c) is :nonspacing_mark | :spacing_mark | :enclosing_mark
+}
+
+// True if `c` is ignored wherever its neighbors don't give it a meaning.
 pub fn is_ignored(c: Char, rules: Rules) -> Bool {
   rules.ignore.chars.has(c) or (is_spacing_or_punctuation(c) and not rules.keep.chars.has(c))
 }
@@ -16,10 +68,12 @@ fn is_spacing_or_punctuation(c: Char) -> Bool {
   }
 }
 
-// Unicode's simple case folding, except that the result never takes more bytes than `c`, since each
-// of its bytes needs an offset in the original. Only two letters are longer in lower case.
-pub fn fold_case(c: Char) -> Char {
+// Unicode's simple case folding, with one spelling for what's typed as a hyphen. The result never
+// takes more bytes than `c`, since each of its bytes needs an offset in the original.
+pub fn fold(c: Char) -> Char {
   match unicode.fold_char(c) {
+    '\u{2010}' | '\u{2011}' | '–' | '\u{2212}' => '-'
+    // These two are longer than their capitals.
     'ⱥ' => 'Ⱥ'
     'ⱦ' => 'Ⱦ'
     folded => folded

@@ -1,5 +1,6 @@
-// Folds a text in one pass. Vector code decides ASCII characters a block at a time, and the others
-// are decided one by one before their block is compacted.
+// Folds a text in one pass. Vector code decides most bytes a block at a time. Characters that
+// aren't ASCII, or that depend on their neighbors, are decided one by one before their block is
+// compacted.
 
 import masks
 import ./blocks { ByteSet, block_size }
@@ -7,20 +8,30 @@ import ./characters
 import ./position_map { PositionMap }
 import ./rules { Rules }
 
-pub data Folded { text: Text, map: PositionMap } where text.size == map.size
+pub data Folded {
+  text: Text,
+  map: PositionMap,
+  // The offsets in `text` at which a broken word was joined, in order.
+  joins: List<Size>,
+} where text.size == map.size
 
 // A character to write over the compacted bytes at this offset.
 type Replacement { at: Size, char: Char }
 
 pub simd fn fold(text: Str, rules: Rules) -> Folded {
   ignored_ascii = ByteSet.new(byte => byte < 0x80 and characters.is_ignored(Char(byte), rules))
+  number_marks = ByteSet.new(byte => byte < 0x80 and rules.keep_between_digits.bytes.has(byte))
   var kept = blocks.full_masks(text.size)
   var out = List.filled(kept.size * block_size, u8(0)), size: Size = 0
-  var replacements = List<Replacement>()
+  var replacements = List<Replacement>(), joins = List<Size>()
   for index in 0..kept.size {
     block = blocks.block_at(text, index)
-    var undecided = masks.bitmask_x64(k => block[k] >= 0xc0)
-    kept[index] &= ~ignored_ascii.mask(block)
+
+    // The first lane may follow a digit too, for all that this block can tell.
+    after_digits = (masks.bitmask_x64(k => block[k].is_digit()) <<% 1) | 1
+    var undecided = masks.bitmask_x64(k => (block[k] >= 0xc0) | (block[k] == '-'))
+    undecided |= number_marks.mask(block) & after_digits
+    kept[index] &= undecided | ~ignored_ascii.mask(block)
 
     while undecided != 0 {
       lane = masks.first_set_bit(undecided)
@@ -30,11 +41,15 @@ pub simd fn fold(text: Str, rules: Rules) -> Folded {
       (c, width) = text.bytes.decode_char(at) else panic("only first bytes are left undecided")
 
       var retained = 0
-      if not characters.is_ignored(c, rules) {
-        folded = characters.fold_case(c)
-        retained = folded.utf8_size()
-        if folded != c {
-          replacements.push(Replacement { at: folded_at, char: folded })
+      match characters.treatment(text, at, c, rules) {
+        :ignored => {}
+        :broken_word => joins.push(folded_at)
+        :retained => {
+          folded = characters.fold(c)
+          retained = folded.utf8_size()
+          if folded != c {
+            replacements.push(Replacement { at: folded_at, char: folded })
+          }
         }
       }
 
@@ -49,7 +64,7 @@ pub simd fn fold(text: Str, rules: Rules) -> Folded {
   // These wait until now because a character can run on into the next block.
   overwrite(edit out, replacements)
   folded_text = out.into_text() else panic("characters are kept or replaced whole")
-  Folded { text: folded_text, map: PositionMap.new(kept) }
+  Folded { text: folded_text, map: PositionMap.new(kept), joins }
 }
 
 fn overwrite(edit out: [u8], replacements: [Replacement]) {

@@ -5,4 +5,6 @@ pub data Rules {
   ignore: Text = "",
   // Spacing or punctuation to keep.
   keep: Text = "%",
+  // Punctuation to keep between two digits, so that 1.5 isn't taken for 15.
+  keep_between_digits: Text = ".:/–",
 }

@@ -8,7 +8,8 @@ const words: List<Text> = ["a", "b", "A", "no", "No", "Order", "of", "1", "25"]
 const letters: List<Text> = ["É", "é", "e\u{301}", "ẞ", "\u{212a}", "Ⱥ", "ⱥ", "𐐀", "議"]
 const marks: List<Text> = [".", ",", ":", "%", "|", "£", "’", "—", "\u{ad}", "\u{0}"]
 const spaces: List<Text> = [" ", " ", " ", "\t", "\u{a0}", "\n", "\n", "\n", "\r\n", "\r", "\u{c}"]
-const pieces = words + letters + marks + spaces
+const hyphens: List<Text> = ["-", "-", "-\n", "-\n", "- \r\n", "\u{2010}", "–", "\u{2212}"]
+const pieces = words + letters + marks + spaces + hyphens
 
 // Long enough to cross several groups of masks, and dense with whatever the rules mention.
 fn any_text(edit rng: random.Rng) -> Text {
@@ -17,7 +18,10 @@ fn any_text(edit rng: random.Rng) -> Text {
   text
 }
 
-const sample_rules: List<Rules> = [Rules {}, Rules { ignore: "|É%", keep: "%’," }]
+const sample_rules: List<Rules> = [
+  Rules {},
+  Rules { ignore: "|É%-", keep: "%’", keep_between_digits: ", " },
+]
 
 fn expect_same_folding(text: Str, rules: Rules) {
   transcript = Transcript.new(text, rules)
