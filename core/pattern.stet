@@ -1,0 +1,93 @@
+// The patterns that rules use to describe lines. `Rules` gives their syntax.
+
+import ./lines
+
+type Token = literal(Text) | number | blanks
+
+// The parts of a pattern between its stars.
+pub type Pattern { parts: List<List<Token>> } where parts.size > 0
+
+pub fn Pattern.new(source: Str) -> Pattern {
+  var parts = List<List<Token>>(), tokens = List<Token>(), is_escaped = false
+  for c in source.chars {
+    match c {
+      _ if is_escaped => push_literal(edit tokens, c)
+      '\\' => {}
+      '*' => parts.push(tokens.take())
+      '#' => push_run(edit tokens, :number)
+      _ if c.is_space() => push_run(edit tokens, :blanks)
+      else => push_literal(edit tokens, c)
+    }
+
+    is_escaped = c == '\\' and not is_escaped
+  }
+
+  if is_escaped { push_literal(edit tokens, '\\') }
+  parts.push(tokens)
+  Pattern { parts }
+}
+
+fn push_literal(edit tokens: List<Token>, c: Char) {
+  if edit tokens.last() is some(:literal(text)) {
+    text.push_char(c)
+  } else {
+    tokens.push(:literal("{c}"))
+  }
+}
+
+// A run takes all that it can, so a second one straight after it could never match.
+fn push_run(edit tokens: List<Token>, take run: Token) {
+  if tokens.last() != run { tokens.push(run) }
+}
+
+// True if the pattern matches the whole of `line`.
+pub fn Pattern.matches(self, line: [u8]) -> Bool { @match_end(line, line.size) is not none }
+
+// Returns the size of the shortest start of `line` that matches and isn't empty.
+pub fn Pattern.prefix_size(self, line: [u8]) -> Size? { @match_end(line, 1) }
+
+// Returns the earliest end of a match that's at `min_end` or later. Putting each part as early as
+// it will go leaves the most room for the others, so there's no need to backtrack.
+fn Pattern.match_end(self, line: [u8], min_end: Size) -> Size? {
+  var at = try match_at(@parts[0], line, 0)
+  for index in 1..@parts.size {
+    at = try search(@parts[index], line, at, if index == @parts.size - 1 { min_end } else { 0 })
+  }
+
+  if at >= min_end { at } else { none }
+}
+
+fn search(tokens: [Token], line: [u8], first_start: Size, min_end: Size) -> Size? {
+  var start = first_start
+  while start <= line.size {
+    if match_at(tokens, line, start) is some(end) and end >= min_end { return end }
+
+    // Starting later in the same run would fail in the same way, and take quadratic time.
+    run_end = match tokens {
+      [:number, ..] | [:blanks, ..] => match_at(tokens[..1], line, start) else start
+      else => start
+    }
+
+    start = max(start + 1, run_end)
+  }
+
+  none
+}
+
+const digits = ascii_set("0123456789")
+
+fn match_at(tokens: [Token], line: [u8], start: Size) -> Size? {
+  var at = start
+  for token in tokens {
+    end = match token {
+      :literal(text) => if line[at..].starts_with(text) { at + text.size } else { at }
+      :number => line.skip(at, digits)
+      :blanks => lines.skip_blanks(line, at)
+    }
+
+    if end == at { return none }
+    at = end
+  }
+
+  at
+}
