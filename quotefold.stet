@@ -4,6 +4,7 @@
 pub module
 
 import ./core/folding { Folded }
+import ./core/layout
 import ./core/rules as settings
 
 pub type Rules = settings.Rules
@@ -12,7 +13,7 @@ pub type Rules = settings.Rules
 pub type Transcript { pub readonly original: Text, folded: Folded }
 
 pub fn Transcript.new(take original: Text, take rules: Rules = Rules {}) -> Transcript {
-  folded = folding.fold(original, rules)
+  folded = folding.fold(original, rules, layout.scan(original, rules))
   Transcript { original, folded }
 }
 

@@ -5,6 +5,7 @@
 import masks
 import ./blocks { ByteSet, block_size }
 import ./characters
+import ./layout { Layout }
 import ./position_map { PositionMap }
 import ./rules { Rules }
 
@@ -18,10 +19,14 @@ pub data Folded {
 // A character to write over the compacted bytes at this offset.
 type Replacement { at: Size, char: Char }
 
-pub simd fn fold(text: Str, rules: Rules) -> Folded {
+pub simd fn fold(text: Str, rules: Rules, skipped: Layout) -> Folded {
   ignored_ascii = ByteSet.new(byte => byte < 0x80 and characters.is_ignored(Char(byte), rules))
   number_marks = ByteSet.new(byte => byte < 0x80 and rules.keep_between_digits.bytes.has(byte))
   var kept = blocks.full_masks(text.size)
+  for each in skipped.insertions {
+    blocks.clear_range(edit kept, each.span.start, each.span.end)
+  }
+
   var out = List.filled(kept.size * block_size, u8(0)), size: Size = 0
   var replacements = List<Replacement>(), joins = List<Size>()
   for index in 0..kept.size {
@@ -30,7 +35,7 @@ pub simd fn fold(text: Str, rules: Rules) -> Folded {
     // The first lane may follow a digit too, for all that this block can tell.
     after_digits = (masks.bitmask_x64(k => block[k].is_digit()) <<% 1) | 1
     var undecided = masks.bitmask_x64(k => (block[k] >= 0xc0) | (block[k] == '-'))
-    undecided |= number_marks.mask(block) & after_digits
+    undecided = kept[index] & (undecided | (number_marks.mask(block) & after_digits))
     kept[index] &= undecided | ~ignored_ascii.mask(block)
 
     while undecided != 0 {

@@ -9,7 +9,8 @@ const letters: List<Text> = ["É", "é", "e\u{301}", "ẞ", "\u{212a}", "Ⱥ", "�
 const marks: List<Text> = [".", ",", ":", "%", "|", "£", "’", "—", "\u{ad}", "\u{0}"]
 const spaces: List<Text> = [" ", " ", " ", "\t", "\u{a0}", "\n", "\n", "\n", "\r\n", "\r", "\u{c}"]
 const hyphens: List<Text> = ["-", "-", "-\n", "-\n", "- \r\n", "\u{2010}", "–", "\u{2212}"]
-const pieces = words + letters + marks + spaces + hyphens
+const headings: List<Text> = ["\nPage 7\n", "\u{c} 12 May  Column 3 \r\n"]
+const pieces = words + letters + marks + spaces + hyphens + headings
 
 // Long enough to cross several groups of masks, and dense with whatever the rules mention.
 fn any_text(edit rng: random.Rng) -> Text {
@@ -18,8 +19,10 @@ fn any_text(edit rng: random.Rng) -> Text {
   text
 }
 
+const paged = Rules { headings: ["Page #", "#", "* Column #"] }
+
 const sample_rules: List<Rules> = [
-  Rules {},
+  paged,
   Rules { ignore: "|É%-", keep: "%’", keep_between_digits: ", " },
 ]
 

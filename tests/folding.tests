@@ -45,3 +45,9 @@ test "numbers keep the marks that give them their value" {
   expect folded("1,000 in 1990. 2 more") == "1000in19902more"
   expect folded("1,5 und 1.000", Rules { keep_between_digits: "," }) == "1,5und1000"
 }
+
+test "a heading goes, even from the middle of a broken word" {
+  rules = Rules { headings: ["Page #", "#"] }
+  expect folded("govern-\n\n  12 \n\u{c}Page 13\r\nment", rules) == "government"
+  expect folded("Page 13 says 12\nPage after page", rules) == "page13says12pageafterpage"
+}

@@ -12,9 +12,10 @@ const line_ends = "\n\r\u{c}"
 
 pub fn fold(text: Str, rules: Rules) -> List<Retained> {
   chars = text.char_list()
+  roles = roles_of(chars, rules)
   var retained = List<Retained>(), offset = 0
   for at, c in chars {
-    if not breaks_word(chars, at) and is_kept(chars, at, rules) {
+    if roles[at] is :spoken and not breaks_word(chars, at) and is_kept(chars, at, rules) {
       for k, byte in lower(c).bytes { retained.push(Retained { byte, offset: offset + k }) }
     }
 
@@ -24,6 +25,49 @@ pub fn fold(text: Str, rules: Rules) -> List<Retained> {
   retained
 }
 
+// What a character is part of, with the index of that part's first character.
+type Role = spoken | heading(Int)
+
+fn roles_of(chars: [Char], rules: Rules) -> List<Role> {
+  var roles = List.filled(chars.size, Role.spoken), line_start = 0
+  for line_end in 0..=chars.size {
+    if line_end < chars.size and not is_in(chars[line_end], line_ends) { continue }
+    var start = line_start, end = line_end
+    while start < end and chars[start].is_space() { start += 1 }
+    while start < end and chars[end - 1].is_space() { end -= 1 }
+    line = chars[start..end]
+    if rules.headings.any(each => ends(unicode.trim(each).char_list(), line, 0).has(line.size)) {
+      roles[start..end].fill(:heading(start))
+    }
+
+    line_start = line_end + 1
+  }
+
+  roles
+}
+
+// Returns the end of every way in which the pattern matches from `at`.
+fn ends(pattern: [Char], line: [Char], at: Int) -> List<Int> {
+  first = pattern.first() else return [at]
+  if first == '*' {
+    return ends(pattern[1..], line, at)
+      + if at < line.size { ends(pattern, line, at + 1) } else { [] }
+  }
+
+  if first == '#' or first.is_space() {
+    size = run_size(line[at..], c => if first == '#' { c.is_digit() } else { c.is_space() })
+    repeats = run_size(pattern, c => if first == '#' { c == '#' } else { c.is_space() })
+    return if size > 0 { ends(pattern[repeats..], line, at + size) } else { [] }
+  }
+
+  used = if first == '\\' and pattern.size > 1 { 2 } else { 1 }
+  if line.get(at) == pattern[used - 1] { ends(pattern[used..], line, at + 1) } else { [] }
+}
+
+fn run_size(chars: [Char], is_part: fn(Char) -> Bool) -> Int {
+  chars.find_where(c => not is_part(c)) else chars.size
+}
+
 fn is_in(c: Char, set: Str) -> Bool { set.chars.has(c) }
 
 fn is_letter(c: Char) -> Bool { unicode.category(c).label[0] is 'L' | 'M' }
@@ -31,8 +75,7 @@ fn is_letter(c: Char) -> Bool { unicode.category(c).label[0] is 'L' | 'M' }
 fn breaks_word(chars: [Char], at: Int) -> Bool {
   if not is_in(chars[at], hyphens) or at == 0 or not is_letter(chars[at - 1]) { return false }
   rest = chars[at + 1..]
-  line_size = rest.find_where(c => is_in(c, line_ends)) else rest.size
-  rest[..line_size].all(c => c.is_space())
+  rest[..run_size(rest, c => not is_in(c, line_ends))].all(c => c.is_space())
 }
 
 fn is_kept(chars: [Char], at: Int, rules: Rules) -> Bool {
