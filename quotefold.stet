@@ -8,6 +8,7 @@ import ./core/layout
 import ./core/rules as settings
 
 pub type Rules = settings.Rules
+pub type Label = settings.Label
 
 // A transcript that has been folded, and can be searched any number of times.
 pub type Transcript { pub readonly original: Text, folded: Folded }

@@ -23,6 +23,7 @@ pub simd fn fold(text: Str, rules: Rules, skipped: Layout) -> Folded {
   ignored_ascii = ByteSet.new(byte => byte < 0x80 and characters.is_ignored(Char(byte), rules))
   number_marks = ByteSet.new(byte => byte < 0x80 and rules.keep_between_digits.bytes.has(byte))
   var kept = blocks.full_masks(text.size)
+  for label in skipped.labels { blocks.clear_range(edit kept, label.start, label.end) }
   for each in skipped.insertions {
     blocks.clear_range(edit kept, each.span.start, each.span.end)
   }

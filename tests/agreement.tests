@@ -10,7 +10,8 @@ const marks: List<Text> = [".", ",", ":", "%", "|", "£", "’", "—", "\u{ad}"
 const spaces: List<Text> = [" ", " ", " ", "\t", "\u{a0}", "\n", "\n", "\n", "\r\n", "\r", "\u{c}"]
 const hyphens: List<Text> = ["-", "-", "-\n", "-\n", "- \r\n", "\u{2010}", "–", "\u{2212}"]
 const headings: List<Text> = ["\nPage 7\n", "\u{c} 12 May  Column 3 \r\n"]
-const pieces = words + letters + marks + spaces + hyphens + headings
+const labels: List<Text> = ["\nAnn: ", "\n Mr de Bo (Ayr):", "\nQ1"]
+const pieces = words + letters + marks + spaces + hyphens + headings + labels
 
 // Long enough to cross several groups of masks, and dense with whatever the rules mention.
 fn any_text(edit rng: random.Rng) -> Text {
@@ -23,6 +24,7 @@ const paged = Rules { headings: ["Page #", "#", "* Column #"] }
 
 const sample_rules: List<Rules> = [
   paged,
+  Rules { ..paged, speakers: [:pattern("Q#"), :pattern("*: ")] },
   Rules { ignore: "|É%-", keep: "%’", keep_between_digits: ", " },
 ]
 

@@ -51,3 +51,9 @@ test "a heading goes, even from the middle of a broken word" {
   expect folded("govern-\n\n  12 \n\u{c}Page 13\r\nment", rules) == "government"
   expect folded("Page 13 says 12\nPage after page", rules) == "page13says12pageafterpage"
 }
+
+test "speakers' labels go" {
+  expect folded("Mr Speaker: Order.\n  Ann Lee (Ayr) (Lab): I say: no") == "orderisayno"
+  expect folded("Mr Speaker: Order.", Rules { speakers: [] }) == "mrspeakerorder"
+  expect folded("Mr. LEE of Ohio. I rise.", Rules { speakers: [:pattern("Mr. *.")] }) == "irise"
+}

@@ -1,7 +1,7 @@
 // A slow and obvious version of the package, written from the rules in README.md. It works on lists
 // of characters, and shares no code with the package.
 
-import quotefold { Rules }
+import quotefold { Label, Rules }
 import unicode
 
 // A byte of the folded text, and its offset in the original.
@@ -26,7 +26,7 @@ pub fn fold(text: Str, rules: Rules) -> List<Retained> {
 }
 
 // What a character is part of, with the index of that part's first character.
-type Role = spoken | heading(Int)
+type Role = spoken | label(Int) | heading(Int)
 
 fn roles_of(chars: [Char], rules: Rules) -> List<Role> {
   var roles = List.filled(chars.size, Role.spoken), line_start = 0
@@ -36,7 +36,11 @@ fn roles_of(chars: [Char], rules: Rules) -> List<Role> {
     while start < end and chars[start].is_space() { start += 1 }
     while start < end and chars[end - 1].is_space() { end -= 1 }
     line = chars[start..end]
-    if rules.headings.any(each => ends(unicode.trim(each).char_list(), line, 0).has(line.size)) {
+    if rules.speakers.filter_map(label => label_size(label, line)).first() is some(size) {
+      roles[start..start + size].fill(:label(start))
+    } else if rules.headings.any(
+      each => ends(unicode.trim(each).char_list(), line, 0).has(line.size)
+    ) {
       roles[start..end].fill(:heading(start))
     }
 
@@ -44,6 +48,39 @@ fn roles_of(chars: [Char], rules: Rules) -> List<Role> {
   }
 
   roles
+}
+
+fn label_size(label: Label, line: [Char]) -> Int? {
+  if label is :pattern(source) {
+    return ends(source.char_list(), line, 0).filter(n => n > 0).min()
+  }
+
+  colon = try line.find(':')
+  if not unicode.is_upper(line[if is_in(line[0], "([") { 1 } else { 0 }]) { return none }
+  if line[colon - 1].is_digit() and (line.get(colon + 1) else ' ').is_digit() { return none }
+
+  var outside = "", depth = 0
+  for c in line[..colon] {
+    if is_in(c, "([") { depth += 1 }
+    outside.push_char(if depth > 0 or is_in(c, ")]") { '.' } else { c })
+    if is_in(c, ")]") and depth > 0 { depth -= 1 }
+  }
+
+  if depth == 0 and unicode.words(outside).all(word => is_name_word(word)) {
+    colon + 1
+  } else {
+    none
+  }
+}
+
+fn is_name_word(word: Str) -> Bool {
+  small_words = " al and bin d da de del der den di du for hon la le of on the to van von "
+  (letters, _) = unicode.split_prefix_where(word, is_letter)
+  if unicode.is_lower(word.char_list()[0]) and not small_words.contains(" {letters} ") {
+    return false
+  }
+
+  word.chars.all(c => is_letter(c) or is_in(c, "0123456789.,'’-&/"))
 }
 
 // Returns the end of every way in which the pattern matches from `at`.

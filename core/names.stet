@@ -1,0 +1,46 @@
+// Recognizes the usual kind of speaker's label, which is a name and a colon.
+
+import unicode
+import ./characters { is_letter }
+
+// The words that a name or a title may have in lower case.
+const small_words =
+  Set.of("of for the and to on hon d da de del der den di du la le van von al bin".words().list())
+
+// Returns the size of the label that `line` starts with, colon included. Only words with capitals
+// count, so that a line such as "Members will recall this: …" is still read as speech.
+pub fn label_size(line: Str) -> Size? {
+  colon = try line.find(':')
+  name = line[..colon]
+  initial = try (name.strip_prefix("(") else name.trim_prefix("[")).chars.first()
+  is_time = line[colon - 1].is_digit() and line.get(colon + 1) is some('0'..='9')
+  if unicode.is_upper(initial) and not is_time and is_name(name) { colon + 1 } else { none }
+}
+
+// Brackets may hold anything, such as a constituency or a party. A bracket that closes without
+// having opened is allowed, since a long label may have begun on the line before.
+fn is_name(name: Str) -> Bool {
+  var depth = 0, starts_word = true
+  for (at, c) in unicode.char_indices(name) {
+    if c is '(' | '[' {
+      depth += 1
+    } else if c is ')' | ']' {
+      if depth > 0 { depth -= 1 }
+    } else if depth == 0 {
+      if not can_be_in_name(c) { return false }
+      if starts_word and unicode.is_lower(c) and not starts_small_word(name[at..]) { return false }
+    }
+
+    starts_word = c.is_space()
+  }
+
+  depth == 0
+}
+
+fn can_be_in_name(c: Char) -> Bool {
+  is_letter(c) or c.is_digit() or c.is_space() or c is '.' | ',' | '\'' | '’' | '-' | '&' | '/'
+}
+
+fn starts_small_word(text: Str) -> Bool {
+  small_words.has(unicode.split_prefix_where(text, is_letter).0)
+}
