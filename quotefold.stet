@@ -9,6 +9,7 @@ import ./core/rules as settings
 
 pub type Rules = settings.Rules
 pub type Label = settings.Label
+pub type Brackets = settings.Brackets
 
 // A transcript that has been folded, and can be searched any number of times.
 pub type Transcript { pub readonly original: Text, folded: Folded }

@@ -6,7 +6,7 @@ import ./blocks { ByteSet, block_size }
 import ./lines
 import ./names
 import ./pattern { Pattern }
-import ./rules { Rules }
+import ./rules { Brackets, Rules }
 
 // The bytes from `start` up to, but not including, `end`.
 pub data Span { start: Size, end: Size } where start < end
@@ -19,25 +19,43 @@ pub data Layout { labels: List<Span> = [], insertions: List<Insertion> = [] }
 
 pub simd fn scan(text: Str, rules: Rules) -> Layout {
   var scanner = Scanner.new(rules)
-  stops = ByteSet.new(byte => lines.line_ends.has(byte))
-  var line_start: Size = 0
+  first_bytes = rules.brackets.flat_map(pair => ["{pair.open}"[0], "{pair.close}"[0]])
+  stops = ByteSet.new(byte => lines.line_ends.has(byte) or first_bytes.has(byte))
+
+  // Brackets wait for the end of their line, since those in a label or a heading don't count.
+  var line_start: Size = 0, possible_brackets = List<Size>()
   for index in 0..text.size.ceil_div(block_size) {
     var found = stops.mask(blocks.block_at(text, index))
     while found != 0 {
       at = index * block_size + masks.first_set_bit(found)
       found = masks.clear_first_set_bit(found)
-      scanner.read_line(text, line_start, at)
-      line_start = at + 1
+      byte = text.get(at) else break  // The rest of the block is padding.
+      if lines.line_ends.has(byte) {
+        scanner.read_line(text, line_start, at, possible_brackets)
+        possible_brackets.clear()
+        line_start = at + 1
+      } else {
+        possible_brackets.push(at)
+      }
     }
   }
 
-  scanner.read_line(text, line_start, text.size)
+  scanner.read_line(text, line_start, text.size, possible_brackets)
   scanner.layout
 }
 
 type LabelMatcher = name_and_colon | pattern(Pattern)
 
-type Scanner { speakers: List<LabelMatcher>, headings: List<Pattern>, layout: Layout = Layout {} }
+type Scanner {
+  speakers: List<LabelMatcher>,
+  headings: List<Pattern>,
+  brackets: List<BracketStack>,
+  layout: Layout = Layout {},
+}
+
+// Where one kind of bracket has been opened, and not yet closed. With one stack for all kinds, each
+// stray closing bracket would have to search the whole of it.
+type BracketStack { pair: Brackets, starts: List<Size> = [] }
 
 fn Scanner.new(rules: Rules) -> Scanner {
   speakers = rules.speakers.map(label => match label {
@@ -45,21 +63,58 @@ fn Scanner.new(rules: Rules) -> Scanner {
     :pattern(source) => LabelMatcher.pattern(Pattern.new(source))
   })
 
-  Scanner { speakers, headings: rules.headings.map(source => Pattern.new(unicode.trim(source))) }
+  headings = rules.headings.map(source => Pattern.new(unicode.trim(source)))
+  Scanner { speakers, headings, brackets: rules.brackets.map(pair => BracketStack { pair }) }
 }
 
-fn Scanner.read_line(edit self, text: Str, line_start: Size, line_end: Size) {
-  start = lines.skip_blanks(text, line_start)
+fn Scanner.read_line(
+  edit self,
+  text: Str,
+  line_start: Size,
+  line_end: Size,
+  possible_brackets: [Size],
+) {
+  var start = lines.skip_blanks(text, line_start)
   line = unicode.trim(text[start..line_end])
   if line.is_empty() { return }
 
-  // A label comes first, since a heading that swallowed one would join two speakers' words.
+  // A label outranks the rest, since whatever swallowed one would join two speakers' words.
   if @label_size(line) is some(size) {
     @layout.labels.push(Span { start, end: start + size })
+    for edit stack in @brackets { stack.starts.clear() }
+    start += size
   } else if @headings.any(pattern => pattern.matches(line)) {
     span = Span { start, end: start + line.size }
     @layout.insertions.push(Insertion { kind: :heading, span })
+    return
   }
+
+  for at in possible_brackets {
+    if at >= start { @read_bracket(text, at) }
+  }
+}
+
+fn Scanner.read_bracket(edit self, text: Str, at: Size) {
+  (c, width) = text.bytes.decode_char(at) else panic("the scan only stops at first bytes")
+
+  // Closing comes first, so that a character such as * can both open and close.
+  if @brackets.find_where(stack => stack.pair.close == c and stack.starts.size > 0) is some(kind) {
+    starts = @brackets[kind].starts
+    @add_bracketed(Span { start: starts[starts.size - 1], end: at + width })
+  } else if edit @brackets.first_where(stack => stack.pair.open == c) is some(stack) {
+    stack.starts.push(at)
+  }
+}
+
+// Whatever began inside the span becomes part of it.
+fn Scanner.add_bracketed(edit self, span: Span) {
+  for edit stack in @brackets {
+    while stack.starts.last() is some(start) and start >= span.start { stack.starts.pop() }
+  }
+
+  edit insertions = @layout.insertions
+  while insertions.last() is some(inner) and inner.span.start > span.start { insertions.pop() }
+  insertions.push(Insertion { kind: :bracketed, span })
 }
 
 fn Scanner.label_size(self, line: Str) -> Size? {

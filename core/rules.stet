@@ -8,6 +8,9 @@ pub data Rules {
   speakers: List<Label> = [:name_and_colon],
   // Patterns for whole lines to skip, such as page headings and page numbers.
   headings: List<Text> = [],
+  // What encloses an interruption or an editor's note. It may nest, and run over several lines, but
+  // it has to close within the speaker's turn. A bracket with no partner is an ordinary character.
+  brackets: List<Brackets> = [Brackets { open: '[', close: ']' }],
   // Characters to ignore as well. This outranks the rules that keep a character.
   ignore: Text = "",
   // Spacing or punctuation to keep.
@@ -19,3 +22,5 @@ pub data Rules {
 // `:name_and_colon` is a label such as "Mr Speaker:" or "Ann Lee (Leeds East) (Lab):". A pattern's
 // label is the shortest start of the line that it matches, as with "Mr. *." or "Q#".
 pub type Label = name_and_colon | pattern(Text)
+
+pub data Brackets { open: Char, close: Char } where not open.is_space() and not close.is_space()

@@ -1,6 +1,6 @@
 // Compares the package with the plain version.
 
-import quotefold { Rules, Transcript }
+import quotefold { Brackets, Rules, Transcript }
 import random
 import ./plain
 
@@ -11,7 +11,8 @@ const spaces: List<Text> = [" ", " ", " ", "\t", "\u{a0}", "\n", "\n", "\n", "\r
 const hyphens: List<Text> = ["-", "-", "-\n", "-\n", "- \r\n", "\u{2010}", "–", "\u{2212}"]
 const headings: List<Text> = ["\nPage 7\n", "\u{c} 12 May  Column 3 \r\n"]
 const labels: List<Text> = ["\nAnn: ", "\n Mr de Bo (Ayr):", "\nQ1"]
-const pieces = words + letters + marks + spaces + hyphens + headings + labels
+const brackets: List<Text> = ["[", "]", "(", ")", "【", "】", "*", "[Laughter.]"]
+const pieces = words + letters + marks + spaces + hyphens + headings + labels + brackets
 
 // Long enough to cross several groups of masks, and dense with whatever the rules mention.
 fn any_text(edit rng: random.Rng) -> Text {
@@ -20,10 +21,15 @@ fn any_text(edit rng: random.Rng) -> Text {
   text
 }
 
+const many_brackets = [('[', ']'), ('(', ')'), ('【', '】'), ('*', '*')].map(
+  ((open, close)) => Brackets { open, close }
+)
+
 const paged = Rules { headings: ["Page #", "#", "* Column #"] }
 
 const sample_rules: List<Rules> = [
   paged,
+  Rules { ..paged, brackets: many_brackets },
   Rules { ..paged, speakers: [:pattern("Q#"), :pattern("*: ")] },
   Rules { ignore: "|É%-", keep: "%’", keep_between_digits: ", " },
 ]

@@ -1,4 +1,4 @@
-import quotefold { Rules, Transcript }
+import quotefold { Brackets, Rules, Transcript }
 
 fn folded(text: Str, rules: Rules = Rules {}) -> Text { Transcript.new(text, rules).folded_text() }
 
@@ -56,4 +56,15 @@ test "speakers' labels go" {
   expect folded("Mr Speaker: Order.\n  Ann Lee (Ayr) (Lab): I say: no") == "orderisayno"
   expect folded("Mr Speaker: Order.", Rules { speakers: [] }) == "mrspeakerorder"
   expect folded("Mr. LEE of Ohio. I rise.", Rules { speakers: [:pattern("Mr. *.")] }) == "irise"
+}
+
+test "brackets go with all that's in them" {
+  expect folded("We [Hon. Members: “No!”] will [a [b]\nc] act (soon)") == "wewillactsoon"
+  round = Rules { brackets: [Brackets { open: '(', close: ')' }] }
+  expect folded("Wir\n(Zuruf von der SPD: Nein!)\nhandeln [so]", round) == "wirhandelnso"
+}
+
+test "a bracket with no partner in its turn hides nothing" {
+  expect folded("a] b [c [d] e") == "abce"
+  expect folded("Ann: yes [or\nBob: no] more") == "yesornomore"
 }

@@ -26,7 +26,7 @@ pub fn fold(text: Str, rules: Rules) -> List<Retained> {
 }
 
 // What a character is part of, with the index of that part's first character.
-type Role = spoken | label(Int) | heading(Int)
+type Role = spoken | label(Int) | heading(Int) | bracketed(Int)
 
 fn roles_of(chars: [Char], rules: Rules) -> List<Role> {
   var roles = List.filled(chars.size, Role.spoken), line_start = 0
@@ -47,7 +47,23 @@ fn roles_of(chars: [Char], rules: Rules) -> List<Role> {
     line_start = line_end + 1
   }
 
+  mark_brackets(chars, rules, edit roles)
   roles
+}
+
+fn mark_brackets(chars: [Char], rules: Rules, edit roles: [Role]) {
+  var open = List<(Int, Int)>()  // Each has the kind of a bracket, and its index.
+  for at, c in chars {
+    if roles[at] is :label(_) { open.clear() }
+    if roles[at] is not :spoken { continue }
+    closable = open.filter(((kind, _)) => rules.brackets[kind].close == c)
+    if closable.min_by(((kind, start)) => (kind, -start)) is some((_, start)) {
+      roles[start..at + 1].fill(:bracketed(start))
+      open.retain(((_, other)) => other < start)
+    } else if rules.brackets.find_where(pair => pair.open == c) is some(kind) {
+      open.push((kind, at))
+    }
+  }
 }
 
 fn label_size(label: Label, line: [Char]) -> Int? {
