@@ -3,20 +3,76 @@
 
 pub module
 
+import unicode
 import ./core/folding { Folded }
-import ./core/layout
+import ./core/layout { Layout }
 import ./core/rules as settings
+import ./core/search
 
 pub type Rules = settings.Rules
 pub type Label = settings.Label
 pub type Brackets = settings.Brackets
+pub type Span = layout.Span
+pub type InterruptionKind = layout.InsertionKind
+
+// A place where the quotation was said. Its texts are borrowed from the transcript.
+pub data Match {
+  // From the first character that matched to the last, in the original.
+  span: Span,
+  // What the original has there.
+  text: Str,
+  // The latest label before it, without its colon, or none if there isn't one.
+  speaker: Str?,
+  // The headings and bracketed passages that were skipped inside it, in order.
+  interruptions: List<Interruption>,
+}
+
+pub data Interruption { kind: InterruptionKind, span: Span, text: Str }
+
+// The rules left nothing of the quotation to look for.
+pub data EmptyQuotation {}
+
+EmptyQuotation is Shown {
+  fn text(self) -> Text { "the quotation has nothing in it but what the rules ignore" }
+}
 
 // A transcript that has been folded, and can be searched any number of times.
-pub type Transcript { pub readonly original: Text, folded: Folded }
+pub type Transcript { pub readonly original: Text, rules: Rules, layout: Layout, folded: Folded }
 
 pub fn Transcript.new(take original: Text, take rules: Rules = Rules {}) -> Transcript {
-  folded = folding.fold(original, rules, layout.scan(original, rules))
-  Transcript { original, folded }
+  skipped = layout.scan(original, rules, :transcript)
+  folded = folding.fold(original, rules, skipped)
+  Transcript { original, rules, layout: skipped, folded }
+}
+
+// Returns every place where one speaker said the quotation, in order. The quotation is folded by
+// the transcript's rules, so what it has in brackets isn't looked for.
+pub fn Transcript.find(self, quotation: Str) -> List<Match> fails EmptyQuotation {
+  from self
+
+  // No match runs from one speaker's words into another's.
+  claim if succeeds {
+    every found in result { @is_in_one_turn(found.span) }
+  }
+
+  trimmed = unicode.trim(quotation)
+  wanted = folding.fold(trimmed, @rules, layout.scan(trimmed, @rules, :quotation))
+  if wanted.text.is_empty() { fail EmptyQuotation {} }
+
+  var matches = List<Match>()
+  for folded_span in search.occurrences(@folded, wanted) {
+    span = @original_span(folded_span)
+    turn = @layout.turn_of(span) else continue
+    interruptions = @layout.insertions_in(span)
+      .map(each => Interruption { kind: each.kind, span: each.span, text: @text_at(each.span) })
+    matches.push(Match { span, text: @text_at(span), speaker: @speaker(turn), interruptions })
+  }
+
+  matches
+}
+
+spec fn Transcript.is_in_one_turn(self, span: Span) -> Bool {
+  every label in @layout.labels { label.end <= span.start or span.end <= label.start }
 }
 
 // Returns what's left of the transcript, with its case folded and the ignored bytes removed.
@@ -28,4 +84,18 @@ pub fn Transcript.original_offset(self, folded_offset: Size) -> Size {
   claim @folded.map.pairs(folded_offset, result)
 
   @folded.map.original_offset(folded_offset)
+}
+
+fn Transcript.original_span(self, folded: Span) -> Span {
+  // A character that shrank when it was folded has more bytes after the last one that was retained.
+  var end = @original_offset(folded.end - 1) + 1
+  while end < @original.size and @original[end] is 0x80..=0xbf { end += 1 }
+  Span { start: @original_offset(folded.start), end }
+}
+
+fn Transcript.text_at(self, span: Span) -> Str { @original[span.start..span.end] }
+
+fn Transcript.speaker(self, turn: Size) -> Str? {
+  if turn == 0 { return none }
+  unicode.trim(unicode.trim(@text_at(@layout.labels[turn - 1])).trim_suffix(":"))
 }

@@ -14,11 +14,36 @@ pub data Span { start: Size, end: Size } where start < end
 pub type InsertionKind = heading | bracketed
 pub data Insertion { kind: InsertionKind, span: Span }
 
-// Each list is in order, and nothing in either overlaps anything else.
-pub data Layout { labels: List<Span> = [], insertions: List<Insertion> = [] }
+pub type Layout { pub readonly labels: List<Span>, pub readonly insertions: List<Insertion> }
+  where every i in 1..labels.size { labels[i - 1].end <= labels[i].start },
+    every i in 1..insertions.size { insertions[i - 1].span.end <= insertions[i].span.start }
 
-pub simd fn scan(text: Str, rules: Rules) -> Layout {
-  var scanner = Scanner.new(rules)
+// Returns the turn that holds all of the span, or none if it crosses a label. Turn 0 is whatever
+// comes before the first label, and each label starts the next.
+pub fn Layout.turn_of(self, span: Span) -> Size? {
+  claim (result is none) == @labels.any(label => label.start < span.end and span.start < label.end)
+  claim if result is some(turn) {
+    turn <= @labels.size and every i, label in @labels {
+      if i < turn { label.end <= span.start } else { span.end <= label.start }
+    }
+  }
+
+  turn = @labels.partition_point(label => label.end <= span.start)
+  if turn < @labels.size and @labels[turn].start < span.end { none } else { turn }
+}
+
+// Returns the insertions that start within the span.
+pub fn Layout.insertions_in(self, span: Span) -> [Insertion] {
+  first = @insertions.partition_point(each => each.span.start < span.start)
+  @insertions[first..@insertions.partition_point(each => each.span.start < span.end)]
+}
+
+// A quotation has no labels, and its first and last lines are never headings. Otherwise the start
+// of "Order: sit down" would go unchecked, and "1984" would be taken for a page number.
+pub type TextKind = transcript | quotation
+
+pub simd fn scan(text: Str, rules: Rules, kind: TextKind) -> Layout {
+  var scanner = Scanner.new(rules, kind)
   first_bytes = rules.brackets.flat_map(pair => ["{pair.open}"[0], "{pair.close}"[0]])
   stops = ByteSet.new(byte => lines.line_ends.has(byte) or first_bytes.has(byte))
 
@@ -41,30 +66,32 @@ pub simd fn scan(text: Str, rules: Rules) -> Layout {
   }
 
   scanner.read_line(text, line_start, text.size, possible_brackets)
-  scanner.layout
+  Layout { labels: take scanner.labels, insertions: take scanner.insertions }
 }
 
 type LabelMatcher = name_and_colon | pattern(Pattern)
 
 type Scanner {
+  kind: TextKind,
   speakers: List<LabelMatcher>,
   headings: List<Pattern>,
   brackets: List<BracketStack>,
-  layout: Layout = Layout {},
+  labels: List<Span> = [],
+  insertions: List<Insertion> = [],
 }
 
 // Where one kind of bracket has been opened, and not yet closed. With one stack for all kinds, each
 // stray closing bracket would have to search the whole of it.
 type BracketStack { pair: Brackets, starts: List<Size> = [] }
 
-fn Scanner.new(rules: Rules) -> Scanner {
+fn Scanner.new(rules: Rules, kind: TextKind) -> Scanner {
   speakers = rules.speakers.map(label => match label {
     :name_and_colon => LabelMatcher.name_and_colon
     :pattern(source) => LabelMatcher.pattern(Pattern.new(source))
   })
 
   headings = rules.headings.map(source => Pattern.new(unicode.trim(source)))
-  Scanner { speakers, headings, brackets: rules.brackets.map(pair => BracketStack { pair }) }
+  Scanner { kind, speakers, headings, brackets: rules.brackets.map(pair => BracketStack { pair }) }
 }
 
 fn Scanner.read_line(
@@ -78,14 +105,16 @@ fn Scanner.read_line(
   line = unicode.trim(text[start..line_end])
   if line.is_empty() { return }
 
+  can_be_heading = @kind is :transcript or (line_start > 0 and line_end < text.size)
+
   // A label outranks the rest, since whatever swallowed one would join two speakers' words.
-  if @label_size(line) is some(size) {
-    @layout.labels.push(Span { start, end: start + size })
+  if @kind is :transcript and @label_size(line) is some(size) {
+    @labels.push(Span { start, end: start + size })
     for edit stack in @brackets { stack.starts.clear() }
     start += size
-  } else if @headings.any(pattern => pattern.matches(line)) {
+  } else if can_be_heading and @headings.any(pattern => pattern.matches(line)) {
     span = Span { start, end: start + line.size }
-    @layout.insertions.push(Insertion { kind: :heading, span })
+    @insertions.push(Insertion { kind: :heading, span })
     return
   }
 
@@ -112,9 +141,8 @@ fn Scanner.add_bracketed(edit self, span: Span) {
     while stack.starts.last() is some(start) and start >= span.start { stack.starts.pop() }
   }
 
-  edit insertions = @layout.insertions
-  while insertions.last() is some(inner) and inner.span.start > span.start { insertions.pop() }
-  insertions.push(Insertion { kind: :bracketed, span })
+  while @insertions.last() is some(inner) and inner.span.start > span.start { @insertions.pop() }
+  @insertions.push(Insertion { kind: :bracketed, span })
 }
 
 fn Scanner.label_size(self, line: Str) -> Size? {
