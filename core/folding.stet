@@ -16,6 +16,10 @@ pub data Folded {
   joins: List<Size>,
 } where text.size == map.size
 
+pub fn Folded.has_join(self, at: Size) -> Bool {
+  @joins.get(@joins.partition_point(join => join < at)) == at
+}
+
 // A character to write over the compacted bytes at this offset.
 type Replacement { at: Size, char: Char }
 

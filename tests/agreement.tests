@@ -70,3 +70,38 @@ test "every character of the common scripts folds as in the plain version" {
   for code in 0..0x3100 { text.push_char(try Char.of(u32(code))) }
   expect_same_folding(text, Rules {})
 }
+
+// Returns a few characters from anywhere in the text.
+fn any_excerpt(text: Str, edit rng: random.Rng) -> Text {
+  chars = text.char_list()
+  chars[rng.below(chars.size + 1)..].first_items(1 + rng.below(1 << rng.below(7)))
+    .map(c => "{c}")
+    .join("")
+}
+
+fn expect_same_matches(transcript: Transcript, rules: Rules, quotation: Str) {
+  expected = plain.find(transcript.original, rules, quotation)
+  matches = transcript.find(quotation) catch _ {
+    expect expected is none
+    return
+  }
+
+  expect expected == matches.map(found => plain.Found {
+    span: found.span,
+    speaker: found.speaker,
+    interruptions: found.interruptions.map(each => (each.kind, each.span)),
+  })
+}
+
+test "quotations are found just where the plain version finds them" (seed: u32) {
+  var rng = random.new(seed)
+  rules = sample_rules[rng.below(sample_rules.size)]
+  transcript = Transcript.new(any_text(edit rng), rules)
+
+  // An excerpt of the folded text always occurs, and often runs on into another speaker's words.
+  expect_same_matches(transcript, rules, any_excerpt(transcript.folded_text(), edit rng))
+  pasted = any_excerpt(transcript.original, edit rng)
+  for quotation in [pasted, pasted.replace("-\n", "-"), pasted.replace("-", "-\n")] {
+    expect_same_matches(transcript, rules, quotation)
+  }
+}

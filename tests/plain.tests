@@ -1,22 +1,28 @@
 // A slow and obvious version of the package, written from the rules in README.md. It works on lists
 // of characters, and shares no code with the package.
 
-import quotefold { Label, Rules }
+import quotefold { InterruptionKind, Label, Rules, Span }
 import unicode
 
-// A byte of the folded text, and its offset in the original.
-pub data Retained { byte: u8, offset: Int }
+// A byte of the folded text, with its offset in the original and the index of its character.
+pub data Retained { byte: u8, offset: Int, char_index: Int, is_before_break: Bool = false }
+
+pub data Found { span: Span, speaker: Text?, interruptions: List<(InterruptionKind, Span)> }
 
 const hyphens = "-\u{2010}\u{2011}"
 const line_ends = "\n\r\u{c}"
 
-pub fn fold(text: Str, rules: Rules) -> List<Retained> {
+pub fn fold(text: Str, rules: Rules, is_quotation: Bool = false) -> List<Retained> {
   chars = text.char_list()
-  roles = roles_of(chars, rules)
+  roles = roles_of(chars, rules, is_quotation)
   var retained = List<Retained>(), offset = 0
   for at, c in chars {
-    if roles[at] is :spoken and not breaks_word(chars, at) and is_kept(chars, at, rules) {
-      for k, byte in lower(c).bytes { retained.push(Retained { byte, offset: offset + k }) }
+    if roles[at] is :spoken and breaks_word(chars, at) {
+      if edit retained.last() is some(last) { last.is_before_break = true }
+    } else if roles[at] is :spoken and is_kept(chars, at, rules) {
+      for k, byte in lower(c).bytes {
+        retained.push(Retained { byte, offset: offset + k, char_index: at })
+      }
     }
 
     offset += c.utf8_size()
@@ -25,10 +31,71 @@ pub fn fold(text: Str, rules: Rules) -> List<Retained> {
   retained
 }
 
+// Returns none if there's nothing in the quotation to look for.
+pub fn find(text: Str, rules: Rules, quotation: Str) -> List<Found>? {
+  wanted = fold(unicode.trim(quotation), rules, is_quotation: true)
+  if wanted.is_empty() { return none }
+
+  chars = text.char_list()
+  roles = roles_of(chars, rules, false)
+  record = fold(text, rules)
+  var all_found = List<Found>()
+  for start in 0..record.size {
+    size = match_size(record[start..], wanted) else continue
+    first = record[start].char_index
+    end = record[start + size - 1].char_index + 1
+    if roles[first..end].any(role => role is :label(_)) { continue }
+    all_found.push(describe(chars, roles, first, end))
+  }
+
+  all_found
+}
+
+fn match_size(record: [Retained], wanted: [Retained]) -> Int? {
+  var size = 0
+  for at, each in wanted {
+    while at > 0
+        and wanted[at - 1].is_before_break
+        and each.byte != '-'
+        and record.get(size)?.byte == '-' {
+      size += 1
+    }
+
+    if record.get(size)?.byte == each.byte {
+      size += 1
+    } else if not (each.byte == '-' and size > 0 and record[size - 1].is_before_break) {
+      return none
+    }
+  }
+
+  size
+}
+
+fn describe(chars: [Char], roles: [Role], first: Int, end: Int) -> Found {
+  var found = Found { span: span_of(chars, first, end), speaker: none, interruptions: [] }
+  for at, role in roles[..end] {
+    if role is :spoken or roles.get(at - 1) == role { continue }
+    part_end = at + run_size(roles[at..], other => other == role)
+    if role is :label(_) {
+      label = chars[at..part_end].map(c => "{c}").join("")
+      found.speaker = unicode.trim(unicode.trim(label).trim_suffix(":"))
+    } else if at > first {
+      kind: InterruptionKind = if role is :heading(_) { :heading } else { :bracketed }
+      found.interruptions.push((kind, span_of(chars, at, part_end)))
+    }
+  }
+
+  found
+}
+
+fn span_of(chars: [Char], first: Int, end: Int) -> Span {
+  Span { start: chars[..first].sum(c => c.utf8_size()), end: chars[..end].sum(c => c.utf8_size()) }
+}
+
 // What a character is part of, with the index of that part's first character.
 type Role = spoken | label(Int) | heading(Int) | bracketed(Int)
 
-fn roles_of(chars: [Char], rules: Rules) -> List<Role> {
+fn roles_of(chars: [Char], rules: Rules, is_quotation: Bool) -> List<Role> {
   var roles = List.filled(chars.size, Role.spoken), line_start = 0
   for line_end in 0..=chars.size {
     if line_end < chars.size and not is_in(chars[line_end], line_ends) { continue }
@@ -36,11 +103,11 @@ fn roles_of(chars: [Char], rules: Rules) -> List<Role> {
     while start < end and chars[start].is_space() { start += 1 }
     while start < end and chars[end - 1].is_space() { end -= 1 }
     line = chars[start..end]
-    if rules.speakers.filter_map(label => label_size(label, line)).first() is some(size) {
+    label_sizes = rules.speakers.filter_map(label => label_size(label, line))
+    is_edge = is_quotation and (line_start == 0 or line_end == chars.size)
+    if not is_quotation and label_sizes.first() is some(size) {
       roles[start..start + size].fill(:label(start))
-    } else if rules.headings.any(
-      each => ends(unicode.trim(each).char_list(), line, 0).has(line.size)
-    ) {
+    } else if not is_edge and rules.headings.any(heading => is_heading(heading, line)) {
       roles[start..end].fill(:heading(start))
     }
 
@@ -64,6 +131,10 @@ fn mark_brackets(chars: [Char], rules: Rules, edit roles: [Role]) {
       open.push((kind, at))
     }
   }
+}
+
+fn is_heading(heading: Str, line: [Char]) -> Bool {
+  ends(unicode.trim(heading).char_list(), line, 0).has(line.size)
 }
 
 fn label_size(label: Label, line: [Char]) -> Int? {
@@ -117,8 +188,8 @@ fn ends(pattern: [Char], line: [Char], at: Int) -> List<Int> {
   if line.get(at) == pattern[used - 1] { ends(pattern[used..], line, at + 1) } else { [] }
 }
 
-fn run_size(chars: [Char], is_part: fn(Char) -> Bool) -> Int {
-  chars.find_where(c => not is_part(c)) else chars.size
+fn run_size<T>(items: [T], is_part: fn(T) -> Bool) -> Int {
+  items.find_where(item => not is_part(item)) else items.size
 }
 
 fn is_in(c: Char, set: Str) -> Bool { set.chars.has(c) }
