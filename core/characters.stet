@@ -79,3 +79,12 @@ pub fn fold(c: Char) -> Char {
     folded => folded
   }
 }
+
+// True if `c` is a two-byte letter that folds to itself. Most of a Greek or Cyrillic text is, and
+// this table is much quicker than Unicode's.
+pub fn is_folded_letter(c: Char) -> Bool { Int(c) < folded_letters.size and folded_letters[Int(c)] }
+
+const folded_letters = List.filled_by(
+  0x800,
+  code => Char.of(u32(code)) is some(c) and code >= 0x80 and is_letter(c) and fold(c) == c,
+)

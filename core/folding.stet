@@ -26,6 +26,8 @@ type Replacement { at: Size, char: Char }
 pub simd fn fold(text: Str, rules: Rules, skipped: Layout) -> Folded {
   ignored_ascii = ByteSet.new(byte => byte < 0x80 and characters.is_ignored(Char(byte), rules))
   number_marks = ByteSet.new(byte => byte < 0x80 and rules.keep_between_digits.bytes.has(byte))
+  ignores_only_ascii = rules.ignore.is_ascii()
+
   var kept = blocks.full_masks(text.size)
   for label in skipped.labels { blocks.clear_range(edit kept, label.start, label.end) }
   for each in skipped.insertions {
@@ -49,6 +51,7 @@ pub simd fn fold(text: Str, rules: Rules, skipped: Layout) -> Folded {
       at = index * block_size + lane
       folded_at = size + (kept[index] & blocks.lanes_below(lane)).count_ones()
       (c, width) = text.bytes.decode_char(at) else panic("only first bytes are left undecided")
+      if ignores_only_ascii and characters.is_folded_letter(c) { continue }
 
       var retained = 0
       match characters.treatment(text, at, c, rules) {

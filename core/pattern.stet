@@ -4,8 +4,12 @@ import ./lines
 
 type Token = literal(Text) | number | blanks
 
-// The parts of a pattern between its stars.
-pub type Pattern { parts: List<List<Token>> } where parts.size > 0
+pub type Pattern {
+  // The parts between the stars.
+  parts: List<List<Token>>,
+  // The longest literal after a star. Most lines lack it, and one vector search shows that.
+  clue: Text,
+} where parts.size > 0
 
 pub fn Pattern.new(source: Str) -> Pattern {
   var parts = List<List<Token>>(), tokens = List<Token>(), is_escaped = false
@@ -24,7 +28,19 @@ pub fn Pattern.new(source: Str) -> Pattern {
 
   if is_escaped { push_literal(edit tokens, '\\') }
   parts.push(tokens)
-  Pattern { parts }
+  clue = longest_literal(parts[1..])
+  Pattern { parts, clue }
+}
+
+fn longest_literal(parts: [List<Token>]) -> Text {
+  var longest = ""
+  for tokens in parts {
+    for token in tokens {
+      if token is :literal(text) and text.size > longest.size { longest = text }
+    }
+  }
+
+  longest
 }
 
 fn push_literal(edit tokens: List<Token>, c: Char) {
@@ -50,6 +66,7 @@ pub fn Pattern.prefix_size(self, line: [u8]) -> Size? { @match_end(line, 1) }
 // it will go leaves the most room for the others, so there's no need to backtrack.
 fn Pattern.match_end(self, line: [u8], min_end: Size) -> Size? {
   var at = try match_at(@parts[0], line, 0)
+  if not line[at..].contains(@clue) { return none }
   for index in 1..@parts.size {
     at = try search(@parts[index], line, at, if index == @parts.size - 1 { min_end } else { 0 })
   }

@@ -37,6 +37,8 @@ fn match_rest(
 ) -> Size? {
   var at = record_start, matched = quotation_start
   while matched < quotation.text.size {
+    decreases record.text.size - at + quotation.text.size - matched
+
     if record.text.get(at) == quotation.text[matched] {
       at += 1
       matched += 1
