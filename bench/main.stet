@@ -6,8 +6,10 @@ import random
 
 const size = 128 << 20
 const rules = Rules { headings: ["#", "* Column #"] }
-const quotation = "We will not abandon a single village"
-const last_speech = "\nThe Minister: We will [Interruption.] not aban-\ndon a single village.\n"
+const quotation = "E-mail me. We will not abandon a single village"
+
+const last_speech =
+  "\nThe Minister: E-mail me. We will [Interruption.] not aban-\ndon a single village.\n"
 
 const english = """
   the the the the of of to to and and that that in is a a I we it for on be not will have this with

@@ -105,3 +105,14 @@ test "quotations are found just where the plain version finds them" (seed: u32) 
     expect_same_matches(transcript, rules, quotation)
   }
 }
+
+test "hyphens and broken words match as in the plain version, however they're mixed" (seed: u32) {
+  var rng = random.new(seed)
+  parts: List<Text> = ["a", "a", "b", "-", "-\n", "\u{2212}", " "]
+  text = List.filled_by(60, _ => copy parts[rng.below(parts.size)]).join("")
+  transcript = Transcript.new(text)
+  for size in 1..10 {
+    quotation = List.filled_by(size, _ => copy parts[rng.below(parts.size)]).join("")
+    expect_same_matches(transcript, Rules {}, quotation)
+  }
+}

@@ -75,6 +75,11 @@ test "a broken word is found with or without a hyphen" {
   expect found("Ann: a well-\nknown fact", "wel-lknown") == []
 }
 
+test "a broken word may have its hyphen next to a minus sign" {
+  expect found("a-\u{2212}5", "a-\n\u{2212}5") == ["a-\u{2212}5"]
+  expect found("a-\n\u{2212}5", "a-\u{2212}5") == ["a-\n\u{2212}5"]
+}
+
 test "a hyphen within a line makes a different word" {
   expect found("Ann: I will re-sign", "I will resign") == []
   expect found("Ann: I will resign", "I will re-sign") == []

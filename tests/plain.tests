@@ -51,24 +51,24 @@ pub fn find(text: Str, rules: Rules, quotation: Str) -> List<Found>? {
   all_found
 }
 
+// Returns how much of the start of `record` reads as `wanted`, by trying every way to allow a
+// hyphen at a broken word.
 fn match_size(record: [Retained], wanted: [Retained]) -> Int? {
-  var size = 0
-  for at, each in wanted {
-    while at > 0
-        and wanted[at - 1].is_before_break
-        and each.byte != '-'
-        and record.get(size)?.byte == '-' {
-      size += 1
-    }
+  if wanted.is_empty() { return 0 }
+  if record.first()?.byte != wanted[0].byte { return none }
 
-    if record.get(size)?.byte == each.byte {
-      size += 1
-    } else if not (each.byte == '-' and size > 0 and record[size - 1].is_before_break) {
-      return none
+  if match_size(record[1..], wanted[1..]) is some(size) { return 1 + size }
+  if wanted[0].is_before_break and record.get(1)?.byte == '-' {
+    if match_size(record[2..], wanted[1..]) is some(size) { return 2 + size }
+  }
+
+  if record[0].is_before_break {
+    for skipped in 1..=run_size(wanted[1..], each => each.byte == '-') {
+      if match_size(record[1..], wanted[1 + skipped..]) is some(size) { return 1 + size }
     }
   }
 
-  size
+  none
 }
 
 fn describe(chars: [Char], roles: [Role], first: Int, end: Int) -> Found {
