@@ -51,3 +51,7 @@ test "every small pattern agrees with a matcher that backtracks" {
     }
   }
 }
+
+test "many stars don't make matching slow" {
+  expect not Pattern.new(".:*".repeat(40) + "#").matches(".:".repeat(500))
+}

@@ -134,12 +134,12 @@ fn mark_brackets(chars: [Char], rules: Rules, edit roles: [Role]) {
 }
 
 fn is_heading(heading: Str, line: [Char]) -> Bool {
-  ends(unicode.trim(heading).char_list(), line, 0).has(line.size)
+  ends(unicode.trim(heading).char_list(), line, [0]).has(line.size)
 }
 
 fn label_size(label: Label, line: [Char]) -> Int? {
   if label is :pattern(source) {
-    return ends(source.char_list(), line, 0).filter(n => n > 0).min()
+    return ends(source.char_list(), line, [0]).filter(n => n > 0).min()
   }
 
   colon = try line.find(':')
@@ -170,22 +170,25 @@ fn is_name_word(word: Str) -> Bool {
   word.chars.all(c => is_letter(c) or is_in(c, "0123456789.,'’-&/"))
 }
 
-// Returns the end of every way in which the pattern matches from `at`.
-fn ends(pattern: [Char], line: [Char], at: Int) -> List<Int> {
-  first = pattern.first() else return [at]
+// Returns the end of every way in which the pattern matches from any of `starts`.
+fn ends(pattern: [Char], line: [Char], starts: [Int]) -> List<Int> {
+  first = pattern.first() else return starts
+  earliest = starts.min() else return []
   if first == '*' {
-    return ends(pattern[1..], line, at)
-      + if at < line.size { ends(pattern, line, at + 1) } else { [] }
+    return ends(pattern[1..], line, List.filled_by(line.size + 1 - earliest, k => earliest + k))
   }
 
   if first == '#' or first.is_space() {
-    size = run_size(line[at..], c => if first == '#' { c.is_digit() } else { c.is_space() })
     repeats = run_size(pattern, c => if first == '#' { c == '#' } else { c.is_space() })
-    return if size > 0 { ends(pattern[repeats..], line, at + size) } else { [] }
+    return ends(pattern[repeats..], line, starts.filter_map(at => {
+      size = run_size(line[at..], c => if first == '#' { c.is_digit() } else { c.is_space() })
+      if size > 0 { some(at + size) } else { none }
+    }))
   }
 
   used = if first == '\\' and pattern.size > 1 { 2 } else { 1 }
-  if line.get(at) == pattern[used - 1] { ends(pattern[used..], line, at + 1) } else { [] }
+  matching = starts.filter(at => line.get(at) == pattern[used - 1])
+  ends(pattern[used..], line, matching.map(at => at + 1))
 }
 
 fn run_size<T>(items: [T], is_part: fn(T) -> Bool) -> Int {
