@@ -101,8 +101,9 @@ fn Scanner.read_line(
   line_end: Size,
   possible_brackets: [Size],
 ) {
-  var start = lines.skip_blanks(text, line_start)
-  line = unicode.trim(text[start..line_end])
+  visible = lines.without_indent(text[line_start..line_end])
+  var start = line_end - visible.size
+  line = unicode.trim(visible)
   if line.is_empty() { return }
 
   can_be_heading = @kind is :transcript or (line_start > 0 and line_end < text.size)

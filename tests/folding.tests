@@ -58,6 +58,8 @@ test "speakers' labels go" {
   expect folded("Mr. LEE of Ohio. I rise.", Rules { speakers: [:pattern("Mr. *.")] }) == "irise"
 }
 
+test "a byte order mark doesn't hide a label" { expect folded("\u{feff}Ann: Yes") == "yes" }
+
 test "brackets go with all that's in them" {
   expect folded("We [Hon. Members: “No!”] will [a [b]\nc] act (soon)") == "wewillactsoon"
   round = Rules { brackets: [Brackets { open: '(', close: ')' }] }

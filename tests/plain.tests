@@ -100,7 +100,7 @@ fn roles_of(chars: [Char], rules: Rules, is_quotation: Bool) -> List<Role> {
   for line_end in 0..=chars.size {
     if line_end < chars.size and not is_in(chars[line_end], line_ends) { continue }
     var start = line_start, end = line_end
-    while start < end and chars[start].is_space() { start += 1 }
+    while start < end and is_invisible(chars[start]) { start += 1 }
     while start < end and chars[end - 1].is_space() { end -= 1 }
     line = chars[start..end]
     label_sizes = rules.speakers.filter_map(label => label_size(label, line))
@@ -196,6 +196,8 @@ fn run_size<T>(items: [T], is_part: fn(T) -> Bool) -> Int {
 }
 
 fn is_in(c: Char, set: Str) -> Bool { set.chars.has(c) }
+
+fn is_invisible(c: Char) -> Bool { c.is_space() or unicode.category(c).label == "Cf" }
 
 fn is_letter(c: Char) -> Bool { unicode.category(c).label[0] is 'L' | 'M' }
 
