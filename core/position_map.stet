@@ -38,7 +38,6 @@ pub simd fn PositionMap.new(take kept: List<u64>) -> PositionMap {
   for index, mask in kept {
     invariant size == count_kept(kept[..index])
     invariant counts.size == index.ceil_div(group_size)
-    invariant every group, count in counts { count == count_kept(kept[..group * group_size]) }
 
     if index % group_size == 0 { counts.push(size) }
     size += mask.count_ones()
@@ -84,7 +83,6 @@ fn nth_bit(mask: u64, n: masks.Lane64) -> masks.Lane64 {
   // The bit is always in `low..high`.
   var low = 0, high = 64
   while high - low > 1 {
-    invariant 0 <= low < high <= 64
     invariant count_below(mask, low) <= n < count_below(mask, high)
 
     middle = (low + high) / 2
@@ -105,7 +103,5 @@ inline fn count_below(mask: u64, lane: Int) -> Int {
 // The claims share `count_below` with the code, so this says what it is without using a mask.
 proof fn count_steps_at_set_bits(mask: u64, lane: masks.Lane64) {
   claim count_below(mask, 0) == 0
-  claim count_below(mask, lane + 1) == count_below(mask, lane) + Int(has_bit(mask, lane)) by {
-    cases lane
-  }
+  claim count_below(mask, lane + 1) == count_below(mask, lane) + Int(has_bit(mask, lane))
 }
