@@ -5,6 +5,7 @@ pub module
 
 import unicode
 import ./core/folding { Folded }
+import ./core/index { Index }
 import ./core/layout { Layout }
 import ./core/rules as settings
 import ./core/search
@@ -37,12 +38,18 @@ EmptyQuotation is Shown {
 }
 
 // A transcript that has been folded, and can be searched any number of times.
-pub type Transcript { pub readonly original: Text, rules: Rules, layout: Layout, folded: Folded }
+pub type Transcript {
+  pub readonly original: Text,
+  rules: Rules,
+  layout: Layout,
+  folded: Folded,
+  index: Index,
+}
 
 pub fn Transcript.new(take original: Text, take rules: Rules = Rules {}) -> Transcript {
   skipped = layout.scan(original, rules, :transcript)
   folded = folding.fold(original, rules, skipped)
-  Transcript { original, rules, layout: skipped, folded }
+  Transcript { index: Index.new(folded.text), original, rules, layout: skipped, folded }
 }
 
 // Returns every place where one speaker said the quotation, in order. The quotation is folded by
@@ -60,7 +67,7 @@ pub fn Transcript.find(self, quotation: Str) -> List<Match> fails EmptyQuotation
   if wanted.text.is_empty() { fail EmptyQuotation {} }
 
   var matches = List<Match>()
-  for folded_span in search.occurrences(@folded, wanted) {
+  for folded_span in search.occurrences(@folded, @index, wanted) {
     span = @original_span(folded_span)
     turn = @layout.turn_of(span) else continue
     interruptions = @layout.insertions_in(span)

@@ -10,7 +10,7 @@ const rules = Rules { headings: ["#", "* Column #"] }
 // Returns 5 to 40 words that one speaker said, as a reporter would take them down.
 fn excerpt(record: Str, edit rng: random.Rng) -> List<Text> {
   count = 5 + rng.below(36)
-  loop {
+  for _ in 0..1000 {
     passage = record.bytes[rng.below(record.size - 2048)..][..2048].utf8_lossy()
     lines =
       passage.lines()[1..].filter(line => line.to_int() is none and not line.contains("Column"))
@@ -19,6 +19,8 @@ fn excerpt(record: Str, edit rng: random.Rng) -> List<Text> {
     words = said.words_n(count + 1)[..count].map(word => copy word)
     if not words.any(word => word.has(':')) { return words }
   }
+
+  panic("most passages have no label")
 }
 
 // A few are stock phrases, and a quarter have one word wrong.

@@ -1,29 +1,72 @@
 // Finds one folded text in another.
 
+import parallel
 import ./folding { Folded }
+import ./index { Index, segment_size }
 import ./layout { Span }
+
+// How many segments are worth handing to another core.
+const batch_size = 32
 
 // Returns every span of the record's folded text that reads as the quotation does, in order. They
 // may overlap, since an earlier one may turn out to cross a label, and mustn't hide a later one.
-pub fn occurrences(record: Folded, quotation: Folded) -> List<Span> {
+pub fn occurrences(record: Folded, record_index: Index, quotation: Folded) -> List<Span> {
   require not quotation.text.is_empty()
 
-  anchor = longest_exact_part(quotation)
-  anchor_bytes = quotation.text.bytes[anchor.start..anchor.end]
+  anchor = Anchor.new(quotation)
+  segments = record_index.candidates(anchor.bytes)
+  batches = parallel.filled_by(segments.size.ceil_div(batch_size), batch => {
+    search_segments(record, segments.chunk_up_to(batch, batch_size), quotation, anchor)
+  })
+
+  // Where hyphens are optional, anchors in two batches can lead back to the same start.
+  var spans = List<Span>()
+  for batch in batches {
+    next_start = if spans.last() is some(last) { last.start + 1 } else { 0 }
+    spans.extend(batch[batch.partition_point(span => span.start < next_start)..])
+  }
+
+  spans
+}
+
+// The part of a quotation that's searched for, and how far before it a match can start.
+type Anchor { bytes: [u8], min_lead: Size, max_lead: Size }
+
+fn Anchor.new(quotation: Folded) -> Anchor {
+  part = longest_exact_part(quotation)
 
   // Before the anchor, the record may lack any of the quotation's hyphens, or have one at any join.
-  min_lead = quotation.text.bytes[..anchor.start].count(byte => byte != '-')
-  max_lead = anchor.start + quotation.joins.count(join => join <= anchor.start)
+  Anchor {
+    bytes: quotation.text.bytes[part.start..part.end],
+    min_lead: quotation.text.bytes[..part.start].count(byte => byte != '-'),
+    max_lead: part.start + quotation.joins.count(join => join <= part.start),
+  }
+}
 
-  var spans = List<Span>(), next_anchor: Size = 0, next_start = 0
-  while record.text.bytes[next_anchor..].find_bytes(anchor_bytes) is some(distance) {
-    at = next_anchor + distance
-    for start in max(next_start, at - max_lead)..=at - min_lead {
-      if match_end(record, start, quotation) is some(end) { spans.push(Span { start, end }) }
-      next_start = start + 1
+// Returns the occurrences whose anchors start in these segments.
+fn search_segments(
+  record: Folded,
+  segments: [Size],
+  quotation: Folded,
+  anchor: Anchor,
+) -> List<Span> {
+  var spans = List<Span>(), next_start = 0
+  for segment in segments {
+    text = record.text.bytes.first_items((segment + 1) * segment_size + anchor.bytes.size - 1)
+    var next_anchor = segment * segment_size
+    while text[next_anchor..].find_bytes(anchor.bytes) is some(distance) {
+      at = next_anchor + distance
+      next_anchor = at + 1
+      if anchor.bytes.size == quotation.text.size {
+        spans.push(Span { start: at, end: at + anchor.bytes.size })
+        continue
+      }
+
+      for start in max(next_start, at - anchor.max_lead)..=at - anchor.min_lead {
+        if match_end(record, start, quotation) is some(end) { spans.push(Span { start, end }) }
+        next_start = start + 1
+      }
     }
-
-    next_anchor = at + 1
   }
 
   spans

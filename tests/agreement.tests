@@ -116,3 +116,12 @@ test "hyphens and broken words match as in the plain version, however they're mi
     expect_same_matches(transcript, Rules {}, quotation)
   }
 }
+
+// The search is divided at every 64 KiB of candidate segments.
+test "a match is found once, wherever the search is divided" {
+  text = "x".repeat((64 << 10) - each(2, 3, 4)) + "a-\naaa-aab-\nbbbbbbbbbbbbb"
+  transcript = Transcript.new(text)
+  for quotation in ["a-aa", "aab-bbbbbbbbbbbb"] {
+    expect_same_matches(transcript, Rules {}, quotation)
+  }
+}
