@@ -4,6 +4,7 @@
 pub module
 
 import unicode
+import ./core/classes { Classes }
 import ./core/folding { Folded }
 import ./core/index { Index }
 import ./core/layout { Layout }
@@ -40,7 +41,7 @@ EmptyQuotation is Shown {
 // A transcript that has been folded, and can be searched any number of times.
 pub type Transcript {
   pub readonly original: Text,
-  rules: Rules,
+  classes: Classes,
   layout: Layout,
   folded: Folded,
   index: Index,
@@ -48,8 +49,9 @@ pub type Transcript {
 
 pub fn Transcript.new(take original: Text, take rules: Rules = Rules {}) -> Transcript {
   skipped = layout.scan(original, rules, :transcript)
-  folded = folding.fold(original, rules, skipped)
-  Transcript { index: Index.new(folded.text), original, rules, layout: skipped, folded }
+  classes = Classes.new(rules)
+  folded = folding.fold(original, classes, skipped)
+  Transcript { index: Index.new(folded.text), original, classes, layout: skipped, folded }
 }
 
 // Returns every place where one speaker said the quotation, in order. The quotation is folded by
@@ -63,7 +65,7 @@ pub fn Transcript.find(self, quotation: Str) -> List<Match> fails EmptyQuotation
   }
 
   trimmed = unicode.trim(quotation)
-  wanted = folding.fold(trimmed, @rules, layout.scan(trimmed, @rules, :quotation))
+  wanted = folding.fold(trimmed, @classes, layout.scan(trimmed, @classes.rules, :quotation))
   if wanted.text.is_empty() { fail EmptyQuotation {} }
 
   var matches = List<Match>()

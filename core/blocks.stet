@@ -7,6 +7,14 @@ pub const block_size = 64
 
 pub type Block = [u8; block_size]
 
+pub inline fn load(bytes: [u8], at: Size) -> Block {
+  require at + block_size <= bytes.size
+
+  var block = [u8(0); block_size]
+  block.copy_from(bytes[at..at + block_size])
+  block
+}
+
 // Returns the block with this index. The last one is padded with zeros.
 pub inline fn block_at(bytes: [u8], index: Size) -> Block {
   rest = bytes[index * block_size..]
@@ -25,18 +33,56 @@ pub type ByteSet { bits: [u8; 32] }
 
 const single_bits: [u8; 8] = [1, 2, 4, 8, 16, 32, 64, 128]
 
+pub fn ByteSet.empty() -> ByteSet { ByteSet { bits: [0; 32] } }
+
 pub fn ByteSet.new(is_member: fn(u8) -> Bool) -> ByteSet {
-  var bits = [u8(0); 32]
+  var set = ByteSet.empty()
   for byte in 0..256 {
-    if is_member(u8(byte)) { bits[byte >> 3] |= single_bits[byte & 7] }
+    if is_member(u8(byte)) { set.add(u8(byte)) }
   }
 
-  ByteSet { bits }
+  set
 }
+
+pub fn ByteSet.add(edit self, byte: u8) { @bits[Int(byte >> 3)] |= single_bits[Int(byte & 7)] }
+
+pub fn ByteSet.remove(edit self, byte: u8) { @bits[Int(byte >> 3)] &= ~single_bits[Int(byte & 7)] }
 
 // Returns the mask of the block's bytes that are in the set.
 pub inline fn ByteSet.mask(self, block: Block) -> u64 {
   masks.bitmask_x64(k => @bits[Int(block[k] >> 3)] & single_bits[Int(block[k] & 7)] != 0)
+}
+
+// A bit for each character of two bytes, in quarters that are each small enough for a shuffle.
+pub type PairSet { quarters: [[u8; 64]; 4] }
+
+pub fn PairSet.new(is_member: fn(Char) -> Bool) -> PairSet {
+  var quarters = [[u8(0); 64]; 4]
+  for code in 0x80..0x800 {
+    if Char.of(u32(code)) is some(c) and is_member(c) {
+      quarters[code >> 9][(code >> 3) & 63] |= single_bits[code & 7]
+    }
+  }
+
+  PairSet { quarters }
+}
+
+pub fn PairSet.remove(edit self, c: Char) {
+  code = Int(c)
+  if code < 0x800 {
+    @quarters[code >> 9][(code >> 3) & 63] &= ~single_bits[code & 7]
+  }
+}
+
+// Returns the mask of the lanes where a member starts. `second` is the block one byte further on.
+pub inline fn PairSet.mask(self, first: Block, second: Block) -> u64 {
+  masks.bitmask_x64(k => {
+    at = Int(((first[k] & 7) << 3) | ((second[k] >> 3) & 7))
+    low = if first[k] & 8 == 0 { @quarters[0][at] } else { @quarters[1][at] }
+    high = if first[k] & 8 == 0 { @quarters[2][at] } else { @quarters[3][at] }
+    bits = if first[k] & 16 == 0 { low } else { high }
+    (first[k] & 0xe0 == 0xc0) & (bits & single_bits[Int(second[k] & 7)] != 0)
+  })
 }
 
 // For each mask of 8 lanes, the numbers of the lanes that it keeps, one in each byte.
@@ -53,39 +99,40 @@ fn list_kept_lanes() -> [u64; 256] {
   lanes
 }
 
-// Writes the bytes that `mask` keeps to the start of `out`, with ASCII letters in lower case, and
-// returns how many there are. What it leaves in the rest of `out` means nothing.
-pub inline fn compact_lower(block: Block, mask: u64, edit out: [u8]) -> Size {
-  require out.size == block_size
+// Moves the bytes that `mask` keeps from the block at `from` down to `to`, and returns where they
+// end. What it leaves between there and the end of the block means nothing.
+pub inline fn compact(edit bytes: [u8], from: Size, to: Size, mask: u64) -> Size {
+  require to <= from, from + block_size <= bytes.size
 
   // One shuffle packs two groups of 8 lanes, which keeps the table to 2 KB.
-  var size: Size = 0
+  var end = to
   for quarter in 0..4 {
     low = u8.wrap(mask >> (quarter * 16))
     high = u8.wrap(mask >> (quarter * 16 + 8))
     var row = [u8(0); 16], order = [u8(0); 16], packed = [u8(0); 16]
-    for k in 0..16 { row[k] = block[quarter * 16 + k].lower_ascii() }
+    for k in 0..16 { row[k] = bytes[from + quarter * 16 + k] }
     order.store_le64(0, kept_lanes[low])
     order.store_le64(8, kept_lanes[high] | 0x0808_0808_0808_0808)
     for k in 0..16 { packed[k] = row[Int(order[k] & 15)] }
 
-    out.store_le64(size, packed.load_le64(0))
-    size += low.count_ones()
-    out.store_le64(size, packed.load_le64(8))
-    size += high.count_ones()
+    bytes.store_le64(end, packed.load_le64(0))
+    end += low.count_ones()
+    bytes.store_le64(end, packed.load_le64(8))
+    end += high.count_ones()
   }
 
-  size
+  end
 }
 
 // Returns the mask of the lanes before this one.
 pub inline fn lanes_below(lane: masks.Lane64) -> u64 { (u64(1) << lane) - 1 }
 
-// Returns masks that keep every byte of a text of this size.
-pub fn full_masks(size: Size) -> List<u64> {
-  var kept = List.filled(size.ceil_div(block_size), u64.max_value())
+// Sets the masks to keep every byte of a text of this size.
+pub fn keep_all(edit kept: [u64], size: Size) {
+  require kept.size == size.ceil_div(block_size)
+
+  kept.fill(u64.max_value())
   if size % block_size != 0 { kept[size / block_size] = lanes_below(size % block_size) }
-  kept
 }
 
 // Clears the bits of the bytes in `start..end`.

@@ -45,12 +45,13 @@ fn char_before(text: [u8], at: Size) -> Char {
   '\n'
 }
 
-fn is_hyphen(c: Char) -> Bool { c is '-' | '\u{2010}' | '\u{2011}' }
+pub fn is_hyphen(c: Char) -> Bool { c is '-' | '\u{2010}' | '\u{2011}' }
 
 fn is_in_word(c: Char) -> Bool { c.is_digit() or is_letter(c) }
 
 // An accent or a vowel sign counts, since a word can be broken after one.
 pub fn is_letter(c: Char) -> Bool {
+  if Int(c) < 0x80 { return u8(Int(c)).is_letter() }
   unicode.is_letter(c) or unicode.category(c) is :nonspacing_mark | :spacing_mark | :enclosing_mark
 }
 
@@ -59,7 +60,7 @@ pub fn is_ignored(c: Char, rules: Rules) -> Bool {
   rules.ignore.chars.has(c) or (is_spacing_or_punctuation(c) and not rules.keep.chars.has(c))
 }
 
-fn is_spacing_or_punctuation(c: Char) -> Bool {
+pub fn is_spacing_or_punctuation(c: Char) -> Bool {
   match unicode.category(c) {
     :space_separator | :line_separator | :paragraph_separator | :control | :format => true
     :open_punctuation | :close_punctuation | :initial_punctuation | :final_punctuation => true
@@ -79,12 +80,3 @@ pub fn fold(c: Char) -> Char {
     folded => folded
   }
 }
-
-// True if `c` is a two-byte letter that folds to itself. Most of a Greek or Cyrillic text is, and
-// this table is much quicker than Unicode's.
-pub fn is_folded_letter(c: Char) -> Bool { Int(c) < folded_letters.size and folded_letters[Int(c)] }
-
-const folded_letters = List.filled_by(
-  0x800,
-  code => Char.of(u32(code)) is some(c) and code >= 0x80 and is_letter(c) and fold(c) == c,
-)

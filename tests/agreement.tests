@@ -2,11 +2,28 @@
 
 import quotefold { Brackets, Rules, Transcript }
 import random
+import ../core/classes { Classes }
+import ../core/folding
+import ../core/layout
 import ./plain
 
 const words: List<Text> = ["a", "b", "A", "no", "No", "Order", "of", "1", "25"]
-const letters: List<Text> = ["É", "é", "e\u{301}", "ẞ", "\u{212a}", "Ⱥ", "ⱥ", "𐐀", "議"]
-const marks: List<Text> = [".", ",", ":", "%", "|", "£", "’", "—", "\u{ad}", "\u{0}"]
+
+const letters: List<Text> = [
+  "É",
+  "é",
+  "e\u{301}",
+  "ẞ",
+  "\u{212a}",
+  "Ⱥ",
+  "ⱥ",
+  "𐐀",
+  "議",
+  "ſ",
+  "Βουλής",
+]
+
+const marks: List<Text> = [".", ",", ":", "%", "|", "£", "’", "—", "\u{ad}", "\u{0}", "«"]
 const spaces: List<Text> = [" ", " ", " ", "\t", "\u{a0}", "\n", "\n", "\n", "\r\n", "\r", "\u{c}"]
 const hyphens: List<Text> = ["-", "-", "-\n", "-\n", "- \r\n", "\u{2010}", "–", "\u{2212}"]
 const headings: List<Text> = ["\nPage 7\n", "\u{c} 12 May  Column 3 \r\n"]
@@ -32,6 +49,7 @@ const sample_rules: List<Rules> = [
   Rules { ..paged, brackets: many_brackets },
   Rules { ..paged, speakers: [:pattern("Q#"), :pattern("*: ")] },
   Rules { ignore: "|É%-", keep: "%’", keep_between_digits: ", " },
+  Rules { ignore: "λ", keep: "-", keep_between_digits: "«’a" },
 ]
 
 fn expect_same_folding(text: Str, rules: Rules) {
@@ -39,6 +57,16 @@ fn expect_same_folding(text: Str, rules: Rules) {
   expected = plain.fold(text, rules)
   expect transcript.folded_text().bytes == expected.map(each => each.byte)
   for at, retained in expected { expect transcript.original_offset(at) == retained.offset }
+
+  // A small text is folded in one chunk, so cut it up as a large one would be.
+  classes = Classes.new(rules)
+  skipped = layout.scan(text, rules, :transcript)
+  whole = folding.fold(text, classes, skipped)
+  for chunk_blocks in [1, 3] {
+    chunked = folding.fold(text, classes, skipped, chunk_blocks)
+    expect chunked.text == whole.text and chunked.map.kept == whole.map.kept
+    expect chunked.joins == whole.joins
+  }
 }
 
 test "any text folds and maps back as in the plain version, under any rules" (
@@ -69,6 +97,7 @@ test "every character of the common scripts folds as in the plain version" {
   var text = ""
   for code in 0..0x3100 { text.push_char(try Char.of(u32(code))) }
   expect_same_folding(text, Rules {})
+  expect_same_folding(text, Rules { ignore: "λΣ£-‐“", keep: "«—\u{a0}", keep_between_digits: "·…" })
 }
 
 // Returns a few characters from anywhere in the text.
