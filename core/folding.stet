@@ -1,5 +1,8 @@
-// Folds a text a chunk at a time, and joins the pieces.
+// Folds a text on all cores, a batch of chunks at a time. Meanwhile one core adds the last batch's
+// pieces to the folded text. Making a Text from bytes would instead take a pass of its own, on one
+// core, to check the UTF-8.
 
+import parallel
 import ./blocks { block_size }
 import ./classes { Classes }
 import ./layout { Layout }
@@ -17,19 +20,64 @@ pub fn Folded.has_join(self, at: Size) -> Bool {
   @joins.get(@joins.partition_point(join => join < at)) == at
 }
 
+const batch_size = 64
+
 // Tests make chunks small, so that their edges cut through everything.
 pub fn fold(text: Str, classes: Classes, skipped: Layout, chunk_blocks: Size = 512) -> Folded {
   require chunk_blocks > 0
 
   var kept = List.filled(text.size.ceil_div(block_size), u64(0))
-  var folded = "", joins = List<Size>(), piece = Piece.new()
+  var folded = "", joins = List<Size>()
   folded.reserve(text.size)
-  for chunk in 0..kept.size.ceil_div(chunk_blocks) {
-    start = chunk * chunk_blocks * block_size
-    piece.fold(text, start, classes, skipped, edit kept.chunk_up_to(chunk, chunk_blocks))
-    for join in piece.joins { joins.push(folded.size + join) }
-    folded.add(piece.text)
+  batch_blocks = chunk_blocks * batch_size
+  var ready = List<Piece>(), next = List<Piece>()
+  for first in 0..kept.size by batch_blocks {
+    edit batch = kept[first..].first_items(batch_blocks)
+    _ = parallel.both_complete(
+      () => append(edit folded, edit joins, ready),
+      () => fold_batch(
+        text,
+        first * block_size,
+        classes,
+        skipped,
+        chunk_blocks,
+        edit batch,
+        edit next,
+      ),
+    )
+    swap(edit ready, edit next)
   }
 
+  append(edit folded, edit joins, ready)
   Folded { text: folded, map: PositionMap.new(kept), joins }
+}
+
+fn fold_batch(
+  text: Str,
+  start: Size,
+  classes: Classes,
+  skipped: Layout,
+  chunk_blocks: Size,
+  edit kept: [u64],
+  edit pieces: List<Piece>,
+) {
+  count = kept.size.ceil_div(chunk_blocks)
+  pieces.grow_to(count, Piece.new())
+  pieces.truncate(count)
+  parallel.each_index(count, k => {
+    pieces[k].fold(
+      text,
+      start + k * chunk_blocks * block_size,
+      classes,
+      skipped,
+      edit kept.chunk_up_to(k, chunk_blocks),
+    )
+  })
+}
+
+fn append(edit text: Text, edit joins: List<Size>, pieces: [Piece]) {
+  for piece in pieces {
+    for join in piece.joins { joins.push(text.size + join) }
+    text.add(piece.text)
+  }
 }

@@ -93,6 +93,12 @@ test "every piece folds the same wherever the edge of a block cuts it" {
   }
 }
 
+test "a text of many batches folds as in the plain version" {
+  var rng = random.new(1), text = ""
+  while text.size < 30_000 { text.add(any_text(edit rng)) }
+  for rules in sample_rules { expect_same_folding(text, rules) }
+}
+
 test "every character of the common scripts folds as in the plain version" {
   var text = ""
   for code in 0..0x3100 { text.push_char(try Char.of(u32(code))) }
