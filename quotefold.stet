@@ -5,6 +5,7 @@ pub module
 
 import unicode
 import ./core/classes { Classes }
+import ./core/conventions { Conventions }
 import ./core/folding { Folded }
 import ./core/index { Index }
 import ./core/layout { Layout }
@@ -41,6 +42,7 @@ EmptyQuotation is Shown {
 // A transcript that has been folded, and can be searched any number of times.
 pub type Transcript {
   pub readonly original: Text,
+  conventions: Conventions,
   classes: Classes,
   layout: Layout,
   folded: Folded,
@@ -48,10 +50,18 @@ pub type Transcript {
 }
 
 pub fn Transcript.new(take original: Text, take rules: Rules = Rules {}) -> Transcript {
-  skipped = layout.scan(original, rules, :transcript)
+  conventions = Conventions.new(rules)
+  skipped = layout.scan(original, conventions, :transcript)
   classes = Classes.new(rules)
   folded = folding.fold(original, classes, skipped)
-  Transcript { index: Index.new(folded.text), original, classes, layout: skipped, folded }
+  Transcript {
+    index: Index.new(folded.text),
+    original,
+    conventions,
+    classes,
+    layout: skipped,
+    folded,
+  }
 }
 
 // Returns every place where one speaker said the quotation, in order. The quotation is folded by
@@ -65,7 +75,7 @@ pub fn Transcript.find(self, quotation: Str) -> List<Match> fails EmptyQuotation
   }
 
   trimmed = unicode.trim(quotation)
-  wanted = folding.fold(trimmed, @classes, layout.scan(trimmed, @classes.rules, :quotation))
+  wanted = folding.fold(trimmed, @classes, layout.scan(trimmed, @conventions, :quotation))
   if wanted.text.is_empty() { fail EmptyQuotation {} }
 
   var matches = List<Match>()

@@ -46,6 +46,10 @@ pub fn ByteSet.new(is_member: fn(u8) -> Bool) -> ByteSet {
 
 pub fn ByteSet.add(edit self, byte: u8) { @bits[Int(byte >> 3)] |= single_bits[Int(byte & 7)] }
 
+pub fn ByteSet.add_all(edit self, other: ByteSet) {
+  for k in 0..32 { @bits[k] |= other.bits[k] }
+}
+
 pub fn ByteSet.remove(edit self, byte: u8) { @bits[Int(byte >> 3)] &= ~single_bits[Int(byte & 7)] }
 
 // Returns the mask of the block's bytes that are in the set.

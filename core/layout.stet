@@ -2,11 +2,10 @@
 
 import masks
 import unicode
-import ./blocks { ByteSet, block_size }
+import ./blocks { block_size }
+import ./conventions { Conventions }
 import ./lines
-import ./names
-import ./pattern { Pattern }
-import ./rules { Brackets, Rules }
+import ./rules { Brackets }
 
 // The bytes from `start` up to, but not including, `end`.
 pub data Span { start: Size, end: Size } where start < end
@@ -42,39 +41,20 @@ pub fn Layout.insertions_in(self, span: Span) -> [Insertion] {
 // of "Order: sit down" would go unchecked, and "1984" would be taken for a page number.
 pub type TextKind = transcript | quotation
 
-pub simd fn scan(text: Str, rules: Rules, kind: TextKind) -> Layout {
-  var scanner = Scanner.new(rules, kind)
-  first_bytes = rules.brackets.flat_map(pair => ["{pair.open}"[0], "{pair.close}"[0]])
-  stops = ByteSet.new(byte => lines.line_ends.has(byte) or first_bytes.has(byte))
-
-  // Brackets wait for the end of their line, since those in a label or a heading don't count.
-  var line_start: Size = 0, possible_brackets = List<Size>()
-  for index in 0..text.size.ceil_div(block_size) {
-    var found = stops.mask(blocks.block_at(text, index))
-    while found != 0 {
-      at = index * block_size + masks.first_set_bit(found)
-      found = masks.clear_first_set_bit(found)
-      byte = text.get(at) else break  // The rest of the block is padding.
-      if lines.line_ends.has(byte) {
-        scanner.read_line(text, line_start, at, possible_brackets)
-        possible_brackets.clear()
-        line_start = at + 1
-      } else {
-        possible_brackets.push(at)
-      }
-    }
+pub fn scan(text: Str, conventions: Conventions, kind: TextKind) -> Layout {
+  var scanner = Scanner { kind, brackets: conventions.brackets.map(pair => BracketStack { pair }) }
+  var at: Size = 0, passed = List<Span>()
+  while at < text.size {
+    at = conventions.sieve.sift(text, at, edit passed)
+    for line in passed { scanner.read_line(text, line, conventions) }
+    passed.clear()
   }
 
-  scanner.read_line(text, line_start, text.size, possible_brackets)
   Layout { labels: take scanner.labels, insertions: take scanner.insertions }
 }
 
-type LabelMatcher = name_and_colon | pattern(Pattern)
-
 type Scanner {
   kind: TextKind,
-  speakers: List<LabelMatcher>,
-  headings: List<Pattern>,
   brackets: List<BracketStack>,
   labels: List<Span> = [],
   insertions: List<Insertion> = [],
@@ -84,43 +64,33 @@ type Scanner {
 // stray closing bracket would have to search the whole of it.
 type BracketStack { pair: Brackets, starts: List<Size> = [] }
 
-fn Scanner.new(rules: Rules, kind: TextKind) -> Scanner {
-  speakers = rules.speakers.map(label => match label {
-    :name_and_colon => LabelMatcher.name_and_colon
-    :pattern(source) => LabelMatcher.pattern(Pattern.new(source))
-  })
-
-  headings = rules.headings.map(source => Pattern.new(unicode.trim(source)))
-  Scanner { kind, speakers, headings, brackets: rules.brackets.map(pair => BracketStack { pair }) }
-}
-
-fn Scanner.read_line(
-  edit self,
-  text: Str,
-  line_start: Size,
-  line_end: Size,
-  possible_brackets: [Size],
-) {
-  visible = lines.without_indent(text[line_start..line_end])
-  var start = line_end - visible.size
+simd fn Scanner.read_line(edit self, text: Str, whole: Span, conventions: Conventions) {
+  visible = lines.without_indent(text[whole.start..whole.end])
+  var start = whole.end - visible.size
   line = unicode.trim(visible)
   if line.is_empty() { return }
 
-  can_be_heading = @kind is :transcript or (line_start > 0 and line_end < text.size)
+  can_be_heading = @kind is :transcript or (whole.start > 0 and whole.end < text.size)
 
   // A label outranks the rest, since whatever swallowed one would join two speakers' words.
-  if @kind is :transcript and @label_size(line) is some(size) {
+  if @kind is :transcript and conventions.label_size(line) is some(size) {
     @labels.push(Span { start, end: start + size })
     for edit stack in @brackets { stack.starts.clear() }
     start += size
-  } else if can_be_heading and @headings.any(pattern => pattern.matches(line)) {
+  } else if can_be_heading and conventions.is_heading(line) {
     span = Span { start, end: start + line.size }
     @insertions.push(Insertion { kind: :heading, span })
     return
   }
 
-  for at in possible_brackets {
-    if at >= start { @read_bracket(text, at) }
+  for block in start..whole.end by block_size {
+    var found = conventions.bracket_bytes.mask(blocks.block_at(text.bytes[block..], 0))
+    while found != 0 {
+      at = block + masks.first_set_bit(found)
+      if at >= whole.end { return }
+      @read_bracket(text, at)
+      found = masks.clear_first_set_bit(found)
+    }
   }
 }
 
@@ -144,17 +114,4 @@ fn Scanner.add_bracketed(edit self, span: Span) {
 
   while @insertions.last() is some(inner) and inner.span.start > span.start { @insertions.pop() }
   @insertions.push(Insertion { kind: :bracketed, span })
-}
-
-fn Scanner.label_size(self, line: Str) -> Size? {
-  for matcher in @speakers {
-    size = match matcher {
-      :name_and_colon => names.label_size(line)
-      :pattern(pattern) => pattern.prefix_size(line)
-    }
-
-    if size is not none { return size }
-  }
-
-  none
 }

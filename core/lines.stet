@@ -1,6 +1,7 @@
 // Says where a line ends, and what's blank within one.
 
 import unicode
+import ./blocks { ByteSet }
 
 // A form feed counts, since text taken from a PDF has one between its pages. CR LF is read as two
 // ends with an empty line between them, which no rule can tell from one.
@@ -26,5 +27,15 @@ pub fn is_at_line_end(text: [u8], start: Size) -> Bool {
 // otherwise hide the label that follows it.
 pub fn without_indent(line: Str) -> Str {
   if line.get(0) is some('!'..='~') { return line }
-  unicode.split_prefix_where(line, c => c.is_space() or unicode.category(c) is :format).1
+  unicode.split_prefix_where(line, is_invisible).1
 }
+
+fn is_invisible(c: Char) -> Bool { c.is_space() or unicode.category(c) is :format }
+
+// Every byte that an invisible character can start with, and some others.
+pub const indent_bytes = ByteSet.new(byte => match byte {
+  0..=0x7f => is_invisible(Char(byte))
+  0xc2..=0xdf =>
+    List.filled_by(64, k => u32(byte & 31) * 64 + u32(k)).filter_map(Char.of).any(is_invisible)
+  else => byte >= 0xe0
+})

@@ -1,6 +1,7 @@
 // The patterns that rules use to describe lines. `Rules` gives their syntax.
 
 import ./lines
+import ./sieve { Sieve }
 
 type Token = literal(Text) | number | blanks
 
@@ -54,6 +55,23 @@ fn push_literal(edit tokens: List<Token>, c: Char) {
 // A run takes all that it can, so a second one straight after it could never match.
 fn push_run(edit tokens: List<Token>, take run: Token) {
   if tokens.last() != run { tokens.push(run) }
+}
+
+// Has the sieve pass every line whose visible start the pattern can match.
+pub fn Pattern.add_to(self, edit sieve: Sieve) {
+  literal = longest_literal(@parts)
+  match @parts[0] {
+    [:literal(text), ..] => sieve.pass_starting(text[0])
+    _ if literal.size > 1 => sieve.pass_containing(literal)
+    [:number, ..] => {
+      for digit in "0123456789".bytes { sieve.pass_starting(digit) }
+    }
+    _ if literal.size == 1 => sieve.pass_containing(literal)
+    _ if @parts.any(tokens => tokens.has(:number)) => {
+      for digit in "0123456789".bytes { sieve.pass_containing([digit]) }
+    }
+    else => sieve.pass_all()
+  }
 }
 
 // True if the pattern matches the whole of `line`.

@@ -3,6 +3,7 @@
 import quotefold { Brackets, Rules, Transcript }
 import random
 import ../core/classes { Classes }
+import ../core/conventions { Conventions }
 import ../core/folding
 import ../core/layout
 import ./plain
@@ -60,7 +61,7 @@ fn expect_same_folding(text: Str, rules: Rules) {
 
   // A small text is folded in one chunk, so cut it up as a large one would be.
   classes = Classes.new(rules)
-  skipped = layout.scan(text, rules, :transcript)
+  skipped = layout.scan(text, Conventions.new(rules), :transcript)
   whole = folding.fold(text, classes, skipped)
   for chunk_blocks in [1, 3] {
     chunked = folding.fold(text, classes, skipped, chunk_blocks)
@@ -97,6 +98,22 @@ test "a text of many batches folds as in the plain version" {
   var rng = random.new(1), text = ""
   while text.size < 30_000 { text.add(any_text(edit rng)) }
   for rules in sample_rules { expect_same_folding(text, rules) }
+}
+
+// A short text never reaches the sieve's vector code.
+test "every kind of pattern finds its lines, wherever a block cuts them" {
+  source =
+    each("Page #", "#", "# Column", "#.", "*:", "* #", "* Columnar Page #", "* *", "*", `\ *`)
+  lines = ["Page 7", "12", "3 Column", "4.", "a:", "a Columnar Page 5", "b [c", "d] e"]
+  var text = ""
+  for indent in ["", "  ", " ".repeat(70), "\t", " \u{a0}", "\u{600}", "\u{feff}"] {
+    for line in lines {
+      for padding in 1..=3 { text.add("{"x".repeat(padding * 7)}\r\n{indent}{line}\n") }
+    }
+  }
+
+  expect_same_folding(text, Rules { speakers: [], headings: [source], brackets: [] })
+  expect_same_folding(text, Rules { speakers: [:pattern(source)] })
 }
 
 test "every character of the common scripts folds as in the plain version" {
