@@ -1,6 +1,7 @@
 // Finds the parts of a transcript that nobody spoke.
 
 import masks
+import parallel
 import unicode
 import ./blocks { block_size }
 import ./conventions { Conventions }
@@ -41,16 +42,78 @@ pub fn Layout.insertions_in(self, span: Span) -> [Insertion] {
 // of "Order: sit down" would go unchecked, and "1984" would be taken for a page number.
 pub type TextKind = transcript | quotation
 
-pub fn scan(text: Str, conventions: Conventions, kind: TextKind) -> Layout {
+// No bracket stays open past a label, so a transcript is cut at labels and scanned on all cores.
+// Tests make the parts small.
+pub fn scan(
+  text: Str,
+  conventions: Conventions,
+  kind: TextKind,
+  part_size: Size = 1 << 20,
+) -> Layout {
+  require part_size > 0
+
+  var cuts: List<Size> = [0]
+  if kind is :transcript {
+    found = parallel.filled_by(text.size / part_size, k => {
+      find_label_line(
+        text,
+        (k + 1) * part_size - part_size.ceil_div(16),
+        (k + 1) * part_size,
+        conventions,
+      )
+    })
+
+    cuts.append(found.filter_map(cut => cut))
+  }
+
+  cuts.push(text.size)
+  parts = parallel.filled_by(
+    cuts.size - 1,
+    k => scan_part(text[..cuts[k + 1]], cuts[k], conventions, kind),
+  )
+  (labels, insertions) =
+    parallel.both_complete(() => join_labels(parts), () => join_insertions(parts))
+  Layout { labels, insertions }
+}
+
+fn join_labels(parts: [Scanner]) -> List<Span> {
+  var all = List<Span>()
+  all.reserve_exact(parts.sum(part => part.labels.size))
+  for part in parts { all.extend(part.labels) }
+  all
+}
+
+fn join_insertions(parts: [Scanner]) -> List<Insertion> {
+  var all = List<Insertion>()
+  all.reserve_exact(parts.sum(part => part.insertions.size))
+  for part in parts { all.extend(part.insertions) }
+  all
+}
+
+// Returns the start of a line that has a label, if one follows a line end in `from..to`.
+fn find_label_line(text: Str, from: Size, to: Size, conventions: Conventions) -> Size? {
+  var start = from + text.bytes[from..to].find_in_or_end(lines.line_ends) + 1
+  while start <= to {
+    end = start + text.bytes[start..].find_in_or_end(lines.line_ends)
+    line = unicode.trim(lines.without_indent(text[start..end]))
+    if conventions.label_size(line) is not none { return start }
+    start = end + 1
+  }
+
+  none
+}
+
+// Scans from `start` to the end of `text`.
+fn scan_part(text: Str, start: Size, conventions: Conventions, kind: TextKind) -> Scanner {
   var scanner = Scanner { kind, brackets: conventions.brackets.map(pair => BracketStack { pair }) }
-  var at: Size = 0, passed = List<Span>()
+  var at = start, passed = List<Span>()
   while at < text.size {
     at = conventions.sieve.sift(text, at, edit passed)
     for line in passed { scanner.read_line(text, line, conventions) }
     passed.clear()
   }
 
-  Layout { labels: take scanner.labels, insertions: take scanner.insertions }
+  scanner
 }
 
 type Scanner {

@@ -61,7 +61,13 @@ fn expect_same_folding(text: Str, rules: Rules) {
 
   // A small text is folded in one chunk, so cut it up as a large one would be.
   classes = Classes.new(rules)
-  skipped = layout.scan(text, Conventions.new(rules), :transcript)
+  conventions = Conventions.new(rules)
+  skipped = layout.scan(text, conventions, :transcript)
+  for part_size in [1, 100] {
+    in_parts = layout.scan(text, conventions, :transcript, part_size)
+    expect in_parts.labels == skipped.labels and in_parts.insertions == skipped.insertions
+  }
+
   whole = folding.fold(text, classes, skipped)
   for chunk_blocks in [1, 3] {
     chunked = folding.fold(text, classes, skipped, chunk_blocks)
