@@ -9,6 +9,7 @@ import ./core/conventions { Conventions }
 import ./core/folding { Folded }
 import ./core/index { Index }
 import ./core/layout { Layout }
+import ./core/matches
 import ./core/rules as settings
 import ./core/search
 
@@ -17,20 +18,8 @@ pub type Label = settings.Label
 pub type Brackets = settings.Brackets
 pub type Span = layout.Span
 pub type InterruptionKind = layout.InsertionKind
-
-// A place where the quotation was said. Its texts are borrowed from the transcript.
-pub data Match {
-  // From the first character that matched to the last, in the original.
-  span: Span,
-  // What the original has there.
-  text: Str,
-  // The latest label before it, without its colon, or none if there isn't one.
-  speaker: Str?,
-  // The headings and bracketed passages that were skipped inside it, in order.
-  interruptions: List<Interruption>,
-}
-
-pub data Interruption { kind: InterruptionKind, span: Span, text: Str }
+pub type Match = matches.Match
+pub type Interruption = matches.Interruption
 
 // The rules left nothing of the quotation to look for.
 pub data EmptyQuotation {}
@@ -70,7 +59,7 @@ pub fn Transcript.find(self, quotation: Str) -> List<Match> fails EmptyQuotation
   from self
 
   // No match runs from one speaker's words into another's.
-  claim if succeeds {
+  tested claim if succeeds {
     every found in result { @is_in_one_turn(found.span) }
   }
 
@@ -78,16 +67,8 @@ pub fn Transcript.find(self, quotation: Str) -> List<Match> fails EmptyQuotation
   wanted = folding.fold(trimmed, @classes, layout.scan(trimmed, @conventions, :quotation))
   if wanted.text.is_empty() { fail EmptyQuotation {} }
 
-  var matches = List<Match>()
-  for folded_span in search.occurrences(@folded, @index, wanted) {
-    span = @original_span(folded_span)
-    turn = @layout.turn_of(span) else continue
-    interruptions = @layout.insertions_in(span)
-      .map(each => Interruption { kind: each.kind, span: each.span, text: @text_at(each.span) })
-    matches.push(Match { span, text: @text_at(span), speaker: @speaker(turn), interruptions })
-  }
-
-  matches
+  spans = search.occurrences(@folded, @index, wanted)
+  matches.describe(spans, @original, @folded.map, @layout)
 }
 
 spec fn Transcript.is_in_one_turn(self, span: Span) -> Bool {
@@ -103,18 +84,4 @@ pub fn Transcript.original_offset(self, folded_offset: Size) -> Size {
   claim @folded.map.pairs(folded_offset, result)
 
   @folded.map.original_offset(folded_offset)
-}
-
-fn Transcript.original_span(self, folded: Span) -> Span {
-  // A character that shrank when it was folded has more bytes after the last one that was retained.
-  var end = @original_offset(folded.end - 1) + 1
-  while end < @original.size and @original[end] is 0x80..=0xbf { end += 1 }
-  Span { start: @original_offset(folded.start), end }
-}
-
-fn Transcript.text_at(self, span: Span) -> Str { @original[span.start..span.end] }
-
-fn Transcript.speaker(self, turn: Size) -> Str? {
-  if turn == 0 { return none }
-  unicode.trim(unicode.trim(@text_at(@layout.labels[turn - 1])).trim_suffix(":"))
 }

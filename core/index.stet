@@ -15,6 +15,9 @@ const hash_count = 1 << hash_bits
 // How many grams a search asks about. A segment's filter runs this far into the next segment, so
 // that it has them all, however late in the segment the search's text starts.
 const max_grams = 8
+const overlap = max_grams * stride
+
+pub const cache_line = 64
 
 // Shorter texts take so little time to search that they aren't worth a group of rows.
 const min_indexed_size = 32 * segment_size
@@ -66,41 +69,64 @@ simd fn fill_group(text: [u8], edit rows: [Row]) {
 
 // Marks the grams of the segment that `text` starts with.
 inline fn add_grams(text: [u8], bit: u64, edit column: [u64; hash_count]) {
-  steps = segment_size / (stride * max_grams) + 1
-  if text.size >= steps * stride * max_grams + gram_size {
-    for step in 0..steps {
-      for k in 0..max_grams {
-        column[hash(text.load_le64((step * max_grams + k) * stride))] |= bit
-      }
-    }
-  } else {
+  if text.size < segment_size + overlap + gram_size {
     for at in 0..=text.size - gram_size by stride { column[hash(text.load_le64(at))] |= bit }
+    return
+  }
+
+  for line in 0..segment_size / cache_line {
+    text.prefetch(line * cache_line + segment_size)
+    for k in 0..cache_line / stride {
+      column[hash(text.load_le64(line * cache_line + k * stride))] |= bit
+    }
+  }
+
+  for k in 0..max_grams {
+    column[hash(text.load_le64(segment_size + k * stride))] |= bit
   }
 }
 
-// Returns the segments in which `wanted` may start, in order. It starts in no other.
-pub simd fn Index.candidates(self, wanted: [u8]) -> List<Size> {
-  if @rows.is_empty() or wanted.size < gram_size + stride - 1 {
-    return List.filled_by(@segment_count, segment => segment)
-  }
+// What to ask the index about a text.
+pub type Probe {
+  // For each of the first few bytes, since the indexed grams may start at any of them, the hashes
+  // of the grams from there on. It's none if the text is too short to have them.
+  hashes: [[Hash; max_grams]; stride]?,
+}
 
-  // The text's grams may start at any of the first few bytes. A short search repeats its grams.
+pub fn Probe.new(wanted: [u8]) -> Probe {
+  if wanted.size < gram_size + stride - 1 { return Probe { hashes: none } }
+
   var hashes: [[Hash; max_grams]; stride] = [[0; max_grams]; stride]
   for first in 0..stride {
-    count = (wanted.size - gram_size - first) / stride + 1
+    last = (wanted.size - gram_size - first) / stride
     for k in 0..max_grams {
-      hashes[first][k] = hash(wanted.load_le64(first + k % count * stride))
+      hashes[first][k] = hash(wanted.load_le64(first + min(k, last) * stride))
     }
   }
 
+  Probe { hashes }
+}
+
+pub fn Index.group_count(self) -> Size { @segment_count.ceil_div(group_segments) }
+
+// Returns the segments of these groups in which the probe's text may start, in order. It starts in
+// no other.
+pub simd fn Index.candidates(self, probe: Probe, first_group: Size, end_group: Size) -> List<Size> {
+  require first_group < end_group <= @group_count()
+
+  hashes = probe.hashes else return @all_segments(first_group, end_group)
+  if @rows.is_empty() { return @all_segments(first_group, end_group) }
+
   var segments = List<Size>()
-  for group in 0..@rows.size / hash_count {
+  for group in first_group..end_group {
     rows = @rows.chunk(group, hash_count)
     var possible = [u64(0); row_words]
     for first in 0..stride {
       var has_all = [u64.max_value(); row_words]
       for k in 0..max_grams {
-        for word in 0..row_words { has_all[word] &= rows[hashes[first][k]][word] }
+        @rows.prefetch((group + 1) * hash_count + hashes[first][k])
+        row = rows[hashes[first][k]]
+        for word in 0..row_words { has_all[word] &= row[word] }
       }
 
       for word in 0..row_words { possible[word] |= has_all[word] }
@@ -116,4 +142,9 @@ pub simd fn Index.candidates(self, wanted: [u8]) -> List<Size> {
   }
 
   segments
+}
+
+fn Index.all_segments(self, first_group: Size, end_group: Size) -> List<Size> {
+  first = first_group * group_segments
+  List.filled_by(min(end_group * group_segments, @segment_count) - first, k => first + k)
 }

@@ -5,9 +5,13 @@ fn noise(size: Size) -> List<u8> {
   List.filled_by(size, _ => u8(rng.below(256)))
 }
 
+fn candidates(index: Index, wanted: [u8]) -> List<Size> {
+  index.candidates(Probe.new(wanted), 0, index.group_count())
+}
+
 fn expect_listed(index: Index, text: [u8], start: Size) {
   for size in [1, 10, 11, 12, 14, 15, 38, 39, 40, 100] {
-    expect index.candidates(text[start..].first_items(size)).has(start / segment_size)
+    expect candidates(index, text[start..].first_items(size)).has(start / segment_size)
   }
 }
 
@@ -23,9 +27,9 @@ test "every segment of a large text is told from nearly all the others" {
   text = noise((group_segments + 70) * segment_size)
   index = Index.new(text)
   for segment in 0..text.size / segment_size {
-    candidates = index.candidates(text[segment * segment_size + segment..][..50])
-    expect candidates.has(segment) and candidates.is_sorted() and candidates.size <= 3
+    found = candidates(index, text[segment * segment_size + segment..][..50])
+    expect found.has(segment) and found.is_sorted() and found.size <= 3
   }
 }
 
-expect Index.new("").candidates("anything at all") == []
+expect Index.new("").group_count() == 0

@@ -34,8 +34,8 @@ pub fn Layout.turn_of(self, span: Span) -> Size? {
 
 // Returns the insertions that start within the span.
 pub fn Layout.insertions_in(self, span: Span) -> [Insertion] {
-  first = @insertions.partition_point(each => each.span.start < span.start)
-  @insertions[first..@insertions.partition_point(each => each.span.start < span.end)]
+  later = @insertions[@insertions.partition_point(each => each.span.start < span.start)..]
+  later[..later.find_where(each => each.span.start >= span.end) else later.size]
 }
 
 // A quotation has no labels, and its first and last lines are never headings. Otherwise the start

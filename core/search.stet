@@ -2,11 +2,11 @@
 
 import parallel
 import ./folding { Folded }
-import ./index { Index, segment_size }
+import ./index { Index, Probe, cache_line, segment_size }
 import ./layout { Span }
 
-// How many segments are worth handing to another core.
-const batch_size = 32
+// How many of the index's groups are worth handing to another core.
+const batch_size = 4
 
 // Returns every span of the record's folded text that reads as the quotation does, in order. They
 // may overlap, since an earlier one may turn out to cross a label, and mustn't hide a later one.
@@ -14,9 +14,12 @@ pub fn occurrences(record: Folded, record_index: Index, quotation: Folded) -> Li
   require not quotation.text.is_empty()
 
   anchor = Anchor.new(quotation)
-  segments = record_index.candidates(anchor.bytes)
-  batches = parallel.filled_by(segments.size.ceil_div(batch_size), batch => {
-    search_segments(record, segments.chunk_up_to(batch, batch_size), quotation, anchor)
+  probe = Probe.new(anchor.bytes)
+  groups = record_index.group_count()
+  batches = parallel.filled_by(groups.ceil_div(batch_size), batch => {
+    first = batch * batch_size
+    segments = record_index.candidates(probe, first, min(first + batch_size, groups))
+    search_segments(record, segments, quotation, anchor)
   })
 
   // Where hyphens are optional, anchors in two batches can lead back to the same start.
@@ -51,7 +54,13 @@ fn search_segments(
   anchor: Anchor,
 ) -> List<Span> {
   var spans = List<Span>(), next_start = 0
-  for segment in segments {
+  for k, segment in segments {
+    if segments.get(k + 1) is some(next) {
+      for at in 0..segment_size by cache_line {
+        record.text.bytes.prefetch(next * segment_size + at)
+      }
+    }
+
     text = record.text.bytes.first_items((segment + 1) * segment_size + anchor.bytes.size - 1)
     var next_anchor = segment * segment_size
     while text[next_anchor..].find_bytes(anchor.bytes) is some(distance) {
