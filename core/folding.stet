@@ -27,8 +27,7 @@ pub fn fold(text: Str, classes: Classes, skipped: Layout, chunk_blocks: Size = 5
   require chunk_blocks > 0
 
   var kept = List.filled(text.size.ceil_div(block_size), u64(0))
-  var folded = "", joins = List<Size>()
-  folded.reserve(text.size)
+  var folded = make_room(text, classes, skipped), joins = List<Size>()
   batch_blocks = chunk_blocks * batch_size
   var ready = List<Piece>(), next = List<Piece>()
   for first in 0..kept.size by batch_blocks {
@@ -80,4 +79,35 @@ fn append(edit text: Text, edit joins: List<Size>, pieces: [Piece]) {
     for join in piece.joins { joins.push(text.size + join) }
     text.add(piece.text)
   }
+}
+
+const page_size = 4096
+const pages_at_once = 1024
+
+// Returns an empty Text with room for the folded text. The system clears each page when it's first
+// written to, which would take one core longer than the others take to fold. So all of them first
+// write to the pages that are likely to be needed.
+fn make_room(text: Str, classes: Classes, skipped: Layout) -> Text {
+  var bytes = List.filled(text.size, u8(0))
+  if text.size > page_size * pages_at_once {
+    edit needed = bytes.first_items(estimate_size(text, classes, skipped))
+    needed.parallel_chunks(page_size * pages_at_once, (_, edit pages) => {
+      for at in 0..pages.size by page_size { pages[at] = 1 }
+    })
+  }
+
+  bytes.clear()
+  bytes.into_text() else panic("it's empty")
+}
+
+// Guesses the folded text's size from some samples. It aims low, so as not to waste memory.
+fn estimate_size(text: Str, classes: Classes, skipped: Layout) -> Size {
+  samples = 64
+  var piece = Piece.new(), kept = [u64(0); 8], size: Size = 0
+  for sample in 0..samples {
+    piece.fold(text, text.size / samples * sample, classes, skipped, edit kept)
+    size += piece.text.size
+  }
+
+  text.size / (samples * kept.size * block_size) * size / 100 * 97
 }
