@@ -7,7 +7,6 @@ import unicode
 import ./core/classes { Classes }
 import ./core/conventions { Conventions }
 import ./core/folding { Folded }
-import ./core/index { Index }
 import ./core/layout { Layout }
 import ./core/matches
 import ./core/rules as settings
@@ -35,7 +34,6 @@ pub type Transcript {
   classes: Classes,
   layout: Layout,
   folded: Folded,
-  index: Index,
 }
 
 pub fn Transcript.new(take original: Text, take rules: Rules = Rules {}) -> Transcript {
@@ -43,14 +41,7 @@ pub fn Transcript.new(take original: Text, take rules: Rules = Rules {}) -> Tran
   skipped = layout.scan(original, conventions, :transcript)
   classes = Classes.new(rules)
   folded = folding.fold(original, classes, skipped)
-  Transcript {
-    index: Index.new(folded.text),
-    original,
-    conventions,
-    classes,
-    layout: skipped,
-    folded,
-  }
+  Transcript { original, conventions, classes, layout: skipped, folded }
 }
 
 // Returns every place where one speaker said the quotation, in order. The quotation is folded by
@@ -67,7 +58,7 @@ pub fn Transcript.find(self, quotation: Str) -> List<Match> fails EmptyQuotation
   wanted = folding.fold(trimmed, @classes, layout.scan(trimmed, @conventions, :quotation))
   if wanted.text.is_empty() { fail EmptyQuotation {} }
 
-  spans = search.occurrences(@folded, @index, wanted)
+  spans = search.occurrences(@folded, wanted)
   matches.describe(spans, @original, @folded.map, @layout)
 }
 

@@ -89,14 +89,18 @@ pub inline fn PairSet.mask(self, first: Block, second: Block) -> u64 {
   })
 }
 
-// For each mask of 8 lanes, the numbers of the lanes that it keeps, one in each byte.
-const kept_lanes: [u64; 256] = list_kept_lanes()
+type Lane = u8 where it < 8
 
-fn list_kept_lanes() -> [u64; 256] {
-  var lanes = [u64(0); 256]
+// For each mask of 8 lanes, the numbers of the lanes that it keeps.
+const kept_lanes: [[Lane; 8]; 256] = list_kept_lanes()
+
+fn list_kept_lanes() -> [[Lane; 8]; 256] {
+  var lanes: [[Lane; 8]; 256] = [[0; 8]; 256]
   for mask in 0..256 {
-    for lane in reverse 0..8 {
-      if (mask >> lane) & 1 == 1 { lanes[mask] = (lanes[mask] << 8) | u64(lane) }
+    var count = 0
+    for lane in 0..8 {
+      lanes[mask][count] = u8(lane)
+      count += (mask >> lane) & 1
     }
   }
 
@@ -108,21 +112,15 @@ fn list_kept_lanes() -> [u64; 256] {
 pub inline fn compact(edit bytes: [u8], from: Size, to: Size, mask: u64) -> Size {
   require to <= from, from + block_size <= bytes.size
 
-  // One shuffle packs two groups of 8 lanes, which keeps the table to 2 KB.
-  var end = to
-  for quarter in 0..4 {
-    low = u8.wrap(mask >> (quarter * 16))
-    high = u8.wrap(mask >> (quarter * 16 + 8))
-    var row = [u8(0); 16], order = [u8(0); 16], packed = [u8(0); 16]
-    for k in 0..16 { row[k] = bytes[from + quarter * 16 + k] }
-    order.store_le64(0, kept_lanes[low])
-    order.store_le64(8, kept_lanes[high] | 0x0808_0808_0808_0808)
-    for k in 0..16 { packed[k] = row[Int(order[k] & 15)] }
-
-    bytes.store_le64(end, packed.load_le64(0))
-    end += low.count_ones()
-    bytes.store_le64(end, packed.load_le64(8))
-    end += high.count_ones()
+  var end = to, rest = mask
+  for group in 0..8 {
+    lanes = u8.wrap(rest)
+    rest >>= 8
+    var row = [u8(0); 8], packed = [u8(0); 8]
+    for k in 0..8 { row[k] = bytes[from + group * 8 + k] }
+    for k in 0..8 { packed[k] = row[Int(kept_lanes[lanes][k])] }
+    bytes[end..end + 8].copy_from(packed)
+    end += lanes.count_ones()
   }
 
   end

@@ -5,6 +5,7 @@
 import parallel
 import ./blocks { block_size }
 import ./classes { Classes }
+import ./index { Index }
 import ./layout { Layout }
 import ./pieces { Piece }
 import ./position_map { PositionMap }
@@ -12,6 +13,7 @@ import ./position_map { PositionMap }
 pub data Folded {
   text: Text,
   map: PositionMap,
+  index: Index,
   // The offsets in `text` at which a broken word was joined, in order.
   joins: List<Size>,
 } where text.size == map.size
@@ -48,7 +50,8 @@ pub fn fold(text: Str, classes: Classes, skipped: Layout, chunk_blocks: Size = 5
   }
 
   append(edit folded, edit joins, ready)
-  Folded { text: folded, map: PositionMap.new(kept), joins }
+  (map, index) = parallel.both_complete(() => PositionMap.new(kept.take()), () => Index.new(folded))
+  Folded { text: folded, map, index, joins }
 }
 
 fn fold_batch(

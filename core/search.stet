@@ -2,7 +2,7 @@
 
 import parallel
 import ./folding { Folded }
-import ./index { Index, Probe, cache_line, segment_size }
+import ./index { Probe, cache_line, segment_size }
 import ./layout { Span }
 
 // How many of the index's groups are worth handing to another core.
@@ -10,15 +10,15 @@ const batch_size = 4
 
 // Returns every span of the record's folded text that reads as the quotation does, in order. They
 // may overlap, since an earlier one may turn out to cross a label, and mustn't hide a later one.
-pub fn occurrences(record: Folded, record_index: Index, quotation: Folded) -> List<Span> {
+pub fn occurrences(record: Folded, quotation: Folded) -> List<Span> {
   require not quotation.text.is_empty()
 
   anchor = Anchor.new(quotation)
   probe = Probe.new(anchor.bytes)
-  groups = record_index.group_count()
+  groups = record.index.group_count()
   batches = parallel.filled_by(groups.ceil_div(batch_size), batch => {
     first = batch * batch_size
-    segments = record_index.candidates(probe, first, min(first + batch_size, groups))
+    segments = record.index.candidates(probe, first, min(first + batch_size, groups))
     search_segments(record, segments, quotation, anchor)
   })
 
