@@ -47,10 +47,12 @@ pub fn Conventions.new(rules: Rules) -> Conventions {
 }
 
 // Returns the size of the label that the line starts with, by the first rule that fits.
-pub fn Conventions.label_size(self, line: Str) -> Size? {
+pub fn Conventions.label_size(self, line: Str, edit known: names.Known) -> Size? {
+  from line
+
   for matcher in @speakers {
     size = match matcher {
-      :name_and_colon => names.label_size(line)
+      :name_and_colon => names.label_size(line, edit known)
       :pattern(pattern) => pattern.prefix_size(line)
     }
 

@@ -6,6 +6,7 @@ import unicode
 import ./blocks { block_size }
 import ./conventions { Conventions }
 import ./lines
+import ./names
 import ./rules { Brackets }
 
 // The bytes from `start` up to, but not including, `end`.
@@ -93,10 +94,11 @@ fn join_insertions(parts: [Scanner]) -> List<Insertion> {
 // Returns the start of a line that has a label, if one follows a line end in `from..to`.
 fn find_label_line(text: Str, from: Size, to: Size, conventions: Conventions) -> Size? {
   var start = from + text.bytes[from..to].find_in_or_end(lines.line_ends) + 1
+  var known = names.Known.new()
   while start <= to {
     end = start + text.bytes[start..].find_in_or_end(lines.line_ends)
     line = unicode.trim(lines.without_indent(text[start..end]))
-    if conventions.label_size(line) is not none { return start }
+    if conventions.label_size(line, edit known) is not none { return start }
     start = end + 1
   }
 
@@ -106,10 +108,10 @@ fn find_label_line(text: Str, from: Size, to: Size, conventions: Conventions) ->
 // Scans from `start` to the end of `text`.
 fn scan_part(text: Str, start: Size, conventions: Conventions, kind: TextKind) -> Scanner {
   var scanner = Scanner { kind, brackets: conventions.brackets.map(pair => BracketStack { pair }) }
-  var at = start, passed = List<Span>()
+  var at = start, passed = List<Span>(), known = names.Known.new()
   while at < text.size {
     at = conventions.sieve.sift(text, at, edit passed)
-    for line in passed { scanner.read_line(text, line, conventions) }
+    for line in passed { scanner.read_line(text, line, conventions, edit known) }
     passed.clear()
   }
 
@@ -127,7 +129,15 @@ type Scanner {
 // stray closing bracket would have to search the whole of it.
 type BracketStack { pair: Brackets, starts: List<Size> = [] }
 
-simd fn Scanner.read_line(edit self, text: Str, whole: Span, conventions: Conventions) {
+simd fn Scanner.read_line(
+  edit self,
+  text: Str,
+  whole: Span,
+  conventions: Conventions,
+  edit known: names.Known,
+) {
+  from text
+
   visible = lines.without_indent(text[whole.start..whole.end])
   var start = whole.end - visible.size
   line = unicode.trim(visible)
@@ -136,7 +146,7 @@ simd fn Scanner.read_line(edit self, text: Str, whole: Span, conventions: Conven
   can_be_heading = @kind is :transcript or (whole.start > 0 and whole.end < text.size)
 
   // A label outranks the rest, since whatever swallowed one would join two speakers' words.
-  if @kind is :transcript and conventions.label_size(line) is some(size) {
+  if @kind is :transcript and conventions.label_size(line, edit known) is some(size) {
     @labels.push(Span { start, end: start + size })
     for edit stack in @brackets { stack.starts.clear() }
     start += size

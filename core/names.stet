@@ -7,14 +7,36 @@ import ./characters { is_letter }
 const small_words =
   Set.of("of for the and to on hon d da de del der den di du la le van von al bin".words().list())
 
+// Some names that a text has had. The same few people speak again and again, and comparing a name
+// is much quicker than reading it.
+pub type Known { names: List<Str> = [] }
+
+const slot_bits = 9
+
+pub fn Known.new() -> Known { Known {} }
+
+fn Known.is_name(edit self, name: Str) -> Bool {
+  from name
+
+  @names.grow_to(1 << slot_bits, "")
+  ends = name.bytes.load_le64_padded() ^ name.bytes.last_items(8).load_le64_padded().rotate_left(29)
+  slot = Int(((ends +% u64(name.size)) *% 0x9e37_79b9_7f4a_7c15) >> (64 - slot_bits))
+  if @names[slot] == name { return true }
+  if not is_name(name) { return false }
+  @names[slot] = name
+  true
+}
+
 // Returns the size of the label that `line` starts with, colon included. Only words with capitals
 // count, so that a line such as "Members will recall this: …" is still read as speech.
-pub fn label_size(line: Str) -> Size? {
+pub fn label_size(line: Str, edit known: Known) -> Size? {
+  from line
+
   colon = try line.find(':')
   name = line[..colon]
   initial = try (name.strip_prefix("(") else name.trim_prefix("[")).chars.first()
   is_time = line[colon - 1].is_digit() and line.get(colon + 1) is some('0'..='9')
-  if unicode.is_upper(initial) and not is_time and is_name(name) { colon + 1 } else { none }
+  if unicode.is_upper(initial) and not is_time and known.is_name(name) { colon + 1 } else { none }
 }
 
 // Brackets may hold anything, such as a constituency or a party. A bracket that closes without

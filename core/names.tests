@@ -12,8 +12,10 @@ test "the labels of real records are recognized" {
     "North) (Con):",
   )
 
-  expect label_size(label) == label.size
-  expect label_size("{label} I say this: no") == label.size
+  var known = Known.new()
+  expect label_size(label, edit known) == label.size
+  line = "{label} I say this: no"
+  expect label_size(line, edit known) == label.size
 }
 
 test "speech with a colon in it isn't a label" {
@@ -27,5 +29,12 @@ test "speech with a colon in it isn't a label" {
     "Why? Simple: money",
   )
 
-  expect label_size(line) is none
+  var known = Known.new()
+  for _ in 0..2 { expect label_size(line, edit known) is none }
+}
+
+test "a known name doesn't vouch for speech that starts and ends as it does" {
+  var known = Known.new()
+  expect label_size("The Minister Ann Lee Again Today:", edit known) is not none
+  expect label_size("The Minister saw Lee Again Today:", edit known) is none
 }
