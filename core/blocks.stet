@@ -5,6 +5,9 @@ import masks
 
 pub const block_size = 64
 
+// How far ahead to ask for a text. The processor's own prefetching stops at each page.
+pub const prefetch_distance = 4096
+
 pub type Block = [u8; block_size]
 
 pub inline fn load(bytes: [u8], at: Size) -> Block {

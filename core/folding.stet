@@ -22,7 +22,7 @@ pub fn Folded.has_join(self, at: Size) -> Bool {
   @joins.get(@joins.partition_point(join => join < at)) == at
 }
 
-const batch_size = 64
+const batch_size = 32
 
 // Tests make chunks small, so that their edges cut through everything.
 pub fn fold(text: Str, classes: Classes, skipped: Layout, chunk_blocks: Size = 512) -> Folded {

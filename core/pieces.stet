@@ -104,7 +104,7 @@ simd fn classify(
   whole_windows = min(kept.size, max(text.size - 2, 0) / block_size)
   for block in 0..whole_windows {
     at = block * block_size
-    text.prefetch(at + 2048)
+    text.prefetch(at + blocks.prefetch_distance)
     lanes = classes.classify(
       text[at..at + window_size],
       edit kept[block],

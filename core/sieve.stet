@@ -52,7 +52,7 @@ pub fn Sieve.pass_all(edit self) { @first = ByteSet.new(_ => true) }
 pub simd fn Sieve.sift(self, text: [u8], start: Size, edit passed: List<Span>) -> Size {
   var at = start, line_start = start, starts_line: u64 = 1, is_passing: u64 = 0
   while line_start < start + stretch and at + block_size + max_distance <= text.size {
-    text.prefetch(at + 2048)
+    text.prefetch(at + blocks.prefetch_distance)
     block = blocks.load(text, at)
     ends = line_ends.mask(block)
     spaces = masks.bitmask_x64(k => block[k] == ' ')
