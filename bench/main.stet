@@ -42,10 +42,20 @@ fn measure_tiny() {
   )
 }
 
+// Every segment of the record has the start of this quotation.
+fn measure_long_quotation() {
+  transcript = Transcript.new(fill_with("ab"))
+  near_miss = "ab".repeat(250_000) + "bb" + "ab".repeat(250_000)
+  started = Clock.monotonic()
+  count = transcript.find(near_miss).size
+  Console.print("{count} of a long, repetitive quotation: find {Clock.monotonic() - started}")
+}
+
 fn fill_with(text: Str) -> Text { text.repeat(size / text.size) }
 
 fn main() {
   measure_tiny()
+  measure_long_quotation()
   measure("English", debates.generate(size, 30_000, _ => Language.english))
   measure("Greek", debates.generate(size, 30_000, _ => Language.greek))
   measure("Greek capitals", fill_with("Η ΒΟΥΛΗ ΤΩΝ ΕΛΛΗΝΩΝ ΨΗΦΙΖΕΙ ΤΟ ΝΟΜΟΣΧΕΔΙΟ\n"))

@@ -53,16 +53,17 @@ fn search_segments(
   quotation: Folded,
   anchor: Anchor,
 ) -> List<Span> {
-  var spans = List<Span>(), next_start = 0
-  for k, segment in segments {
-    if segments.get(k + 1) is some(next) {
-      for at in 0..segment_size by cache_line {
-        record.text.bytes.prefetch(next * segment_size + at)
-      }
+  var spans = List<Span>(), next_start = 0, k: Size = 0
+  while k < segments.size {
+    // Searching each of several close segments for a long anchor could read the same text in each.
+    var next_anchor = segments[k] * segment_size, end_of_run = next_anchor
+    while k < segments.size and segments[k] * segment_size < end_of_run + anchor.bytes.size {
+      end_of_run = (segments[k] + 1) * segment_size
+      k += 1
     }
 
-    text = record.text.bytes.first_items((segment + 1) * segment_size + anchor.bytes.size - 1)
-    var next_anchor = segment * segment_size
+    if segments.get(k) is some(next) { prefetch_segment(record.text, next) }
+    text = record.text.bytes.first_items(end_of_run + anchor.bytes.size - 1)
     while text[next_anchor..].find_bytes(anchor.bytes) is some(distance) {
       at = next_anchor + distance
       next_anchor = at + 1
@@ -79,6 +80,10 @@ fn search_segments(
   }
 
   spans
+}
+
+fn prefetch_segment(text: [u8], segment: Size) {
+  for at in 0..segment_size by cache_line { text.prefetch(segment * segment_size + at) }
 }
 
 // Returns the longest part that has to match byte for byte, as it has no optional hyphen in it.

@@ -2,6 +2,7 @@
 
 import quotefold { Brackets, Rules, Transcript }
 import random
+import ../bench/debates { Language }
 import ../core/classes { Classes }
 import ../core/conventions { Conventions }
 import ../core/folding
@@ -175,11 +176,38 @@ test "hyphens and broken words match as in the plain version, however they're mi
   }
 }
 
-// The search is divided at every 64 KiB of candidate segments.
-test "a match is found once, wherever the search is divided" {
+test "a match is found once, wherever a segment of the index cuts it" {
   text = "x".repeat((64 << 10) - each(2, 3, 4)) + "a-\naaa-aab-\nbbbbbbbbbbbbb"
   transcript = Transcript.new(text)
   for quotation in ["a-aa", "aab-bbbbbbbbbbbb"] {
     expect_same_matches(transcript, Rules {}, quotation)
+  }
+}
+
+// The search is divided at every 4 MiB of the folded text. Here anchors on both sides lead back to
+// the same start.
+test "a match is found once, wherever the search is divided among cores" {
+  said = "a-\naaa-aa"
+  offset = (4 << 20) - each(2, 3)
+  transcript = Transcript.new("x".repeat(offset) + said)
+  expect transcript.find("a-aa").map(found => found.span.start - offset)
+    == (try plain.find(said, Rules {}, "a-aa")).map(found => found.span.start)
+}
+
+test "debates that are long enough to be indexed are searched as in the plain version" {
+  set_time_limit(120s)
+
+  var rng = random.new(3)
+  text = debates.generate(100_000, 100, line => if line / 50 % 5 == 0 {
+    Language.greek
+  } else {
+    Language.english
+  })
+
+  transcript = Transcript.new(text, paged)
+  expect_same_matches(transcript, paged, debates.stock_phrases[1])
+  for size in [16, 30, 200] {
+    pasted = text.last_bytes(size + rng.below(text.size - size)).first_bytes(size)
+    expect_same_matches(transcript, paged, pasted)
   }
 }
