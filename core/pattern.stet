@@ -78,7 +78,9 @@ pub fn Pattern.add_to(self, edit sieve: Sieve) {
 pub fn Pattern.matches(self, line: [u8]) -> Bool { @match_end(line, line.size) is not none }
 
 // Returns the size of the shortest start of `line` that matches and isn't empty.
-pub fn Pattern.prefix_size(self, line: [u8]) -> Size? { @match_end(line, 1) }
+pub fn Pattern.prefix_size(self, line: Str) -> Size? {
+  @match_end(line, (try line.chars.first()).utf8_size())
+}
 
 // Returns the earliest end of a match that's at `min_end` or later. Putting each part as early as
 // it will go leaves the most room for the others, so there's no need to backtrack.

@@ -58,6 +58,10 @@ test "speakers' labels go" {
   expect folded("Mr. LEE of Ohio. I rise.", Rules { speakers: [:pattern("Mr. *.")] }) == "irise"
 }
 
+test "a label that's only a star takes a whole character" {
+  expect folded("Éa\n議b\ncd", Rules { speakers: [:pattern("*")] }) == "abd"
+}
+
 test "a byte order mark doesn't hide a label" { expect folded("\u{feff}Ann: Yes") == "yes" }
 
 test "brackets go with all that's in them" {
