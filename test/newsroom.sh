@@ -1,0 +1,19 @@
+#!/bin/sh
+# Runs the newsroom's load through a real build, since `stet test` uses neither threads nor vector
+# instructions. The expected answers are those of the version that had one thread and no index.
+set -eu
+
+folder=$(mktemp -d)
+trap 'rm -rf "$folder"' EXIT
+
+expected='65310 matches, 65 interruptions
+250 absent, digest 593d5213d18cde11'
+
+stet build bench/newsroom.stet -o "$folder/newsroom"
+for cores in 1 4; do
+  answers=$(STET_CORES=$cores "$folder/newsroom")
+  if [ "$answers" != "$expected" ]; then
+    echo "On $cores cores, the answers were: $answers"
+    exit 1
+  fi
+done
