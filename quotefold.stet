@@ -50,8 +50,8 @@ pub fn Transcript.find(self, quotation: Str) -> List<Match> fails EmptyQuotation
   from self
 
   // No match runs from one speaker's words into another's.
-  tested claim if succeeds {
-    every found in result { @is_in_one_turn(found.span) }
+  claim if succeeds {
+    every found in result { matches.is_in_one_turn(@layout, found.span) }
   }
 
   trimmed = unicode.trim(quotation)
@@ -60,10 +60,6 @@ pub fn Transcript.find(self, quotation: Str) -> List<Match> fails EmptyQuotation
 
   spans = search.occurrences(@folded, wanted)
   matches.describe(spans, @original, @folded.map, @layout)
-}
-
-spec fn Transcript.is_in_one_turn(self, span: Span) -> Bool {
-  every label in @layout.labels { label.end <= span.start or span.end <= label.start }
 }
 
 // Returns what's left of the transcript, with its case folded and the ignored bytes removed.

@@ -19,6 +19,10 @@ pub data Match {
 
 pub data Interruption { kind: InsertionKind, span: Span, text: Str }
 
+pub spec fn is_in_one_turn(skipped: Layout, span: Span) -> Bool {
+  every label in skipped.labels { label.end <= span.start or span.end <= label.start }
+}
+
 // How many matches are worth handing to another core.
 const batch_size = 64
 
@@ -33,6 +37,7 @@ pub fn describe(
   skipped: Layout,
 ) -> List<Match> {
   from original
+  claim every found in result { is_in_one_turn(skipped, found.span) }
 
   batches = parallel.filled_by(folded_spans.size.ceil_div(batch_size), batch => {
     describe_batch(folded_spans.chunk_up_to(batch, batch_size), original, map, skipped)
@@ -52,6 +57,7 @@ simd fn describe_batch(
   skipped: Layout,
 ) -> List<Match> {
   from original
+  claim every found in result { is_in_one_turn(skipped, found.span) }
 
   starts = folded_spans.map(span => map.original_offset(span.start))
   for start in starts { original.bytes.prefetch(start) }
