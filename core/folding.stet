@@ -1,6 +1,6 @@
-// Folds a text on all cores, a batch of chunks at a time. Meanwhile one core adds the last batch's
-// pieces to the folded text. Making a Text from bytes would instead take a pass of its own, on one
-// core, to check the UTF-8.
+// Folds a text on all cores, a batch of chunks at a time. Meanwhile one core adds the previous
+// batch's pieces to the folded text. Making a Text from bytes would instead take a pass of its own,
+// on one core, to check the UTF-8.
 
 import parallel
 import ./blocks { block_size }

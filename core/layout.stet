@@ -72,23 +72,16 @@ pub fn scan(
     cuts.size - 1,
     k => scan_part(text[..cuts[k + 1]], cuts[k], conventions, kind),
   )
-  (labels, insertions) =
-    parallel.both_complete(() => join_labels(parts), () => join_insertions(parts))
+
+  var labels = List<Span>(), insertions = List<Insertion>()
+  labels.reserve_exact(parts.sum(part => part.labels.size))
+  insertions.reserve_exact(parts.sum(part => part.insertions.size))
+  for part in take parts {
+    labels.extend(part.labels)
+    insertions.extend(part.insertions)
+  }
+
   Layout { labels, insertions }
-}
-
-fn join_labels(parts: [Scanner]) -> List<Span> {
-  var all = List<Span>()
-  all.reserve_exact(parts.sum(part => part.labels.size))
-  for part in parts { all.extend(part.labels) }
-  all
-}
-
-fn join_insertions(parts: [Scanner]) -> List<Insertion> {
-  var all = List<Insertion>()
-  all.reserve_exact(parts.sum(part => part.insertions.size))
-  for part in parts { all.extend(part.insertions) }
-  all
 }
 
 // Returns the start of a line that has a label, if one follows a line end in `from..to`.

@@ -48,7 +48,7 @@ pub fn Piece.fold(
   count = classify(text.bytes[start..], classes, edit kept, edit bytes, edit @undecided)
   decide(text, start, classes, @undecided[..count], edit kept, edit bytes, edit @joins)
 
-  // The last chunk's piece has all of a character that runs on into this one, but not its masks.
+  // The piece before has all of a character that runs on into this chunk, but its bits are here.
   first_mask = kept[0]
   own_start = next_boundary(text, start)
   kept[0] &= ~lanes_below(own_start - start)
