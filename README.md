@@ -68,9 +68,24 @@ A hyphen after a letter at the end of a line is a broken word, which is found wi
 
 ## Speed
 
-Blocks of 64 bytes are classified and compacted by vector shuffles. Their masks, with a running count for every eight, are the position map, which is 14% of the original's size.
+`Transcript.new` and `find` use every idle core, and give the same answers on any number of them. Set `STET_CORES` to limit that. Inside a server's request they use one.
 
-bench/main.stet times 128 MiB of generated debates. On one core of a recent Xeon, English is folded in about 0.3 s and Greek in 0.7 s, and a sentence is looked up in 15 ms. The English takes about twice its size in memory, the original included. Texts of nothing but brackets, labels or broken words take up to 2.5 s, and 13 times their size.
+| Step | How | Where |
+|-|-|-|
+| Find labels, headings and brackets | A vector sieve picks out the few lines worth reading. | core/sieve.stet, core/layout.stet |
+| Fold | Blocks of 64 bytes are classified and compacted by vector shuffles. Their masks, with a running count for every eight, are the position map, which is 14% of the original's size. | core/classes.stet, core/pieces.stet, core/folding.stet |
+| Look up | An index, an eighth of the folded text's size, says which 2 KB segments may have the quotation. It needs 11 folded bytes in a row with no hyphen or broken word, and otherwise the whole text is searched. | core/index.stet, core/search.stet |
+
+bench/newsroom.stet folds 128 MiB of generated debates, a tenth of them in Greek, and looks up 200 quotations. On a recent Xeon:
+
+| | Four cores | One core |
+|-|-|-|
+| Folding | 50 ms | 150 ms |
+| 200 lookups, with 13,000 matches | 11 ms | 33 ms |
+
+Its peak memory is about 2.2 times the record's size, the record included.
+
+bench/main.stet times the unusual cases. A tiny record is folded or searched in 1 or 2 µs, and one short word is looked up in 128 MiB in 4 ms. Japanese is folded in about 0.3 s. Texts of nothing but brackets, labels or broken words take up to 1.7 s, and 12 times their size.
 
 ## What's proved, and what's tested
 
@@ -80,4 +95,4 @@ bench/main.stet times 128 MiB of generated debates. On one core of a recent Xeon
 
 **Checked at run time,** once for each transcript: the labels are in order, and so are the interruptions, and the folded text is valid UTF-8 with one byte for each bit that's set in the masks.
 
-**Only tested,** by examples and against the plain version in tests/plain.tests: the folded text and each byte's offset, the hyphen rule, that every match is found and nothing else, its speaker and interruptions, and that no input causes a panic.
+**Only tested,** by examples and against the plain version in tests/plain.tests: the folded text and each byte's offset, the hyphen rule, that every match is found and nothing else (which includes that the index hides none), its speaker and interruptions, and that no input causes a panic. test/newsroom.sh checks the answers for the whole 128 MiB, on one core and on four.
