@@ -194,6 +194,13 @@ test "a match is found once, wherever the search is divided among cores" {
     == (try plain.find(said, Rules {}, "a-aa")).map(found => found.span.start)
 }
 
+test "a match that starts at the last byte before the search is divided is found" {
+  said = "we will not abandon a single village"
+  start = (4 << 20) - 1
+  transcript = Transcript.new("x".repeat(start) + said)
+  expect transcript.find(said).map(found => found.span.start) == [start]
+}
+
 test "debates that are long enough to be indexed are searched as in the plain version" {
   set_time_limit(120s)
 
