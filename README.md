@@ -95,4 +95,4 @@ bench/main.stet times the unusual cases. A tiny record is folded or searched in 
 
 **Checked at run time,** once for each transcript: the labels are in order, and so are the interruptions, and the folded text is valid UTF-8 with one byte for each bit that's set in the masks.
 
-**Only tested,** by examples and against the plain version in tests/plain.tests: the folded text and each byte's offset, the hyphen rule, that every match is found and nothing else (which includes that the index hides none), its speaker and interruptions, and that no input causes a panic. test/newsroom.sh checks the answers for the whole 128 MiB, on one core and on four.
+**Only tested,** by examples and against the plain version in tests/plain.stet: the folded text and each byte's offset, the hyphen rule, that every match is found and nothing else (which includes that the index hides none), its speaker and interruptions, and that no input causes a panic. test/newsroom.sh checks the answers for the whole 128 MiB, on one core and on four.

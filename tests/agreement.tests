@@ -1,62 +1,18 @@
 // Compares the package with the plain version.
 
-import quotefold { Brackets, Rules, Transcript }
+import quotefold { Rules, Transcript }
 import random
 import ../bench/debates { Language }
 import ../core/classes { Classes }
 import ../core/conventions { Conventions }
 import ../core/folding
 import ../core/layout
+import ./awkward { any_excerpt, any_text, paged, pieces, sample_rules }
 import ./plain
-
-const words: List<Text> = ["a", "b", "A", "no", "No", "Order", "of", "1", "25"]
-
-const letters: List<Text> = [
-  "É",
-  "é",
-  "e\u{301}",
-  "ẞ",
-  "\u{212a}",
-  "Ⱥ",
-  "ⱥ",
-  "𐐀",
-  "議",
-  "ſ",
-  "Βουλής",
-]
-
-const marks: List<Text> = [".", ",", ":", "%", "|", "£", "’", "—", "\u{ad}", "\u{0}", "«"]
-const spaces: List<Text> = [" ", " ", " ", "\t", "\u{a0}", "\n", "\n", "\n", "\r\n", "\r", "\u{c}"]
-const hyphens: List<Text> = ["-", "-", "-\n", "-\n", "- \r\n", "\u{2010}", "–", "\u{2212}"]
-const headings: List<Text> = ["\nPage 7\n", "\u{c} 12 May  Column 3 \r\n"]
-const labels: List<Text> = ["\nAnn: ", "\n Mr de Bo (Ayr):", "\nQ1"]
-const brackets: List<Text> = ["[", "]", "(", ")", "【", "】", "*", "[Laughter.]"]
-const pieces = words + letters + marks + spaces + hyphens + headings + labels + brackets
-
-// Long enough to cross several groups of masks, and dense with whatever the rules mention.
-fn any_text(edit rng: random.Rng) -> Text {
-  var text = ""
-  for _ in 0..rng.below(400) { text.add(pieces[rng.below(pieces.size)]) }
-  text
-}
-
-const many_brackets = [('[', ']'), ('(', ')'), ('【', '】'), ('*', '*')].map(
-  ((open, close)) => Brackets { open, close }
-)
-
-const paged = Rules { headings: ["Page #", "#", "* Column #"] }
-
-const sample_rules: List<Rules> = [
-  paged,
-  Rules { ..paged, brackets: many_brackets },
-  Rules { ..paged, speakers: [:pattern("Q#"), :pattern("*: ")] },
-  Rules { ignore: "|É%-", keep: "%’", keep_between_digits: ", " },
-  Rules { ignore: "λ", keep: "-", keep_between_digits: "«’a" },
-]
 
 fn expect_same_folding(text: Str, rules: Rules) {
   transcript = Transcript.new(text, rules)
-  expected = plain.fold(text, rules)
+  expected = plain.Record.new(text, rules).retained
   expect transcript.folded_text().bytes == expected.map(each => each.byte)
   for at, retained in expected { expect transcript.original_offset(at) == retained.offset }
 
@@ -130,26 +86,14 @@ test "every character of the common scripts folds as in the plain version" {
   expect_same_folding(text, Rules { ignore: "λΣ£-‐“", keep: "«—\u{a0}", keep_between_digits: "·…" })
 }
 
-// Returns a few characters from anywhere in the text.
-fn any_excerpt(text: Str, edit rng: random.Rng) -> Text {
-  chars = text.char_list()
-  chars[rng.below(chars.size + 1)..].first_items(1 + rng.below(1 << rng.below(7)))
-    .map(c => "{c}")
-    .join("")
-}
-
 fn expect_same_matches(transcript: Transcript, rules: Rules, quotation: Str) {
-  expected = plain.find(transcript.original, rules, quotation)
+  expected = plain.Record.new(transcript.original, rules).find(quotation)
   matches = transcript.find(quotation) catch _ {
     expect expected is none
     return
   }
 
-  expect expected == matches.map(found => plain.Found {
-    span: found.span,
-    speaker: found.speaker,
-    interruptions: found.interruptions.map(each => (each.kind, each.span)),
-  })
+  expect expected == matches.map(found => plain.Found.of(found))
 }
 
 test "quotations are found just where the plain version finds them" (seed: u32) {
@@ -191,7 +135,7 @@ test "a match is found once, wherever the search is divided among cores" {
   offset = (4 << 20) - each(2, 3)
   transcript = Transcript.new("x".repeat(offset) + said)
   expect transcript.find("a-aa").map(found => found.span.start - offset)
-    == (try plain.find(said, Rules {}, "a-aa")).map(found => found.span.start)
+    == (try plain.Record.new(said, Rules {}).find("a-aa")).map(found => found.span.start)
 }
 
 test "a match that starts at the last byte before the search is divided is found" {

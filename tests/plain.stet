@@ -1,7 +1,7 @@
 // A slow and obvious version of the package, written from the rules in README.md. It works on lists
 // of characters, and shares no code with the package.
 
-import quotefold { InterruptionKind, Label, Rules, Span }
+import quotefold { InterruptionKind, Label, Match, Rules, Span }
 import unicode
 
 // A byte of the folded text, with its offset in the original and the index of its character.
@@ -9,43 +9,57 @@ pub data Retained { byte: u8, offset: Int, char_index: Int, is_before_break: Boo
 
 pub data Found { span: Span, speaker: Text?, interruptions: List<(InterruptionKind, Span)> }
 
+pub fn Found.of(found: Match) -> Found {
+  Found {
+    span: found.span,
+    speaker: found.speaker,
+    interruptions: found.interruptions.map(each => (each.kind, each.span)),
+  }
+}
+
 const hyphens = "-\u{2010}\u{2011}"
 const line_ends = "\n\r\u{c}"
 
-pub fn fold(text: Str, rules: Rules, is_quotation: Bool = false) -> List<Retained> {
+pub type Record {
+  rules: Rules,
+  chars: List<Char>,
+  // The offset of each character, and then the text's size.
+  offsets: List<Int>,
+  roles: List<Role>,
+  pub readonly retained: List<Retained>,
+}
+
+pub fn Record.new(text: Str, rules: Rules, is_quotation: Bool = false) -> Record {
   chars = text.char_list()
   roles = roles_of(chars, rules, is_quotation)
-  var retained = List<Retained>(), offset = 0
+  var retained = List<Retained>(), offsets: List<Int> = [0]
   for at, c in chars {
     if roles[at] is :spoken and breaks_word(chars, at) {
       if edit retained.last() is some(last) { last.is_before_break = true }
     } else if roles[at] is :spoken and is_kept(chars, at, rules) {
       for k, byte in lower(c).bytes {
-        retained.push(Retained { byte, offset: offset + k, char_index: at })
+        retained.push(Retained { byte, offset: offsets[at] + k, char_index: at })
       }
     }
 
-    offset += c.utf8_size()
+    offsets.push(offsets[at] + c.utf8_size())
   }
 
-  retained
+  Record { rules, chars, offsets, roles, retained }
 }
 
 // Returns none if there's nothing in the quotation to look for.
-pub fn find(text: Str, rules: Rules, quotation: Str) -> List<Found>? {
-  wanted = fold(unicode.trim(quotation), rules, is_quotation: true)
+pub fn Record.find(self, quotation: Str) -> List<Found>? {
+  wanted = Record.new(unicode.trim(quotation), @rules, is_quotation: true).retained
   if wanted.is_empty() { return none }
 
-  chars = text.char_list()
-  roles = roles_of(chars, rules, false)
-  record = fold(text, rules)
   var all_found = List<Found>()
-  for start in 0..record.size {
-    size = match_size(record[start..], wanted) else continue
-    first = record[start].char_index
-    end = record[start + size - 1].char_index + 1
-    if roles[first..end].any(role => role is :label(_)) { continue }
-    all_found.push(describe(chars, roles, first, end))
+  for start in 0..@retained.size {
+    size = match_size(@retained[start..], wanted) else continue
+    first = @retained[start].char_index
+    end = @retained[start + size - 1].char_index + 1
+    if @roles[first..end].any(role => role is :label(_)) { continue }
+    all_found.push(@describe(first, end))
   }
 
   all_found
@@ -71,25 +85,28 @@ fn match_size(record: [Retained], wanted: [Retained]) -> Int? {
   none
 }
 
-fn describe(chars: [Char], roles: [Role], first: Int, end: Int) -> Found {
-  var found = Found { span: span_of(chars, first, end), speaker: none, interruptions: [] }
-  for at, role in roles[..end] {
-    if role is :spoken or roles.get(at - 1) == role { continue }
-    part_end = at + run_size(roles[at..], other => other == role)
-    if role is :label(_) {
-      label = chars[at..part_end].map(c => "{c}").join("")
-      found.speaker = unicode.trim(unicode.trim(label).trim_suffix(":"))
-    } else if at > first {
-      kind: InterruptionKind = if role is :heading(_) { :heading } else { :bracketed }
-      found.interruptions.push((kind, span_of(chars, at, part_end)))
-    }
+fn Record.describe(self, first: Int, end: Int) -> Found {
+  var found = Found { span: @span_of(first, end), speaker: none, interruptions: [] }
+  if @roles[..first].last_where(role => role is :label(_)) is some(:label(start)) {
+    label = Text.from_chars(@chars[start..@part_end(start)])
+    found.speaker = unicode.trim(unicode.trim(label).trim_suffix(":"))
+  }
+
+  for at in first + 1..end {
+    if @roles[at] is :spoken or @roles[at] == @roles[at - 1] { continue }
+    kind: InterruptionKind = if @roles[at] is :heading(_) { :heading } else { :bracketed }
+    found.interruptions.push((kind, @span_of(at, @part_end(at))))
   }
 
   found
 }
 
-fn span_of(chars: [Char], first: Int, end: Int) -> Span {
-  Span { start: chars[..first].sum(c => c.utf8_size()), end: chars[..end].sum(c => c.utf8_size()) }
+fn Record.part_end(self, start: Int) -> Int {
+  start + run_size(@roles[start..], role => role == @roles[start])
+}
+
+fn Record.span_of(self, first: Int, end: Int) -> Span {
+  Span { start: @offsets[first], end: @offsets[end] }
 }
 
 // What a character is part of, with the index of that part's first character.
