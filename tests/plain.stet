@@ -67,6 +67,7 @@ pub fn Record.find(self, quotation: Str) -> List<Found>? {
 
 // Returns how much of the start of `record` reads as `wanted`, by trying every way to allow a
 // hyphen at a broken word.
+// allow(may-not-terminate): each call has less of the quotation left.
 fn match_size(record: [Retained], wanted: [Retained]) -> Int? {
   if wanted.is_empty() { return 0 }
   if record.first()?.byte != wanted[0].byte { return none }
@@ -188,6 +189,7 @@ fn is_name_word(word: Str) -> Bool {
 }
 
 // Returns the end of every way in which the pattern matches from any of `starts`.
+// allow(may-not-terminate): each call has less of the pattern left.
 fn ends(pattern: [Char], line: [Char], starts: [Int]) -> List<Int> {
   first = pattern.first() else return starts
   earliest = starts.min() else return []
