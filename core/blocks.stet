@@ -36,7 +36,15 @@ pub type ByteSet { bits: [u8; 32] }
 
 const single_bits: [u8; 8] = [1, 2, 4, 8, 16, 32, 64, 128]
 
-pub fn ByteSet.empty() -> ByteSet { ByteSet { bits: [0; 32] } }
+pub fn ByteSet.empty() -> ByteSet {
+  claim every byte: u8 { not result.has(byte) }
+
+  ByteSet { bits: [0; 32] }
+}
+
+pub inline fn ByteSet.has(self, byte: u8) -> Bool {
+  @bits[Int(byte >> 3)] & single_bits[Int(byte & 7)] != 0
+}
 
 pub fn ByteSet.new(is_member: fn(u8) -> Bool) -> ByteSet {
   var set = ByteSet.empty()
@@ -47,7 +55,11 @@ pub fn ByteSet.new(is_member: fn(u8) -> Bool) -> ByteSet {
   set
 }
 
-pub fn ByteSet.add(edit self, byte: u8) { @bits[Int(byte >> 3)] |= single_bits[Int(byte & 7)] }
+pub fn ByteSet.add(edit self, byte: u8) {
+  claim every other: u8 { @has(other) == (other == byte or (old self).has(other)) }
+
+  @bits[Int(byte >> 3)] |= single_bits[Int(byte & 7)]
+}
 
 pub fn ByteSet.add_all(edit self, other: ByteSet) {
   for k in 0..32 { @bits[k] |= other.bits[k] }
@@ -57,7 +69,9 @@ pub fn ByteSet.remove(edit self, byte: u8) { @bits[Int(byte >> 3)] &= ~single_bi
 
 // Returns the mask of the block's bytes that are in the set.
 pub inline fn ByteSet.mask(self, block: Block) -> u64 {
-  masks.bitmask_x64(k => @bits[Int(block[k] >> 3)] & single_bits[Int(block[k] & 7)] != 0)
+  claim every k in 0..64 { has_bit(result, k) == @has(block[k]) }
+
+  masks.bitmask_x64(k => @has(block[k]))
 }
 
 // A bit for each character of two bytes, in quarters that are each small enough for a shuffle.

@@ -18,8 +18,12 @@ pub type Conventions {
   // It passes every line that has a label, a heading or a bracket.
   pub readonly sieve: Sieve,
 }
+  claim every byte in 0x80..0xc0 { not @bracket_bytes.has(u8(byte)) }
 
 pub fn Conventions.new(rules: Rules) -> Conventions {
+  claim never panics
+  claim terminates
+
   speakers = rules.speakers.map(label => match label {
     :name_and_colon => LabelMatcher.name_and_colon
     :pattern(source) => LabelMatcher.pattern(Pattern.new(source))
@@ -49,6 +53,9 @@ pub fn Conventions.new(rules: Rules) -> Conventions {
 // Returns the size of the label that the line starts with, by the first rule that fits.
 pub fn Conventions.label_size(self, line: Str, edit known: names.Known) -> Size? {
   from line
+  claim if result is some(size) { size > 0 and line.is_boundary(size) }
+  claim never panics
+  claim terminates
 
   for matcher in @speakers {
     size = match matcher {
@@ -63,5 +70,8 @@ pub fn Conventions.label_size(self, line: Str, edit known: names.Known) -> Size?
 }
 
 pub fn Conventions.is_heading(self, line: Str) -> Bool {
+  claim never panics
+  claim terminates
+
   @headings.any(pattern => pattern.matches(line))
 }

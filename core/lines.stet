@@ -2,15 +2,23 @@
 
 import unicode
 import ./blocks { ByteSet }
+import ./utf8
 
 // A form feed counts, since text taken from a PDF has one between its pages. CR LF is read as two
 // ends with an empty line between them, which no rule can tell from one.
 pub const line_ends = ascii_set("\n\r\u{c}")
 
 // Returns the offset of the first thing from `start` on that isn't a blank, or of the line's end.
-pub fn skip_blanks(text: [u8], start: Size) -> Size {
+pub fn skip_blanks(text: Str, start: Size) -> Size {
+  claim result == start or (result > start and text.is_boundary(result))
+
   var at = start
-  while text.decode_char(at) is some((c, width)) and c.is_space() and not line_ends.has(text[at]) {
+  while text.bytes.decode_char(at) is some((c, width))
+      and c.is_space()
+      and not line_ends.has(text[at]) {
+    invariant at == start or (at > start and text.is_boundary(at))
+
+    proof utf8.whole_char_at(text, at)
     at += width
   }
 
@@ -18,7 +26,7 @@ pub fn skip_blanks(text: [u8], start: Size) -> Size {
 }
 
 // True if there are only blanks from `start` to the end of its line.
-pub fn is_at_line_end(text: [u8], start: Size) -> Bool {
+pub fn is_at_line_end(text: Str, start: Size) -> Bool {
   next = text.get(skip_blanks(text, start)) else return true
   line_ends.has(next)
 }

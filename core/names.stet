@@ -31,6 +31,7 @@ fn Known.is_name(edit self, name: Str) -> Bool {
 // count, so that a line such as "Members will recall this: …" is still read as speech.
 pub fn label_size(line: Str, edit known: Known) -> Size? {
   from line
+  claim if result is some(size) { size > 0 and line.is_boundary(size) }
 
   colon = try line.find(':')
   name = line[..colon]

@@ -2,8 +2,10 @@
 
 import ./lines
 import ./sieve { Sieve }
+import ./utf8
 
-type Token = literal(Text) | number | blanks
+type Literal = Text where it.size > 0
+type Token = literal(Literal) | number | blanks
 
 pub type Pattern {
   // The parts between the stars.
@@ -75,28 +77,42 @@ pub fn Pattern.add_to(self, edit sieve: Sieve) {
 }
 
 // True if the pattern matches the whole of `line`.
-pub fn Pattern.matches(self, line: [u8]) -> Bool { @match_end(line, line.size) is not none }
+pub fn Pattern.matches(self, line: Str) -> Bool { @match_end(line, line.size) is not none }
 
 // Returns the size of the shortest start of `line` that matches and isn't empty.
 pub fn Pattern.prefix_size(self, line: Str) -> Size? {
-  @match_end(line, (try line.chars.first()).utf8_size())
+  claim if result is some(size) { size > 0 and line.is_boundary(size) }
+
+  (_, width) = try line.bytes.decode_char(0)
+  proof utf8.whole_char_at(line, 0)
+  @match_end(line, width)
 }
 
 // Returns the earliest end of a match that's at `min_end` or later. Putting each part as early as
 // it will go leaves the most room for the others, so there's no need to backtrack.
-fn Pattern.match_end(self, line: [u8], min_end: Size) -> Size? {
+fn Pattern.match_end(self, line: Str, min_end: Size) -> Size? {
+  proved require line.is_boundary(min_end)
+  claim if result is some(end) { end >= min_end and line.is_boundary(end) }
+
   var at = try match_at(@parts[0], line, 0)
-  if not line[at..].contains(@clue) { return none }
+  if not line.bytes[at..].contains(@clue) { return none }
   for index in 1..@parts.size {
+    invariant line.is_boundary(at)
+
     at = try search(@parts[index], line, at, if index == @parts.size - 1 { min_end } else { 0 })
   }
 
   if at >= min_end { at } else { none }
 }
 
-fn search(tokens: [Token], line: [u8], first_start: Size, min_end: Size) -> Size? {
-  var start = first_start
+fn search(tokens: [Token], line: Str, first_start: Size, min_end: Size) -> Size? {
+  proved require line.is_boundary(first_start), line.is_boundary(min_end)
+  claim if result is some(end) { line.is_boundary(end) }
+
+  var start: Int = first_start
   while start <= line.size {
+    invariant if tokens.is_empty() { start <= max(first_start, min_end) }
+
     if match_at(tokens, line, start) is some(end) and end >= min_end { return end }
 
     // Starting later in the same run would fail in the same way, and take quadratic time.
@@ -113,12 +129,21 @@ fn search(tokens: [Token], line: [u8], first_start: Size, min_end: Size) -> Size
 
 const digits = ascii_set("0123456789")
 
-fn match_at(tokens: [Token], line: [u8], start: Size) -> Size? {
+fn match_at(tokens: [Token], line: Str, start: Size) -> Size? {
+  proved require start <= line.size
+  claim if tokens.is_empty() { result == start }
+  claim if result is some(end) and not tokens.is_empty() { line.is_boundary(end) }
+
   var at = start
-  for token in tokens {
+  for done, token in tokens {
+    invariant if done == 0 { at == start } else { line.is_boundary(at) }
+
     end = match token {
-      :literal(text) => if line[at..].starts_with(text) { at + text.size } else { at }
-      :number => line.skip(at, digits)
+      :literal(text) => {
+        proof utf8_match(line, text, at)
+        if line.bytes[at..].starts_with(text) { at + text.size } else { at }
+      }
+      :number => line.bytes.skip(at, digits)
       :blanks => lines.skip_blanks(line, at)
     }
 
