@@ -20,6 +20,9 @@ pub inline fn load(bytes: [u8], at: Size) -> Block {
 
 // Returns the block with this index. The last one is padded with zeros.
 pub inline fn block_at(bytes: [u8], index: Size) -> Block {
+  require index * block_size <= bytes.size
+  claim every k in 0..64 { result[k] == (bytes.get(index * block_size + k) else 0) }
+
   rest = bytes[index * block_size..]
   var block = [u8(0); block_size]
   if rest.size >= block_size {

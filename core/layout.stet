@@ -2,15 +2,21 @@
 
 import masks
 import parallel
-import unicode
 import ./blocks { block_size }
 import ./conventions { Conventions }
 import ./lines
 import ./names
 import ./rules { Brackets }
+import ./sieve
+import ./utf8
 
 // The bytes from `start` up to, but not including, `end`.
 pub data Span { start: Size, end: Size } where start < end
+
+// True if the span is of whole characters of the text.
+pub spec fn Span.is_in(self, text: [u8]) -> Bool {
+  text.is_boundary(@start) and text.is_boundary(@end)
+}
 
 pub type InsertionKind = heading | bracketed
 pub data Insertion { kind: InsertionKind, span: Span }
@@ -18,6 +24,34 @@ pub data Insertion { kind: InsertionKind, span: Span }
 pub type Layout { pub readonly labels: List<Span>, pub readonly insertions: List<Insertion> }
   where every i in 1..labels.size { labels[i - 1].end <= labels[i].start },
     every i in 1..insertions.size { insertions[i - 1].span.end <= insertions[i].span.start }
+
+// True if each label and insertion is of whole characters of the text.
+pub spec fn Layout.fits(self, text: [u8]) -> Bool {
+  (every label in @labels { label.is_in(text) })
+    and every each in @insertions { each.span.is_in(text) }
+}
+
+// True if the labels are in order within `start..end`, and so are the insertions.
+spec fn are_within(
+  text: [u8],
+  labels: [Span],
+  insertions: [Insertion],
+  start: Int,
+  end: Int,
+) -> Bool {
+  (every i, label in labels {
+    start <= label.start
+      and label.end <= end
+      and label.is_in(text)
+      and every j in 0..i { labels[j].end <= label.start }
+  })
+    and every i, each in insertions {
+      start <= each.span.start
+        and each.span.end <= end
+        and each.span.is_in(text)
+        and every j in 0..i { insertions[j].span.end <= each.span.start }
+    }
+}
 
 // Returns the turn that holds all of the span, or none if it crosses a label. Turn 0 is whatever
 // comes before the first label, and each label starts the next.
@@ -52,19 +86,23 @@ pub fn scan(
   part_size: Size = 1 << 20,
 ) -> Layout {
   require part_size > 0
+  claim result.fits(text)
+  claim never panics
+  claim terminates
 
   var cuts: List<Size> = [0]
   if kind is :transcript {
     found = parallel.filled_by(text.size / part_size, k => {
-      find_label_line(
-        text,
-        (k + 1) * part_size - part_size.ceil_div(16),
-        (k + 1) * part_size,
-        conventions,
-      )
+      end = (k + 1) * part_size
+      find_label_line(text, end - part_size.ceil_div(16), end, conventions)
     })
 
-    cuts.append(found.filter_map(cut => cut))
+    for k, cut in found {
+      invariant cuts.size > 0 and cuts[0] == 0 and cuts[cuts.size - 1] <= k * part_size
+      invariant every i, each in cuts { text.is_boundary(each) and (i == 0 or cuts[i - 1] <= each) }
+
+      if cut is some(at) { cuts.push(at) }
+    }
   }
 
   cuts.push(text.size)
@@ -73,10 +111,24 @@ pub fn scan(
     k => scan_part(text[..cuts[k + 1]], cuts[k], conventions, kind),
   )
 
+  prove every k, part in parts {
+    are_within(text, part.labels, part.insertions, cuts[k], cuts[k + 1])
+  }
+
+  var label_count = 0, insertion_count = 0
+  for k, part in parts {
+    invariant 0 <= label_count <= cuts[k] and 0 <= insertion_count <= cuts[k]
+
+    label_count += part.labels.size
+    insertion_count += part.insertions.size
+  }
+
   var labels = List<Span>(), insertions = List<Insertion>()
-  labels.reserve_exact(parts.sum(part => part.labels.size))
-  insertions.reserve_exact(parts.sum(part => part.insertions.size))
-  for part in take parts {
+  labels.reserve_exact(label_count)
+  insertions.reserve_exact(insertion_count)
+  for k, part in take parts {
+    invariant are_within(text, labels, insertions, 0, cuts[k])
+
     labels.extend(part.labels)
     insertions.extend(part.insertions)
   }
@@ -86,13 +138,19 @@ pub fn scan(
 
 // Returns the start of a line that has a label, if one follows a line end in `from..to`.
 fn find_label_line(text: Str, from: Size, to: Size, conventions: Conventions) -> Size? {
-  var start = from + text.bytes[from..to].find_in_or_end(lines.line_ends) + 1
+  proved require from <= to <= text.size
+  claim if result is some(start) { from < start <= to and text.is_boundary(start) }
+
+  var end = from + text.bytes[from..to].find_in_or_end(lines.line_ends)
   var known = names.Known.new()
-  while start <= to {
-    end = start + text.bytes[start..].find_in_or_end(lines.line_ends)
-    line = unicode.trim(lines.without_indent(text[start..end]))
-    if conventions.label_size(line, edit known) is not none { return start }
+  while end < to {
+    invariant from <= end <= text.size and (end >= to or text[end] < 0x80)
+
+    proof utf8.whole_char_at(text, end)
     start = end + 1
+    end = start + text.bytes[start..].find_in_or_end(lines.line_ends)
+    line = lines.without_final_blanks(lines.without_indent(text[start..end]))
+    if conventions.label_size(line, edit known) is not none { return start }
   }
 
   none
@@ -100,14 +158,30 @@ fn find_label_line(text: Str, from: Size, to: Size, conventions: Conventions) ->
 
 // Scans from `start` to the end of `text`.
 fn scan_part(text: Str, start: Size, conventions: Conventions, kind: TextKind) -> Scanner {
+  proved require text.is_boundary(start)
+  claim are_within(text, result.labels, result.insertions, start, text.size)
+  claim result.labels.size <= text.size - start and result.insertions.size <= text.size - start
+
   var scanner = Scanner { kind, brackets: conventions.brackets.map(pair => BracketStack { pair }) }
   var at = start, passed = List<Span>(), known = names.Known.new()
   while at < text.size {
+    invariant start <= at and text.is_boundary(at) and passed.is_empty()
+    invariant scanner.has_read(text, start, at)
+    decreases text.size - at
+
+    spec sifted_from = at
     at = conventions.sieve.sift(text, at, edit passed)
-    for line in passed { scanner.read_line(text, line, conventions, edit known) }
+    for i, line in passed {
+      invariant scanner.has_read(text, start, if i == 0 { sifted_from } else { passed[i - 1].end })
+
+      scanner.read_line(text, line, conventions, edit known, proof_only(start))
+    }
+
     passed.clear()
   }
 
+  prove every i, label in scanner.labels { start + i < label.end }
+  prove every i, each in scanner.insertions { start + i < each.span.end }
   scanner
 }
 
@@ -122,20 +196,49 @@ type Scanner {
 // stray closing bracket would have to search the whole of it.
 type BracketStack { pair: Brackets, starts: List<Size> = [] }
 
+// True if all that it has found is in order within `start..end`, and no open bracket is in an
+// insertion.
+spec fn Scanner.has_read(self, text: [u8], start: Int, end: Int) -> Bool {
+  start <= end
+    and are_within(text, @labels, @insertions, start, end)
+    and every stack in @brackets { are_open(text, stack.starts, @insertions, start, end) }
+}
+
+spec fn are_open(
+  text: [u8],
+  starts: [Size],
+  insertions: [Insertion],
+  start: Int,
+  end: Int,
+) -> Bool {
+  every i, at in starts {
+    start <= at < end
+      and text.is_boundary(at)
+      and (every j in 0..i { starts[j] < at })
+      and every each in insertions { at < each.span.start or each.span.end <= at }
+  }
+}
+
 simd fn Scanner.read_line(
   edit self,
   text: Str,
   whole: Span,
   conventions: Conventions,
   edit known: names.Known,
+  part_start: ProofOnly<Size>,
 ) {
   from text
+  proved require whole.is_in(text), @has_read(text, part_start, whole.start)
+  claim @has_read(text, part_start, whole.end)
 
   visible = lines.without_indent(text[whole.start..whole.end])
   var start = whole.end - visible.size
-  line = unicode.trim(visible)
+  line = lines.without_final_blanks(visible)
   if line.is_empty() { return }
 
+  prove text.is_boundary(start) and text.bytes[start..whole.end] == visible
+  prove line.size <= visible.size and visible.bytes[..line.size] == line
+  prove text.is_boundary(start + line.size) by { utf8_match(text, line, start) }
   can_be_heading = @kind is :transcript or (whole.start > 0 and whole.end < text.size)
 
   // A label outranks the rest, since whatever swallowed one would join two speakers' words.
@@ -149,35 +252,101 @@ simd fn Scanner.read_line(
     return
   }
 
-  for block in start..whole.end by block_size {
-    var found = conventions.bracket_bytes.mask(blocks.block_at(text.bytes[block..], 0))
+  prove start <= whole.end and @has_read(text, part_start, start)
+  @read_brackets(text, start, whole.end, conventions, part_start)
+}
+
+inline fn Scanner.read_brackets(
+  edit self,
+  text: Str,
+  start: Size,
+  end: Size,
+  conventions: Conventions,
+  part_start: ProofOnly<Size>,
+) {
+  proved require start <= end, text.is_boundary(end), @has_read(text, part_start, start)
+  claim @has_read(text, part_start, end)
+
+  spec var read_to = start
+  for block in start..end by block_size {
+    invariant read_to <= end and @has_read(text, part_start, read_to)
+    invariant every i in block..read_to { is_continuation_byte(text, i) }
+
+    bytes = blocks.block_at(text.bytes[block..], 0)
+    var found = conventions.bracket_bytes.mask(bytes)
+    spec var from = 0
     while found != 0 {
+      invariant 0 <= from <= 64 and read_to <= end and @has_read(text, part_start, read_to)
+      invariant every i in block + from..read_to { is_continuation_byte(text, i) }
+      invariant every k in 0..64 {
+        if has_bit(found, k) { k >= from and not is_continuation_byte(text, block + k) }
+      }
+
       at = block + masks.first_set_bit(found)
-      if at >= whole.end { return }
-      @read_bracket(text, at)
+      if at >= end { return }
+      proof utf8.whole_char_at(text, at)
+      @read_bracket(text, at, part_start)
+      spec read_to = at + utf8_width(text[at])
+      spec from = at - block + 1
       found = masks.clear_first_set_bit(found)
     }
   }
 }
 
-fn Scanner.read_bracket(edit self, text: Str, at: Size) {
+fn Scanner.read_bracket(edit self, text: Str, at: Size, part_start: ProofOnly<Size>) {
+  proved require at < text.size, text.is_boundary(at), @has_read(text, part_start, at)
+  claim @has_read(text, part_start, at + utf8_width(text[at]))
+
+  proof utf8.whole_char_at(text, at)
   (c, width) = text.bytes.decode_char(at) else panic("the scan only stops at first bytes")
 
   // Closing comes first, so that a character such as * can both open and close.
   if @brackets.find_where(stack => stack.pair.close == c and stack.starts.size > 0) is some(kind) {
     starts = @brackets[kind].starts
-    @add_bracketed(Span { start: starts[starts.size - 1], end: at + width })
+    @add_bracketed(
+      Span { start: starts[starts.size - 1], end: at + width },
+      proof_only(text),
+      part_start,
+    )
   } else if edit @brackets.first_where(stack => stack.pair.open == c) is some(stack) {
     stack.starts.push(at)
   }
 }
 
 // Whatever began inside the span becomes part of it.
-fn Scanner.add_bracketed(edit self, span: Span) {
-  for edit stack in @brackets {
-    while stack.starts.last() is some(start) and start >= span.start { stack.starts.pop() }
+fn Scanner.add_bracketed(
+  edit self,
+  span: Span,
+  text: ProofOnly<[u8]>,
+  part_start: ProofOnly<Size>,
+) {
+  proved require part_start <= span.start, span.is_in(text), @has_read(text, part_start, span.end)
+  proved require every each in @insertions {
+    span.start < each.span.start or each.span.end <= span.start
   }
 
-  while @insertions.last() is some(inner) and inner.span.start > span.start { @insertions.pop() }
+  claim @has_read(text, part_start, span.end)
+
+  spec before = @brackets
+  for k, edit stack in @brackets {
+    invariant every i in 0..k {
+      are_open(text, @brackets[i].starts, @insertions, part_start, span.start)
+    }
+
+    invariant every i in k..before.size { @brackets[i].starts == before[i].starts }
+
+    while stack.starts.last() is some(start) and start >= span.start {
+      invariant are_open(text, stack.starts, (old self).insertions, part_start, span.end)
+
+      stack.starts.pop()
+    }
+  }
+
+  while @insertions.last() is some(inner) and inner.span.start > span.start {
+    invariant @insertions.is_prefix_of(old @insertions)
+
+    @insertions.pop()
+  }
+
   @insertions.push(Insertion { kind: :bracketed, span })
 }

@@ -34,8 +34,16 @@ pub fn is_at_line_end(text: Str, start: Size) -> Bool {
 // Returns the line from its first visible character. A byte order mark or a direction mark would
 // otherwise hide the label that follows it.
 pub fn without_indent(line: Str) -> Str {
+  claim result.size <= line.size and result == line.bytes[line.size - result.size..]
+
   if line.get(0) is some('!'..='~') { return line }
   unicode.split_prefix_where(line, is_invisible).1
+}
+
+pub fn without_final_blanks(line: Str) -> Str {
+  claim result.size <= line.size and result == line.bytes[..result.size]
+
+  unicode.split_suffix_where(line, c => c.is_space()).0
 }
 
 fn is_invisible(c: Char) -> Bool { c.is_space() or unicode.category(c) is :format }
