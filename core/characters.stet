@@ -3,13 +3,37 @@
 import unicode
 import ./lines
 import ./rules { Rules }
+import ./utf8 { char_around }
 
 pub type Treatment = retained | ignored | broken_word
 
+// True if the character at this offset is a hyphen that follows a letter and ends its line.
+pub spec fn breaks_word(text: [u8], at: Int) -> Bool {
+  c = char_around(text, at)
+  c is '-' | '\u{2010}' | '\u{2011}'
+    and is_letter(char_around(text, at - 1))
+    and lines.ends_line(text, at + c.utf8_size())
+}
+
 // Decides about `c`, which is the character at this offset.
 pub fn treatment(text: Str, at: Size, c: Char, rules: Rules) -> Treatment {
-  require at + c.utf8_size() <= text.size
+  proved require at < text.size, text.is_boundary(at), c == char_around(text, at)
+  claim (result is :broken_word) == breaks_word(text, at)
 
+  // Within a line, a hyphen between letters stays, so that "re-sign" can't pass for "resign".
+  claim if c == '-'
+      and not rules.ignore.chars.has(c)
+      and at > 0
+      and at + 1 < text.size
+      and text[at - 1].is_letter()
+      and text[at + 1].is_letter() {
+    result is :retained
+  }
+
+  claim never panics
+  claim terminates
+
+  proof utf8.spells(text, at)
   end = at + c.utf8_size()
   if is_hyphen(c) and is_letter(char_before(text, at)) and lines.is_at_line_end(text, end) {
     return :broken_word
@@ -32,14 +56,24 @@ fn changes_meaning(before: Char, c: Char, after: Char, rules: Rules) -> Bool {
 }
 
 // A text reads as if it had a line end on each side.
-fn char_at(text: [u8], at: Size) -> Char {
-  (c, _) = text.decode_char(at) else return '\n'
+fn char_at(text: Str, at: Size) -> Char {
+  proved require text.is_boundary(at)
+  claim result == char_around(text, at)
+
+  proof if at < text.size { utf8.spells(text, at) }
+  (c, _) = text.bytes.decode_char(at) else return '\n'
   c
 }
 
-fn char_before(text: [u8], at: Size) -> Char {
+fn char_before(text: Str, at: Size) -> Char {
+  proved require text.is_boundary(at)
+  claim result == char_around(text, at - 1)
+
+  proof if at > 0 { utf8.spells(text, at - 1) }
   for width in 1..=4 {
-    if text.decode_char(at - width) is some((c, _)) { return c }
+    invariant at == 0 or at - width >= utf8.char_start(text, at - 1)
+
+    if text.bytes.decode_char(at - width) is some((c, _)) { return c }
   }
 
   '\n'

@@ -8,25 +8,40 @@ import ./utf8
 // ends with an empty line between them, which no rule can tell from one.
 pub const line_ends = ascii_set("\n\r\u{c}")
 
+// True if the line ends here, or after nothing but blanks.
+pub spec fn ends_line(text: [u8], at: Int) -> Bool {
+  decreases text.size - at
+
+  if not 0 <= at < text.size or text[at] is '\n' | '\r' | 0x0c { return true }
+  utf8.char_around(text, at).is_space() and ends_line(text, at + utf8_width(text[at]))
+}
+
 // Returns the offset of the first thing from `start` on that isn't a blank, or of the line's end.
 pub fn skip_blanks(text: Str, start: Size) -> Size {
   claim result == start or (result > start and text.is_boundary(result))
+  claim if text.is_boundary(start) {
+    ends_line(text, start) == (result == text.size or line_ends.has(text[result]))
+  }
 
   var at = start
   while text.bytes.decode_char(at) is some((c, width))
       and c.is_space()
       and not line_ends.has(text[at]) {
     invariant at == start or (at > start and text.is_boundary(at))
+    invariant ends_line(text, at) == ends_line(text, start)
 
-    proof utf8.whole_char_at(text, at)
+    proof utf8.spells(text, at)
     at += width
   }
 
+  proof if at < text.size { utf8.spells(text, at) }
   at
 }
 
 // True if there are only blanks from `start` to the end of its line.
 pub fn is_at_line_end(text: Str, start: Size) -> Bool {
+  claim if text.is_boundary(start) { result == ends_line(text, start) }
+
   next = text.get(skip_blanks(text, start)) else return true
   line_ends.has(next)
 }
