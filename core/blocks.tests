@@ -1,9 +1,9 @@
-fn is_set(mask: u64, lane: Int) -> Bool { (mask >> lane) & 1 == 1 }
+fn has_lane(mask: u64, lane: Int) -> Bool { (mask >> lane) & 1 == 1 }
 
 fn expect_compacts(block: Block, mask: u64) {
   var expected = List<u8>()
   for lane, byte in block {
-    if is_set(mask, lane) { expected.push(byte) }
+    if has_lane(mask, lane) { expected.push(byte) }
   }
 
   for gap in [0, 3] {
@@ -34,7 +34,7 @@ test "a set's mask marks just its members" (members: List<u8>) {
   for index in 0..4 {
     mask = set.mask(block_at(every_byte, index))
     for lane in 0..64 {
-      expect is_set(mask, lane) == members.has(u8(index * 64 + lane))
+      expect has_lane(mask, lane) == members.has(u8(index * 64 + lane))
     }
   }
 }
@@ -58,7 +58,7 @@ test "clearing a range leaves the other bytes kept" {
         keep_all(edit kept, size)
         clear_range(edit kept, start, end)
         for at in 0..kept.size * 64 {
-          expect is_set(kept[at / 64], at % 64) == (at < start or end <= at < size)
+          expect has_lane(kept[at / 64], at % 64) == (at < start or end <= at < size)
         }
       }
     }

@@ -1,7 +1,7 @@
 // Maps offsets between a text and what's left of it, by counting the bits of the compaction masks.
 
 import masks
-import ./blocks { block_size, lanes_below }
+import ./blocks { block_size, count_below, count_kept, is_set }
 
 // A running count is kept for each cache line of masks, so the map takes 9 bytes for each block.
 const group_size = 8
@@ -18,13 +18,9 @@ pub type PositionMap {
   claim @counts.size == @kept.size.ceil_div(group_size)
   claim every group, count in @counts { count == count_kept(@kept[..group * group_size]) }
 
-spec fn count_kept(kept: [u64]) -> Int { kept.sum(mask => mask.count_ones()) }
-
 // True if the byte at `original` was retained, and just `folded` bytes before it were.
 pub spec fn PositionMap.pairs(self, folded: Int, original: Int) -> Bool {
-  if not 0 <= original < @kept.size * 64 { return false }
-  index = original / 64
-  is_nth_bit(@kept[index], folded - count_kept(@kept[..index]), original % 64)
+  is_set(@kept, original) and blocks.count_before(@kept, original) == folded
 }
 
 spec fn is_nth_bit(mask: u64, n: Int, lane: Int) -> Bool {
@@ -89,19 +85,6 @@ fn nth_bit(mask: u64, n: masks.Lane64) -> masks.Lane64 {
     if count_below(mask, middle) <= n { low = middle } else { high = middle }
   }
 
-  proof count_steps_at_set_bits(mask, low)
+  proof blocks.count_steps_at_set_bits(mask, low)
   low
-}
-
-// Counts the set bits in the lanes before `lane`.
-inline fn count_below(mask: u64, lane: Int) -> Int {
-  require 0 <= lane <= 64
-
-  if lane == 64 { mask.count_ones() } else { (mask & lanes_below(lane)).count_ones() }
-}
-
-// The claims share `count_below` with the code, so this says what it is without using a mask.
-proof fn count_steps_at_set_bits(mask: u64, lane: masks.Lane64) {
-  claim count_below(mask, 0) == 0
-  claim count_below(mask, lane + 1) == count_below(mask, lane) + Int(has_bit(mask, lane))
 }
