@@ -51,8 +51,12 @@ pub inline fn ByteSet.has(self, byte: u8) -> Bool {
 }
 
 pub fn ByteSet.new(is_member: fn(u8) -> Bool) -> ByteSet {
+  claim every byte: u8 { result.has(byte) == is_member(byte) }
+
   var set = ByteSet.empty()
   for byte in 0..256 {
+    invariant every other: u8 { set.has(other) == (other < byte and is_member(other)) }
+
     if is_member(u8(byte)) { set.add(u8(byte)) }
   }
 
@@ -69,7 +73,11 @@ pub fn ByteSet.add_all(edit self, other: ByteSet) {
   for k in 0..32 { @bits[k] |= other.bits[k] }
 }
 
-pub fn ByteSet.remove(edit self, byte: u8) { @bits[Int(byte >> 3)] &= ~single_bits[Int(byte & 7)] }
+pub fn ByteSet.remove(edit self, byte: u8) {
+  claim every other: u8 { @has(other) == (other != byte and (old self).has(other)) }
+
+  @bits[Int(byte >> 3)] &= ~single_bits[Int(byte & 7)]
+}
 
 // Returns the mask of the block's bytes that are in the set.
 pub inline fn ByteSet.mask(self, block: Block) -> u64 {
@@ -82,17 +90,36 @@ pub inline fn ByteSet.mask(self, block: Block) -> u64 {
 pub type PairSet { quarters: [[u8; 64]; 4] }
 
 pub fn PairSet.new(is_member: fn(Char) -> Bool) -> PairSet {
-  var quarters = [[u8(0); 64]; 4]
-  for code in 0x80..0x800 {
-    if Char.of(u32(code)) is some(c) and is_member(c) {
-      quarters[code >> 9][(code >> 3) & 63] |= single_bits[code & 7]
-    }
+  claim every c: Char {
+    if result.has(Int(c)) { is_member(c) }
   }
 
-  PairSet { quarters }
+  var set = PairSet { quarters: [[0; 64]; 4] }
+  for code in 0x80..0x800 {
+    invariant every c: Char {
+      if set.has(Int(c)) { is_member(c) }
+    }
+
+    if Char.of(u32(code)) is some(c) and is_member(c) { set.add(code) }
+  }
+
+  set
+}
+
+fn PairSet.add(edit self, code: Int) {
+  require 0 <= code < 0x800
+  claim every other in 0..0x800 { @has(other) == (other == code or (old self).has(other)) }
+
+  @quarters[code >> 9][(code >> 3) & 63] |= single_bits[code & 7]
+}
+
+pub fn PairSet.has(self, code: Int) -> Bool {
+  0 <= code < 0x800 and @quarters[code >> 9][(code >> 3) & 63] & single_bits[code & 7] != 0
 }
 
 pub fn PairSet.remove(edit self, c: Char) {
+  claim every code in 0..0x800 { @has(code) == (code != Int(c) and (old self).has(code)) }
+
   code = Int(c)
   if code < 0x800 {
     @quarters[code >> 9][(code >> 3) & 63] &= ~single_bits[code & 7]
@@ -101,13 +128,19 @@ pub fn PairSet.remove(edit self, c: Char) {
 
 // Returns the mask of the lanes where a member starts. `second` is the block one byte further on.
 pub inline fn PairSet.mask(self, first: Block, second: Block) -> u64 {
-  masks.bitmask_x64(k => {
-    at = Int(((first[k] & 7) << 3) | ((second[k] >> 3) & 7))
-    low = if first[k] & 8 == 0 { @quarters[0][at] } else { @quarters[1][at] }
-    high = if first[k] & 8 == 0 { @quarters[2][at] } else { @quarters[3][at] }
-    bits = if first[k] & 16 == 0 { low } else { high }
-    (first[k] & 0xe0 == 0xc0) & (bits & single_bits[Int(second[k] & 7)] != 0)
-  })
+  claim every k in 0..64 { has_bit(result, k) == @starts_member(first[k], second[k]) }
+
+  masks.bitmask_x64(k => @starts_member(first[k], second[k]))
+}
+
+pub inline fn PairSet.starts_member(self, first: u8, second: u8) -> Bool {
+  claim result == (first is 0xc0..=0xdf and @has(Int(first) % 32 * 64 + Int(second) % 64))
+
+  at = Int(((first & 7) << 3) | ((second >> 3) & 7))
+  low = if first & 8 == 0 { @quarters[0][at] } else { @quarters[1][at] }
+  high = if first & 8 == 0 { @quarters[2][at] } else { @quarters[3][at] }
+  bits = if first & 16 == 0 { low } else { high }
+  (first & 0xe0 == 0xc0) & (bits & single_bits[Int(second & 7)] != 0)
 }
 
 type Lane = u8 where it < 8
@@ -128,34 +161,10 @@ fn list_kept_lanes() -> [[Lane; 8]; 256] {
   lanes
 }
 
-const are_lanes_listed: Bool = check_kept_lanes()
-
-fn check_kept_lanes() -> Bool {
-  claim if result {
-    every mask in 0..256 { lists_lanes(u8(mask)) }
-  }
-
-  for mask in 0..256 {
-    for lane in 0..8 {
-      if (mask >> lane) & 1 == 1 and kept_lanes[mask][count_below(u64(mask), lane)] != lane {
-        return false
-      }
-    }
-  }
-
-  true
-}
-
-spec fn lists_lanes(mask: u8) -> Bool {
-  every lane in 0..8 {
+proof fn lanes_are_listed(mask: u8) {
+  claim every lane in 0..8 {
     if has_bit(mask, lane) { kept_lanes[mask][count_below(mask, lane)] == lane }
   }
-}
-
-proof fn lanes_are_listed(mask: u8) {
-  claim lists_lanes(mask)
-
-  prove are_lanes_listed
 }
 
 // Moves the bytes that `mask` keeps from the block at `from` down to `to`, and returns where they

@@ -15,6 +15,10 @@ pub spec fn breaks_word(text: [u8], at: Int) -> Bool {
     and lines.ends_line(text, at + c.utf8_size())
 }
 
+pub spec fn is_between_digits(text: [u8], at: Int, c: Char) -> Bool {
+  text.get(at - 1) is some('0'..='9') and text.get(at + c.utf8_size()) is some('0'..='9')
+}
+
 // Decides about `c`, which is the character at this offset.
 pub fn treatment(text: Str, at: Size, c: Char, rules: Rules) -> Treatment {
   proved require at < text.size, text.is_boundary(at), c == char_around(text, at)
@@ -30,11 +34,20 @@ pub fn treatment(text: Str, at: Size, c: Char, rules: Rules) -> Treatment {
     result is :retained
   }
 
+  claim if not is_hyphen(c) and not is_ignored(c, rules) { result is :retained }
+  claim if not is_hyphen(c)
+      and is_ignored(c, rules)
+      and not (rules.keep_between_digits.chars.has(c) and is_between_digits(text, at, c)) {
+    result is :ignored
+  }
+
   claim never panics
   claim terminates
 
   proof utf8.spells(text, at)
   end = at + c.utf8_size()
+  proof if at > 0 { utf8.spells(text, at - 1) }
+  proof if end < text.size { utf8.spells(text, end) }
   if is_hyphen(c) and is_letter(char_before(text, at)) and lines.is_at_line_end(text, end) {
     return :broken_word
   }
@@ -91,10 +104,19 @@ pub fn is_letter(c: Char) -> Bool {
 
 // True if `c` is ignored wherever its neighbors don't give it a meaning.
 pub fn is_ignored(c: Char, rules: Rules) -> Bool {
+  claim if rules.ignore.chars.has(c) {
+    result
+  } else {
+    result == (is_spacing_or_punctuation(c) and not rules.keep.chars.has(c))
+  }
+
   rules.ignore.chars.has(c) or (is_spacing_or_punctuation(c) and not rules.keep.chars.has(c))
 }
 
 pub fn is_spacing_or_punctuation(c: Char) -> Bool {
+  claim never panics
+  claim terminates
+
   match unicode.category(c) {
     :space_separator | :line_separator | :paragraph_separator | :control | :format => true
     :open_punctuation | :close_punctuation | :initial_punctuation | :final_punctuation => true
@@ -106,11 +128,20 @@ pub fn is_spacing_or_punctuation(c: Char) -> Bool {
 // Unicode's simple case folding, with one spelling for what's typed as a hyphen. The result never
 // takes more bytes than `c`, since each of its bytes needs an offset in the original.
 pub fn fold(c: Char) -> Char {
-  match unicode.fold_char(c) {
+  claim result.utf8_size() <= c.utf8_size()
+  claim if Int(c) < 0x80 { Int(result) == u8(Int(c)).lower_ascii() }
+  claim never panics
+  claim terminates
+
+  if Int(c) < 0x80 { return c.lower_ascii() }
+  folded = match unicode.fold_char(c) {
     '\u{2010}' | '\u{2011}' | '–' | '\u{2212}' => '-'
     // These two are longer than their capitals.
     'ⱥ' => 'Ⱥ'
     'ⱦ' => 'Ⱦ'
-    folded => folded
+    other => other
   }
+
+  // A later version of Unicode could have more like them, which characters.tests would report.
+  if folded.utf8_size() <= c.utf8_size() { folded } else { c }
 }
