@@ -182,6 +182,70 @@ pub data Carry {
   after_digit: u64 = 1,
 }
 
+// A text, and where the vector code starts in it.
+pub spec data Chunk { text: List<u8>, start: Int }
+
+// The vector code reads zeros after the end of the text.
+pub spec fn Chunk.byte(self, at: Int) -> u8 { @text.get(at) else 0 }
+
+// True if the vector code drops a quote, a dash or a space of three bytes that starts here.
+spec fn Classes.drops_typography(self, chunk: Chunk, at: Int) -> Bool {
+  at > chunk.start
+    and not chunk.byte(at - 1).is_digit()
+    and chunk.byte(at) == 0xe2
+    and chunk.byte(at + 1) == 0x80
+    and @ignored_typography.has(chunk.byte(at + 2))
+}
+
+spec fn Classes.is_in_typography(self, chunk: Chunk, at: Int) -> Bool {
+  @drops_typography(chunk, at)
+    or @drops_typography(chunk, at - 1)
+    or @drops_typography(chunk, at - 2)
+}
+
+spec fn Classes.may_drop_ascii(self, chunk: Chunk, at: Int) -> Bool {
+  byte = chunk.byte(at)
+  is_in_number = chunk.byte(at - 1).is_digit() and chunk.byte(at + 1).is_digit()
+  @ignored_ascii.has(byte) and byte != '-' and not (is_in_number and @number_marks.has(byte))
+}
+
+spec fn Classes.may_keep(self, chunk: Chunk, at: Int) -> Bool {
+  byte = chunk.byte(at)
+  if byte == '-' {
+    return @keeps_hyphens and chunk.byte(at - 1).is_letter() and chunk.byte(at + 1).is_letter()
+  }
+
+  if byte < 0x80 { return not @ignored_ascii.has(byte) }
+  @unchanged_pairs.starts_member(byte, chunk.byte(at + 1))
+}
+
+// True if the tables allow this to be done with a byte.
+pub spec fn Classes.sorts(
+  self,
+  chunk: Chunk,
+  at: Int,
+  was_kept: Bool,
+  is_kept: Bool,
+  is_undecided: Bool,
+) -> Bool {
+  opaque
+
+  if not was_kept or @is_in_typography(chunk, at) { return not is_kept and not is_undecided }
+  if not is_kept { return @may_drop_ascii(chunk, at) and not is_undecided }
+  if chunk.byte(at) is 0x80..=0xbf {
+    not is_undecided
+  } else {
+    is_undecided or @may_keep(chunk, at)
+  }
+}
+
+// True if this is what the block at `at` has to be told.
+pub spec fn Classes.carries(self, chunk: Chunk, at: Int, carry: Carry) -> Bool {
+  carry.after_digit == Int(at == chunk.start or chunk.byte(at - 1).is_digit())
+    and carry.ignored
+      == if @drops_typography(chunk, at - 1) { 3 } else { Int(@drops_typography(chunk, at - 2)) }
+}
+
 // Clears the bits in `kept` of the bytes that are surely ignored, writes the block to `lowered`
 // with its ASCII letters in lower case, and returns the mask of the characters that are still
 // undecided.
@@ -191,33 +255,146 @@ pub inline fn Classes.classify(
   edit kept: u64,
   edit lowered: [u8],
   edit carry: Carry,
+  chunk: ProofOnly<Chunk>,
+  at: ProofOnly<Size>,
 ) -> u64 {
   require window.size == window_size, lowered.size == block_size
+  proved require chunk.start <= at, @carries(chunk, at, carry)
+  proved require every k in 0..window_size { window[k] == chunk.byte(at + k) }
+  claim @carries(chunk, at + 64, carry)
+  claim every k in 0..64 { lowered[k] == chunk.byte(at + k).lower_ascii() }
+  claim every k in 0..64 {
+    @sorts(chunk, at + k, has_bit(old kept, k), has_bit(kept, k), has_bit(result, k))
+  }
+
+  first = blocks.load(window, 0)
+  for k in 0..block_size { lowered[k] = first[k].lower_ascii() }
+
+  found = @read_block(window, carry.after_digit, chunk, at)
+  whole = cover_typography(found.typography, edit carry.ignored)
+  prove every k in 0..64 { has_bit(whole, k) == @is_in_typography(chunk, at + k) }
+  carry.after_digit = found.ends_in_digit
+  spec spoken = kept
+  undecided = drop_lanes(edit kept, found.ascii, whole, found.doubtful)
+  prove every k in 0..64 {
+    @sorts(chunk, at + k, has_bit(spoken, k), has_bit(kept, k), has_bit(undecided, k))
+  } by {
+    unfold @sorts(chunk, at + k, has_bit(spoken, k), has_bit(kept, k), has_bit(undecided, k))
+  }
+
+  undecided
+}
+
+// What the tables say about a block. The masks mark the first bytes of characters.
+data Reading { ascii: u64, typography: u64, doubtful: u64, ends_in_digit: u64 }
+
+inline fn Classes.read_block(
+  self,
+  window: [u8],
+  after_digit: u64,
+  chunk: ProofOnly<Chunk>,
+  at: ProofOnly<Size>,
+) -> Reading {
+  require window.size == window_size
+  proved require chunk.start <= at,
+    after_digit == Int(at == chunk.start or chunk.byte(at - 1).is_digit())
+  proved require every k in 0..window_size { window[k] == chunk.byte(at + k) }
+  claim result.ends_in_digit == Int(chunk.byte(at + 63).is_digit())
+  claim every k in 0..64 {
+    has_bit(result.typography, k) == @drops_typography(chunk, at + k)
+  }
+
+  claim every k in 0..64 {
+    if has_bit(result.ascii, k) { @may_drop_ascii(chunk, at + k) }
+  }
+
+  claim every k in 0..64 {
+    if chunk.byte(at + k) is 0x80..=0xbf {
+      not has_bit(result.doubtful, k)
+    } else {
+      has_bit(result.doubtful, k)
+        or has_bit(result.ascii, k)
+        or has_bit(result.typography, k)
+        or @may_keep(chunk, at + k)
+    }
+  }
 
   first = blocks.load(window, 0)
   second = blocks.load(window, 1)
   third = blocks.load(window, 2)
-  for k in 0..block_size { lowered[k] = first[k].lower_ascii() }
 
   digits = masks.bitmask_x64(k => first[k].is_digit())
-  after_digits = (digits <<% 1) | carry.after_digit
+  after_digits = (digits <<% 1) | after_digit
+  prove every k in 0..64 {
+    has_bit(after_digits, k) == (at + k == chunk.start or chunk.byte(at + k - 1).is_digit())
+  }
+
   in_numbers = @number_marks.mask(first) & after_digits & ((digits >> 1) | (1 << 63))
+  prove every k in 0..64 {
+    has_bit(in_numbers, k)
+      == (@number_marks.has(first[k])
+        and has_bit(after_digits, k)
+        and (k == 63 or second[k].is_digit()))
+  }
 
   hyphens = masks.bitmask_x64(k => first[k] == '-')
   letters = masks.bitmask_x64(k => first[k].is_letter())
   in_words = if @keeps_hyphens { hyphens & (letters <<% 1) & (letters >> 1) } else { 0 }
+  prove every k in 0..64 {
+    if has_bit(in_words, k) { @may_keep(chunk, at + k) }
+  }
 
   in_typography = masks.bitmask_x64(k => (first[k] == 0xe2) & (second[k] == 0x80))
   typographic = in_typography & @ignored_typography.mask(third) & ~after_digits
+  prove every k in 0..64 { has_bit(typographic, k) == @drops_typography(chunk, at + k) }
 
   // A stray accent or two is quicker to look up later.
   var others = masks.bitmask_x64(k => first[k] >= 0xc0) & ~typographic
   if others.count_ones() > 3 { others &= ~@unchanged_pairs.mask(first, second) }
+  prove every k in 0..64 {
+    if has_bit(others, k) {
+      first[k] >= 0xc0
+    } else {
+      first[k] < 0xc0 or has_bit(typographic, k) or @may_keep(chunk, at + k)
+    }
+  }
 
-  ignored = (@ignored_ascii.mask(first) & ~(in_numbers | hyphens)) | carry.ignored
-  kept &= ~(ignored | typographic | (typographic <<% 1) | (typographic <<% 2))
-  carry = Carry { ignored: (typographic >> 63) | (typographic >> 62), after_digit: digits >> 63 }
-  kept & (in_numbers | (hyphens & ~in_words) | others)
+  Reading {
+    ascii: @ignored_ascii.mask(first) & ~(in_numbers | hyphens),
+    typography: typographic,
+    doubtful: in_numbers | (hyphens & ~in_words) | others,
+    ends_in_digit: digits >> 63,
+  }
+}
+
+// Marks all three bytes of each character. Those in the next block are carried there.
+inline fn cover_typography(starts: u64, edit carried: u64) -> u64 {
+  claim every k in 0..64 {
+    has_bit(result, k)
+      == (has_bit(starts, k)
+        or has_bit(starts, k - 1)
+        or has_bit(starts, k - 2)
+        or has_bit(old carried, k))
+  }
+
+  claim carried == if has_bit(starts, 63) { 3 } else { Int(has_bit(starts, 62)) }
+
+  starts | (starts <<% 1) | (starts <<% 2) | replace(edit carried, (starts >> 63) | (starts >> 62))
+}
+
+// Returns the doubtful lanes that are left.
+inline fn drop_lanes(edit kept: u64, ascii: u64, typographic: u64, doubtful: u64) -> u64 {
+  claim every k in 0..64 {
+    has_bit(kept, k)
+      == (has_bit(old kept, k) and not has_bit(ascii, k) and not has_bit(typographic, k))
+  }
+
+  claim every k in 0..64 {
+    has_bit(result, k) == (has_bit(kept, k) and has_bit(doubtful, k))
+  }
+
+  kept &= ~(ascii | typographic)
+  kept & doubtful
 }
 
 pub const ignored_pair: u16 = 0
@@ -288,4 +465,89 @@ proof fn pair_is_usual(classes: Classes, text: Str, at: Size, code: Int) {
   prove spoken_fate(text, classes.rules, at + 1)
     == fates.fate_in_char(treatment, characters.fold(c), 1)
   prove is_spacing_or_punctuation(c) == (usual_pair_fate(c) == ignored_pair)
+}
+
+// What the tables allow is what the rules say. The `lead` is the first byte of this one's
+// character.
+pub proof fn sorting_is_right(
+  classes: Classes,
+  text: Str,
+  start: Size,
+  at: Size,
+  is_kept: Bool,
+  is_undecided: Bool,
+  is_lead_kept: Bool,
+  is_lead_undecided: Bool,
+) {
+  spec chunk = Chunk { text, start }
+  spec lead = char_start(text, at)
+
+  require start <= at < text.size, classes.sorts(chunk, at, true, is_kept, is_undecided)
+  require lead < start or classes.sorts(chunk, lead, true, is_lead_kept, is_lead_undecided)
+  require at != lead or (is_kept == is_lead_kept and is_undecided == is_lead_undecided)
+
+  claim if is_undecided { at == lead }
+  claim if lead < start or is_lead_undecided {
+    is_kept
+  } else {
+    spoken_fate(text, classes.rules, at)
+      == if is_kept { :folded(text[at].lower_ascii()) } else { :dropped }
+  }
+
+  utf8.spells(text, at)
+  utf8.spells(text, lead)
+  if classes.drops_typography(chunk, at - 1) { utf8.spells(text, at - 1) }
+  if classes.drops_typography(chunk, at - 2) { utf8.spells(text, at - 2) }
+  if classes.drops_typography(chunk, lead - 1) { utf8.spells(text, lead - 1) }
+  if classes.drops_typography(chunk, lead - 2) { utf8.spells(text, lead - 2) }
+  if classes.drops_typography(chunk, lead) {
+    typography_is_ignored(classes, text, start, lead)
+  } else if lead >= start and not is_lead_undecided {
+    if is_lead_kept {
+      kept_is_retained(classes, text, start, lead)
+    } else {
+      ascii_is_ignored(classes, text, start, lead)
+    }
+  }
+}
+
+proof fn typography_is_ignored(classes: Classes, text: Str, start: Size, at: Size) {
+  require classes.drops_typography(Chunk { text, start }, at)
+  claim every k in at..at + 3 { spoken_fate(text, classes.rules, k) is :dropped }
+
+  utf8.spells(text, at)
+  c = char_around(text, at)
+  prove is_typography(c) and last_byte(c) == text[at + 2]
+  prove characters.treatment(text, at, c, classes.rules) is :ignored
+  fates.fates_of_char(text, classes.rules, at, c)
+}
+
+proof fn ascii_is_ignored(classes: Classes, text: Str, start: Size, at: Size) {
+  require at < text.size, classes.may_drop_ascii(Chunk { text, start }, at)
+  claim text[at] < 0x80 and spoken_fate(text, classes.rules, at) is :dropped
+
+  utf8.spells(text, at)
+  c = char_around(text, at)
+  prove text[at] < 0x80 and c == Char(text[at]) and is_ignored(c, classes.rules)
+  prove characters.treatment(text, at, c, classes.rules) is :ignored
+  fates.fates_of_char(text, classes.rules, at, c)
+}
+
+proof fn kept_is_retained(classes: Classes, text: Str, start: Size, at: Size) {
+  require at < text.size, classes.may_keep(Chunk { text, start }, at)
+  claim every k in at..min(at + utf8_width(text[at]), text.size) {
+    spoken_fate(text, classes.rules, k) == :folded(text[k].lower_ascii())
+  }
+
+  utf8.spells(text, at)
+  c = char_around(text, at)
+  prove if text[at] < 0x80 {
+    c == Char(text[at])
+  } else {
+    is_pair(c) and classes.unchanged_pairs.has(Int(c))
+  }
+
+  prove c == '-' or (not is_hyphen(c) and not is_ignored(c, classes.rules))
+  prove characters.treatment(text, at, c, classes.rules) is :retained
+  fates.fates_of_char(text, classes.rules, at, c)
 }

@@ -2,9 +2,9 @@
 // characters, the rest are decided one by one, and then the chunk is compacted by its masks.
 
 import masks
-import ./blocks { block_size, lanes_below }
+import ./blocks { block_size, is_set, lanes_below }
 import ./characters
-import ./classes { Carry, Classes, ignored_pair, unknown_pair, window_size }
+import ./classes { Carry, Chunk, Classes, ignored_pair, unknown_pair, window_size }
 import ./layout { Layout }
 
 // What's left of the characters that start in a chunk. One piece serves many chunks in turn, so
@@ -45,7 +45,7 @@ pub fn Piece.fold(
   @block_starts.grow_to(kept.size, 0)
   @joins.clear()
 
-  count = classify(text.bytes[start..], classes, edit kept, edit bytes, edit @undecided)
+  count = classify(text, start, classes, edit kept, edit bytes, edit @undecided)
   decide(text, start, classes, @undecided[..count], edit kept, edit bytes, edit @joins)
 
   // The piece before has all of a character that runs on into this chunk, but its bits are here.
@@ -92,40 +92,144 @@ fn keep_spoken(edit kept: [u64], start: Size, end: Size, skipped: Layout) {
 
 // Classifies a block of `text` for each mask, and returns how many have undecided characters.
 simd fn classify(
-  text: [u8],
+  whole_text: [u8],
+  start: Size,
   classes: Classes,
   edit kept: [u64],
   edit lowered: [u8],
   edit undecided: [Undecided],
 ) -> Size {
+  spec chunk = Chunk { text: whole_text, start }
   require lowered.size >= kept.size * block_size, undecided.size >= kept.size
+  require start + (kept.size - 1) * block_size <= whole_text.size, start <= whole_text.size
+  claim result <= kept.size and are_in_order(undecided[..result], kept.size)
+  claim are_sorted(classes, chunk, old kept, kept, lowered, undecided[..result], kept.size)
 
+  spec spoken = kept
+  text = whole_text[start..]
   var carry = Carry {}, count: Size = 0
   whole_windows = min(kept.size, max(text.size - 2, 0) / block_size)
   for block in 0..whole_windows {
+    invariant count <= block and are_in_order(undecided[..count], block)
+    invariant classes.carries(chunk, start + block * 64, carry)
+    invariant are_sorted(classes, chunk, spoken, kept, lowered, undecided[..count], block)
+
     at = block * block_size
     text.prefetch(at + blocks.prefetch_distance)
-    lanes = classes.classify(
+    classify_block(
       text[at..at + window_size],
-      edit kept[block],
-      edit lowered[at..at + block_size],
+      block,
+      classes,
       edit carry,
+      edit kept,
+      edit lowered,
+      edit undecided,
+      edit count,
+      proof_only(chunk),
+      proof_only(spoken),
     )
-    undecided[count] = Undecided { block, lanes }
-    count += Int(lanes != 0)
   }
 
   for block in whole_windows..kept.size {
+    invariant count <= block and are_in_order(undecided[..count], block)
+    invariant classes.carries(chunk, start + block * 64, carry)
+    invariant are_sorted(classes, chunk, spoken, kept, lowered, undecided[..count], block)
+
     at = block * block_size
     var window = [u8(0); window_size]
     window[..text.size - at].copy_from(text[at..])
-    lanes =
-      classes.classify(window, edit kept[block], edit lowered[at..at + block_size], edit carry)
-    undecided[count] = Undecided { block, lanes }
-    count += Int(lanes != 0)
+    classify_block(
+      window,
+      block,
+      classes,
+      edit carry,
+      edit kept,
+      edit lowered,
+      edit undecided,
+      edit count,
+      proof_only(chunk),
+      proof_only(spoken),
+    )
   }
 
   count
+}
+
+inline fn classify_block(
+  window: [u8],
+  block: Size,
+  classes: Classes,
+  edit carry: Carry,
+  edit kept: [u64],
+  edit lowered: [u8],
+  edit undecided: [Undecided],
+  edit count: Size,
+  chunk: ProofOnly<Chunk>,
+  spoken: ProofOnly<[u64]>,
+) {
+  require window.size == window_size, count <= block < kept.size <= undecided.size
+  require lowered.size >= kept.size * block_size
+  proved require 0 <= chunk.start and chunk.start + block * 64 <= chunk.text.size <= 1 << 56
+  proved require every k in 0..window_size { window[k] == chunk.byte(chunk.start + block * 64 + k) }
+  proved require are_in_order(undecided[..count], block)
+  proved require classes.carries(chunk, chunk.start + block * 64, carry)
+  proved require are_sorted(classes, chunk, spoken, kept, lowered, undecided[..count], block)
+  claim count <= block + 1 and are_in_order(undecided[..count], block + 1)
+  claim classes.carries(chunk, chunk.start + block * 64 + 64, carry)
+  claim are_sorted(classes, chunk, spoken, kept, lowered, undecided[..count], block + 1)
+
+  spec earlier = undecided[..count]
+  at = block * block_size
+  lanes = classes.classify(
+    window,
+    edit kept[block],
+    edit lowered[at..at + block_size],
+    edit carry,
+    chunk,
+    proof_only(chunk.start + at),
+  )
+  undecided[count] = Undecided { block, lanes }
+  count += Int(lanes != 0)
+  prove undecided[..count]
+    == if lanes == 0 { earlier } else { earlier + [Undecided { block, lanes }] }
+  prove every i in 0..at { is_listed(undecided[..count], i) == is_listed(earlier, i) }
+  prove every i in at..at + 64 { is_listed(undecided[..count], i) == has_bit(lanes, i - at) }
+}
+
+spec fn are_in_order(undecided: [Undecided], block_count: Int) -> Bool {
+  every i, each in undecided {
+    each.block < block_count and every j in 0..i { undecided[j].block < each.block }
+  }
+}
+
+spec fn is_listed(undecided: [Undecided], at: Int) -> Bool {
+  at >= 0 and any each in undecided { each.block == at / 64 and has_bit(each.lanes, at % 64) }
+}
+
+// True if the first blocks are classified as the tables allow, and the others are untouched.
+spec fn are_sorted(
+  classes: Classes,
+  chunk: Chunk,
+  spoken: [u64],
+  kept: [u64],
+  lowered: [u8],
+  undecided: [Undecided],
+  done: Int,
+) -> Bool {
+  0 <= done <= kept.size
+    and spoken.size == kept.size
+    and kept.size * 64 <= lowered.size
+    and (every block in done..kept.size { kept[block] == spoken[block] })
+    and every at in 0..done * 64 {
+      lowered[at] == chunk.byte(chunk.start + at).lower_ascii()
+        and classes.sorts(
+          chunk,
+          chunk.start + at,
+          is_set(spoken, at),
+          is_set(kept, at),
+          is_listed(undecided, at),
+        )
+    }
 }
 
 // Clears the bits of the undecided characters that are ignored, and folds the others in `lowered`.
