@@ -238,7 +238,7 @@ proof fn counts_by_group(mask: u64, group: Int, lanes: u8) {
   }
 }
 
-proof fn count_rises(mask: u64, lane: Int, later: Int) {
+pub proof fn count_rises(mask: u64, lane: Int, later: Int) {
   require 0 <= lane < later <= 64
   decreases later
   claim count_below(mask, lane) + Int(has_bit(mask, lane)) <= count_below(mask, later)

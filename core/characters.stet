@@ -15,37 +15,39 @@ pub spec fn breaks_word(text: [u8], at: Int) -> Bool {
     and lines.ends_line(text, at + c.utf8_size())
 }
 
+spec fn is_between_letters(text: [u8], at: Int) -> Bool {
+  0 < at < text.size - 1 and text[at - 1].is_letter() and text[at + 1].is_letter()
+}
+
 pub spec fn is_between_digits(text: [u8], at: Int, c: Char) -> Bool {
   text.get(at - 1) is some('0'..='9') and text.get(at + c.utf8_size()) is some('0'..='9')
 }
 
 // Decides about `c`, which is the character at this offset.
 pub fn treatment(text: Str, at: Size, c: Char, rules: Rules) -> Treatment {
-  proved require at < text.size, text.is_boundary(at), c == char_around(text, at)
-  claim (result is :broken_word) == breaks_word(text, at)
+  spec is_there = text.is_boundary(at) and c == char_around(text, at)
+  require at + c.utf8_size() <= text.size
+  claim if is_there { (result is :broken_word) == breaks_word(text, at) }
 
   // Within a line, a hyphen between letters stays, so that "re-sign" can't pass for "resign".
-  claim if c == '-'
+  claim if is_there
+      and c == '-'
       and not rules.ignore.chars.has(c)
-      and at > 0
-      and at + 1 < text.size
-      and text[at - 1].is_letter()
-      and text[at + 1].is_letter() {
+      and is_between_letters(text, at) {
     result is :retained
   }
 
   claim if not is_hyphen(c) and not is_ignored(c, rules) { result is :retained }
-  claim if not is_hyphen(c)
-      and is_ignored(c, rules)
-      and not (rules.keep_between_digits.chars.has(c) and is_between_digits(text, at, c)) {
+  claim if is_there and not is_hyphen(c) and is_ignored(c, rules) {
     result is :ignored
+      or (rules.keep_between_digits.chars.has(c) and is_between_digits(text, at, c))
   }
 
   claim never panics
   claim terminates
 
-  proof utf8.spells(text, at)
   end = at + c.utf8_size()
+  proof utf8.spells(text, at)
   proof if at > 0 { utf8.spells(text, at - 1) }
   proof if end < text.size { utf8.spells(text, end) }
   if is_hyphen(c) and is_letter(char_before(text, at)) and lines.is_at_line_end(text, end) {
@@ -70,8 +72,7 @@ fn changes_meaning(before: Char, c: Char, after: Char, rules: Rules) -> Bool {
 
 // A text reads as if it had a line end on each side.
 fn char_at(text: Str, at: Size) -> Char {
-  proved require text.is_boundary(at)
-  claim result == char_around(text, at)
+  claim if text.is_boundary(at) { result == char_around(text, at) }
 
   proof if at < text.size { utf8.spells(text, at) }
   (c, _) = text.bytes.decode_char(at) else return '\n'
@@ -79,12 +80,11 @@ fn char_at(text: Str, at: Size) -> Char {
 }
 
 fn char_before(text: Str, at: Size) -> Char {
-  proved require text.is_boundary(at)
-  claim result == char_around(text, at - 1)
+  claim if text.is_boundary(at) { result == char_around(text, at - 1) }
 
-  proof if at > 0 { utf8.spells(text, at - 1) }
+  proof if 0 < at <= text.size { utf8.spells(text, at - 1) }
   for width in 1..=4 {
-    invariant at == 0 or at - width >= utf8.char_start(text, at - 1)
+    invariant at == 0 or not text.is_boundary(at) or at - width >= utf8.char_start(text, at - 1)
 
     if text.bytes.decode_char(at - width) is some((c, _)) { return c }
   }

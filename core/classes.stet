@@ -1,6 +1,8 @@
 // The rules as tables, by which vector code decides nearly every character. Whatever a table can't
 // decide is left to characters.stet.
 
+part proofs/classes
+
 import masks
 import ./blocks { ByteSet, PairSet, block_size }
 import ./characters { is_hyphen, is_ignored, is_spacing_or_punctuation }
@@ -443,111 +445,4 @@ pub inline fn Classes.pair_fate(self, text: Str, at: Size) -> u16 {
   code = (Int(text[at] & 31) << 6) | Int(text[at + 1] & 63)
   proof pair_is_usual(self, text, at, code)
   usual.pair_fates[code]
-}
-
-proof fn pair_is_usual(classes: Classes, text: Str, at: Size, code: Int) {
-  require classes.has_usual_pairs, at + 1 < text.size, text[at] is 0xc0..=0xdf
-  require code == Int(text[at]) % 32 * 64 + Int(text[at + 1]) % 64
-
-  spec c = char_around(text, at)
-  claim is_pair(c) and Int(c) == code
-  claim is_pair_fate(text, classes.rules, at, usual_pair_fate(c))
-
-  utf8.spells(text, at)
-  prove is_pair(c) and not is_hyphen(c)
-  prove not classes.rules.ignore.chars.has(c)
-  prove not classes.rules.keep.chars.has(c) and not classes.rules.keep_between_digits.chars.has(c)
-  fates.fates_of_char(text, classes.rules, at, c)
-  prove is_ignored(c, classes.rules) == is_spacing_or_punctuation(c)
-  treatment = characters.treatment(text, at, c, classes.rules)
-  prove treatment == if is_spacing_or_punctuation(c) { :ignored } else { :retained }
-  prove spoken_fate(text, classes.rules, at) == fates.fate_in_char(treatment, characters.fold(c), 0)
-  prove spoken_fate(text, classes.rules, at + 1)
-    == fates.fate_in_char(treatment, characters.fold(c), 1)
-  prove is_spacing_or_punctuation(c) == (usual_pair_fate(c) == ignored_pair)
-}
-
-// What the tables allow is what the rules say. The `lead` is the first byte of this one's
-// character.
-pub proof fn sorting_is_right(
-  classes: Classes,
-  text: Str,
-  start: Size,
-  at: Size,
-  is_kept: Bool,
-  is_undecided: Bool,
-  is_lead_kept: Bool,
-  is_lead_undecided: Bool,
-) {
-  spec chunk = Chunk { text, start }
-  spec lead = char_start(text, at)
-
-  require start <= at < text.size, classes.sorts(chunk, at, true, is_kept, is_undecided)
-  require lead < start or classes.sorts(chunk, lead, true, is_lead_kept, is_lead_undecided)
-  require at != lead or (is_kept == is_lead_kept and is_undecided == is_lead_undecided)
-
-  claim if is_undecided { at == lead }
-  claim if lead < start or is_lead_undecided {
-    is_kept
-  } else {
-    spoken_fate(text, classes.rules, at)
-      == if is_kept { :folded(text[at].lower_ascii()) } else { :dropped }
-  }
-
-  utf8.spells(text, at)
-  utf8.spells(text, lead)
-  if classes.drops_typography(chunk, at - 1) { utf8.spells(text, at - 1) }
-  if classes.drops_typography(chunk, at - 2) { utf8.spells(text, at - 2) }
-  if classes.drops_typography(chunk, lead - 1) { utf8.spells(text, lead - 1) }
-  if classes.drops_typography(chunk, lead - 2) { utf8.spells(text, lead - 2) }
-  if classes.drops_typography(chunk, lead) {
-    typography_is_ignored(classes, text, start, lead)
-  } else if lead >= start and not is_lead_undecided {
-    if is_lead_kept {
-      kept_is_retained(classes, text, start, lead)
-    } else {
-      ascii_is_ignored(classes, text, start, lead)
-    }
-  }
-}
-
-proof fn typography_is_ignored(classes: Classes, text: Str, start: Size, at: Size) {
-  require classes.drops_typography(Chunk { text, start }, at)
-  claim every k in at..at + 3 { spoken_fate(text, classes.rules, k) is :dropped }
-
-  utf8.spells(text, at)
-  c = char_around(text, at)
-  prove is_typography(c) and last_byte(c) == text[at + 2]
-  prove characters.treatment(text, at, c, classes.rules) is :ignored
-  fates.fates_of_char(text, classes.rules, at, c)
-}
-
-proof fn ascii_is_ignored(classes: Classes, text: Str, start: Size, at: Size) {
-  require at < text.size, classes.may_drop_ascii(Chunk { text, start }, at)
-  claim text[at] < 0x80 and spoken_fate(text, classes.rules, at) is :dropped
-
-  utf8.spells(text, at)
-  c = char_around(text, at)
-  prove text[at] < 0x80 and c == Char(text[at]) and is_ignored(c, classes.rules)
-  prove characters.treatment(text, at, c, classes.rules) is :ignored
-  fates.fates_of_char(text, classes.rules, at, c)
-}
-
-proof fn kept_is_retained(classes: Classes, text: Str, start: Size, at: Size) {
-  require at < text.size, classes.may_keep(Chunk { text, start }, at)
-  claim every k in at..min(at + utf8_width(text[at]), text.size) {
-    spoken_fate(text, classes.rules, k) == :folded(text[k].lower_ascii())
-  }
-
-  utf8.spells(text, at)
-  c = char_around(text, at)
-  prove if text[at] < 0x80 {
-    c == Char(text[at])
-  } else {
-    is_pair(c) and classes.unchanged_pairs.has(Int(c))
-  }
-
-  prove c == '-' or (not is_hyphen(c) and not is_ignored(c, classes.rules))
-  prove characters.treatment(text, at, c, classes.rules) is :retained
-  fates.fates_of_char(text, classes.rules, at, c)
 }

@@ -27,6 +27,7 @@ const batch_size = 32
 // Tests make chunks small, so that their edges cut through everything.
 pub fn fold(text: Str, classes: Classes, skipped: Layout, chunk_blocks: Size = 512) -> Folded {
   require chunk_blocks > 0
+  proved require skipped.fits(text)
 
   var kept = List.filled(text.size.ceil_div(block_size), u64(0))
   var folded = make_room(text, classes, skipped), joins = List<Size>()
@@ -63,6 +64,8 @@ fn fold_batch(
   edit kept: [u64],
   edit pieces: List<Piece>,
 ) {
+  proved require skipped.fits(text)
+
   count = kept.size.ceil_div(chunk_blocks)
   pieces.grow_to(count, Piece.new())
   pieces.truncate(count)
@@ -91,6 +94,8 @@ const pages_at_once = 1024
 // written to, which would take one core longer than the others take to fold. So all of them first
 // write to the pages that are likely to be needed.
 fn make_room(text: Str, classes: Classes, skipped: Layout) -> Text {
+  proved require skipped.fits(text)
+
   var bytes = List.filled(text.size, u8(0))
   if text.size > page_size * pages_at_once {
     edit needed = bytes.first_items(estimate_size(text, classes, skipped))
@@ -105,6 +110,8 @@ fn make_room(text: Str, classes: Classes, skipped: Layout) -> Text {
 
 // Guesses the folded text's size from some samples. It aims low, so as not to waste memory.
 fn estimate_size(text: Str, classes: Classes, skipped: Layout) -> Size {
+  proved require skipped.fits(text)
+
   samples = 64
   var piece = Piece.new(), kept = [u64(0); 8], size: Size = 0
   for sample in 0..samples {

@@ -31,6 +31,27 @@ pub spec fn Layout.fits(self, text: [u8]) -> Bool {
     and every each in @insertions { each.span.is_in(text) }
 }
 
+// True if this byte is in a label or an insertion.
+pub spec fn Layout.skips(self, at: Int) -> Bool {
+  (any label in @labels { label.start <= at < label.end })
+    or any each in @insertions { each.span.start <= at < each.span.end }
+}
+
+pub proof fn is_in_order(skipped: Layout) {
+  claim every j, later in skipped.labels {
+    every i in 0..j { skipped.labels[i].end <= later.start }
+  }
+
+  claim every j, later in skipped.insertions {
+    every i in 0..j { skipped.insertions[i].span.end <= later.span.start }
+  }
+}
+
+pub proof fn skips_whole_chars(skipped: Layout, text: [u8], at: Int) {
+  require skipped.fits(text)
+  claim skipped.skips(at) == skipped.skips(utf8.char_start(text, at))
+}
+
 // True if the labels are in order within `start..end`, and so are the insertions.
 spec fn are_within(
   text: [u8],

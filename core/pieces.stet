@@ -1,11 +1,15 @@
-// Folds a chunk of a text that's small enough to stay in the cache. Vector code decides most
-// characters, the rest are decided one by one, and then the chunk is compacted by its masks.
+// Folds a chunk of a text that's small enough to stay in the cache. Its characters are marked, and
+// then it's compacted by its masks.
 
-import masks
 import ./blocks { block_size, is_set, lanes_below }
 import ./characters
-import ./classes { Carry, Chunk, Classes, ignored_pair, unknown_pair, window_size }
+import ./classes { Classes }
+import ./fates { Fate, is_joined, is_retained, joins_of, spoken_fate, text_of }
 import ./layout { Layout }
+import ./marking { Undecided, clear, mark, only_first_bytes_join, write_char }
+import ./packing { pack }
+import ./rules { Rules }
+import ./utf8 { char_around, char_start, next_boundary }
 
 // What's left of the characters that start in a chunk. One piece serves many chunks in turn, so
 // that its memory is only allocated once.
@@ -18,10 +22,20 @@ pub type Piece {
   block_starts: List<Size> = [],
 }
 
-// The characters of one block that the vector code couldn't decide.
-type Undecided { block: Size, lanes: u64 }
-
 pub fn Piece.new() -> Piece { Piece {} }
+
+// True if this is the folding of the characters that start in `start..end`.
+pub spec fn Piece.holds(self, text: Str, expected: [Fate], start: Int, end: Int) -> Bool {
+  if not 0 <= start <= end <= text.size { return false }
+  from = next_boundary(text, start)
+  to = next_boundary(text, end)
+  @text == text_of(expected, from, to) and @joins == joins_of(expected, from, to)
+}
+
+// True if the masks keep just the bytes from `start` on that should be retained.
+pub spec fn are_masks_of(kept: [u64], expected: [Fate], start: Int) -> Bool {
+  every at in 0..kept.size * 64 { is_set(kept, at) == is_retained(expected, start + at) }
+}
 
 // Folds the chunk that begins at `start` and has a block for each mask in `kept`, and fills those
 // in.
@@ -33,7 +47,11 @@ pub fn Piece.fold(
   skipped: Layout,
   edit kept: [u64],
 ) {
-  require start < text.size, kept.size > 0
+  spec expected = fates.of(text, classes.rules, skipped)
+  require kept.size > 0, start + (kept.size - 1) * block_size < text.size
+  proved require skipped.fits(text)
+  claim are_masks_of(kept, expected, start)
+  claim @holds(text, expected, start, min(start + kept.size * block_size, text.size))
 
   end = min(start + kept.size * block_size, text.size)
   keep_spoken(edit kept, start, end, skipped)
@@ -44,289 +62,184 @@ pub fn Piece.fold(
   @undecided.grow_to(kept.size, Undecided { block: 0, lanes: 0 })
   @block_starts.grow_to(kept.size, 0)
   @joins.clear()
-
-  count = classify(text, start, classes, edit kept, edit bytes, edit @undecided)
-  decide(text, start, classes, @undecided[..count], edit kept, edit bytes, edit @joins)
+  mark(
+    text,
+    start,
+    classes,
+    proof_only(skipped),
+    edit kept,
+    edit bytes,
+    edit @undecided,
+    edit @joins,
+  )
 
   // The piece before has all of a character that runs on into this chunk, but its bits are here.
-  first_mask = kept[0]
   own_start = next_boundary(text, start)
-  kept[0] &= ~lanes_below(own_start - start)
-  size = compact(edit bytes, kept, edit @block_starts)
-  for edit join in @joins {
-    index = join / block_size
-    join = @block_starts[index] + (kept[index] & lanes_below(join % block_size)).count_ones()
+  is_cut_spoken = own_start > start and kept[0] & 1 == 1
+  prove is_cut_spoken == (own_start > start and not skipped.skips(start)) by {
+    prove is_set(kept, 0) == (kept[0] & 1 == 1)
   }
 
-  if own_start > start and first_mask & 1 == 1 {
-    kept[0] |= lanes_below(retained_after(text, start, classes).size)
+  clear(edit kept, 0, own_start - start)
+  prove every at in start..own_start { not is_joined(expected, at) } by {
+    only_first_bytes_join(text, classes.rules, skipped, at)
   }
 
-  bytes.truncate(size)
-  if not text.is_boundary(end) and kept[kept.size - 1] >> 63 == 1 {
-    bytes.extend(retained_after(text, end, classes))
+  pack(
+    edit bytes,
+    kept,
+    edit @block_starts,
+    edit @joins,
+    proof_only(expected),
+    proof_only(start),
+    proof_only(own_start),
+    proof_only(end),
+  )
+  keep_cut_char(text, start, classes, is_cut_spoken, proof_only(skipped), edit kept)
+
+  prove is_set(kept, kept.size * 64 - 1) == (kept[kept.size - 1] >> 63 == 1)
+  add_cut_char(text, end, classes, kept[kept.size - 1] >> 63 == 1, proof_only(skipped), edit bytes)
+  spec own_end = next_boundary(text, end)
+  prove every at in end..own_end { not is_joined(expected, at) } by {
+    only_first_bytes_join(text, classes.rules, skipped, at)
   }
 
+  prove every at in end..=own_end {
+    joins_of(expected, own_start, at) == joins_of(expected, own_start, end)
+  }
+
+  proof fates.splits(expected, own_start, end, own_end)
+  proof fates.stays_utf8(text, classes.rules, skipped, own_start, own_end)
   @text = bytes.into_text() else panic("characters are kept or replaced whole")
 }
 
 // Sets the masks to keep what's in `start..end`, apart from labels and insertions.
 fn keep_spoken(edit kept: [u64], start: Size, end: Size, skipped: Layout) {
+  require start < end, kept.size == (end - start).ceil_div(block_size)
+  claim every at in 0..kept.size * 64 {
+    is_set(kept, at) == (start + at < end and not skipped.skips(start + at))
+  }
+
+  proof layout.is_in_order(skipped)
   blocks.keep_all(edit kept, end - start)
-  for label in skipped.labels[skipped.labels.partition_point(each => each.end <= start)..] {
+  for i in skipped.labels.partition_point(each => each.end <= start)..skipped.labels.size {
+    invariant every at in 0..kept.size * 64 {
+      is_set(kept, at)
+        == (start + at < end and not any j in 0..i {
+          skipped.labels[j].start <= start + at < skipped.labels[j].end
+        })
+    }
+
+    label = skipped.labels[i]
     if label.start >= end { break }
     blocks.clear_range(edit kept, max(label.start, start) - start, min(label.end, end) - start)
   }
 
-  for each in skipped.insertions[
-    skipped.insertions.partition_point(each => each.span.end <= start)..
-  ] {
-    if each.span.start >= end { break }
-    blocks.clear_range(
-      edit kept,
-      max(each.span.start, start) - start,
-      min(each.span.end, end) - start,
-    )
-  }
-}
-
-// Classifies a block of `text` for each mask, and returns how many have undecided characters.
-simd fn classify(
-  whole_text: [u8],
-  start: Size,
-  classes: Classes,
-  edit kept: [u64],
-  edit lowered: [u8],
-  edit undecided: [Undecided],
-) -> Size {
-  spec chunk = Chunk { text: whole_text, start }
-  require lowered.size >= kept.size * block_size, undecided.size >= kept.size
-  require start + (kept.size - 1) * block_size <= whole_text.size, start <= whole_text.size
-  claim result <= kept.size and are_in_order(undecided[..result], kept.size)
-  claim are_sorted(classes, chunk, old kept, kept, lowered, undecided[..result], kept.size)
-
-  spec spoken = kept
-  text = whole_text[start..]
-  var carry = Carry {}, count: Size = 0
-  whole_windows = min(kept.size, max(text.size - 2, 0) / block_size)
-  for block in 0..whole_windows {
-    invariant count <= block and are_in_order(undecided[..count], block)
-    invariant classes.carries(chunk, start + block * 64, carry)
-    invariant are_sorted(classes, chunk, spoken, kept, lowered, undecided[..count], block)
-
-    at = block * block_size
-    text.prefetch(at + blocks.prefetch_distance)
-    classify_block(
-      text[at..at + window_size],
-      block,
-      classes,
-      edit carry,
-      edit kept,
-      edit lowered,
-      edit undecided,
-      edit count,
-      proof_only(chunk),
-      proof_only(spoken),
-    )
+  spec unlabeled = kept
+  prove every at in 0..kept.size * 64 {
+    is_set(kept, at)
+      == (start + at < end
+        and not any label in skipped.labels { label.start <= start + at < label.end })
   }
 
-  for block in whole_windows..kept.size {
-    invariant count <= block and are_in_order(undecided[..count], block)
-    invariant classes.carries(chunk, start + block * 64, carry)
-    invariant are_sorted(classes, chunk, spoken, kept, lowered, undecided[..count], block)
-
-    at = block * block_size
-    var window = [u8(0); window_size]
-    window[..text.size - at].copy_from(text[at..])
-    classify_block(
-      window,
-      block,
-      classes,
-      edit carry,
-      edit kept,
-      edit lowered,
-      edit undecided,
-      edit count,
-      proof_only(chunk),
-      proof_only(spoken),
-    )
-  }
-
-  count
-}
-
-inline fn classify_block(
-  window: [u8],
-  block: Size,
-  classes: Classes,
-  edit carry: Carry,
-  edit kept: [u64],
-  edit lowered: [u8],
-  edit undecided: [Undecided],
-  edit count: Size,
-  chunk: ProofOnly<Chunk>,
-  spoken: ProofOnly<[u64]>,
-) {
-  require window.size == window_size, count <= block < kept.size <= undecided.size
-  require lowered.size >= kept.size * block_size
-  proved require 0 <= chunk.start and chunk.start + block * 64 <= chunk.text.size <= 1 << 56
-  proved require every k in 0..window_size { window[k] == chunk.byte(chunk.start + block * 64 + k) }
-  proved require are_in_order(undecided[..count], block)
-  proved require classes.carries(chunk, chunk.start + block * 64, carry)
-  proved require are_sorted(classes, chunk, spoken, kept, lowered, undecided[..count], block)
-  claim count <= block + 1 and are_in_order(undecided[..count], block + 1)
-  claim classes.carries(chunk, chunk.start + block * 64 + 64, carry)
-  claim are_sorted(classes, chunk, spoken, kept, lowered, undecided[..count], block + 1)
-
-  spec earlier = undecided[..count]
-  at = block * block_size
-  lanes = classes.classify(
-    window,
-    edit kept[block],
-    edit lowered[at..at + block_size],
-    edit carry,
-    chunk,
-    proof_only(chunk.start + at),
-  )
-  undecided[count] = Undecided { block, lanes }
-  count += Int(lanes != 0)
-  prove undecided[..count]
-    == if lanes == 0 { earlier } else { earlier + [Undecided { block, lanes }] }
-  prove every i in 0..at { is_listed(undecided[..count], i) == is_listed(earlier, i) }
-  prove every i in at..at + 64 { is_listed(undecided[..count], i) == has_bit(lanes, i - at) }
-}
-
-spec fn are_in_order(undecided: [Undecided], block_count: Int) -> Bool {
-  every i, each in undecided {
-    each.block < block_count and every j in 0..i { undecided[j].block < each.block }
-  }
-}
-
-spec fn is_listed(undecided: [Undecided], at: Int) -> Bool {
-  at >= 0 and any each in undecided { each.block == at / 64 and has_bit(each.lanes, at % 64) }
-}
-
-// True if the first blocks are classified as the tables allow, and the others are untouched.
-spec fn are_sorted(
-  classes: Classes,
-  chunk: Chunk,
-  spoken: [u64],
-  kept: [u64],
-  lowered: [u8],
-  undecided: [Undecided],
-  done: Int,
-) -> Bool {
-  0 <= done <= kept.size
-    and spoken.size == kept.size
-    and kept.size * 64 <= lowered.size
-    and (every block in done..kept.size { kept[block] == spoken[block] })
-    and every at in 0..done * 64 {
-      lowered[at] == chunk.byte(chunk.start + at).lower_ascii()
-        and classes.sorts(
-          chunk,
-          chunk.start + at,
-          is_set(spoken, at),
-          is_set(kept, at),
-          is_listed(undecided, at),
-        )
+  insertions = skipped.insertions[..]
+  for i in insertions.partition_point(each => each.span.end <= start)..insertions.size {
+    invariant every at in 0..kept.size * 64 {
+      is_set(kept, at)
+        == (is_set(unlabeled, at) and not any j in 0..i {
+          insertions[j].span.start <= start + at < insertions[j].span.end
+        })
     }
+
+    span = insertions[i].span
+    if span.start >= end { break }
+    blocks.clear_range(edit kept, max(span.start, start) - start, min(span.end, end) - start)
+  }
 }
 
-// Clears the bits of the undecided characters that are ignored, and folds the others in `lowered`.
-// The joins that it adds are offsets in the chunk.
-simd fn decide(
+// Sets the bits of a character that runs on into the chunk.
+fn keep_cut_char(
   text: Str,
   start: Size,
   classes: Classes,
-  undecided: [Undecided],
+  is_spoken: Bool,
+  skipped: ProofOnly<Layout>,
   edit kept: [u64],
-  edit lowered: [u8],
-  edit joins: List<Size>,
 ) {
-  for each in undecided {
-    var lanes = each.lanes
-    while lanes != 0 {
-      at = each.block * block_size + masks.first_set_bit(lanes)
-      lanes = masks.clear_first_set_bit(lanes)
-      pair = classes.pair_fate(text, start + at)
-      if pair == ignored_pair {
-        clear(edit kept, at, at + 2)
-      } else if pair != unknown_pair {
-        lowered.store_le16(at, pair)
-      } else {
-        decide_by_rules(text, start, at, classes, edit kept, edit lowered, edit joins)
-      }
-    }
+  spec expected = fates.of(text, classes.rules, skipped)
+  require kept.size > 0
+  proved require start < text.size, skipped.fits(text)
+  proved require is_spoken == (not text.is_boundary(start) and not skipped.skips(start))
+  proved require every at in 0..kept.size * 64 {
+    is_set(kept, at)
+      == (start + at >= next_boundary(text, start) and is_retained(expected, start + at))
+  }
+
+  claim are_masks_of(kept, expected, start)
+
+  proof cut_is_skipped_whole(text, skipped, start)
+  if is_spoken {
+    kept[0] |= lanes_below(retained_after(text, start, classes).size)
   }
 }
 
-fn decide_by_rules(
+// Adds the rest of a character that runs on past the chunk's end.
+fn add_cut_char(
   text: Str,
-  start: Size,
-  at: Size,
+  end: Size,
   classes: Classes,
-  edit kept: [u64],
-  edit lowered: [u8],
-  edit joins: List<Size>,
+  is_last_kept: Bool,
+  skipped: ProofOnly<Layout>,
+  edit bytes: List<u8>,
 ) {
-  (c, width) = text.bytes.decode_char(start + at) else panic("only first bytes are left undecided")
-  var retained = 0
-  match characters.treatment(text, start + at, c, classes.rules) {
-    :ignored => {}
-    :broken_word => joins.push(at)
-    :retained => {
-      folded = characters.fold(c)
-      retained = folded.utf8_size()
-      if folded != c { write_char(edit lowered[at..at + retained], folded) }
-    }
-  }
+  spec expected = fates.of(text, classes.rules, skipped)
+  proved require end <= text.size, skipped.fits(text)
+  proved require text.is_boundary(end) or is_last_kept == is_retained(expected, end - 1)
+  claim bytes == old bytes + text_of(expected, end, next_boundary(text, end))
 
-  clear(edit kept, at + retained, at + width)
+  if text.is_boundary(end) { return }
+  proof cut_is_skipped_whole(text, skipped, end)
+  rest = if is_last_kept { retained_after(text, end, classes) } else { [] }
+  proof if not is_last_kept { drops_the_rest(text, classes.rules, end) }
+  proof fates.keeps_first(expected, end, next_boundary(text, end), rest)
+  bytes.extend(rest)
 }
 
-// Writes a character's UTF-8, which has to fill `out`.
-fn write_char(edit out: [u8], c: Char) {
-  require out.size == c.utf8_size()
-
-  var code = Int(c)
-  for at in reverse 1..out.size {
-    out[at] = 0x80 | u8(code & 63)
-    code >>= 6
-  }
-
-  out[0] = [u8(0), 0xc0, 0xe0, 0xf0][out.size - 1] | u8(code)
+proof fn cut_is_skipped_whole(text: Str, skipped: Layout, edge: Size) {
+  require skipped.fits(text)
+  claim every at in edge..next_boundary(text, edge) { skipped.skips(at) == skipped.skips(edge - 1) }
 }
 
-// Clears the bits of those bytes in `start..end` that are in the chunk.
-inline fn clear(edit kept: [u64], start: Size, end: Size) {
-  limit = min(end, kept.size * block_size)
-  if start < limit { blocks.clear_range(edit kept, start, limit) }
-}
+// Once a character has lost a byte, it keeps no later one.
+proof fn drops_the_rest(text: Str, rules: Rules, edge: Size) {
+  require is_continuation_byte(text, edge)
+  claim spoken_fate(text, rules, edge - 1) is :folded(_)
+    or every at in edge..next_boundary(text, edge) { spoken_fate(text, rules, at) is :dropped }
 
-// Packs the bytes that the masks keep at the start of `bytes`, and returns how many there are.
-simd fn compact(edit bytes: [u8], kept: [u64], edit block_starts: [Size]) -> Size {
-  require bytes.size >= kept.size * block_size, block_starts.size >= kept.size
-
-  var size: Size = 0
-  for index, mask in kept {
-    block_starts[index] = size
-    size = blocks.compact(edit bytes, index * block_size, size, mask)
-  }
-
-  size
-}
-
-fn next_boundary(text: Str, from: Size) -> Size {
-  var at = from
-  while at < text.size and not text.is_boundary(at) { at += 1 }
-  at
+  utf8.spells(text, edge)
+  start = char_start(text, edge)
+  prove next_boundary(text, edge) == start + char_around(text, start).utf8_size()
+  fates.fates_of_char(text, rules, start, char_around(text, start))
 }
 
 // For a spoken character that `edge` cuts in two, returns the folded bytes that come after the cut.
 fn retained_after(text: Str, edge: Size, classes: Classes) -> List<u8> {
+  proved require is_continuation_byte(text, edge)
+  claim edge + result.size <= next_boundary(text, edge)
+  claim every at in edge..next_boundary(text, edge) {
+    spoken_fate(text, classes.rules, at)
+      == if at - edge < result.size { :folded(result[at - edge]) } else { :dropped }
+  }
+
+  proof utf8.spells(text, edge)
   start = text.first_bytes(edge).size
+  prove start == char_start(text, edge)
   (c, _) = text.bytes.decode_char(start) else panic("first_bytes ends between characters")
+  prove c == char_around(text, start) and next_boundary(text, edge) == start + c.utf8_size()
+  proof fates.fates_of_char(text, classes.rules, start, c)
   if characters.treatment(text, start, c, classes.rules) is not :retained { return [] }
-  folded = "{characters.fold(c)}"
-  copy folded.bytes[min(edge - start, folded.size)..]
+  folded = characters.fold(c)
+  var bytes = List.filled(folded.utf8_size(), u8(0))
+  write_char(edit bytes, folded)
+  copy bytes[min(edge - start, bytes.size)..]
 }

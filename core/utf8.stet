@@ -1,4 +1,4 @@
-// What the proofs need to know about UTF-8.
+// Where the characters of a text start and end, mostly for the proofs.
 
 // Valid text has a whole character at each boundary, and another boundary after it.
 pub proof fn whole_char_at(text: [u8], at: Int) {
@@ -53,4 +53,18 @@ pub proof fn spells(text: [u8], at: Int) {
   claim if text[at] < 0x80 { Int(c) == text[at] } else { Int(c) >= 0x80 }
 
   whole_char_around(text, at)
+}
+
+// Returns the first boundary at or after this offset.
+pub fn next_boundary(text: Str, from: Size) -> Size {
+  claim from <= result <= from + 3
+  claim if from <= text.size { text.is_boundary(result) }
+  claim every at in from..result { is_continuation_byte(text, at) }
+  claim never panics
+  claim terminates
+
+  proof if from < text.size { whole_char_around(text, from) }
+  var at = from
+  while at < text.size and text[at] is 0x80..=0xbf { at += 1 }
+  at
 }
