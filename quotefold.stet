@@ -6,6 +6,7 @@ pub module
 import unicode
 import ./core/classes { Classes }
 import ./core/conventions { Conventions }
+import ./core/fates
 import ./core/folding { Folded }
 import ./core/layout { Layout }
 import ./core/matches
@@ -35,8 +36,14 @@ pub type Transcript {
   layout: Layout,
   folded: Folded,
 }
+  claim @layout.fits(@original) and @folded.follows(@fates())
+
+// What the plain version does with each byte of the original.
+spec fn Transcript.fates(self) -> List<fates.Fate> { fates.of(@original, @classes.rules, @layout) }
 
 pub fn Transcript.new(take original: Text, take rules: Rules = Rules {}) -> Transcript {
+  claim result.original == original and identical(result.classes.rules, rules)
+
   conventions = Conventions.new(rules)
   skipped = layout.scan(original, conventions, :transcript)
   classes = Classes.new(rules)
@@ -63,12 +70,22 @@ pub fn Transcript.find(self, quotation: Str) -> List<Match> fails EmptyQuotation
 }
 
 // Returns what's left of the transcript, with its case folded and the ignored bytes removed.
-pub fn Transcript.folded_text(self) -> Str { @folded.text }
+pub fn Transcript.folded_text(self) -> Str {
+  // It's the plain version's.
+  claim result == fates.text_of(@fates(), 0, @original.size)
+
+  @folded.text
+}
 
 // Returns the offset in the original of the byte at this offset in the folded text.
 pub fn Transcript.original_offset(self, folded_offset: Size) -> Size {
   require folded_offset < @folded_text().size
   claim @folded.map.pairs(folded_offset, result)
 
-  @folded.map.original_offset(folded_offset)
+  // It's the very byte that this one came from.
+  claim folding.is_origin(@fates(), @folded_text(), folded_offset, result)
+
+  offset = @folded.map.original_offset(folded_offset)
+  proof folding.maps_back(@folded, @fates(), folded_offset, offset)
+  offset
 }

@@ -40,6 +40,10 @@ pub spec fn text_of(fates: [Fate], start: Int, end: Int) -> [u8] {
 // Returns the offsets in that folded text at which a broken word was joined.
 pub spec fn joins_of(fates: [Fate], start: Int, end: Int) -> [Int] {
   decreases end - start
+  claim every join in result { 0 <= join <= text_of(fates, start, end).size }
+  claim every j, later in result {
+    every i in 0..j { result[i] <= later }
+  }
 
   if end <= start { return [] }
   before = joins_of(fates, start, end - 1)

@@ -25,10 +25,10 @@ pub type Piece {
 pub fn Piece.new() -> Piece { Piece {} }
 
 // True if this is the folding of the characters that start in `start..end`.
-pub spec fn Piece.holds(self, text: Str, expected: [Fate], start: Int, end: Int) -> Bool {
+pub spec fn Piece.holds(self, text: [u8], expected: [Fate], start: Int, end: Int) -> Bool {
   if not 0 <= start <= end <= text.size { return false }
-  from = next_boundary(text, start)
-  to = next_boundary(text, end)
+  from = utf8.boundary_from(text, start)
+  to = utf8.boundary_from(text, end)
   @text == text_of(expected, from, to) and @joins == joins_of(expected, from, to)
 }
 

@@ -55,9 +55,15 @@ pub proof fn spells(text: [u8], at: Int) {
   whole_char_around(text, at)
 }
 
+pub spec fn boundary_from(text: [u8], at: Int) -> Int {
+  if not is_continuation_byte(text, at) { return at }
+  if not is_continuation_byte(text, at + 1) { return at + 1 }
+  if is_continuation_byte(text, at + 2) { at + 3 } else { at + 2 }
+}
+
 // Returns the first boundary at or after this offset.
 pub fn next_boundary(text: Str, from: Size) -> Size {
-  claim from <= result <= from + 3
+  claim result == boundary_from(text, from)
   claim if from <= text.size { text.is_boundary(result) }
   claim every at in from..result { is_continuation_byte(text, at) }
   claim never panics
