@@ -23,7 +23,7 @@ pub const cache_line = 64
 const min_indexed_size = 32 * segment_size
 
 const row_words = 8
-const group_segments = row_words * 64
+pub const group_segments = row_words * 64
 
 type Hash = Int where 0 <= it < hash_count
 
@@ -31,7 +31,7 @@ type Hash = Int where 0 <= it < hash_count
 type Row = [u64; row_words]
 
 pub type Index {
-  segment_count: Size,
+  pub readonly segment_count: Size,
   // For each group of segments, a row for each hash. It's empty if the text is short.
   rows: List<Row>,
 } where rows.is_empty() or rows.size == segment_count.ceil_div(group_segments) * hash_count

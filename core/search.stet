@@ -1,34 +1,73 @@
 // Finds one folded text in another.
 
+part proofs/search
+
 import parallel
 import ./folding { Folded }
-import ./index { Probe, cache_line, segment_size }
+import ./index { Probe, cache_line, group_segments, segment_size }
 import ./layout { Span }
 
 // How many of the index's groups are worth handing to another core.
 const batch_size = 4
+const batch_bytes = batch_size * group_segments * segment_size
+
+// True if these are spans where the record reads as the quotation does, in order.
+pub spec fn are_occurrences(record: Folded, quotation: Folded, spans: [Span]) -> Bool {
+  not quotation.text.is_empty() and every j, span in spans {
+    match_end(record, span.start, quotation) == span.end
+      and every i in 0..j { spans[i].start < span.start }
+  }
+}
+
+// True if no occurrence that starts in `from..to` is missing from the spans.
+pub spec fn misses_none(
+  record: Folded,
+  quotation: Folded,
+  spans: [Span],
+  from: Int,
+  to: Int,
+) -> Bool {
+  not quotation.text.is_empty() and every start in max(from, 0)..min(to, record.text.size) {
+    match_end(record, start, quotation) is none or any span in spans { span.start == start }
+  }
+}
 
 // Returns every span of the record's folded text that reads as the quotation does, in order. They
 // may overlap, since an earlier one may turn out to cross a label, and mustn't hide a later one.
 pub fn occurrences(record: Folded, quotation: Folded) -> List<Span> {
   require not quotation.text.is_empty()
+  claim are_occurrences(record, quotation, result)
+  claim misses_none(record, quotation, result, 0, record.text.size)
+  claim never panics
+  claim terminates
 
   anchor = Anchor.new(quotation)
   probe = Probe.new(anchor.bytes)
-  groups = record.index.group_count()
-  batches = parallel.filled_by(groups.ceil_div(batch_size), batch => {
-    first = batch * batch_size
-    segments = record.index.candidates(probe, first, min(first + batch_size, groups))
-    search_segments(record, segments, quotation, anchor)
+  batches = parallel.filled_by(record.index.group_count().ceil_div(batch_size), batch => {
+    search_batch(record, batch, quotation, anchor, probe)
   })
 
   // Where hyphens are optional, anchors in two batches can lead back to the same start.
   var spans = List<Span>()
-  for batch in batches {
+  for k, batch in batches {
+    invariant has_searched(record, quotation, anchor, spans, 0, k * batch_bytes)
+
     next_start = if spans.last() is some(last) { last.start + 1 } else { 0 }
-    spans.extend(batch[batch.partition_point(span => span.start < next_start)..])
+    known = batch.partition_point(span => span.start < next_start)
+    proof merges(
+      record,
+      quotation,
+      anchor,
+      spans,
+      batch,
+      known,
+      k * batch_bytes,
+      (k + 1) * batch_bytes,
+    )
+    spans.extend(batch[known..])
   }
 
+  proof anchors_miss_none(record, quotation, anchor, spans, batches.size * batch_bytes)
   spans
 }
 
@@ -37,6 +76,7 @@ type Anchor { bytes: [u8], min_lead: Size, max_lead: Size }
 
 fn Anchor.new(quotation: Folded) -> Anchor {
   require not quotation.text.is_empty()
+  claim result.is_for(quotation)
 
   part = longest_exact_part(quotation)
 
@@ -48,40 +88,168 @@ fn Anchor.new(quotation: Folded) -> Anchor {
   }
 }
 
-// Returns the occurrences whose anchors start in these segments.
+fn search_batch(
+  record: Folded,
+  batch: Size,
+  quotation: Folded,
+  anchor: Anchor,
+  probe: Probe,
+) -> List<Span> {
+  require batch * batch_size < record.index.group_count()
+  proved require anchor.is_for(quotation), probe.is_for(anchor.bytes)
+  claim has_searched(
+    record,
+    quotation,
+    anchor,
+    result,
+    batch * batch_bytes,
+    (batch + 1) * batch_bytes,
+  )
+
+  first = batch * batch_size
+  segments =
+    record.index.candidates(probe, first, min(first + batch_size, record.index.group_count()))
+  prove every at in batch * batch_bytes..(batch + 1) * batch_bytes {
+    if appears_at(record.text, anchor.bytes, at) { segments.has(at / segment_size) }
+  } by {
+    index.hides_nothing(record.index, record.text, probe, anchor.bytes, at)
+  }
+
+  search_segments(record, segments, quotation, anchor, proof_only((batch + 1) * batch_bytes))
+}
+
+// Returns the occurrences whose anchors start in these segments, which all end by `limit`.
 fn search_segments(
   record: Folded,
   segments: [Size],
   quotation: Folded,
   anchor: Anchor,
+  limit: ProofOnly<Int>,
 ) -> List<Span> {
-  var spans = List<Span>(), next_start = 0, k: Size = 0
+  proved require anchor.is_for(quotation), limit >= 0
+  proved require every j, segment in segments {
+    segment * segment_size < record.text.size
+      and (segment + 1) * segment_size <= limit
+      and every i in 0..j { segments[i] < segment }
+  }
+
+  claim are_occurrences(record, quotation, result)
+    and has_no_hole(record, quotation, anchor, result, limit)
+  claim every at in 0..record.text.size {
+    if segments.has(at / segment_size) { has_tried(record, quotation, anchor, result, at) }
+  }
+
+  var spans = List<Span>(), next_start: Size = 0, k: Size = 0
+  spec var searched = 0
   while k < segments.size {
+    invariant k <= segments.size
+      and searched == if k == 0 { 0 } else { (segments[k - 1] + 1) * segment_size }
+    invariant is_under_way(record, quotation, anchor, spans, next_start, searched)
+    invariant every at in 0..searched {
+      if segments.has(at / segment_size) { has_tried(record, quotation, anchor, spans, at) }
+    }
+
+    decreases segments.size - k
+
     // Searching each of several close segments for a long anchor could read the same text in each.
-    var next_anchor = segments[k] * segment_size, end_of_run = next_anchor
+    spec first = k
+    start_of_run = segments[k] * segment_size
+    var end_of_run = start_of_run + segment_size
+    k += 1
     while k < segments.size and segments[k] * segment_size < end_of_run + anchor.bytes.size {
+      invariant first < k <= segments.size and end_of_run == (segments[k - 1] + 1) * segment_size
+
       end_of_run = (segments[k] + 1) * segment_size
       k += 1
     }
 
     if segments.get(k) is some(next) { prefetch_segment(record.text, next) }
-    text = record.text.bytes.first_items(end_of_run + anchor.bytes.size - 1)
-    while text[next_anchor..].find_bytes(anchor.bytes) is some(distance) {
-      at = next_anchor + distance
-      next_anchor = at + 1
-      if anchor.bytes.size == quotation.text.size {
-        spans.push(Span { start: at, end: at + anchor.bytes.size })
-        continue
-      }
-
-      for start in max(next_start, at - anchor.max_lead)..=at - anchor.min_lead {
-        if match_end(record, start, quotation) is some(end) { spans.push(Span { start, end }) }
-        next_start = start + 1
-      }
-    }
+    prove every at in searched..start_of_run { not segments.has(at / segment_size) }
+    spec earlier = spans
+    search_run(record, start_of_run, end_of_run, quotation, anchor, edit spans, edit next_start)
+    proof stays_found(record, quotation, anchor, earlier, spans)
+    spec searched = end_of_run
   }
 
+  prove every at in searched..record.text.size { not segments.has(at / segment_size) }
   spans
+}
+
+// Adds the occurrences whose anchors start in `from..to`. Those before `next_start` are known.
+inline fn search_run(
+  record: Folded,
+  from: Size,
+  to: Size,
+  quotation: Folded,
+  anchor: Anchor,
+  edit spans: List<Span>,
+  edit next_start: Size,
+) {
+  proved require anchor.is_for(quotation), from < to, from < record.text.size
+  proved require is_under_way(record, quotation, anchor, spans, next_start, from)
+  claim is_under_way(record, quotation, anchor, spans, next_start, to)
+  claim (old spans).is_prefix_of(spans)
+  claim every at in from..to { has_tried(record, quotation, anchor, spans, at) }
+
+  spec first_spans = spans
+  text = record.text.bytes.first_items(to + anchor.bytes.size - 1)
+  var next_anchor = from
+  while text[next_anchor..].find_bytes(anchor.bytes) is some(distance) {
+    invariant from <= next_anchor <= min(to, text.size) and first_spans.is_prefix_of(spans)
+    invariant is_under_way(record, quotation, anchor, spans, next_start, next_anchor)
+    invariant every at in from..next_anchor { has_tried(record, quotation, anchor, spans, at) }
+    decreases text.size - next_anchor
+
+    at = next_anchor + distance
+    proof appears_in_part(record.text, next_anchor, text.size, anchor.bytes)
+    prove every other in next_anchor..at { not appears_at(record.text, anchor.bytes, other) }
+    spec earlier = spans
+    try_starts(record, at, quotation, anchor, edit spans, edit next_start)
+    proof stays_found(record, quotation, anchor, earlier, spans)
+    next_anchor = at + 1
+  }
+
+  proof appears_in_part(record.text, next_anchor, text.size, anchor.bytes)
+  prove every other in next_anchor..to { not appears_at(record.text, anchor.bytes, other) }
+}
+
+// Adds the occurrences that an anchor at this offset could belong to.
+inline fn try_starts(
+  record: Folded,
+  at: Size,
+  quotation: Folded,
+  anchor: Anchor,
+  edit spans: List<Span>,
+  edit next_start: Size,
+) {
+  proved require anchor.is_for(quotation), appears_at(record.text, anchor.bytes, at)
+  proved require is_under_way(record, quotation, anchor, spans, next_start, at)
+  claim is_under_way(record, quotation, anchor, spans, next_start, at + 1)
+  claim (old spans).is_prefix_of(spans) and has_tried(record, quotation, anchor, spans, at)
+
+  if anchor.bytes.size == quotation.text.size {
+    prove anchor.bytes == quotation.text and anchor.min_lead == 0 and anchor.max_lead == 0
+    proof appends(record, quotation, spans, at, at, at + anchor.bytes.size)
+    spans.push(Span { start: at, end: at + anchor.bytes.size })
+    next_start = at + 1
+    return
+  }
+
+  spec first_spans = spans
+  next_start = max(next_start, at - anchor.max_lead)
+  while next_start <= at - anchor.min_lead {
+    invariant first_spans.is_prefix_of(spans) and are_occurrences(record, quotation, spans)
+    invariant next_start <= max(at + 1 - anchor.min_lead, 0)
+      and every span in spans { span.start < next_start }
+    invariant misses_none(record, quotation, spans, at - anchor.max_lead, next_start)
+
+    if match_end(record, next_start, quotation) is some(end) {
+      proof appends(record, quotation, spans, at - anchor.max_lead, next_start, end)
+      spans.push(Span { start: next_start, end })
+    }
+
+    next_start += 1
+  }
 }
 
 fn prefetch_segment(text: [u8], segment: Size) {
@@ -198,53 +366,4 @@ pub fn match_end(record: Folded, start: Size, quotation: Folded) -> Size? {
 
   prove appears_at(record.text, quotation.text.bytes[part.start..part.end], anchor_at)
   at
-}
-
-spec fn min_lead(quotation: Folded, size: Int) -> Int {
-  without_hyphens(quotation.text.bytes.first_items(max(size, 0))).size
-}
-
-spec fn joins_up_to(quotation: Folded, at: Int) -> Int {
-  quotation.joins.count(join => 0 < join <= at)
-}
-
-// True if this part of the quotation is in the record, as far from `start` as its hyphens allow.
-spec fn has_anchor(record: Folded, start: Int, quotation: Folded, part: Span) -> Bool {
-  part.end <= quotation.text.size
-    and any at in start + min_lead(quotation, part.start)
-        ..=start + part.start + joins_up_to(quotation, part.start) {
-          appears_at(record.text, quotation.text.bytes[part.start..part.end], at)
-        }
-}
-
-proof fn counts_join(quotation: Folded, at: Size) {
-  require at > 0
-  claim joins_up_to(quotation, at) >= joins_up_to(quotation, at - 1) + Int(quotation.joins.has(at))
-
-  counts_item(quotation.joins, at)
-}
-
-proof fn counts_item(joins: [Size], at: Size) {
-  require at > 0
-  claim joins.count(join => 0 < join <= at)
-    >= joins.count(join => 0 < join <= at - 1) + Int(joins.has(at))
-}
-
-proof fn adds_byte(text: [u8], start: Int, end: Int) {
-  require 0 <= start <= end < text.size
-
-  spec before = without_hyphens(text[start..end])
-  claim without_hyphens(text[start..end + 1])
-    == if text[end] == '-' { before } else { before + [text[end]] }
-}
-
-proof fn adds_hyphens(text: [u8], start: Int, middle: Int, end: Int) {
-  require 0 <= start <= middle <= end <= text.size, every at in middle..end { text[at] == '-' }
-  decreases end
-  claim without_hyphens(text[start..end]) == without_hyphens(text[start..middle])
-
-  if middle < end {
-    adds_hyphens(text, start, middle, end - 1)
-    adds_byte(text, start, end - 1)
-  }
 }

@@ -1,0 +1,197 @@
+// Shows that searching for the anchor, a few segments at a time, misses no occurrence.
+
+part of search
+
+spec fn Anchor.is_for(self, quotation: Folded) -> Bool {
+  if quotation.text.is_empty() { return false }
+  part = longest_exact_part(quotation)
+  @bytes == quotation.text.bytes[part.start..part.end]
+    and @min_lead == min_lead(quotation, part.start)
+    and @max_lead == part.start + joins_up_to(quotation, part.start)
+    and @min_lead <= @max_lead
+}
+
+// True if the spans have every occurrence that an anchor at this offset could belong to.
+spec fn has_tried(
+  record: Folded,
+  quotation: Folded,
+  anchor: Anchor,
+  spans: [Span],
+  at: Int,
+) -> Bool {
+  not appears_at(record.text, anchor.bytes, at)
+    or misses_none(record, quotation, spans, at - anchor.max_lead, at - anchor.min_lead + 1)
+}
+
+// True if an anchor from `to` on can only lead to spans that these have, or to later ones.
+spec fn has_no_hole(
+  record: Folded,
+  quotation: Folded,
+  anchor: Anchor,
+  spans: [Span],
+  to: Int,
+) -> Bool {
+  spans.is_empty()
+    or misses_none(record, quotation, spans, to - anchor.max_lead, spans[spans.size - 1].start + 1)
+}
+
+spec fn has_searched(
+  record: Folded,
+  quotation: Folded,
+  anchor: Anchor,
+  spans: [Span],
+  from: Int,
+  to: Int,
+) -> Bool {
+  are_occurrences(record, quotation, spans)
+    and has_no_hole(record, quotation, anchor, spans, to)
+    and every at in from..to { has_tried(record, quotation, anchor, spans, at) }
+}
+
+// True if the search can go on with anchors from `to`, and starts from `next_start`.
+spec fn is_under_way(
+  record: Folded,
+  quotation: Folded,
+  anchor: Anchor,
+  spans: [Span],
+  next_start: Int,
+  to: Int,
+) -> Bool {
+  are_occurrences(record, quotation, spans)
+    and next_start <= max(to - anchor.min_lead, 0)
+    and (every span in spans { span.start < next_start })
+    and misses_none(record, quotation, spans, to - anchor.max_lead, next_start)
+}
+
+proof fn appends(
+  record: Folded,
+  quotation: Folded,
+  spans: [Span],
+  from: Int,
+  start: Size,
+  end: Size,
+) {
+  require are_occurrences(record, quotation, spans),
+    misses_none(record, quotation, spans, from, start)
+  require match_end(record, start, quotation) == end, every span in spans { span.start < start }
+
+  spec longer = spans + [Span { start, end }]
+  claim are_occurrences(record, quotation, longer)
+    and misses_none(record, quotation, longer, from, start + 1)
+}
+
+proof fn stays_found(
+  record: Folded,
+  quotation: Folded,
+  anchor: Anchor,
+  earlier: [Span],
+  spans: [Span],
+) {
+  require earlier.is_prefix_of(spans)
+  claim every at in 0..record.text.size {
+    if has_tried(record, quotation, anchor, earlier, at) {
+      has_tried(record, quotation, anchor, spans, at)
+    }
+  }
+
+  prove every i, span in earlier { spans[i] == span }
+}
+
+proof fn appears_in_part(text: [u8], start: Int, end: Int, wanted: [u8]) {
+  require 0 <= start <= end <= text.size
+  claim every at in start..=end - wanted.size {
+    appears_at(text, wanted, at) == appears_at(text[..end][start..], wanted, at - start)
+  }
+}
+
+proof fn merges(
+  record: Folded,
+  quotation: Folded,
+  anchor: Anchor,
+  spans: [Span],
+  batch: [Span],
+  known: Size,
+  from: Int,
+  to: Int,
+) {
+  spec next_start = if spans.last() is some(last) { last.start + 1 } else { 0 }
+
+  require from <= to, known <= batch.size
+  require has_searched(record, quotation, anchor, spans, 0, from),
+    has_searched(record, quotation, anchor, batch, from, to)
+  require every i, span in batch { (i < known) == (span.start < next_start) }
+
+  spec merged = spans + batch[known..]
+  claim has_searched(record, quotation, anchor, merged, 0, to)
+
+  prove every i, span in spans { merged[i] == span and span.start < next_start }
+  prove every i in known..batch.size { merged[spans.size + i - known] == batch[i] }
+  prove are_occurrences(record, quotation, merged)
+  prove misses_none(record, quotation, merged, from - anchor.max_lead, next_start)
+  stays_found(record, quotation, anchor, spans, merged)
+  prove every at in from..to { has_tried(record, quotation, anchor, merged, at) } by {
+    prove has_tried(record, quotation, anchor, batch, at)
+  }
+}
+
+// Each occurrence has an anchor, so trying every anchor finds them all.
+proof fn anchors_miss_none(
+  record: Folded,
+  quotation: Folded,
+  anchor: Anchor,
+  spans: [Span],
+  to: Int,
+) {
+  require anchor.is_for(quotation), to >= record.text.size
+  require every at in 0..to { has_tried(record, quotation, anchor, spans, at) }
+  claim misses_none(record, quotation, spans, 0, record.text.size)
+}
+
+spec fn min_lead(quotation: Folded, size: Int) -> Int {
+  without_hyphens(quotation.text.bytes.first_items(max(size, 0))).size
+}
+
+spec fn joins_up_to(quotation: Folded, at: Int) -> Int {
+  quotation.joins.count(join => 0 < join <= at)
+}
+
+// True if this part of the quotation is in the record, as far from `start` as its hyphens allow.
+spec fn has_anchor(record: Folded, start: Int, quotation: Folded, part: Span) -> Bool {
+  part.end <= quotation.text.size
+    and any at in start + min_lead(quotation, part.start)
+        ..=start + part.start + joins_up_to(quotation, part.start) {
+          appears_at(record.text, quotation.text.bytes[part.start..part.end], at)
+        }
+}
+
+proof fn counts_join(quotation: Folded, at: Size) {
+  require at > 0
+  claim joins_up_to(quotation, at) >= joins_up_to(quotation, at - 1) + Int(quotation.joins.has(at))
+
+  counts_item(quotation.joins, at)
+}
+
+proof fn counts_item(joins: [Size], at: Size) {
+  require at > 0
+  claim joins.count(join => 0 < join <= at)
+    >= joins.count(join => 0 < join <= at - 1) + Int(joins.has(at))
+}
+
+proof fn adds_byte(text: [u8], start: Int, end: Int) {
+  require 0 <= start <= end < text.size
+
+  spec before = without_hyphens(text[start..end])
+  claim without_hyphens(text[start..end + 1])
+    == if text[end] == '-' { before } else { before + [text[end]] }
+}
+
+proof fn adds_hyphens(text: [u8], start: Int, middle: Int, end: Int) {
+  require 0 <= start <= middle <= end <= text.size, every at in middle..end { text[at] == '-' }
+  decreases end
+  claim without_hyphens(text[start..end]) == without_hyphens(text[start..middle])
+
+  if middle < end {
+    adds_hyphens(text, start, middle, end - 1)
+    adds_byte(text, start, end - 1)
+  }
+}
