@@ -10,6 +10,7 @@ import ./core/fates
 import ./core/folding { Folded }
 import ./core/layout { Layout }
 import ./core/matches
+import ./core/places
 import ./core/rules as settings
 import ./core/search
 
@@ -61,11 +62,16 @@ pub fn Transcript.find(self, quotation: Str) -> List<Match> fails EmptyQuotation
     every found in result { matches.is_in_one_turn(@layout, found.span) }
   }
 
+  claim if succeeds {
+    every found in result { matches.is_described(found, @original, @layout) }
+  }
+
   trimmed = unicode.trim(quotation)
   wanted = folding.fold(trimmed, @classes, layout.scan(trimmed, @conventions, :quotation))
   if wanted.text.is_empty() { fail EmptyQuotation {} }
 
   spans = search.occurrences(@folded, wanted)
+  proof places.locates_all(@folded, @original, @classes.rules, @layout, wanted, spans)
   matches.describe(spans, @original, @folded.map, @layout)
 }
 

@@ -158,3 +158,13 @@ pub proof fn keeps_first(fates: [Fate], start: Int, end: Int, bytes: [u8]) {
     keeps_first(fates, start, end - 1, bytes[..min(bytes.size, end - 1 - start)])
   }
 }
+
+// A character's first byte is folded to a first byte, and its others to others.
+pub proof fn keeps_its_place(text: Str, rules: Rules, skipped: Layout, at: Int) {
+  claim if of(text, rules, skipped).get(at) is some(:folded(byte)) {
+    not skipped.skips(at) and (byte is 0x80..=0xbf) == is_continuation_byte(text, at)
+  }
+
+  unfold spoken_fate(text, rules, at)
+  if 0 <= at < text.size { utf8.spells(text, at) }
+}

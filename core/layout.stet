@@ -90,6 +90,17 @@ pub fn Layout.turn_of(self, span: Span) -> Size? {
 
 // Returns the insertions that start within the span.
 pub fn Layout.insertions_in(self, span: Span) -> [Insertion] {
+  claim every each in result {
+    @insertions.has(each) and span.start <= each.span.start < span.end
+  }
+
+  claim every each in @insertions {
+    if span.start <= each.span.start < span.end { result.has(each) }
+  }
+
+  claim every i in 1..result.size { result[i - 1].span.end <= result[i].span.start }
+
+  proof is_in_order(self)
   later = @insertions[@insertions.partition_point(each => each.span.start < span.start)..]
   later[..later.find_where(each => each.span.start >= span.end) else later.size]
 }

@@ -2,8 +2,9 @@
 
 import parallel
 import unicode
-import ./layout { InsertionKind, Layout, Span }
+import ./layout { Insertion, InsertionKind, Layout, Span }
 import ./position_map { PositionMap }
+import ./utf8
 
 // A place where the quotation was said. Its texts are borrowed from the transcript.
 pub data Match {
@@ -23,6 +24,97 @@ pub spec fn is_in_one_turn(skipped: Layout, span: Span) -> Bool {
   every label in skipped.labels { label.end <= span.start or span.end <= label.start }
 }
 
+// True if the match has the text, the speaker and the interruptions that go with its span.
+pub spec fn is_described(found: Match, original: Str, skipped: Layout) -> Bool {
+  opaque
+
+  is_text_at(found.text, original, found.span)
+    and is_speaker(found.speaker, original, skipped, found.span)
+    and are_interruptions(found.interruptions, original, skipped, found.span)
+}
+
+spec fn is_text_at(text: [u8], original: [u8], span: Span) -> Bool {
+  span.is_in(original) and text == original[span.start..span.end]
+}
+
+// True if this is the name in the latest label before the span, or none if there's no such label.
+spec fn is_speaker(speaker: Str?, original: Str, skipped: Layout, span: Span) -> Bool {
+  latest = skipped.labels.last_where(label => label.end <= span.start) else return speaker is none
+  latest.is_in(original) and speaker == name_in(text_at(original, latest))
+}
+
+// True if these are just the insertions that the span overlaps, in order, and it has all of each.
+spec fn are_interruptions(
+  listed: [Interruption],
+  original: [u8],
+  skipped: Layout,
+  span: Span,
+) -> Bool {
+  (every i, each in listed {
+    skipped.insertions.has(Insertion { kind: each.kind, span: each.span })
+      and span.start < each.span.start
+      and each.span.end < span.end
+      and is_text_at(each.text, original, each.span)
+      and (i == 0 or listed[i - 1].span.end <= each.span.start)
+  })
+    and every insertion in skipped.insertions {
+      if insertion.span.start < span.end and span.start < insertion.span.end {
+        any each in listed { each.kind == insertion.kind and each.span == insertion.span }
+      }
+    }
+}
+
+// Returns the span of the original from the first of these folded bytes to the last, with the
+// whole of its character.
+pub spec fn located(folded: Span, original: [u8], map: PositionMap) -> Span? {
+  if folded.end > map.size { return none }
+  start = map.original_offset(folded.start)
+  end = utf8.boundary_from(original, map.original_offset(folded.end - 1) + 1)
+  if start < end <= Size.max_items() { Span { start, end } } else { none }
+}
+
+// True if the span is of whole characters, and someone spoke its first and its last.
+pub spec fn has_spoken_ends(span: Span, original: [u8], skipped: Layout) -> Bool {
+  span.is_in(original) and not skipped.skips(span.start) and not skipped.skips(span.end - 1)
+}
+
+// True if each span of the folded text leads back to spoken characters, in order.
+pub spec fn can_locate(
+  folded_spans: [Span],
+  original: [u8],
+  map: PositionMap,
+  skipped: Layout,
+) -> Bool {
+  every j, folded in folded_spans {
+    located(folded, original, map) is some(span)
+      and has_spoken_ends(span, original, skipped)
+      and every i in 0..j {
+        located(folded_spans[i], original, map) is some(earlier) and earlier.start < span.start
+      }
+  }
+}
+
+// True if there's a match for each span that's in one turn, and no other, in order.
+pub spec fn are_matches(
+  matches: [Match],
+  folded_spans: [Span],
+  original: Str,
+  map: PositionMap,
+  skipped: Layout,
+) -> Bool {
+  (every j, found in matches {
+    is_in_one_turn(skipped, found.span)
+      and is_described(found, original, skipped)
+      and (any folded in folded_spans { located(folded, original, map) == found.span })
+      and every i in 0..j { matches[i].span.start < found.span.start }
+  })
+    and every folded in folded_spans {
+      if located(folded, original, map) is some(span) and is_in_one_turn(skipped, span) {
+        any found in matches { found.span == span }
+      }
+    }
+}
+
 // How many matches are worth handing to another core.
 const batch_size = 64
 
@@ -37,7 +129,10 @@ pub fn describe(
   skipped: Layout,
 ) -> List<Match> {
   from original
-  claim every found in result { is_in_one_turn(skipped, found.span) }
+  proved require skipped.fits(original), can_locate(folded_spans, original, map, skipped)
+  claim are_matches(result, folded_spans, original, map, skipped)
+  claim never panics
+  claim terminates
 
   batches = parallel.filled_by(folded_spans.size.ceil_div(batch_size), batch => {
     describe_batch(folded_spans.chunk_up_to(batch, batch_size), original, map, skipped)
@@ -45,8 +140,47 @@ pub fn describe(
 
   var matches = List<Match>()
   matches.reserve_exact(folded_spans.size)
-  for batch in take batches { matches.append(batch) }
+  for k, batch in take batches {
+    invariant are_matches(matches, folded_spans.first_items(k * batch_size), original, map, skipped)
+
+    proof joins(
+      matches,
+      batch,
+      folded_spans.first_items((k + 1) * batch_size),
+      k * batch_size,
+      original,
+      map,
+      skipped,
+    )
+    matches.append(batch)
+  }
+
   matches
+}
+
+proof fn joins(
+  first: [Match],
+  second: [Match],
+  folded_spans: [Span],
+  middle: Size,
+  original: Str,
+  map: PositionMap,
+  skipped: Layout,
+) {
+  require middle <= folded_spans.size, can_locate(folded_spans, original, map, skipped)
+  require are_matches(first, folded_spans[..middle], original, map, skipped)
+  require are_matches(second, folded_spans[middle..], original, map, skipped)
+  claim are_matches(first + second, folded_spans, original, map, skipped)
+
+  prove every earlier in first {
+    every later in second { earlier.span.start < later.span.start }
+  }
+
+  prove every i, found in first { (first + second)[i].span == found.span }
+  prove every i, found in second { (first + second)[first.size + i].span == found.span }
+  prove every i in middle..folded_spans.size {
+    folded_spans[middle..][i - middle] == folded_spans[i]
+  }
 }
 
 // Each step is taken for all the spans before the next, so that their reads of memory overlap.
@@ -57,47 +191,81 @@ simd fn describe_batch(
   skipped: Layout,
 ) -> List<Match> {
   from original
-  claim every found in result { is_in_one_turn(skipped, found.span) }
+  proved require skipped.fits(original), can_locate(folded_spans, original, map, skipped)
+  claim are_matches(result, folded_spans, original, map, skipped)
 
   starts = folded_spans.map(span => map.original_offset(span.start))
   for start in starts { original.bytes.prefetch(start) }
   lasts = folded_spans.map(span => map.original_offset(span.end - 1))
-  spans =
-    List.filled_by(starts.size, k => Span { start: starts[k], end: char_end(original, lasts[k]) })
+
+  // A character that shrank when it was folded has more bytes after the last one that was retained.
+  spans = List.filled_by(starts.size, k => Span {
+    start: starts[k],
+    end: utf8.next_boundary(original, lasts[k] + 1),
+  })
+
+  prove every k, span in spans { located(folded_spans[k], original, map) == span }
   turns = spans.map(span => skipped.turn_of(span))
   insertions = spans.map(span => skipped.insertions_in(span))
 
   var matches = List<Match>()
   matches.reserve_exact(spans.size)
   for k, span in spans {
+    invariant are_matches(matches, folded_spans[..k], original, map, skipped)
+
     turn = turns[k] else continue
-    matches.push(Match {
+    found = Match {
       span,
       text: text_at(original, span),
-      speaker: speaker(original, skipped, turn),
-      interruptions: insertions[k].map(each => Interruption {
-        kind: each.kind,
-        span: each.span,
-        text: text_at(original, each.span),
-      }),
-    })
+      speaker: speaker(original, skipped, turn, proof_only(span)),
+      interruptions: interruptions(original, insertions[k], proof_only(skipped), proof_only(span)),
+    }
+
+    prove are_matches([found], folded_spans[..k + 1][k..], original, map, skipped)
+    proof joins(matches, [found], folded_spans[..k + 1], k, original, map, skipped)
+    matches.push(found)
   }
 
   matches
 }
 
-// A character that shrank when it was folded has more bytes after the last one that was retained.
-fn char_end(original: Str, last: Size) -> Size {
-  var end = last + 1
-  while end < original.size and original[end] is 0x80..=0xbf { end += 1 }
-  end
+fn text_at(original: Str, span: Span) -> Str {
+  require original.is_boundary(span.start), original.is_boundary(span.end)
+
+  original[span.start..span.end]
 }
 
-fn text_at(original: Str, span: Span) -> Str { original[span.start..span.end] }
-
-fn speaker(original: Str, skipped: Layout, turn: Size) -> Str? {
+fn speaker(original: Str, skipped: Layout, turn: Size, span: ProofOnly<Span>) -> Str? {
   from original
+  proved require skipped.fits(original), skipped.turn_of(span) == turn
+  claim is_speaker(result, original, skipped, span)
 
   if turn == 0 { return none }
-  unicode.trim(unicode.trim(text_at(original, skipped.labels[turn - 1])).trim_suffix(":"))
+  name_in(text_at(original, skipped.labels[turn - 1]))
+}
+
+fn name_in(label: Str) -> Str {
+  claim never panics
+  claim terminates
+
+  unicode.trim(unicode.trim(label).trim_suffix(":"))
+}
+
+inline fn interruptions(
+  original: Str,
+  inside: [Insertion],
+  skipped: ProofOnly<Layout>,
+  span: ProofOnly<Span>,
+) -> List<Interruption> {
+  from original
+  proved require skipped.fits(original),
+    has_spoken_ends(span, original, skipped),
+    inside == skipped.insertions_in(span)
+  claim are_interruptions(result, original, skipped, span)
+
+  inside.map(each => Interruption {
+    kind: each.kind,
+    span: each.span,
+    text: text_at(original, each.span),
+  })
 }

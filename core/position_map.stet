@@ -46,6 +46,8 @@ pub simd fn PositionMap.new(take kept: List<u64>) -> PositionMap {
 pub fn PositionMap.original_offset(self, folded: Size) -> Size {
   require folded < @size
   claim @pairs(folded, result)
+  claim never panics
+  claim terminates
 
   group = @counts.partition_point(count => count <= folded) - 1
   var index = group * group_size, remaining = folded - @counts[group]

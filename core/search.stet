@@ -6,6 +6,7 @@ import parallel
 import ./folding { Folded }
 import ./index { Probe, cache_line, group_segments, segment_size }
 import ./layout { Span }
+import ./utf8 { boundary_from }
 
 // How many of the index's groups are worth handing to another core.
 const batch_size = 4
@@ -296,7 +297,8 @@ pub fn match_end(record: Folded, start: Size, quotation: Folded) -> Size? {
   claim if appears_at(record.text, quotation.text, start) { result == start + quotation.text.size }
   claim if result is some(end) {
     start < end <= record.text.size
-      and record.text[start] == quotation.text[0]
+      and record.text.is_boundary(start)
+      and record.text.is_boundary(end)
       and without_hyphens(record.text.bytes[start..end]) == without_hyphens(quotation.text)
   }
 
@@ -313,6 +315,9 @@ pub fn match_end(record: Folded, start: Size, quotation: Folded) -> Size? {
 
   if record.text.get(start) != quotation.text[0] { return none }
 
+  proof utf8.whole_char_around(quotation.text, 0)
+  proof utf8.counts_down(quotation.text, 0)
+  proof utf8.counts_down(record.text, start)
   spec part = longest_exact_part(quotation)
   spec var anchor_at = start
 
@@ -324,6 +329,7 @@ pub fn match_end(record: Folded, start: Size, quotation: Folded) -> Size? {
 
     invariant start < at <= record.text.size and 0 <= quotation_joins <= index
     invariant if appears_at(record.text, quotation.text, start) { at == start + index }
+    invariant boundary_from(record.text, at) - at == boundary_from(quotation.text, index) - index
     invariant without_hyphens(said) == without_hyphens(wanted)
     invariant if is_unbroken(record, start, at, quotation) {
       said == wanted and quotation_joins == 0 and not is_record_joined
@@ -354,13 +360,22 @@ pub fn match_end(record: Folded, start: Size, quotation: Folded) -> Size? {
     } else {
       hyphens = record.text.bytes[at..].first_items(quotation_joins).skip(0, "-")
       proof adds_hyphens(record.text, start, at, at + hyphens)
+      proof if hyphens > 0 { utf8.whole_char_at(record.text, at + hyphens - 1) }
       at += hyphens
       (quotation_joins, is_record_joined) = (0, false)
     }
 
     spec anchor_at = if index == part.start { at } else { anchor_at }
-    proof adds_byte(quotation.text, 0, index)
-    proof if at < record.text.size { adds_byte(record.text, start, at) }
+    proof {
+      adds_byte(quotation.text, 0, index)
+      utf8.counts_down(quotation.text, index)
+    }
+
+    proof if at < record.text.size {
+      adds_byte(record.text, start, at)
+      utf8.counts_down(record.text, at)
+    }
+
     if record.text.get(at) == byte { at += 1 } else if not is_record_joined { return none }
   }
 

@@ -74,3 +74,13 @@ pub fn next_boundary(text: Str, from: Size) -> Size {
   while at < text.size and text[at] is 0x80..=0xbf { at += 1 }
   at
 }
+
+// A character's first byte says how far it is to the next boundary.
+pub proof fn counts_down(text: [u8], at: Int) {
+  require is_utf8(text), 0 <= at < text.size
+
+  spec rest = boundary_from(text, at) - at
+  claim boundary_from(text, at + 1) - at == if rest > 0 { rest } else { utf8_width(text[at]) }
+
+  whole_char_around(text, at)
+}
