@@ -40,7 +40,9 @@ spec fn is_text_at(text: [u8], original: [u8], span: Span) -> Bool {
 // True if this is the name in the latest label before the span, or none if there's no such label.
 spec fn is_speaker(speaker: Str?, original: Str, skipped: Layout, span: Span) -> Bool {
   latest = skipped.labels.last_where(label => label.end <= span.start) else return speaker is none
-  latest.is_in(original) and speaker == name_in(text_at(original, latest))
+  original.size <= Size.max_items()
+    and latest.is_in(original)
+    and speaker == name_in(text_at(original, latest))
 }
 
 // True if these are just the insertions that the span overlaps, in order, and it has all of each.

@@ -5,7 +5,7 @@ import ./folding { Folded, maps_back }
 import ./layout { Layout, Span }
 import ./matches { can_locate, has_spoken_ends, located }
 import ./rules { Rules }
-import ./search { are_occurrences }
+import ./search { are_occurrences, match_end }
 import ./utf8 { boundary_from }
 
 // Returns how many folded bytes come from before this offset of the original.
@@ -110,4 +110,33 @@ proof fn rises(record: Folded, expected: [Fate], earlier: Size, later: Size) {
   origin = record.map.original_offset(later)
   maps_back(record, expected, later, origin)
   keeps_order(record, expected, earlier, origin)
+}
+
+// Where the original folds to just the quotation, it's matched within that span.
+pub proof fn finds_within(
+  record: Folded,
+  text: Str,
+  rules: Rules,
+  skipped: Layout,
+  quotation: Folded,
+  said: Span,
+) {
+  spec expected = fates.of(text, rules, skipped)
+  spec start = folded_offset(expected, said.start)
+  spec end = start + quotation.text.size
+
+  require skipped.fits(text), record.follows(expected), said.is_in(text)
+  require not quotation.text.is_empty(), text_of(expected, said.start, said.end) == quotation.text
+
+  claim end <= record.text.size and match_end(record, start, quotation) == end
+  claim located(Span { start, end }, text, record.map) is some(span)
+    and said.start <= span.start
+    and span.end <= said.end
+
+  is_part(expected, said.start, said.end)
+  prove appears_at(record.text, quotation.text, start)
+  prove match_end(record, start, quotation) == end
+  locates(record, text, rules, skipped, Span { start, end })
+  keeps_order(record, expected, start, said.start)
+  keeps_order(record, expected, end - 1, said.end)
 }
