@@ -3,17 +3,13 @@
 
 pub module
 
-import unicode
-import ./core/classes { Classes }
-import ./core/conventions { Conventions }
-import ./core/fates
-import ./core/folding { Folded }
-import ./core/layout { Layout }
+import ./core/layout
 import ./core/matches
-import ./core/places
 import ./core/rules as settings
-import ./core/search
+import ./core/transcript
 
+pub type Transcript = transcript.Transcript
+pub type EmptyQuotation = transcript.EmptyQuotation
 pub type Rules = settings.Rules
 pub type Label = settings.Label
 pub type Brackets = settings.Brackets
@@ -21,161 +17,3 @@ pub type Span = layout.Span
 pub type InterruptionKind = layout.InsertionKind
 pub type Match = matches.Match
 pub type Interruption = matches.Interruption
-
-// The rules left nothing of the quotation to look for.
-pub data EmptyQuotation {}
-
-EmptyQuotation is Shown {
-  fn text(self) -> Text { "the quotation has nothing in it but what the rules ignore" }
-}
-
-// A transcript that has been folded, and can be searched any number of times.
-pub type Transcript {
-  pub readonly original: Text,
-  conventions: Conventions,
-  classes: Classes,
-  layout: Layout,
-  folded: Folded,
-}
-  claim @layout.fits(@original) and @folded.follows(@fates())
-
-// What the plain version does with each byte of the original.
-spec fn Transcript.fates(self) -> List<fates.Fate> { fates.of(@original, @classes.rules, @layout) }
-
-pub fn Transcript.new(take original: Text, take rules: Rules = Rules {}) -> Transcript {
-  claim result.original == original and identical(result.classes.rules, rules)
-
-  conventions = Conventions.new(rules)
-  skipped = layout.scan(original, conventions, :transcript)
-  classes = Classes.new(rules)
-  folded = folding.fold(original, classes, skipped)
-  Transcript { original, conventions, classes, layout: skipped, folded }
-}
-
-// Returns every place where one speaker said the quotation, in order. The quotation is folded by
-// the transcript's rules, so what it has in brackets isn't looked for.
-pub fn Transcript.find(self, quotation: Str) -> List<Match> fails EmptyQuotation {
-  from self
-  claim last Transcript.fold_quotation(self, quotation) returned wanted
-    and fails == wanted.text.is_empty()
-
-  // No match runs from one speaker's words into another's.
-  claim if succeeds {
-    every found in result { matches.is_in_one_turn(@layout, found.span) }
-  }
-
-  // Each has its own text, speaker and interruptions.
-  claim if succeeds {
-    every found in result { matches.is_described(found, @original, @layout) }
-  }
-
-  claim if succeeds {
-    every i in 1..result.size { result[i - 1].span.start < result[i].span.start }
-  }
-
-  claim if succeeds {
-    last Transcript.fold_quotation(self, quotation) returned wanted
-      and (every found in result { @has_words(found.span, wanted) })
-      and @misses_none(result, wanted)
-      and @denies_nothing(result, wanted)
-  }
-
-  folded = @fold_quotation(quotation)
-  if folded.text.is_empty() { fail EmptyQuotation {} }
-
-  spans = search.occurrences(@folded, folded)
-  proof places.locates_all(@folded, @original, @classes.rules, @layout, folded, spans)
-  all_found = matches.describe(spans, @original, @folded.map, @layout)
-  prove every found in all_found { @has_words(found.span, folded) } by {
-    places.is_part(@fates(), found.span.start, found.span.end)
-  }
-
-  prove @misses_none(all_found, folded)
-  prove every said: Span {
-    if said.is_in(@original) and @words_in(said) == folded.text {
-      places.folded_offset(@fates(), said.start) < @folded.text.size
-        and @match_at(places.folded_offset(@fates(), said.start), folded) is some(span)
-        and said.start <= span.start
-        and span.end <= said.end
-    }
-  } by {
-    places.finds_within(@folded, @original, @classes.rules, @layout, folded, said)
-  }
-
-  all_found
-}
-
-fn Transcript.fold_quotation(self, quotation: Str) -> Folded {
-  spec trimmed = unicode.trim(quotation)
-  claim last layout.scan(trimmed) returned skipped
-    and result.follows(fates.of(trimmed, @classes.rules, skipped))
-
-  text = unicode.trim(quotation)
-  folding.fold(text, @classes, layout.scan(text, @conventions, :quotation))
-}
-
-// Returns what the plain version folds this span of the original to.
-spec fn Transcript.words_in(self, span: Span) -> [u8] {
-  fates.text_of(@fates(), span.start, span.end)
-}
-
-// True if the span folds to the quotation. Only its hyphens can differ, and only if a word is
-// broken.
-spec fn Transcript.has_words(self, span: Span, quotation: Folded) -> Bool {
-  start = places.folded_offset(@fates(), span.start)
-  end = places.folded_offset(@fates(), span.end)
-  search.without_hyphens(@words_in(span)) == search.without_hyphens(quotation.text)
-    and (@words_in(span) == quotation.text
-      or not search.is_unbroken(@folded, start, end, quotation))
-}
-
-// True if whatever reads as the quotation is a match, unless it crosses a label.
-spec fn Transcript.misses_none(self, all_found: [Match], quotation: Folded) -> Bool {
-  every start in 0..@folded.text.size {
-    if @match_at(start, quotation) is some(span) and matches.is_in_one_turn(@layout, span) {
-      any found in all_found { found.span == span }
-    }
-  }
-}
-
-// True if there's a match wherever one speaker said just those words. This doesn't rest on the
-// search's own idea of a match.
-spec fn Transcript.denies_nothing(self, all_found: [Match], quotation: Folded) -> Bool {
-  every said: Span {
-    if said.is_in(@original)
-        and matches.is_in_one_turn(@layout, said)
-        and @words_in(said) == quotation.text {
-      any found in all_found {
-        said.start <= found.span.start and found.span.end <= said.end
-      }
-    }
-  }
-}
-
-// Returns the span of the original, if the quotation starts at this offset of the folded text.
-spec fn Transcript.match_at(self, start: Size, quotation: Folded) -> Span? {
-  if quotation.text.is_empty() { return none }
-  end = try search.match_end(@folded, start, quotation)
-  matches.located(Span { start, end }, @original, @folded.map)
-}
-
-// Returns what's left of the transcript, with its case folded and the ignored bytes removed.
-pub fn Transcript.folded_text(self) -> Str {
-  // It's the plain version's.
-  claim result == fates.text_of(@fates(), 0, @original.size)
-
-  @folded.text
-}
-
-// Returns the offset in the original of the byte at this offset in the folded text.
-pub fn Transcript.original_offset(self, folded_offset: Size) -> Size {
-  require folded_offset < @folded_text().size
-  claim @folded.map.pairs(folded_offset, result)
-
-  // It's the very byte that this one came from.
-  claim folding.is_origin(@fates(), @folded_text(), folded_offset, result)
-
-  offset = @folded.map.original_offset(folded_offset)
-  proof folding.maps_back(@folded, @fates(), folded_offset, offset)
-  offset
-}

@@ -251,7 +251,7 @@ pub spec fn Classes.carries(self, chunk: Chunk, at: Int, carry: Carry) -> Bool {
 // Clears the bits in `kept` of the bytes that are surely ignored, writes the block to `lowered`
 // with its ASCII letters in lower case, and returns the mask of the characters that are still
 // undecided.
-pub inline fn Classes.classify(
+internal inline fn Classes.classify(
   self,
   window: [u8],
   edit kept: u64,

@@ -67,10 +67,10 @@ pub proof fn maps_back(folded: Folded, expected: [Fate], at: Int, original: Int)
 const batch_size = 32
 
 // How many blocks are folded at once.
-type ChunkBlocks = Int where 1 <= it <= 512
+pub type ChunkBlocks = Int where 1 <= it <= 512
 
 // Tests make chunks small, so that their edges cut through everything.
-pub fn fold(
+internal fn fold(
   text: Str,
   classes: Classes,
   skipped: Layout,

@@ -37,7 +37,7 @@ pub spec fn breaks_in(expected: [Fate], start: Int, size: Int) -> [Int] {
 }
 
 // Decides about each character that starts in the chunk. The joins are offsets in the chunk.
-pub fn mark(
+internal fn mark(
   text: Str,
   start: Size,
   classes: Classes,

@@ -124,7 +124,7 @@ const batch_size = 64
 //
 // Pass this the transcript's parts, and not the whole. If other threads could reach the Text that
 // it owns, the compiler would have to copy the record for every caller who also keeps it.
-pub fn describe(
+internal fn describe(
   folded_spans: [Span],
   original: Str,
   map: PositionMap,

@@ -21,7 +21,7 @@ pub spec fn is_marked(
 }
 
 // Leaves just the bytes that the masks keep, and makes the joins offsets among those.
-pub fn pack(
+internal fn pack(
   edit bytes: List<u8>,
   kept: [u64],
   edit block_starts: [Size],

@@ -39,7 +39,7 @@ pub spec fn are_masks_of(kept: [u64], expected: [Fate], start: Int) -> Bool {
 
 // Folds the chunk that begins at `start` and has a block for each mask in `kept`, and fills those
 // in.
-pub fn Piece.fold(
+internal fn Piece.fold(
   edit self,
   text: Str,
   start: Size,

@@ -60,7 +60,7 @@ pub spec fn are_lines_in(text: [u8], found: [Span], start: Int, end: Int) -> Boo
 
 // Sifts some lines from `start`, which has to start one. Adds those that pass to `passed`, with
 // perhaps a few others, but no empty ones. Returns where the next line starts, or the text's size.
-pub simd fn Sieve.sift(self, text: Str, start: Size, edit passed: List<Span>) -> Size {
+internal simd fn Sieve.sift(self, text: Str, start: Size, edit passed: List<Span>) -> Size {
   proved require start < text.size, text.is_boundary(start), passed.is_empty()
   claim result > start and text.is_boundary(result)
   claim are_lines_in(text, passed, start, result)

@@ -5,7 +5,7 @@ import random
 import ../bench/debates { Language }
 import ../core/classes { Classes }
 import ../core/conventions { Conventions }
-import ../core/folding
+import ../core/chunked
 import ../core/layout
 import ./awkward { any_excerpt, any_text, paged, pieces, sample_rules }
 import ./plain
@@ -25,11 +25,11 @@ fn expect_same_folding(text: Str, rules: Rules) {
     expect in_parts.labels == skipped.labels and in_parts.insertions == skipped.insertions
   }
 
-  whole = folding.fold(text, classes, skipped)
+  whole = chunked.fold(text, classes, skipped, 512)
   for chunk_blocks in [1, 3] {
-    chunked = folding.fold(text, classes, skipped, chunk_blocks)
-    expect chunked.text == whole.text and chunked.map.kept == whole.map.kept
-    expect chunked.joins == whole.joins
+    cut_up = chunked.fold(text, classes, skipped, chunk_blocks)
+    expect cut_up.text == whole.text and cut_up.map.kept == whole.map.kept
+    expect cut_up.joins == whole.joins
   }
 }
 
