@@ -3,6 +3,11 @@
 
 pub module
 
+// A caller's text and rules can be anything, and none of them may crash or hang the caller.
+must not panic
+must terminate
+must be proved
+
 import ./core/layout
 import ./core/matches
 import ./core/rules as settings

@@ -267,7 +267,7 @@ fn make_room(text: Str, classes: Classes, skipped: Layout) -> Text {
   }
 
   bytes.clear()
-  bytes.into_text() else panic("it's empty")
+  bytes.into_text() else never
 }
 
 // Guesses the folded text's size from some samples. It aims low, so as not to waste memory.

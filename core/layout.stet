@@ -22,8 +22,8 @@ pub type InsertionKind = heading | bracketed
 pub data Insertion { kind: InsertionKind, span: Span }
 
 pub type Layout { pub readonly labels: List<Span>, pub readonly insertions: List<Insertion> }
-  where every i in 1..labels.size { labels[i - 1].end <= labels[i].start },
-    every i in 1..insertions.size { insertions[i - 1].span.end <= insertions[i].span.start }
+  claim every i in 1..@labels.size { @labels[i - 1].end <= @labels[i].start }
+  claim every i in 1..@insertions.size { @insertions[i - 1].span.end <= @insertions[i].span.start }
 
 // True if each label and insertion is of whole characters of the text.
 pub spec fn Layout.fits(self, text: [u8]) -> Bool {
@@ -201,8 +201,9 @@ fn scan_part(text: Str, start: Size, conventions: Conventions, kind: TextKind) -
     invariant scanner.has_read(text, start, at)
     decreases text.size - at
 
-    spec sifted_from = at
+    sifted_from = at
     at = conventions.sieve.sift(text, at, edit passed)
+    if at <= sifted_from { never }
     for i, line in passed {
       invariant scanner.has_read(text, start, if i == 0 { sifted_from } else { passed[i - 1].end })
 
@@ -330,7 +331,7 @@ fn Scanner.read_bracket(edit self, text: Str, at: Size, part_start: ProofOnly<Si
   claim @has_read(text, part_start, at + utf8_width(text[at]))
 
   proof utf8.whole_char_at(text, at)
-  (c, width) = text.bytes.decode_char(at) else panic("the scan only stops at first bytes")
+  (c, width) = text.bytes.decode_char(at) else never
 
   // Closing comes first, so that a character such as * can both open and close.
   if @brackets.find_where(stack => stack.pair.close == c and stack.starts.size > 0) is some(kind) {

@@ -327,7 +327,7 @@ fn decide_by_rules(
   claim joins == if is_joined(expected, start + at) { old joins + [at] } else { old joins }
 
   proof utf8.spells(text, start + at)
-  (c, width) = text.bytes.decode_char(start + at) else panic("only first bytes are left undecided")
+  (c, width) = text.bytes.decode_char(start + at) else never
   prove c == char_around(text, start + at) and width == c.utf8_size()
   proof fates.fates_of_char(text, classes.rules, start + at, c)
   var retained = 0

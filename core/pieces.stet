@@ -110,7 +110,7 @@ internal fn Piece.fold(
 
   proof fates.splits(expected, own_start, end, own_end)
   proof fates.stays_utf8(text, classes.rules, skipped, own_start, own_end)
-  @text = bytes.into_text() else panic("characters are kept or replaced whole")
+  @text = bytes.into_text() else never
 }
 
 // Sets the masks to keep what's in `start..end`, apart from labels and insertions.
@@ -234,7 +234,7 @@ fn retained_after(text: Str, edge: Size, classes: Classes) -> List<u8> {
   proof utf8.spells(text, edge)
   start = text.first_bytes(edge).size
   prove start == char_start(text, edge)
-  (c, _) = text.bytes.decode_char(start) else panic("first_bytes ends between characters")
+  (c, _) = text.bytes.decode_char(start) else never
   prove c == char_around(text, start) and next_boundary(text, edge) == start + c.utf8_size()
   proof fates.fates_of_char(text, classes.rules, start, c)
   if characters.treatment(text, start, c, classes.rules) is not :retained { return [] }
