@@ -54,7 +54,7 @@ pub spec fn joins_of(fates: [Fate], start: Int, end: Int) -> [Int] {
 pub spec fn spoken_fate(text: Str, rules: Rules, at: Int) -> Fate {
   opaque
 
-  if not 0 <= at < text.size { return :dropped }
+  if not 0 <= at < text.size <= Size.max_items() { return :dropped }
   proof utf8.spells(text, at)
   start = char_start(text, at)
   c = char_around(text, at)
@@ -72,6 +72,7 @@ pub spec fn fate_in_char(treatment: Treatment, folded: Char, k: Int) -> Fate {
 
 // The bytes of one character are decided together.
 pub proof fn fates_of_char(text: Str, rules: Rules, start: Size, c: Char) {
+  require text.size <= Size.max_items()
   require start < text.size, text.is_boundary(start), c == char_around(text, start)
   claim start + c.utf8_size() <= text.size
   claim every at in start..start + c.utf8_size() {
@@ -100,6 +101,7 @@ pub proof fn splits(fates: [Fate], start: Int, middle: Int, end: Int) {
 
 // Characters are kept or replaced whole.
 pub proof fn stays_utf8(text: Str, rules: Rules, skipped: Layout, start: Size, end: Size) {
+  require text.size <= Size.max_items()
   require skipped.fits(text), start <= end, text.is_boundary(start), text.is_boundary(end)
   decreases end - start
 
@@ -120,6 +122,7 @@ pub proof fn stays_utf8(text: Str, rules: Rules, skipped: Layout, start: Size, e
 
 // The folded text of one character is that character folded, unless it's skipped or ignored.
 proof fn folds_char(text: Str, rules: Rules, skipped: Layout, start: Size, c: Char) {
+  require text.size <= Size.max_items()
   require skipped.fits(text),
     start < text.size,
     text.is_boundary(start),
@@ -161,6 +164,7 @@ pub proof fn keeps_first(fates: [Fate], start: Int, end: Int, bytes: [u8]) {
 
 // A character's first byte is folded to a first byte, and its others to others.
 pub proof fn keeps_its_place(text: Str, rules: Rules, skipped: Layout, at: Int) {
+  require text.size <= Size.max_items()
   claim if of(text, rules, skipped).get(at) is some(:folded(byte)) {
     not skipped.skips(at) and (byte is 0x80..=0xbf) == is_continuation_byte(text, at)
   }

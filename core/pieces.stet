@@ -206,12 +206,14 @@ fn add_cut_char(
 }
 
 proof fn cut_is_skipped_whole(text: Str, skipped: Layout, edge: Size) {
+  require text.size <= Size.max_items()
   require skipped.fits(text)
   claim every at in edge..next_boundary(text, edge) { skipped.skips(at) == skipped.skips(edge - 1) }
 }
 
 // Once a character has lost a byte, it keeps no later one.
 proof fn drops_the_rest(text: Str, rules: Rules, edge: Size) {
+  require text.size <= Size.max_items()
   require is_continuation_byte(text, edge)
   claim spoken_fate(text, rules, edge - 1) is :folded(_)
     or every at in edge..next_boundary(text, edge) { spoken_fate(text, rules, at) is :dropped }
@@ -232,8 +234,7 @@ fn retained_after(text: Str, edge: Size, classes: Classes) -> List<u8> {
   }
 
   proof utf8.spells(text, edge)
-  start = text.first_bytes(edge).size
-  prove start == char_start(text, edge)
+  start = utf8.find_char_start(text, edge)
   (c, _) = text.bytes.decode_char(start) else never
   prove c == char_around(text, start) and next_boundary(text, edge) == start + c.utf8_size()
   proof fates.fates_of_char(text, classes.rules, start, c)

@@ -37,6 +37,8 @@ pub proof fn keeps_order(record: Folded, expected: [Fate], folded: Size, at: Int
 pub proof fn locates(record: Folded, text: Str, rules: Rules, skipped: Layout, folded: Span) {
   spec expected = fates.of(text, rules, skipped)
 
+  require text.size <= Size.max_items()
+
   require skipped.fits(text), record.follows(expected), folded.is_in(record.text)
 
   claim located(folded, text, record.map) is some(span)
@@ -79,6 +81,8 @@ pub proof fn locates_all(
   spans: [Span],
 ) {
   spec expected = fates.of(text, rules, skipped)
+
+  require text.size <= Size.max_items()
 
   require skipped.fits(text), record.follows(expected), are_occurrences(record, quotation, spans)
 
@@ -124,6 +128,8 @@ pub proof fn finds_within(
   spec expected = fates.of(text, rules, skipped)
   spec start = folded_offset(expected, said.start)
   spec end = start + quotation.text.size
+
+  require text.size <= Size.max_items()
 
   require skipped.fits(text), record.follows(expected), said.is_in(text)
   require not quotation.text.is_empty(), text_of(expected, said.start, said.end) == quotation.text

@@ -16,6 +16,21 @@ pub spec fn char_start(text: [u8], at: Int) -> Int {
   if is_continuation_byte(text, at - 2) { at - 3 } else { at - 2 }
 }
 
+pub fn find_char_start(text: Str, inside: Size) -> Size {
+  require inside < text.size
+  claim result == char_start(text, inside)
+
+  proof whole_char_around(text, inside)
+  var at = inside
+  while text[at] is 0x80..=0xbf {
+    invariant char_start(text, inside) <= at <= inside
+
+    at -= 1
+  }
+
+  at
+}
+
 // Every byte of valid text is part of a whole character.
 pub proof fn whole_char_around(text: [u8], at: Int) {
   require is_utf8(text), 0 <= at < text.size

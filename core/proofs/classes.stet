@@ -17,6 +17,8 @@ pub proof fn sorting_is_right(
   spec chunk = Chunk { text, start }
   spec lead = char_start(text, at)
 
+  require text.size <= Size.max_items()
+
   require start <= at < text.size, classes.sorts(chunk, at, true, is_kept, is_undecided)
   require lead < start or classes.sorts(chunk, lead, true, is_lead_kept, is_lead_undecided)
   require at != lead or (is_kept == is_lead_kept and is_undecided == is_lead_undecided)
@@ -47,6 +49,7 @@ pub proof fn sorting_is_right(
 }
 
 proof fn typography_is_ignored(classes: Classes, text: Str, start: Size, at: Size) {
+  require text.size <= Size.max_items()
   require classes.drops_typography(Chunk { text, start }, at)
   claim every k in at..at + 3 { spoken_fate(text, classes.rules, k) is :dropped }
 
@@ -58,6 +61,7 @@ proof fn typography_is_ignored(classes: Classes, text: Str, start: Size, at: Siz
 }
 
 proof fn ascii_is_ignored(classes: Classes, text: Str, start: Size, at: Size) {
+  require text.size <= Size.max_items()
   require at < text.size, classes.may_drop_ascii(Chunk { text, start }, at)
   claim text[at] < 0x80 and spoken_fate(text, classes.rules, at) is :dropped
 
@@ -69,6 +73,7 @@ proof fn ascii_is_ignored(classes: Classes, text: Str, start: Size, at: Size) {
 }
 
 proof fn kept_is_retained(classes: Classes, text: Str, start: Size, at: Size) {
+  require text.size <= Size.max_items()
   require at < text.size, classes.may_keep(Chunk { text, start }, at)
   claim every k in at..min(at + utf8_width(text[at]), text.size) {
     spoken_fate(text, classes.rules, k) == :folded(text[k].lower_ascii())
@@ -88,6 +93,7 @@ proof fn kept_is_retained(classes: Classes, text: Str, start: Size, at: Size) {
 }
 
 proof fn pair_is_usual(classes: Classes, text: Str, at: Size, code: Int) {
+  require text.size <= Size.max_items()
   require classes.has_usual_pairs, at + 1 < text.size, text[at] is 0xc0..=0xdf
   require code == Int(text[at]) % 32 * 64 + Int(text[at + 1]) % 64
 

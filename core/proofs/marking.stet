@@ -78,6 +78,8 @@ proof fn classifies(
 ) {
   spec chunk = Chunk { text, start }
 
+  require text.size <= Size.max_items()
+
   require skipped.fits(text), 0 <= at < kept.size * 64
   require every i in 0..kept.size * 64 {
     is_set(spoken, i) == (start + i < text.size and not skipped.skips(start + i))
@@ -154,6 +156,7 @@ proof fn waits(
   listed: [Undecided],
   at: Int,
 ) {
+  require text.size <= Size.max_items()
   require skipped.fits(text), 0 <= at < kept.size * 64, is_listed(listed, at)
   require every i in 0..kept.size * 64 {
     is_classified(text, start, classes, skipped, kept, lowered, listed, i)
@@ -221,6 +224,7 @@ pub proof fn has_no_breaks(expected: [Fate], start: Int, from: Int, to: Int) {
 }
 
 pub proof fn only_first_bytes_join(text: Str, rules: Rules, skipped: Layout, at: Int) {
+  require text.size <= Size.max_items()
   claim if is_continuation_byte(text, at) { not is_joined(fates.of(text, rules, skipped), at) }
 
   unfold spoken_fate(text, rules, at)
