@@ -131,7 +131,12 @@ pub fn scan(
 
     for k, cut in found {
       invariant cuts.size > 0 and cuts[0] == 0 and cuts[cuts.size - 1] <= k * part_size
-      invariant every i, each in cuts { text.is_boundary(each) and (i == 0 or cuts[i - 1] <= each) }
+      invariant every i, each in cuts {
+        each <= text.size
+          and lines.is_edge(text, each - 1)
+          and text.is_boundary(each)
+          and (i == 0 or cuts[i - 1] <= each)
+      }
 
       if cut is some(at) { cuts.push(at) }
     }
@@ -171,12 +176,14 @@ pub fn scan(
 // Returns the start of a line that has a label, if one follows a line end in `from..to`.
 fn find_label_line(text: Str, from: Size, to: Size, conventions: Conventions) -> Size? {
   proved require from <= to <= text.size
-  claim if result is some(start) { from < start <= to and text.is_boundary(start) }
+  claim if result is some(start) {
+    from < start <= to and text.is_boundary(start) and lines.is_edge(text, start - 1)
+  }
 
   var end = from + text.bytes[from..to].find_in_or_end(lines.line_ends)
   var known = names.Known.new()
   while end < to {
-    invariant from <= end <= text.size and (end >= to or text[end] < 0x80)
+    invariant from <= end <= text.size and (end >= to or lines.is_edge(text, end))
 
     proof utf8.whole_char_at(text, end)
     start = end + 1
@@ -190,14 +197,16 @@ fn find_label_line(text: Str, from: Size, to: Size, conventions: Conventions) ->
 
 // Scans from `start` to the end of `text`.
 fn scan_part(text: Str, start: Size, conventions: Conventions, kind: TextKind) -> Scanner {
-  proved require text.is_boundary(start)
+  proved require start == text.size or (start < text.size and lines.is_edge(text, start - 1))
   claim are_within(text, result.labels, result.insertions, start, text.size)
   claim result.labels.size <= text.size - start and result.insertions.size <= text.size - start
 
   var scanner = Scanner { kind, brackets: conventions.brackets.map(pair => BracketStack { pair }) }
   var at = start, passed = List<Span>(), known = names.Known.new()
   while at < text.size {
-    invariant start <= at and text.is_boundary(at) and passed.is_empty()
+    invariant start <= at <= text.size
+      and (at == text.size or lines.is_edge(text, at - 1))
+      and passed.is_empty()
     invariant scanner.has_read(text, start, at)
     decreases text.size - at
 
@@ -206,6 +215,11 @@ fn scan_part(text: Str, start: Size, conventions: Conventions, kind: TextKind) -
     if at <= sifted_from { never }
     for i, line in passed {
       invariant scanner.has_read(text, start, if i == 0 { sifted_from } else { passed[i - 1].end })
+
+      proof {
+        lines.edges_are_boundaries(text, line.start)
+        lines.edges_are_boundaries(text, line.end)
+      }
 
       scanner.read_line(text, line, conventions, edit known, proof_only(start))
     }

@@ -8,11 +8,32 @@ import ./utf8
 // ends with an empty line between them, which no rule can tell from one.
 pub const line_ends = ascii_set("\n\r\u{c}")
 
+// True if there's a line end at this offset. A text reads as if it had one on each side.
+pub spec fn is_edge(text: [u8], at: Int) -> Bool {
+  not 0 <= at < text.size or text[at] is '\n' | '\r' | 0x0c
+}
+
+// True if `start..end` is one whole line, without its end.
+pub spec fn is_line(text: [u8], start: Int, end: Int) -> Bool {
+  0 <= start <= end <= text.size
+    and is_edge(text, start - 1)
+    and is_edge(text, end)
+    and every at in start..end { not is_edge(text, at) }
+}
+
+// An offset at which a line can start is a boundary, and so is one at which it can end.
+pub proof fn edges_are_boundaries(text: [u8], at: Int) {
+  require is_utf8(text), 0 <= at <= text.size
+  claim if is_edge(text, at - 1) or is_edge(text, at) { text.is_boundary(at) }
+
+  if at < text.size { utf8.whole_char_around(text, at) }
+}
+
 // True if the line ends here, or after nothing but blanks.
 pub spec fn ends_line(text: [u8], at: Int) -> Bool {
   decreases text.size - at
 
-  if not 0 <= at < text.size or text[at] is '\n' | '\r' | 0x0c { return true }
+  if is_edge(text, at) { return true }
   utf8.char_around(text, at).is_space() and ends_line(text, at + utf8_width(text[at]))
 }
 
