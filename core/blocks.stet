@@ -70,6 +70,8 @@ pub fn ByteSet.add(edit self, byte: u8) {
 }
 
 pub fn ByteSet.add_all(edit self, other: ByteSet) {
+  claim every byte: u8 { @has(byte) == (other.has(byte) or (old self).has(byte)) }
+
   for k in 0..32 { @bits[k] |= other.bits[k] }
 }
 

@@ -2,6 +2,7 @@
 
 import unicode
 import ./blocks { ByteSet }
+import ./lines
 import ./names
 import ./pattern { Pattern }
 import ./rules { Brackets, Rules }
@@ -19,6 +20,34 @@ pub type Conventions {
   pub readonly sieve: Sieve,
 }
   claim every byte in 0x80..0xc0 { not @bracket_bytes.has(u8(byte)) }
+  claim passes_labels(@sieve, @speakers)
+
+spec fn LabelMatcher.label_in(self, line: Str) -> Int? {
+  match self {
+    :name_and_colon => names.label_in(line)
+    :pattern(pattern) => pattern.prefix_size(line)
+  }
+}
+
+spec fn passes_labels(sieve: Sieve, speakers: [LabelMatcher]) -> Bool {
+  every matcher in speakers {
+    every line: Text {
+      if matcher.label_in(lines.visible(line)) is not none { sieve.passes(line) }
+    }
+  }
+}
+
+// Returns the size of the label that the line starts with, by the first rule that fits.
+pub spec fn Conventions.label_in(self, line: Str) -> Int? {
+  matcher = try @speakers.first_where(each => each.label_in(line) is not none)
+  matcher.label_in(line)
+}
+
+// The sieve hides no label.
+pub proof fn passes_label(conventions: Conventions, line: Text) {
+  require line.size <= Size.max_items()
+  claim if conventions.label_in(lines.visible(line)) is not none { conventions.sieve.passes(line) }
+}
 
 pub fn Conventions.new(rules: Rules) -> Conventions {
   claim never panics
@@ -33,7 +62,9 @@ pub fn Conventions.new(rules: Rules) -> Conventions {
 
   var sieve = Sieve.new(), bracket_bytes = ByteSet.empty()
   for pattern in headings { pattern.add_to(edit sieve) }
-  for matcher in speakers {
+  for done, matcher in speakers {
+    invariant passes_labels(sieve, speakers[..done])
+
     match matcher {
       :name_and_colon => sieve.pass_containing(":")
       :pattern(pattern) => pattern.add_to(edit sieve)
@@ -41,7 +72,11 @@ pub fn Conventions.new(rules: Rules) -> Conventions {
   }
 
   for pair in rules.brackets {
+    invariant passes_labels(sieve, speakers)
+
     for bracket in ["{pair.open}", "{pair.close}"] {
+      invariant passes_labels(sieve, speakers)
+
       bracket_bytes.add(bracket[0])
       sieve.pass_containing(bracket)
     }
@@ -50,14 +85,16 @@ pub fn Conventions.new(rules: Rules) -> Conventions {
   Conventions { speakers, headings, brackets: rules.brackets, bracket_bytes, sieve }
 }
 
-// Returns the size of the label that the line starts with, by the first rule that fits.
 pub fn Conventions.label_size(self, line: Str, edit known: names.Known) -> Size? {
   from line
+  claim result == @label_in(line)
   claim if result is some(size) { size > 0 and line.is_boundary(size) }
   claim never panics
   claim terminates
 
-  for matcher in @speakers {
+  for done, matcher in @speakers {
+    invariant every i in 0..done { @speakers[i].label_in(line) is none }
+
     size = match matcher {
       :name_and_colon => names.label_size(line, edit known)
       :pattern(pattern) => pattern.prefix_size(line)

@@ -70,10 +70,35 @@ pub fn is_at_line_end(text: Str, start: Size) -> Bool {
 // Returns the line from its first visible character. A byte order mark or a direction mark would
 // otherwise hide the label that follows it.
 pub fn without_indent(line: Str) -> Str {
-  claim result.size <= line.size and result == line.bytes[line.size - result.size..]
+  spec indent = line.size - result.size
+  claim result.size <= line.size and result == line.bytes[indent..] and result.get(0) != ' '
+  claim every at in 0..indent { is_invisible(utf8.char_around(line, at)) }
+  claim never panics
+  claim terminates
 
   if line.get(0) is some('!'..='~') { return line }
-  unicode.split_prefix_where(line, is_invisible).1
+  var at: Size = 0
+  while line.bytes.decode_char(at) is some((c, width)) and is_invisible(c) {
+    invariant line.is_boundary(at) and every i in 0..at { is_invisible(utf8.char_around(line, i)) }
+
+    proof utf8.spells(line, at)
+    prove every i in at..at + width {
+      utf8.char_start(line, i) == at and utf8.char_around(line, i) == c
+    }
+
+    at += width
+  }
+
+  proof if at < line.size { utf8.spells(line, at) }
+  line[at..]
+}
+
+// Returns the part of a line that the rules see.
+pub fn visible(line: Str) -> Str {
+  claim never panics
+  claim terminates
+
+  without_final_blanks(without_indent(line))
 }
 
 pub fn without_final_blanks(line: Str) -> Str {
@@ -82,12 +107,64 @@ pub fn without_final_blanks(line: Str) -> Str {
   unicode.split_suffix_where(line, c => c.is_space()).0
 }
 
-fn is_invisible(c: Char) -> Bool { c.is_space() or unicode.category(c) is :format }
+fn is_invisible(c: Char) -> Bool {
+  claim if c == ' ' { result }
+  claim never panics
+  claim terminates
+
+  c.is_space() or unicode.category(c) is :format
+}
 
 // Every byte that an invisible character can start with, and some others.
-pub const indent_bytes = ByteSet.new(byte => match byte {
-  0..=0x7f => is_invisible(Char(byte))
-  0xc2..=0xdf =>
-    List.filled_by(64, k => u32(byte & 31) * 64 + u32(k)).filter_map(Char.of).any(is_invisible)
-  else => byte >= 0xe0
-})
+pub type IndentBytes { pub readonly set: ByteSet }
+  claim every c: Char {
+    if is_invisible(c) { @set.has(utf8_of(Int(c))[0]) }
+  }
+
+pub const indent_bytes = IndentBytes.new()
+
+fn IndentBytes.new() -> IndentBytes {
+  var set = ByteSet.new(byte => byte >= 0xe0)
+  for code in 0..0x800 {
+    invariant every c: Char {
+      if Int(c) >= 0x800 or (Int(c) < code and is_invisible(c)) { set.has(utf8_of(Int(c))[0]) }
+    }
+
+    if Char.of(u32(code)) is some(c) and is_invisible(c) {
+      set.add(u8(if code < 0x80 { code } else { 0xc0 + code / 64 }))
+    }
+  }
+
+  IndentBytes { set }
+}
+
+// After its spaces, a line has its first visible character, or an invisible one.
+pub proof fn starts_after_spaces(line: Str) {
+  spec first = line.bytes.skip(0, " ")
+
+  require line.size <= Size.max_items()
+
+  claim if visible(line).get(0) is some(byte) {
+    first < line.size and (line[first] == byte or indent_bytes.set.has(line[first]))
+  }
+
+  if first < line.size {
+    utf8.spells(line, first)
+    prove line.is_boundary(first)
+  }
+}
+
+// What the rules see of a line is in the line.
+pub proof fn has_visible(line: Str, part: [u8]) {
+  require line.size <= Size.max_items()
+  claim if has_part(visible(line), part) { has_part(line, part) }
+
+  indent = line.size - without_indent(line).size
+  prove every at in 0..=visible(line).size {
+    if appears_at(visible(line), part, at) { appears_at(line, part, indent + at) }
+  }
+}
+
+pub spec fn has_part(line: [u8], part: [u8]) -> Bool {
+  any at in 0..=line.size { appears_at(line, part, at) }
+}

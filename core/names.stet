@@ -10,6 +10,7 @@ const small_words =
 // Some names that a text has had. The same few people speak again and again, and comparing a name
 // is much quicker than reading it.
 pub type Known { names: List<Str> = [] }
+  claim every name in @names { name.is_empty() or is_name(name) }
 
 const slot_bits = 9
 
@@ -17,6 +18,8 @@ pub fn Known.new() -> Known { Known {} }
 
 fn Known.is_name(edit self, name: Str) -> Bool {
   from name
+  require not name.is_empty()
+  claim result == is_name(name)
 
   @names.grow_to(1 << slot_bits, "")
   ends = name.bytes.load_le64_padded() ^ name.bytes.last_items(8).load_le64_padded().rotate_left(29)
@@ -27,22 +30,41 @@ fn Known.is_name(edit self, name: Str) -> Bool {
   true
 }
 
+// What `label_size` returns, whatever names are known.
+pub spec fn label_in(line: Str) -> Int? {
+  if possible_name(line) is some(name) and is_name(name) { name.size + 1 } else { none }
+}
+
 // Returns the size of the label that `line` starts with, colon included. Only words with capitals
 // count, so that a line such as "Members will recall this: …" is still read as speech.
 pub fn label_size(line: Str, edit known: Known) -> Size? {
   from line
+  claim result == label_in(line)
   claim if result is some(size) { size > 0 and line.is_boundary(size) }
+
+  name = try possible_name(line)
+  if known.is_name(name) { name.size + 1 } else { none }
+}
+
+// Returns what's before the first colon, if it starts with a capital and isn't part of a time.
+fn possible_name(line: Str) -> Str? {
+  claim if result is some(name) { name.size > 0 and appears_at(line, ":", name.size) }
+  claim never panics
+  claim terminates
 
   colon = try line.find(':')
   name = line[..colon]
   initial = try (name.strip_prefix("(") else name.trim_prefix("[")).chars.first()
   is_time = line[colon - 1].is_digit() and line.get(colon + 1) is some('0'..='9')
-  if unicode.is_upper(initial) and not is_time and known.is_name(name) { colon + 1 } else { none }
+  if unicode.is_upper(initial) and not is_time { name } else { none }
 }
 
 // Brackets may hold anything, such as a constituency or a party. A bracket that closes without
 // having opened is allowed, since a long label may have begun on the line before.
 fn is_name(name: Str) -> Bool {
+  claim never panics
+  claim terminates
+
   var depth = 0, starts_word = true
   for (at, c) in unicode.char_indices(name) {
     if c is '(' | '[' {

@@ -1,6 +1,6 @@
 // The patterns that rules use to describe lines. `Rules` gives their syntax.
 
-import ./lines
+import ./lines { has_part }
 import ./sieve { Sieve }
 import ./utf8
 
@@ -35,10 +35,22 @@ pub fn Pattern.new(source: Str) -> Pattern {
   Pattern { parts, clue }
 }
 
+spec fn has_literal(parts: [List<Token>], wanted: [u8]) -> Bool {
+  any tokens in parts {
+    any token in tokens { token is :literal(text) and text == wanted }
+  }
+}
+
 fn longest_literal(parts: [List<Token>]) -> Text {
+  claim result.is_empty() or has_literal(parts, result)
+
   var longest = ""
   for tokens in parts {
+    invariant longest.is_empty() or has_literal(parts, longest)
+
     for token in tokens {
+      invariant longest.is_empty() or has_literal(parts, longest)
+
       if token is :literal(text) and text.size > longest.size { longest = text }
     }
   }
@@ -61,18 +73,93 @@ fn push_run(edit tokens: List<Token>, take run: Token) {
 
 // Has the sieve pass every line whose visible start the pattern can match.
 pub fn Pattern.add_to(self, edit sieve: Sieve) {
+  claim sieve.includes(old sieve)
+  claim every line: Text {
+    if not lines.visible(line).is_empty() and @could_match(lines.visible(line)) {
+      sieve.passes(line)
+    }
+  }
+
   literal = longest_literal(@parts)
   match @parts[0] {
     [:literal(text), ..] => sieve.pass_starting(text[0])
     _ if literal.size > 1 => sieve.pass_containing(literal)
-    [:number, ..] => {
-      for digit in "0123456789".bytes { sieve.pass_starting(digit) }
-    }
+    [:number, ..] => pass_starting_with_digit(edit sieve)
     _ if literal.size == 1 => sieve.pass_containing(literal)
-    _ if @parts.any(tokens => tokens.has(:number)) => {
-      for digit in "0123456789".bytes { sieve.pass_containing([digit]) }
-    }
+    _ if @parts.any(tokens => tokens.has(:number)) => pass_with_digit(edit sieve)
     else => sieve.pass_all()
+  }
+}
+
+fn pass_starting_with_digit(edit sieve: Sieve) {
+  claim sieve.includes(old sieve)
+  claim every line: Text {
+    if lines.visible(line).get(0) is some('0'..='9') { sieve.passes(line) }
+  }
+
+  for digit in 0..10 {
+    invariant sieve.includes(old sieve)
+    invariant every line: Text {
+      if lines.visible(line).get(0) is some(byte) and 0x30 <= byte < 0x30 + digit {
+        sieve.passes(line)
+      }
+    }
+
+    sieve.pass_starting(u8(0x30 + digit))
+  }
+}
+
+fn pass_with_digit(edit sieve: Sieve) {
+  claim sieve.includes(old sieve)
+  claim every line: Text {
+    if has_digit_below(lines.visible(line), 10) { sieve.passes(line) }
+  }
+
+  for digit in 0..10 {
+    invariant sieve.includes(old sieve)
+    invariant every line: Text {
+      if has_digit_below(lines.visible(line), digit) { sieve.passes(line) }
+    }
+
+    part = [u8(0x30 + digit)]
+    proof every_byte_is_a_part(part)
+    sieve.pass_containing(part)
+  }
+}
+
+proof fn every_byte_is_a_part(part: [u8]) {
+  require part.size == 1
+  claim every line: Text {
+    every at in 0..lines.visible(line).size {
+      if lines.visible(line)[at] == part[0] { appears_at(lines.visible(line), part, at) }
+    }
+  }
+}
+
+spec fn has_digit_below(line: [u8], limit: Int) -> Bool {
+  any byte in line { 0x30 <= byte < 0x30 + limit }
+}
+
+// True if the line starts as the pattern does, and has its literals and a digit for its numbers.
+pub spec fn Pattern.could_match(self, line: [u8]) -> Bool {
+  starts_with_token(line, 0, @parts[0]) and every tokens in @parts { has_tokens(line, tokens) }
+}
+
+spec fn starts_with_token(line: [u8], at: Int, tokens: [Token]) -> Bool {
+  match tokens.first() {
+    some(:literal(text)) => line.get(at) == text[0]
+    some(:number) => line.get(at) is some('0'..='9')
+    else => true
+  }
+}
+
+spec fn has_tokens(line: [u8], tokens: [Token]) -> Bool {
+  every token in tokens {
+    match token {
+      :literal(text) => has_part(line, text)
+      :number => has_digit_below(line, 10)
+      :blanks => true
+    }
   }
 }
 
@@ -81,7 +168,9 @@ pub fn Pattern.matches(self, line: Str) -> Bool { @match_end(line, line.size) is
 
 // Returns the size of the shortest start of `line` that matches and isn't empty.
 pub fn Pattern.prefix_size(self, line: Str) -> Size? {
-  claim if result is some(size) { size > 0 and line.is_boundary(size) }
+  claim if result is some(size) { size > 0 and line.is_boundary(size) and @could_match(line) }
+  claim never panics
+  claim terminates
 
   (_, width) = try line.bytes.decode_char(0)
   proof utf8.whole_char_at(line, 0)
@@ -92,12 +181,14 @@ pub fn Pattern.prefix_size(self, line: Str) -> Size? {
 // it will go leaves the most room for the others, so there's no need to backtrack.
 fn Pattern.match_end(self, line: Str, min_end: Size) -> Size? {
   proved require line.is_boundary(min_end)
-  claim if result is some(end) { end >= min_end and line.is_boundary(end) }
+  claim if result is some(end) {
+    end >= min_end and line.is_boundary(end) and @could_match(line)
+  }
 
   var at = try match_at(@parts[0], line, 0)
   if not line.bytes[at..].contains(@clue) { return none }
   for index in 1..@parts.size {
-    invariant line.is_boundary(at)
+    invariant line.is_boundary(at) and every i in 0..index { has_tokens(line, @parts[i]) }
 
     at = try search(@parts[index], line, at, if index == @parts.size - 1 { min_end } else { 0 })
   }
@@ -107,7 +198,7 @@ fn Pattern.match_end(self, line: Str, min_end: Size) -> Size? {
 
 fn search(tokens: [Token], line: Str, first_start: Size, min_end: Size) -> Size? {
   proved require line.is_boundary(first_start), line.is_boundary(min_end)
-  claim if result is some(end) { line.is_boundary(end) }
+  claim if result is some(end) { line.is_boundary(end) and has_tokens(line, tokens) }
 
   var start: Int = first_start
   while start <= line.size {
@@ -132,11 +223,17 @@ const digits = ascii_set("0123456789")
 fn match_at(tokens: [Token], line: Str, start: Size) -> Size? {
   proved require start <= line.size
   claim if tokens.is_empty() { result == start }
+  claim if result is not none {
+    starts_with_token(line, start, tokens) and has_tokens(line, tokens)
+  }
+
   claim if result is some(end) and not tokens.is_empty() { line.is_boundary(end) }
 
   var at = start
   for done, token in tokens {
     invariant if done == 0 { at == start } else { line.is_boundary(at) }
+    invariant has_tokens(line, tokens[..done])
+      and (done == 0 or starts_with_token(line, start, tokens))
 
     end = match token {
       :literal(text) => {
@@ -148,6 +245,7 @@ fn match_at(tokens: [Token], line: Str, start: Size) -> Size? {
     }
 
     if end == at { return none }
+    prove if token is :literal(text) { appears_at(line, text, at) }
     at = end
   }
 

@@ -32,6 +32,12 @@ pub fn Sieve.new() -> Sieve {
 
 pub fn Sieve.pass_containing(edit self, part: [u8]) {
   require not part.is_empty()
+  claim @includes(old self)
+  claim every line: Text {
+    if lines.has_part(lines.visible(line), part) { @passes(line) }
+  } by {
+    lines.has_visible(line, part)
+  }
 
   distance = min(part.size - 1, max_distance)
   if distance == 0 {
@@ -43,11 +49,33 @@ pub fn Sieve.pass_containing(edit self, part: [u8]) {
 
 // Passes each line whose first visible character starts with this byte.
 pub fn Sieve.pass_starting(edit self, byte: u8) {
-  @first.add_all(lines.indent_bytes)
+  claim @includes(old self)
+  claim every line: Text {
+    if lines.visible(line).get(0) == byte { @passes(line) }
+  } by {
+    lines.starts_after_spaces(line)
+  }
+
+  @first.add_all(lines.indent_bytes.set)
   @first.add(byte)
 }
 
-pub fn Sieve.pass_all(edit self) { @first = ByteSet.new(_ => true) }
+pub fn Sieve.pass_all(edit self) {
+  claim @includes(old self)
+  claim every line: Text {
+    if not lines.visible(line).is_empty() { @passes(line) }
+  } by {
+    lines.starts_after_spaces(line)
+  }
+
+  @first = ByteSet.new(_ => true)
+}
+
+pub spec fn Sieve.includes(self, other: Sieve) -> Bool {
+  every line: Text {
+    if other.passes(line) { @passes(line) }
+  }
+}
 
 // True if the sieve has to pass this line.
 pub spec fn Sieve.passes(self, line: [u8]) -> Bool {
