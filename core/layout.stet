@@ -1,9 +1,11 @@
 // Finds the parts of a transcript that nobody spoke.
 
+part proofs/layout
+
 import masks
 import parallel
 import ./blocks { block_size }
-import ./conventions { Conventions }
+import ./conventions { Conventions, passes_label }
 import ./lines
 import ./names
 import ./rules { Brackets }
@@ -35,43 +37,6 @@ pub spec fn Layout.fits(self, text: [u8]) -> Bool {
 pub spec fn Layout.skips(self, at: Int) -> Bool {
   (any label in @labels { label.start <= at < label.end })
     or any each in @insertions { each.span.start <= at < each.span.end }
-}
-
-pub proof fn is_in_order(skipped: Layout) {
-  claim every j, later in skipped.labels {
-    every i in 0..j { skipped.labels[i].end <= later.start }
-  }
-
-  claim every j, later in skipped.insertions {
-    every i in 0..j { skipped.insertions[i].span.end <= later.span.start }
-  }
-}
-
-pub proof fn skips_whole_chars(skipped: Layout, text: [u8], at: Int) {
-  require skipped.fits(text)
-  claim skipped.skips(at) == skipped.skips(utf8.char_start(text, at))
-}
-
-// True if the labels are in order within `start..end`, and so are the insertions.
-spec fn are_within(
-  text: [u8],
-  labels: [Span],
-  insertions: [Insertion],
-  start: Int,
-  end: Int,
-) -> Bool {
-  (every i, label in labels {
-    start <= label.start
-      and label.end <= end
-      and label.is_in(text)
-      and every j in 0..i { labels[j].end <= label.start }
-  })
-    and every i, each in insertions {
-      start <= each.span.start
-        and each.span.end <= end
-        and each.span.is_in(text)
-        and every j in 0..i { insertions[j].span.end <= each.span.start }
-    }
 }
 
 // Returns the turn that holds all of the span, or none if it crosses a label. Turn 0 is whatever
@@ -109,6 +74,52 @@ pub fn Layout.insertions_in(self, span: Span) -> [Insertion] {
 // of "Order: sit down" would go unchecked, and "1984" would be taken for a page number.
 pub type TextKind = transcript | quotation
 
+// Returns the label that this line starts with, by reading nothing but the line.
+pub spec fn label_of(text: Str, line: Span, conventions: Conventions) -> Span? {
+  opaque
+
+  claim if result is some(label) {
+    lines.is_line(text, line.start, line.end)
+      and line.start <= label.start
+      and label.end <= line.end
+  }
+
+  if text.size > Size.max_items()
+      or not line.is_in(text)
+      or not lines.is_line(text, line.start, line.end) {
+    return none
+  }
+
+  whole = line_text(text, line)
+  start = line.end - lines.without_indent(whole).size
+  size = try conventions.label_in(lines.visible(whole))
+  if 0 < size <= line.end - start { Span { start, end: start + size } } else { none }
+}
+
+fn line_text(text: Str, line: Span) -> Str {
+  require text.is_boundary(line.start), text.is_boundary(line.end)
+
+  text[line.start..line.end]
+}
+
+// True if these are the labels of the lines that start in `start..end`, and no others.
+pub spec fn are_labels_of(
+  labels: [Span],
+  text: Str,
+  conventions: Conventions,
+  start: Int,
+  end: Int,
+) -> Bool {
+  (every line: Span {
+    if start <= line.start < end and label_of(text, line, conventions) is some(label) {
+      labels.has(label)
+    }
+  })
+    and every label in labels {
+      any line: Span { label_of(text, line, conventions) == label }
+    }
+}
+
 // No bracket stays open past a label, so a transcript is cut at labels and scanned on all cores.
 // Tests make the parts small.
 pub fn scan(
@@ -119,6 +130,12 @@ pub fn scan(
 ) -> Layout {
   require part_size > 0
   claim result.fits(text)
+  claim if kind is :transcript {
+    are_labels_of(result.labels, text, conventions, 0, text.size)
+  } else {
+    result.labels.is_empty()
+  }
+
   claim never panics
   claim terminates
 
@@ -143,10 +160,8 @@ pub fn scan(
   }
 
   cuts.push(text.size)
-  parts = parallel.filled_by(
-    cuts.size - 1,
-    k => scan_part(text[..cuts[k + 1]], cuts[k], conventions, kind),
-  )
+  parts =
+    parallel.filled_by(cuts.size - 1, k => scan_part(text, cuts[k], cuts[k + 1], conventions, kind))
 
   prove every k, part in parts {
     are_within(text, part.labels, part.insertions, cuts[k], cuts[k + 1])
@@ -165,7 +180,9 @@ pub fn scan(
   insertions.reserve_exact(insertion_count)
   for k, part in take parts {
     invariant are_within(text, labels, insertions, 0, cuts[k])
+    invariant has_labels(labels, text, conventions, kind, 0, cuts[k])
 
+    proof joins_labels(labels, part.labels, text, conventions, kind, cuts[k], cuts[k + 1])
     labels.extend(part.labels)
     insertions.extend(part.insertions)
   }
@@ -188,40 +205,61 @@ fn find_label_line(text: Str, from: Size, to: Size, conventions: Conventions) ->
     proof utf8.whole_char_at(text, end)
     start = end + 1
     end = start + text.bytes[start..].find_in_or_end(lines.line_ends)
-    line = lines.without_final_blanks(lines.without_indent(text[start..end]))
+    line = lines.visible(text[start..end])
     if conventions.label_size(line, edit known) is not none { return start }
   }
 
   none
 }
 
-// Scans from `start` to the end of `text`.
-fn scan_part(text: Str, start: Size, conventions: Conventions, kind: TextKind) -> Scanner {
-  proved require start == text.size or (start < text.size and lines.is_edge(text, start - 1))
-  claim are_within(text, result.labels, result.insertions, start, text.size)
-  claim result.labels.size <= text.size - start and result.insertions.size <= text.size - start
+// Scans the lines in `start..end`.
+fn scan_part(
+  text: Str,
+  start: Size,
+  end: Size,
+  conventions: Conventions,
+  kind: TextKind,
+) -> Scanner {
+  proved require start <= end, is_cut(text, start), is_cut(text, end)
+  claim are_within(text, result.labels, result.insertions, start, end)
+  claim has_labels(result.labels, text, conventions, kind, start, end)
+  claim result.labels.size <= end - start and result.insertions.size <= end - start
 
   var scanner = Scanner { kind, brackets: conventions.brackets.map(pair => BracketStack { pair }) }
   var at = start, passed = List<Span>(), known = names.Known.new()
-  while at < text.size {
-    invariant start <= at <= text.size
-      and (at == text.size or lines.is_edge(text, at - 1))
-      and passed.is_empty()
+  while at < end {
+    invariant start <= at <= end and is_cut(text, at) and passed.is_empty() and scanner.kind == kind
     invariant scanner.has_read(text, start, at)
-    decreases text.size - at
+      and has_labels(scanner.labels, text, conventions, kind, start, at)
+    decreases end - at
 
     sifted_from = at
-    at = conventions.sieve.sift(text, at, edit passed)
+    at = sift(text, at, end, conventions, edit passed)
     if at <= sifted_from { never }
     for i, line in passed {
-      invariant scanner.has_read(text, start, if i == 0 { sifted_from } else { passed[i - 1].end })
+      spec read_to = if i == 0 { sifted_from } else { passed[i - 1].end }
+
+      invariant scanner.has_read(text, start, read_to) and scanner.kind == kind
+      invariant has_labels(scanner.labels, text, conventions, kind, start, read_to)
 
       proof {
         lines.edges_are_boundaries(text, line.start)
         lines.edges_are_boundaries(text, line.end)
       }
 
+      prove every other: Span {
+        if read_to <= other.start < line.end and label_of(text, other, conventions) is not none {
+          other == line
+        }
+      }
+
       scanner.read_line(text, line, conventions, edit known, proof_only(start))
+    }
+
+    prove every other: Span {
+      if sifted_from <= other.start < at and label_of(text, other, conventions) is not none {
+        passed.size > 0 and other.start < passed[passed.size - 1].end
+      }
     }
 
     passed.clear()
@@ -230,6 +268,45 @@ fn scan_part(text: Str, start: Size, conventions: Conventions, kind: TextKind) -
   prove every i, label in scanner.labels { start + i < label.end }
   prove every i, each in scanner.insertions { start + i < each.span.end }
   scanner
+}
+
+// Sifts some of the lines in `start..end`, and returns where the next one starts.
+inline fn sift(
+  text: Str,
+  start: Size,
+  end: Size,
+  conventions: Conventions,
+  edit passed: List<Span>,
+) -> Size {
+  proved require start < end, is_cut(text, start), is_cut(text, end), passed.is_empty()
+  claim start < result <= end
+    and is_cut(text, result)
+    and sieve.are_lines_in(text, passed, start, result)
+  claim every j, later in passed {
+    every i in 0..j { passed[i].end <= later.start }
+  }
+
+  claim every line: Span {
+    if start <= line.start < result and label_of(text, line, conventions) is not none {
+      passed.has(line)
+    }
+  }
+
+  proof lines.edges_are_boundaries(text, end)
+  part = text[..end]
+  next = conventions.sieve.sift(part, start, edit passed)
+  prove every line: Span {
+    if start <= line.start < next and label_of(text, line, conventions) is not none {
+      lines.is_line(part, line.start, line.end)
+        and conventions.sieve.passes(part.bytes[line.start..line.end])
+    }
+  } by {
+    unfold label_of(text, line, conventions)
+    prove line.end <= end and part.bytes[line.start..line.end] == line_text(text, line)
+    passes_label(conventions, line_text(text, line))
+  }
+
+  next
 }
 
 type Scanner {
@@ -243,29 +320,6 @@ type Scanner {
 // stray closing bracket would have to search the whole of it.
 type BracketStack { pair: Brackets, starts: List<Size> = [] }
 
-// True if all that it has found is in order within `start..end`, and no open bracket is in an
-// insertion.
-spec fn Scanner.has_read(self, text: [u8], start: Int, end: Int) -> Bool {
-  start <= end
-    and are_within(text, @labels, @insertions, start, end)
-    and every stack in @brackets { are_open(text, stack.starts, @insertions, start, end) }
-}
-
-spec fn are_open(
-  text: [u8],
-  starts: [Size],
-  insertions: [Insertion],
-  start: Int,
-  end: Int,
-) -> Bool {
-  every i, at in starts {
-    start <= at < end
-      and text.is_boundary(at)
-      and (every j in 0..i { starts[j] < at })
-      and every each in insertions { at < each.span.start or each.span.end <= at }
-  }
-}
-
 simd fn Scanner.read_line(
   edit self,
   text: Str,
@@ -276,11 +330,20 @@ simd fn Scanner.read_line(
 ) {
   from text
   proved require whole.is_in(text), @has_read(text, part_start, whole.start)
-  claim @has_read(text, part_start, whole.end)
+  proved require lines.is_line(text, whole.start, whole.end)
+  claim @has_read(text, part_start, whole.end) and @kind == old @kind
+  claim @labels
+    == if @kind is :transcript and label_of(text, whole, conventions) is some(label) {
+      old @labels + [label]
+    } else {
+      old @labels
+    }
 
-  visible = lines.without_indent(text[whole.start..whole.end])
+  proof unfold label_of(text, whole, conventions)
+  visible = lines.without_indent(line_text(text, whole))
   var start = whole.end - visible.size
   line = lines.without_final_blanks(visible)
+  prove line == lines.visible(line_text(text, whole))
   if line.is_empty() { return }
 
   prove text.is_boundary(start) and text.bytes[start..whole.end] == visible

@@ -31,6 +31,7 @@ pub type Transcript {
   folded: Folded,
 }
   claim @layout.fits(@original) and @folded.follows(@fates())
+  claim layout.are_labels_of(@layout.labels, @original, @conventions, 0, @original.size)
 
 // What the plain version does with each byte of the original.
 spec fn Transcript.fates(self) -> List<fates.Fate> { fates.of(@original, @classes.rules, @layout) }
