@@ -86,6 +86,16 @@ pub proof fn fates_of_char(text: Str, rules: Rules, start: Size, c: Char) {
   utf8.spells(text, start)
 }
 
+// A word is joined just where someone's hyphen follows a letter and ends its line.
+pub proof fn joins_only_broken_words(text: Str, rules: Rules, skipped: Layout, at: Size) {
+  require at < text.size <= Size.max_items()
+  claim is_joined(of(text, rules, skipped), at)
+    == (not skipped.skips(at) and text.is_boundary(at) and characters.breaks_word(text, at))
+
+  unfold spoken_fate(text, rules, at)
+  utf8.spells(text, at)
+}
+
 // A text can be folded in two parts.
 pub proof fn splits(fates: [Fate], start: Int, middle: Int, end: Int) {
   require start <= middle <= end

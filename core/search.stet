@@ -289,6 +289,33 @@ pub spec fn is_unbroken(record: Folded, start: Int, end: Int, quotation: Folded)
   quotation.joins.is_empty() and every join in record.joins { join <= start or join > end }
 }
 
+// True if `start..end` of the record has the first `size` bytes of the quotation, apart from
+// hyphens that one of them has just where the other has a broken word.
+pub spec fn reads_as(record: Folded, start: Int, end: Int, quotation: Folded, size: Int) -> Bool {
+  decreases end - start + size
+
+  if not (0 <= start < end <= record.text.size and 0 < size <= quotation.text.size) { return false }
+  said = record.text[end - 1]
+  wanted = quotation.text[size - 1]
+  (said == wanted
+      and ((end == start + 1 and size == 1)
+        or reads_as(record, start, end - 1, quotation, size - 1)))
+    or (wanted == '-'
+      and follows_join(record, end)
+      and reads_as(record, start, end, quotation, size - 1))
+    or (said == '-'
+      and follows_join(quotation, size)
+      and reads_as(record, start, end - 1, quotation, size))
+}
+
+// True if a broken word was joined at this offset, or with only hyphens between there and here.
+spec fn follows_join(folded: Folded, at: Int) -> Bool {
+  decreases at
+
+  (any join in folded.joins { join == at })
+    or (folded.text.bytes.get(at - 1) == '-' and follows_join(folded, at - 1))
+}
+
 // Returns where the quotation ends in the record, if it's there at `start`. Nobody can tell whether
 // a word that's broken as "well-" and "known" has a hyphen of its own, so where either text has a
 // broken word, the other may have a hyphen.
@@ -299,6 +326,7 @@ pub fn match_end(record: Folded, start: Size, quotation: Folded) -> Size? {
     start < end <= record.text.size
       and record.text.is_boundary(start)
       and record.text.is_boundary(end)
+      and reads_as(record, start, end, quotation, quotation.text.size)
       and without_hyphens(record.text.bytes[start..end]) == without_hyphens(quotation.text)
   }
 
@@ -330,6 +358,9 @@ pub fn match_end(record: Folded, start: Size, quotation: Folded) -> Size? {
     invariant start < at <= record.text.size and 0 <= quotation_joins <= index
     invariant if appears_at(record.text, quotation.text, start) { at == start + index }
     invariant boundary_from(record.text, at) - at == boundary_from(quotation.text, index) - index
+    invariant reads_as(record, start, at, quotation, index)
+    invariant if is_record_joined { follows_join(record, at) }
+    invariant if quotation_joins > 0 { follows_join(quotation, index) }
     invariant without_hyphens(said) == without_hyphens(wanted)
     invariant if is_unbroken(record, start, at, quotation) {
       said == wanted and quotation_joins == 0 and not is_record_joined
@@ -361,6 +392,7 @@ pub fn match_end(record: Folded, start: Size, quotation: Folded) -> Size? {
       hyphens = record.text.bytes[at..].first_items(quotation_joins).skip(0, "-")
       proof adds_hyphens(record.text, start, at, at + hyphens)
       proof if hyphens > 0 { utf8.whole_char_at(record.text, at + hyphens - 1) }
+      prove every end in at..=at + hyphens { reads_as(record, start, end, quotation, index) }
       at += hyphens
       (quotation_joins, is_record_joined) = (0, false)
     }

@@ -118,7 +118,8 @@ spec fn Transcript.words_in(self, span: Span) -> [u8] {
 spec fn Transcript.has_words(self, span: Span, quotation: Folded) -> Bool {
   start = places.folded_offset(@fates(), span.start)
   end = places.folded_offset(@fates(), span.end)
-  search.without_hyphens(@words_in(span)) == search.without_hyphens(quotation.text)
+  search.reads_as(@folded, start, end, quotation, quotation.text.size)
+    and search.without_hyphens(@words_in(span)) == search.without_hyphens(quotation.text)
     and (@words_in(span) == quotation.text
       or not search.is_unbroken(@folded, start, end, quotation))
 }
