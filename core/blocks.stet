@@ -98,10 +98,6 @@ pub fn PairSet.new(is_member: fn(Char) -> Bool) -> PairSet {
 
   var set = PairSet { quarters: [[0; 64]; 4] }
   for code in 0x80..0x800 {
-    invariant every c: Char {
-      if set.has(Int(c)) { is_member(c) }
-    }
-
     if Char.of(u32(code)) is some(c) and is_member(c) { set.add(code) }
   }
 

@@ -57,12 +57,22 @@ pub fn treatment(text: Str, at: Size, c: Char, rules: Rules) -> Treatment {
   if not is_ignored(c, rules) { return :retained }
   if rules.ignore.chars.has(c) { return :ignored }
   is_kept = changes_meaning(char_before(text, at), c, char_at(text, end), rules)
+
+  // Without this step, the proof takes a long search.
+  prove if is_there and is_kept and not is_hyphen(c) {
+    rules.keep_between_digits.chars.has(c) and is_between_digits(text, at, c)
+  }
+
   if is_kept { :retained } else { :ignored }
 }
 
 // True for a hyphen that's part of a word or a number, as in re-sign and -5, and for a point in a
 // number. A hyphen that stands alone or is doubled is a dash, which is ordinary punctuation.
 fn changes_meaning(before: Char, c: Char, after: Char, rules: Rules) -> Bool {
+  claim if result and not is_hyphen(c) {
+    before.is_digit() and after.is_digit() and rules.keep_between_digits.chars.has(c)
+  }
+
   if is_hyphen(c) {
     (is_in_word(before) or is_in_word(after)) and not is_hyphen(before) and not is_hyphen(after)
   } else {

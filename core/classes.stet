@@ -274,17 +274,8 @@ internal inline fn Classes.classify(
 
   found = @read_block(window, carry.after_digit, chunk, at)
   whole = cover_typography(found.typography, edit carry.ignored)
-  prove every k in 0..64 { has_bit(whole, k) == @is_in_typography(chunk, at + k) }
   carry.after_digit = found.ends_in_digit
-  spec spoken = kept
-  undecided = drop_lanes(edit kept, found.ascii, whole, found.doubtful)
-  prove every k in 0..64 {
-    @sorts(chunk, at + k, has_bit(spoken, k), has_bit(kept, k), has_bit(undecided, k))
-  } by {
-    unfold @sorts(chunk, at + k, has_bit(spoken, k), has_bit(kept, k), has_bit(undecided, k))
-  }
-
-  undecided
+  drop_lanes(edit kept, found.ascii, whole, found.doubtful)
 }
 
 // What the tables say about a block. The masks mark the first bytes of characters.
@@ -409,10 +400,6 @@ fn list_pair_fates() -> [u16; 0x800] {
 
   var table = [unknown_pair; 0x800]
   for code in 0x80..0x800 {
-    invariant every c: Char {
-      if 0x80 <= Int(c) < code { table[Int(c)] == usual_pair_fate(c) }
-    }
-
     if Char.of(u32(code)) is some(c) { table[code] = usual_pair_fate(c) }
   }
 

@@ -79,11 +79,7 @@ pub proof fn fates_of_char(text: Str, rules: Rules, start: Size, c: Char) {
     char_start(text, at) == start
       and spoken_fate(text, rules, at)
         == fate_in_char(characters.treatment(text, start, c, rules), characters.fold(c), at - start)
-  } by {
-    unfold spoken_fate(text, rules, at)
   }
-
-  utf8.spells(text, start)
 }
 
 // A word is joined just where someone's hyphen follows a letter and ends its line.
@@ -91,9 +87,6 @@ pub proof fn joins_only_broken_words(text: Str, rules: Rules, skipped: Layout, a
   require at < text.size <= Size.max_items()
   claim is_joined(of(text, rules, skipped), at)
     == (not skipped.skips(at) and text.is_boundary(at) and characters.breaks_word(text, at))
-
-  unfold spoken_fate(text, rules, at)
-  utf8.spells(text, at)
 }
 
 // A text can be folded in two parts.
@@ -122,7 +115,6 @@ pub proof fn stays_utf8(text: Str, rules: Rules, skipped: Layout, start: Size, e
     utf8.spells(text, end - 1)
     last = char_start(text, end - 1)
     c = char_around(text, last)
-    prove start <= last and last + c.utf8_size() == end
     stays_utf8(text, rules, skipped, start, last)
     splits(fates, start, last, end)
     folds_char(text, rules, skipped, last, c)
@@ -144,12 +136,8 @@ proof fn folds_char(text: Str, rules: Rules, skipped: Layout, start: Size, c: Ch
   spec bytes = if is_kept { utf8_of(Int(characters.fold(c))) } else { [] }
   claim text_of(fates, start, start + c.utf8_size()) == bytes
 
-  fates_of_char(text, rules, start, c)
-  prove every at in start..start + c.utf8_size() { skipped.skips(at) == skipped.skips(start) } by {
-    layout.skips_whole_chars(skipped, text, at)
-  }
+  prove every at in start..start + c.utf8_size() { skipped.skips(at) == skipped.skips(start) }
 
-  prove bytes.size <= c.utf8_size()
   keeps_first(fates, start, start + c.utf8_size(), bytes)
 }
 
@@ -178,7 +166,4 @@ pub proof fn keeps_its_place(text: Str, rules: Rules, skipped: Layout, at: Int) 
   claim if of(text, rules, skipped).get(at) is some(:folded(byte)) {
     not skipped.skips(at) and (byte is 0x80..=0xbf) == is_continuation_byte(text, at)
   }
-
-  unfold spoken_fate(text, rules, at)
-  if 0 <= at < text.size { utf8.spells(text, at) }
 }

@@ -60,7 +60,6 @@ pub proof fn maps_back(folded: Folded, expected: [Fate], at: Int, original: Int)
   claim is_origin(expected, folded.text, at, original)
 
   counts_retained(folded.map.kept, expected, original)
-  prove is_retained(expected, original)
   fates.splits(expected, 0, original + 1, expected.size)
 }
 
@@ -89,8 +88,9 @@ internal fn fold(
   while first < kept.size {
     spec reached = min(first * 64, text.size)
 
-    invariant first <= kept.size and kept.size == text.size.ceil_div(64)
     invariant are_masks_of(kept[..first], expected, 0)
+
+    // The text is a batch behind the masks, and `ready` has the difference.
     invariant is_folded_up_to(text, expected, appended, folded, joins)
     invariant are_pieces_of(ready, text, expected, appended, reached, chunk_blocks)
     decreases kept.size - first
@@ -170,15 +170,6 @@ proof fn masks_join(kept: [u64], middle: Int, expected: [Fate], start: Int) {
   require are_masks_of(kept[..middle], expected, start),
     are_masks_of(kept[middle..], expected, start + middle * 64)
   claim are_masks_of(kept, expected, start)
-
-  prove every at in 0..kept.size * 64 {
-    is_set(kept, at)
-      == if at < middle * 64 {
-        is_set(kept[..middle], at)
-      } else {
-        is_set(kept[middle..], at - middle * 64)
-      }
-  }
 }
 
 fn fold_batch(
@@ -201,17 +192,6 @@ fn fold_batch(
   pieces.grow_to(count, Piece.new())
   pieces.truncate(count)
   parallel.each_index(count, k => {
-    invariant pieces.size == count
-    invariant are_masks_of(kept.first_items(k * chunk_blocks), expected, start)
-    invariant every i in 0..k {
-      pieces[i].holds(
-        text,
-        expected,
-        start + i * chunk_blocks * 64,
-        min(start + (i + 1) * chunk_blocks * 64, end),
-      )
-    }
-
     pieces[k].fold(
       text,
       start + k * chunk_blocks * block_size,
@@ -235,7 +215,6 @@ fn append(edit folded: Text, edit joins: List<Size>, pieces: [Piece], of: ProofO
     invariant is_folded_up_to(of.text, of.expected, start, folded, joins)
 
     spec end = min(of.start + (k + 1) * of.chunk_blocks * 64, of.end)
-    prove piece.holds(of.text, of.expected, start, end)
     proof fates.splits(of.expected, 0, boundary_from(of.text, start), boundary_from(of.text, end))
     spec earlier = joins
     for i, join in piece.joins {

@@ -183,13 +183,11 @@ inline fn add_grams(text: [u8], lane: masks.Lane64, edit column: [u64; hash_coun
 
   line_grams = cache_line / stride
   for line in 0..segment_size / cache_line {
-    invariant has_grams(column, text, 0, lane, line * line_grams)
     invariant only_adds(before, column, lane)
 
     text.prefetch(line * cache_line + segment_size)
     for k in 0..line_grams {
       invariant has_grams(column, text, 0, lane, line * line_grams + k)
-      invariant only_adds(before, column, lane)
 
       add_gram(text, line * line_grams + k, lane, edit column)
     }
@@ -281,8 +279,6 @@ pub proof fn hides_nothing(index: Index, text: [u8], probe: Probe, wanted: [u8],
       prove is_gram_of(wanted, first, k, hashes[first][k])
       offset = first + min(k, (wanted.size - gram_size - first) / stride) * stride
       gram = (at + offset - segment * segment_size) / stride
-      prove segment * segment_size + gram * stride == at + offset
-      loads_same(text, at + offset, wanted, offset)
       prove has_gram(text, segment, gram) and gram_hash(text, segment, gram) == hashes[first][k]
     }
   }
@@ -303,8 +299,6 @@ pub simd fn Index.candidates(self, probe: Probe, first_group: Size, end_group: S
 
     possible = @possible_in(group, hashes)
     for word in 0..row_words {
-      invariant @lists(segments, probe, start, group * group_segments + word * 64)
-
       first = group * group_segments + word * 64
       var bits = possible[word]
       spec var from = 0

@@ -5,7 +5,7 @@ part proofs/layout
 import masks
 import parallel
 import ./blocks { block_size }
-import ./conventions { Conventions, passes_label }
+import ./conventions { Conventions }
 import ./lines
 import ./names
 import ./rules { Brackets }
@@ -200,9 +200,6 @@ fn find_label_line(text: Str, from: Size, to: Size, conventions: Conventions) ->
   var end = from + text.bytes[from..to].find_in_or_end(lines.line_ends)
   var known = names.Known.new()
   while end < to {
-    invariant from <= end <= text.size and (end >= to or lines.is_edge(text, end))
-
-    proof utf8.whole_char_at(text, end)
     start = end + 1
     end = start + text.bytes[start..].find_in_or_end(lines.line_ends)
     line = lines.visible(text[start..end])
@@ -228,7 +225,6 @@ fn scan_part(
   var scanner = Scanner { kind, brackets: conventions.brackets.map(pair => BracketStack { pair }) }
   var at = start, passed = List<Span>(), known = names.Known.new()
   while at < end {
-    invariant start <= at <= end and is_cut(text, at) and passed.is_empty() and scanner.kind == kind
     invariant scanner.has_read(text, start, at)
       and has_labels(scanner.labels, text, conventions, kind, start, at)
     decreases end - at
@@ -242,24 +238,7 @@ fn scan_part(
       invariant scanner.has_read(text, start, read_to) and scanner.kind == kind
       invariant has_labels(scanner.labels, text, conventions, kind, start, read_to)
 
-      proof {
-        lines.edges_are_boundaries(text, line.start)
-        lines.edges_are_boundaries(text, line.end)
-      }
-
-      prove every other: Span {
-        if read_to <= other.start < line.end and label_of(text, other, conventions) is not none {
-          other == line
-        }
-      }
-
       scanner.read_line(text, line, conventions, edit known, proof_only(start))
-    }
-
-    prove every other: Span {
-      if sifted_from <= other.start < at and label_of(text, other, conventions) is not none {
-        passed.size > 0 and other.start < passed[passed.size - 1].end
-      }
     }
 
     passed.clear()
@@ -292,21 +271,7 @@ inline fn sift(
     }
   }
 
-  proof lines.edges_are_boundaries(text, end)
-  part = text[..end]
-  next = conventions.sieve.sift(part, start, edit passed)
-  prove every line: Span {
-    if start <= line.start < next and label_of(text, line, conventions) is not none {
-      lines.is_line(part, line.start, line.end)
-        and conventions.sieve.passes(part.bytes[line.start..line.end])
-    }
-  } by {
-    unfold label_of(text, line, conventions)
-    prove line.end <= end and part.bytes[line.start..line.end] == line_text(text, line)
-    passes_label(conventions, line_text(text, line))
-  }
-
-  next
+  conventions.sieve.sift(text[..end], start, edit passed)
 }
 
 type Scanner {
@@ -339,15 +304,12 @@ simd fn Scanner.read_line(
       old @labels
     }
 
-  proof unfold label_of(text, whole, conventions)
   visible = lines.without_indent(line_text(text, whole))
   var start = whole.end - visible.size
   line = lines.without_final_blanks(visible)
   prove line == lines.visible(line_text(text, whole))
   if line.is_empty() { return }
 
-  prove text.is_boundary(start) and text.bytes[start..whole.end] == visible
-  prove line.size <= visible.size and visible.bytes[..line.size] == line
   prove text.is_boundary(start + line.size) by { utf8_match(text, line, start) }
   can_be_heading = @kind is :transcript or (whole.start > 0 and whole.end < text.size)
 
@@ -379,7 +341,6 @@ inline fn Scanner.read_brackets(
 
   spec var read_to = start
   for block in start..end by block_size {
-    invariant read_to <= end and @has_read(text, part_start, read_to)
     invariant every i in block..read_to { is_continuation_byte(text, i) }
 
     bytes = blocks.block_at(text.bytes[block..], 0)
@@ -445,18 +406,10 @@ fn Scanner.add_bracketed(
 
     invariant every i in k..before.size { @brackets[i].starts == before[i].starts }
 
-    while stack.starts.last() is some(start) and start >= span.start {
-      invariant are_open(text, stack.starts, (old self).insertions, part_start, span.end)
-
-      stack.starts.pop()
-    }
+    while stack.starts.last() is some(start) and start >= span.start { stack.starts.pop() }
   }
 
-  while @insertions.last() is some(inner) and inner.span.start > span.start {
-    invariant @insertions.is_prefix_of(old @insertions)
-
-    @insertions.pop()
-  }
+  while @insertions.last() is some(inner) and inner.span.start > span.start { @insertions.pop() }
 
   @insertions.push(Insertion { kind: :bracketed, span })
 }

@@ -21,14 +21,6 @@ pub spec fn is_line(text: [u8], start: Int, end: Int) -> Bool {
     and every at in start..end { not is_edge(text, at) }
 }
 
-// An offset at which a line can start is a boundary, and so is one at which it can end.
-pub proof fn edges_are_boundaries(text: [u8], at: Int) {
-  require is_utf8(text), 0 <= at <= text.size
-  claim if is_edge(text, at - 1) or is_edge(text, at) { text.is_boundary(at) }
-
-  if at < text.size { utf8.whole_char_around(text, at) }
-}
-
 // True if the line ends here, or after nothing but blanks.
 pub spec fn ends_line(text: [u8], at: Int) -> Bool {
   decreases text.size - at
@@ -89,7 +81,6 @@ pub fn without_indent(line: Str) -> Str {
     at += width
   }
 
-  proof if at < line.size { utf8.spells(line, at) }
   line[at..]
 }
 
@@ -148,21 +139,13 @@ pub proof fn starts_after_spaces(line: Str) {
     first < line.size and (line[first] == byte or indent_bytes.set.has(line[first]))
   }
 
-  if first < line.size {
-    utf8.spells(line, first)
-    prove line.is_boundary(first)
-  }
+  if first < line.size { utf8.spells(line, first) }
 }
 
 // What the rules see of a line is in the line.
 pub proof fn has_visible(line: Str, part: [u8]) {
   require line.size <= Size.max_items()
   claim if has_part(visible(line), part) { has_part(line, part) }
-
-  indent = line.size - without_indent(line).size
-  prove every at in 0..=visible(line).size {
-    if appears_at(visible(line), part, at) { appears_at(line, part, indent + at) }
-  }
 }
 
 pub spec fn has_part(line: [u8], part: [u8]) -> Bool {

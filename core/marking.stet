@@ -114,10 +114,6 @@ simd fn classify(
   var carry = Carry {}, count: Size = 0
   whole_windows = min(kept.size, max(text.size - 2, 0) / block_size)
   for block in 0..whole_windows {
-    invariant count <= block and are_in_order(undecided[..count], block)
-    invariant classes.carries(chunk, start + block * 64, carry)
-    invariant are_sorted(classes, chunk, spoken, kept, lowered, undecided[..count], block)
-
     at = block * block_size
     text.prefetch(at + blocks.prefetch_distance)
     classify_block(
@@ -135,10 +131,6 @@ simd fn classify(
   }
 
   for block in whole_windows..kept.size {
-    invariant count <= block and are_in_order(undecided[..count], block)
-    invariant classes.carries(chunk, start + block * 64, carry)
-    invariant are_sorted(classes, chunk, spoken, kept, lowered, undecided[..count], block)
-
     at = block * block_size
     var window = [u8(0); window_size]
     window[..text.size - at].copy_from(text[at..])
@@ -182,7 +174,6 @@ inline fn classify_block(
   claim classes.carries(chunk, chunk.start + block * 64 + 64, carry)
   claim are_sorted(classes, chunk, spoken, kept, lowered, undecided[..count], block + 1)
 
-  spec earlier = undecided[..count]
   at = block * block_size
   lanes = classes.classify(
     window,
@@ -194,10 +185,6 @@ inline fn classify_block(
   )
   undecided[count] = Undecided { block, lanes }
   count += Int(lanes != 0)
-  prove undecided[..count]
-    == if lanes == 0 { earlier } else { earlier + [Undecided { block, lanes }] }
-  prove every i in 0..at { is_listed(undecided[..count], i) == is_listed(earlier, i) }
-  prove every i in at..at + 64 { is_listed(undecided[..count], i) == has_bit(lanes, i - at) }
 }
 
 // Clears the bits of the undecided characters that are ignored, and folds the others in `lowered`.
@@ -264,7 +251,6 @@ simd fn decide(
       invariant has_decided(
         text, start, expected, undecided, first_kept, first_lowered, kept, lowered, done,
       )
-      invariant joins == breaks_in(expected, start, done)
 
       at = first + masks.first_set_bit(lanes)
       lanes = masks.clear_first_set_bit(lanes)
@@ -338,9 +324,6 @@ fn decide_by_rules(
       folded = characters.fold(c)
       retained = folded.utf8_size()
       if folded != c { write_char(edit lowered[at..at + retained], folded) }
-      prove every i in at..min(at + retained, kept.size * 64) {
-        lowered[i] == utf8_of(Int(folded))[i - at]
-      }
     }
   }
 

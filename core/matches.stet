@@ -177,12 +177,6 @@ proof fn joins(
   prove every earlier in first {
     every later in second { earlier.span.start < later.span.start }
   }
-
-  prove every i, found in first { (first + second)[i].span == found.span }
-  prove every i, found in second { (first + second)[first.size + i].span == found.span }
-  prove every i in middle..folded_spans.size {
-    folded_spans[middle..][i - middle] == folded_spans[i]
-  }
 }
 
 // Each step is taken for all the spans before the next, so that their reads of memory overlap.

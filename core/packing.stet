@@ -71,9 +71,6 @@ simd fn compact(edit bytes: [u8], kept: [u64], edit block_starts: [Size]) -> Siz
   var size: Size = 0
   for index, mask in kept {
     invariant size == blocks.count_kept(kept[..index]) and size <= index * 64
-    invariant every i in 0..index {
-      block_starts[i] == blocks.count_kept(kept[..i]) and block_starts[i] <= i * 64
-    }
 
     invariant every at in index * 64..bytes.size { bytes[at] == before[at] }
     invariant every at in 0..index * 64 {
@@ -122,7 +119,5 @@ proof fn packs(
   if size > 0 {
     packs(expected, start, own_start, kept, lowered, packed, size - 1)
     blocks.count_steps(kept, size - 1)
-  } else if kept.size > 0 {
-    blocks.count_steps(kept, 0)
   }
 }

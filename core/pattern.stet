@@ -46,11 +46,7 @@ fn longest_literal(parts: [List<Token>]) -> Text {
 
   var longest = ""
   for tokens in parts {
-    invariant longest.is_empty() or has_literal(parts, longest)
-
     for token in tokens {
-      invariant longest.is_empty() or has_literal(parts, longest)
-
       if token is :literal(text) and text.size > longest.size { longest = text }
     }
   }
@@ -98,7 +94,6 @@ fn pass_starting_with_digit(edit sieve: Sieve) {
   }
 
   for digit in 0..10 {
-    invariant sieve.includes(old sieve)
     invariant every line: Text {
       if lines.visible(line).get(0) is some(byte) and 0x30 <= byte < 0x30 + digit {
         sieve.passes(line)
@@ -115,25 +110,7 @@ fn pass_with_digit(edit sieve: Sieve) {
     if has_digit_below(lines.visible(line), 10) { sieve.passes(line) }
   }
 
-  for digit in 0..10 {
-    invariant sieve.includes(old sieve)
-    invariant every line: Text {
-      if has_digit_below(lines.visible(line), digit) { sieve.passes(line) }
-    }
-
-    part = [u8(0x30 + digit)]
-    proof every_byte_is_a_part(part)
-    sieve.pass_containing(part)
-  }
-}
-
-proof fn every_byte_is_a_part(part: [u8]) {
-  require part.size == 1
-  claim every line: Text {
-    every at in 0..lines.visible(line).size {
-      if lines.visible(line)[at] == part[0] { appears_at(lines.visible(line), part, at) }
-    }
-  }
+  for digit in 0..10 { sieve.pass_containing([u8(0x30 + digit)]) }
 }
 
 spec fn has_digit_below(line: [u8], limit: Int) -> Bool {
@@ -173,7 +150,6 @@ pub fn Pattern.prefix_size(self, line: Str) -> Size? {
   claim terminates
 
   (_, width) = try line.bytes.decode_char(0)
-  proof utf8.whole_char_at(line, 0)
   @match_end(line, width)
 }
 
@@ -188,8 +164,6 @@ fn Pattern.match_end(self, line: Str, min_end: Size) -> Size? {
   var at = try match_at(@parts[0], line, 0)
   if not line.bytes[at..].contains(@clue) { return none }
   for index in 1..@parts.size {
-    invariant line.is_boundary(at) and every i in 0..index { has_tokens(line, @parts[i]) }
-
     at = try search(@parts[index], line, at, if index == @parts.size - 1 { min_end } else { 0 })
   }
 
@@ -245,7 +219,6 @@ fn match_at(tokens: [Token], line: Str, start: Size) -> Size? {
     }
 
     if end == at { return none }
-    prove if token is :literal(text) { appears_at(line, text, at) }
     at = end
   }
 

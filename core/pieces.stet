@@ -76,9 +76,6 @@ internal fn Piece.fold(
   // The piece before has all of a character that runs on into this chunk, but its bits are here.
   own_start = next_boundary(text, start)
   is_cut_spoken = own_start > start and kept[0] & 1 == 1
-  prove is_cut_spoken == (own_start > start and not skipped.skips(start)) by {
-    prove is_set(kept, 0) == (kept[0] & 1 == 1)
-  }
 
   clear(edit kept, 0, own_start - start)
   prove every at in start..own_start { not is_joined(expected, at) } by {
@@ -97,12 +94,8 @@ internal fn Piece.fold(
   )
   keep_cut_char(text, start, classes, is_cut_spoken, proof_only(skipped), edit kept)
 
-  prove is_set(kept, kept.size * 64 - 1) == (kept[kept.size - 1] >> 63 == 1)
   add_cut_char(text, end, classes, kept[kept.size - 1] >> 63 == 1, proof_only(skipped), edit bytes)
   spec own_end = next_boundary(text, end)
-  prove every at in end..own_end { not is_joined(expected, at) } by {
-    only_first_bytes_join(text, classes.rules, skipped, at)
-  }
 
   prove every at in end..=own_end {
     joins_of(expected, own_start, at) == joins_of(expected, own_start, end)
@@ -136,11 +129,6 @@ fn keep_spoken(edit kept: [u64], start: Size, end: Size, skipped: Layout) {
   }
 
   spec unlabeled = kept
-  prove every at in 0..kept.size * 64 {
-    is_set(kept, at)
-      == (start + at < end
-        and not any label in skipped.labels { label.start <= start + at < label.end })
-  }
 
   insertions = skipped.insertions[..]
   for i in insertions.partition_point(each => each.span.end <= start)..insertions.size {
@@ -198,7 +186,6 @@ fn add_cut_char(
   claim bytes == old bytes + text_of(expected, end, next_boundary(text, end))
 
   if text.is_boundary(end) { return }
-  proof cut_is_skipped_whole(text, skipped, end)
   rest = if is_last_kept { retained_after(text, end, classes) } else { [] }
   proof if not is_last_kept { drops_the_rest(text, classes.rules, end) }
   proof fates.keeps_first(expected, end, next_boundary(text, end), rest)
@@ -217,11 +204,6 @@ proof fn drops_the_rest(text: Str, rules: Rules, edge: Size) {
   require is_continuation_byte(text, edge)
   claim spoken_fate(text, rules, edge - 1) is :folded(_)
     or every at in edge..next_boundary(text, edge) { spoken_fate(text, rules, at) is :dropped }
-
-  utf8.spells(text, edge)
-  start = char_start(text, edge)
-  prove next_boundary(text, edge) == start + char_around(text, start).utf8_size()
-  fates.fates_of_char(text, rules, start, char_around(text, start))
 }
 
 // For a spoken character that `edge` cuts in two, returns the folded bytes that come after the cut.

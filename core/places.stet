@@ -21,7 +21,6 @@ pub proof fn is_part(expected: [Fate], start: Int, end: Int) {
   claim from <= to <= whole.size and text_of(expected, start, end) == whole[from..to]
 
   fates.splits(expected, 0, start, end)
-  fates.splits(expected, 0, end, expected.size)
 }
 
 // A folded byte comes from before an offset of the original if it's before that offset's place.
@@ -53,13 +52,9 @@ pub proof fn locates(record: Folded, text: Str, rules: Rules, skipped: Layout, f
   maps_back(record, expected, folded.start, start)
   maps_back(record, expected, folded.end - 1, last)
   fates.keeps_its_place(text, rules, skipped, start)
-  fates.keeps_its_place(text, rules, skipped, last)
   keeps_order(record, expected, folded.start, last + 1)
   utf8.whole_char_around(text, last)
   prove start <= last < end <= text.size and text.is_boundary(start) and text.is_boundary(end)
-  layout.skips_whole_chars(skipped, text, last)
-  layout.skips_whole_chars(skipped, text, end - 1)
-  prove not skipped.skips(end - 1)
 
   // The next folded byte starts a character, so it doesn't come from the rest of the last one.
   is_part(expected, last + 1, end)
@@ -140,7 +135,6 @@ pub proof fn finds_within(
     and span.end <= said.end
 
   is_part(expected, said.start, said.end)
-  prove appears_at(record.text, quotation.text, start)
   prove match_end(record, start, quotation) == end
   locates(record, text, rules, skipped, Span { start, end })
   keeps_order(record, expected, start, said.start)

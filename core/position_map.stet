@@ -32,9 +32,6 @@ pub simd fn PositionMap.new(take kept: List<u64>) -> PositionMap {
 
   var counts = List<Size>(), size: Size = 0
   for index, mask in kept {
-    invariant size == count_kept(kept[..index])
-    invariant counts.size == index.ceil_div(group_size)
-
     if index % group_size == 0 { counts.push(size) }
     size += mask.count_ones()
   }

@@ -68,7 +68,8 @@ pub fn occurrences(record: Folded, quotation: Folded) -> List<Span> {
     spans.extend(batch[known..])
   }
 
-  proof anchors_miss_none(record, quotation, anchor, spans, batches.size * batch_bytes)
+  // Each occurrence has an anchor, so trying every anchor has found them all.
+  prove every at in 0..record.text.size { has_tried(record, quotation, anchor, spans, at) }
   spans
 }
 
@@ -145,7 +146,6 @@ fn search_segments(
   while k < segments.size {
     invariant k <= segments.size
       and searched == if k == 0 { 0 } else { (segments[k - 1] + 1) * segment_size }
-    invariant is_under_way(record, quotation, anchor, spans, next_start, searched)
     invariant every at in 0..searched {
       if segments.has(at / segment_size) { has_tried(record, quotation, anchor, spans, at) }
     }
@@ -165,14 +165,10 @@ fn search_segments(
     }
 
     if segments.get(k) is some(next) { prefetch_segment(record.text, next) }
-    prove every at in searched..start_of_run { not segments.has(at / segment_size) }
-    spec earlier = spans
     search_run(record, start_of_run, end_of_run, quotation, anchor, edit spans, edit next_start)
-    proof stays_found(record, quotation, anchor, earlier, spans)
     spec searched = end_of_run
   }
 
-  prove every at in searched..record.text.size { not segments.has(at / segment_size) }
   spans
 }
 
@@ -192,26 +188,17 @@ inline fn search_run(
   claim (old spans).is_prefix_of(spans)
   claim every at in from..to { has_tried(record, quotation, anchor, spans, at) }
 
-  spec first_spans = spans
   text = record.text.bytes.first_items(to + anchor.bytes.size - 1)
   var next_anchor = from
   while text[next_anchor..].find_bytes(anchor.bytes) is some(distance) {
-    invariant from <= next_anchor <= min(to, text.size) and first_spans.is_prefix_of(spans)
     invariant is_under_way(record, quotation, anchor, spans, next_start, next_anchor)
     invariant every at in from..next_anchor { has_tried(record, quotation, anchor, spans, at) }
     decreases text.size - next_anchor
 
     at = next_anchor + distance
-    proof appears_in_part(record.text, next_anchor, text.size, anchor.bytes)
-    prove every other in next_anchor..at { not appears_at(record.text, anchor.bytes, other) }
-    spec earlier = spans
     try_starts(record, at, quotation, anchor, edit spans, edit next_start)
-    proof stays_found(record, quotation, anchor, earlier, spans)
     next_anchor = at + 1
   }
-
-  proof appears_in_part(record.text, next_anchor, text.size, anchor.bytes)
-  prove every other in next_anchor..to { not appears_at(record.text, anchor.bytes, other) }
 }
 
 // Adds the occurrences that an anchor at this offset could belong to.
@@ -230,22 +217,14 @@ inline fn try_starts(
 
   if anchor.bytes.size == quotation.text.size {
     prove anchor.bytes == quotation.text and anchor.min_lead == 0 and anchor.max_lead == 0
-    proof appends(record, quotation, spans, at, at, at + anchor.bytes.size)
     spans.push(Span { start: at, end: at + anchor.bytes.size })
     next_start = at + 1
     return
   }
 
-  spec first_spans = spans
   next_start = max(next_start, at - anchor.max_lead)
   while next_start <= at - anchor.min_lead {
-    invariant first_spans.is_prefix_of(spans) and are_occurrences(record, quotation, spans)
-    invariant next_start <= max(at + 1 - anchor.min_lead, 0)
-      and every span in spans { span.start < next_start }
-    invariant misses_none(record, quotation, spans, at - anchor.max_lead, next_start)
-
     if match_end(record, next_start, quotation) is some(end) {
-      proof appends(record, quotation, spans, at - anchor.max_lead, next_start, end)
       spans.push(Span { start: next_start, end })
     }
 
@@ -344,7 +323,6 @@ pub fn match_end(record: Folded, start: Size, quotation: Folded) -> Size? {
   if record.text.get(start) != quotation.text[0] { return none }
 
   proof utf8.whole_char_around(quotation.text, 0)
-  proof utf8.counts_down(quotation.text, 0)
   proof utf8.counts_down(record.text, start)
   spec part = longest_exact_part(quotation)
   spec var anchor_at = start
@@ -391,7 +369,6 @@ pub fn match_end(record: Folded, start: Size, quotation: Folded) -> Size? {
     } else {
       hyphens = record.text.bytes[at..].first_items(quotation_joins).skip(0, "-")
       proof adds_hyphens(record.text, start, at, at + hyphens)
-      proof if hyphens > 0 { utf8.whole_char_at(record.text, at + hyphens - 1) }
       prove every end in at..=at + hyphens { reads_as(record, start, end, quotation, index) }
       at += hyphens
       (quotation_joins, is_record_joined) = (0, false)
@@ -411,6 +388,5 @@ pub fn match_end(record: Folded, start: Size, quotation: Folded) -> Size? {
     if record.text.get(at) == byte { at += 1 } else if not is_record_joined { return none }
   }
 
-  prove appears_at(record.text, quotation.text.bytes[part.start..part.end], anchor_at)
   at
 }

@@ -122,14 +122,12 @@ internal simd fn Sieve.sift(self, text: Str, start: Size, edit passed: List<Span
 
   var at = start, line_start = start, starts_line: u64 = 1, is_passing: u64 = 0
   while line_start < start + stretch and at + block_size + max_distance <= text.size {
-    invariant start <= line_start and is_within_line(text, line_start, at)
-    invariant are_lines_in(text, passed, start, line_start) and @has_passed(text, passed, start, at)
+    // The two carries say what the line has had before this block.
     invariant starts_line == Int(is_in_indent(text, at))
       and is_passing == Int(@has_hit_before(text, at))
 
     text.bytes.prefetch(at + blocks.prefetch_distance)
     ends = line_ends.mask(blocks.load(text, at))
-    prove marks_edges(text, at, ends)
     hits = @find_hits(text, at, ends, edit starts_line)
     proof carries_hits(self, text, at, hits, ends, is_passing)
     passing_ends = ends_after(hits, ends, edit is_passing)
@@ -151,7 +149,6 @@ internal simd fn Sieve.sift(self, text: Str, start: Size, edit passed: List<Span
 
   // Too little is left to fill a block.
   while line_start < text.size {
-    invariant start <= line_start <= at
     invariant if line_start > text.size {
       at == line_start
     } else {
@@ -180,9 +177,6 @@ inline fn Sieve.find_hits(self, text: [u8], at: Size, ends: u64, edit starts_lin
 
   block = blocks.load(text, at)
   spaces = masks.bitmask_x64(k => block[k] == ' ')
-  prove spaces & ends == 0 by {
-    prove every k in 0..64 { not has_bit(spaces & ends, k) }
-  }
 
   indent = spread_over(spaces, ends, edit starts_line)
   prove every k in 0..64 { has_bit(indent, k) == is_in_indent(text, at + k) }
@@ -265,7 +259,6 @@ inline fn add_lines(
     prove every k in 0..64 { has_bit(earlier, k) == (k < lane and has_bit(ends, k)) }
     prove not is_edge(text, at + lane - 1)
     first = after_last(earlier, at, line_start)
-    prove is_line(text, first, at + lane)
     passed.push(Span { start: first, end: at + lane })
     spec from = lane + 1
   }

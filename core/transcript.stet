@@ -101,7 +101,7 @@ pub fn Transcript.find(self, quotation: Str) -> List<Match> fails EmptyQuotation
 
 fn Transcript.fold_quotation(self, quotation: Str) -> Folded {
   spec trimmed = unicode.trim(quotation)
-  claim last layout.scan(trimmed) returned skipped
+  claim last layout.scan(trimmed, _, :quotation) returned skipped
     and result.follows(fates.of(trimmed, @classes.rules, skipped))
 
   text = unicode.trim(quotation)

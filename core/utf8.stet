@@ -4,9 +4,6 @@
 pub proof fn whole_char_at(text: [u8], at: Int) {
   require is_utf8(text), 0 <= at < text.size, text.is_boundary(at)
   claim utf8_whole(text, at) and text.is_boundary(at + utf8_width(text[at]))
-
-  utf8_chars_cut(text, at)
-  utf8_rest(text[at..])
 }
 
 // Returns where the character that has this byte starts.
@@ -22,11 +19,7 @@ pub fn find_char_start(text: Str, inside: Size) -> Size {
 
   proof whole_char_around(text, inside)
   var at = inside
-  while text[at] is 0x80..=0xbf {
-    invariant char_start(text, inside) <= at <= inside
-
-    at -= 1
-  }
+  while text[at] is 0x80..=0xbf { at -= 1 }
 
   at
 }
@@ -42,8 +35,6 @@ pub proof fn whole_char_around(text: [u8], at: Int) {
 
   if is_continuation_byte(text, at) {
     if at == 0 { utf8_rest(text) } else { whole_char_around(text, at - 1) }
-  } else {
-    whole_char_at(text, at)
   }
 }
 

@@ -36,16 +36,7 @@ pub proof fn sorting_is_right(
   if classes.drops_typography(chunk, at - 1) { utf8.spells(text, at - 1) }
   if classes.drops_typography(chunk, at - 2) { utf8.spells(text, at - 2) }
   if classes.drops_typography(chunk, lead - 1) { utf8.spells(text, lead - 1) }
-  if classes.drops_typography(chunk, lead - 2) { utf8.spells(text, lead - 2) }
-  if classes.drops_typography(chunk, lead) {
-    typography_is_ignored(classes, text, start, lead)
-  } else if lead >= start and not is_lead_undecided {
-    if is_lead_kept {
-      kept_is_retained(classes, text, start, lead)
-    } else {
-      ascii_is_ignored(classes, text, start, lead)
-    }
-  }
+  if classes.drops_typography(chunk, lead) { typography_is_ignored(classes, text, start, lead) }
 }
 
 proof fn typography_is_ignored(classes: Classes, text: Str, start: Size, at: Size) {
@@ -54,42 +45,6 @@ proof fn typography_is_ignored(classes: Classes, text: Str, start: Size, at: Siz
   claim every k in at..at + 3 { spoken_fate(text, classes.rules, k) is :dropped }
 
   utf8.spells(text, at)
-  c = char_around(text, at)
-  prove is_typography(c) and last_byte(c) == text[at + 2]
-  prove characters.treatment(text, at, c, classes.rules) is :ignored
-  fates.fates_of_char(text, classes.rules, at, c)
-}
-
-proof fn ascii_is_ignored(classes: Classes, text: Str, start: Size, at: Size) {
-  require text.size <= Size.max_items()
-  require at < text.size, classes.may_drop_ascii(Chunk { text, start }, at)
-  claim text[at] < 0x80 and spoken_fate(text, classes.rules, at) is :dropped
-
-  utf8.spells(text, at)
-  c = char_around(text, at)
-  prove text[at] < 0x80 and c == Char(text[at]) and is_ignored(c, classes.rules)
-  prove characters.treatment(text, at, c, classes.rules) is :ignored
-  fates.fates_of_char(text, classes.rules, at, c)
-}
-
-proof fn kept_is_retained(classes: Classes, text: Str, start: Size, at: Size) {
-  require text.size <= Size.max_items()
-  require at < text.size, classes.may_keep(Chunk { text, start }, at)
-  claim every k in at..min(at + utf8_width(text[at]), text.size) {
-    spoken_fate(text, classes.rules, k) == :folded(text[k].lower_ascii())
-  }
-
-  utf8.spells(text, at)
-  c = char_around(text, at)
-  prove if text[at] < 0x80 {
-    c == Char(text[at])
-  } else {
-    is_pair(c) and classes.unchanged_pairs.has(Int(c))
-  }
-
-  prove c == '-' or (not is_hyphen(c) and not is_ignored(c, classes.rules))
-  prove characters.treatment(text, at, c, classes.rules) is :retained
-  fates.fates_of_char(text, classes.rules, at, c)
 }
 
 proof fn pair_is_usual(classes: Classes, text: Str, at: Size, code: Int) {
@@ -102,15 +57,5 @@ proof fn pair_is_usual(classes: Classes, text: Str, at: Size, code: Int) {
   claim is_pair_fate(text, classes.rules, at, usual_pair_fate(c))
 
   utf8.spells(text, at)
-  prove is_pair(c) and not is_hyphen(c)
   prove not classes.rules.ignore.chars.has(c)
-  prove not classes.rules.keep.chars.has(c) and not classes.rules.keep_between_digits.chars.has(c)
-  fates.fates_of_char(text, classes.rules, at, c)
-  prove is_ignored(c, classes.rules) == is_spacing_or_punctuation(c)
-  treatment = characters.treatment(text, at, c, classes.rules)
-  prove treatment == if is_spacing_or_punctuation(c) { :ignored } else { :retained }
-  prove spoken_fate(text, classes.rules, at) == fates.fate_in_char(treatment, characters.fold(c), 0)
-  prove spoken_fate(text, classes.rules, at + 1)
-    == fates.fate_in_char(treatment, characters.fold(c), 1)
-  prove is_spacing_or_punctuation(c) == (usual_pair_fate(c) == ignored_pair)
 }

@@ -91,22 +91,6 @@ proof fn classifies(
 
   lead = char_start(text, start + at) - start
   layout.skips_whole_chars(skipped, text, start + at)
-  only_first_bytes_join(text, classes.rules, skipped, start + at)
-  prove classes.sorts(
-    chunk,
-    start + at,
-    is_set(spoken, at),
-    is_set(kept, at),
-    is_listed(listed, at),
-  )
-  prove lead < 0
-    or classes.sorts(
-      chunk,
-      start + lead,
-      is_set(spoken, lead),
-      is_set(kept, lead),
-      is_listed(listed, lead),
-    )
   if is_set(spoken, at) {
     sorting_is_right(
       classes,
@@ -118,10 +102,6 @@ proof fn classifies(
       is_set(kept, lead),
       is_listed(listed, lead),
     )
-  } else {
-    unfold classes.sorts(chunk, start + at, false, is_set(kept, at), is_listed(listed, at))
-    unfold classes.sorts(chunk, start + lead, false, is_set(kept, lead), is_listed(listed, lead))
-    prove not is_set(kept, at) and not is_listed(listed, at) and not is_listed(listed, lead)
   }
 }
 
@@ -164,13 +144,9 @@ proof fn waits(
 
   claim is_waiting(text, start, classes, fates.of(text, classes.rules, skipped), kept, lowered, at)
 
-  prove is_classified(text, start, classes, skipped, kept, lowered, listed, at)
-
   utf8.spells(text, start + at)
   prove every i in at..at + utf8_width(text[start + at]) {
     char_start(text, start + i) == start + at and not skipped.skips(start + i)
-  } by {
-    layout.skips_whole_chars(skipped, text, start + i)
   }
 }
 
@@ -226,6 +202,4 @@ pub proof fn has_no_breaks(expected: [Fate], start: Int, from: Int, to: Int) {
 pub proof fn only_first_bytes_join(text: Str, rules: Rules, skipped: Layout, at: Int) {
   require text.size <= Size.max_items()
   claim if is_continuation_byte(text, at) { not is_joined(fates.of(text, rules, skipped), at) }
-
-  unfold spoken_fate(text, rules, at)
 }

@@ -63,47 +63,6 @@ spec fn is_under_way(
     and misses_none(record, quotation, spans, to - anchor.max_lead, next_start)
 }
 
-proof fn appends(
-  record: Folded,
-  quotation: Folded,
-  spans: [Span],
-  from: Int,
-  start: Size,
-  end: Size,
-) {
-  require are_occurrences(record, quotation, spans),
-    misses_none(record, quotation, spans, from, start)
-  require match_end(record, start, quotation) == end, every span in spans { span.start < start }
-
-  spec longer = spans + [Span { start, end }]
-  claim are_occurrences(record, quotation, longer)
-    and misses_none(record, quotation, longer, from, start + 1)
-}
-
-proof fn stays_found(
-  record: Folded,
-  quotation: Folded,
-  anchor: Anchor,
-  earlier: [Span],
-  spans: [Span],
-) {
-  require earlier.is_prefix_of(spans)
-  claim every at in 0..record.text.size {
-    if has_tried(record, quotation, anchor, earlier, at) {
-      has_tried(record, quotation, anchor, spans, at)
-    }
-  }
-
-  prove every i, span in earlier { spans[i] == span }
-}
-
-proof fn appears_in_part(text: [u8], start: Int, end: Int, wanted: [u8]) {
-  require 0 <= start <= end <= text.size
-  claim every at in start..=end - wanted.size {
-    appears_at(text, wanted, at) == appears_at(text[..end][start..], wanted, at - start)
-  }
-}
-
 proof fn merges(
   record: Folded,
   quotation: Folded,
@@ -123,28 +82,6 @@ proof fn merges(
 
   spec merged = spans + batch[known..]
   claim has_searched(record, quotation, anchor, merged, 0, to)
-
-  prove every i, span in spans { merged[i] == span and span.start < next_start }
-  prove every i in known..batch.size { merged[spans.size + i - known] == batch[i] }
-  prove are_occurrences(record, quotation, merged)
-  prove misses_none(record, quotation, merged, from - anchor.max_lead, next_start)
-  stays_found(record, quotation, anchor, spans, merged)
-  prove every at in from..to { has_tried(record, quotation, anchor, merged, at) } by {
-    prove has_tried(record, quotation, anchor, batch, at)
-  }
-}
-
-// Each occurrence has an anchor, so trying every anchor finds them all.
-proof fn anchors_miss_none(
-  record: Folded,
-  quotation: Folded,
-  anchor: Anchor,
-  spans: [Span],
-  to: Int,
-) {
-  require anchor.is_for(quotation), to >= record.text.size
-  require every at in 0..to { has_tried(record, quotation, anchor, spans, at) }
-  claim misses_none(record, quotation, spans, 0, record.text.size)
 }
 
 spec fn min_lead(quotation: Folded, size: Int) -> Int {
@@ -167,14 +104,6 @@ spec fn has_anchor(record: Folded, start: Int, quotation: Folded, part: Span) ->
 proof fn counts_join(quotation: Folded, at: Size) {
   require at > 0
   claim joins_up_to(quotation, at) >= joins_up_to(quotation, at - 1) + Int(quotation.joins.has(at))
-
-  counts_item(quotation.joins, at)
-}
-
-proof fn counts_item(joins: [Size], at: Size) {
-  require at > 0
-  claim joins.count(join => 0 < join <= at)
-    >= joins.count(join => 0 < join <= at - 1) + Int(joins.has(at))
 }
 
 proof fn adds_byte(text: [u8], start: Int, end: Int) {
@@ -190,8 +119,5 @@ proof fn adds_hyphens(text: [u8], start: Int, middle: Int, end: Int) {
   decreases end
   claim without_hyphens(text[start..end]) == without_hyphens(text[start..middle])
 
-  if middle < end {
-    adds_hyphens(text, start, middle, end - 1)
-    adds_byte(text, start, end - 1)
-  }
+  if middle < end { adds_hyphens(text, start, middle, end - 1) }
 }

@@ -98,11 +98,7 @@ proof fn has_hit(sieve: Sieve, text: [u8], start: Int, end: Int) {
   line = text[start..end]
   indent = line.skip(0, " ")
   prove every at in start..=start + indent { is_in_indent(text, at) }
-  prove every i in 0..line.size {
-    if sieve.has_mark(line, i) { sieve.is_hit(text, start + i) }
-  }
 
-  prove any at in start..end { sieve.is_hit(text, at) }
   prove every at in start..=end {
     sieve.has_hit_before(text, at) == any i in start..at { sieve.is_hit(text, i) }
   }
