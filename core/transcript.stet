@@ -38,6 +38,8 @@ spec fn Transcript.fates(self) -> List<fates.Fate> { fates.of(@original, @classe
 
 pub fn Transcript.new(take original: Text, take rules: Rules = Rules {}) -> Transcript {
   claim result.original == original and identical(result.classes.rules, rules)
+  claim never panics
+  claim terminates
 
   conventions = Conventions.new(rules)
   skipped = layout.scan(original, conventions, :transcript)
@@ -73,6 +75,9 @@ pub fn Transcript.find(self, quotation: Str) -> List<Match> fails EmptyQuotation
       and @misses_none(result, wanted)
       and @denies_nothing(result, wanted)
   }
+
+  claim never panics
+  claim terminates
 
   folded = @fold_quotation(quotation)
   if folded.text.is_empty() { fail EmptyQuotation {} }
@@ -169,6 +174,8 @@ pub fn Transcript.original_offset(self, folded_offset: Size) -> Size {
 
   // It's the very byte that this one came from.
   claim folding.is_origin(@fates(), @folded_text(), folded_offset, result)
+  claim never panics
+  claim terminates
 
   offset = @folded.map.original_offset(folded_offset)
   proof folding.maps_back(@folded, @fates(), folded_offset, offset)
