@@ -4,7 +4,7 @@ A Stet package that checks quotations against a transcript. It folds letter case
 
 ## Using it
 
-Add it to your project with `stet add PATH/TO/THIS/FOLDER press/quotefold`.
+Add it to your project with `stet add PATH/TO/THIS/FOLDER press/quotefold`. That takes about a minute, while it proves that the package can't panic.
 
 ```stet
 import press/quotefold { Rules, Transcript }
@@ -73,7 +73,7 @@ A hyphen after a letter at the end of a line is a broken word, which is found wi
 | Step | How | Where |
 |-|-|-|
 | Find labels, headings and brackets | A vector sieve picks out the few lines worth reading. | core/sieve.stet, core/layout.stet |
-| Fold | Blocks of 64 bytes are classified and compacted by vector shuffles. Their masks, with a running count for every eight, are the position map, which is 14% of the original's size. | core/classes.stet, core/pieces.stet, core/folding.stet |
+| Fold | Blocks of 64 bytes are classified and compacted by vector shuffles. Their masks, with a running count for every eight, are the position map, which is 14% of the original's size. | core/classes.stet, core/marking.stet, core/packing.stet, core/folding.stet |
 | Look up | An index, an eighth of the folded text's size, says which 2 KB segments may have the quotation. It needs 11 folded bytes in a row with no hyphen or broken word, and otherwise the whole text is searched. | core/index.stet, core/search.stet |
 
 bench/newsroom.stet folds 128 MiB of generated debates, a tenth of them in Greek, and looks up 200 quotations. On a recent Xeon:
@@ -89,10 +89,25 @@ bench/main.stet times the unusual cases. A tiny record is folded or searched in 
 
 ## What's proved, and what's tested
 
-**Proved,** of every call that returns:
-- No match overlaps a speaker's label that was recognized. Recognizing the labels is only tested.
-- `original_offset(n)` is a byte that the masks retain, with exactly `n` retained bytes before it. That the masks and the folded text agree is only tested.
+The claims are on the calls in core/transcript.stet. They compare the fast code with the plain version in core/fates.stet, which asks core/characters.stet about one character at a time.
 
-**Checked at run time,** once for each transcript: the labels are in order, and so are the interruptions, and the folded text is valid UTF-8 with one byte for each bit that's set in the masks.
+**Proved,** for every text, quotation and set of rules, however the work is divided:
+- The folded text is the plain version's, given the labels, headings and brackets that were found.
+- `original_offset` gives the very byte that a folded byte came from.
+- A hyphen is a broken word just where it follows a letter and has only blanks after it on its line. Within a line, a `-` between two ASCII letters is kept, unless the rules ignore it.
+- A line has a label just where the rules for speakers would find one in that line alone, and no match overlaps a label.
+- A match's span folds to the quotation. The two can differ only by hyphens that one has where the other has a broken word.
+- Wherever a stretch with no label in it folds to exactly the quotation, there's a match. More generally, the index and the division of the search lose nothing that comparing at every offset would find. Matches are in order, and none is repeated.
+- A match's text is the original's, and its speaker comes from the latest label before it. Its interruptions are just the headings and brackets that were found within its span, in order.
+- `find` fails only if the quotation folds to nothing.
+- No call panics or runs forever, unless memory runs out. To rely on that in a proof, write `claim never panics` on your own function. A `must not panic` line in your program is still refused, since it doesn't use the package's claims.
 
-**Only tested,** by examples and against the plain version in tests/plain.stet: the folded text and each byte's offset, the hyphen rule, that every match is found and nothing else (which includes that the index hides none), its speaker and interruptions, and that no input causes a panic. test/newsroom.sh checks the answers for the whole 128 MiB, on one core and on four.
+**Checked at run time:** that the offset given to `original_offset` is within the folded text. It panics if it isn't.
+
+**Only tested,** by examples and against the independent version in tests/plain.stet:
+- Whether one line reads as a label, which covers names and patterns, and how a speaker's name is trimmed from it.
+- Finding the headings and the brackets. It's only proved that they're in order, and of whole characters.
+- The rest of the rules for one character: what counts as a letter or as punctuation, how case is folded, and when a dash, or a mark in a number, is kept.
+- That a broken word *is* found with a hyphen. The proofs only say that no other hyphen is optional.
+
+The proofs are about the source, and take the compiler's threads and vector instructions on trust. Two scripts check a real build on one core and on four. test/awkward.sh compares it with tests/plain.stet on megabytes of awkward transcripts under five sets of rules, and also without AVX-512. test/newsroom.sh checks the answers for the whole 128 MiB. slow/caller.sh, which is run by hand, checks what a program that adds the package is told and has to prove.
