@@ -1,9 +1,12 @@
 // Lets the tests in other folders choose the size of a chunk.
 
 import ./classes { Classes }
+import ./conventions { Conventions }
 import ./folding { ChunkBlocks, Folded }
-import ./layout { Layout }
+import ./layout
+import ./rules { Rules }
 
-pub fn fold(text: Str, classes: Classes, skipped: Layout, chunk_blocks: ChunkBlocks) -> Folded {
-  folding.fold(text, classes, skipped, chunk_blocks)
+pub fn fold(text: Str, rules: Rules, chunk_blocks: ChunkBlocks) -> Folded {
+  skipped = layout.scan(text, Conventions.new(rules), :transcript)
+  folding.fold(text, Classes.new(rules), skipped, chunk_blocks)
 }

@@ -3,7 +3,6 @@
 import quotefold { Rules, Transcript }
 import random
 import ../bench/debates { Language }
-import ../core/classes { Classes }
 import ../core/conventions { Conventions }
 import ../core/chunked
 import ../core/layout
@@ -17,7 +16,6 @@ fn expect_same_folding(text: Str, rules: Rules) {
   for at, retained in expected { expect transcript.original_offset(at) == retained.offset }
 
   // A small text is folded in one chunk, so cut it up as a large one would be.
-  classes = Classes.new(rules)
   conventions = Conventions.new(rules)
   skipped = layout.scan(text, conventions, :transcript)
   for part_size in [1, 100] {
@@ -25,9 +23,9 @@ fn expect_same_folding(text: Str, rules: Rules) {
     expect in_parts.labels == skipped.labels and in_parts.insertions == skipped.insertions
   }
 
-  whole = chunked.fold(text, classes, skipped, 512)
+  whole = chunked.fold(text, rules, 512)
   for chunk_blocks in [1, 3] {
-    cut_up = chunked.fold(text, classes, skipped, chunk_blocks)
+    cut_up = chunked.fold(text, rules, chunk_blocks)
     expect cut_up.text == whole.text and cut_up.map.kept == whole.map.kept
     expect cut_up.joins == whole.joins
   }
