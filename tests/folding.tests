@@ -74,3 +74,10 @@ test "a bracket with no partner in its turn hides nothing" {
   expect folded("a] b [c [d] e") == "abce"
   expect folded("Ann: yes [or\nBob: no] more") == "yesornomore"
 }
+
+test "an invisible bracket counts at the start of a line too" {
+  annotated = Rules { brackets: [Brackets { open: '\u{fff9}', close: '\u{fffb}' }] }
+  expect folded("We will\n\u{fff9}not\u{fffb} act", annotated) == "wewillact"
+  expect folded("We will \u{fff9}not\n\u{fffb}\nact", annotated) == "wewillact"
+  expect folded("We will \u{fff9}not\n\u{fffb}Bob: act", annotated) == "wewillact"
+}
