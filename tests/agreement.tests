@@ -6,7 +6,7 @@ import ../bench/debates { Language }
 import ../core/conventions { Conventions }
 import ../core/chunked
 import ../core/layout
-import ./awkward { any_excerpt, any_text, paged, pieces, sample_rules }
+import ./awkward { any_excerpt, any_rules, any_text, paged, pieces, sample_rules }
 import ./plain
 
 fn expect_same_folding(text: Str, rules: Rules) {
@@ -42,6 +42,14 @@ test "awkward transcripts fold and map back as in the plain version" (seed: u32)
   var rng = random.new(seed)
   text = any_text(edit rng)
   for rules in sample_rules { expect_same_folding(text, rules) }
+}
+
+test "an awkward transcript folds as in the plain version, whichever characters the rules name" (
+  seed: u32,
+) {
+  var rng = random.new(seed)
+  text = any_text(edit rng)
+  for _ in 0..4 { expect_same_folding(text, any_rules(edit rng)) }
 }
 
 test "every piece folds the same wherever the edge of a block cuts it" {

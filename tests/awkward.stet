@@ -19,18 +19,23 @@ const letters: List<Text> = [
   "Βουλής",
 ]
 
-const marks: List<Text> = [".", ",", ":", "%", "|", "£", "’", "—", "\u{ad}", "\u{0}", "«"]
+const marks: List<Text> = [".", ",", ":", "%", "|", "£", "’", "—", "\u{0}", "«"]
+pub const invisibles: List<Text> = ["\u{ad}", "\u{200e}", "\u{202c}", "\u{2060}", "\u{feff}"]
 const spaces: List<Text> = [" ", " ", " ", "\t", "\u{a0}", "\n", "\n", "\n", "\r\n", "\r", "\u{c}"]
 const hyphens: List<Text> = ["-", "-", "-\n", "-\n", "- \r\n", "\u{2010}", "–", "\u{2212}"]
 const headings: List<Text> = ["\nPage 7\n", "\u{c} 12 May  Column 3 \r\n"]
 const labels: List<Text> = ["\nAnn: ", "\n Mr de Bo (Ayr):", "\nQ1"]
 const brackets: List<Text> = ["[", "]", "(", ")", "【", "】", "*", "[Laughter.]"]
-pub const pieces = words + letters + marks + spaces + hyphens + headings + labels + brackets
+
+pub const pieces =
+  words + letters + marks + invisibles + spaces + hyphens + headings + labels + brackets
 
 // Long enough to cross several groups of masks, and dense with whatever the rules mention.
-pub fn any_text(edit rng: random.Rng) -> Text {
+pub fn any_text(edit rng: random.Rng) -> Text { any_pieces(rng.below(400), edit rng) }
+
+fn any_pieces(count: Size, edit rng: random.Rng) -> Text {
   var text = ""
-  for _ in 0..rng.below(400) { text.add(pieces[rng.below(pieces.size)]) }
+  for _ in 0..count { text.add(pieces[rng.below(pieces.size)]) }
   text
 }
 
@@ -47,6 +52,21 @@ pub const sample_rules: List<Rules> = [
   Rules { ignore: "|É%-", keep: "%’", keep_between_digits: ", " },
   Rules { ignore: "λ", keep: "-", keep_between_digits: "«’a" },
 ]
+
+// Returns rules that give any job to any of the characters that `any_text` uses.
+pub fn any_rules(edit rng: random.Rng) -> Rules {
+  chars = pieces.join("").char_list().filter(c => not c.is_space())
+  Rules {
+    ..sample_rules[rng.below(sample_rules.size)],
+    brackets: List.filled_by(rng.below(8), _ => Brackets {
+      open: chars[rng.below(chars.size)],
+      close: chars[rng.below(chars.size)],
+    }),
+    ignore: any_pieces(rng.below(3), edit rng),
+    keep: any_pieces(rng.below(3), edit rng),
+    keep_between_digits: any_pieces(rng.below(6), edit rng),
+  }
+}
 
 // Returns a few characters from anywhere in the text.
 pub fn any_excerpt(text: Str, edit rng: random.Rng) -> Str {
