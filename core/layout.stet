@@ -190,7 +190,8 @@ pub fn scan(
   Layout { labels, insertions }
 }
 
-// Returns the start of a line that has a label, if one follows a line end in `from..to`.
+// Returns the start of a line that has a label, if one follows a line end in `from..to`. Only
+// blanks may come before the label, since an invisible bracket there could close an earlier one.
 fn find_label_line(text: Str, from: Size, to: Size, conventions: Conventions) -> Size? {
   proved require from <= to <= text.size
   claim if result is some(start) {
@@ -202,8 +203,11 @@ fn find_label_line(text: Str, from: Size, to: Size, conventions: Conventions) ->
   while end < to {
     start = end + 1
     end = start + text.bytes[start..].find_in_or_end(lines.line_ends)
-    line = lines.visible(text[start..end])
-    if conventions.label_size(line, edit known) is not none { return start }
+    whole = text[start..end]
+    line = lines.visible(whole)
+    if conventions.label_size(line, edit known) is not none and whole.trim().starts_with(line) {
+      return start
+    }
   }
 
   none
@@ -308,6 +312,9 @@ simd fn Scanner.read_line(
   var start = whole.end - visible.size
   line = lines.without_final_blanks(visible)
   prove line == lines.visible(line_text(text, whole))
+
+  // A bracket may be invisible, and so be part of the indent.
+  @read_brackets(text, whole.start, start, conventions, part_start)
   if line.is_empty() { return }
 
   prove text.is_boundary(start + line.size) by { utf8_match(text, line, start) }
