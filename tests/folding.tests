@@ -81,3 +81,11 @@ test "an invisible bracket counts at the start of a line too" {
   expect folded("We will \u{fff9}not\n\u{fffb}\nact", annotated) == "wewillact"
   expect folded("We will \u{fff9}not\n\u{fffb}Bob: act", annotated) == "wewillact"
 }
+
+test "two pairs of brackets may share a character" {
+  square = Brackets { open: '[', close: ']' }
+  same_open = Rules { brackets: [square, Brackets { open: '[', close: ')' }] }
+  expect folded("We [Laughter.) will", same_open) == "wewill"
+  same_close = Rules { brackets: [square, Brackets { open: '(', close: ']' }] }
+  expect folded("We [Mr Li (Ayr] rose] will", same_close) == "wewill"
+}
