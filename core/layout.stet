@@ -379,16 +379,38 @@ fn Scanner.read_bracket(edit self, text: Str, at: Size, part_start: ProofOnly<Si
   (c, width) = text.bytes.decode_char(at) else never
 
   // Closing comes first, so that a character such as * can both open and close.
-  if @brackets.find_where(stack => stack.pair.close == c and stack.starts.size > 0) is some(kind) {
-    starts = @brackets[kind].starts
-    @add_bracketed(
-      Span { start: starts[starts.size - 1], end: at + width },
-      proof_only(text),
-      part_start,
-    )
-  } else if edit @brackets.first_where(stack => stack.pair.open == c) is some(stack) {
-    stack.starts.push(at)
+  if @innermost_closed_by(c) is some(start) {
+    @add_bracketed(Span { start, end: at + width }, proof_only(text), part_start)
+    return
   }
+
+  // Several pairs may open alike, and any of them can close it.
+  spec before = @brackets
+  for k, edit stack in @brackets {
+    invariant every i in 0..k {
+      are_open(text, @brackets[i].starts, @insertions, part_start, at + width)
+    }
+
+    invariant every i in k..before.size { @brackets[i].starts == before[i].starts }
+
+    if stack.pair.open == c { stack.starts.push(at) }
+  }
+}
+
+// Returns the start of the latest open bracket that this character can close.
+inline fn Scanner.innermost_closed_by(self, c: Char) -> Size? {
+  claim if result is some(start) {
+    any stack in @brackets { stack.starts.last() == start }
+  }
+
+  var innermost: Size? = none
+  for stack in @brackets {
+    if stack.pair.close == c and stack.starts.last() is some(start) {
+      innermost = max(innermost else start, start)
+    }
+  }
+
+  innermost
 }
 
 // Whatever began inside the span becomes part of it.

@@ -137,16 +137,18 @@ fn roles_of(chars: [Char], rules: Rules, is_quotation: Bool) -> List<Role> {
 }
 
 fn mark_brackets(chars: [Char], rules: Rules, edit roles: [Role]) {
-  var open = List<(Int, Int)>()  // Each has the kind of a bracket, and its index.
+  var open = List<Int>()
   for at, c in chars {
     if roles[at] is :label(_) { open.clear() }
     if roles[at] is not :spoken { continue }
-    closable = open.filter(((kind, _)) => rules.brackets[kind].close == c)
-    if closable.min_by(((kind, start)) => (kind, -start)) is some((_, start)) {
+    closable = open.filter(
+      start => rules.brackets.any(pair => pair.open == chars[start] and pair.close == c)
+    )
+    if closable.max() is some(start) {
       roles[start..at + 1].fill(:bracketed(start))
-      open.retain(((_, other)) => other < start)
-    } else if rules.brackets.find_where(pair => pair.open == c) is some(kind) {
-      open.push((kind, at))
+      open.retain(other => other < start)
+    } else if rules.brackets.any(pair => pair.open == c) {
+      open.push(at)
     }
   }
 }
