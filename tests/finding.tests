@@ -104,3 +104,18 @@ test "nothing around a label lets a match cross it" {
     }
   }
 }
+
+test "an invisible character doesn't hide a label" {
+  text = "Ann: We will\n{each("Bo Lee\u{200e}:", "Bo Fother\u{ad}gill:")} resign"
+  expect Transcript.new(text).find("resign").map(each => each.speaker == "Ann") == [false]
+}
+
+test "an invisible character doesn't hide a broken word or a heading" {
+  expect found("Ann: We aban-\u{202c}\ndon it", "abandon").size == 1
+  expect found("Ann: We\n\u{202a}12\u{202c}\nwill", "we will").size == 1
+}
+
+test "an invisible character doesn't hide a hyphen or a point" {
+  expect found("Ann: I will re\u{2060}-\u{2060}sign", "I will resign") == []
+  expect found("Ann: It cost £1\u{200e}.5 billion", "cost £15 billion") == []
+}
