@@ -1,0 +1,57 @@
+// Checks that a record reads the same however it was typeset. This doesn't rely on the plain
+// version, which could share a mistaken rule.
+
+import quotefold { Rules, Transcript }
+import random
+import unicode
+import ./awkward { any_excerpt, any_text, invisibles, paged }
+
+fn without_invisibles(text: Str) -> Text {
+  Text.from_chars(text.char_list().filter(c => unicode.category(c) is not :format))
+}
+
+// Returns who said the quotation each time, and how many interruptions they had.
+fn sayings(transcript: Transcript, quotation: Str) -> List<(Text, Size)> {
+  matches = transcript.find(quotation) catch _ { return [] }
+  matches.map(each => (without_invisibles(each.speaker else ""), each.interruptions.size))
+}
+
+fn expect_same_reading(text: Str, retyped: Str, rules: Rules, edit rng: random.Rng) {
+  first = Transcript.new(text, rules)
+  second = Transcript.new(retyped, rules)
+  expect second.folded_text() == first.folded_text()
+  for _ in 0..5 {
+    quotation = any_excerpt(text, edit rng).replace("-\n", "-")
+    expect sayings(second, quotation) == sayings(first, quotation)
+  }
+}
+
+// Returns the text with invisible characters in some of the places that `fits` allows. It's given
+// the characters on either side.
+fn sprinkled(text: Str, fits: fn(Char, Char) -> Bool, edit rng: random.Rng) -> Text {
+  var result = "", before = '\n'
+  for c in text.chars {
+    if fits(before, c) {
+      for _ in 0..rng.below(3) { result.add(invisibles[rng.below(invisibles.size)]) }
+    }
+
+    result.push_char(c)
+    before = c
+  }
+
+  result
+}
+
+test "invisible characters change nothing, wherever they are" (seed: u32) {
+  var rng = random.new(seed)
+  text = without_invisibles(any_text(edit rng))
+    + "\nAt 10:30 we paid 1.5 or 2–3\nMembers today: no\n(Ms Lee for Ayr): no\nMembers will say: no"
+  expect_same_reading(text, sprinkled(text, (_, _) => true, edit rng), Rules {}, edit rng)
+}
+
+test "invisible characters around a line don't hide it from a pattern" (seed: u32) {
+  var rng = random.new(seed)
+  text = without_invisibles(any_text(edit rng))
+  retyped = sprinkled(text, (before, after) => before == '\n' or after == '\n', edit rng)
+  expect_same_reading(text, retyped, paged, edit rng)
+}
