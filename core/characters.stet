@@ -2,6 +2,7 @@
 
 import unicode
 import ./lines
+import ./neighbors { is_format, seen_before, seen_from }
 import ./rules { Rules }
 import ./utf8 { char_around }
 
@@ -11,7 +12,7 @@ pub type Treatment = retained | ignored | broken_word
 pub spec fn breaks_word(text: [u8], at: Int) -> Bool {
   c = char_around(text, at)
   c is '-' | '\u{2010}' | '\u{2011}'
-    and is_letter(char_around(text, at - 1))
+    and is_letter(seen_before(text, at))
     and lines.ends_line(text, at + c.utf8_size())
 }
 
@@ -20,7 +21,7 @@ spec fn is_between_letters(text: [u8], at: Int) -> Bool {
 }
 
 pub spec fn is_between_digits(text: [u8], at: Int, c: Char) -> Bool {
-  text.get(at - 1) is some('0'..='9') and text.get(at + c.utf8_size()) is some('0'..='9')
+  seen_before(text, at).is_digit() and seen_from(text, at + c.utf8_size()).is_digit()
 }
 
 // Decides about `c`, which is the character at this offset.
@@ -50,13 +51,17 @@ pub fn treatment(text: Str, at: Size, c: Char, rules: Rules) -> Treatment {
   proof utf8.spells(text, at)
   proof if at > 0 { utf8.spells(text, at - 1) }
   proof if end < text.size { utf8.spells(text, end) }
-  if is_hyphen(c) and is_letter(char_before(text, at)) and lines.is_at_line_end(text, end) {
+  if is_hyphen(c) and is_letter(neighbors.before(text, at)) and lines.is_at_line_end(text, end) {
     return :broken_word
   }
 
   if not is_ignored(c, rules) { return :retained }
   if rules.ignore.chars.has(c) { return :ignored }
-  is_kept = changes_meaning(char_before(text, at), c, char_at(text, end), rules)
+  is_kept = if is_hyphen(c) {
+    is_attached(text, at, end)
+  } else {
+    is_number_mark(text, at, c, rules)
+  }
 
   // Without this step, the proof takes a long search.
   prove if is_there and is_kept and not is_hyphen(c) {
@@ -66,40 +71,26 @@ pub fn treatment(text: Str, at: Size, c: Char, rules: Rules) -> Treatment {
   if is_kept { :retained } else { :ignored }
 }
 
-// True for a hyphen that's part of a word or a number, as in re-sign and -5, and for a point in a
-// number. A hyphen that stands alone or is doubled is a dash, which is ordinary punctuation.
-fn changes_meaning(before: Char, c: Char, after: Char, rules: Rules) -> Bool {
-  claim if result and not is_hyphen(c) {
-    before.is_digit() and after.is_digit() and rules.keep_between_digits.chars.has(c)
-  }
-
-  if is_hyphen(c) {
-    (is_in_word(before) or is_in_word(after)) and not is_hyphen(before) and not is_hyphen(after)
-  } else {
-    before.is_digit() and after.is_digit() and rules.keep_between_digits.chars.has(c)
-  }
+// True if the hyphen in `at..end` is part of a word or a number, as in re-sign and -5. One that
+// stands alone or is doubled is a dash, which is ordinary punctuation.
+fn is_attached(text: Str, at: Size, end: Size) -> Bool {
+  before = neighbors.before(text, at)
+  after = neighbors.after(text, end)
+  (is_in_word(before) or is_in_word(after)) and not is_hyphen(before) and not is_hyphen(after)
 }
 
-// A text reads as if it had a line end on each side.
-fn char_at(text: Str, at: Size) -> Char {
-  claim if text.is_boundary(at) { result == char_around(text, at) }
-
-  proof if at < text.size { utf8.spells(text, at) }
-  (c, _) = text.bytes.decode_char(at) else return '\n'
-  c
-}
-
-fn char_before(text: Str, at: Size) -> Char {
-  claim if text.is_boundary(at) { result == char_around(text, at - 1) }
-
-  proof if 0 < at <= text.size { utf8.spells(text, at - 1) }
-  for width in 1..=4 {
-    invariant at == 0 or not text.is_boundary(at) or at - width >= utf8.char_start(text, at - 1)
-
-    if text.bytes.decode_char(at - width) is some((c, _)) { return c }
+// True for a point in a number, or another mark that the rules keep there.
+fn is_number_mark(text: Str, at: Size, c: Char, rules: Rules) -> Bool {
+  require at + c.utf8_size() <= text.size
+  claim if result and text.is_boundary(at) and text.is_boundary(at + c.utf8_size()) {
+    rules.keep_between_digits.chars.has(c) and is_between_digits(text, at, c)
   }
 
-  '\n'
+  // If each of a run of format characters looked past the others, that would take quadratic time.
+  rules.keep_between_digits.chars.has(c)
+    and (not is_format(c) or text.get(at - 1) is some('0'..='9'))
+    and neighbors.before(text, at).is_digit()
+    and neighbors.after(text, at + c.utf8_size()).is_digit()
 }
 
 pub fn is_hyphen(c: Char) -> Bool { c is '-' | '\u{2010}' | '\u{2011}' }

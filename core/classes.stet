@@ -49,6 +49,9 @@ const typography = 0x2000
 
 fn is_typography(c: Char) -> Bool { typography <= Int(c) < typography + 64 }
 
+// A byte that isn't ASCII may be part of a format character, which could have a digit behind it.
+inline fn may_be_digit(byte: u8) -> Bool { byte.is_digit() | (byte >= 0x80) }
+
 fn is_pair(c: Char) -> Bool { c.utf8_size() == 2 }
 
 // Of a character that isn't ASCII.
@@ -193,7 +196,7 @@ pub spec fn Chunk.byte(self, at: Int) -> u8 { @text.get(at) else 0 }
 // True if the vector code drops a quote, a dash or a space of three bytes that starts here.
 spec fn Classes.drops_typography(self, chunk: Chunk, at: Int) -> Bool {
   at > chunk.start
-    and not chunk.byte(at - 1).is_digit()
+    and not may_be_digit(chunk.byte(at - 1))
     and chunk.byte(at) == 0xe2
     and chunk.byte(at + 1) == 0x80
     and @ignored_typography.has(chunk.byte(at + 2))
@@ -207,7 +210,7 @@ spec fn Classes.is_in_typography(self, chunk: Chunk, at: Int) -> Bool {
 
 spec fn Classes.may_drop_ascii(self, chunk: Chunk, at: Int) -> Bool {
   byte = chunk.byte(at)
-  is_in_number = chunk.byte(at - 1).is_digit() and chunk.byte(at + 1).is_digit()
+  is_in_number = may_be_digit(chunk.byte(at - 1)) and may_be_digit(chunk.byte(at + 1))
   @ignored_ascii.has(byte) and byte != '-' and not (is_in_number and @number_marks.has(byte))
 }
 
@@ -243,7 +246,7 @@ pub spec fn Classes.sorts(
 
 // True if this is what the block at `at` has to be told.
 pub spec fn Classes.carries(self, chunk: Chunk, at: Int, carry: Carry) -> Bool {
-  carry.after_digit == Int(at == chunk.start or chunk.byte(at - 1).is_digit())
+  carry.after_digit == Int(at == chunk.start or may_be_digit(chunk.byte(at - 1)))
     and carry.ignored
       == if @drops_typography(chunk, at - 1) { 3 } else { Int(@drops_typography(chunk, at - 2)) }
 }
@@ -290,9 +293,9 @@ inline fn Classes.read_block(
 ) -> Reading {
   require window.size == window_size
   proved require chunk.start <= at,
-    after_digit == Int(at == chunk.start or chunk.byte(at - 1).is_digit())
+    after_digit == Int(at == chunk.start or may_be_digit(chunk.byte(at - 1)))
   proved require every k in 0..window_size { window[k] == chunk.byte(at + k) }
-  claim result.ends_in_digit == Int(chunk.byte(at + 63).is_digit())
+  claim result.ends_in_digit == Int(may_be_digit(chunk.byte(at + 63)))
   claim every k in 0..64 {
     has_bit(result.typography, k) == @drops_typography(chunk, at + k)
   }
@@ -316,10 +319,10 @@ inline fn Classes.read_block(
   second = blocks.load(window, 1)
   third = blocks.load(window, 2)
 
-  digits = masks.bitmask_x64(k => first[k].is_digit())
+  digits = masks.bitmask_x64(k => may_be_digit(first[k]))
   after_digits = (digits <<% 1) | after_digit
   prove every k in 0..64 {
-    has_bit(after_digits, k) == (at + k == chunk.start or chunk.byte(at + k - 1).is_digit())
+    has_bit(after_digits, k) == (at + k == chunk.start or may_be_digit(chunk.byte(at + k - 1)))
   }
 
   in_numbers = @number_marks.mask(first) & after_digits & ((digits >> 1) | (1 << 63))
@@ -327,7 +330,7 @@ inline fn Classes.read_block(
     has_bit(in_numbers, k)
       == (@number_marks.has(first[k])
         and has_bit(after_digits, k)
-        and (k == 63 or second[k].is_digit()))
+        and (k == 63 or may_be_digit(second[k])))
   }
 
   hyphens = masks.bitmask_x64(k => first[k] == '-')

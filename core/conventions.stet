@@ -110,5 +110,9 @@ pub fn Conventions.is_heading(self, line: Str) -> Bool {
   claim never panics
   claim terminates
 
-  @headings.any(pattern => pattern.matches(line))
+  // A pattern may name the invisible characters at the line's end, but it doesn't have to.
+  seen = lines.without_final_invisibles(line)
+  @headings.any(
+    pattern => pattern.matches(line) or (seen.size < line.size and pattern.matches(seen))
+  )
 }

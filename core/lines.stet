@@ -2,6 +2,7 @@
 
 import unicode
 import ./blocks { ByteSet }
+import ./neighbors { is_format }
 import ./utf8
 
 // A form feed counts, since text taken from a PDF has one between its pages. CR LF is read as two
@@ -21,42 +22,50 @@ pub spec fn is_line(text: [u8], start: Int, end: Int) -> Bool {
     and every at in start..end { not is_edge(text, at) }
 }
 
-// True if the line ends here, or after nothing but blanks.
+// True if the line ends here, or after nothing that can be seen.
 pub spec fn ends_line(text: [u8], at: Int) -> Bool {
   decreases text.size - at
 
   if is_edge(text, at) { return true }
-  utf8.char_around(text, at).is_space() and ends_line(text, at + utf8_width(text[at]))
+  is_invisible(utf8.char_around(text, at)) and ends_line(text, at + utf8_width(text[at]))
 }
 
 // Returns the offset of the first thing from `start` on that isn't a blank, or of the line's end.
 pub fn skip_blanks(text: Str, start: Size) -> Size {
   claim result == start or (result > start and text.is_boundary(result))
-  claim if text.is_boundary(start) {
-    ends_line(text, start) == (result == text.size or line_ends.has(text[result]))
-  }
 
   var at = start
   while text.bytes.decode_char(at) is some((c, width))
       and c.is_space()
       and not line_ends.has(text[at]) {
     invariant at == start or (at > start and text.is_boundary(at))
-    invariant ends_line(text, at) == ends_line(text, start)
 
     proof utf8.spells(text, at)
     at += width
   }
 
-  proof if at < text.size { utf8.spells(text, at) }
   at
 }
 
-// True if there are only blanks from `start` to the end of its line.
+// True if there's nothing to be seen from `start` to the end of its line.
 pub fn is_at_line_end(text: Str, start: Size) -> Bool {
   claim if text.is_boundary(start) { result == ends_line(text, start) }
 
-  next = text.get(skip_blanks(text, start)) else return true
-  line_ends.has(next)
+  var at = start
+  while text.bytes.decode_char(at) is some((c, width)) {
+    invariant if text.is_boundary(start) {
+      text.is_boundary(at) and ends_line(text, at) == ends_line(text, start)
+    }
+
+    proof utf8.spells(text, at)
+    prove text.is_boundary(at) and c == utf8.char_around(text, at) and width == utf8_width(text[at])
+    if line_ends.has(text[at]) { return true }
+    if not is_invisible(c) { return false }
+    at += width
+  }
+
+  proof if at < text.size { utf8.spells(text, at) }
+  true
 }
 
 // Returns the line from its first visible character. A byte order mark or a direction mark would
@@ -98,12 +107,30 @@ pub fn without_final_blanks(line: Str) -> Str {
   unicode.split_suffix_where(line, c => c.is_space()).0
 }
 
+pub fn without_final_invisibles(line: Str) -> Str {
+  claim never panics
+  claim terminates
+
+  var end: Size = line.size
+  while end > 0 {
+    invariant line.is_boundary(end)
+
+    proof utf8.spells(line, end - 1)
+    start = utf8.find_char_start(line, end - 1)
+    (c, _) = line.bytes.decode_char(start) else never
+    if not is_invisible(c) { break }
+    end = start
+  }
+
+  line[..end]
+}
+
 fn is_invisible(c: Char) -> Bool {
   claim if c == ' ' { result }
   claim never panics
   claim terminates
 
-  c.is_space() or unicode.category(c) is :format
+  c.is_space() or is_format(c)
 }
 
 // Every byte that an invisible character can start with, and some others.

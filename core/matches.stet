@@ -1,8 +1,8 @@
 // Maps what a search found back to the original, with its speaker and interruptions.
 
 import parallel
-import unicode
 import ./layout { Insertion, InsertionKind, Layout, Span }
+import ./lines
 import ./position_map { PositionMap }
 import ./utf8
 
@@ -244,7 +244,7 @@ fn name_in(label: Str) -> Str {
   claim never panics
   claim terminates
 
-  unicode.trim(unicode.trim(label).trim_suffix(":"))
+  lines.without_final_invisibles(lines.without_final_invisibles(label).trim_suffix(":"))
 }
 
 inline fn interruptions(

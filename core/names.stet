@@ -2,10 +2,11 @@
 
 import unicode
 import ./characters { is_letter }
+import ./neighbors { is_format }
 
 // The words that a name or a title may have in lower case.
 const small_words =
-  Set.of("of for the and to on hon d da de del der den di du la le van von al bin".words().list())
+  "of for the and to on hon d da de del der den di du la le van von al bin".words().list()
 
 // Some names that a text has had. The same few people speak again and again, and comparing a name
 // is much quicker than reading it.
@@ -54,8 +55,8 @@ fn possible_name(line: Str) -> Str? {
 
   colon = try line.find(':')
   name = line[..colon]
-  initial = try (name.strip_prefix("(") else name.trim_prefix("[")).chars.first()
-  is_time = line[colon - 1].is_digit() and line.get(colon + 1) is some('0'..='9')
+  initial = neighbors.after(name, Int(name.get(0) is some('(' | '[')))
+  is_time = neighbors.before(line, colon).is_digit() and neighbors.after(line, colon + 1).is_digit()
   if unicode.is_upper(initial) and not is_time { name } else { none }
 }
 
@@ -67,6 +68,7 @@ fn is_name(name: Str) -> Bool {
 
   var depth = 0, starts_word = true
   for (at, c) in unicode.char_indices(name) {
+    if is_format(c) { continue }
     if c is '(' | '[' {
       depth += 1
     } else if c is ')' | ']' {
@@ -87,5 +89,18 @@ fn can_be_in_name(c: Char) -> Bool {
 }
 
 fn starts_small_word(text: Str) -> Bool {
-  small_words.has(unicode.split_prefix_where(text, is_letter).0)
+  (word, _) = unicode.split_prefix_where(text, c => is_letter(c) or is_format(c))
+  small_words.any(small => looks_like(word, small))
+}
+
+// True if the word is this ASCII one, apart from any format characters.
+fn looks_like(word: Str, ascii: [u8]) -> Bool {
+  var rest = ascii
+  for c in word.chars {
+    if is_format(c) { continue }
+    if rest.is_empty() or Char(rest[0]) != c { return false }
+    rest = rest[1..]
+  }
+
+  rest.is_empty()
 }

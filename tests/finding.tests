@@ -106,8 +106,9 @@ test "nothing around a label lets a match cross it" {
 }
 
 test "an invisible character doesn't hide a label" {
-  text = "Ann: We will\n{each("Bo Lee\u{200e}:", "Bo Fother\u{ad}gill:")} resign"
-  expect Transcript.new(text).find("resign").map(each => each.speaker == "Ann") == [false]
+  transcript = Transcript.new("Ann: Yes\nBo Lee\u{200e}: No\nCy Fother\u{ad}gill: No")
+  expect transcript.find("no").map(each => each.speaker else "nobody")
+    == ["Bo Lee", "Cy Fother\u{ad}gill"]
 }
 
 test "an invisible character doesn't hide a broken word or a heading" {

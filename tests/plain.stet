@@ -90,7 +90,8 @@ fn Record.describe(self, first: Int, end: Int) -> Found {
   var found = Found { span: @span_of(first, end), speaker: none, interruptions: [] }
   if @roles[..first].last_where(role => role is :label(_)) is some(:label(start)) {
     label = Text.from_chars(@chars[start..@part_end(start)])
-    found.speaker = unicode.trim(unicode.trim(label).trim_suffix(":"))
+    found.speaker =
+      unicode.trim_where(unicode.trim_where(label, is_invisible).trim_suffix(":"), is_invisible)
   }
 
   for at in first + 1..end {
@@ -154,7 +155,9 @@ fn mark_brackets(chars: [Char], rules: Rules, edit roles: [Role]) {
 }
 
 fn is_heading(heading: Str, line: [Char]) -> Bool {
-  ends(unicode.trim(heading).char_list(), line, [0]).has(line.size)
+  seen_size = line.size - run_size(line.reversed(), is_invisible)
+  ends(unicode.trim(heading).char_list(), line, [0])
+    .any(end => end == line.size or end == seen_size)
 }
 
 fn label_size(label: Label, line: [Char]) -> Int? {
@@ -162,6 +165,11 @@ fn label_size(label: Label, line: [Char]) -> Int? {
     return ends(source.char_list(), line, [0]).filter(n => n > 0).min()
   }
 
+  places = List.filled_by(line.size, at => at).filter(at => not is_format(line[at]))
+  places[try find_name_colon(places.map(at => line[at]))] + 1
+}
+
+fn find_name_colon(line: [Char]) -> Int? {
   colon = try line.find(':')
   if not unicode.is_upper(line[if is_in(line[0], "([") { 1 } else { 0 }]) { return none }
   if line[colon - 1].is_digit() and (line.get(colon + 1) else ' ').is_digit() { return none }
@@ -173,11 +181,7 @@ fn label_size(label: Label, line: [Char]) -> Int? {
     if is_in(c, ")]") and depth > 0 { depth -= 1 }
   }
 
-  if depth == 0 and unicode.words(outside).all(word => is_name_word(word)) {
-    colon + 1
-  } else {
-    none
-  }
+  if depth == 0 and unicode.words(outside).all(word => is_name_word(word)) { colon } else { none }
 }
 
 fn is_name_word(word: Str) -> Bool {
@@ -218,22 +222,36 @@ fn run_size<T>(items: [T], is_part: fn(T) -> Bool) -> Int {
 
 fn is_in(c: Char, set: Str) -> Bool { set.chars.has(c) }
 
-fn is_invisible(c: Char) -> Bool { c.is_space() or unicode.category(c).label == "Cf" }
+fn is_format(c: Char) -> Bool { unicode.category(c).label == "Cf" }
+
+fn is_invisible(c: Char) -> Bool { c.is_space() or is_format(c) }
+
+// Returns what a reader sees on each side of a character.
+fn seen_beside(chars: [Char], at: Int) -> [Char; 2] {
+  [
+    chars[..at].last_where(c => not is_format(c)) else ' ',
+    chars[at + 1..].first_where(c => not is_format(c)) else ' ',
+  ]
+}
 
 fn is_letter(c: Char) -> Bool { unicode.category(c).label[0] is 'L' | 'M' }
 
 fn breaks_word(chars: [Char], at: Int) -> Bool {
-  if not is_in(chars[at], hyphens) or at == 0 or not is_letter(chars[at - 1]) { return false }
+  if not is_in(chars[at], hyphens) or not is_letter(seen_beside(chars, at)[0]) { return false }
   rest = chars[at + 1..]
-  rest[..run_size(rest, c => not is_in(c, line_ends))].all(c => c.is_space())
+  rest[..run_size(rest, c => not is_in(c, line_ends))].all(is_invisible)
 }
 
 fn is_kept(chars: [Char], at: Int, rules: Rules) -> Bool {
   c = chars[at]
-  beside = [chars.get(at - 1) else ' ', chars.get(at + 1) else ' ']
+  beside = seen_beside(chars, at)
   if is_in(c, rules.ignore) { return false }
   if is_in(c, rules.keep) { return true }
-  if is_in(c, rules.keep_between_digits) and beside.all(each => each.is_digit()) { return true }
+  if is_in(c, rules.keep_between_digits) and beside.all(each => each.is_digit()) {
+    // Of a run of format characters, only the first can be kept.
+    return not is_format(c) or chars[at - 1].is_digit()
+  }
+
   if is_in(c, hyphens) {
     if beside.any(each => is_in(each, hyphens)) { return false }
     return beside.any(each => is_letter(each) or each.is_digit())
