@@ -120,3 +120,9 @@ test "an invisible character doesn't hide a hyphen or a point" {
   expect found("Ann: I will re\u{2060}-\u{2060}sign", "I will resign") == []
   expect found("Ann: It cost £1\u{200e}.5 billion", "cost £15 billion") == []
 }
+
+test "a typographer's hyphen or apostrophe doesn't hide a label" {
+  label = each("Bo Lloyd\u{2010}Jones:", "Bo Lloyd\u{2011}Jones:", "Mr M‘Carthy:")
+  transcript = Transcript.new("Ann: We will\n{label} resign")
+  expect transcript.find("resign").map(each => "{each.speaker else "nobody"}:") == [label]
+}
