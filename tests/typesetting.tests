@@ -13,8 +13,10 @@ fn without_invisibles(text: Str) -> Text {
 // Returns who said the quotation each time, and how many interruptions they had.
 fn sayings(transcript: Transcript, quotation: Str) -> List<(Text, Size)> {
   matches = transcript.find(quotation) catch _ { return [] }
-  matches.map(each => (without_invisibles(each.speaker else ""), each.interruptions.size))
+  matches.map(each => (letters_of(each.speaker else ""), each.interruptions.size))
 }
+
+fn letters_of(name: Str) -> Text { Text.from_chars(name.char_list().filter(unicode.is_letter)) }
 
 fn expect_same_reading(text: Str, retyped: Str, rules: Rules, edit rng: random.Rng) {
   first = Transcript.new(text, rules)
@@ -53,5 +55,20 @@ test "invisible characters around a line don't hide it from a pattern" (seed: u3
   var rng = random.new(seed)
   text = without_invisibles(any_text(edit rng))
   retyped = sprinkled(text, (before, after) => before == '\n' or after == '\n', edit rng)
+  expect_same_reading(text, retyped, paged, edit rng)
+}
+
+// Each character may stand for the first of its group.
+const look_alikes: List<Text> = ["-\u{2010}\u{2011}", "'‘’", " \t\u{a0}\u{202f}", "\n\r\u{c}"]
+
+fn any_look_alike(c: Char, edit rng: random.Rng) -> Char {
+  group = look_alikes.first_where(each => each.chars.first() == c) else return c
+  rng.choice(group.char_list()) else c
+}
+
+test "it doesn't matter which hyphens, apostrophes, blanks and line ends are used" (seed: u32) {
+  var rng = random.new(seed)
+  text = any_text(edit rng) + "\nBo O'Dell-Li (Ayr): no\nMs d'Eu: well-\nknown" + any_text(edit rng)
+  retyped = Text.from_chars(text.char_list().map(c => any_look_alike(c, edit rng)))
   expect_same_reading(text, retyped, paged, edit rng)
 }
