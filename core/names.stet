@@ -1,7 +1,7 @@
 // Recognizes the usual kind of speaker's label, which is a name and a colon.
 
 import unicode
-import ./characters { is_letter }
+import ./characters { is_hyphen, is_letter }
 import ./neighbors { is_format }
 
 // The words that a name or a title may have in lower case.
@@ -85,7 +85,8 @@ fn is_name(name: Str) -> Bool {
 }
 
 fn can_be_in_name(c: Char) -> Bool {
-  is_letter(c) or c.is_digit() or c.is_space() or c is '.' | ',' | '\'' | '’' | '-' | '&' | '/'
+  is_mark = is_hyphen(c) or c is '.' | ',' | '\'' | '‘' | '’' | '&' | '/'
+  is_letter(c) or c.is_digit() or c.is_space() or is_mark
 }
 
 fn starts_small_word(text: Str) -> Bool {

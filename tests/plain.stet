@@ -191,7 +191,7 @@ fn is_name_word(word: Str) -> Bool {
     return false
   }
 
-  word.chars.all(c => is_letter(c) or is_in(c, "0123456789.,'’-&/"))
+  word.chars.all(c => is_letter(c) or is_in(c, "0123456789.,'‘’&/{hyphens}"))
 }
 
 // Returns the end of every way in which the pattern matches from any of `starts`.
