@@ -126,3 +126,9 @@ test "a typographer's hyphen or apostrophe doesn't hide a label" {
   transcript = Transcript.new("Ann: We will\n{label} resign")
   expect transcript.find("resign").map(each => "{each.speaker else "nobody"}:") == [label]
 }
+
+test "a colon in a label's brackets doesn't hide the label" {
+  label = each("Bo Lee (10:32):", "Bo Lee [Minister: Health]:")
+  transcript = Transcript.new("Ann: We will\n{label} resign")
+  expect transcript.find("resign").map(each => "{each.speaker else "nobody"}:") == [label]
+}
