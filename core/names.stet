@@ -47,17 +47,38 @@ pub fn label_size(line: Str, edit known: Known) -> Size? {
   if known.is_name(name) { name.size + 1 } else { none }
 }
 
-// Returns what's before the first colon, if it starts with a capital and isn't part of a time.
+// Returns what's before the label's colon, if it starts with a capital and isn't part of a time.
 fn possible_name(line: Str) -> Str? {
   claim if result is some(name) { name.size > 0 and appears_at(line, ":", name.size) }
   claim never panics
   claim terminates
 
-  colon = try line.find(':')
+  colon = try find_colon(line)
   name = line[..colon]
   initial = neighbors.after(name, Int(name.get(0) is some('(' | '[')))
   is_time = neighbors.before(line, colon).is_digit() and neighbors.after(line, colon + 1).is_digit()
   if unicode.is_upper(initial) and not is_time { name } else { none }
+}
+
+const colon_or_bracket = ascii_set(":()[]")
+
+// Returns the offset of the first colon that isn't in brackets.
+fn find_colon(line: [u8]) -> Size? {
+  claim if result is some(at) { line.get(at) == ':' }
+
+  var at: Size = 0, depth = 0
+  while line[at..].find_in(colon_or_bracket) is some(distance) {
+    at += distance
+    match line[at] {
+      ':' => if depth == 0 { return at }
+      '(' | '[' => depth += 1
+      else => if depth > 0 { depth -= 1 }
+    }
+
+    at += 1
+  }
+
+  none
 }
 
 // Brackets may hold anything, such as a constituency or a party. A bracket that closes without

@@ -170,18 +170,18 @@ fn label_size(label: Label, line: [Char]) -> Int? {
 }
 
 fn find_name_colon(line: [Char]) -> Int? {
-  colon = try line.find(':')
-  if not unicode.is_upper(line[if is_in(line[0], "([") { 1 } else { 0 }]) { return none }
-  if line[colon - 1].is_digit() and (line.get(colon + 1) else ' ').is_digit() { return none }
-
-  var outside = "", depth = 0
-  for c in line[..colon] {
+  var outside = List<Char>(), depth = 0
+  for c in line {
     if is_in(c, "([") { depth += 1 }
-    outside.push_char(if depth > 0 or is_in(c, ")]") { '.' } else { c })
+    outside.push(if depth > 0 or is_in(c, ")]") { '.' } else { c })
     if is_in(c, ")]") and depth > 0 { depth -= 1 }
   }
 
-  if depth == 0 and unicode.words(outside).all(word => is_name_word(word)) { colon } else { none }
+  colon = try outside.find(':')
+  if not unicode.is_upper(line[if is_in(line[0], "([") { 1 } else { 0 }]) { return none }
+  if line[colon - 1].is_digit() and (line.get(colon + 1) else ' ').is_digit() { return none }
+  name = Text.from_chars(outside[..colon])
+  if unicode.words(name).all(word => is_name_word(word)) { colon } else { none }
 }
 
 fn is_name_word(word: Str) -> Bool {
