@@ -89,3 +89,10 @@ test "two pairs of brackets may share a character" {
   same_close = Rules { brackets: [square, Brackets { open: '(', close: ']' }] }
   expect folded("We [Mr Li (Ayr] rose] will", same_close) == "wewill"
 }
+
+test "a label's pattern may start or end with a blank" {
+  indented = Rules { speakers: [:pattern("  Mr. *.")] }
+  expect folded("  Mr. LEE. We will\n  Mr. LI. Resign", indented) == "wewillresign"
+  spaced = Rules { speakers: [:pattern("Mr. *. ")] }
+  expect folded("Mr. LEE. We will\nMr. LI. \nResign", spaced) == "wewillresign"
+}
