@@ -3,7 +3,7 @@
 
 import quotefold { Rules, Transcript }
 import random
-import ./awkward { any_excerpt, any_text }
+import ./awkward { any_excerpt, any_text, invisibles }
 
 // Ann says yes, and then someone else says no.
 fn expect_two_turns(text: Str, rules: Rules, second_speaker: Str) {
@@ -22,4 +22,22 @@ test "a name's brackets may hold anything" (seed: u32) {
   }
 
   expect_two_turns("Ann: Yes\n{name}: No", Rules {}, name)
+}
+
+fn any_of(choices: [Text], edit rng: random.Rng) -> Text { choices[rng.below(choices.size)] }
+
+// A user writes a pattern by copying from the record, blanks and all.
+test "a pattern that's copied from the record finds its lines, however they're laid out" (
+  seed: u32,
+) {
+  var rng = random.new(seed)
+  blanks: List<Text> = [" ", "  ", "\t", "\u{a0}"]
+  indent = List.filled_by(rng.below(3), _ => any_of(blanks + invisibles, edit rng)).join("")
+  gap = any_of(blanks, edit rng)
+  label = any_of(["Mr. LI.", "Mr. *.", "Mr*I."], edit rng) + any_of([gap, ""], edit rng)
+  rules = Rules { speakers: [:pattern(indent + label)], headings: ["{indent}Page #{gap}"] }
+
+  after_label = any_of([gap, "\n", "{gap}\r\n", "\u{200e}\n"], edit rng)
+  text = "Yes\n{indent}Page 7{gap}\n{indent}Mr. LI.{after_label}No"
+  expect_two_turns(text, rules, "Mr. LI.")
 }
