@@ -1,6 +1,5 @@
 // The rules for labels, headings and brackets, made ready for use.
 
-import unicode
 import ./blocks { ByteSet }
 import ./lines
 import ./names
@@ -53,12 +52,13 @@ pub fn Conventions.new(rules: Rules) -> Conventions {
   claim never panics
   claim terminates
 
+  // A pattern is trimmed as the lines are, or else it could never match.
   speakers = rules.speakers.map(label => match label {
     :name_and_colon => LabelMatcher.name_and_colon
-    :pattern(source) => LabelMatcher.pattern(Pattern.new(source))
+    :pattern(source) => LabelMatcher.pattern(Pattern.new(lines.without_indent(source)))
   })
 
-  headings = rules.headings.map(source => Pattern.new(unicode.trim(source)))
+  headings = rules.headings.map(source => Pattern.new(lines.visible(source)))
 
   var sieve = Sieve.new(), bracket_bytes = ByteSet.empty()
   for pattern in headings { pattern.add_to(edit sieve) }

@@ -141,48 +141,53 @@ spec fn has_tokens(line: [u8], tokens: [Token]) -> Bool {
 }
 
 // True if the pattern matches the whole of `line`.
-pub fn Pattern.matches(self, line: Str) -> Bool { @match_end(line, line.size) is not none }
+pub fn Pattern.matches(self, line: Str) -> Bool { @match_end(line, line.size, none) is not none }
 
-// Returns the size of the shortest start of `line` that matches and isn't empty.
+// Returns the size of the shortest start of `line` that matches and isn't empty. The line's end
+// counts as a blank, since a speaker's words may start on the next line.
 pub fn Pattern.prefix_size(self, line: Str) -> Size? {
   claim if result is some(size) { size > 0 and line.is_boundary(size) and @could_match(line) }
   claim never panics
   claim terminates
 
   (_, width) = try line.bytes.decode_char(0)
-  @match_end(line, width)
+  @match_end(line, width, lines.without_final_invisibles(line).size)
 }
 
 // Returns the earliest end of a match that's at `min_end` or later. Putting each part as early as
-// it will go leaves the most room for the others, so there's no need to backtrack.
-fn Pattern.match_end(self, line: Str, min_end: Size) -> Size? {
-  proved require line.is_boundary(min_end)
+// it will go leaves the most room for the others, so there's no need to backtrack. A run of blanks
+// may be empty at `blank_at`.
+fn Pattern.match_end(self, line: Str, min_end: Size, blank_at: Size?) -> Size? {
+  proved require line.is_boundary(min_end), line.is_boundary(blank_at else 0)
   claim if result is some(end) {
     end >= min_end and line.is_boundary(end) and @could_match(line)
   }
 
-  var at = try match_at(@parts[0], line, 0)
+  var at = try match_at(@parts[0], line, 0, blank_at)
   if not line.bytes[at..].contains(@clue) { return none }
   for index in 1..@parts.size {
-    at = try search(@parts[index], line, at, if index == @parts.size - 1 { min_end } else { 0 })
+    part_min_end = if index == @parts.size - 1 { min_end } else { 0 }
+    at = try search(@parts[index], line, at, part_min_end, blank_at)
   }
 
   if at >= min_end { at } else { none }
 }
 
-fn search(tokens: [Token], line: Str, first_start: Size, min_end: Size) -> Size? {
-  proved require line.is_boundary(first_start), line.is_boundary(min_end)
+fn search(tokens: [Token], line: Str, first_start: Size, min_end: Size, blank_at: Size?) -> Size? {
+  proved require line.is_boundary(first_start),
+    line.is_boundary(min_end),
+    line.is_boundary(blank_at else 0)
   claim if result is some(end) { line.is_boundary(end) and has_tokens(line, tokens) }
 
   var start: Int = first_start
   while start <= line.size {
     invariant if tokens.is_empty() { start <= max(first_start, min_end) }
 
-    if match_at(tokens, line, start) is some(end) and end >= min_end { return end }
+    if match_at(tokens, line, start, blank_at) is some(end) and end >= min_end { return end }
 
     // Starting later in the same run would fail in the same way, and take quadratic time.
     run_end = match tokens {
-      [:number, ..] | [:blanks, ..] => match_at(tokens[..1], line, start) else start
+      [:number, ..] | [:blanks, ..] => match_at(tokens[..1], line, start, none) else start
       else => start
     }
 
@@ -194,8 +199,8 @@ fn search(tokens: [Token], line: Str, first_start: Size, min_end: Size) -> Size?
 
 const digits = ascii_set("0123456789")
 
-fn match_at(tokens: [Token], line: Str, start: Size) -> Size? {
-  proved require start <= line.size
+fn match_at(tokens: [Token], line: Str, start: Size, blank_at: Size?) -> Size? {
+  proved require start <= line.size, line.is_boundary(blank_at else 0)
   claim if tokens.is_empty() { result == start }
   claim if result is not none {
     starts_with_token(line, start, tokens) and has_tokens(line, tokens)
@@ -218,7 +223,7 @@ fn match_at(tokens: [Token], line: Str, start: Size) -> Size? {
       :blanks => lines.skip_blanks(line, at)
     }
 
-    if end == at { return none }
+    if end == at and not (token is :blanks and at == blank_at) { return none }
     at = end
   }
 

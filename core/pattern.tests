@@ -15,18 +15,23 @@ test "a prefix is as short as it can be, but never empty" {
 }
 
 // Returns the end of every way to match from `at`, straight from the pattern's text.
-fn all_ends(source: [u8], line: [u8], at: Int) -> List<Int> {
+fn all_ends(source: [u8], line: [u8], at: Int, blank_at: Int?) -> List<Int> {
   first = source.first() else return [at]
   match first {
-    '*' if at < line.size => all_ends(source[1..], line, at) + all_ends(source, line, at + 1)
-    '*' => all_ends(source[1..], line, at)
+    '*' if at < line.size =>
+      all_ends(source[1..], line, at, blank_at) + all_ends(source, line, at + 1, blank_at)
+    '*' => all_ends(source[1..], line, at, blank_at)
     '#' | ' ' => {
       var end = at
       while line.get(end) == if first == '#' { '1' } else { ' ' } { end += 1 }
       repeats = source.find_where(byte => byte != first) else source.size
-      if end > at { all_ends(source[repeats..], line, end) } else { [] }
+      if end > at or (first == ' ' and at == blank_at) {
+        all_ends(source[repeats..], line, end, blank_at)
+      } else {
+        []
+      }
     }
-    else => if line.get(at) == first { all_ends(source[1..], line, at + 1) } else { [] }
+    else => if line.get(at) == first { all_ends(source[1..], line, at + 1, blank_at) } else { [] }
   }
 }
 
@@ -45,8 +50,8 @@ test "every small pattern agrees with a matcher that backtracks" {
   for source in all_texts("a1 #*", 4) {
     pattern = Pattern.new(source)
     for line in small_lines {
-      ends = all_ends(source, line, 0)
-      expect pattern.matches(line) == ends.has(line.size)
+      expect pattern.matches(line) == all_ends(source, line, 0, none).has(line.size)
+      ends = all_ends(source, line, 0, line.trim_end().size)
       expect pattern.prefix_size(line) == ends.filter(end => end > 0).min()
     }
   }

@@ -154,15 +154,21 @@ fn mark_brackets(chars: [Char], rules: Rules, edit roles: [Role]) {
   }
 }
 
+fn without_indent(pattern: Str) -> List<Char> {
+  chars = pattern.char_list()
+  chars[run_size(chars, is_invisible)..]
+}
+
+fn seen_size(line: [Char]) -> Int { line.size - run_size(line.reversed(), is_invisible) }
+
 fn is_heading(heading: Str, line: [Char]) -> Bool {
-  seen_size = line.size - run_size(line.reversed(), is_invisible)
-  ends(unicode.trim(heading).char_list(), line, [0])
-    .any(end => end == line.size or end == seen_size)
+  ends(without_indent(unicode.trim(heading)), line, [0], none)
+    .any(end => end == line.size or end == seen_size(line))
 }
 
 fn label_size(label: Label, line: [Char]) -> Int? {
   if label is :pattern(source) {
-    return ends(source.char_list(), line, [0]).filter(n => n > 0).min()
+    return ends(without_indent(source), line, [0], seen_size(line)).filter(n => n > 0).min()
   }
 
   places = List.filled_by(line.size, at => at).filter(at => not is_format(line[at]))
@@ -194,26 +200,30 @@ fn is_name_word(word: Str) -> Bool {
   word.chars.all(c => is_letter(c) or is_in(c, "0123456789.,'‘’&/{hyphens}"))
 }
 
-// Returns the end of every way in which the pattern matches from any of `starts`.
+// Returns the end of every way in which the pattern matches from any of `starts`. There's a blank
+// of no size at `blank_at`.
 // allow(may-not-terminate): each call has less of the pattern left.
-fn ends(pattern: [Char], line: [Char], starts: [Int]) -> List<Int> {
+fn ends(pattern: [Char], line: [Char], starts: [Int], blank_at: Int?) -> List<Int> {
   first = pattern.first() else return starts
   earliest = starts.min() else return []
   if first == '*' {
-    return ends(pattern[1..], line, List.filled_by(line.size + 1 - earliest, k => earliest + k))
+    later = List.filled_by(line.size + 1 - earliest, k => earliest + k)
+    return ends(pattern[1..], line, later, blank_at)
   }
 
   if first == '#' or first.is_space() {
     repeats = run_size(pattern, c => if first == '#' { c == '#' } else { c.is_space() })
-    return ends(pattern[repeats..], line, starts.filter_map(at => {
+    run_ends = starts.filter_map(at => {
       size = run_size(line[at..], c => if first == '#' { c.is_digit() } else { c.is_space() })
-      if size > 0 { some(at + size) } else { none }
-    }))
+      if size > 0 or (first != '#' and at == blank_at) { some(at + size) } else { none }
+    })
+
+    return ends(pattern[repeats..], line, run_ends, blank_at)
   }
 
   used = if first == '\\' and pattern.size > 1 { 2 } else { 1 }
   matching = starts.filter(at => line.get(at) == pattern[used - 1])
-  ends(pattern[used..], line, matching.map(at => at + 1))
+  ends(pattern[used..], line, matching.map(at => at + 1), blank_at)
 }
 
 fn run_size<T>(items: [T], is_part: fn(T) -> Bool) -> Int {
