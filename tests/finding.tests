@@ -132,3 +132,9 @@ test "a colon in a label's brackets doesn't hide the label" {
   transcript = Transcript.new("Ann: We will\n{label} resign")
   expect transcript.find("resign").map(each => "{each.speaker else "nobody"}:") == [label]
 }
+
+test "a hyphen beside a currency or percent sign is part of the number" {
+  expect found("Ann: It stands at -£5 billion", "stands at £5 billion") == []
+  expect found("Ann: It stands at £5 billion", "stands at -£5 billion") == []
+  expect found("Ann: by 5%-\n10% a year", "5%-10%") == ["5%-\n10%"]
+}
