@@ -95,7 +95,10 @@ fn is_number_mark(text: Str, at: Size, c: Char, rules: Rules) -> Bool {
 
 pub fn is_hyphen(c: Char) -> Bool { c is '-' | '\u{2010}' | '\u{2011}' }
 
-fn is_in_word(c: Char) -> Bool { c.is_digit() or is_letter(c) }
+// A unit's sign is part of its number, as in -£5 and 5%-10%.
+fn is_in_word(c: Char) -> Bool {
+  c.is_digit() or is_letter(c) or c == '%' or unicode.category(c) is :currency_symbol
+}
 
 // An accent or a vowel sign counts, since a word can be broken after one.
 pub fn is_letter(c: Char) -> Bool {

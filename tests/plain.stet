@@ -236,6 +236,8 @@ fn is_format(c: Char) -> Bool { unicode.category(c).label == "Cf" }
 
 fn is_invisible(c: Char) -> Bool { c.is_space() or is_format(c) }
 
+fn is_in_amount(c: Char) -> Bool { is_in(c, "0123456789%") or unicode.category(c).label == "Sc" }
+
 // Returns what a reader sees on each side of a character.
 fn seen_beside(chars: [Char], at: Int) -> [Char; 2] {
   [
@@ -264,7 +266,7 @@ fn is_kept(chars: [Char], at: Int, rules: Rules) -> Bool {
 
   if is_in(c, hyphens) {
     if beside.any(each => is_in(each, hyphens)) { return false }
-    return beside.any(each => is_letter(each) or each.is_digit())
+    return beside.any(each => is_letter(each) or is_in_amount(each))
   }
 
   not ["P", "Z", "Cc", "Cf"].any(prefix => unicode.category(c).label.starts_with(prefix))
