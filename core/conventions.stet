@@ -4,7 +4,7 @@ import ./blocks { ByteSet }
 import ./lines
 import ./names
 import ./pattern { Pattern }
-import ./rules { Brackets, Rules }
+import ./rules { Brackets, Label, Rules }
 import ./sieve { Sieve }
 
 type LabelMatcher = name_and_colon | pattern(Pattern)
@@ -48,7 +48,24 @@ pub proof fn passes_label(conventions: Conventions, line: Text) {
   claim if conventions.label_in(lines.visible(line)) is not none { conventions.sieve.passes(line) }
 }
 
+// True if it has each of the rules' labels, headings and brackets, and no others.
+pub spec fn Conventions.are_for(self, rules: Rules) -> Bool {
+  @speakers.size == rules.speakers.size
+    and (every i, label in rules.speakers { @speakers[i].is_for(label) })
+    and @headings.size == rules.headings.size
+    and (every i, source in rules.headings { @headings[i].is_from(lines.visible(source)) })
+    and @brackets == rules.brackets
+}
+
+spec fn LabelMatcher.is_for(self, label: Label) -> Bool {
+  match label {
+    :name_and_colon => self is :name_and_colon
+    :pattern(source) => self is :pattern(pattern) and pattern.is_from(lines.without_indent(source))
+  }
+}
+
 pub fn Conventions.new(rules: Rules) -> Conventions {
+  claim result.are_for(rules)
   claim never panics
   claim terminates
 

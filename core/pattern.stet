@@ -12,9 +12,14 @@ pub type Pattern {
   parts: List<List<Token>>,
   // The longest literal after a star. Most lines lack it, and one vector search shows that.
   clue: Text,
+  source: ProofOnly<Text>,
 } where parts.size > 0
 
+pub spec fn Pattern.is_from(self, source: [u8]) -> Bool { @source == source }
+
 pub fn Pattern.new(source: Str) -> Pattern {
+  claim result.is_from(source)
+
   var parts = List<List<Token>>(), tokens = List<Token>(), is_escaped = false
   for c in source.chars {
     match c {
@@ -32,7 +37,7 @@ pub fn Pattern.new(source: Str) -> Pattern {
   if is_escaped { push_literal(edit tokens, '\\') }
   parts.push(tokens)
   clue = longest_literal(parts[1..])
-  Pattern { parts, clue }
+  Pattern { parts, clue, source: proof_only(source) }
 }
 
 spec fn has_literal(parts: [List<Token>], wanted: [u8]) -> Bool {

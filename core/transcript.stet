@@ -31,6 +31,7 @@ pub type Transcript {
   folded: Folded,
 }
   claim @layout.fits(@original) and @folded.follows(@fates())
+  claim @conventions.are_for(@classes.rules)
   claim layout.are_labels_of(@layout.labels, @original, @conventions, 0, @original.size)
 
 // What the plain version does with each byte of the original.
@@ -106,7 +107,7 @@ pub fn Transcript.find(self, quotation: Str) -> List<Match> fails EmptyQuotation
 
 fn Transcript.fold_quotation(self, quotation: Str) -> Folded {
   spec trimmed = unicode.trim(quotation)
-  claim last layout.scan(trimmed, _, :quotation) returned skipped
+  claim last layout.scan(trimmed, @conventions, :quotation) returned skipped
     and result.follows(fates.of(trimmed, @classes.rules, skipped))
 
   text = unicode.trim(quotation)
