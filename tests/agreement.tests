@@ -104,7 +104,12 @@ fn expect_same_matches(transcript: Transcript, rules: Rules, quotation: Str) {
 
 test "quotations are found just where the plain version finds them" (seed: u32) {
   var rng = random.new(seed)
-  rules = sample_rules[rng.below(sample_rules.size)]
+  rules = if rng.below(2) == 0 {
+    any_rules(edit rng)
+  } else {
+    sample_rules[rng.below(sample_rules.size)]
+  }
+
   transcript = Transcript.new(any_text(edit rng), rules)
 
   // An excerpt of the folded text always occurs, and often runs on into another speaker's words.

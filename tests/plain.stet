@@ -155,8 +155,7 @@ fn mark_brackets(chars: [Char], rules: Rules, edit roles: [Role]) {
 }
 
 fn without_indent(pattern: Str) -> List<Char> {
-  chars = pattern.char_list()
-  chars[run_size(chars, is_invisible)..]
+  unicode.split_prefix_where(pattern, is_invisible).1.char_list()
 }
 
 fn seen_size(line: [Char]) -> Int { line.size - run_size(line.reversed(), is_invisible) }

@@ -72,3 +72,37 @@ test "it doesn't matter which hyphens, apostrophes, blanks and line ends are use
   retyped = Text.from_chars(text.char_list().map(c => any_look_alike(c, edit rng)))
   expect_same_reading(text, retyped, paged, edit rng)
 }
+
+const vocabulary: List<Text> = [
+  "abandon", "re-sign", "resign", "a-a-a", "aa", "Βουλής", "£1.5", "5-6",
+]
+
+const page_breaks: List<Text> = ["\n", " \r\n  ", "\n\nPage 7\n\u{c}", "\n[Laughter.]\n"]
+
+// Returns the words with line ends at some of their spaces and hyphens, and inside some of them.
+fn wrapped(words: Str, edit rng: random.Rng) -> Text {
+  var result = "", before = ' '
+  for c in words.chars {
+    is_in_word = unicode.is_letter(before) and unicode.is_letter(c)
+    if (is_in_word or before is ' ' | '-') and not result.is_empty() and rng.below(4) == 0 {
+      if is_in_word { result.add("-") }
+      result.add(page_breaks[rng.below(page_breaks.size)])
+    }
+
+    result.push_char(c)
+    before = c
+  }
+
+  result
+}
+
+test "a speech is found however it and the quotation are wrapped" (seed: u32) {
+  var rng = random.new(seed)
+  words =
+    List.filled_by(1 + rng.below(8), _ => copy vocabulary[rng.below(vocabulary.size)]).join(" ")
+  said = wrapped(words, edit rng)
+  transcript = Transcript.new("Ann: {said}", Rules { headings: ["Page #"] })
+  for quotation in [words, wrapped(words, edit rng)] {
+    expect transcript.find(quotation).map(each => copy each.text) == [said]
+  }
+}
