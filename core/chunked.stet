@@ -1,4 +1,7 @@
 // Lets the tests in other folders choose the size of a chunk.
+//
+// It isn't a .tests file, since `stet test --thorough` damages the texts that those pass, and would
+// fold one text with the layout of another.
 
 import ./classes { Classes }
 import ./conventions { Conventions }
