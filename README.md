@@ -49,7 +49,7 @@ The demo checks its arguments against demo/sitting.txt:
 
 ## Rules
 
-Spacing, punctuation and invisible characters are ignored, in any script. Letters, digits and symbols such as £ are kept.
+Spacing, punctuation and invisible characters are ignored, in any script. Letters, digits and symbols such as £ are kept. A line ends at LF, CR or a form feed, so replace any other line ends, such as U+2028, before you fold.
 
 | Field | Default | Meaning |
 |-|-|-|
@@ -60,11 +60,13 @@ Spacing, punctuation and invisible characters are ignored, in any script. Letter
 | `keep` | `"%"` | Spacing or punctuation to keep. |
 | `keep_between_digits` | `".:/–"` | Punctuation to keep inside a number, so that 1.5 isn't 15. |
 
-In a pattern, `*` is any text, `#` is a whole run of digits, a space is a whole run of blanks, and a backslash makes the next character literal. Case matters.
+In a pattern, `*` is any text, `#` is a whole run of digits, a space is a whole run of blanks, and a backslash makes the next character literal. Case matters. A pattern's indent is ignored, as a line's is, and a label's blank may be the end of its line.
 
-`:name_and_colon` is words with capitals and then a colon, as in `The Minister for Rivers (Ann Lee):`. A wrapped line of speech that starts `Government:` fits too, so give patterns if you know your record's labels.
+`:name_and_colon` is words with capitals and then a colon, as in `The Minister for Rivers (Ann Lee):`. Its brackets may hold anything, and it may have a few small words: of, for, the, and, to, on, hon, and particles such as de and van. It's only a guess, so **give patterns if you know your record's labels:**
+- A label that it misses is read as the previous speaker's words. It misses `Minister without Portfolio:`, `[10:32] Ann Lee:`, a label that wraps before a small word, and any script that has no capitals.
+- It takes a wrapped line of speech that starts `Government:` for a label, and also a page heading such as `Floods: Funding`.
 
-A hyphen after a letter at the end of a line is a broken word, which is found with or without the hyphen. Elsewhere a hyphen that touches a word or a number is kept, so "re-sign" isn't "resign". One that's doubled or stands alone is a dash, and is ignored.
+A hyphen after a letter at the end of a line is a broken word, which is found with or without the hyphen. Elsewhere a hyphen that touches a letter, a digit, a currency sign or % is kept, so "re-sign" isn't "resign", and -£5 isn't £5. Any other, or one that's doubled, is a dash, and is ignored.
 
 ## Speed
 
@@ -87,6 +89,8 @@ Its peak memory is about 2.2 times the record's size, the record included.
 
 bench/main.stet times the unusual cases. A tiny record is folded or searched in 1 or 2 µs, and one short word is looked up in 128 MiB in 4 ms. Japanese is folded in about 0.3 s. Texts of nothing but brackets, labels or broken words take up to 1.7 s, and 12 times their size.
 
+A record that's made to repeat itself can take quadratic time. 400 KB of "abab…" takes 5 s to search for a 40 KB quotation that has a hyphen. A huge run of digits under a pattern such as `*20#`, or of blanks in a label, is slow too.
+
 ## What's proved, and what's tested
 
 The claims are on the calls in core/transcript.stet. They compare the fast code with the plain version in core/fates.stet, which asks core/characters.stet about one character at a time.
@@ -94,8 +98,8 @@ The claims are on the calls in core/transcript.stet. They compare the fast code 
 **Proved,** for every text, quotation and set of rules, however the work is divided:
 - The folded text is the plain version's, given the labels, headings and brackets that were found.
 - `original_offset` gives the very byte that a folded byte came from.
-- A hyphen is a broken word just where it follows a letter and has only blanks after it on its line. Within a line, a `-` between two ASCII letters is kept, unless the rules ignore it.
-- A line has a label just where the rules for speakers would find one in that line alone, and no match overlaps a label.
+- A hyphen is a broken word just where it follows a letter and has only blanks after it on its line, not counting invisible characters. Within a line, a `-` between two ASCII letters is kept, unless the rules ignore it.
+- A line has a label just where your rules for speakers would find one in that line alone, and no match overlaps a label.
 - A match's span folds to the quotation. The two can differ only by hyphens that one has where the other has a broken word.
 - Wherever a stretch with no label in it folds to exactly the quotation, there's a match. More generally, the index and the division of the search lose nothing that comparing at every offset would find. Matches are in order, and none is repeated.
 - A match's text is the original's, and its speaker comes from the latest label before it. Its interruptions are just the headings and brackets that were found within its span, in order.
@@ -105,9 +109,11 @@ The claims are on the calls in core/transcript.stet. They compare the fast code 
 **Checked at run time:** that the offset given to `original_offset` is within the folded text. It panics if it isn't.
 
 **Only tested,** by examples and against the independent version in tests/plain.stet:
-- Whether one line reads as a label, which covers names and patterns, and how a speaker's name is trimmed from it.
+- Whether one line reads as a label, which covers trimming the line, names and patterns, and how a speaker's name is trimmed from it.
 - Finding the headings and the brackets. It's only proved that they're in order, and of whole characters.
 - The rest of the rules for one character: what counts as a letter or as punctuation, how case is folded, and when a dash, or a mark in a number, is kept.
 - That a broken word *is* found with a hyphen. The proofs only say that no other hyphen is optional.
+
+The plain version could share a mistaken rule, so four files in tests/ do without it. They build records whose speakers, interruptions or amounts are known, or typeset one record in two ways.
 
 The proofs are about the source, and take the compiler's threads and vector instructions on trust. Two scripts check a real build on one core and on four. test/awkward.sh compares it with tests/plain.stet on megabytes of awkward transcripts under five sets of rules, and also without AVX-512. test/newsroom.sh checks the answers for the whole 128 MiB. slow/caller.sh, which is run by hand, checks what a program that adds the package is told and has to prove.

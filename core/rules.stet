@@ -2,7 +2,8 @@
 // letters, digits and symbols such as £ are kept.
 //
 // In a pattern, `*` is any text, `#` is a whole run of digits, a space is a whole run of blanks,
-// and a backslash makes the next character literal. Patterns tell capitals from small letters.
+// and a backslash makes the next character literal. Patterns tell capitals from small letters, and
+// their indent is ignored. In a label, a space also matches the end of the line.
 pub data Rules {
   // The labels that start a speaker's turn, at the start of a line. The first that fits is used.
   speakers: List<Label> = [:name_and_colon],
