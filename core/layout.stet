@@ -385,14 +385,7 @@ fn Scanner.read_bracket(edit self, text: Str, at: Size, part_start: ProofOnly<Si
   }
 
   // Several pairs may open alike, and any of them can close it.
-  spec before = @brackets
-  for k, edit stack in @brackets {
-    invariant every i in 0..k {
-      are_open(text, @brackets[i].starts, @insertions, part_start, at + width)
-    }
-
-    invariant every i in k..before.size { @brackets[i].starts == before[i].starts }
-
+  for edit stack in @brackets {
     if stack.pair.open == c { stack.starts.push(at) }
   }
 }

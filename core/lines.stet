@@ -38,8 +38,6 @@ pub fn skip_blanks(text: Str, start: Size) -> Size {
   while text.bytes.decode_char(at) is some((c, width))
       and c.is_space()
       and not line_ends.has(text[at]) {
-    invariant at == start or (at > start and text.is_boundary(at))
-
     proof utf8.spells(text, at)
     at += width
   }
@@ -64,7 +62,6 @@ pub fn is_at_line_end(text: Str, start: Size) -> Bool {
     at += width
   }
 
-  proof if at < text.size { utf8.spells(text, at) }
   true
 }
 
@@ -114,9 +111,6 @@ pub fn without_final_invisibles(line: Str) -> Str {
 
   var end: Size = line.size
   while end > 0 {
-    invariant line.is_boundary(end)
-
-    proof utf8.spells(line, end - 1)
     start = utf8.find_char_start(line, end - 1)
     (c, _) = line.bytes.decode_char(start) else never
     if not is_invisible(c) { break }

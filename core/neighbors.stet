@@ -35,7 +35,6 @@ pub fn before(text: Str, end: Size) -> Char {
 
   var at: Int = end
   while at > 0 {
-    invariant at <= end
     invariant if text.is_boundary(end) {
       text.is_boundary(at) and seen_before(text, at) == seen_before(text, end)
     }
@@ -67,7 +66,6 @@ pub fn after(text: Str, start: Size) -> Char {
     at += width
   }
 
-  proof if at < text.size { utf8.spells(text, at) }
   '\n'
 }
 
