@@ -90,9 +90,11 @@ pub fn Conventions.new(rules: Rules) -> Conventions {
 
   for pair in rules.brackets {
     invariant passes_labels(sieve, speakers)
+    invariant every byte in 0x80..0xc0 { not bracket_bytes.has(u8(byte)) }
 
     for bracket in ["{pair.open}", "{pair.close}"] {
       invariant passes_labels(sieve, speakers)
+      invariant every byte in 0x80..0xc0 { not bracket_bytes.has(u8(byte)) }
 
       bracket_bytes.add(bracket[0])
       sieve.pass_containing(bracket)

@@ -15,6 +15,7 @@ pub spec fn char_start(text: [u8], at: Int) -> Int {
 
 pub fn find_char_start(text: Str, inside: Size) -> Size {
   require inside < text.size
+  claim result <= inside
   claim result == char_start(text, inside)
 
   proof whole_char_around(text, inside)
