@@ -1,5 +1,6 @@
 // The rules for labels, headings and brackets, made ready for use.
 
+import unicode
 import ./blocks { ByteSet }
 import ./lines
 import ./names
@@ -53,7 +54,7 @@ pub spec fn Conventions.are_for(self, rules: Rules) -> Bool {
   @speakers.size == rules.speakers.size
     and (every i, label in rules.speakers { @speakers[i].is_for(label) })
     and @headings.size == rules.headings.size
-    and (every i, source in rules.headings { @headings[i].is_from(lines.visible(source)) })
+    and (every i, source in rules.headings { @headings[i].is_from(trim_heading(source)) })
     and @brackets == rules.brackets
 }
 
@@ -63,6 +64,10 @@ spec fn LabelMatcher.is_for(self, label: Label) -> Bool {
     :pattern(source) => self is :pattern(pattern) and pattern.is_from(lines.without_indent(source))
   }
 }
+
+// `lines.visible` has the same result, but with it the compiler copies the record for a caller who
+// also keeps it. If you change this, measure bench/newsroom.stet's peak memory.
+fn trim_heading(source: Str) -> Str { lines.without_indent(unicode.trim(source)) }
 
 pub fn Conventions.new(rules: Rules) -> Conventions {
   claim result.are_for(rules)
@@ -75,7 +80,7 @@ pub fn Conventions.new(rules: Rules) -> Conventions {
     :pattern(source) => LabelMatcher.pattern(Pattern.new(lines.without_indent(source)))
   })
 
-  headings = rules.headings.map(source => Pattern.new(lines.visible(source)))
+  headings = rules.headings.map(source => Pattern.new(trim_heading(source)))
 
   var sieve = Sieve.new(), bracket_bytes = ByteSet.empty()
   for pattern in headings { pattern.add_to(edit sieve) }
