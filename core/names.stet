@@ -66,6 +66,9 @@ const colon_or_bracket = ascii_set(":()[]")
 fn find_colon(line: [u8]) -> Size? {
   claim if result is some(at) { line.get(at) == ':' }
 
+  // Most lines with brackets have no colon, and one vector search shows that.
+  if line.find(':') is none { return none }
+
   var at: Size = 0, depth = 0
   while line[at..].find_in(colon_or_bracket) is some(distance) {
     at += distance
