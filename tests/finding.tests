@@ -138,3 +138,21 @@ test "a hyphen beside a currency or percent sign is part of the number" {
   expect found("Ann: It stands at £5 billion", "stands at -£5 billion") == []
   expect found("Ann: by 5%-\n10% a year", "5%-10%") == ["5%-\n10%"]
 }
+
+test "a word processor's line end doesn't hide a label" {
+  (line_end, start) = each(("\u{2028}", 20), ("\u{2029}", 20), ("\u{85}", 19), ("\u{b}", 18))
+  transcript = Transcript.new("Ann: We will{line_end}Bob: Resign!")
+  expect transcript.find("we will bob resign").is_empty()
+  [only] = transcript.find("resign") else panic("expected one match")
+  expect only.speaker == "Bob" and only.span == Span { start, end: start + 6 }
+}
+
+test "a word processor's line end doesn't hide a broken word or a heading" {
+  transcript =
+    Transcript.new("Ann: aban-\u{2028}Page 12\u{2029}don", Rules { headings: ["Page #"] })
+  expect transcript.folded_text() == "abandon"
+  [only] = transcript.find(each("abandon", "aban-\u{85}don")) else panic("expected one match")
+  expect only.span == Span { start: 5, end: 26 }
+  expect only.interruptions.map(each => (each.kind, each.span))
+    == [(:heading, Span { start: 13, end: 20 })]
+}
