@@ -21,7 +21,13 @@ const letters: List<Text> = [
 
 const marks: List<Text> = [".", ",", ":", "%", "|", "£", "’", "—", "\u{0}", "«"]
 pub const invisibles: List<Text> = ["\u{ad}", "\u{200e}", "\u{202c}", "\u{2060}", "\u{feff}"]
-const spaces: List<Text> = [" ", " ", " ", "\t", "\u{a0}", "\n", "\n", "\n", "\r\n", "\r", "\u{c}"]
+
+// The characters after which Unicode's line breaking algorithm has to start a new line.
+pub const line_ends = "\n\u{b}\u{c}\r\u{85}\u{2028}\u{2029}"
+
+const spaces: List<Text> =
+  [" ", " ", " ", "\t", "\u{a0}", "\n", "\n", "\r\n"] + line_ends.char_list().map(c => "{c}")
+
 const hyphens: List<Text> = ["-", "-", "-\n", "-\n", "- \r\n", "\u{2010}", "–", "\u{2212}"]
 const headings: List<Text> = ["\nPage 7\n", "\u{c} 12 May  Column 3 \r\n"]
 const labels: List<Text> = ["\nAnn: ", "\n Mr de Bo (Ayr):", "\nQ1"]

@@ -3,7 +3,7 @@
 
 import quotefold { Rules, Transcript }
 import random
-import ./awkward { any_excerpt, any_text, invisibles }
+import ./awkward { any_excerpt, any_text, invisibles, line_ends }
 
 // Ann says yes, and then someone else says no.
 fn expect_two_turns(text: Str, rules: Rules, second_speaker: Str) {
@@ -17,11 +17,31 @@ test "a name's brackets may hold anything" (seed: u32) {
   var rng = random.new(seed), name = "Bo Lee"
   for _ in 0..1 + rng.below(3) {
     chars = any_excerpt(any_text(edit rng), edit rng).char_list()
-    note = Text.from_chars(chars.filter(c => not "()[]\n\r\u{c}".chars.has(c)))
+    note = Text.from_chars(chars.filter(c => not "()[]{line_ends}".chars.has(c)))
     name.add(rng.choice([" ({note})", " [{note}]", " ({note} [{note}])"]) else "")
   }
 
   expect_two_turns("Ann: Yes\n{name}: No", Rules {}, name)
+}
+
+// The blanks move the line end over the edge of a block, and let the vector code reach it.
+test "every line end starts a line, wherever a block cuts it" {
+  rules = each(Rules {}, Rules { speakers: [:pattern("Bob:")] })
+  for line_end in line_ends.chars {
+    for padding in 55..=64 {
+      for after in ["", " ".repeat(80)] {
+        expect_two_turns("Yes{" ".repeat(padding)}{line_end}Bob: No{after}", rules, "Bob")
+      }
+    }
+  }
+}
+
+test "nothing else starts a line, whichever bytes it shares with a line end" {
+  for code in 0..0x3100 {
+    c = try Char.of(u32(code))
+    transcript = Transcript.new("ann said yes{c}Bob: No{" ".repeat(80)}")
+    expect transcript.find("no").map(each => each.speaker == "Bob") == [line_ends.chars.has(c)]
+  }
 }
 
 fn any_of(choices: [Text], edit rng: random.Rng) -> Text { choices[rng.below(choices.size)] }

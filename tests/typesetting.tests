@@ -4,7 +4,7 @@
 import quotefold { Rules, Transcript }
 import random
 import unicode
-import ./awkward { any_excerpt, any_text, invisibles, paged }
+import ./awkward { any_excerpt, any_text, invisibles, line_ends, paged }
 
 fn without_invisibles(text: Str) -> Text {
   Text.from_chars(text.char_list().filter(c => unicode.category(c) is not :format))
@@ -59,7 +59,7 @@ test "invisible characters around a line don't hide it from a pattern" (seed: u3
 }
 
 // Each character may stand for the first of its group.
-const look_alikes: List<Text> = ["-\u{2010}\u{2011}", "'‘’", " \t\u{a0}\u{202f}", "\n\r\u{c}"]
+const look_alikes: List<Text> = ["-\u{2010}\u{2011}", "'‘’", " \t\u{a0}\u{202f}", line_ends]
 
 fn any_look_alike(c: Char, edit rng: random.Rng) -> Char {
   group = look_alikes.first_where(each => each.chars.first() == c) else return c
@@ -86,7 +86,8 @@ fn wrapped(words: Str, edit rng: random.Rng) -> Text {
     is_in_word = unicode.is_letter(before) and unicode.is_letter(c)
     if (is_in_word or before is ' ' | '-') and not result.is_empty() and rng.below(4) == 0 {
       if is_in_word { result.add("-") }
-      result.add(page_breaks[rng.below(page_breaks.size)])
+      page_break = page_breaks[rng.below(page_breaks.size)]
+      result.add(page_break.replace("\n", "{any_look_alike('\n', edit rng)}"))
     }
 
     result.push_char(c)
