@@ -49,7 +49,7 @@ The demo checks its arguments against demo/sitting.txt:
 
 ## Rules
 
-Spacing, punctuation and invisible characters are ignored, in any script. Letters, digits and symbols such as £ are kept. A line ends at LF, CR or a form feed, so replace any other line ends, such as U+2028, before you fold.
+Spacing, punctuation and invisible characters are ignored, in any script. Letters, digits and symbols such as £ are kept. A line ends at LF, CR, a form feed, a vertical tab, U+0085, U+2028 or U+2029.
 
 | Field | Default | Meaning |
 |-|-|-|

@@ -198,11 +198,11 @@ fn find_label_line(text: Str, from: Size, to: Size, conventions: Conventions) ->
     from < start <= to and text.is_boundary(start) and lines.is_edge(text, start - 1)
   }
 
-  var end = from + text.bytes[from..to].find_in_or_end(lines.line_ends)
-  var known = names.Known.new()
+  var end = lines.find_end(text, from, to), known = names.Known.new()
   while end < to {
-    start = end + 1
-    end = start + text.bytes[start..].find_in_or_end(lines.line_ends)
+    start = utf8.next_boundary(text, end + 1)
+    if start > to { break }
+    end = lines.find_end(text, start, text.size)
     whole = text[start..end]
     line = lines.visible(whole)
     if conventions.label_size(line, edit known) is not none and whole.trim().starts_with(line) {

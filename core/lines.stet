@@ -1,17 +1,61 @@
 // Says where a line ends, and what's blank within one.
 
+import masks
 import unicode
-import ./blocks { ByteSet }
+import ./blocks { ByteSet, block_size }
 import ./neighbors { is_format }
 import ./utf8
 
-// A form feed counts, since text taken from a PDF has one between its pages. CR LF is read as two
-// ends with an empty line between them, which no rule can tell from one.
-pub const line_ends = ascii_set("\n\r\u{c}")
+// Text taken from a PDF has a form feed between its pages, and word processors write the rarer
+// ones. CR LF is read as two ends with an empty line between them, which no rule can tell from one.
+fn is_line_end(c: Char) -> Bool {
+  c is '\n' | '\u{b}' | '\u{c}' | '\r' | '\u{85}' | '\u{2028}' | '\u{2029}'
+}
 
-// True if there's a line end at this offset. A text reads as if it had one on each side.
-pub spec fn is_edge(text: [u8], at: Int) -> Bool {
-  not 0 <= at < text.size or text[at] is '\n' | '\r' | 0x0c
+// True if this byte is part of a line end. A text reads as if it had one on each side.
+pub spec fn is_edge(text: [u8], at: Int) -> Bool { is_line_end(utf8.char_around(text, at)) }
+
+// Returns the offset of the first byte in `from..to` that's part of a line end, or else `to`.
+pub simd fn find_end(text: Str, from: Size, to: Size) -> Size {
+  require from <= to <= text.size
+  claim from <= result <= to and (result == to or is_edge(text, result))
+  claim every at in from..result { not is_edge(text, at) }
+
+  var at = from
+  while text.bytes[at..to].find_where(may_be_in_end) is some(distance) {
+    at += distance
+    (c, _) = text.bytes.decode_char(utf8.find_char_start(text, at)) else never
+    if is_line_end(c) { return at }
+    at += 1
+  }
+
+  to
+}
+
+inline fn may_be_in_end(byte: u8) -> Bool {
+  (byte is '\n'..='\r')
+    | (byte == 0xc2)
+    | (byte == 0x85)
+    | (byte == 0xe2)
+    | (byte == 0x80)
+    | (byte | 1 == 0xa9)
+}
+
+// Returns the mask of the bytes in the block at `at` that are part of a line end. The rest of one
+// that runs on into the next block is carried there.
+pub inline fn mask_ends(text: Str, at: Size, edit carried: u64) -> u64 {
+  require at + block_size + 2 <= text.size
+
+  first = blocks.load(text, at)
+  second = blocks.load(text, at + 1)
+  third = blocks.load(text, at + 2)
+  ones = masks.bitmask_x64(k => first[k] is '\n'..='\r')
+  twos = masks.bitmask_x64(k => (first[k] == 0xc2) & (second[k] == 0x85))
+  threes = masks.bitmask_x64(k => (first[k] == 0xe2) & (second[k] == 0x80) & (third[k] | 1 == 0xa9))
+  longer = twos | threes
+  ends = ones | longer | (longer <<% 1) | (threes <<% 2) | carried
+  carried = (longer >> 63) | (threes >> 62)
+  ends
 }
 
 // True if `start..end` is one whole line, without its end.
@@ -35,9 +79,7 @@ pub fn skip_blanks(text: Str, start: Size) -> Size {
   claim result == start or (result > start and text.is_boundary(result))
 
   var at = start
-  while text.bytes.decode_char(at) is some((c, width))
-      and c.is_space()
-      and not line_ends.has(text[at]) {
+  while text.bytes.decode_char(at) is some((c, width)) and c.is_space() and not is_line_end(c) {
     proof utf8.spells(text, at)
     at += width
   }
@@ -57,7 +99,7 @@ pub fn is_at_line_end(text: Str, start: Size) -> Bool {
 
     proof utf8.spells(text, at)
     prove text.is_boundary(at) and c == utf8.char_around(text, at) and width == utf8_width(text[at])
-    if line_ends.has(text[at]) { return true }
+    if is_line_end(c) { return true }
     if not is_invisible(c) { return false }
     at += width
   }

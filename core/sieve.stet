@@ -6,6 +6,7 @@ import masks
 import ./blocks { ByteSet, block_size, lanes_below }
 import ./layout { Span }
 import ./lines { is_edge, is_line }
+import ./utf8
 
 pub type Sieve {
   // A line passes if it has one of these bytes,
@@ -19,8 +20,6 @@ pub type Sieve {
 const max_distance = 8
 
 type Pair { first: u8, last: u8, distance: Int where 0 <= it <= max_distance }
-
-const line_ends = ByteSet.new(byte => lines.line_ends.has(byte))
 
 // How much of a text one call sifts, so that its lines are still in the cache when they're read.
 const stretch = 16 << 10
@@ -120,14 +119,14 @@ internal simd fn Sieve.sift(self, text: Str, start: Size, edit passed: List<Span
   claim never panics
   claim terminates
 
-  var at = start, line_start = start, starts_line: u64 = 1, is_passing: u64 = 0
+  var at = start, line_start = start, starts_line: u64 = 1, is_passing: u64 = 0, cut_end: u64 = 0
   while line_start < start + stretch and at + block_size + max_distance <= text.size {
     // The two carries say what the line has had before this block.
     invariant starts_line == Int(is_in_indent(text, at))
       and is_passing == Int(@has_hit_before(text, at))
 
     text.bytes.prefetch(at + blocks.prefetch_distance)
-    ends = line_ends.mask(blocks.load(text, at))
+    ends = lines.mask_ends(text, at, edit cut_end)
     hits = @find_hits(text, at, ends, edit starts_line)
     proof carries_hits(self, text, at, hits, ends, is_passing)
     passing_ends = ends_after(hits, ends, edit is_passing)
@@ -145,7 +144,8 @@ internal simd fn Sieve.sift(self, text: Str, start: Size, edit passed: List<Span
     at += block_size
   }
 
-  if line_start >= start + stretch { return line_start }
+  // The last block may have stopped partway through a line end.
+  if line_start >= start + stretch { return utf8.next_boundary(text, line_start) }
 
   // Too little is left to fill a block.
   while line_start < text.size {
@@ -158,7 +158,7 @@ internal simd fn Sieve.sift(self, text: Str, start: Size, edit passed: List<Span
     invariant are_lines_in(text, passed, start, min(line_start, text.size))
       and @has_passed(text, passed, start, at)
 
-    at += text.bytes[at..].find_in_or_end(lines.line_ends)
+    at = lines.find_end(text, at, text.size)
     if line_start < at { passed.push(Span { start: line_start, end: at }) }
     at += 1
     line_start = at

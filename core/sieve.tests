@@ -9,6 +9,8 @@ test "just the lines that were asked for pass, apart from those at the very end"
     " ".repeat(31),
     "\n",
     "\r",
+    "\u{85}",
+    "\u{2028}",
     ":",
     "7",
     "a",
@@ -26,7 +28,8 @@ test "just the lines that were asked for pass, apart from those at the very end"
   starts = Map.of(passed, line => (line.start, line.end))
   expect starts.size == passed.size and passed.is_sorted_by(line => line.start)
   var start = 0
-  for line in text.split_in(lines.line_ends) {
+  blanked = text.replace("\u{85}", "\n\n").replace("\u{2028}", "\n\n\n").replace("\r", "\n")
+  for line in blanked.split('\n') {
     is_wanted = line.has(':') or line.contains("ab") or line.trim().get(0) == '7'
     is_at_end = start + line.size >= text.size - block_size - max_distance
     if is_wanted or (is_at_end and starts.has(start)) {

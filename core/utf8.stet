@@ -70,6 +70,7 @@ pub spec fn boundary_from(text: [u8], at: Int) -> Int {
 
 // Returns the first boundary at or after this offset.
 pub fn next_boundary(text: Str, from: Size) -> Size {
+  claim result >= from
   claim result == boundary_from(text, from)
   claim if from <= text.size { text.is_boundary(result) }
   claim every at in from..result { is_continuation_byte(text, at) }

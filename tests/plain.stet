@@ -18,7 +18,7 @@ pub fn Found.of(found: Match) -> Found {
 }
 
 const hyphens = "-\u{2010}\u{2011}"
-const line_ends = "\n\r\u{c}"
+const line_ends = "\n\r\u{c}\u{b}\u{85}\u{2028}\u{2029}"
 
 pub type Record {
   rules: Rules,
