@@ -156,3 +156,22 @@ test "a word processor's line end doesn't hide a broken word or a heading" {
   expect only.interruptions.map(each => (each.kind, each.span))
     == [(:heading, Span { start: 13, end: 20 })]
 }
+
+fn spans(transcript: Transcript, quotation: Str) -> List<(Size, Size)> {
+  transcript.find(quotation).map(each => (each.span.start, each.span.end))
+}
+
+test "an en dash or a point before a figure is part of it" {
+  transcript = Transcript.new("Ann: growth of –5%, then a rise of .5%")
+  expect transcript.folded_text() == "growthof-5%thenariseof.5%"
+  expect spans(transcript, each("growth of 5%", "a rise of 5%")) == []
+  expect spans(transcript, "growth of -5%") == [(5, 20)]
+  expect spans(transcript, "a rise of .5%") == [(27, 40)]
+}
+
+test "an en dash after a figure is kept, even at the end of a line" {
+  transcript = Transcript.new("Ann: 10–\n15 days, 5%–10%")
+  expect spans(transcript, "1015 days") == []
+  expect spans(transcript, "10-15 days") == [(5, 18)]
+  expect spans(transcript, "5%-10%") == [(20, 28)]
+}

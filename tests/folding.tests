@@ -46,6 +46,10 @@ test "numbers keep the marks that give them their value" {
   expect folded("1,5 und 1.000", Rules { keep_between_digits: "," }) == "1,5und1000"
 }
 
+test "an abbreviation's point, an ellipsis and a spaced dash aren't part of a number" {
+  expect folded("Ann: at No.10 – 5 days...6 days") == "atno105days6days"
+}
+
 test "a heading goes, even from the middle of a broken word" {
   rules = Rules { headings: ["Page #", "#"] }
   expect folded("govern-\n\n  12 \n\u{c}Page 13\r\nment", rules) == "government"
