@@ -1,10 +1,11 @@
 // Checks that an amount is only confirmed by the same amount.
 
-import quotefold { Transcript }
+import quotefold { Rules, Transcript }
 import unicode
+import ./awkward { invisibles }
 
-// Returns 1.5 with each unit that's written as a sign, on either side of it.
-fn amounts() -> List<Text> {
+// Returns the figure with each unit that's written as a sign, on either side of it.
+fn amounts(figure: Str = "1.5") -> List<Text> {
   var units: List<Text> = ["", "%"]
   for range in (unicode.category_ranges("Sc") else panic("Sc is the currency signs")).chunks(2) {
     for code in range[0]..=range[1] {
@@ -12,7 +13,7 @@ fn amounts() -> List<Text> {
     }
   }
 
-  units.flat_map(unit => ["{unit}1.5", "1.5{unit}"])
+  units.flat_map(unit => ["{unit}{figure}", "{figure}{unit}"])
 }
 
 fn is_found(said: Str, quoted: Str) -> Bool {
@@ -20,7 +21,7 @@ fn is_found(said: Str, quoted: Str) -> Bool {
 }
 
 test "an amount's minus sign is always checked" {
-  minus = each("-", "\u{2010}", "\u{2212}")
+  minus = each("-", "\u{2010}", "\u{2212}", "–")
   for amount in amounts() {
     expect is_found("{minus}{amount}", "-{amount}")
     expect not is_found("{minus}{amount}", amount)
@@ -29,9 +30,65 @@ test "an amount's minus sign is always checked" {
 }
 
 test "a range keeps its hyphen wherever the line wraps" {
-  hyphen = each("-", "-\n", "\n-")
+  hyphen = each("-", "-\n", "\n-", "–", "–\n", "\n–")
   for amount in amounts() {
     expect is_found("{amount}{hyphen}{amount}", "{amount}-{amount}")
     expect not is_found("{amount}{hyphen}{amount}", "{amount}{amount}")
   }
+}
+
+test "a point with no digit before it is always checked" {
+  before = each("", "\n", "(", "“", "+", "\u{2212}")
+  for amount in amounts(".5") {
+    said = before + amount
+    expect is_found(said, said)
+    expect not is_found(said, said.replace(".", ""))
+    expect not is_found(said.replace(".", ""), said)
+  }
+}
+
+// Amounts, and punctuation that only looks like part of one, with what each folds to.
+const readings: List<(Text, Text)> = [
+  (" –5", "-5"),
+  (" –$5", "-$5"),
+  ("a–£5", "a-£5"),
+  ("5%– ", "5%-"),
+  ("5€–\n", "5€-"),
+  (" .5", ".5"),
+  ("£.5", "£.5"),
+  ("No.5", "no5"),
+  ("É.5", "é5"),
+  (" ..5", "5"),
+  ("5. 5", "55"),
+  ("5 – 5", "55"),
+  ("a–\nb", "ab"),
+]
+
+test "a figure reads the same wherever a block cuts it, whatever invisible characters it has" {
+  for (typed, folded) in readings {
+    for gap in [""] + invisibles {
+      spread = typed.char_list().map(c => "{c}").join(gap)
+      for padding in 52..=64 {
+        expect Transcript.new(" ".repeat(padding) + spread).folded_text() == folded
+      }
+    }
+  }
+}
+
+test "a figure only has the marks that the rules keep, and don't ignore" {
+  (rules, lost) = each(
+    (Rules { keep_between_digits: "." }, "-"),
+    (Rules { keep_between_digits: "–" }, "."),
+    (Rules { ignore: "–" }, "-"),
+    (Rules { ignore: "." }, "."),
+  )
+
+  for (typed, folded) in readings {
+    expect Transcript.new(typed, rules).folded_text() == folded.replace(lost, "")
+  }
+}
+
+test "an en dash is never a broken word" {
+  expect not is_found("well–\nknown", "well-known")
+  expect not is_found("5–\n6", "56")
 }
