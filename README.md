@@ -68,6 +68,10 @@ In a pattern, `*` is any text, `#` is a whole run of digits, a space is a whole 
 
 A hyphen after a letter at the end of a line is a broken word, which is found with or without the hyphen. Elsewhere a hyphen that touches a letter, a digit, a currency sign or % is kept, so "re-sign" isn't "resign", and -£5 isn't £5. Any other, or one that's doubled, is a dash, and is ignored.
 
+Two marks needn't be between digits, as long as `keep_between_digits` has them:
+- An en dash that touches a digit, a currency sign or % is kept, so –5% isn't 5%. It folds to `-`, and is never a broken word.
+- A full stop directly before a digit is kept, so .5% isn't 5%, unless it follows a letter or another full stop, as in "No.10" and "days...6".
+
 ## Speed
 
 `Transcript.new` and `find` use every idle core, and give the same answers on any number of them. Set `STET_CORES` to limit that. Inside a server's request they use one.

@@ -20,8 +20,8 @@ spec fn is_between_letters(text: [u8], at: Int) -> Bool {
   0 < at < text.size - 1 and text[at - 1].is_letter() and text[at + 1].is_letter()
 }
 
-pub spec fn is_between_digits(text: [u8], at: Int, c: Char) -> Bool {
-  seen_before(text, at).is_digit() and seen_from(text, at + c.utf8_size()).is_digit()
+pub spec fn is_in_number(text: [u8], at: Int, c: Char) -> Bool {
+  fits_in_number(seen_before(text, at), c, seen_from(text, at + c.utf8_size()))
 }
 
 // Decides about `c`, which is the character at this offset.
@@ -40,8 +40,7 @@ pub fn treatment(text: Str, at: Size, c: Char, rules: Rules) -> Treatment {
 
   claim if not is_hyphen(c) and not is_ignored(c, rules) { result is :retained }
   claim if is_there and not is_hyphen(c) and is_ignored(c, rules) {
-    result is :ignored
-      or (rules.keep_between_digits.chars.has(c) and is_between_digits(text, at, c))
+    result is :ignored or (rules.keep_between_digits.chars.has(c) and is_in_number(text, at, c))
   }
 
   claim never panics
@@ -65,7 +64,7 @@ pub fn treatment(text: Str, at: Size, c: Char, rules: Rules) -> Treatment {
 
   // Without this step, the proof takes a long search.
   prove if is_there and is_kept and not is_hyphen(c) {
-    rules.keep_between_digits.chars.has(c) and is_between_digits(text, at, c)
+    rules.keep_between_digits.chars.has(c) and is_in_number(text, at, c)
   }
 
   if is_kept { :retained } else { :ignored }
@@ -83,21 +82,32 @@ fn is_attached(text: Str, at: Size, end: Size) -> Bool {
 fn is_number_mark(text: Str, at: Size, c: Char, rules: Rules) -> Bool {
   require at + c.utf8_size() <= text.size
   claim if result and text.is_boundary(at) and text.is_boundary(at + c.utf8_size()) {
-    rules.keep_between_digits.chars.has(c) and is_between_digits(text, at, c)
+    rules.keep_between_digits.chars.has(c) and is_in_number(text, at, c)
   }
 
   // If each of a run of format characters looked past the others, that would take quadratic time.
   rules.keep_between_digits.chars.has(c)
     and (not is_format(c) or text.get(at - 1) is some('0'..='9'))
-    and neighbors.before(text, at).is_digit()
-    and neighbors.after(text, at + c.utf8_size()).is_digit()
+    and fits_in_number(neighbors.before(text, at), c, neighbors.after(text, at + c.utf8_size()))
+}
+
+// An en dash may be a minus sign, or in a range that wraps. A point may start a number, as in .5,
+// but not where it ends an abbreviation or an ellipsis, as in No.10.
+fn fits_in_number(before: Char, mark: Char, after: Char) -> Bool {
+  match mark {
+    '–' => is_in_amount(before) or is_in_amount(after)
+    '.' => after.is_digit() and not is_letter(before) and before != '.'
+    else => before.is_digit() and after.is_digit()
+  }
 }
 
 pub fn is_hyphen(c: Char) -> Bool { c is '-' | '\u{2010}' | '\u{2011}' }
 
+fn is_in_word(c: Char) -> Bool { is_letter(c) or is_in_amount(c) }
+
 // A unit's sign is part of its number, as in -£5 and 5%-10%.
-fn is_in_word(c: Char) -> Bool {
-  c.is_digit() or is_letter(c) or c == '%' or unicode.category(c) is :currency_symbol
+fn is_in_amount(c: Char) -> Bool {
+  c.is_digit() or c == '%' or unicode.category(c) is :currency_symbol
 }
 
 // An accent or a vowel sign counts, since a word can be broken after one.

@@ -14,9 +14,10 @@ pub type Classes {
   pub readonly rules: Rules,
   // The ASCII characters that are ignored unless their neighbors give them a meaning.
   ignored_ascii: ByteSet,
-  // The ASCII characters that are kept between digits.
+  // The ASCII characters that are kept in a number.
   number_marks: ByteSet,
-  // The last bytes of the quotes, dashes and spaces from U+2000 to U+203F that are ignored.
+  // The last bytes of the quotes, dashes and spaces from U+2000 to U+203F that are ignored. It
+  // leaves out the hyphens and the en dash, which can be kept with no digit before them.
   ignored_typography: ByteSet,
   // The characters of two bytes that stay just as they are, such as small Greek letters.
   unchanged_pairs: PairSet,
@@ -32,7 +33,7 @@ pub type Classes {
   }
   claim every c: Char {
     if is_typography(c) and @ignored_typography.has(last_byte(c)) {
-      is_ignored(c, @rules) and not is_hyphen(c)
+      is_ignored(c, @rules) and not is_hyphen(c) and c != '–'
     }
   }
   claim every c: Char {
@@ -70,7 +71,7 @@ type Usual {
   }
   claim every c: Char {
     if is_typography(c) and @ignored_typography.has(last_byte(c)) {
-      is_spacing_or_punctuation(c) and not is_hyphen(c)
+      is_spacing_or_punctuation(c) and not is_hyphen(c) and c != '–'
     }
   }
   claim every c: Char {
@@ -90,6 +91,7 @@ fn Usual.new() -> Usual {
         and Char.of(typography + u32(byte & 63)) is some(c)
         and is_spacing_or_punctuation(c)
         and not is_hyphen(c)
+        and c != '–'
     }),
     unchanged_pairs: PairSet.new(c => not is_spacing_or_punctuation(c) and characters.fold(c) == c),
     pair_fates: list_pair_fates(),
@@ -210,7 +212,7 @@ spec fn Classes.is_in_typography(self, chunk: Chunk, at: Int) -> Bool {
 
 spec fn Classes.may_drop_ascii(self, chunk: Chunk, at: Int) -> Bool {
   byte = chunk.byte(at)
-  is_in_number = may_be_digit(chunk.byte(at - 1)) and may_be_digit(chunk.byte(at + 1))
+  is_in_number = not chunk.byte(at - 1).is_letter() and may_be_digit(chunk.byte(at + 1))
   @ignored_ascii.has(byte) and byte != '-' and not (is_in_number and @number_marks.has(byte))
 }
 
@@ -325,16 +327,17 @@ inline fn Classes.read_block(
     has_bit(after_digits, k) == (at + k == chunk.start or may_be_digit(chunk.byte(at + k - 1)))
   }
 
-  in_numbers = @number_marks.mask(first) & after_digits & ((digits >> 1) | (1 << 63))
+  // A number may start with its point, but no mark that follows a letter is part of one.
+  letters = masks.bitmask_x64(k => first[k].is_letter())
+  in_numbers = @number_marks.mask(first) & ~(letters <<% 1) & ((digits >> 1) | (1 << 63))
   prove every k in 0..64 {
     has_bit(in_numbers, k)
       == (@number_marks.has(first[k])
-        and has_bit(after_digits, k)
+        and (k == 0 or not first[k - 1].is_letter())
         and (k == 63 or may_be_digit(second[k])))
   }
 
   hyphens = masks.bitmask_x64(k => first[k] == '-')
-  letters = masks.bitmask_x64(k => first[k].is_letter())
   in_words = if @keeps_hyphens { hyphens & (letters <<% 1) & (letters >> 1) } else { 0 }
   prove every k in 0..64 {
     if has_bit(in_words, k) { @may_keep(chunk, at + k) }

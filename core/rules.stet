@@ -16,7 +16,8 @@ pub data Rules {
   ignore: Text = "",
   // Spacing or punctuation to keep.
   keep: Text = "%",
-  // Punctuation to keep between two digits, so that 1.5 isn't taken for 15.
+  // Punctuation to keep between two digits, so that 1.5 isn't taken for 15. If it has the full
+  // stop, .5 keeps its point too. If it has the en dash, –5% keeps its dash.
   keep_between_digits: Text = ".:/–",
 }
 

@@ -19,7 +19,7 @@ const letters: List<Text> = [
   "Βουλής",
 ]
 
-const marks: List<Text> = [".", ",", ":", "%", "|", "£", "’", "—", "\u{0}", "«"]
+const marks: List<Text> = [".", ",", ":", "%", "|", "£", "$", "’", "—", "\u{0}", "«"]
 pub const invisibles: List<Text> = ["\u{ad}", "\u{200e}", "\u{202c}", "\u{2060}", "\u{feff}"]
 
 // The characters after which Unicode's line breaking algorithm has to start a new line.

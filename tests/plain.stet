@@ -263,6 +263,11 @@ fn is_kept(chars: [Char], at: Int, rules: Rules) -> Bool {
     return not is_format(c) or chars[at - 1].is_digit()
   }
 
+  if is_in(c, rules.keep_between_digits) {
+    if c == '–' and beside.any(is_in_amount) { return true }
+    if c == '.' and beside[1].is_digit() { return not is_letter(beside[0]) and beside[0] != '.' }
+  }
+
   if is_in(c, hyphens) {
     if beside.any(each => is_in(each, hyphens)) { return false }
     return beside.any(each => is_letter(each) or is_in_amount(each))
