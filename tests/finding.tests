@@ -175,3 +175,13 @@ test "an en dash after a figure is kept, even at the end of a line" {
   expect spans(transcript, "10-15 days") == [(5, 18)]
   expect spans(transcript, "5%-10%") == [(20, 28)]
 }
+
+test "a ligature is its letters, and a match has all of them or none" {
+  transcript = Transcript.new("Ann: the \u{fb01}nal o\u{fb03}ce")
+  expect transcript.folded_text() == "thefinaloffice"
+  expect List.filled_by(14, at => transcript.original_offset(at))
+    == [5, 6, 7, 9, 10, 12, 13, 14, 16, 17, 18, 19, 20, 21]
+  expect spans(transcript, "the final office") == [(5, 22)]
+  expect spans(transcript, "\u{fb01}nal") == [(9, 15)]
+  expect spans(transcript, each("inal", "final off")) == []
+}
