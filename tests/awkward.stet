@@ -17,6 +17,9 @@ const letters: List<Text> = [
   "議",
   "ſ",
   "Βουλής",
+  "f",
+  "\u{fb01}",
+  "\u{fb03}",
 ]
 
 const marks: List<Text> = [".", ",", ":", "%", "|", "£", "$", "’", "—", "\u{0}", "«"]

@@ -107,3 +107,59 @@ test "a speech is found however it and the quotation are wrapped" (seed: u32) {
     expect transcript.find(quotation).map(each => copy each.text) == [said]
   }
 }
+
+const ligatures: List<(Text, Text)> = [
+  ("\u{fb00}", "ff"),
+  ("\u{fb01}", "fi"),
+  ("\u{fb02}", "fl"),
+  ("\u{fb03}", "ffi"),
+  ("\u{fb04}", "ffl"),
+  ("\u{fb05}", "st"),
+  ("\u{fb06}", "st"),
+]
+
+const sorts = ligatures + ["f", "f", "i", "l", "s", "t"].map(letter => ("{letter}", "{letter}"))
+
+// The blanks move the text over the edge of a block.
+test "a quotation is found just where whole characters spell it, ligatures or not" (seed: u32) {
+  var rng = random.new(seed)
+  indent = " ".repeat(40 + rng.below(24))
+  set = List.filled_by(12, _ => copy sorts[rng.below(sorts.size)])
+  typeset = set.map(each => copy each.0)
+  spelled = set.map(each => copy each.1)
+  transcript = Transcript.new(indent + typeset.join(""))
+  expect transcript.folded_text() == spelled.join("")
+
+  for _ in 0..10 {
+    letters = any_excerpt(spelled.join(""), edit rng).first_chars(4)
+    if letters.is_empty() { continue }
+    var expected = List<(Int, Int)>()
+    for start in 0..set.size {
+      for end in start + 1..=set.size {
+        if spelled[start..end].join("") != letters { continue }
+        expected.push((typeset[..start].join("").size, typeset[..end].join("").size))
+      }
+    }
+
+    (ligature, its_letters) = ligatures[rng.below(ligatures.size)]
+    for quotation in [copy letters, letters.replace(its_letters, ligature)] {
+      spans = transcript.find(quotation).map(each => each.span)
+      expect spans.map(span => (span.start - indent.size, span.end - indent.size)) == expected
+    }
+  }
+}
+
+test "the rules see a ligature as it's written" {
+  for (ligature, letters) in ligatures {
+    text = "{ligature}\nx\n{letters}"
+    for (named, left) in [(ligature, "x{letters}"), (letters, "{letters}x")] {
+      for rules in [
+        Rules { ignore: named },
+        Rules { headings: [named] },
+        Rules { speakers: [:pattern(named)] },
+      ] {
+        expect Transcript.new(text, rules).folded_text() == left
+      }
+    }
+  }
+}
