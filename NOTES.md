@@ -5,7 +5,6 @@
 - **How is a change of speaker marked?** The spec doesn't say. It's taken to be a label at the start of a line, such as `Mr Speaker:`, and the caller's rules say what a label looks like. A label that they miss, or one in the middle of a line, is read as the previous speaker's words, and a match can run through it. The default misses real ones, such as `Minister of State at the Treasury:`. Allowing more small words would make `Look at Scotland:` a label. The alternative is to have no default, so that every caller gives patterns.
 - **What if a line in a heading or in brackets looks like a label?** The label wins, since otherwise a stray bracket could join two speakers' words. The cost is that `[Hon.` with `Members: “No!”]` on the next line starts a turn for "Members", unless the rules give patterns for the labels. A heading such as `Floods: Funding Column 3` starts one for "Floods". If headings won instead, `* Column #` would swallow `Bob: See Column 5`.
 - **Should all of a quotation be checked?** What it has in brackets is taken for an editor's, so "We will [not] resign" is confirmed by "We will resign". An inner line that fits a heading is skipped too. The alternative is to tell the caller what was skipped.
-- **Should other spellings of a letter match?** They don't, so a PDF's ligature ﬁ isn't "fi", and é isn't e with a separate accent. Some such foldings are longer than the original, which the position map can't express.
 - **Should a match be whole words?** The spec matches in the squeezed text, so it needn't be.
 
 ## Rules that must always hold

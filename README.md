@@ -51,6 +51,8 @@ The demo checks its arguments against demo/sitting.txt:
 
 Spacing, punctuation and invisible characters are ignored, in any script. Letters, digits and symbols such as £ are kept. A line ends at LF, CR, a form feed, a vertical tab, U+0085, U+2028 or U+2029.
 
+The ligatures U+FB00 to U+FB06 are folded to their letters (ff, fi, fl, ffi, ffl, st and st), which map to the ligature's first bytes, in order. A match never starts or ends inside one, so "oﬃce" has "office" but not "off". Patterns, `ignore` and `keep` see a ligature as it's written. A letter with a separate accent is a different spelling, so e followed by U+0301 isn't é.
+
 | Field | Default | Meaning |
 |-|-|-|
 | `speakers` | `[:name_and_colon]` | The labels that start a turn, at the start of a line. For other styles, give patterns, as in `[:pattern("Mr. *."), :pattern("Q#")]`. |

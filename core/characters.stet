@@ -139,6 +139,24 @@ pub fn is_spacing_or_punctuation(c: Char) -> Bool {
   }
 }
 
+// Returns the bytes that a retained character folds to.
+pub spec fn folded_bytes(c: Char) -> [u8] {
+  if ligature_letters(c) is some(letters) { letters.bytes } else { utf8_of(Int(fold(c))) }
+}
+
+// Returns the letters that a ligature stands for. They fit in its three bytes.
+pub fn ligature_letters(c: Char) -> Str? {
+  match c {
+    '\u{fb00}' => "ff"
+    '\u{fb01}' => "fi"
+    '\u{fb02}' => "fl"
+    '\u{fb03}' => "ffi"
+    '\u{fb04}' => "ffl"
+    '\u{fb05}' | '\u{fb06}' => "st"
+    else => none
+  }
+}
+
 // Unicode's simple case folding, with one spelling for what's typed as a hyphen. The result never
 // takes more bytes than `c`, since each of its bytes needs an offset in the original.
 pub fn fold(c: Char) -> Char {

@@ -1,7 +1,7 @@
 // The plain version of folding, for the proofs. It says what becomes of each byte by asking about
 // one character at a time, with no tables, vectors, masks or chunks.
 
-import ./characters { Treatment }
+import ./characters { Treatment, folded_bytes }
 import ./layout { Layout }
 import ./rules { Rules }
 import ./utf8 { char_around, char_start }
@@ -58,13 +58,13 @@ pub spec fn spoken_fate(text: Str, rules: Rules, at: Int) -> Fate {
   proof utf8.spells(text, at)
   start = char_start(text, at)
   c = char_around(text, at)
-  fate_in_char(characters.treatment(text, start, c, rules), characters.fold(c), at - start)
+  fate_in_char(characters.treatment(text, start, c, rules), folded_bytes(c), at - start)
 }
 
 // A character that's folded to fewer bytes keeps its first ones.
-pub spec fn fate_in_char(treatment: Treatment, folded: Char, k: Int) -> Fate {
+pub spec fn fate_in_char(treatment: Treatment, folded: [u8], k: Int) -> Fate {
   match treatment {
-    :retained => if utf8_of(Int(folded)).get(k) is some(byte) { :folded(byte) } else { :dropped }
+    :retained => if folded.get(k) is some(byte) { :folded(byte) } else { :dropped }
     :broken_word => if k == 0 { :joined } else { :dropped }
     :ignored => :dropped
   }
@@ -78,7 +78,7 @@ pub proof fn fates_of_char(text: Str, rules: Rules, start: Size, c: Char) {
   claim every at in start..start + c.utf8_size() {
     char_start(text, at) == start
       and spoken_fate(text, rules, at)
-        == fate_in_char(characters.treatment(text, start, c, rules), characters.fold(c), at - start)
+        == fate_in_char(characters.treatment(text, start, c, rules), folded_bytes(c), at - start)
   }
 }
 
@@ -133,7 +133,7 @@ proof fn folds_char(text: Str, rules: Rules, skipped: Layout, start: Size, c: Ch
   spec fates = of(text, rules, skipped)
   spec is_kept =
     not skipped.skips(start) and characters.treatment(text, start, c, rules) is :retained
-  spec bytes = if is_kept { utf8_of(Int(characters.fold(c))) } else { [] }
+  spec bytes = if is_kept { folded_bytes(c) } else { [] }
   claim text_of(fates, start, start + c.utf8_size()) == bytes
 
   prove every at in start..start + c.utf8_size() { skipped.skips(at) == skipped.skips(start) }

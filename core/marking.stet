@@ -320,18 +320,30 @@ fn decide_by_rules(
   match characters.treatment(text, start + at, c, classes.rules) {
     :ignored => {}
     :broken_word => joins.push(at)
-    :retained => {
-      folded = characters.fold(c)
-      retained = folded.utf8_size()
-      if folded != c { write_char(edit lowered[at..at + retained], folded) }
-    }
+    :retained => retained = fold_in_place(edit lowered[at..at + width], c)
   }
 
   clear(edit kept, at + retained, at + width)
 }
 
+// Folds the bytes of `c` where they stand, and returns how many of them are left.
+internal inline fn fold_in_place(edit bytes: [u8], c: Char) -> Size {
+  require bytes.size == c.utf8_size()
+  proved require every k, byte in utf8_of(Int(c)) { bytes[k] == byte.lower_ascii() }
+  claim result <= bytes.size and bytes[..result] == characters.folded_bytes(c)
+
+  if characters.ligature_letters(c) is some(letters) {
+    bytes[..letters.size].copy_from(letters)
+    return letters.size
+  }
+
+  folded = characters.fold(c)
+  if folded != c { write_char(edit bytes[..folded.utf8_size()], folded) }
+  folded.utf8_size()
+}
+
 // Writes a character's UTF-8, which has to fill `out`.
-pub fn write_char(edit out: [u8], c: Char) {
+fn write_char(edit out: [u8], c: Char) {
   require out.size == c.utf8_size()
   claim out == utf8_of(Int(c))
 

@@ -67,12 +67,24 @@ spec fn are_interruptions(
 }
 
 // Returns the span of the original from the first of these folded bytes to the last, with the
-// whole of its character.
+// whole of its character. There's none if they have only part of a ligature.
 pub spec fn located(folded: Span, original: [u8], map: PositionMap) -> Span? {
   if folded.end > map.size { return none }
   start = map.original_offset(folded.start)
-  end = utf8.boundary_from(original, map.original_offset(folded.end - 1) + 1)
-  if start < end <= Size.max_items() { Span { start, end } } else { none }
+  last = map.original_offset(folded.end - 1)
+  end = utf8.boundary_from(original, last + 1)
+  if not start < end <= Size.max_items() or splits_ligature(start, last, original, map) {
+    return none
+  }
+
+  Span { start, end }
+}
+
+// True if the retained bytes from `first` to `last` leave out some of a character's. The search
+// only finds whole characters of the folded text, so that one has to be a ligature.
+inline fn splits_ligature(first: Size, last: Size, original: [u8], map: PositionMap) -> Bool {
+  original.get(first) is some(0x80..=0xbf)
+    or (original.get(last + 1) is some(0x80..=0xbf) and map.retains(last + 1))
 }
 
 // True if the span is of whole characters, and someone spoke its first and its last.
@@ -120,7 +132,8 @@ pub spec fn are_matches(
 // How many matches are worth handing to another core.
 const batch_size = 64
 
-// Returns a match for each span of the folded text that's within one speaker's words.
+// Returns a match for each span of the folded text that's within one speaker's words, and doesn't
+// split a ligature.
 //
 // Pass this the transcript's parts, and not the whole. If other threads could reach the Text that
 // it owns, the compiler would have to copy the record for every caller who also keeps it.
@@ -200,7 +213,6 @@ simd fn describe_batch(
     end: utf8.next_boundary(original, lasts[k] + 1),
   })
 
-  prove every k, span in spans { located(folded_spans[k], original, map) == span }
   turns = spans.map(span => skipped.turn_of(span))
   insertions = spans.map(span => skipped.insertions_in(span))
 
@@ -209,6 +221,7 @@ simd fn describe_batch(
   for k, span in spans {
     invariant are_matches(matches, folded_spans[..k], original, map, skipped)
 
+    if splits_ligature(starts[k], lasts[k], original, map) { continue }
     turn = turns[k] else continue
     found = Match {
       span,

@@ -6,7 +6,7 @@ import ./characters
 import ./classes { Classes }
 import ./fates { Fate, is_joined, is_retained, joins_of, spoken_fate, text_of }
 import ./layout { Layout }
-import ./marking { Undecided, clear, mark, only_first_bytes_join, write_char }
+import ./marking { Undecided, clear, fold_in_place, mark, only_first_bytes_join }
 import ./packing { pack }
 import ./rules { Rules }
 import ./utf8 { char_around, char_start, next_boundary }
@@ -221,8 +221,7 @@ fn retained_after(text: Str, edge: Size, classes: Classes) -> List<u8> {
   prove c == char_around(text, start) and next_boundary(text, edge) == start + c.utf8_size()
   proof fates.fates_of_char(text, classes.rules, start, c)
   if characters.treatment(text, start, c, classes.rules) is not :retained { return [] }
-  folded = characters.fold(c)
-  var bytes = List.filled(folded.utf8_size(), u8(0))
-  write_char(edit bytes, folded)
-  copy bytes[min(edge - start, bytes.size)..]
+  var bytes = copy text.bytes[start..start + c.utf8_size()]
+  size = fold_in_place(edit bytes, c)
+  copy bytes[min(edge - start, size)..size]
 }

@@ -39,6 +39,13 @@ pub simd fn PositionMap.new(take kept: List<u64>) -> PositionMap {
   PositionMap { kept, counts, size }
 }
 
+// True if the byte at this offset of the original was retained.
+pub fn PositionMap.retains(self, original: Size) -> Bool {
+  claim result == is_set(@kept, original)
+
+  @kept.get(original / block_size) is some(mask) and (mask >> (original % block_size)) & 1 == 1
+}
+
 // Returns where the retained byte at `folded` is in the original.
 pub fn PositionMap.original_offset(self, folded: Size) -> Size {
   require folded < @size

@@ -88,6 +88,7 @@ test "every kind of pattern finds its lines, wherever a block cuts them" {
 test "every character of the common scripts folds as in the plain version" {
   var text = ""
   for code in 0..0x3100 { text.push_char(try Char.of(u32(code))) }
+  for code in 0xfaf0..0xfb20 { text.push_char(try Char.of(u32(code))) }
   expect_same_folding(text, Rules {})
   expect_same_folding(text, Rules { ignore: "λΣ£-‐“", keep: "«—\u{a0}", keep_between_digits: "·…" })
 }

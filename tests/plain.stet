@@ -58,6 +58,10 @@ pub fn Record.find(self, quotation: Str) -> List<Found>? {
     size = match_size(@retained[start..], wanted) else continue
     first = @retained[start].char_index
     end = @retained[start + size - 1].char_index + 1
+
+    // A match has all of each character, which matters for a ligature.
+    if @retained.get(start - 1)?.char_index == first { continue }
+    if @retained.get(start + size)?.char_index == end - 1 { continue }
     if @roles[first..end].any(role => role is :label(_)) { continue }
     all_found.push(@describe(first, end))
   }
@@ -278,5 +282,9 @@ fn is_kept(chars: [Char], at: Int, rules: Rules) -> Bool {
 
 fn lower(c: Char) -> Text {
   if is_in(c, "{hyphens}–\u{2212}") { return "-" }
+  if ["ff", "fi", "fl", "ffi", "ffl", "st", "st"].get(Int(c) - 0xfb00) is some(letters) {
+    return letters
+  }
+
   unicode.fold_simple("{c}").replace("ⱥ", "Ⱥ").replace("ⱦ", "Ⱦ")
 }
