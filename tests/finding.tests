@@ -185,3 +185,19 @@ test "a ligature is its letters, and a match has all of them or none" {
   expect spans(transcript, "\u{fb01}nal") == [(9, 15)]
   expect spans(transcript, each("inal", "final off")) == []
 }
+
+test "a heading that's spelled out up to its colon isn't a speaker" {
+  text = "Ann: we will not\nFloods: Funding Column 3\ngive in.\nBob: See Column 5"
+  spelled_out = Transcript.new(text, Rules { headings: ["Floods: Funding Column #", "* Column #"] })
+  [only] = spelled_out.find("we will not give in") else panic("expected one match")
+  expect only.speaker == "Ann" and only.span == Span { start: 5, end: 49 }
+  expect only.interruptions.map(each => (each.kind, each.span))
+    == [(:heading, Span { start: 17, end: 41 })]
+
+  starred = Transcript.new(text, Rules { headings: ["*: * Column #"] })
+  expect starred.find("we will not give in").is_empty()
+  for transcript in [spelled_out, starred] {
+    [bobs] = transcript.find("see column 5") else panic("expected one match")
+    expect bobs.speaker == "Bob" and bobs.span == Span { start: 56, end: 68 }
+  }
+}
