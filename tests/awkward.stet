@@ -32,7 +32,7 @@ const spaces: List<Text> =
   [" ", " ", " ", "\t", "\u{a0}", "\n", "\n", "\r\n"] + line_ends.char_list().map(c => "{c}")
 
 const hyphens: List<Text> = ["-", "-", "-\n", "-\n", "- \r\n", "\u{2010}", "–", "\u{2212}"]
-const headings: List<Text> = ["\nPage 7\n", "\u{c} 12 May  Column 3 \r\n"]
+const headings: List<Text> = ["\nPage 7\n", "\nFloods: Page 7\n", "\u{c} 12 May  Column 3 \r\n"]
 const labels: List<Text> = ["\nAnn: ", "\n Mr de Bo (Ayr):", "\nQ1"]
 const brackets: List<Text> = ["[", "]", "(", ")", "【", "】", "*", "[Laughter.]"]
 
@@ -56,8 +56,9 @@ pub const paged = Rules { headings: ["Page #", "#", "* Column #"] }
 
 pub const sample_rules: List<Rules> = [
   paged,
-  Rules { ..paged, brackets: many_brackets },
+  Rules { headings: paged.headings + ["Floods: * #", "Ann: a*"], brackets: many_brackets },
   Rules { ..paged, speakers: [:pattern("Q#"), :pattern("*: ")] },
+  Rules { speakers: [:name_and_colon, :pattern("A")], headings: ["Floods:*", "Ann: *"] },
   Rules { ignore: "|É%-", keep: "%’", keep_between_digits: ", " },
   Rules { ignore: "λ", keep: "-", keep_between_digits: "«’a" },
 ]

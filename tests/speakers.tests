@@ -1,7 +1,7 @@
 // Builds debates whose turns are known, so it doesn't rely on the plain version, which could share
 // a mistaken rule.
 
-import quotefold { Rules, Transcript }
+import quotefold { Label, Rules, Transcript }
 import random
 import ./awkward { any_excerpt, any_text, invisibles, line_ends }
 
@@ -60,4 +60,50 @@ test "a pattern that's copied from the record finds its lines, however they're l
   after_label = any_of([gap, "\n", "{gap}\r\n", "\u{200e}\n"], edit rng)
   text = "Yes\n{indent}Page 7{gap}\n{indent}Mr. LI.{after_label}No"
   expect_two_turns(text, rules, "Mr. LI.")
+}
+
+const title = "Floods 2 (A*B): Funding: Column 3"
+
+// Returns a pattern for the title's line. It has a star in place of `start..end`, and the rest is
+// spelled out.
+fn title_pattern(start: Size, end: Size) -> Text {
+  spelled_out(title[..start]) + "*" + spelled_out(title[end..]) + " of #"
+}
+
+fn spelled_out(text: Str) -> Text { text.replace("*", `\*`).replace("2", "#") }
+
+test "a heading outranks a name and colon just when its pattern has no star before its colon" {
+  text = "Ann: Yes\n{title} of 9{each("", " \u{200e}")}\nNo{" ".repeat(80)}"
+  for start in 0..=title.size {
+    for end in start..=title.size {
+      transcript = Transcript.new(text, Rules { headings: ["Page: #", title_pattern(start, end)] })
+      is_heading = title[..start].has(':')
+      expect transcript.find("yes no").size == Int(is_heading)
+      expect transcript.find("no").map(each => each.speaker else "nobody")
+        == [if is_heading { "Ann" } else { "Floods 2 (A*B)" }]
+    }
+  }
+}
+
+test "a label that the caller's pattern finds outranks every heading, whichever rule is first" {
+  speakers: List<Label> = each(
+    [:pattern("Floods:")],
+    [:pattern("Floods:"), :name_and_colon],
+    [:name_and_colon, :pattern("Floods:")],
+  )
+
+  headings: List<Text> = [each("Floods: No", "Floods:*", "*")]
+  transcript = Transcript.new("Floods: Yes\nFloods: No", Rules { speakers, headings })
+  expect transcript.find("no").map(each => each.speaker else "nobody") == ["Floods"]
+  expect transcript.find("yes no").is_empty()
+}
+
+test "a heading with a colon hides no other label, and ends no interruption" {
+  rules = Rules { headings: ["Floods: Funding", "Bob: See Column #"] }
+  expect_two_turns("Ann: Yes [oh\nFloods: Funding\noh]\nBob: No", rules, "Bob")
+}
+
+test "a label outranks brackets, even where an interruption wraps" {
+  transcript = Transcript.new("Ann: Yes [Hon.\nMembers: No!]")
+  expect transcript.find("no").map(each => each.speaker else "nobody") == ["Members"]
 }
