@@ -3,7 +3,6 @@
 ## Open questions about the spec
 - **What is a hyphen that isn't at the end of a line?** If it were squeezed out like other punctuation, "re-sign" would be treated just as a broken "resign" is. So it's kept, unless it's a dash.
 - **How is a change of speaker marked?** The spec doesn't say. It's taken to be a label at the start of a line, such as `Mr Speaker:`, and the caller's rules say what a label looks like. A label that they miss, or one in the middle of a line, is read as the previous speaker's words, and a match can run through it. The default misses real ones, such as `Minister of State at the Treasury:`. Allowing more small words would make `Look at Scotland:` a label. The alternative is to have no default, so that every caller gives patterns.
-- **What if a line in a heading or in brackets looks like a label?** The label wins, since otherwise a stray bracket could join two speakers' words. The cost is that `[Hon.` with `Members: “No!”]` on the next line starts a turn for "Members", unless the rules give patterns for the labels. A heading such as `Floods: Funding Column 3` starts one for "Floods". If headings won instead, `* Column #` would swallow `Bob: See Column 5`.
 - **Should all of a quotation be checked?** What it has in brackets is taken for an editor's, so "We will [not] resign" is confirmed by "We will resign". An inner line that fits a heading is skipped too. The alternative is to tell the caller what was skipped.
 - **Should a match be whole words?** The spec matches in the squeezed text, so it needn't be.
 

@@ -66,7 +66,11 @@ In a pattern, `*` is any text, `#` is a whole run of digits, a space is a whole 
 
 `:name_and_colon` is words with capitals and then a colon, as in `The Minister for Rivers (Ann Lee):`. Its brackets may hold anything, and it may have a few small words: of, for, the, and, to, on, hon, and particles such as de and van. It's only a guess, so **give patterns if you know your record's labels:**
 - A label that it misses is read as the previous speaker's words. It misses `Minister without Portfolio:`, `[10:32] Ann Lee:`, a label that wraps before a small word, and any script that has no capitals.
-- It takes a wrapped line of speech that starts `Government:` for a label, and also a page heading such as `Floods: Funding`.
+- It takes a wrapped line of speech that starts `Government:` for a label, and also a page heading such as `Floods: Funding`, unless you spell that out.
+
+A heading whose pattern has a colon, with no wildcard `*` before it, outranks `:name_and_colon`. So `"Floods: Funding Column #"` finds its lines, but `"*: * Column #"` leaves them to be read as labels. A label that your own pattern finds still wins.
+
+**Any label outranks brackets and all other headings,** so that a stray bracket can't join two speakers' words. If an interruption wraps as `[Hon.` and then `Members: No!]`, `:name_and_colon` starts a turn for "Members". Giving patterns for the labels avoids that.
 
 A hyphen after a letter at the end of a line is a broken word, which is found with or without the hyphen. Elsewhere a hyphen that touches a letter, a digit, a currency sign or % is kept, so "re-sign" isn't "resign", and -£5 isn't £5. Any other, or one that's doubled, is a dash, and is ignored.
 
@@ -105,7 +109,7 @@ The claims are on the calls in core/transcript.stet. They compare the fast code 
 - The folded text is the plain version's, given the labels, headings and brackets that were found.
 - `original_offset` gives the very byte that a folded byte came from.
 - A hyphen is a broken word just where it follows a letter and has only blanks after it on its line, not counting invisible characters. Within a line, a `-` between two ASCII letters is kept, unless the rules ignore it.
-- A line has a label just where your rules for speakers would find one in that line alone, and no match overlaps a label.
+- A line has a label just where your rules would find one in that line alone, and no match overlaps a label.
 - A match's span folds to the quotation. The two can differ only by hyphens that one has where the other has a broken word.
 - Wherever a stretch with no label in it folds to exactly the quotation, there's a match. More generally, the index and the division of the search lose nothing that comparing at every offset would find. Matches are in order, and none is repeated.
 - A match's text is the original's, and its speaker comes from the latest label before it. Its interruptions are just the headings and brackets that were found within its span, in order.
@@ -115,11 +119,11 @@ The claims are on the calls in core/transcript.stet. They compare the fast code 
 **Checked at run time:** that the offset given to `original_offset` is within the folded text. It panics if it isn't.
 
 **Only tested,** by examples and against the independent version in tests/plain.stet:
-- Whether one line reads as a label, which covers trimming the line, names and patterns, and how a speaker's name is trimmed from it.
+- Whether one line reads as a label, which covers trimming the line, names, patterns and which headings outrank a name, and how a speaker's name is trimmed from it.
 - Finding the headings and the brackets. It's only proved that they're in order, and of whole characters.
 - The rest of the rules for one character: what counts as a letter or as punctuation, how case is folded, and when a dash, or a mark in a number, is kept.
 - That a broken word *is* found with a hyphen. The proofs only say that no other hyphen is optional.
 
 The plain version could share a mistaken rule, so four files in tests/ do without it. They build records whose speakers, interruptions or amounts are known, or typeset one record in two ways.
 
-The proofs are about the source, and take the compiler's threads and vector instructions on trust. Two scripts check a real build on one core and on four. test/awkward.sh compares it with tests/plain.stet on megabytes of awkward transcripts under five sets of rules, and also without AVX-512. test/newsroom.sh checks the answers for the whole 128 MiB. slow/caller.sh, which is run by hand, checks what a program that adds the package is told and has to prove.
+The proofs are about the source, and take the compiler's threads and vector instructions on trust. Two scripts check a real build on one core and on four. test/awkward.sh compares it with tests/plain.stet on megabytes of awkward transcripts under six sets of rules, and also without AVX-512. test/newsroom.sh checks the answers for the whole 128 MiB. slow/caller.sh, which is run by hand, checks what a program that adds the package is told and has to prove.

@@ -39,8 +39,12 @@ spec fn passes_labels(sieve: Sieve, speakers: [LabelMatcher]) -> Bool {
 
 // Returns the size of the label that the line starts with, by the first rule that fits.
 pub spec fn Conventions.label_in(self, line: Str) -> Int? {
-  matcher = try @speakers.first_where(each => each.label_in(line) is not none)
+  matcher = try @speakers.first_where(each => @fits(each, line))
   matcher.label_in(line)
+}
+
+spec fn Conventions.fits(self, matcher: LabelMatcher, line: Str) -> Bool {
+  matcher.label_in(line) is not none and not (matcher is :name_and_colon and @is_title(line))
 }
 
 // The sieve hides no label.
@@ -117,14 +121,14 @@ pub fn Conventions.label_size(self, line: Str, edit known: names.Known) -> Size?
   claim terminates
 
   for done, matcher in @speakers {
-    invariant every i in 0..done { @speakers[i].label_in(line) is none }
+    invariant every i in 0..done { not @fits(@speakers[i], line) }
 
     size = match matcher {
       :name_and_colon => names.label_size(line, edit known)
       :pattern(pattern) => pattern.prefix_size(line)
     }
 
-    if size is not none { return size }
+    if size is not none and not (matcher is :name_and_colon and @is_title(line)) { return size }
   }
 
   none
@@ -134,9 +138,23 @@ pub fn Conventions.is_heading(self, line: Str) -> Bool {
   claim never panics
   claim terminates
 
-  // A pattern may name the invisible characters at the line's end, but it doesn't have to.
   seen = lines.without_final_invisibles(line)
-  @headings.any(
-    pattern => pattern.matches(line) or (seen.size < line.size and pattern.matches(seen))
-  )
+  @headings.any(pattern => matches_heading(pattern, line, seen))
+}
+
+// True for a heading such as "Floods: Funding", whose pattern spells it out up to its colon. That
+// outranks a guess at a name. A star before the colon could stand for any speaker, so it doesn't.
+fn Conventions.is_title(self, line: Str) -> Bool {
+  claim never panics
+  claim terminates
+
+  @headings.any(pattern => {
+    pattern.spells_out_colon
+      and matches_heading(pattern, line, lines.without_final_invisibles(line))
+  })
+}
+
+// A pattern may name the invisible characters at the line's end, but it doesn't have to.
+fn matches_heading(pattern: Pattern, line: Str, seen: Str) -> Bool {
+  pattern.matches(line) or (seen.size < line.size and pattern.matches(seen))
 }

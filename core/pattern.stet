@@ -12,6 +12,8 @@ pub type Pattern {
   parts: List<List<Token>>,
   // The longest literal after a star. Most lines lack it, and one vector search shows that.
   clue: Text,
+  // True if it has a colon with no star before it.
+  pub readonly spells_out_colon: Bool,
   source: ProofOnly<Text>,
 } where parts.size > 0
 
@@ -37,7 +39,8 @@ pub fn Pattern.new(source: Str) -> Pattern {
   if is_escaped { push_literal(edit tokens, '\\') }
   parts.push(tokens)
   clue = longest_literal(parts[1..])
-  Pattern { parts, clue, source: proof_only(source) }
+  spells_out_colon = parts[0].any(token => token is :literal(text) and text.has(':'))
+  Pattern { parts, clue, spells_out_colon, source: proof_only(source) }
 }
 
 spec fn has_literal(parts: [List<Token>], wanted: [u8]) -> Bool {

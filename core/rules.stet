@@ -7,7 +7,8 @@
 pub data Rules {
   // The labels that start a speaker's turn, at the start of a line. The first that fits is used.
   speakers: List<Label> = [:name_and_colon],
-  // Patterns for whole lines to skip, such as page headings and page numbers.
+  // Patterns for whole lines to skip, such as page headings and page numbers. A label outranks one,
+  // except that a pattern with a colon and no `*` before it outranks `:name_and_colon`.
   headings: List<Text> = [],
   // What encloses an interruption or an editor's note. It may nest, and run over several lines, but
   // it has to close within the speaker's turn. A bracket with no partner is an ordinary character.

@@ -126,7 +126,10 @@ fn roles_of(chars: [Char], rules: Rules, is_quotation: Bool) -> List<Role> {
     while start < end and is_invisible(chars[start]) { start += 1 }
     while start < end and chars[end - 1].is_space() { end -= 1 }
     line = chars[start..end]
-    label_sizes = rules.speakers.filter_map(label => label_size(label, line))
+    is_title =
+      rules.headings.any(heading => spells_out_colon(heading) and is_heading(heading, line))
+    speakers = rules.speakers.filter(label => label is :pattern(_) or not is_title)
+    label_sizes = speakers.filter_map(label => label_size(label, line))
     is_edge = is_quotation and (line_start == 0 or line_end == chars.size)
     if not is_quotation and label_sizes.first() is some(size) {
       roles[start..start + size].fill(:label(start))
@@ -167,6 +170,10 @@ fn seen_size(line: [Char]) -> Int { line.size - run_size(line.reversed(), is_inv
 fn is_heading(heading: Str, line: [Char]) -> Bool {
   ends(without_indent(unicode.trim(heading)), line, [0], none)
     .any(end => end == line.size or end == seen_size(line))
+}
+
+fn spells_out_colon(heading: Str) -> Bool {
+  heading.replace(`\\`, "").replace(`\*`, "").cut('*').0.has(':')
 }
 
 fn label_size(label: Label, line: [Char]) -> Int? {
