@@ -141,6 +141,10 @@ pub fn is_spacing_or_punctuation(c: Char) -> Bool {
 
 // Returns the bytes that a retained character folds to.
 pub spec fn folded_bytes(c: Char) -> [u8] {
+  claim 0 < result.size <= c.utf8_size() and is_utf8(result) and result[0] is not 0x80..=0xbf
+
+  proof utf8_push([], Int(fold(c)))
+
   if ligature_letters(c) is some(letters) { letters.bytes } else { utf8_of(Int(fold(c))) }
 }
 

@@ -118,7 +118,7 @@ pub proof fn stays_utf8(text: Str, rules: Rules, skipped: Layout, start: Size, e
     stays_utf8(text, rules, skipped, start, last)
     splits(fates, start, last, end)
     folds_char(text, rules, skipped, last, c)
-    utf8_push(text_of(fates, start, last), Int(characters.fold(c)))
+    utf8_join(text_of(fates, start, last), folded_bytes(c))
   }
 }
 
@@ -160,10 +160,18 @@ pub proof fn keeps_first(fates: [Fate], start: Int, end: Int, bytes: [u8]) {
   }
 }
 
-// A character's first byte is folded to a first byte, and its others to others.
+// A character's first byte is folded to a first byte, and it only keeps another after the one
+// before.
 pub proof fn keeps_its_place(text: Str, rules: Rules, skipped: Layout, at: Int) {
-  require text.size <= Size.max_items()
+  require text.size <= Size.max_items(), skipped.fits(text)
   claim if of(text, rules, skipped).get(at) is some(:folded(byte)) {
-    not skipped.skips(at) and (byte is 0x80..=0xbf) == is_continuation_byte(text, at)
+    not skipped.skips(at)
+      and if is_continuation_byte(text, at) {
+        is_retained(of(text, rules, skipped), at - 1)
+      } else {
+        byte is not 0x80..=0xbf
+      }
   }
+
+  if 0 <= at < text.size { utf8.spells(text, at) }
 }

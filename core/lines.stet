@@ -13,7 +13,50 @@ fn is_line_end(c: Char) -> Bool {
 }
 
 // True if this byte is part of a line end. A text reads as if it had one on each side.
-pub spec fn is_edge(text: [u8], at: Int) -> Bool { is_line_end(utf8.char_around(text, at)) }
+pub spec fn is_edge(text: [u8], at: Int) -> Bool {
+  opaque
+
+  claim if not 0 <= at < text.size { result }
+  claim if text.get(at) == ' ' { not result }
+
+  not 0 <= at < text.size or is_line_end(utf8.char_around(text, at))
+}
+
+// Returns the size of the line end whose bytes start here, or 0.
+spec fn end_size(text: [u8], at: Int) -> Int {
+  match (text.get(at), text.get(at + 1), text.get(at + 2)) {
+    (some('\n'..='\r'), _, _) => 1
+    (some(0xc2), some(0x85), _) => 2
+    (some(0xe2), some(0x80), some(0xa8 | 0xa9)) => 3
+    else => 0
+  }
+}
+
+// A line end can be told by its bytes.
+proof fn spells_end(text: [u8], at: Int) {
+  require is_utf8(text), 0 <= at < text.size
+  claim is_edge(text, at)
+    == (end_size(text, at) > 0 or end_size(text, at - 1) > 1 or end_size(text, at - 2) > 2)
+
+  utf8.spells(text, at)
+  if at > 0 { utf8.spells(text, at - 1) }
+  if at > 1 { utf8.spells(text, at - 2) }
+}
+
+// No line starts or ends inside a character, unless it's an empty one within a line end.
+pub proof fn keeps_chars_whole(text: [u8], at: Int) {
+  require is_utf8(text), 0 <= at <= text.size
+  claim text.is_boundary(at) or is_edge(text, at) == is_edge(text, at - 1)
+
+  if at < text.size { utf8.spells(text, at) }
+}
+
+pub proof fn cutting_keeps_edges(text: [u8], end: Int, at: Int) {
+  require is_utf8(text), text.is_boundary(end), at < end
+  claim is_edge(text[..end], at) == is_edge(text, at)
+
+  if at >= 0 { utf8.spells(text, at) }
+}
 
 // Returns the offset of the first byte in `from..to` that's part of a line end, or else `to`.
 pub simd fn find_end(text: Str, from: Size, to: Size) -> Size {
@@ -21,9 +64,16 @@ pub simd fn find_end(text: Str, from: Size, to: Size) -> Size {
   claim from <= result <= to and (result == to or is_edge(text, result))
   claim every at in from..result { not is_edge(text, at) }
 
+  prove every at in from..to { may_be_in_end(text[at]) or not is_edge(text, at) } by {
+    spells_end(text, at)
+  }
+
   var at = from
   while text.bytes[at..to].find_where(may_be_in_end) is some(distance) {
+    invariant from <= at <= to and every i in from..at { not is_edge(text, i) }
+
     at += distance
+    proof utf8.spells(text, at)
     (c, _) = text.bytes.decode_char(utf8.find_char_start(text, at)) else never
     if is_line_end(c) { return at }
     at += 1
@@ -41,10 +91,25 @@ inline fn may_be_in_end(byte: u8) -> Bool {
     | (byte | 1 == 0xa9)
 }
 
+// Returns the mask of the bytes from `at` on that belong to a line end which started before there.
+pub spec fn rest_of_end(text: [u8], at: Int) -> Int {
+  opaque
+
+  claim if text.is_boundary(at) { result == 0 }
+
+  if end_size(text, at - 1) == 3 { return 3 }
+  Int(end_size(text, at - 1) == 2 or end_size(text, at - 2) == 3)
+}
+
 // Returns the mask of the bytes in the block at `at` that are part of a line end. The rest of one
 // that runs on into the next block is carried there.
-pub inline fn mask_ends(text: Str, at: Size, edit carried: u64) -> u64 {
+internal inline fn mask_ends(text: Str, at: Size, edit carried: u64) -> u64 {
   require at + block_size + 2 <= text.size
+  proved require carried == rest_of_end(text, at)
+  claim carried == rest_of_end(text, at + 64)
+  claim every i in at..at + 64 { has_bit(result, i - at) == is_edge(text, i) } by {
+    spells_end(text, i)
+  }
 
   first = blocks.load(text, at)
   second = blocks.load(text, at + 1)
@@ -52,10 +117,32 @@ pub inline fn mask_ends(text: Str, at: Size, edit carried: u64) -> u64 {
   ones = masks.bitmask_x64(k => first[k] is '\n'..='\r')
   twos = masks.bitmask_x64(k => (first[k] == 0xc2) & (second[k] == 0x85))
   threes = masks.bitmask_x64(k => (first[k] == 0xe2) & (second[k] == 0x80) & (third[k] | 1 == 0xa9))
-  longer = twos | threes
-  ends = ones | longer | (longer <<% 1) | (threes <<% 2) | carried
-  carried = (longer >> 63) | (threes >> 62)
-  ends
+  prove every k in 0..64 {
+    has_bit(ones, k) == (end_size(text, at + k) == 1)
+      and has_bit(twos, k) == (end_size(text, at + k) == 2)
+      and has_bit(threes, k) == (end_size(text, at + k) == 3)
+  }
+
+  ones | cover(twos, threes, edit carried)
+}
+
+// Marks every byte of the characters of two and three bytes that start in these lanes.
+inline fn cover(twos: u64, threes: u64, edit carried: u64) -> u64 {
+  claim every k in 0..64 {
+    has_bit(result, k)
+      == (has_bit(twos, k)
+        or has_bit(twos, k - 1)
+        or has_bit(threes, k)
+        or has_bit(threes, k - 1)
+        or has_bit(threes, k - 2)
+        or has_bit(old carried, k))
+  }
+
+  claim carried
+    == if has_bit(threes, 63) { 3 } else { Int(has_bit(twos, 63) or has_bit(threes, 62)) }
+
+  starts = twos | threes
+  starts | (starts <<% 1) | (threes <<% 2) | replace(edit carried, (starts >> 63) | (threes >> 62))
 }
 
 // True if `start..end` is one whole line, without its end.

@@ -327,10 +327,14 @@ fn decide_by_rules(
 }
 
 // Folds the bytes of `c` where they stand, and returns how many of them are left.
-internal inline fn fold_in_place(edit bytes: [u8], c: Char) -> Size {
+pub inline fn fold_in_place(edit bytes: [u8], c: Char) -> Size {
   require bytes.size == c.utf8_size()
-  proved require every k, byte in utf8_of(Int(c)) { bytes[k] == byte.lower_ascii() }
-  claim result <= bytes.size and bytes[..result] == characters.folded_bytes(c)
+  claim result <= bytes.size and result == characters.folded_bytes(c).size
+
+  // Where a character runs on past its chunk, its last bytes aren't there, and don't matter.
+  claim every k, byte in characters.folded_bytes(c) {
+    if (old bytes)[k] == utf8_of(Int(c))[k].lower_ascii() { bytes[k] == byte }
+  }
 
   if characters.ligature_letters(c) is some(letters) {
     bytes[..letters.size].copy_from(letters)

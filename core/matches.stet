@@ -92,7 +92,8 @@ pub spec fn has_spoken_ends(span: Span, original: [u8], skipped: Layout) -> Bool
   span.is_in(original) and not skipped.skips(span.start) and not skipped.skips(span.end - 1)
 }
 
-// True if each span of the folded text leads back to spoken characters, in order.
+// True if the spans of the folded text lead back to spoken characters in order, apart from any that
+// split a ligature.
 pub spec fn can_locate(
   folded_spans: [Span],
   original: [u8],
@@ -100,10 +101,14 @@ pub spec fn can_locate(
   skipped: Layout,
 ) -> Bool {
   every j, folded in folded_spans {
-    located(folded, original, map) is some(span)
-      and has_spoken_ends(span, original, skipped)
+    folded.end <= map.size
+      and map.original_offset(folded.start) <= map.original_offset(folded.end - 1) < original.size
+      and (if located(folded, original, map) is some(span) {
+        has_spoken_ends(span, original, skipped)
+      })
       and every i in 0..j {
-        located(folded_spans[i], original, map) is some(earlier) and earlier.start < span.start
+        folded_spans[i].start < map.size
+          and map.original_offset(folded_spans[i].start) < map.original_offset(folded.start)
       }
   }
 }
@@ -212,6 +217,11 @@ simd fn describe_batch(
     start: starts[k],
     end: utf8.next_boundary(original, lasts[k] + 1),
   })
+
+  prove every k, span in spans {
+    located(folded_spans[k], original, map)
+      == if splits_ligature(starts[k], lasts[k], original, map) { none } else { some(span) }
+  }
 
   turns = spans.map(span => skipped.turn_of(span))
   insertions = spans.map(span => skipped.insertions_in(span))

@@ -40,11 +40,15 @@ pub proof fn locates(record: Folded, text: Str, rules: Rules, skipped: Layout, f
 
   require skipped.fits(text), record.follows(expected), folded.is_in(record.text)
 
-  claim located(folded, text, record.map) is some(span)
-    and has_spoken_ends(span, text, skipped)
-    and is_retained(expected, span.start)
-    and folded_offset(expected, span.start) == folded.start
-    and folded_offset(expected, span.end) == folded.end
+  claim record.map.original_offset(folded.start)
+    <= record.map.original_offset(folded.end - 1)
+    < text.size
+  claim if located(folded, text, record.map) is some(span) {
+    has_spoken_ends(span, text, skipped)
+      and is_retained(expected, span.start)
+      and folded_offset(expected, span.start) == folded.start
+      and folded_offset(expected, span.end) == folded.end
+  }
 
   start = record.map.original_offset(folded.start)
   last = record.map.original_offset(folded.end - 1)
@@ -54,16 +58,15 @@ pub proof fn locates(record: Folded, text: Str, rules: Rules, skipped: Layout, f
   fates.keeps_its_place(text, rules, skipped, start)
   keeps_order(record, expected, folded.start, last + 1)
   utf8.whole_char_around(text, last)
-  prove start <= last < end <= text.size and text.is_boundary(start) and text.is_boundary(end)
+  prove start <= last < end <= text.size and text.is_boundary(end)
 
-  // The next folded byte starts a character, so it doesn't come from the rest of the last one.
-  is_part(expected, last + 1, end)
-  if folded.end < record.text.size {
-    next = record.map.original_offset(folded.end)
-    maps_back(record, expected, folded.end, next)
-    fates.keeps_its_place(text, rules, skipped, next)
-    keeps_order(record, expected, folded.end, last + 1)
-    keeps_order(record, expected, folded.end, end)
+  // Unless the span splits a ligature, nothing is retained of the rest of its last character.
+  if located(folded, text, record.map) is not none {
+    fates.keeps_its_place(text, rules, skipped, last)
+    fates.keeps_its_place(text, rules, skipped, last + 2)
+    fates.keeps_its_place(text, rules, skipped, last + 3)
+    fates.keeps_first(expected, last + 1, end, [])
+    is_part(expected, last + 1, end)
   }
 }
 
@@ -82,11 +85,15 @@ pub proof fn locates_all(
   require skipped.fits(text), record.follows(expected), are_occurrences(record, quotation, spans)
 
   claim every folded in spans {
-    located(folded, text, record.map) is some(span)
-      and has_spoken_ends(span, text, skipped)
-      and is_retained(expected, span.start)
-      and folded_offset(expected, span.start) == folded.start
-      and folded_offset(expected, span.end) == folded.end
+    record.map.original_offset(folded.start)
+        <= record.map.original_offset(folded.end - 1)
+        < text.size
+      and if located(folded, text, record.map) is some(span) {
+        has_spoken_ends(span, text, skipped)
+          and is_retained(expected, span.start)
+          and folded_offset(expected, span.start) == folded.start
+          and folded_offset(expected, span.end) == folded.end
+      }
   } by {
     locates(record, text, rules, skipped, folded)
   }
@@ -139,4 +146,13 @@ pub proof fn finds_within(
   locates(record, text, rules, skipped, Span { start, end })
   keeps_order(record, expected, start, said.start)
   keeps_order(record, expected, end - 1, said.end)
+
+  // The span has all that's retained of whole characters, so it splits no ligature.
+  first = record.map.original_offset(start)
+  last = record.map.original_offset(end - 1)
+  maps_back(record, expected, start, first)
+  maps_back(record, expected, end - 1, last)
+  fates.keeps_its_place(text, rules, skipped, first)
+  if first > said.start { is_part(expected, said.start, first - 1) }
+  if last + 1 < said.end { is_part(expected, last + 2, said.end) }
 }

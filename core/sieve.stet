@@ -103,7 +103,9 @@ pub spec fn are_lines_in(text: [u8], found: [Span], start: Int, end: Int) -> Boo
 // Sifts some lines from `start`, which has to start one. Adds those that pass to `passed`, with
 // perhaps a few others, but no empty ones. Returns where the next line starts, or the text's size.
 internal simd fn Sieve.sift(self, text: Str, start: Size, edit passed: List<Span>) -> Size {
-  proved require start < text.size, is_edge(text, start - 1), passed.is_empty()
+  proved require start < text.size, text.is_boundary(start), is_edge(text, start - 1)
+  proved require passed.is_empty()
+  claim text.is_boundary(result)
   claim start < result <= text.size and (result == text.size or is_edge(text, result - 1))
   claim are_lines_in(text, passed, start, result)
   claim every line: Span {
@@ -124,6 +126,7 @@ internal simd fn Sieve.sift(self, text: Str, start: Size, edit passed: List<Span
     // The two carries say what the line has had before this block.
     invariant starts_line == Int(is_in_indent(text, at))
       and is_passing == Int(@has_hit_before(text, at))
+    invariant cut_end == lines.rest_of_end(text, at)
 
     text.bytes.prefetch(at + blocks.prefetch_distance)
     ends = lines.mask_ends(text, at, edit cut_end)
@@ -145,7 +148,16 @@ internal simd fn Sieve.sift(self, text: Str, start: Size, edit passed: List<Span
   }
 
   // The last block may have stopped partway through a line end.
-  if line_start >= start + stretch { return utf8.next_boundary(text, line_start) }
+  if line_start >= start + stretch {
+    next = utf8.next_boundary(text, line_start)
+    prove every i in line_start..next { is_edge(text, i) and not @has_hit_before(text, i) } by {
+      lines.keeps_chars_whole(text, line_start)
+      lines.keeps_chars_whole(text, i - 1)
+      lines.keeps_chars_whole(text, i)
+    }
+
+    return next
+  }
 
   // Too little is left to fill a block.
   while line_start < text.size {

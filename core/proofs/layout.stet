@@ -49,7 +49,7 @@ spec fn are_open(
 
 // True if this is the start of a line, or the end of the text.
 spec fn is_cut(text: [u8], at: Int) -> Bool {
-  at == text.size or (0 <= at < text.size and lines.is_edge(text, at - 1))
+  at == text.size or (text.is_boundary(at) and lines.is_edge(text, at - 1))
 }
 
 spec fn has_labels(
