@@ -172,6 +172,4 @@ pub proof fn keeps_its_place(text: Str, rules: Rules, skipped: Layout, at: Int) 
         byte is not 0x80..=0xbf
       }
   }
-
-  if 0 <= at < text.size { utf8.spells(text, at) }
 }

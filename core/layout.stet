@@ -202,13 +202,8 @@ fn find_label_line(text: Str, from: Size, to: Size, conventions: Conventions) ->
   while end < to {
     start = utf8.next_boundary(text, end + 1)
     if start > to { break }
-    proof {
-      lines.keeps_chars_whole(text, end + 1)
-      lines.keeps_chars_whole(text, start - 1)
-    }
-
+    proof lines.keeps_chars_whole(text, end + 1)
     end = lines.find_end(text, start, text.size)
-    proof lines.keeps_chars_whole(text, end)
     whole = text[start..end]
     line = lines.visible(whole)
     if conventions.label_size(line, edit known) is not none and whole.trim().starts_with(line) {
@@ -281,15 +276,10 @@ inline fn sift(
     }
   }
 
-  claim every line in passed { line.is_in(text) } by {
-    lines.keeps_chars_whole(text, line.start)
-    lines.keeps_chars_whole(text, line.end)
-  }
+  claim every line in passed { line.is_in(text) } by { lines.keeps_chars_whole(text, line.start) }
 
   prove every at in -1..end {
     lines.is_edge(text.bytes[..end], at) == lines.is_edge(text, at)
-  } by {
-    lines.cutting_keeps_edges(text, end, at)
   }
 
   conventions.sieve.sift(text[..end], start, edit passed)

@@ -39,23 +39,12 @@ proof fn spells_end(text: [u8], at: Int) {
     == (end_size(text, at) > 0 or end_size(text, at - 1) > 1 or end_size(text, at - 2) > 2)
 
   utf8.spells(text, at)
-  if at > 0 { utf8.spells(text, at - 1) }
-  if at > 1 { utf8.spells(text, at - 2) }
 }
 
 // No line starts or ends inside a character, unless it's an empty one within a line end.
 pub proof fn keeps_chars_whole(text: [u8], at: Int) {
   require is_utf8(text), 0 <= at <= text.size
   claim text.is_boundary(at) or is_edge(text, at) == is_edge(text, at - 1)
-
-  if at < text.size { utf8.spells(text, at) }
-}
-
-pub proof fn cutting_keeps_edges(text: [u8], end: Int, at: Int) {
-  require is_utf8(text), text.is_boundary(end), at < end
-  claim is_edge(text[..end], at) == is_edge(text, at)
-
-  if at >= 0 { utf8.spells(text, at) }
 }
 
 // Returns the offset of the first byte in `from..to` that's part of a line end, or else `to`.

@@ -126,6 +126,8 @@ internal simd fn Sieve.sift(self, text: Str, start: Size, edit passed: List<Span
     // The two carries say what the line has had before this block.
     invariant starts_line == Int(is_in_indent(text, at))
       and is_passing == Int(@has_hit_before(text, at))
+
+    // The third has the rest of a line end that the last block cut.
     invariant cut_end == lines.rest_of_end(text, at)
 
     text.bytes.prefetch(at + blocks.prefetch_distance)
@@ -152,8 +154,6 @@ internal simd fn Sieve.sift(self, text: Str, start: Size, edit passed: List<Span
     next = utf8.next_boundary(text, line_start)
     prove every i in line_start..next { is_edge(text, i) and not @has_hit_before(text, i) } by {
       lines.keeps_chars_whole(text, line_start)
-      lines.keeps_chars_whole(text, i - 1)
-      lines.keeps_chars_whole(text, i)
     }
 
     return next
