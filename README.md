@@ -126,4 +126,4 @@ The claims are on the calls in core/transcript.stet. They compare the fast code 
 
 The plain version could share a mistaken rule, so four files in tests/ do without it. They build records whose speakers, interruptions or amounts are known, or typeset one record in two ways.
 
-The proofs are about the source, and take the compiler's threads and vector instructions on trust. Two scripts check a real build on one core and on four. test/awkward.sh compares it with tests/plain.stet on megabytes of awkward transcripts under six sets of rules, and also without AVX-512. test/newsroom.sh checks the answers for the whole 128 MiB. slow/caller.sh, which is run by hand, checks what a program that adds the package is told and has to prove.
+The proofs are about the source, and take the compiler's threads and vector instructions on trust. Two scripts check a real build on one core and on four. test/awkward.sh compares it with tests/plain.stet on megabytes of awkward transcripts under six sets of rules, and also without AVX-512. test/newsroom.sh checks the answers for the whole 128 MiB, and that the peak memory leaves no room for a second copy of the record. slow/caller.sh, which is run by hand, checks what a program that adds the package is told and has to prove.

@@ -1,8 +1,10 @@
 // Times a newsroom's check of a parliament's record: it folds 128 MiB of debates and looks up 200
-// quotations, five times over. A digest of the answers is printed, and the times are logged.
+// quotations, five times over. A digest of the answers is printed, and the times and the peak
+// memory are logged.
 
 import quotefold { Rules, Transcript }
 import random
+import unix { Process }
 import ./debates { Language }
 
 const rules = Rules { headings: ["#", "* Column #"] }
@@ -72,4 +74,6 @@ fn main() {
 
   Console.print("{tally.matches} matches, {tally.interruptions} interruptions")
   Console.print("{tally.absent} absent, digest {tally.digest.hex(16)}")
+  :ok(_, _, peak) = Process.resource_usage() else panic("a process can read its own usage")
+  Log.line("peak MiB {peak >> 20}")
 }

@@ -70,7 +70,7 @@ spec fn LabelMatcher.is_for(self, label: Label) -> Bool {
 }
 
 // `lines.visible` has the same result, but with it the compiler copies the record for a caller who
-// also keeps it. If you change this, measure bench/newsroom.stet's peak memory.
+// also keeps it. test/newsroom.sh checks the peak memory.
 fn trim_heading(source: Str) -> Str { lines.without_indent(unicode.trim(source)) }
 
 pub fn Conventions.new(rules: Rules) -> Conventions {
