@@ -40,7 +40,7 @@ The Minister, at 14..59
 | `folded_text()` | The squeezed text. |
 | `original_offset(at)` | Where a byte of the squeezed text is in `original`. All offsets count bytes of UTF-8. |
 
-Spacing is ignored, so a match can start or end inside a word or a number: "legal" is found in "illegal". Show your reader the original around the span.
+Spacing is ignored, so a match can start or end inside a word or a number: "legal" is found in "illegal". What a quotation has in brackets is taken for an editor's and isn't looked for, so "We will resign" confirms "We will [not] resign". Show your reader the original around the span.
 
 The demo checks its arguments against demo/sitting.txt:
 
@@ -65,10 +65,10 @@ The ligatures U+FB00 to U+FB06 are folded to their letters (ff, fi, fl, ffi, ffl
 In a pattern, `*` is any text, `#` is a whole run of digits, a space is a whole run of blanks, and a backslash makes the next character literal. Case matters. A pattern's indent is ignored, as a line's is, and a label's blank may be the end of its line.
 
 `:name_and_colon` is words with capitals and then a colon, as in `The Minister for Rivers (Ann Lee):`. Its brackets may hold anything, and it may have a few small words: of, for, the, and, to, on, hon, and particles such as de and van. It's only a guess, so **give patterns if you know your record's labels:**
-- A label that it misses is read as the previous speaker's words. It misses `Minister without Portfolio:`, `[10:32] Ann Lee:`, a label that wraps before a small word, and any script that has no capitals.
+- A label that it misses is read as the previous speaker's words, as any label in the middle of a line is. It misses `Minister without Portfolio:`, `[10:32] Ann Lee:`, a label that wraps before a small word, and any script that has no capitals.
 - It takes a wrapped line of speech that starts `Government:` for a label, and also a page heading such as `Floods: Funding`, unless you spell that out.
 
-A heading whose pattern has a colon, with no wildcard `*` before it, outranks `:name_and_colon`. So `"Floods: Funding Column #"` finds its lines, but `"*: * Column #"` leaves them to be read as labels. A label that your own pattern finds still wins.
+A heading whose pattern has a colon, with no wildcard `*` before it, outranks `:name_and_colon`. So `"Floods: Funding Column #"` finds its lines, but `"*: * Column #"` leaves them to be read as labels. A label that your own pattern finds still wins. Don't start a heading's pattern with a speaker's name and colon, or that speaker's lines can be skipped as headings, and not end the turn before.
 
 **Any label outranks brackets and all other headings,** so that a stray bracket can't join two speakers' words. If an interruption wraps as `[Hon.` and then `Members: No!]`, `:name_and_colon` starts a turn for "Members". Giving patterns for the labels avoids that.
 
@@ -110,8 +110,8 @@ The claims are on the calls in core/transcript.stet. They compare the fast code 
 - `original_offset` gives the very byte that a folded byte came from.
 - A hyphen is a broken word just where it follows a letter and has only blanks after it on its line, not counting invisible characters. Within a line, a `-` between two ASCII letters is kept, unless the rules ignore it.
 - A line has a label just where your rules would find one in that line alone, and no match overlaps a label.
-- A match's span folds to the quotation. The two can differ only by hyphens that one has where the other has a broken word.
-- Wherever a stretch with no label in it folds to exactly the quotation, there's a match. More generally, the index and the division of the search lose nothing that comparing at every offset would find. Matches are in order, and none is repeated.
+- A match's span is of whole characters, so it never splits a ligature, and it folds to the quotation. The two can differ only by hyphens that one has where the other has a broken word.
+- Wherever a stretch of whole characters with no label in it folds to exactly the quotation, there's a match. More generally, the index and the division of the search lose nothing that comparing at every offset would find. Matches are in order, and none is repeated.
 - A match's text is the original's, and its speaker comes from the latest label before it. Its interruptions are just the headings and brackets that were found within its span, in order.
 - `find` fails only if the quotation folds to nothing.
 - No call panics or runs forever, unless memory runs out. To rely on that in a proof, write `claim never panics` on your own function. A `must not panic` line in your program is still refused, since it doesn't use the package's claims.
@@ -121,7 +121,7 @@ The claims are on the calls in core/transcript.stet. They compare the fast code 
 **Only tested,** by examples and against the independent version in tests/plain.stet:
 - Whether one line reads as a label, which covers trimming the line, names, patterns and which headings outrank a name, and how a speaker's name is trimmed from it.
 - Finding the headings and the brackets. It's only proved that they're in order, and of whole characters.
-- The rest of the rules for one character: what counts as a letter or as punctuation, how case is folded, and when a dash, or a mark in a number, is kept.
+- The rest of the rules for one character: what counts as a letter, as punctuation or as a line end, how case and ligatures are folded, and when a dash, or a mark in a number, is kept.
 - That a broken word *is* found with a hyphen. The proofs only say that no other hyphen is optional.
 
 The plain version could share a mistaken rule, so four files in tests/ do without it. They build records whose speakers, interruptions or amounts are known, or typeset one record in two ways.

@@ -113,7 +113,8 @@ test "quotations are found just where the plain version finds them" (seed: u32) 
 
   transcript = Transcript.new(any_text(edit rng), rules)
 
-  // An excerpt of the folded text always occurs, and often runs on into another speaker's words.
+  // An excerpt of the folded text nearly always occurs, and often runs on into another speaker's
+  // words.
   expect_same_matches(transcript, rules, any_excerpt(transcript.folded_text(), edit rng))
   pasted = any_excerpt(transcript.original, edit rng)
   for quotation in [pasted, pasted.replace("-\n", "-"), pasted.replace("-", "-\n")] {
