@@ -50,7 +50,8 @@ pub proof fn keeps_chars_whole(text: [u8], at: Int) {
 // Returns the offset of the first byte in `from..to` that's part of a line end, or else `to`.
 pub simd fn find_end(text: Str, from: Size, to: Size) -> Size {
   require from <= to <= text.size
-  claim from <= result <= to and (result == to or is_edge(text, result))
+  claim from <= result <= to
+  claim result == to or is_edge(text, result)
   claim every at in from..result { not is_edge(text, at) }
 
   prove every at in from..to { may_be_in_end(text[at]) or not is_edge(text, at) } by {
