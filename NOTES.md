@@ -1,17 +1,18 @@
 # Notes
 
 ## Open questions about the spec
-- **Should a dash before a leading point be a minus sign?** It touches no digit, so it's ignored, and `–.5%` and `-.5%` both confirm ".5%". Only U+2212 is kept there. The alternative is to keep a dash that touches a point which is kept.
-- **Should a sign count if the line wraps after it?** It doesn't, so `growth of –` with `5%` on the next line confirms "growth of 5%", as it does with a hyphen. Nothing tells it from a dash in a sentence.
-- **Should a sentence's en dash be optional beside a figure?** It's kept, so "in 1990–and" denies "in 1990 – and" and "in 1990—and". Nothing tells it from a range's.
+- **Should a hyphen at the edge of a word be optional in a check?** It's kept, so it's part of the word. `going to- [Interruption.]` denies "going to", and `pre-` with `and post-war` on the next line denies "pre- and post-war", since a broken word is one word. `find` confirms both.
 
 ## Rules that must always hold
 1. Every retained byte maps back to its exact offset in the original.
 2. The folded text is the same as a plain, character by character version's.
-3. A match never runs from one speaker's words into another's, however the lines end.
+3. A match or a passage never runs from one speaker's words into another's, however the lines end, and even across an edit.
 4. A hyphen is treated as a broken word only at the end of a line.
 5. A quotation is found wherever one speaker said it, and nowhere else.
-6. A match lists every interruption and page heading that was skipped inside it.
+6. A match or a passage lists every interruption and page heading that was skipped inside it.
+7. A passage's words are exactly the quotation's, whole and in order, plus those that it reports as omitted.
+8. A check gives every passage that contains no shorter one, and what it gives for a quotation that isn't found can't be taken for a confirmation.
+9. Many places for each part of a quotation don't make a check quadratic.
 
 ## Other rules
 - An invisible character is one of Unicode's format characters, such as a soft hyphen or a direction mark. The rules look past them, except that a pattern sees those inside a line. A variation selector isn't one, and is kept.
@@ -27,3 +28,10 @@
 - Case is folded by Unicode's simple folding, so ß isn't ss. Accents count. ⱥ and ⱦ fold to their capitals, which are shorter.
 - A character that folds to fewer bytes maps to its first bytes in the original. A span always covers whole characters.
 - `ignore`, `keep` and `keep_between_digits` name characters as they're written, before folding. A digit is 0 to 9.
+- A hyphen or an en dash directly before a kept point and its digit touches that digit, so -.5% isn't .5%. A doubled hyphen is still a dash.
+- A hyphen that ends a quotation is a broken word, so a check confirms "going to-" from both `going to-` and `going to`.
+- A minus sign (U+2212) that ends its line doesn't join the words around it, as a hyphen or an en dash does.
+- The single letter of "[W]e" is one character, in any of the rules' brackets, and may be in the middle of a word. Any other bracket is an edit, as in "[a][b]" and "[I] will".
+- A heading that's pasted into a quotation isn't an edit, and nor is anything in it.
+- An edit's text runs from its first mark to its last, so in "will. . . . act" it has all four stops.
+- The passages of a quotation's opening words have the edits before those words' end, and not one that follows them.
