@@ -78,6 +78,12 @@ Two marks needn't be between digits, as long as `keep_between_digits` has them:
 - An en dash that touches a digit, a currency sign or % is kept, so –5% isn't 5%. It folds to `-`, and is never a broken word.
 - A full stop directly before a digit is kept, so .5% isn't 5%, unless it follows a letter or another full stop, as in "No.10" and "days...6".
 
+A hyphen or an en dash directly before such a point counts as touching a digit, so -.5% isn't .5%.
+
+Two limits follow from these rules:
+- A sign is lost if the line wraps after it, so `growth of –` with `5%` on the next line confirms "growth of 5%", as it does with a hyphen. Nothing tells it from a dash in a sentence.
+- A sentence's en dash is kept beside a figure, so "in 1990–and" denies "in 1990 – and" and "in 1990—and". Nothing tells it from a range's.
+
 ## Speed
 
 `Transcript.new` and `find` use every idle core, and give the same answers on any number of them. Set `STET_CORES` to limit that. Inside a server's request they use one.

@@ -21,7 +21,8 @@ spec fn is_between_letters(text: [u8], at: Int) -> Bool {
 }
 
 pub spec fn is_in_number(text: [u8], at: Int, c: Char) -> Bool {
-  fits_in_number(seen_before(text, at), c, seen_from(text, at + c.utf8_size()))
+  after = seen_from(text, at + c.utf8_size())
+  fits_in_number(seen_before(text, at), c, after) or (c == '–' and after == '.')
 }
 
 // Decides about `c`, which is the character at this offset.
@@ -57,7 +58,7 @@ pub fn treatment(text: Str, at: Size, c: Char, rules: Rules) -> Treatment {
   if not is_ignored(c, rules) { return :retained }
   if rules.ignore.chars.has(c) { return :ignored }
   is_kept = if is_hyphen(c) {
-    is_attached(text, at, end)
+    is_attached(text, at, end, rules)
   } else {
     is_number_mark(text, at, c, rules)
   }
@@ -72,10 +73,21 @@ pub fn treatment(text: Str, at: Size, c: Char, rules: Rules) -> Treatment {
 
 // True if the hyphen in `at..end` is part of a word or a number, as in re-sign and -5. One that
 // stands alone or is doubled is a dash, which is ordinary punctuation.
-fn is_attached(text: Str, at: Size, end: Size) -> Bool {
+fn is_attached(text: Str, at: Size, end: Size, rules: Rules) -> Bool {
   before = neighbors.before(text, at)
   after = neighbors.after(text, end)
-  (is_in_word(before) or is_in_word(after)) and not is_hyphen(before) and not is_hyphen(after)
+  (is_in_word(before) or is_in_word(after) or (after == '.' and starts_number(text, end, rules)))
+    and not is_hyphen(before)
+    and not is_hyphen(after)
+}
+
+// True if the point that follows a dash, which ends here, is kept and has a digit after it.
+fn starts_number(text: Str, dash_end: Size, rules: Rules) -> Bool {
+  point = neighbors.skip_formats(text, dash_end)
+  point < text.size
+    and neighbors.after(text, point + 1).is_digit()
+    and not rules.ignore.chars.has('.')
+    and (rules.keep_between_digits.chars.has('.') or rules.keep.chars.has('.'))
 }
 
 // True for a point in a number, or another mark that the rules keep there.
@@ -85,10 +97,15 @@ fn is_number_mark(text: Str, at: Size, c: Char, rules: Rules) -> Bool {
     rules.keep_between_digits.chars.has(c) and is_in_number(text, at, c)
   }
 
+  if not rules.keep_between_digits.chars.has(c) { return false }
+
   // If each of a run of format characters looked past the others, that would take quadratic time.
-  rules.keep_between_digits.chars.has(c)
-    and (not is_format(c) or text.get(at - 1) is some('0'..='9'))
-    and fits_in_number(neighbors.before(text, at), c, neighbors.after(text, at + c.utf8_size()))
+  if is_format(c) and text.get(at - 1) is not some('0'..='9') { return false }
+
+  end = at + c.utf8_size()
+  after = neighbors.after(text, end)
+  fits_in_number(neighbors.before(text, at), c, after)
+    or (c == '–' and after == '.' and starts_number(text, end, rules))
 }
 
 // An en dash may be a minus sign, or in a range that wraps. A point may start a number, as in .5,

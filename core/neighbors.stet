@@ -69,6 +69,17 @@ pub fn after(text: Str, start: Size) -> Char {
   '\n'
 }
 
+// Returns the offset of that character, or of the text's end.
+pub fn skip_formats(text: Str, start: Size) -> Size {
+  claim result >= start
+  claim never panics
+  claim terminates
+
+  var at = start
+  while text.bytes.decode_char(at) is some((c, width)) and is_format(c) { at += width }
+  at
+}
+
 fn char_before(text: Str, at: Size) -> Char {
   claim if text.is_boundary(at) { result == char_around(text, at - 1) }
 

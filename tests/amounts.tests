@@ -22,7 +22,7 @@ fn is_found(said: Str, quoted: Str) -> Bool {
 
 test "an amount's minus sign is always checked" {
   minus = each("-", "\u{2010}", "\u{2212}", "–")
-  for amount in amounts() {
+  for amount in amounts() + amounts(".5") {
     expect is_found("{minus}{amount}", "-{amount}")
     expect not is_found("{minus}{amount}", amount)
     expect not is_found(amount, "{minus}{amount}")
@@ -56,6 +56,9 @@ const readings: List<(Text, Text)> = [
   ("5€–\n", "5€-"),
   (" .5", ".5"),
   ("£.5", "£.5"),
+  (" -. 5", "5"),
+  (" –...5", "5"),
+  (" --.5", ".5"),
   ("No.5", "no5"),
   ("É.5", "é5"),
   (" ..5", "5"),
@@ -64,8 +67,10 @@ const readings: List<(Text, Text)> = [
   ("a–\nb", "ab"),
 ]
 
+const signed_points: List<(Text, Text)> = [(" -.5", "-.5"), (" –.5", "-.5"), ("(\u{2011}.5", "-.5")]
+
 test "a figure reads the same wherever a block cuts it, whatever invisible characters it has" {
-  for (typed, folded) in readings {
+  for (typed, folded) in readings + signed_points {
     for gap in [""] + invisibles {
       spread = typed.char_list().map(c => "{c}").join(gap)
       for padding in 52..=64 {
@@ -86,6 +91,18 @@ test "a figure only has the marks that the rules keep, and don't ignore" {
   for (typed, folded) in readings {
     expect Transcript.new(typed, rules).folded_text() == folded.replace(lost, "")
   }
+}
+
+test "a dash before a point is only kept if the point is, and the rules keep the dash" {
+  (rules, folded) = each(
+    (Rules { keep_between_digits: "." }, "-.5.5"),
+    (Rules { keep_between_digits: "–" }, "55"),
+    (Rules { keep_between_digits: "–", keep: "." }, "-.5-.5"),
+    (Rules { ignore: "." }, "55"),
+    (Rules { ignore: "-–" }, ".5.5"),
+  )
+
+  expect Transcript.new("-.5 –.5", rules).folded_text() == folded
 }
 
 test "an en dash is never a broken word" {

@@ -31,7 +31,19 @@ pub const line_ends = "\n\u{b}\u{c}\r\u{85}\u{2028}\u{2029}"
 const spaces: List<Text> =
   [" ", " ", " ", "\t", "\u{a0}", "\n", "\n", "\r\n"] + line_ends.char_list().map(c => "{c}")
 
-const hyphens: List<Text> = ["-", "-", "-\n", "-\n", "- \r\n", "\u{2010}", "–", "\u{2212}"]
+const hyphens: List<Text> = [
+  "-",
+  "-",
+  "-\n",
+  "-\n",
+  "- \r\n",
+  "\u{2010}",
+  "–",
+  "\u{2212}",
+  "-.",
+  "–.",
+]
+
 const headings: List<Text> = ["\nPage 7\n", "\nFloods: Page 7\n", "\u{c} 12 May  Column 3 \r\n"]
 const labels: List<Text> = ["\nAnn: ", "\n Mr de Bo (Ayr):", "\nQ1"]
 const brackets: List<Text> = ["[", "]", "(", ")", "【", "】", "*", "[Laughter.]"]

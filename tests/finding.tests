@@ -169,6 +169,13 @@ test "an en dash or a point before a figure is part of it" {
   expect spans(transcript, "a rise of .5%") == [(27, 40)]
 }
 
+test "a dash before a leading point is a minus sign" {
+  transcript = Transcript.new("Ann: growth of -.5%, then –.5%")
+  expect transcript.folded_text() == "growthof-.5%then-.5%"
+  expect spans(transcript, each("growth of .5%", "then .5%")) == []
+  expect spans(transcript, "growth of –.5%") == [(5, 19)]
+}
+
 test "an en dash after a figure is kept, even at the end of a line" {
   transcript = Transcript.new("Ann: 10–\n15 days, 5%–10%")
   expect spans(transcript, "1015 days") == []

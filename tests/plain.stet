@@ -264,27 +264,35 @@ fn breaks_word(chars: [Char], at: Int) -> Bool {
   rest[..run_size(rest, c => not is_in(c, line_ends))].all(is_invisible)
 }
 
+// allow(may-not-terminate): each call is about a later character.
 fn is_kept(chars: [Char], at: Int, rules: Rules) -> Bool {
   c = chars[at]
   beside = seen_beside(chars, at)
   if is_in(c, rules.ignore) { return false }
   if is_in(c, rules.keep) { return true }
+  is_before_point = beside[1] == '.' and is_kept_leading_point(chars, at + 1, rules)
   if is_in(c, rules.keep_between_digits) and beside.all(each => each.is_digit()) {
     // Of a run of format characters, only the first can be kept.
     return not is_format(c) or chars[at - 1].is_digit()
   }
 
   if is_in(c, rules.keep_between_digits) {
-    if c == '–' and beside.any(is_in_amount) { return true }
+    if c == '–' and (beside.any(is_in_amount) or is_before_point) { return true }
     if c == '.' and beside[1].is_digit() { return not is_letter(beside[0]) and beside[0] != '.' }
   }
 
   if is_in(c, hyphens) {
     if beside.any(each => is_in(each, hyphens)) { return false }
-    return beside.any(each => is_letter(each) or is_in_amount(each))
+    return is_before_point or beside.any(each => is_letter(each) or is_in_amount(each))
   }
 
   not ["P", "Z", "Cc", "Cf"].any(prefix => unicode.category(c).label.starts_with(prefix))
+}
+
+// True if the next character to be seen is a point that's kept, with a digit after it.
+fn is_kept_leading_point(chars: [Char], from: Int, rules: Rules) -> Bool {
+  at = from + run_size(chars[from..], is_format)
+  seen_beside(chars, at)[1].is_digit() and is_kept(chars, at, rules)
 }
 
 fn lower(c: Char) -> Text {
