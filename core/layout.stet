@@ -23,14 +23,23 @@ pub spec fn Span.is_in(self, text: [u8]) -> Bool {
 pub type InsertionKind = heading | bracketed
 pub data Insertion { kind: InsertionKind, span: Span }
 
-pub type Layout { pub readonly labels: List<Span>, pub readonly insertions: List<Insertion> }
+pub type Layout {
+  pub readonly labels: List<Span>,
+  pub readonly insertions: List<Insertion>,
+  // Every heading, even one that's inside brackets and so isn't an insertion of its own.
+  pub readonly headings: List<Span>,
+}
   claim every i in 1..@labels.size { @labels[i - 1].end <= @labels[i].start }
   claim every i in 1..@insertions.size { @insertions[i - 1].span.end <= @insertions[i].span.start }
+  claim every j, later in @headings {
+    every i in 0..j { @headings[i].end <= later.start }
+  }
 
-// True if each label and insertion is of whole characters of the text.
+// True if each label, insertion and heading is of whole characters of the text.
 pub spec fn Layout.fits(self, text: [u8]) -> Bool {
   (every label in @labels { label.is_in(text) })
-    and every each in @insertions { each.span.is_in(text) }
+    and (every each in @insertions { each.span.is_in(text) })
+    and every heading in @headings { heading.is_in(text) }
 }
 
 // True if this byte is in a label or an insertion.
@@ -68,6 +77,13 @@ pub fn Layout.insertions_in(self, span: Span) -> [Insertion] {
   proof is_in_order(self)
   later = @insertions[@insertions.partition_point(each => each.span.start < span.start)..]
   later[..later.find_where(each => each.span.start >= span.end) else later.size]
+}
+
+// Returns the latest heading that ends by this offset.
+pub fn Layout.heading_before(self, at: Size) -> Span? {
+  claim result == @headings.last_where(heading => heading.end <= at)
+
+  @headings.get(@headings.partition_point(heading => heading.end <= at) - 1)
 }
 
 // A quotation has no labels, and its first and last lines are never headings. Otherwise the start
@@ -175,7 +191,7 @@ pub fn scan(
     insertion_count += part.insertions.size
   }
 
-  var labels = List<Span>(), insertions = List<Insertion>()
+  var labels = List<Span>(), insertions = List<Insertion>(), headings = List<Span>()
   labels.reserve_exact(label_count)
   insertions.reserve_exact(insertion_count)
   for k, part in take parts {
@@ -185,9 +201,10 @@ pub fn scan(
     proof joins_labels(labels, part.labels, text, conventions, kind, cuts[k], cuts[k + 1])
     labels.extend(part.labels)
     insertions.extend(part.insertions)
+    headings.extend(part.headings)
   }
 
-  Layout { labels, insertions }
+  Layout { labels, insertions, headings }
 }
 
 // Returns the start of a line that has a label, if one follows a line end in `from..to`. Only
@@ -290,6 +307,7 @@ type Scanner {
   brackets: List<BracketStack>,
   labels: List<Span> = [],
   insertions: List<Insertion> = [],
+  headings: List<Span> = [],
 }
 
 // Where one kind of bracket has been opened, and not yet closed. With one stack for all kinds, each
@@ -335,6 +353,7 @@ simd fn Scanner.read_line(
   } else if can_be_heading and conventions.is_heading(line) {
     span = Span { start, end: start + line.size }
     @insertions.push(Insertion { kind: :heading, span })
+    @headings.push(span)
     return
   }
 

@@ -21,6 +21,7 @@ fn expect_same_folding(text: Str, rules: Rules) {
   for part_size in [1, 100] {
     in_parts = layout.scan(text, conventions, :transcript, part_size)
     expect in_parts.labels == skipped.labels and in_parts.insertions == skipped.insertions
+    expect in_parts.headings == skipped.headings
   }
 
   whole = chunked.fold(text, rules, 512)
