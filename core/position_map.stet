@@ -66,6 +66,20 @@ pub fn PositionMap.original_offset(self, folded: Size) -> Size {
   index * block_size + nth_bit(@kept[index], remaining)
 }
 
+// Returns where the next retained byte is, given that the one at `folded` is at `original`. It's
+// usually close by, which saves a search.
+internal inline fn PositionMap.offset_after(self, folded: Size, original: Size) -> Size {
+  require folded + 1 < @size
+  proved require original == @original_offset(folded)
+  claim result == @original_offset(folded + 1) and original < result
+
+  for at in original + 1..original + 5 {
+    if @retains(at) { return at }
+  }
+
+  @original_offset(folded + 1)
+}
+
 // Returns how many of the bytes before `original` were retained.
 pub fn PositionMap.count_before(self, original: Size) -> Size {
   require original < @kept.size * block_size

@@ -5,6 +5,10 @@ fn expect_maps_both_ways(kept: [u64]) {
     expect map.count_before(original) == folded
     if (kept[original / 64] >> (original % 64)) & 1 == 1 {
       expect map.original_offset(folded) == original
+      if folded + 1 < map.size {
+        expect map.offset_after(folded, original) == map.original_offset(folded + 1)
+      }
+
       folded += 1
     }
   }

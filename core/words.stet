@@ -1,0 +1,125 @@
+// Says where the words of a folded text start and end. Folding keeps no record of that, so it's
+// read from the original, just where it's needed.
+
+import ./characters { is_hyphen, is_letter }
+import ./fates
+import ./folding { Folded }
+import ./layout { Layout, Span }
+import ./lines
+import ./neighbors
+import ./rules { Rules }
+import ./utf8
+
+// A transcript or a quotation, with its folding. It borrows the original as a Str, for the reason
+// that `matches.describe` gives.
+pub type Wording {
+  pub readonly original: Str,
+  pub readonly skipped: read Layout,
+  pub readonly folded: read Folded,
+  rules: ProofOnly<Rules>,
+}
+  claim @skipped.fits(@original) and @folded.follows(fates.of(@original, @rules, @skipped))
+
+internal fn Wording.new(
+  original: Str,
+  skipped: Layout,
+  folded: Folded,
+  rules: ProofOnly<Rules>,
+) -> Wording {
+  proved require skipped.fits(original), folded.follows(fates.of(original, rules, skipped))
+
+  Wording { original, skipped, folded, rules }
+}
+
+// True if a word starts at this offset of the folded text.
+pub fn Wording.starts_word(self, at: Size) -> Bool {
+  require at < @folded.text.size
+
+  if at == 0 { return true }
+  last = @folded.map.original_offset(at - 1)
+  not @joins(last, @folded.map.offset_after(at - 1, last))
+}
+
+// Returns the end of the word that has this byte of the folded text, unless that's past `limit`.
+pub fn Wording.word_end(self, start: Size, limit: Int) -> Size? {
+  require start < @folded.text.size
+
+  var last = @folded.map.original_offset(start)
+  for at in start + 1..@folded.text.size {
+    if at > limit { return none }
+    next = @folded.map.offset_after(at - 1, last)
+    if not @joins(last, next) { return at }
+    last = next
+  }
+
+  if @folded.text.size <= limit { @folded.text.size } else { none }
+}
+
+// True if the neighboring retained bytes at these offsets of the original are in one word.
+inline fn Wording.joins(self, last: Size, next: Size) -> Bool {
+  require last < next < @original.size
+
+  next == last + 1
+    or (@is_gap_in_word(last, next)
+      and @skipped.turn_of(Span { start: last, end: next + 1 }) is not none)
+}
+
+fn Wording.is_gap_in_word(self, last: Size, next: Size) -> Bool {
+  require last < next < @original.size
+
+  text = @original
+  (kept, _) = text.bytes.decode_char(utf8.find_char_start(text, last)) else never
+  gap_start = utf8.next_boundary(text, last + 1)
+  if (is_hyphen(kept) or kept == '–') and lines.is_at_line_end(text, gap_start) { return true }
+
+  up_to_next = text[..next]
+  mark_start = neighbors.skip_formats(up_to_next, gap_start)
+  (mark, width) = up_to_next.bytes.decode_char(mark_start) else return true
+  if is_hyphen(mark) {
+    // The rules can make a hyphen a bracket, which breaks no word.
+    return is_letter(neighbors.before(text, mark_start))
+      and lines.is_at_line_end(text, mark_start + width)
+      and @skipped.insertions_in(Span { start: last, end: mark_start + 1 }).is_empty()
+  }
+
+  mark is '\'' | '‘' | '’' | '.' | ','
+    and neighbors.skip_formats(up_to_next, mark_start + width) == next
+    and fits_in_word(neighbors.before(text, mark_start), mark, neighbors.after(text, next))
+}
+
+fn fits_in_word(before: Char, mark: Char, after: Char) -> Bool {
+  if mark == ',' {
+    before.is_digit() and after.is_digit()
+  } else {
+    is_letter(before) and is_letter(after)
+  }
+}
+
+// True if a word of the record is a word of the quotation. As in `search.match_end`, where either
+// has a broken word, the other may have a hyphen.
+pub fn are_same(record: Folded, said: Span, quotation: Folded, wanted: Span) -> Bool {
+  require said.end <= record.text.size, wanted.end <= quotation.text.size
+
+  heard = record.text.bytes[..said.end]
+  printed = quotation.text.bytes[..wanted.end]
+  if heard[said.start..] == printed[wanted.start..] { return true }
+
+  var at = said.start, index = wanted.start
+  while at < said.end and index < wanted.end and heard[at] == printed[index] {
+    next = heard.skip(at + 1, "-")
+    next_index = printed.skip(index + 1, "-")
+    extra = (next - at) - (next_index - index)
+    if extra < 0 and count_joins(record, at, next) == 0 { return false }
+    if extra > 0 and count_joins(quotation, index, next_index) < extra { return false }
+    (at, index) = (next, next_index)
+  }
+
+  at == said.end and index == wanted.end
+}
+
+// Returns at how many offsets a broken word was joined, after `start` and up to `end`.
+pub fn count_joins(folded: Folded, start: Size, end: Size) -> Size {
+  var count: Size = 0
+  for at in start..end { count += Int(folded.has_join(at + 1)) }
+  count
+}
