@@ -333,6 +333,28 @@ pub spec fn Index.lists(self, segments: [Size], probe: Probe, start: Int, end: I
     }
 }
 
+// Returns the first offset from this one on at which the probe's text may start, or one that's at
+// least `to` if there's none before that.
+pub simd fn Index.skip_ahead(self, probe: Probe, from: Size, to: Size) -> Size {
+  claim result >= from
+
+  hashes = probe.hashes else return from
+  if @rows.is_empty() { return from }
+
+  var segment = from / segment_size
+  while segment < min(to.ceil_div(segment_size), @segment_count) {
+    possible = @possible_in(segment / group_segments, hashes)
+    bits = possible[segment % group_segments / 64] >> (segment % 64)
+    if bits != 0 {
+      return max(from, (segment + masks.first_set_bit(bits)) * segment_size)
+    }
+
+    segment = segment / 64 * 64 + 64
+  }
+
+  max(from, to)
+}
+
 // Returns a bit for each segment of the group that has all the grams from one of the first bytes.
 inline fn Index.possible_in(self, group: Size, hashes: [[Hash; max_grams]; stride]) -> Row {
   require group < @group_count(), not @rows.is_empty()

@@ -29,6 +29,13 @@ test "every segment of a large text is told from nearly all the others" {
   for segment in 0..text.size / segment_size {
     found = candidates(index, text[segment * segment_size + segment..][..50])
     expect found.has(segment) and found.is_sorted() and found.size <= 3
+
+    probe = Probe.new(text[segment * segment_size + segment..][..50])
+    expect index.skip_ahead(probe, 0, text.size) == found[0] * segment_size
+    inside = segment * segment_size + 1
+    expect index.skip_ahead(probe, inside, text.size) == inside
+    expect index.skip_ahead(probe, (found[found.size - 1] + 1) * segment_size, text.size)
+      >= text.size
   }
 }
 
