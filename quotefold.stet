@@ -10,6 +10,7 @@ must be proved
 
 import ./core/layout
 import ./core/matches
+import ./core/passages
 import ./core/rules as settings
 import ./core/transcript
 
@@ -22,3 +23,7 @@ pub type Span = layout.Span
 pub type InterruptionKind = layout.InsertionKind
 pub type Match = matches.Match
 pub type Interruption = matches.Interruption
+pub type Verdict = passages.Verdict
+pub type Passage = passages.Passage
+pub type Edit = passages.Edit
+pub type Excerpt = passages.Excerpt

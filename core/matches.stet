@@ -248,6 +248,28 @@ simd fn describe_batch(
   matches
 }
 
+// Describes a span of the original that's within one speaker's words.
+internal fn describe_one(span: Span, original: Str, skipped: Layout) -> Match {
+  from original
+  proved require skipped.fits(original),
+    has_spoken_ends(span, original, skipped),
+    is_in_one_turn(skipped, span)
+  claim result.span == span and is_described(result, original, skipped)
+
+  turn = skipped.turn_of(span) else never
+  Match {
+    span,
+    text: text_at(original, span),
+    speaker: speaker(original, skipped, turn, proof_only(span)),
+    interruptions: interruptions(
+      original,
+      skipped.insertions_in(span),
+      proof_only(skipped),
+      proof_only(span),
+    ),
+  }
+}
+
 fn text_at(original: Str, span: Span) -> Str {
   require original.is_boundary(span.start), original.is_boundary(span.end)
 

@@ -11,9 +11,12 @@ import ./fates
 import ./folding { Folded }
 import ./layout { Layout, Span }
 import ./matches { Match }
+import ./passages { Verdict }
 import ./places
+import ./quotations { Quotation }
 import ./rules { Rules }
 import ./search
+import ./words { Wording }
 
 // The rules left nothing of the quotation to look for.
 pub data EmptyQuotation {}
@@ -103,6 +106,16 @@ pub fn Transcript.find(self, quotation: Str) -> List<Match> fails EmptyQuotation
   }
 
   all_found
+}
+
+// Checks a quotation as it will be printed. Its words have to be the record's, one for one, except
+// that an ellipsis or a bracketed passage can stand for any number of one speaker's words.
+pub fn Transcript.check(self, quotation: Str) -> Verdict fails EmptyQuotation {
+  printed = Quotation.new(quotation, @conventions, @classes)
+  if printed.words.is_empty() { fail EmptyQuotation {} }
+
+  record = Wording.new(@original, @layout, @folded, proof_only(@classes.rules))
+  passages.check(record, printed, printed.edits)
 }
 
 fn Transcript.fold_quotation(self, quotation: Str) -> Folded {

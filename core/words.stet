@@ -55,6 +55,26 @@ pub fn Wording.word_end(self, start: Size, limit: Int) -> Size? {
   if @folded.text.size <= limit { @folded.text.size } else { none }
 }
 
+// Returns the offset in the folded text at which the turn that has this byte starts.
+pub fn Wording.turn_start(self, at: Size) -> Size {
+  require at < @folded.text.size
+
+  offset = @folded.map.original_offset(at)
+  labels = @skipped.labels[..]
+  label = labels.get(labels.partition_point(each => each.end <= offset) - 1) else return 0
+  @folded.map.count_before(label.start)
+}
+
+// Returns the span of the original from the first of these folded characters to the last.
+pub fn Wording.original_span(self, folded: Span) -> Span {
+  require folded.end <= @folded.text.size
+
+  Span {
+    start: utf8.find_char_start(@original, @folded.map.original_offset(folded.start)),
+    end: utf8.next_boundary(@original, @folded.map.original_offset(folded.end - 1) + 1),
+  }
+}
+
 // True if the neighboring retained bytes at these offsets of the original are in one word.
 inline fn Wording.joins(self, last: Size, next: Size) -> Bool {
   require last < next < @original.size
