@@ -24,6 +24,7 @@ pub type InterruptionKind = layout.InsertionKind
 pub type Match = matches.Match
 pub type Interruption = matches.Interruption
 pub type Verdict = passages.Verdict
+pub type Mismatch = passages.Mismatch
 pub type Passage = passages.Passage
 pub type Edit = passages.Edit
 pub type Excerpt = passages.Excerpt

@@ -7,7 +7,15 @@ import ./quotations { PrintedEdit, Quotation }
 import ./words { Wording }
 
 // The first two confirm the quotation, and have at least one passage.
-pub type Verdict = verbatim(List<Passage>) | edited(List<Passage>) | not_found
+pub type Verdict = verbatim(List<Passage>) | edited(List<Passage>) | not_found(Mismatch)
+
+// Where a quotation that isn't in the record goes wrong. Nothing here confirms it.
+pub data Mismatch {
+  // The largest number of its opening words that do have passages, which may be 0.
+  opening_words: Size,
+  // Their passages, as if the quotation stopped right after the last of them.
+  opening_passages: List<Passage>,
+}
 
 // A stretch of one speaker's words that has the quotation. It's described as a Match is.
 pub data Passage {
@@ -33,28 +41,63 @@ pub fn check(record: Wording, quotation: Quotation, edits: [PrintedEdit]) -> Ver
   from record, edits
   require not quotation.words.is_empty()
 
-  parts = divide(quotation)
+  passages = all_passages(record, divide(quotation, quotation.words.size), edits)
+  if not passages.is_empty() {
+    return if edits.is_empty() { :verbatim(passages) } else { :edited(passages) }
+  }
+
+  count = count_opening_words(record, quotation)
+  if count == 0 {
+    return :not_found(Mismatch { opening_words: 0, opening_passages: [] })
+  }
+
+  opening_edits = edits[..edits.partition_point(each => each.words_before < count)]
+  opening_passages = all_passages(record, divide(quotation, count), opening_edits)
+  :not_found(Mismatch { opening_words: count, opening_passages })
+}
+
+// Returns how many opening words have a passage, of a quotation that has none. Whenever some words
+// have one, so do any fewer.
+fn count_opening_words(record: Wording, quotation: Quotation) -> Size {
+  var found: Size = 0, missing = quotation.words.size
+  while found + 1 < missing {
+    count = (found + missing) / 2
+    if has_passage(record, divide(quotation, count)) { found = count } else { missing = count }
+  }
+
+  found
+}
+
+// Returns the parts of the quotation's first `count` words.
+fn divide(quotation: Quotation, count: Size) -> List<Part> {
+  require 0 < count <= quotation.words.size
+
+  var parts = List<Part>(), start: Size = 0
+  for each in quotation.edits {
+    if start < each.words_before < count {
+      parts.push(Part.new(quotation.folded, quotation.words[start..each.words_before]))
+      start = each.words_before
+    }
+  }
+
+  parts.push(Part.new(quotation.folded, quotation.words[start..count]))
+  parts
+}
+
+fn has_passage(record: Wording, parts: [Part]) -> Bool {
+  earliest_in_one_turn(record, parts, 0, record.folded.text.size) is not none
+}
+
+fn all_passages(record: Wording, parts: [Part], edits: [PrintedEdit]) -> List<Passage> {
+  from record, edits
+
   var passages = List<Passage>(), from: Size = 0
   while next_places(record, parts, from, record.folded.text.size) is some(places) {
     passages.push(describe(record, places, edits))
     from = places[0].start + 1
   }
 
-  if passages.is_empty() { return :not_found }
-  if edits.is_empty() { :verbatim(passages) } else { :edited(passages) }
-}
-
-fn divide(quotation: Quotation) -> List<Part> {
-  var parts = List<Part>(), start: Size = 0
-  for each in quotation.edits {
-    if start < each.words_before < quotation.words.size {
-      parts.push(Part.new(quotation.folded, quotation.words[start..each.words_before]))
-      start = each.words_before
-    }
-  }
-
-  parts.push(Part.new(quotation.folded, quotation.words[start..]))
-  parts
+  passages
 }
 
 // Returns a place for each part, in the first passage in `from..to` that contains no shorter one.

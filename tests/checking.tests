@@ -22,13 +22,14 @@ fn checked(text: Str, quotation: Str, rules: Rules = paged) -> Text {
   (verdict, passages) = match transcript.check(quotation) {
     :verbatim(passages) => ("verbatim", passages)
     :edited(passages) => ("edited", passages)
-    :not_found => return "not found"
+    :not_found(mismatch) => ("not found after {mismatch.opening_words}", mismatch.opening_passages)
   }
 
   for passage in passages {
     expect passage.text == text[passage.span.start..passage.span.end]
   }
 
+  if passages.is_empty() { return verdict }
   "{verdict}: {passages.map(passage => describe(passage)).join("; ")}"
 }
 
@@ -36,11 +37,11 @@ test "only whole words confirm a quotation, though the lookup finds parts of the
   text = "Ann: It is illegal. We can’t re-sign, or spend £1,500 now here."
   expect checked(text, "we cant re-sign or spend £1500") == "verbatim: Ann 20..56"
   for (quotation, expected) in [
-    ("legal", "not found"),
-    ("sign", "not found"),
-    ("nowhere", "not found"),
-    ("We can", "not found"),
-    ("spend £1", "not found"),
+    ("legal", "not found after 0"),
+    ("sign", "not found after 0"),
+    ("nowhere", "not found after 0"),
+    ("We can", "not found after 1: Ann 20..22"),
+    ("spend £1", "not found after 1: Ann 43..48"),
   ] {
     expect checked(text, quotation) == expected
     expect Transcript.new(text).find(quotation).size == 1
@@ -56,7 +57,8 @@ test "an edit stands for the words that it omits, however it's printed" {
 }
 
 test "words can't be left out without an edit, or be taken from another speaker" {
-  expect checked(interrupted, each("We will abandon it", "We will … resign")) == "not found"
+  expect checked(interrupted, each("We will abandon it", "We will … resign"))
+    == "not found after 2: Ann 5..12"
 }
 
 test "an editor's brackets are edits, except around a word's changed letter" {
@@ -65,7 +67,7 @@ test "an editor's brackets are edits, except around a word's changed letter" {
     == "edited: Ann 9..31, <[not]> omits nothing, <[the Minister]> omits “him” 22..25, "
       + "<[sic]> omits nothing"
   expect checked(text, "[W]e will") == "verbatim: Ann 9..16"
-  expect checked(text, "[H]e will") == "not found"
+  expect checked(text, "[H]e will") == "not found after 0"
 }
 
 test "an edit at either end omits nothing" {
@@ -73,9 +75,15 @@ test "an edit at either end omits nothing" {
     == "edited: Ann 9..25, <…> omits nothing, <…> omits “will back” 12..21, <…> omits nothing"
 }
 
+test "the opening words keep the edits before them, and have their own shortest passages" {
+  expect checked("Ann: we can, we too can act", "… we [all] can … fly [sic]")
+    == "not found after 2: Ann 5..11, <…> omits nothing, <[all]> omits nothing; "
+      + "Ann 13..23, <…> omits nothing, <[all]> omits “too” 16..19"
+}
+
 test "a quotation with no words is refused" {
   expect checked("Ann: Yes … [sic]", each("", " ", "… [sic]", "“!”")) fails EmptyQuotation {}
-  expect checked("", "yes") == "not found"
+  expect checked("", "yes") == "not found after 0"
 }
 
 test "each shortest passage is given, with its middle parts as early as they can be" {
@@ -87,7 +95,7 @@ test "each shortest passage is given, with its middle parts as early as they can
 test "passages may overlap, but their parts may not" {
   expect checked("no, no, no", "no … no")
     == "edited: nobody 0..6, <…> omits nothing; nobody 4..10, <…> omits nothing"
-  expect checked("a b c", "a b … b c") == "not found"
+  expect checked("a b c", "a b … b c") == "not found after 2: nobody 0..3"
 }
 
 test "a passage lists what it skips, and cites the heading before it" {
@@ -98,20 +106,20 @@ test "a passage lists what it skips, and cites the heading before it" {
   expect checked(text, "days") == "verbatim: Ann 64..68, cites “Page 12” 27..34"
   expect checked(text, "aban-don it")
     == "verbatim: Ann 21..41, skips heading 27..34, cites “Page 11” 0..7"
-  expect checked(text, each("don it", "15 days")) == "not found"
+  expect checked(text, each("don it", "15 days")) == "not found after 0"
 }
 
 test "a heading inside an interruption is cited" {
   text = "Ann: No. [Loud\nPage 7\ncheers.] We will spend £150 million."
-  expect checked(text, "We will spend") == "verbatim: Ann 31..44, cites “Page 7” 15..21"
-  expect checked(text, "We will spend £15 million") == "not found"
+  expect checked(text, "We will spend £15 million")
+    == "not found after 3: Ann 31..44, cites “Page 7” 15..21"
   expect checked(text, "No … we will")
     == "edited: Ann 5..38, <…> omits nothing, skips bracketed 9..30"
 }
 
 test "the sign before a leading point is checked" {
   text = "Ann: growth of -.5%, then –.5%"
-  expect checked(text, "growth of .5%") == "not found"
+  expect checked(text, "growth of .5%") == "not found after 2: Ann 5..14"
   expect checked(text, "growth of –.5%") == "verbatim: Ann 5..19"
 }
 
