@@ -6,7 +6,7 @@ import ../bench/debates { Language }
 import ../core/conventions { Conventions }
 import ../core/chunked
 import ../core/layout
-import ./awkward { any_excerpt, any_rules, any_text, paged, pieces, sample_rules }
+import ./awkward { any_excerpt, any_rules, any_shortened, any_text, paged, pieces, sample_rules }
 import ./plain
 
 fn expect_same_folding(text: Str, rules: Rules) {
@@ -174,5 +174,67 @@ test "debates that are long enough to be indexed are searched as in the plain ve
   for size in [16, 30, 200] {
     pasted = text.last_bytes(size + rng.below(text.size - size)).first_bytes(size)
     expect_same_matches(transcript, paged, pasted)
+  }
+}
+
+fn expect_same_verdict(transcript: Transcript, expected: plain.Record, quotation: Str) {
+  verdict = transcript.check(quotation) catch _ {
+    expect expected.check(quotation) is none
+    return
+  }
+
+  expect expected.check(quotation) == plain.Checked.of(verdict)
+}
+
+test "quotations are checked as in the plain version, under any rules" (seed: u32) {
+  var rng = random.new(seed)
+  rules = if rng.below(2) == 0 {
+    any_rules(edit rng)
+  } else {
+    sample_rules[rng.below(sample_rules.size)]
+  }
+
+  text = any_text(edit rng)
+  (transcript, expected) = (Transcript.new(text, rules), plain.Record.new(text, rules))
+  for _ in 0..3 {
+    expect_same_verdict(transcript, expected, any_excerpt(text, edit rng))
+    pasted = any_shortened(text, edit rng)
+    for quotation in [pasted, pasted.replace("-\n", "-"), pasted.replace("-", "-\n")] {
+      expect_same_verdict(transcript, expected, quotation)
+    }
+  }
+}
+
+fn any_mix(choices: [Text], count: Size, edit rng: random.Rng) -> Text {
+  List.filled_by(count, _ => copy choices[rng.below(choices.size)]).join("")
+}
+
+// With so few words, each part has many places, and the passages overlap.
+test "passages are the plain version's, however the words, hyphens and turns are mixed" (
+  seed: u32,
+) {
+  var rng = random.new(seed)
+  words: List<Text> = if rng.below(2) == 0 {
+    ["a ", "a ", "a ", "b ", "b ", "c "]
+  } else {
+    ["a", "a ", "a ", "b", "-", "-\n", "\u{2212}", " ", "'"]
+  }
+
+  text = any_mix(words + words + words + ["\nAnn: ", "\n7\n", "[Oh] "], 80, edit rng)
+  (transcript, expected) = (Transcript.new(text, paged), plain.Record.new(text, paged))
+  for size in 1..12 {
+    expect_same_verdict(transcript, expected, any_mix(words + ["…", "…", "[a]"], size, edit rng))
+  }
+}
+
+test "debates that are long enough to be indexed are checked as in the plain version" {
+  set_time_limit(120s)
+
+  var rng = random.new(3)
+  text = debates.generate(100_000, 100, _ => Language.english)
+  (transcript, expected) = (Transcript.new(text, paged), plain.Record.new(text, paged))
+  expect_same_verdict(transcript, expected, "I thank my hon. Friend … the … never")
+  for _ in 0..4 {
+    expect_same_verdict(transcript, expected, any_shortened(text, edit rng))
   }
 }

@@ -22,7 +22,23 @@ const letters: List<Text> = [
   "\u{fb03}",
 ]
 
-const marks: List<Text> = [".", ",", ":", "%", "|", "£", "$", "’", "—", "\u{0}", "«"]
+const marks: List<Text> = [
+  ".",
+  ",",
+  ":",
+  "%",
+  "|",
+  "£",
+  "$",
+  "’",
+  "—",
+  "\u{0}",
+  "«",
+  "'",
+  "…",
+  "...",
+]
+
 pub const invisibles: List<Text> = ["\u{ad}", "\u{200e}", "\u{202c}", "\u{2060}", "\u{feff}"]
 
 // The characters after which Unicode's line breaking algorithm has to start a new line.
@@ -46,7 +62,7 @@ const hyphens: List<Text> = [
 
 const headings: List<Text> = ["\nPage 7\n", "\nFloods: Page 7\n", "\u{c} 12 May  Column 3 \r\n"]
 const labels: List<Text> = ["\nAnn: ", "\n Mr de Bo (Ayr):", "\nQ1"]
-const brackets: List<Text> = ["[", "]", "(", ")", "【", "】", "*", "[Laughter.]"]
+const brackets: List<Text> = ["[", "]", "(", ")", "【", "】", "*", "[Laughter.]", "[a]"]
 
 pub const pieces =
   words + letters + marks + invisibles + spaces + hyphens + headings + labels + brackets
@@ -95,4 +111,22 @@ pub fn any_excerpt(text: Str, edit rng: random.Rng) -> Str {
   from text
 
   text.last_bytes(rng.below(text.size + 1)).first_chars(1 + rng.below(1 << rng.below(7)))
+}
+
+const edits: List<Text> = ["…", " … ", "...", " . . . ", "[sic]", " [a]", ". … [ever], "]
+
+// Returns some excerpts that are close together in the text, with an edit between each two. They're
+// cut at spaces, so they're often whole words.
+pub fn any_shortened(text: Str, edit rng: random.Rng) -> Text {
+  said = text.last_bytes(rng.below(text.size + 1)).first_bytes(500).split(' ').list()
+  var quotation = "", at = 1
+  for part in 0..1 + rng.below(4) {
+    if part > 0 or rng.below(4) == 0 { quotation.add(edits[rng.below(edits.size)]) }
+    size = 1 + rng.below(2)
+    quotation.add(said[min(at, said.size)..].first_items(size).join(" "))
+    at += size + rng.below(3)
+  }
+
+  if rng.below(4) == 0 { quotation.add(edits[rng.below(edits.size)]) }
+  quotation
 }

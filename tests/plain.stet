@@ -1,7 +1,9 @@
 // A slow and obvious version of the package, written from the rules in README.md. It works on lists
 // of characters, and shares no code with the package.
 
-import quotefold { InterruptionKind, Label, Match, Rules, Span }
+part plain_check
+
+import quotefold { InterruptionKind, Label, Match, Passage, Rules, Span, Verdict }
 import unicode
 
 // A byte of the folded text, with its offset in the original and the index of its character.
@@ -26,12 +28,17 @@ pub type Record {
   // The offset of each character, and then the text's size.
   offsets: List<Int>,
   roles: List<Role>,
+  // These include any that are inside brackets.
+  headings: List<Span>,
   pub readonly retained: List<Retained>,
 }
 
 pub fn Record.new(text: Str, rules: Rules, is_quotation: Bool = false) -> Record {
   chars = text.char_list()
-  roles = roles_of(chars, rules, is_quotation)
+  line_roles = roles_of(chars, rules, is_quotation)
+  var roles = copy line_roles
+  mark_brackets(chars, rules, edit roles)
+
   var retained = List<Retained>(), offsets: List<Int> = [0]
   for at, c in chars {
     if roles[at] is :spoken and breaks_word(chars, at) {
@@ -45,7 +52,15 @@ pub fn Record.new(text: Str, rules: Rules, is_quotation: Bool = false) -> Record
     offsets.push(offsets[at] + c.utf8_size())
   }
 
-  Record { rules, chars, offsets, roles, retained }
+  var headings = List<Span>()
+  for at, role in line_roles {
+    if role == :heading(at) {
+      end = at + run_size(line_roles[at..], each => each == role)
+      headings.push(Span { start: offsets[at], end: offsets[end] })
+    }
+  }
+
+  Record { rules, chars, offsets, roles, headings, retained }
 }
 
 // Returns none if there's nothing in the quotation to look for.
@@ -140,7 +155,6 @@ fn roles_of(chars: [Char], rules: Rules, is_quotation: Bool) -> List<Role> {
     line_start = line_end + 1
   }
 
-  mark_brackets(chars, rules, edit roles)
   roles
 }
 
@@ -259,7 +273,10 @@ fn seen_beside(chars: [Char], at: Int) -> [Char; 2] {
 fn is_letter(c: Char) -> Bool { unicode.category(c).label[0] is 'L' | 'M' }
 
 fn breaks_word(chars: [Char], at: Int) -> Bool {
-  if not is_in(chars[at], hyphens) or not is_letter(seen_beside(chars, at)[0]) { return false }
+  is_in(chars[at], hyphens) and is_letter(seen_beside(chars, at)[0]) and ends_line(chars, at)
+}
+
+fn ends_line(chars: [Char], at: Int) -> Bool {
   rest = chars[at + 1..]
   rest[..run_size(rest, c => not is_in(c, line_ends))].all(is_invisible)
 }
