@@ -3,7 +3,7 @@
 
 import quotefold { Rules, Transcript }
 import random
-import ./awkward { any_excerpt, any_text, sample_rules }
+import ./awkward { any_excerpt, any_shortened, any_text, sample_rules }
 import ./plain
 
 // The search is divided here, in the folded text. The other steps are divided sooner.
@@ -15,8 +15,14 @@ Difference is Shown {
   fn text(self) -> Text { "the plain version disagrees about {@what}" }
 }
 
-// Returns how many matches were compared.
-fn compare(text: Str, rules: Rules, quotations: fn(Transcript) -> List<Text>) -> Size {
+// Looks up the `quotations` and checks the `printed` ones. Returns how many matches and passages
+// were compared.
+fn compare(
+  text: Str,
+  rules: Rules,
+  printed: [Text],
+  quotations: fn(Transcript) -> List<Text>,
+) -> Size {
   transcript = Transcript.new(text, rules)
   expected = plain.Record.new(text, rules)
   if transcript.folded_text().bytes != expected.retained.map(each => each.byte) {
@@ -34,12 +40,23 @@ fn compare(text: Str, rules: Rules, quotations: fn(Transcript) -> List<Text>) ->
     count += found?.size else 0
   }
 
+  for quotation in printed {
+    verdict = checked(transcript, quotation)
+    if verdict != expected.check(quotation) { fail Difference { what: "checking “{quotation}”" } }
+    count += verdict?.passages.size else 0
+  }
+
   count
 }
 
 fn described(transcript: Transcript, quotation: Str) -> List<plain.Found>? {
   matches = transcript.find(quotation) catch _ { return none }
   matches.map(found => plain.Found.of(found))
+}
+
+fn checked(transcript: Transcript, quotation: Str) -> plain.Checked? {
+  verdict = transcript.check(quotation) catch _ { return none }
+  plain.Checked.of(verdict)
 }
 
 fn excerpts(transcript: Transcript, edit rng: random.Rng) -> List<Text> {
@@ -77,15 +94,26 @@ fn main() {
   for rules in sample_rules {
     var count = 0
     for _ in 0..200 {
-      count += compare(any_text(edit rng), rules, transcript => excerpts(transcript, edit rng))
+      small = any_text(edit rng)
+      count += compare(
+        small,
+        rules,
+        [any_shortened(small, edit rng)],
+        transcript => excerpts(transcript, edit rng),
+      )
     }
 
     large = awkward_record(2_200_000, edit rng)
-    count += compare(large, rules, transcript => excerpts(transcript, edit rng))
+    count += compare(
+      large,
+      rules,
+      [any_shortened(large, edit rng)],
+      transcript => excerpts(transcript, edit rng),
+    )
     Console.print("{count} matches")
   }
 
   said = "We will not aban-\ndon a [Laughter.] well-known village, nor a town, nor a single city. "
   filler = "x".repeat(search_share - said.size)
-  Console.print("{compare(filler + said + said, Rules {}, across_the_division)} matches")
+  Console.print("{compare(filler + said + said, Rules {}, [], across_the_division)} matches")
 }
