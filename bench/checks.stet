@@ -47,6 +47,8 @@ fn measure_repetitive() {
   measure("places", one_turn, "we … will … fly")
   measure("places", one_turn, "{"we … ".repeat(1000)}act")
   measure("places", one_turn, "{"we will ".repeat(10_000)}act")
+  measure("places", one_turn, "{"we will ".repeat(1000)}we wil")
+  measure("places", one_turn, "{"we will ".repeat(1000)}… {"we will ".repeat(1000)}")
 
   many_turns = Transcript.new("{"Ann: we will\n".repeat(200_000)}{"we ".repeat(1000)}")
   measure("places", many_turns, "{"we … ".repeat(1000)}we")

@@ -84,15 +84,15 @@ fn divide(quotation: Quotation, count: Size) -> List<Part> {
   parts
 }
 
-fn has_passage(record: Wording, parts: [Part]) -> Bool {
-  earliest_in_one_turn(record, parts, 0, record.folded.text.size) is not none
+fn has_passage(record: Wording, take parts: List<Part>) -> Bool {
+  earliest_in_one_turn(record, edit parts, 0, record.folded.text.size) is not none
 }
 
-fn all_passages(record: Wording, parts: [Part], edits: [PrintedEdit]) -> List<Passage> {
+fn all_passages(record: Wording, take parts: List<Part>, edits: [PrintedEdit]) -> List<Passage> {
   from record, edits
 
   var passages = List<Passage>(), from: Size = 0
-  while next_places(record, parts, from, record.folded.text.size) is some(places) {
+  while next_places(record, edit parts, from, record.folded.text.size) is some(places) {
     passages.push(describe(record, places, edits))
     from = places[0].start + 1
   }
@@ -101,23 +101,27 @@ fn all_passages(record: Wording, parts: [Part], edits: [PrintedEdit]) -> List<Pa
 }
 
 // Returns a place for each part, in the first passage in `from..to` that contains no shorter one.
-fn next_places(record: Wording, parts: [Part], from: Size, to: Size) -> List<Span>? {
+fn next_places(record: Wording, edit parts: [Part], from: Size, to: Size) -> List<Span>? {
   // No passage ends sooner than this, so the shortest is the one that ends here and starts latest.
-  earliest = try earliest_in_one_turn(record, parts, from, to)
+  earliest = try earliest_in_one_turn(record, edit parts, from, to)
   var start = earliest[parts.size - 1].start
   for i in reverse 0..parts.size - 1 {
     start = parts[i].last_place(record, earliest[i], start).start
   }
 
-  if start == earliest[0].start { earliest } else { earliest_in_one_turn(record, parts, start, to) }
+  if start == earliest[0].start {
+    earliest
+  } else {
+    earliest_in_one_turn(record, edit parts, start, to)
+  }
 }
 
 // Returns the earliest place for each part, in the first turn that has them all in order.
-fn earliest_in_one_turn(record: Wording, parts: [Part], from: Size, to: Size) -> List<Span>? {
+fn earliest_in_one_turn(record: Wording, edit parts: [Part], from: Size, to: Size) -> List<Span>? {
   var places = List<Span>(), start = from
   loop {
     var end = start
-    for part in parts {
+    for edit part in parts {
       place = try part.first_place(record, end, to)
       places.push(place)
       end = place.end

@@ -115,6 +115,38 @@ fn fits_in_word(before: Char, mark: Char, after: Char) -> Bool {
   }
 }
 
+// Says for each offset in a stretch of a folded text whether a word starts or ends there.
+pub type Edges { start: Size = 0, known: List<Bool> = [] }
+
+pub fn Edges.new() -> Edges { Edges {} }
+
+// True if the text has these edges from `start` on. What the last calls read isn't read again, if
+// it runs on to `start`.
+pub fn Edges.are_at(edit self, wording: Wording, start: Size, wanted: [Bool]) -> Bool {
+  require start < start + wanted.size - 1 <= wording.folded.text.size
+
+  if not @start <= start < @start + @known.size {
+    @start = start
+    @known.clear()
+    @known.push(wording.starts_word(start))
+  }
+
+  map = wording.folded.map
+  (from, end) = (@start + @known.size, start + wanted.size - 1)
+  if from <= end {
+    var last = map.original_offset(from - 1)
+    for at in from..min(end + 1, map.size) {
+      next = map.offset_after(at - 1, last)
+      @known.push(not wording.joins(last, next))
+      last = next
+    }
+
+    if end == map.size { @known.push(true) }
+  }
+
+  @known[start - @start..][..wanted.size] == wanted
+}
+
 // True if a word of the record is a word of the quotation. As in `search.match_end`, where either
 // has a broken word, the other may have a hyphen.
 pub fn are_same(record: Folded, said: Span, quotation: Folded, wanted: Span) -> Bool {

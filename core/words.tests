@@ -22,6 +22,18 @@ fn spaced(text: Str, rules: Rules = paged) -> Text {
     start = end
   }
 
+  var edges = Edges.new()
+  for from in 0..folded.text.size by 3 {
+    to = min(from + 1 + from % 7, folded.text.size)
+    var wanted = List.filled_by(
+      to + 1 - from,
+      k => from + k == folded.text.size or wording.starts_word(from + k),
+    )
+    expect edges.are_at(wording, from, wanted)
+    wanted[from % wanted.size] = not wanted[from % wanted.size]
+    expect not edges.are_at(wording, from, wanted)
+  }
+
   words.join(" ")
 }
 

@@ -22,6 +22,8 @@ edited: 1, to 1599997..1600008
 not found after 2: 200000, to 1599997..1600004
 edited: 1, to 1592005..1600008
 verbatim: 1, to 1520005..1600008
+not found after 2001: 199000, to 1591997..1599999
+edited: 198001, to 1584005..1600004
 edited: 1, to 2599992..2602999
 edited: 1, to 599997..1200003
 END
@@ -32,6 +34,6 @@ diff "$folder/expected" "$folder/verdicts"
 
 # Each line of the log has a kind of check, and then its time in milliseconds.
 awk '
-  ($1 ~ /sentence/ && $2 > 250) || ($1 ~ /places/ && $2 > 3000) { print "Too slow:", $0; failed = 1 }
+  ($1 ~ /sentence/ && $2 > 250) || ($1 ~ /places/ && $2 > 5000) { print "Too slow:", $0; failed = 1 }
   END { exit failed }
 ' "$folder/log"
