@@ -30,23 +30,25 @@ pub fn Quotation.new(printed: Str, conventions: Conventions, classes: Classes) -
   folded = folding.fold(text, classes, skipped)
   wording = Wording.new(text, skipped, folded, proof_only(classes.rules))
 
-  var words = List<Span>(), edits = List<PrintedEdit>(), rest = marks[..]
+  // The marks in `first..next` come after the latest word.
+  var words = List<Span>(), edits = List<PrintedEdit>(), first: Size = 0, next: Size = 0
   for at in 0..folded.text.size {
     offset = folded.map.original_offset(at)
-    passed = rest.find_where(mark => offset < mark.folded_from.end) else rest.size
-    if passed > 0 { edits.push(edit_of(trimmed, rest[..passed], words.size)) }
-    rest = rest[passed..]
+    while marks.get(next) is some(mark) and mark.folded_from.end <= offset { next += 1 }
 
     // The rules may keep the spacing between an ellipsis's full stops.
-    if rest.first() is some(mark) and mark.folded_from.start <= offset { continue }
-    if passed == 0 and not wording.starts_word(at) and edit words.last() is some(word) {
+    if marks.get(next) is some(mark) and mark.folded_from.start <= offset { continue }
+    if first < next { edits.push(edit_of(trimmed, marks[first..next], words.size)) }
+    if first == next and not wording.starts_word(at) and edit words.last() is some(word) {
       word.end = at + 1
     } else {
       words.push(Span { start: at, end: at + 1 })
     }
+
+    first = next
   }
 
-  if not rest.is_empty() { edits.push(edit_of(trimmed, rest, words.size)) }
+  if first < marks.size { edits.push(edit_of(trimmed, marks[first..], words.size)) }
   Quotation { folded, words, edits }
 }
 

@@ -17,6 +17,7 @@ test "an ellipsis or a bracketed passage is an edit, and ends a word" {
 test "edits with no word between them are one edit" {
   expect reading("We. … , [ever] ...! act") == "we <… , [ever] ...> act"
   expect reading("We.… act…..") == "we <…> act <…>"
+  expect reading("a….\u{a0}.\u{a0}.b", Rules { keep: "\u{a0}" }) == "a <….\u{a0}.\u{a0}.> b"
   expect reading("… [sic]") == "<… [sic]>"
 }
 
