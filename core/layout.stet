@@ -181,6 +181,7 @@ pub fn scan(
 
   prove every k, part in parts {
     are_within(text, part.labels, part.insertions, cuts[k], cuts[k + 1])
+      and are_headings_within(text, part.headings, cuts[k], cuts[k + 1])
   }
 
   var label_count = 0, insertion_count = 0
@@ -196,6 +197,7 @@ pub fn scan(
   insertions.reserve_exact(insertion_count)
   for k, part in take parts {
     invariant are_within(text, labels, insertions, 0, cuts[k])
+    invariant are_headings_within(text, headings, 0, cuts[k])
     invariant has_labels(labels, text, conventions, kind, 0, cuts[k])
 
     proof joins_labels(labels, part.labels, text, conventions, kind, cuts[k], cuts[k + 1])
@@ -241,6 +243,7 @@ fn scan_part(
 ) -> Scanner {
   proved require start <= end, is_cut(text, start), is_cut(text, end)
   claim are_within(text, result.labels, result.insertions, start, end)
+  claim are_headings_within(text, result.headings, start, end)
   claim has_labels(result.labels, text, conventions, kind, start, end)
   claim result.labels.size <= end - start and result.insertions.size <= end - start
 

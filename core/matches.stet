@@ -33,7 +33,7 @@ pub spec fn is_described(found: Match, original: Str, skipped: Layout) -> Bool {
     and are_interruptions(found.interruptions, original, skipped, found.span)
 }
 
-spec fn is_text_at(text: [u8], original: [u8], span: Span) -> Bool {
+pub spec fn is_text_at(text: [u8], original: [u8], span: Span) -> Bool {
   span.is_in(original) and text == original[span.start..span.end]
 }
 

@@ -6,7 +6,8 @@
 import ./folding { Folded }
 import ./index { Probe, segment_size }
 import ./layout { Span }
-import ./words { Edges, Wording, are_same, count_joins }
+import ./quotations { are_adjacent }
+import ./words { Edges, Wording, are_alike, are_same, count_joins }
 
 // Some words of a quotation, with no edit between them.
 pub type Part {
@@ -25,19 +26,109 @@ pub type Part {
   probe: Probe,
   // The record's edges at the latest places. A long part may have many places that overlap.
   seen: Edges,
+} where 0 < anchor.size and min_lead <= max_lead <= 2 * text.size
+
+// True if it's ready to look for these words in this record.
+pub spec fn Part.is_for(self, record: Wording, quotation: Folded, words: [Span]) -> Bool {
+  opaque
+
+  identical(@quotation, quotation)
+    and @words == words
+    and is_spelled(quotation, words, @text, @edges)
+    and @seen.are_of(record)
 }
 
-pub fn Part.new(quotation: Folded, words: [Span]) -> Part {
-  require not words.is_empty()
+spec fn is_spelled(quotation: Folded, words: [Span], text: [u8], edges: [Bool]) -> Bool {
+  are_adjacent(quotation, words)
+    and text == quotation.text.bytes[words[0].start..words[words.size - 1].end]
+    and edges.size == text.size + 1
+    and every k, is_edge in edges {
+      is_edge == (k == 0 or any word in words { word.end == words[0].start + k })
+    }
+}
+
+// Returns where the record's first `count` words from `start` on end.
+spec fn after_words(record: Wording, start: Int, count: Int) -> Int {
+  decreases count
+
+  if count <= 0 { start } else { record.next_edge(after_words(record, start, count - 1)) }
+}
+
+// True if the place is of whole words of the record, and they're these, one for one.
+pub spec fn has_words(record: Wording, place: Span, quotation: Folded, words: [Span]) -> Bool {
+  opaque
+
+  claim if result { place.end <= record.folded.text.size }
+
+  record.is_edge(place.start)
+    and place.end == after_words(record, place.start, words.size)
+    and place.end <= record.folded.text.size
+    and every k in 0..words.size { has_word(record, place.start, quotation, words, k) }
+}
+
+spec fn has_word(record: Wording, start: Int, quotation: Folded, words: [Span], k: Int) -> Bool {
+  0 <= k < words.size
+    and are_alike(
+      record.folded,
+      after_words(record, start, k),
+      after_words(record, start, k + 1),
+      quotation,
+      words[k],
+    )
+}
+
+// Where the record has the same bytes and the same edges, it has the same words.
+proof fn spells_words(
+  record: Wording,
+  start: Size,
+  quotation: Folded,
+  words: [Span],
+  text: [u8],
+  edges: [Bool],
+  count: Int,
+) {
+  require is_spelled(quotation, words, text, edges), appears_at(record.folded.text, text, start)
+  require every k, is_edge in edges { is_edge == record.is_edge(start + k) }
+  require 0 <= count <= words.size
+  decreases count
+  claim after_words(record, start, count)
+    == if count == 0 { start } else { start + words[count - 1].end - words[0].start }
+  claim every k in 0..count { has_word(record, start, quotation, words, k) }
+
+  if count > 0 {
+    spells_words(record, start, quotation, words, text, edges, count - 1)
+    word = words[count - 1]
+    from = start + word.start - words[0].start
+    to = start + word.end - words[0].start
+    prove after_words(record, start, count - 1) == from
+    prove edges[word.end - words[0].start] and record.is_edge(to)
+    prove every at in from + 1..to { not edges[at - start] and not record.is_edge(at) }
+    prove record.next_edge(from) == to
+    prove record.folded.text.bytes[from..to] == quotation.text.bytes[word.start..word.end]
+    prove has_word(record, start, quotation, words, count - 1)
+  }
+}
+
+internal fn Part.new(quotation: Folded, words: [Span], record: ProofOnly<Wording>) -> Part {
+  proved require are_adjacent(quotation, words)
+  claim result.is_for(record, quotation, words)
 
   text = quotation.text.bytes
   (first, end) = (words[0].start, words[words.size - 1].end)
   var edges = List.filled(end - first + 1, false)
   edges[0] = true
-  for word in words { edges[word.end - first] = true }
+  for done, word in words {
+    invariant edges.size == end - first + 1 and every k, is_edge in edges {
+      is_edge == (k == 0 or any each in words[..done] { each.end == first + k })
+    }
+
+    edges[word.end - first] = true
+  }
 
   var longest = Span { start: first, end: first + 1 }, start = first
   for at in first + 1..end {
+    invariant first <= start <= at and first <= longest.start and longest.end <= end
+
     if text[at] == '-' { start = at + 1 } else if quotation.has_join(at) { start = at }
     if at + 1 - start > longest.end - longest.start { longest = Span { start, end: at + 1 } }
   }
@@ -53,17 +144,25 @@ pub fn Part.new(quotation: Folded, words: [Span]) -> Part {
     min_lead: text[first..longest.start].count(byte => byte != '-'),
     max_lead: longest.start - first + count_joins(quotation, first, longest.start),
     probe: Probe.new(anchor),
-    seen: Edges.new(),
+    seen: Edges.new(record),
   }
 }
 
 // Returns the first place that starts in `from..to` of the record's folded text. It may cross a
 // label.
-pub fn Part.first_place(edit self, record: Wording, from: Size, to: Size) -> Span? {
+internal fn Part.first_place(edit self, record: Wording, from: Size, to: Size) -> Span? {
   require to <= record.folded.text.size
+  proved require @is_for(record, @quotation, @words)
+  claim @is_for(record, old @quotation, old @words)
+  claim if result is some(place) {
+    from <= place.start < to and has_words(record, place, @quotation, @words)
+  }
 
   var start = from
   while start < to {
+    invariant from <= start and @is_for(record, old @quotation, old @words)
+    decreases to - start
+
     at = try @find_anchor(record.folded, start + @min_lead, to + @max_lead)
     start = max(start, at - @max_lead)
     if @place_at(record, start) is some(place) { return place }
@@ -75,11 +174,18 @@ pub fn Part.first_place(edit self, record: Wording, from: Size, to: Size) -> Spa
 
 // Returns the last place that ends by `end`, given one that does. Each step halves the stretch
 // that's left, so the places in between aren't all visited.
-pub fn Part.last_place(edit self, record: Wording, known: Span, end: Size) -> Span {
+internal fn Part.last_place(edit self, record: Wording, known: Span, end: Size) -> Span {
   require known.end <= end <= record.folded.text.size
+  proved require @is_for(record, @quotation, @words)
+  claim @is_for(record, old @quotation, old @words)
+  claim known.start <= result.start and result.end <= end
 
   var last = known, to = end
   while last.start + 1 < to {
+    invariant known.start <= last.start and last.end <= end and to <= end
+    invariant @is_for(record, old @quotation, old @words)
+    decreases to - last.start
+
     middle = (last.start + 1 + to) / 2
     if @first_place(record, middle, to) is some(place) and place.end <= end {
       last = place
@@ -93,9 +199,15 @@ pub fn Part.last_place(edit self, record: Wording, known: Span, end: Size) -> Sp
 
 // Returns the first offset in `from..to` at which the anchor starts.
 fn Part.find_anchor(self, record: Folded, from: Size, to: Size) -> Size? {
+  require to <= 4 * Size.max_items()
+  claim if result is some(at) { from <= at < to }
+
   text = record.text.bytes.first_items(to + @anchor.size - 1)
   var at = from
   while at + @anchor.size <= text.size {
+    invariant from <= at
+    decreases text.size - at
+
     // Shorter steps would read the same text many times over, if the anchor is long.
     step = segment_size + @anchor.size
     if text[at..].first_items(step + @anchor.size - 1).find_bytes(@anchor) is some(distance) {
@@ -110,8 +222,14 @@ fn Part.find_anchor(self, record: Folded, from: Size, to: Size) -> Size? {
 
 fn Part.place_at(edit self, record: Wording, start: Size) -> Span? {
   require start < record.folded.text.size
+  proved require @is_for(record, @quotation, @words)
+  claim @is_for(record, old @quotation, old @words)
+  claim if result is some(place) {
+    place.start == start and has_words(record, place, @quotation, @words)
+  }
 
   if record.folded.text.bytes[start..].starts_with(@text) and @seen.are_at(record, start, @edges) {
+    proof spells_words(record, start, @quotation, @words, @text, @edges, @words.size)
     return Span { start, end: start + @text.size }
   }
 
@@ -120,10 +238,18 @@ fn Part.place_at(edit self, record: Wording, start: Size) -> Span? {
 
 fn Part.place_with_other_hyphens(self, record: Wording, start: Size) -> Span? {
   require start < record.folded.text.size
+  proved require are_adjacent(@quotation, @words)
+  claim if result is some(place) {
+    place.start == start and has_words(record, place, @quotation, @words)
+  }
 
   if not record.starts_word(start) { return none }
   var at = start
-  for wanted in @words {
+  for done, wanted in @words {
+    invariant at == after_words(record, start, done)
+      and start + done <= at <= record.folded.text.size
+    invariant every k in 0..done { has_word(record, start, @quotation, @words, k) }
+
     if at == record.folded.text.size { return none }
 
     // The record's word has at most one more hyphen for each byte.

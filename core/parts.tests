@@ -12,7 +12,7 @@ fn starts(text: Str, printed: Str) -> List<Size> {
   quotation = Quotation.new(printed, conventions, classes)
   if quotation.words.is_empty() { return [] }
 
-  var part = Part.new(quotation.folded, quotation.words)
+  var part = Part.new(quotation.folded, quotation.words, proof_only(record))
   var places = List<Span>(), from: Size = 0
   while part.first_place(record, from, folded.text.size) is some(place) {
     expect part.first_place(record, from, place.start) is none

@@ -1,8 +1,8 @@
 // Joins the places of a quotation's parts into passages, and gives the verdict.
 
-import ./layout { Span }
-import ./matches { Interruption }
-import ./parts { Part }
+import ./layout { Layout, Span }
+import ./matches { Interruption, Match }
+import ./parts { Part, has_words }
 import ./quotations { PrintedEdit, Quotation }
 import ./words { Wording }
 
@@ -36,119 +36,300 @@ pub data Edit { text: Str, omitted: Excerpt? }
 // A span of the original, and what it has there.
 pub data Excerpt { span: Span, text: Str }
 
-// The quotation's edits are passed by themselves, so that the verdict can outlive its folded text.
-pub fn check(record: Wording, quotation: Quotation, edits: [PrintedEdit]) -> Verdict {
+// Returns the passages that it has, whether or not they confirm the quotation.
+pub spec fn Verdict.all_passages(self) -> [Passage] {
+  match self {
+    :verbatim(passages) | :edited(passages) => passages
+    :not_found(mismatch) => mismatch.opening_passages
+  }
+}
+
+// True if each of the verdict's passages has the words that the verdict says it has.
+pub spec fn is_sound(verdict: Verdict, record: Wording, quotation: Quotation) -> Bool {
+  all_words = quotation.words.size
+  count = if verdict is :not_found(mismatch) { mismatch.opening_words } else { all_words }
+  (verdict is :not_found(_)) == (count < all_words)
+    and (verdict is :verbatim(_)) == (count == all_words and quotation.edits.is_empty())
+    and count <= all_words
+    and (verdict is :not_found(_) or not verdict.all_passages().is_empty())
+    and every passage in verdict.all_passages() { is_passage(passage, record, quotation, count) }
+}
+
+// True if the passage has the quotation's first `count` words, and no others but those it omits.
+spec fn is_passage(passage: Passage, record: Wording, quotation: Quotation, count: Size) -> Bool {
+  any places: List<Span> {
+    are_places(places, record, quotation, count)
+      and lies_at(passage, places, record, quotation, count)
+  }
+}
+
+// True if there's a place for each part of the first `count` words, in order.
+spec fn are_places(places: [Span], record: Wording, quotation: Quotation, count: Size) -> Bool {
+  0 < count <= quotation.words.size
+    and places.size == quotation.part_count(count)
+    and are_first_places(places, record, quotation, count)
+}
+
+spec fn are_first_places(
+  places: [Span],
+  record: Wording,
+  quotation: Quotation,
+  count: Size,
+) -> Bool {
+  0 < count <= quotation.words.size
+    and places.size <= quotation.part_count(count)
+    and every j, place in places {
+      has_words(record, place, quotation.folded, quotation.part(count, j))
+        and every i in 0..j { places[i].end <= place.start }
+    }
+}
+
+// True if the passage runs from the first place to the last, and its edits omit what's between
+// them.
+spec fn lies_at(
+  passage: Passage,
+  places: [Span],
+  record: Wording,
+  quotation: Quotation,
+  count: Size,
+) -> Bool {
+  not places.is_empty()
+    and record.maps(places[0].start, places[places.size - 1].end, passage.span)
+    and passage.edits.size == quotation.edit_count(count)
+    and places.size <= quotation.parts_before(passage.edits.size)
+    and every i, each in passage.edits {
+      each.text == quotation.edits[i].text
+        and is_omitted(each.omitted, record, places, quotation.parts_before(i))
+    }
+}
+
+spec fn is_omitted(omitted: Excerpt?, record: Wording, places: [Span], part: Int) -> Bool {
+  if not 0 < part < places.size or places[part - 1].end >= places[part].start {
+    return omitted is none
+  }
+
+  omitted is some(words)
+    and record.maps(places[part - 1].end, places[part].start, words.span)
+    and matches.is_text_at(words.text, record.original, words.span)
+}
+
+// True if the passage is in one turn, and has the text, the speaker, the interruptions and the
+// heading that go with its span.
+pub spec fn is_described(passage: Passage, original: Str, skipped: Layout) -> Bool {
+  latest = skipped.headings.last_where(heading => heading.end <= passage.span.start)
+  matches.is_in_one_turn(skipped, passage.span)
+    and matches.is_described(
+      Match {
+        span: passage.span,
+        text: passage.text,
+        speaker: passage.speaker,
+        interruptions: passage.interruptions,
+      },
+      original,
+      skipped,
+    )
+    and passage.heading?.span == latest
+    and if passage.heading is some(heading) {
+      matches.is_text_at(heading.text, original, heading.span)
+    }
+}
+
+// The quotation's edits are also passed by themselves, so that the verdict can outlive its folded
+// text.
+internal fn check(record: Wording, quotation: Quotation, edits: [PrintedEdit]) -> Verdict {
   from record, edits
   require not quotation.words.is_empty()
+  proved require edits == quotation.edits
+  claim is_sound(result, record, quotation)
+  claim every passage in result.all_passages() {
+    is_described(passage, record.original, record.skipped)
+  }
 
-  passages = all_passages(record, divide(quotation, quotation.words.size), edits)
+  claim never panics
+  claim terminates
+
+  passages = all_passages(record, quotation, quotation.words.size, edits)
   if not passages.is_empty() {
     return if edits.is_empty() { :verbatim(passages) } else { :edited(passages) }
   }
 
   count = count_opening_words(record, quotation)
-  if count == 0 {
-    return :not_found(Mismatch { opening_words: 0, opening_passages: [] })
-  }
-
-  opening_edits = edits[..edits.partition_point(each => each.words_before < count)]
-  opening_passages = all_passages(record, divide(quotation, count), opening_edits)
+  opening_passages = if count == 0 { [] } else { all_passages(record, quotation, count, edits) }
   :not_found(Mismatch { opening_words: count, opening_passages })
 }
 
 // Returns how many opening words have a passage, of a quotation that has none. Whenever some words
 // have one, so do any fewer.
 fn count_opening_words(record: Wording, quotation: Quotation) -> Size {
+  require not quotation.words.is_empty()
+  claim result < quotation.words.size
+
   var found: Size = 0, missing = quotation.words.size
   while found + 1 < missing {
     count = (found + missing) / 2
-    if has_passage(record, divide(quotation, count)) { found = count } else { missing = count }
+    var finder = Finder.new(record, quotation, count)
+    if finder.earliest_in_one_turn(0) is not none { found = count } else { missing = count }
   }
 
   found
 }
 
-// Returns the parts of the quotation's first `count` words.
-fn divide(quotation: Quotation, count: Size) -> List<Part> {
+// Returns the passages of the quotation's first `count` words.
+fn all_passages(
+  record: Wording,
+  quotation: Quotation,
+  count: Size,
+  edits: [PrintedEdit],
+) -> List<Passage> {
+  from record, edits
   require 0 < count <= quotation.words.size
-
-  var parts = List<Part>(), start: Size = 0
-  for each in quotation.edits {
-    if start < each.words_before < count {
-      parts.push(Part.new(quotation.folded, quotation.words[start..each.words_before]))
-      start = each.words_before
-    }
+  proved require edits == quotation.edits
+  claim every passage in result {
+    is_passage(passage, record, quotation, count)
+      and is_described(passage, record.original, record.skipped)
   }
 
-  parts.push(Part.new(quotation.folded, quotation.words[start..count]))
-  parts
-}
+  var finder = Finder.new(record, quotation, count), passages = List<Passage>(), from: Size = 0
+  while finder.shortest(from) is some(places) {
+    invariant finder.is_for(record, quotation, count)
+    invariant every passage in passages {
+      is_passage(passage, record, quotation, count)
+        and is_described(passage, record.original, record.skipped)
+    }
 
-fn has_passage(record: Wording, take parts: List<Part>) -> Bool {
-  earliest_in_one_turn(record, edit parts, 0, record.folded.text.size) is not none
-}
+    decreases record.folded.text.size - from
 
-fn all_passages(record: Wording, take parts: List<Part>, edits: [PrintedEdit]) -> List<Passage> {
-  from record, edits
-
-  var passages = List<Passage>(), from: Size = 0
-  while next_places(record, edit parts, from, record.folded.text.size) is some(places) {
-    passages.push(describe(record, places, edits))
+    passages.push(describe(record, places, quotation, count, edits))
     from = places[0].start + 1
   }
 
   passages
 }
 
-// Returns a place for each part, in the first passage in `from..to` that contains no shorter one.
-fn next_places(record: Wording, edit parts: [Part], from: Size, to: Size) -> List<Span>? {
-  // No passage ends sooner than this, so the shortest is the one that ends here and starts latest.
-  earliest = try earliest_in_one_turn(record, edit parts, from, to)
-  var start = earliest[parts.size - 1].start
-  for i in reverse 0..parts.size - 1 {
-    start = parts[i].last_place(record, earliest[i], start).start
+// Finds places for the parts of a quotation's first `count` words.
+type Finder { record: Wording, quotation: read Quotation, count: Size, parts: List<Part> }
+  claim 0 < @count <= @quotation.words.size and @parts.size == @quotation.part_count(@count)
+  claim every i, part in @parts {
+    part.is_for(@record, @quotation.folded, @quotation.part(@count, i))
   }
 
-  if start == earliest[0].start {
-    earliest
-  } else {
-    earliest_in_one_turn(record, edit parts, start, to)
+spec fn Finder.is_for(self, record: Wording, quotation: Quotation, count: Size) -> Bool {
+  identical(@record, record) and identical(@quotation, quotation) and @count == count
+}
+
+fn Finder.new(record: Wording, quotation: Quotation, count: Size) -> Finder {
+  require 0 < count <= quotation.words.size
+  claim result.is_for(record, quotation, count)
+
+  searched: ProofOnly<Wording> = proof_only(record)
+  parts = List.filled_by(quotation.part_count(count), i => {
+    Part.new(quotation.folded, quotation.part(count, i), searched)
+  })
+
+  Finder { record, quotation, count, parts }
+}
+
+// True if the places make a passage that starts at or after `from`.
+spec fn Finder.has_found(self, places: [Span], from: Int) -> Bool {
+  are_places(places, @record, @quotation, @count)
+    and is_in_one_turn(places, @record)
+    and from <= places[0].start
+}
+
+spec fn is_in_one_turn(places: [Span], record: Wording) -> Bool {
+  not places.is_empty()
+    and places[0].start < places[places.size - 1].end
+    and record.is_in_one_turn(Span { start: places[0].start, end: places[places.size - 1].end })
+}
+
+// Returns a place for each part, in the first passage from this offset of the folded text on that
+// contains no shorter one.
+fn Finder.shortest(edit self, from: Size) -> List<Span>? {
+  claim @is_for(old @record, old @quotation, old @count)
+  claim if result is some(places) { @has_found(places, from) }
+
+  // No passage ends sooner than this, so the shortest is the one that ends here and starts latest.
+  earliest = try @earliest_in_one_turn(from)
+  var start = earliest[@parts.size - 1].start
+  for i in reverse 0..@parts.size - 1 {
+    invariant @parts.size == earliest.size and earliest[i].start <= start < @record.folded.text.size
+    invariant every k, part in @parts {
+      part.is_for(@record, @quotation.folded, @quotation.part(@count, k))
+    }
+
+    start = @parts[i].last_place(@record, earliest[i], start).start
   }
+
+  if start == earliest[0].start { earliest } else { @earliest_in_one_turn(start) }
 }
 
 // Returns the earliest place for each part, in the first turn that has them all in order.
-fn earliest_in_one_turn(record: Wording, edit parts: [Part], from: Size, to: Size) -> List<Span>? {
-  var places = List<Span>(), start = from
-  loop {
-    var end = start
-    for edit part in parts {
-      place = try part.first_place(record, end, to)
-      places.push(place)
-      end = place.end
-    }
+fn Finder.earliest_in_one_turn(edit self, from: Size) -> List<Span>? {
+  claim @is_for(old @record, old @quotation, old @count)
+  claim if result is some(places) { @has_found(places, from) }
+
+  var start = from
+  while @earliest(start) is some(places) {
+    invariant from <= start and @is_for(old @record, old @quotation, old @count)
+    decreases @record.folded.text.size - start
+
+    turn_start = @record.turn_start(places[places.size - 1].end - 1)
+    if turn_start <= places[0].start { return places }
 
     // No earlier turn has them all, so try again in the one where they ended.
-    turn_start = record.turn_start(end - 1)
-    if turn_start <= places[0].start { return places }
     start = turn_start
-    places.clear()
   }
+
+  none
 }
 
-fn describe(record: Wording, places: [Span], edits: [PrintedEdit]) -> Passage {
+fn Finder.earliest(edit self, from: Size) -> List<Span>? {
+  claim @is_for(old @record, old @quotation, old @count)
+  claim if result is some(places) {
+    are_places(places, @record, @quotation, @count) and from <= places[0].start
+  }
+
+  var places = List<Span>(), end = from
+  for i in 0..@parts.size {
+    invariant @parts.size == @quotation.part_count(@count)
+    invariant every k, part in @parts {
+      part.is_for(@record, @quotation.folded, @quotation.part(@count, k))
+    }
+
+    invariant places.size == i and are_first_places(places, @record, @quotation, @count)
+    invariant from <= end and every place in places { from <= place.start and place.end <= end }
+
+    place = try @parts[i].first_place(@record, end, @record.folded.text.size)
+    places.push(place)
+    end = place.end
+  }
+
+  places
+}
+
+fn describe(
+  record: Wording,
+  places: [Span],
+  quotation: Quotation,
+  count: Size,
+  edits: [PrintedEdit],
+) -> Passage {
+  from record, edits
+  proved require are_places(places, record, quotation, count), is_in_one_turn(places, record)
+  proved require edits == quotation.edits
+  claim lies_at(result, places, record, quotation, count)
+  claim is_described(result, record.original, record.skipped)
+
   span = record.original_span(Span { start: places[0].start, end: places[places.size - 1].end })
   found = matches.describe_one(span, record.original, record.skipped)
-
-  // The first edit follows the first part, unless it opens the quotation.
-  parts_before_first = Int(edits.first()?.words_before != 0)
   Passage {
     span,
     text: found.text,
     speaker: found.speaker,
     interruptions: found.interruptions,
-    edits: List.filled_by(edits.size, i => Edit {
+    edits: List.filled_by(quotation.edit_count(count), i => Edit {
       text: edits[i].text,
-      omitted: omitted_before(record, places, parts_before_first + i),
+      omitted: omitted_before(record, places, quotation.parts_before(i)),
     }),
     heading: record.skipped.heading_before(span.start).map(heading => excerpt(record, heading)),
   }
@@ -156,11 +337,17 @@ fn describe(record: Wording, places: [Span], edits: [PrintedEdit]) -> Passage {
 
 // Returns the record's words between this part and the one before it, if there are any.
 fn omitted_before(record: Wording, places: [Span], part: Size) -> Excerpt? {
+  from record
+  proved require every place in places { place.end <= record.folded.text.size }
+  claim is_omitted(result, record, places, part)
+
   start = (try places.get(part - 1)).end
   end = (try places.get(part)).start
   if start < end { excerpt(record, record.original_span(Span { start, end })) } else { none }
 }
 
 fn excerpt(record: Wording, span: Span) -> Excerpt {
+  require record.original.is_boundary(span.start), record.original.is_boundary(span.end)
+
   Excerpt { span, text: record.original[span.start..span.end] }
 }

@@ -73,18 +73,51 @@ internal inline fn PositionMap.offset_after(self, folded: Size, original: Size) 
   proved require original == @original_offset(folded)
   claim result == @original_offset(folded + 1) and original < result
 
+  spec next = @original_offset(folded + 1)
+  proof keeps_order(self, folded, original, next)
   for at in original + 1..original + 5 {
+    invariant at <= next
+
+    proof keeps_order(self, folded + 1, next, at + 1)
+    proof keeps_order(self, folded, original, at)
+    proof blocks.count_steps(@kept, at)
     if @retains(at) { return at }
   }
 
   @original_offset(folded + 1)
 }
 
+// A retained byte comes before an offset just if it's one of those that are counted there.
+pub proof fn keeps_order(map: PositionMap, folded: Int, original: Int, at: Int) {
+  require map.pairs(folded, original), at >= 0
+  claim (original < at) == (folded < blocks.count_before(map.kept, at))
+
+  blocks.count_steps(map.kept, original)
+  if original < at {
+    count_grows(map.kept, original + 1, at)
+  } else {
+    count_grows(map.kept, at, original)
+  }
+}
+
+proof fn count_grows(kept: [u64], at: Int, later: Int) {
+  require 0 <= at <= later
+  decreases later
+  claim blocks.count_before(kept, at) <= blocks.count_before(kept, later)
+
+  if at < later {
+    count_grows(kept, at, later - 1)
+    if later <= kept.size * 64 { blocks.count_steps(kept, later - 1) }
+  }
+}
+
 // Returns how many of the bytes before `original` were retained.
 pub fn PositionMap.count_before(self, original: Size) -> Size {
   require original < @kept.size * block_size
   claim if has_bit(@kept[original / 64], original % 64) { @pairs(result, original) }
+  claim result == blocks.count_before(@kept, original) and result <= @size
 
+  proof count_grows(@kept, original, @kept.size * 64)
   index = original / block_size
   group = index / group_size
   in_group = @kept[group * group_size..index].sum(mask => mask.count_ones())

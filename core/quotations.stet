@@ -7,6 +7,7 @@ import ./conventions { Conventions }
 import ./folding { Folded }
 import ./layout { Span }
 import ./neighbors { is_format }
+import ./position_map
 import ./rules { Rules }
 import ./utf8
 import ./words { Wording }
@@ -17,12 +18,37 @@ pub type Quotation {
   pub readonly words: List<Span>,
   pub readonly edits: List<PrintedEdit>,
 }
+  claim are_divided(@words, @edits, @folded.text.size, @words.size)
+
+// True if the words and the edits are in order, and only an edit can leave a gap between two words.
+spec fn are_divided(words: [Span], edits: [PrintedEdit], end: Int, most_before: Int) -> Bool {
+  (every j, word in words {
+    word.end <= end
+      and (j == 0 or words[j - 1].end == word.start or any each in edits { each.words_before == j })
+      and every i in 0..j { words[i].end <= word.start }
+  })
+    and every j, each in edits {
+      each.words_before <= most_before
+        and every i in 0..j { edits[i].words_before < each.words_before }
+    }
+}
+
+// True if the words follow one another in the quotation's folded text, with nothing between them.
+pub spec fn are_adjacent(quotation: Folded, words: [Span]) -> Bool {
+  not words.is_empty() and every j, word in words {
+    word.end <= quotation.text.size
+      and (j == 0 or words[j - 1].end == word.start)
+      and every i in 0..j { words[i].end <= word.start }
+  }
+}
 
 // An ellipsis or a bracketed passage, or several with no word between them.
 pub data PrintedEdit { text: Str, words_before: Size }
 
 pub fn Quotation.new(printed: Str, conventions: Conventions, classes: Classes) -> Quotation {
   from printed
+  claim never panics
+  claim terminates
 
   trimmed = unicode.trim(printed)
   (text, marks) = find_marks(trimmed, conventions, classes.rules)
@@ -33,7 +59,16 @@ pub fn Quotation.new(printed: Str, conventions: Conventions, classes: Classes) -
   // The marks in `first..next` come after the latest word.
   var words = List<Span>(), edits = List<PrintedEdit>(), first: Size = 0, next: Size = 0
   for at in 0..folded.text.size {
+    invariant first <= next <= marks.size and are_divided(words, edits, at, words.size - 1)
+    invariant if words.last() is some(word) and word.end < at and first == next {
+      next < marks.size and marks[next].folded_from.start <= folded.map.original_offset(at - 1)
+    }
+
     offset = folded.map.original_offset(at)
+    proof if at > 0 {
+      position_map.keeps_order(folded.map, at, offset, folded.map.original_offset(at - 1))
+    }
+
     while marks.get(next) is some(mark) and mark.folded_from.end <= offset { next += 1 }
 
     // The rules may keep the spacing between an ellipsis's full stops.
@@ -52,12 +87,66 @@ pub fn Quotation.new(printed: Str, conventions: Conventions, classes: Classes) -
   Quotation { folded, words, edits }
 }
 
+// Returns how many edits go with the first `count` words, as if the quotation stopped right after
+// them.
+pub fn Quotation.edit_count(self, count: Size) -> Size {
+  claim result <= @edits.size and @part_count(count) <= @parts_before(result)
+
+  if count == @words.size { @edits.size } else { @edits_before(count) }
+}
+
+// Returns how many parts the first `count` words are divided into.
+pub fn Quotation.part_count(self, count: Size) -> Size {
+  claim if 0 < count <= @words.size {
+    0 < result and @part_start(result - 1) < count <= @part_start(result)
+  }
+
+  @parts_before(@edits_before(count))
+}
+
+fn Quotation.edits_before(self, count: Size) -> Size {
+  claim result <= @edits.size
+    and every i, each in @edits { (i < result) == (each.words_before < count) }
+
+  @edits.partition_point(each => each.words_before < count)
+}
+
+// Returns how many parts come before this edit. The first follows a part, unless it opens the
+// quotation.
+pub fn Quotation.parts_before(self, edit_index: Size) -> Size {
+  require edit_index <= @edits.size
+
+  edit_index + Int(@edits.first()?.words_before != 0)
+}
+
+// Returns the words of one of those parts.
+pub fn Quotation.part(self, count: Size, index: Size) -> [Span] {
+  require 0 < count <= @words.size, index < @part_count(count)
+  claim are_adjacent(@folded, result)
+
+  @words[@part_start(index)..min(@part_start(index + 1), count)]
+}
+
+fn Quotation.part_start(self, index: Int) -> Size {
+  if index <= 0 { return 0 }
+  @edits.get(index - @parts_before(0))?.words_before else @words.size
+}
+
 // One ellipsis or bracketed passage, with its span as printed and in the text that's folded.
 data Mark { printed: Span, folded_from: Span }
+
+spec fn are_marks_in(printed: [u8], marks: [Mark], end: Int) -> Bool {
+  every j, mark in marks {
+    mark.printed.is_in(printed)
+      and mark.printed.end <= end
+      and every i in 0..j { marks[i].printed.end <= mark.printed.start }
+  }
+}
 
 fn edit_of(printed: Str, marks: [Mark], words_before: Size) -> PrintedEdit {
   from printed
   require not marks.is_empty()
+  proved require are_marks_in(printed, marks, printed.size)
 
   PrintedEdit {
     text: printed[marks[0].printed.start..marks[marks.size - 1].printed.end],
@@ -67,9 +156,16 @@ fn edit_of(printed: Str, marks: [Mark], words_before: Size) -> PrintedEdit {
 
 // Also returns the text to fold, which has "We" in place of "[W]e".
 fn find_marks(printed: Str, conventions: Conventions, rules: Rules) -> (Text, List<Mark>) {
+  claim are_marks_in(printed, result.1, printed.size)
+
   skipped = layout.scan(printed, conventions, :quotation)
   var text = "", marks = List<Mark>(), at: Size = 0, insertions = skipped.insertions[..]
   while printed.bytes.decode_char(at) is some((_, width)) {
+    invariant printed.is_boundary(at) and are_marks_in(printed, marks, at)
+    invariant every each in insertions { each.span.is_in(printed) }
+    decreases printed.size - at
+
+    proof utf8.whole_char_at(printed, at)
     var end = at + width, is_mark = false
     if insertions.first() is some(insertion) and insertion.span.start == at {
       insertions = insertions[1..]
@@ -99,6 +195,8 @@ fn find_marks(printed: Str, conventions: Conventions, rules: Rules) -> (Text, Li
 
 // Returns the W of "[W]e", if the brackets have just a letter and another follows them.
 fn changed_letter(text: Str, brackets: Span) -> Char? {
+  require brackets.end <= text.size
+
   (_, open_size) = try text.bytes.decode_char(brackets.start)
   at = neighbors.skip_formats(text, brackets.start + open_size)
   (letter, width) = try text.bytes.decode_char(at)
@@ -113,8 +211,14 @@ fn changed_letter(text: Str, brackets: Span) -> Char? {
 
 // Returns the end of the ellipsis that starts here, if there is one before `limit`.
 fn ellipsis_end(text: Str, start: Size, limit: Size, rules: Rules) -> Size? {
+  claim if result is some(after) { start < after and text.is_boundary(after) }
+
   var at = start, end = start, stops = 0
   while at < limit and text.bytes.decode_char(at) is some((c, width)) {
+    invariant start <= at and 0 <= stops <= at - start
+    invariant stops == 0 or (start < end and text.is_boundary(end))
+
+    proof utf8.spells(text, at)
     if c is '.' | '…' and characters.treatment(text, at, c, rules) is :ignored {
       if c == '…' {
         if stops == 0 { return at + width }

@@ -111,11 +111,29 @@ pub fn Transcript.find(self, quotation: Str) -> List<Match> fails EmptyQuotation
 // Checks a quotation as it will be printed. Its words have to be the record's, one for one, except
 // that an ellipsis or a bracketed passage can stand for any number of one speaker's words.
 pub fn Transcript.check(self, quotation: Str) -> Verdict fails EmptyQuotation {
+  claim last Quotation.new(quotation, _, _) returned printed
+    and fails == printed.words.is_empty()
+    and if succeeds { passages.is_sound(result, @wording(), printed) }
+
+  // No passage runs from one speaker's words into another's, even across an edit.
+  claim if succeeds {
+    every passage in result.all_passages() {
+      matches.is_in_one_turn(@layout, passage.span)
+        and passages.is_described(passage, @original, @layout)
+    }
+  }
+
+  claim never panics
+  claim terminates
+
   printed = Quotation.new(quotation, @conventions, @classes)
   if printed.words.is_empty() { fail EmptyQuotation {} }
 
-  record = Wording.new(@original, @layout, @folded, proof_only(@classes.rules))
-  passages.check(record, printed, printed.edits)
+  passages.check(@wording(), printed, printed.edits)
+}
+
+fn Transcript.wording(self) -> Wording {
+  Wording.new(@original, @layout, @folded, proof_only(@classes.rules))
 }
 
 fn Transcript.fold_quotation(self, quotation: Str) -> Folded {

@@ -6,8 +6,11 @@ import ./fates
 import ./folding { Folded }
 import ./layout { Layout, Span }
 import ./lines
+import ./matches
 import ./neighbors
+import ./position_map
 import ./rules { Rules }
+import ./search { without_hyphens }
 import ./utf8
 
 // A transcript or a quotation, with its folding. It borrows the original as a Str, for the reason
@@ -16,9 +19,12 @@ pub type Wording {
   pub readonly original: Str,
   pub readonly skipped: read Layout,
   pub readonly folded: read Folded,
-  rules: ProofOnly<Rules>,
 }
-  claim @skipped.fits(@original) and @folded.follows(fates.of(@original, @rules, @skipped))
+  claim @skipped.fits(@original) and @original.size <= @folded.map.kept.size * 64
+  claim every at in 0..@folded.text.size {
+    @folded.map.original_offset(at) < @original.size
+      and not @skipped.skips(@folded.map.original_offset(at))
+  }
 
 internal fn Wording.new(
   original: Str,
@@ -27,13 +33,46 @@ internal fn Wording.new(
   rules: ProofOnly<Rules>,
 ) -> Wording {
   proved require skipped.fits(original), folded.follows(fates.of(original, rules, skipped))
+  claim result.original == original
+  claim identical(result.skipped, skipped) and identical(result.folded, folded)
 
-  Wording { original, skipped, folded, rules }
+  prove every at in 0..folded.text.size {
+    folded.map.original_offset(at) < original.size
+      and not skipped.skips(folded.map.original_offset(at))
+  } by {
+    folding.maps_back(
+      folded,
+      fates.of(original, rules, skipped),
+      at,
+      folded.map.original_offset(at),
+    )
+  }
+
+  Wording { original, skipped, folded }
+}
+
+// True if a word starts or ends at this offset of the folded text.
+pub spec fn Wording.is_edge(self, at: Int) -> Bool {
+  opaque
+
+  if not 0 < at < @folded.text.size or @original.size > Size.max_items() { return true }
+  last = @folded.map.original_offset(at - 1)
+  next = @folded.map.original_offset(at)
+  not (last < next < @original.size and @joins(last, next))
+}
+
+// Returns where a word ends, given any byte of it.
+pub spec fn Wording.next_edge(self, start: Int) -> Int {
+  decreases @folded.text.size - start
+  claim start < result and @is_edge(result) and every at in start + 1..result { not @is_edge(at) }
+
+  if @is_edge(start + 1) { start + 1 } else { @next_edge(start + 1) }
 }
 
 // True if a word starts at this offset of the folded text.
 pub fn Wording.starts_word(self, at: Size) -> Bool {
   require at < @folded.text.size
+  claim result == @is_edge(at)
 
   if at == 0 { return true }
   last = @folded.map.original_offset(at - 1)
@@ -43,9 +82,14 @@ pub fn Wording.starts_word(self, at: Size) -> Bool {
 // Returns the end of the word that has this byte of the folded text, unless that's past `limit`.
 pub fn Wording.word_end(self, start: Size, limit: Int) -> Size? {
   require start < @folded.text.size
+  claim if result is some(end) {
+    end == @next_edge(start) and start < end <= @folded.text.size
+  }
 
   var last = @folded.map.original_offset(start)
   for at in start + 1..@folded.text.size {
+    invariant last == @folded.map.original_offset(at - 1) and at <= @next_edge(start)
+
     if at > limit { return none }
     next = @folded.map.offset_after(at - 1, last)
     if not @joins(last, next) { return at }
@@ -58,20 +102,53 @@ pub fn Wording.word_end(self, start: Size, limit: Int) -> Size? {
 // Returns the offset in the folded text at which the turn that has this byte starts.
 pub fn Wording.turn_start(self, at: Size) -> Size {
   require at < @folded.text.size
+  claim result <= at
+  claim every start in result..=at { @is_in_one_turn(Span { start, end: at + 1 }) }
 
+  proof layout.is_in_order(@skipped)
   offset = @folded.map.original_offset(at)
   labels = @skipped.labels[..]
   label = labels.get(labels.partition_point(each => each.end <= offset) - 1) else return 0
-  @folded.map.count_before(label.start)
+  first = @folded.map.count_before(label.end)
+  proof position_map.keeps_order(@folded.map, at, offset, label.end)
+  prove every start in first..=at { label.end <= @folded.map.original_offset(start) } by {
+    position_map.keeps_order(@folded.map, start, @folded.map.original_offset(start), label.end)
+  }
+
+  first
 }
 
-// Returns the span of the original from the first of these folded characters to the last.
+// True if there's no label between the first of these folded bytes and the last.
+pub spec fn Wording.is_in_one_turn(self, folded: Span) -> Bool {
+  folded.end <= @folded.text.size and every label in @skipped.labels {
+    label.end <= @folded.map.original_offset(folded.start)
+      or @folded.map.original_offset(folded.end - 1) < label.start
+  }
+}
+
+// True if the span runs from the character that the first of these folded bytes came from to the
+// one that the last did.
+pub spec fn Wording.maps(self, start: Size, end: Size, span: Span) -> Bool {
+  start < end <= @folded.text.size
+    and span.start == utf8.char_start(@original, @folded.map.original_offset(start))
+    and span.end == utf8.boundary_from(@original, @folded.map.original_offset(end - 1) + 1)
+}
+
 pub fn Wording.original_span(self, folded: Span) -> Span {
   require folded.end <= @folded.text.size
+  claim @maps(folded.start, folded.end, result)
+  claim matches.has_spoken_ends(result, @original, @skipped)
+  claim if @is_in_one_turn(folded) { matches.is_in_one_turn(@skipped, result) }
+  claim never panics
+  claim terminates
 
+  first = @folded.map.original_offset(folded.start)
+  last = @folded.map.original_offset(folded.end - 1)
+  proof position_map.keeps_order(@folded.map, folded.end - 1, last, first)
+  proof utf8.whole_char_around(@original, first)
   Span {
-    start: utf8.find_char_start(@original, @folded.map.original_offset(folded.start)),
-    end: utf8.next_boundary(@original, @folded.map.original_offset(folded.end - 1) + 1),
+    start: utf8.find_char_start(@original, first),
+    end: utf8.next_boundary(@original, last + 1),
   }
 }
 
@@ -86,13 +163,16 @@ inline fn Wording.joins(self, last: Size, next: Size) -> Bool {
 
 fn Wording.is_gap_in_word(self, last: Size, next: Size) -> Bool {
   require last < next < @original.size
+  claim never panics
+  claim terminates
 
   text = @original
+  proof utf8.whole_char_around(text, last)
   (kept, _) = text.bytes.decode_char(utf8.find_char_start(text, last)) else never
   gap_start = utf8.next_boundary(text, last + 1)
   if (is_hyphen(kept) or kept == '–') and lines.is_at_line_end(text, gap_start) { return true }
 
-  up_to_next = text[..next]
+  up_to_next = text.first_bytes(next)
   mark_start = neighbors.skip_formats(up_to_next, gap_start)
   (mark, width) = up_to_next.bytes.decode_char(mark_start) else return true
   if is_hyphen(mark) {
@@ -118,12 +198,24 @@ fn fits_in_word(before: Char, mark: Char, after: Char) -> Bool {
 // Says for each offset in a stretch of a folded text whether a word starts or ends there.
 pub type Edges { start: Size = 0, known: List<Bool> = [] }
 
-pub fn Edges.new() -> Edges { Edges {} }
+pub spec fn Edges.are_of(self, wording: Wording) -> Bool {
+  @start + @known.size <= wording.folded.text.size + 1
+    and every k, is_edge in @known { is_edge == wording.is_edge(@start + k) }
+}
+
+pub fn Edges.new(wording: ProofOnly<Wording>) -> Edges {
+  claim result.are_of(wording)
+
+  Edges {}
+}
 
 // True if the text has these edges from `start` on. What the last calls read isn't read again, if
 // it runs on to `start`.
-pub fn Edges.are_at(edit self, wording: Wording, start: Size, wanted: [Bool]) -> Bool {
+internal fn Edges.are_at(edit self, wording: Wording, start: Size, wanted: [Bool]) -> Bool {
   require start < start + wanted.size - 1 <= wording.folded.text.size
+  proved require @are_of(wording)
+  claim @are_of(wording)
+  claim result == every k, is_edge in wanted { is_edge == wording.is_edge(start + k) }
 
   if not @start <= start < @start + @known.size {
     @start = start
@@ -136,6 +228,10 @@ pub fn Edges.are_at(edit self, wording: Wording, start: Size, wanted: [Bool]) ->
   if from <= end {
     var last = map.original_offset(from - 1)
     for at in from..min(end + 1, map.size) {
+      invariant @are_of(wording)
+        and @start + @known.size == at
+        and last == map.original_offset(at - 1)
+
       next = map.offset_after(at - 1, last)
       @known.push(not wording.joins(last, next))
       last = next
@@ -147,10 +243,31 @@ pub fn Edges.are_at(edit self, wording: Wording, start: Size, wanted: [Bool]) ->
   @known[start - @start..][..wanted.size] == wanted
 }
 
+// True if two words differ by nothing but hyphens, and by nothing at all unless one is broken.
+pub spec fn are_alike(
+  record: Folded,
+  start: Int,
+  end: Int,
+  quotation: Folded,
+  wanted: Span,
+) -> Bool {
+  if not 0 <= start < end <= record.text.size or wanted.end > quotation.text.size { return false }
+  said = record.text.bytes[start..end]
+  printed = quotation.text.bytes[wanted.start..wanted.end]
+  said == printed
+    or (without_hyphens(said) == without_hyphens(printed)
+      and (is_broken(record, start, end) or is_broken(quotation, wanted.start, wanted.end)))
+}
+
+spec fn is_broken(folded: Folded, start: Int, end: Int) -> Bool {
+  any join in folded.joins { start < join <= end }
+}
+
 // True if a word of the record is a word of the quotation. As in `search.match_end`, where either
 // has a broken word, the other may have a hyphen.
 pub fn are_same(record: Folded, said: Span, quotation: Folded, wanted: Span) -> Bool {
   require said.end <= record.text.size, wanted.end <= quotation.text.size
+  claim if result { are_alike(record, said.start, said.end, quotation, wanted) }
 
   heard = record.text.bytes[..said.end]
   printed = quotation.text.bytes[..wanted.end]
@@ -158,8 +275,25 @@ pub fn are_same(record: Folded, said: Span, quotation: Folded, wanted: Span) -> 
 
   var at = said.start, index = wanted.start
   while at < said.end and index < wanted.end and heard[at] == printed[index] {
+    spec so_far = record.text.bytes[said.start..at]
+    spec wanted_so_far = quotation.text.bytes[wanted.start..index]
+
+    invariant said.start <= at <= said.end and wanted.start <= index <= wanted.end
+    invariant without_hyphens(so_far) == without_hyphens(wanted_so_far)
+    invariant so_far == wanted_so_far
+      or is_broken(record, said.start, said.end)
+      or is_broken(quotation, wanted.start, wanted.end)
+    decreases said.end - at
+
     next = heard.skip(at + 1, "-")
     next_index = printed.skip(index + 1, "-")
+    proof {
+      search.adds_byte(record.text, said.start, at)
+      search.adds_hyphens(record.text, said.start, at + 1, next)
+      search.adds_byte(quotation.text, wanted.start, index)
+      search.adds_hyphens(quotation.text, wanted.start, index + 1, next_index)
+    }
+
     extra = (next - at) - (next_index - index)
     if extra < 0 and count_joins(record, at, next) == 0 { return false }
     if extra > 0 and count_joins(quotation, index, next_index) < extra { return false }
@@ -171,7 +305,15 @@ pub fn are_same(record: Folded, said: Span, quotation: Folded, wanted: Span) -> 
 
 // Returns at how many offsets a broken word was joined, after `start` and up to `end`.
 pub fn count_joins(folded: Folded, start: Size, end: Size) -> Size {
+  claim result <= max(end - start, 0)
+  claim if result > 0 { is_broken(folded, start, end) }
+
   var count: Size = 0
-  for at in start..end { count += Int(folded.has_join(at + 1)) }
+  for at in start..end {
+    invariant count <= at - start and if count > 0 { is_broken(folded, start, end) }
+
+    count += Int(folded.has_join(at + 1))
+  }
+
   count
 }

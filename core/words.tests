@@ -22,7 +22,7 @@ fn spaced(text: Str, rules: Rules = paged) -> Text {
     start = end
   }
 
-  var edges = Edges.new()
+  var edges = Edges.new(proof_only(wording))
   for from in 0..folded.text.size by 3 {
     to = min(from + 1 + from % 7, folded.text.size)
     var wanted = List.filled_by(

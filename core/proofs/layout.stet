@@ -24,11 +24,21 @@ spec fn are_within(
     }
 }
 
+spec fn are_headings_within(text: [u8], headings: [Span], start: Int, end: Int) -> Bool {
+  every i, heading in headings {
+    start <= heading.start
+      and heading.end <= end
+      and heading.is_in(text)
+      and every j in 0..i { headings[j].end <= heading.start }
+  }
+}
+
 // True if all that it has found is in order within `start..end`, and no open bracket is in an
 // insertion.
 spec fn Scanner.has_read(self, text: [u8], start: Int, end: Int) -> Bool {
   start <= end
     and are_within(text, @labels, @insertions, start, end)
+    and are_headings_within(text, @headings, start, end)
     and every stack in @brackets { are_open(text, stack.starts, @insertions, start, end) }
 }
 

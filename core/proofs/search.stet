@@ -106,7 +106,7 @@ proof fn counts_join(quotation: Folded, at: Size) {
   claim joins_up_to(quotation, at) >= joins_up_to(quotation, at - 1) + Int(quotation.joins.has(at))
 }
 
-proof fn adds_byte(text: [u8], start: Int, end: Int) {
+pub proof fn adds_byte(text: [u8], start: Int, end: Int) {
   require 0 <= start <= end < text.size
 
   spec before = without_hyphens(text[start..end])
@@ -114,7 +114,7 @@ proof fn adds_byte(text: [u8], start: Int, end: Int) {
     == if text[end] == '-' { before } else { before + [text[end]] }
 }
 
-proof fn adds_hyphens(text: [u8], start: Int, middle: Int, end: Int) {
+pub proof fn adds_hyphens(text: [u8], start: Int, middle: Int, end: Int) {
   require 0 <= start <= middle <= end <= text.size, every at in middle..end { text[at] == '-' }
   decreases end
   claim without_hyphens(text[start..end]) == without_hyphens(text[start..middle])
