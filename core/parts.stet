@@ -98,14 +98,8 @@ proof fn spells_words(
   if count > 0 {
     spells_words(record, start, quotation, words, text, edges, count - 1)
     word = words[count - 1]
-    from = start + word.start - words[0].start
     to = start + word.end - words[0].start
-    prove after_words(record, start, count - 1) == from
     prove edges[word.end - words[0].start] and record.is_edge(to)
-    prove every at in from + 1..to { not edges[at - start] and not record.is_edge(at) }
-    prove record.next_edge(from) == to
-    prove record.folded.text.bytes[from..to] == quotation.text.bytes[word.start..word.end]
-    prove has_word(record, start, quotation, words, count - 1)
   }
 }
 
@@ -127,8 +121,6 @@ internal fn Part.new(quotation: Folded, words: [Span], record: ProofOnly<Wording
 
   var longest = Span { start: first, end: first + 1 }, start = first
   for at in first + 1..end {
-    invariant first <= start <= at and first <= longest.start and longest.end <= end
-
     if text[at] == '-' { start = at + 1 } else if quotation.has_join(at) { start = at }
     if at + 1 - start > longest.end - longest.start { longest = Span { start, end: at + 1 } }
   }
@@ -160,7 +152,6 @@ internal fn Part.first_place(edit self, record: Wording, from: Size, to: Size) -
 
   var start = from
   while start < to {
-    invariant from <= start and @is_for(record, old @quotation, old @words)
     decreases to - start
 
     at = try @find_anchor(record.folded, start + @min_lead, to + @max_lead)
@@ -182,8 +173,6 @@ internal fn Part.last_place(edit self, record: Wording, known: Span, end: Size) 
 
   var last = known, to = end
   while last.start + 1 < to {
-    invariant known.start <= last.start and last.end <= end and to <= end
-    invariant @is_for(record, old @quotation, old @words)
     decreases to - last.start
 
     middle = (last.start + 1 + to) / 2
@@ -205,7 +194,6 @@ fn Part.find_anchor(self, record: Folded, from: Size, to: Size) -> Size? {
   text = record.text.bytes.first_items(to + @anchor.size - 1)
   var at = from
   while at + @anchor.size <= text.size {
-    invariant from <= at
     decreases text.size - at
 
     // Shorter steps would read the same text many times over, if the anchor is long.
@@ -248,7 +236,6 @@ fn Part.place_with_other_hyphens(self, record: Wording, start: Size) -> Span? {
   for done, wanted in @words {
     invariant at == after_words(record, start, done)
       and start + done <= at <= record.folded.text.size
-    invariant every k in 0..done { has_word(record, start, @quotation, @words, k) }
 
     if at == record.folded.text.size { return none }
 

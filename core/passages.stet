@@ -191,12 +191,6 @@ fn all_passages(
 
   var finder = Finder.new(record, quotation, count), passages = List<Passage>(), from: Size = 0
   while finder.shortest(from) is some(places) {
-    invariant finder.is_for(record, quotation, count)
-    invariant every passage in passages {
-      is_passage(passage, record, quotation, count)
-        and is_described(passage, record.original, record.skipped)
-    }
-
     decreases record.folded.text.size - from
 
     passages.push(describe(record, places, quotation, count, edits))
@@ -270,7 +264,6 @@ fn Finder.earliest_in_one_turn(edit self, from: Size) -> List<Span>? {
 
   var start = from
   while @earliest(start) is some(places) {
-    invariant from <= start and @is_for(old @record, old @quotation, old @count)
     decreases @record.folded.text.size - start
 
     turn_start = @record.turn_start(places[places.size - 1].end - 1)

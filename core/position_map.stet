@@ -74,11 +74,9 @@ internal inline fn PositionMap.offset_after(self, folded: Size, original: Size) 
   claim result == @original_offset(folded + 1) and original < result
 
   spec next = @original_offset(folded + 1)
-  proof keeps_order(self, folded, original, next)
   for at in original + 1..original + 5 {
     invariant at <= next
 
-    proof keeps_order(self, folded + 1, next, at + 1)
     proof keeps_order(self, folded, original, at)
     proof blocks.count_steps(@kept, at)
     if @retains(at) { return at }

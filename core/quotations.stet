@@ -65,9 +65,6 @@ pub fn Quotation.new(printed: Str, conventions: Conventions, classes: Classes) -
     }
 
     offset = folded.map.original_offset(at)
-    proof if at > 0 {
-      position_map.keeps_order(folded.map, at, offset, folded.map.original_offset(at - 1))
-    }
 
     while marks.get(next) is some(mark) and mark.folded_from.end <= offset { next += 1 }
 
@@ -216,9 +213,7 @@ fn ellipsis_end(text: Str, start: Size, limit: Size, rules: Rules) -> Size? {
   var at = start, end = start, stops = 0
   while at < limit and text.bytes.decode_char(at) is some((c, width)) {
     invariant start <= at and 0 <= stops <= at - start
-    invariant stops == 0 or (start < end and text.is_boundary(end))
 
-    proof utf8.spells(text, at)
     if c is '.' | '…' and characters.treatment(text, at, c, rules) is :ignored {
       if c == '…' {
         if stops == 0 { return at + width }

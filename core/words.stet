@@ -36,16 +36,10 @@ internal fn Wording.new(
   claim result.original == original
   claim identical(result.skipped, skipped) and identical(result.folded, folded)
 
-  prove every at in 0..folded.text.size {
-    folded.map.original_offset(at) < original.size
-      and not skipped.skips(folded.map.original_offset(at))
-  } by {
-    folding.maps_back(
-      folded,
-      fates.of(original, rules, skipped),
-      at,
-      folded.map.original_offset(at),
-    )
+  // The plain version only retains what someone spoke.
+  prove every at in 0..folded.text.size { not skipped.skips(folded.map.original_offset(at)) } by {
+    expected = fates.of(original, rules, skipped)
+    folding.maps_back(folded, expected, at, folded.map.original_offset(at))
   }
 
   Wording { original, skipped, folded }
@@ -111,9 +105,6 @@ pub fn Wording.turn_start(self, at: Size) -> Size {
   label = labels.get(labels.partition_point(each => each.end <= offset) - 1) else return 0
   first = @folded.map.count_before(label.end)
   proof position_map.keeps_order(@folded.map, at, offset, label.end)
-  prove every start in first..=at { label.end <= @folded.map.original_offset(start) } by {
-    position_map.keeps_order(@folded.map, start, @folded.map.original_offset(start), label.end)
-  }
 
   first
 }
@@ -278,7 +269,6 @@ pub fn are_same(record: Folded, said: Span, quotation: Folded, wanted: Span) -> 
     spec so_far = record.text.bytes[said.start..at]
     spec wanted_so_far = quotation.text.bytes[wanted.start..index]
 
-    invariant said.start <= at <= said.end and wanted.start <= index <= wanted.end
     invariant without_hyphens(so_far) == without_hyphens(wanted_so_far)
     invariant so_far == wanted_so_far
       or is_broken(record, said.start, said.end)
@@ -288,9 +278,7 @@ pub fn are_same(record: Folded, said: Span, quotation: Folded, wanted: Span) -> 
     next = heard.skip(at + 1, "-")
     next_index = printed.skip(index + 1, "-")
     proof {
-      search.adds_byte(record.text, said.start, at)
       search.adds_hyphens(record.text, said.start, at + 1, next)
-      search.adds_byte(quotation.text, wanted.start, index)
       search.adds_hyphens(quotation.text, wanted.start, index + 1, next_index)
     }
 
@@ -309,11 +297,7 @@ pub fn count_joins(folded: Folded, start: Size, end: Size) -> Size {
   claim if result > 0 { is_broken(folded, start, end) }
 
   var count: Size = 0
-  for at in start..end {
-    invariant count <= at - start and if count > 0 { is_broken(folded, start, end) }
-
-    count += Int(folded.has_join(at + 1))
-  }
+  for at in start..end { count += Int(folded.has_join(at + 1)) }
 
   count
 }

@@ -19,7 +19,8 @@ import press/quotefold { Transcript }
 fn main() {
   transcript = Transcript.new("Ann: We will not aban-\ndon")
   matches = transcript.find("we will not abandon") catch _ { return }
-  Console.print("{matches.size}")
+  verdict = transcript.check("we … abandon") catch _ { return }
+  Console.print("{matches.size} {verdict.name}")
 }
 END
 
@@ -35,6 +36,14 @@ pub fn count(text: Str, quotation: Str) -> Size {
   transcript = Transcript.new(text)
   matches = transcript.find(quotation) catch _ { return 0 }
   matches.size
+}
+
+pub fn is_confirmed(text: Str, quotation: Str) -> Bool {
+  claim never panics
+
+  transcript = Transcript.new(text)
+  verdict = transcript.check(quotation) catch _ { return false }
+  verdict is not :not_found(_)
 }
 END
 stet prove --thorough

@@ -106,7 +106,7 @@ proof fn counts_join(quotation: Folded, at: Size) {
   claim joins_up_to(quotation, at) >= joins_up_to(quotation, at - 1) + Int(quotation.joins.has(at))
 }
 
-pub proof fn adds_byte(text: [u8], start: Int, end: Int) {
+proof fn adds_byte(text: [u8], start: Int, end: Int) {
   require 0 <= start <= end < text.size
 
   spec before = without_hyphens(text[start..end])
