@@ -146,9 +146,8 @@ internal fn Part.first_place(edit self, record: Wording, from: Size, to: Size) -
   require to <= record.folded.text.size
   proved require @is_for(record, @quotation, @words)
   claim @is_for(record, old @quotation, old @words)
-  claim if result is some(place) {
-    from <= place.start < to and has_words(record, place, @quotation, @words)
-  }
+  claim if result is some(place) { from <= place.start < to }
+  claim if result is some(place) { has_words(record, place, @quotation, @words) }
 
   var start = from
   while start < to {
@@ -212,9 +211,8 @@ fn Part.place_at(edit self, record: Wording, start: Size) -> Span? {
   require start < record.folded.text.size
   proved require @is_for(record, @quotation, @words)
   claim @is_for(record, old @quotation, old @words)
-  claim if result is some(place) {
-    place.start == start and has_words(record, place, @quotation, @words)
-  }
+  claim if result is some(place) { place.start == start }
+  claim if result is some(place) { has_words(record, place, @quotation, @words) }
 
   if record.folded.text.bytes[start..].starts_with(@text) and @seen.are_at(record, start, @edges) {
     proof spells_words(record, start, @quotation, @words, @text, @edges, @words.size)
@@ -227,9 +225,8 @@ fn Part.place_at(edit self, record: Wording, start: Size) -> Span? {
 fn Part.place_with_other_hyphens(self, record: Wording, start: Size) -> Span? {
   require start < record.folded.text.size
   proved require are_adjacent(@quotation, @words)
-  claim if result is some(place) {
-    place.start == start and has_words(record, place, @quotation, @words)
-  }
+  claim if result is some(place) { place.start == start }
+  claim if result is some(place) { has_words(record, place, @quotation, @words) }
 
   if not record.starts_word(start) { return none }
   var at = start

@@ -193,6 +193,7 @@ fn all_passages(
   while finder.shortest(from) is some(places) {
     decreases record.folded.text.size - from
 
+    if not from <= places[0].start < record.folded.text.size { never }
     passages.push(describe(record, places, quotation, count, edits))
     from = places[0].start + 1
   }
@@ -262,14 +263,16 @@ fn Finder.earliest_in_one_turn(edit self, from: Size) -> List<Span>? {
   claim @is_for(old @record, old @quotation, old @count)
   claim if result is some(places) { @has_found(places, from) }
 
+  end = @record.folded.text.size
   var start = from
   while @earliest(start) is some(places) {
-    decreases @record.folded.text.size - start
+    decreases end - start
 
     turn_start = @record.turn_start(places[places.size - 1].end - 1)
     if turn_start <= places[0].start { return places }
 
     // No earlier turn has them all, so try again in the one where they ended.
+    if not start < turn_start < end { never }
     start = turn_start
   }
 
