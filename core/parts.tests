@@ -2,19 +2,18 @@ import ./classes { Classes }
 import ./conventions { Conventions }
 import ./quotations { Quotation }
 import ./rules { Rules }
+import ./transcript { Transcript }
 
 // Returns where each place starts in the folded text, and checks that it's also found backward.
 fn starts(text: Str, printed: Str) -> List<Size> {
-  (conventions, classes) = (Conventions.new(Rules {}), Classes.new(Rules {}))
-  skipped = layout.scan(text, conventions, :transcript)
-  folded = folding.fold(text, classes, skipped)
-  record = Wording.new(text, skipped, folded, proof_only(classes.rules))
-  quotation = Quotation.new(printed, conventions, classes)
+  whole = Transcript.new(text)
+  record = whole.wording()
+  quotation = Quotation.new(printed, Conventions.new(Rules {}), Classes.new(Rules {}))
   if quotation.words.is_empty() { return [] }
 
   var part = Part.new(quotation.folded, quotation.words, proof_only(record))
   var places = List<Span>(), from: Size = 0
-  while part.first_place(record, from, folded.text.size) is some(place) {
+  while part.first_place(record, from, record.folded.text.size) is some(place) {
     expect part.first_place(record, from, place.start) is none
     if places.last() is some(previous) {
       expect part.last_place(record, places[0], place.end - 1) == previous

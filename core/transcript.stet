@@ -132,7 +132,7 @@ pub fn Transcript.check(self, quotation: Str) -> Verdict fails EmptyQuotation {
   passages.check(@wording(), printed, printed.edits)
 }
 
-fn Transcript.wording(self) -> Wording {
+internal fn Transcript.wording(self) -> Wording {
   Wording.new(@original, @layout, @folded, proof_only(@classes.rules))
 }
 

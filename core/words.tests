@@ -1,18 +1,12 @@
-import ./classes { Classes }
-import ./conventions { Conventions }
+import ./transcript { Transcript }
 
 const paged = Rules { headings: ["Page #"] }
 
-fn fold(text: Str, rules: Rules = paged) -> (Layout, Folded) {
-  skipped = layout.scan(text, Conventions.new(rules), :transcript)
-  folded = folding.fold(text, Classes.new(rules), skipped)
-  (skipped, folded)
-}
-
 // Returns the folded text, with a space between its words.
 fn spaced(text: Str, rules: Rules = paged) -> Text {
-  (skipped, folded) = fold(text, rules)
-  wording = Wording.new(text, skipped, folded, proof_only(rules))
+  record = Transcript.new(text, rules)
+  wording = record.wording()
+  folded = wording.folded
   var words = List<Text>(), start: Size = 0
   while start < folded.text.size {
     end = wording.word_end(start, folded.text.size) else panic("the text's end ends a word")
@@ -69,8 +63,9 @@ test "a label ends a word, even a broken one" {
 }
 
 fn is_same_word(said: Str, wanted: Str) -> Bool {
-  (_, record) = fold(said)
-  (_, quotation) = fold(wanted)
+  (first, second) = (Transcript.new(said), Transcript.new(wanted))
+  record = first.wording().folded
+  quotation = second.wording().folded
   if record.text.is_empty() or quotation.text.is_empty() { return false }
   are_same(record, Span { start: 0, end: record.text.size }, quotation, Span {
     start: 0,
