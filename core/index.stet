@@ -333,8 +333,8 @@ pub spec fn Index.lists(self, segments: [Size], probe: Probe, start: Int, end: I
     }
 }
 
-// Returns the first offset from this one on at which the probe's text may start, or one that's at
-// least `to` if there's none before that.
+// Returns the first offset in `from..to` at which the probe's text may start, or else the later of
+// those two.
 pub simd fn Index.skip_ahead(self, probe: Probe, from: Size, to: Size) -> Size {
   claim result >= from
 
@@ -346,7 +346,7 @@ pub simd fn Index.skip_ahead(self, probe: Probe, from: Size, to: Size) -> Size {
     possible = @possible_in(segment / group_segments, hashes)
     bits = possible[segment % group_segments / 64] >> (segment % 64)
     if bits != 0 {
-      return max(from, (segment + masks.first_set_bit(bits)) * segment_size)
+      return max(from, min((segment + masks.first_set_bit(bits)) * segment_size, to))
     }
 
     segment = segment / 64 * 64 + 64
