@@ -214,6 +214,9 @@ internal fn Edges.are_at(edit self, wording: Wording, start: Size, wanted: [Bool
     @known.push(wording.starts_word(start))
   }
 
+  // A short part's letters are mostly found inside other words, so don't read on from those.
+  if @known[start - @start] != wanted[0] { return false }
+
   map = wording.folded.map
   (from, end) = (@start + @known.size, start + wanted.size - 1)
   if from <= end {
