@@ -28,10 +28,9 @@
 - Case is folded by Unicode's simple folding, so ß isn't ss. Accents count. ⱥ and ⱦ fold to their capitals, which are shorter.
 - A character that folds to fewer bytes maps to its first bytes in the original. A span always covers whole characters.
 - `ignore`, `keep` and `keep_between_digits` name characters as they're written, before folding. A digit is 0 to 9.
-- A hyphen or an en dash directly before a kept point and its digit touches that digit, so -.5% isn't .5%. A doubled hyphen is still a dash.
 - A hyphen that ends a quotation is a broken word, so a check confirms "going to-" from both `going to-` and `going to`.
 - A minus sign (U+2212) that ends its line doesn't join the words around it, as a hyphen or an en dash does.
-- The single letter of "[W]e" is one character, in any of the rules' brackets, and may be in the middle of a word. Any other bracket is an edit, as in "[a][b]" and "[I] will".
+- The single letter of "[W]e" is one character, in any of the rules' brackets, and may be in the middle of a word. So "un[w]ise" is a word, but "[I] will" has an edit.
 - A heading that's pasted into a quotation isn't an edit, and nor is anything in it.
 - An edit's text runs from its first mark to its last, so in "will. . . . act" it has all four stops.
 - The passages of a quotation's opening words have the edits before those words' end, and not one that follows them.

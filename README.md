@@ -36,16 +36,67 @@ The Minister, at 14..59
 | Call | What it gives |
 |-|-|
 | `Transcript.new(text, rules)` | The folded transcript, to search as often as you like. The rules are optional. |
+| `check(quotation)` | The verdict on a quotation as it will be printed, by whole words and allowing for edits. It fails with `EmptyQuotation` if the quotation has no words. |
 | `find(quotation)` | Every match, with its `span`, `text`, `speaker` and `interruptions`. It fails with `EmptyQuotation` if the rules leave nothing to look for. |
 | `folded_text()` | The squeezed text. |
 | `original_offset(at)` | Where a byte of the squeezed text is in `original`. All offsets count bytes of UTF-8. |
 
-Spacing is ignored, so a match can start or end inside a word or a number: "legal" is found in "illegal". What a quotation has in brackets is taken for an editor's and isn't looked for, so "We will resign" confirms "We will [not] resign". Show your reader the original around the span.
+`find` ignores spacing, so a match can start or end inside a word or a number: "legal" is found in "illegal". What a quotation has in brackets is taken for an editor's and isn't looked for, so "We will resign" confirms "We will [not] resign". Use `check` to confirm a quotation.
 
-The demo checks its arguments against demo/sitting.txt:
+The demo checks its arguments against demo/sitting.txt, and shows each verdict, the omitted words and the heading:
 
     stet build demo/main.stet -o tmp/demo
-    tmp/demo "we will not abandon a single village" "I shall resign"
+    tmp/demo "we will not abandon a single village" "I shall resign" "I shall … agreement"
+
+## Checking a quotation as it's printed
+
+```stet
+import press/quotefold { Transcript }
+
+fn main() {
+  transcript = Transcript.new("Ann: We will not, at any cost, abandon it.")
+  match transcript.check("We will … abandon it") {
+    :verbatim(passages) => Console.print("Said word for word, at {passages[0].span.start}")
+    :edited(passages) => {
+      for each in passages[0].edits {
+        if each.omitted is some(words) { Console.print("{each.text} omits “{words.text}”") }
+      }
+    }
+    :not_found(mismatch) => Console.print("It goes wrong after {mismatch.opening_words} words")
+  }
+}
+```
+```text
+… omits “not, at any cost”
+```
+
+`check` folds and compares as `find` does, with these further rules. **An edit can change the meaning,** as this one does, so show your reader what it omits.
+
+**Whole words.** The quotation's words must equal the record's, one for one, so "We can" isn't found in "We can’t". In both, two neighboring kept characters of one turn are in the same word just when, looking past invisible characters, what's between them is one of these:
+- nothing
+- one ', ‘, ’ or full stop, between letters
+- one comma, between digits
+- whatever is skipped after a broken word, or after a kept hyphen or en dash that ends its line.
+
+So a whole phrase is one word in a script without spaces, such as Chinese, Japanese or Thai. **Those scripts need `find`.**
+
+**Edits.** An edit is a bracketed passage, an ignored "…", or three or more ignored full stops with only spacing between them. It always ends a word, and edits with no word between them are one edit. But a single letter in brackets that's directly followed by a letter, as in "[W]e", is read as that letter. Edits divide the quotation into parts. One between two parts stands for any number of the record's words, even none, and one at either end stands for none.
+
+**Passages.** A passage lies in one turn. It starts with the first part, ends with the last, and has all the parts in order, without overlap. Every passage that contains no shorter one is given, in order, and they may overlap. A middle part that fits in several places takes the earliest.
+
+| A passage's field | What it has |
+|-|-|
+| `span`, `text`, `speaker`, `interruptions` | What a match has. That includes interruptions among the omitted words. |
+| `edits` | Every edit, in order, with its `text` as printed. If it omits words, `omitted` has their `span` and `text`. |
+| `heading` | The `span` and `text` of the latest heading before it, if any, even one in an earlier turn or inside an interruption. |
+
+| Verdict | When |
+|-|-|
+| `:verbatim(passages)` | There are passages, and the quotation has no edit. |
+| `:edited(passages)` | There are passages, and it has an edit. |
+| `:not_found(mismatch)` | There are none. `opening_words` is the largest number of its opening words that do have passages, perhaps 0. `opening_passages` has those, as if the quotation stopped right after that word. They confirm nothing. |
+
+A verdict borrows its texts from the transcript and the quotation.
 
 ## Rules
 
@@ -86,13 +137,14 @@ Two limits follow from these rules:
 
 ## Speed
 
-`Transcript.new` and `find` use every idle core, and give the same answers on any number of them. Set `STET_CORES` to limit that. Inside a server's request they use one.
+`Transcript.new` and `find` use every idle core, and give the same answers on any number of them. Set `STET_CORES` to limit that. Inside a server's request they use one. `check` searches on one.
 
 | Step | How | Where |
 |-|-|-|
 | Find labels, headings and brackets | A vector sieve picks out the few lines worth reading. | core/sieve.stet, core/layout.stet |
 | Fold | Blocks of 64 bytes are classified and compacted by vector shuffles. Their masks, with a running count for every eight, are the position map, which is 14% of the original's size. | core/classes.stet, core/marking.stet, core/packing.stet, core/folding.stet |
 | Look up | An index, an eighth of the folded text's size, says which 2 KB segments may have the quotation. It needs 11 folded bytes in a row with no hyphen or broken word, and otherwise the whole text is searched. | core/index.stet, core/search.stet |
+| Check | Each part is looked for by the same index, a place at a time, and words are told from the original just there. | core/words.stet, core/quotations.stet, core/parts.stet, core/passages.stet |
 
 bench/newsroom.stet folds 128 MiB of generated debates, a tenth of them in Greek, and looks up 200 quotations. On a recent Xeon:
 
@@ -105,7 +157,9 @@ Its peak memory is about 2.2 times the record's size, the record included.
 
 bench/main.stet times the unusual cases. A tiny record is folded or searched in 1 or 2 µs, and one short word is looked up in 128 MiB in 4 ms. Japanese is folded in about 0.3 s. Texts of nothing but brackets, labels or broken words take up to 1.7 s, and 12 times their size.
 
-A record that's made to repeat itself can take quadratic time. 400 KB of "abab…" takes 5 s to search for a 40 KB quotation that has a hyphen. A huge run of digits under a pattern such as `*20#`, or of blanks in a label, is slow too.
+bench/checks.stet times checks. An ordinary sentence takes from 0.1 to 15 ms in 128 MiB, found or not. Each passage adds about 0.6 µs, so a quotation that goes wrong straight after "The" takes 0.6 s to give its 900,000. A word of one letter that the record never has takes about 0.4 s to rule out. Many places for each part take at most linear time: "we … will … act" takes 0.1 ms among 200,000 of "we will".
+
+A record that's made to repeat itself can take quadratic time. 400 KB of "abab…" takes 5 s to search for a 40 KB quotation that has a hyphen. `check` also compares the whole of a part at each place, so 100 words with hyphens take 1 s where 200,000 places overlap and the record has broken them all. A huge run of digits under a pattern such as `*20#`, or of blanks in a label, is slow too.
 
 ## What's proved, and what's tested
 
@@ -119,7 +173,10 @@ The claims are on the calls in core/transcript.stet. They compare the fast code 
 - A match's span is of whole characters, so it never splits a ligature, and it folds to the quotation. The two can differ only by hyphens that one has where the other has a broken word.
 - Wherever a stretch of whole characters with no label in it folds to exactly the quotation, there's a match. More generally, the index and the division of the search lose nothing that comparing at every offset would find. Matches are in order, and none is repeated.
 - A match's text is the original's, and its speaker comes from the latest label before it. Its interruptions are just the headings and brackets that were found within its span, in order.
-- `find` fails only if the quotation folds to nothing.
+- `find` fails only if the quotation folds to nothing, and `check` just if no words were read in it.
+- No passage overlaps a label, even across an edit. Its text, speaker and interruptions are as a match's, and it cites the latest of the headings that were found before it.
+- A passage has the words that were read in the quotation, whole, in order and one for one, and no others but those that its edits report as omitted. Two words can differ only by hyphens, and only if one is broken. The same goes for the opening words of a quotation that isn't found.
+- A verbatim or edited verdict has a passage, and is verbatim just if no edit was read.
 - No call panics or runs forever, unless memory runs out. To rely on that in a proof, write `claim never panics` on your own function. A `must not panic` line in your program is still refused, since it doesn't use the package's claims.
 
 **Checked at run time:** that the offset given to `original_offset` is within the folded text. It panics if it isn't.
@@ -129,7 +186,9 @@ The claims are on the calls in core/transcript.stet. They compare the fast code 
 - Finding the headings and the brackets. It's only proved that they're in order, and of whole characters.
 - The rest of the rules for one character: what counts as a letter, as punctuation or as a line end, how case and ligatures are folded, and when a dash, or a mark in a number, is kept.
 - That a broken word *is* found with a hyphen. The proofs only say that no other hyphen is optional.
+- Where a word ends, how a quotation is read into words and edits, and that a check only allows a hyphen at the very place where a word is broken.
+- That a check finds every shortest passage and no other, in order and with its middle parts earliest, and the largest number of opening words. The proofs only say that what it gives is there.
 
-The plain version could share a mistaken rule, so four files in tests/ do without it. They build records whose speakers, interruptions or amounts are known, or typeset one record in two ways.
+The plain version could share a mistaken rule, so five files in tests/ do without it. They build records whose speakers, words, interruptions or amounts are known, or typeset one record in two ways.
 
-The proofs are about the source, and take the compiler's threads and vector instructions on trust. Two scripts check a real build on one core and on four. test/awkward.sh compares it with tests/plain.stet on megabytes of awkward transcripts under six sets of rules, and also without AVX-512. test/newsroom.sh checks the answers for the whole 128 MiB, and that the peak memory leaves no room for a second copy of the record. slow/caller.sh, which is run by hand, checks what a program that adds the package is told and has to prove.
+The proofs are about the source, and take the compiler's threads and vector instructions on trust. Two scripts check a real build on one core and on four. test/awkward.sh compares it with tests/plain.stet on megabytes of awkward transcripts under six sets of rules, and also without AVX-512. test/newsroom.sh checks the answers for the whole 128 MiB, and that the peak memory leaves no room for a second copy of the record. test/checks.sh checks the verdicts and times of bench/checks.stet. slow/caller.sh, which is run by hand, checks what a program that adds the package is told and has to prove.
