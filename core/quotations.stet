@@ -121,9 +121,10 @@ pub fn Quotation.part(self, count: Size, index: Size) -> [Span] {
   require 0 < count <= @words.size, index < @part_count(count)
   claim are_adjacent(@folded, result)
 
-  // Each part starts where the one before it ends, so together they have every word.
-  claim @part_start(0) == 0
-  claim result == @words[@part_start(index)..min(@part_start(index + 1), count)]
+  // Every word is in a part, which is the last one of the words up to it.
+  claim every k in 0..count {
+    if index == @part_count(k + 1) - 1 { result.has(@words[k]) }
+  }
 
   @words[@part_start(index)..min(@part_start(index + 1), count)]
 }
