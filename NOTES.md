@@ -1,18 +1,19 @@
 # Notes
 
 ## Open questions about the spec
-- **Should a hyphen at the edge of a word be optional in a check?** It's kept, so it's part of the word. `going to- [Interruption.]` denies "going to", and `pre-` with `and post-war` on the next line denies "pre- and post-war", since a broken word is one word. `find` confirms both.
+None.
 
 ## Rules that must always hold
 1. Every retained byte maps back to its exact offset in the original.
 2. The folded text is the same as a plain, character by character version's.
-3. A match or a passage never runs from one speaker's words into another's, however the lines end, and even across an edit.
+3. A match or a passage never runs from one speaker's words into another's, however the lines end, and even across an edit or when it's widened to its sentences.
 4. A hyphen is treated as a broken word only at the end of a line.
 5. A quotation is found wherever one speaker said it, and nowhere else.
 6. A match or a passage lists every interruption and page heading that was skipped inside it.
 7. A passage's words are exactly the quotation's, whole and in order, plus those that it reports as omitted.
 8. A check gives every passage that contains no shorter one, and what it gives for a quotation that isn't found can't be taken for a confirmation.
 9. Many places for each part of a quotation don't make a check quadratic.
+10. A widened match contains the whole passage, and its text is the original's at its span.
 
 ## Other rules
 - An invisible character is one of Unicode's format characters, such as a soft hyphen or a direction mark. The rules look past them, except that a pattern sees those inside a line. A variation selector isn't one, and is kept.
@@ -28,9 +29,10 @@
 - Case is folded by Unicode's simple folding, so ß isn't ss. Accents count. ⱥ and ⱦ fold to their capitals, which are shorter.
 - A character that folds to fewer bytes maps to its first bytes in the original. A span always covers whole characters.
 - `ignore`, `keep` and `keep_between_digits` name characters as they're written, before folding. A digit is 0 to 9.
-- A hyphen that ends a quotation is a broken word, so a check confirms "going to-" from both `going to-` and `going to`.
 - A minus sign (U+2212) that ends its line doesn't join the words around it, as a hyphen or an en dash does.
 - The single letter of "[W]e" is one character, in any of the rules' brackets, and may be in the middle of a word. So "un[w]ise" is a word, but "[I] will" has an edit.
 - A heading that's pasted into a quotation isn't an edit, and nor is anything in it.
 - An edit's text runs from its first mark to its last, so in "will. . . . act" it has all four stops.
 - The passages of a quotation's opening words have the edits before those words' end, and not one that follows them.
+- A title is a word as the check reads it, so the last stop of "M.S." doesn't end a sentence, and that of "Rt.hon." does. Only invisible characters may come between a title and its stop.
+- Whatever is skipped after a broken word is inside that word, so a mark there doesn't end a sentence.

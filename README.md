@@ -80,6 +80,8 @@ fn main() {
 
 So a whole phrase is one word in a script without spaces, such as Chinese, Japanese or Thai. **Those scripts need `find`.**
 
+Another limit is that **a hyphen at the edge of a word is part of it.** So `going to- [Interruption.]` denies "going to", and `pre-` with `and post-war` on the next line denies "pre- and post-war", since a broken word is one word. `find` confirms both. Quoting "going to-" with its hyphen is confirmed, from both `going to-` and `going to`, since a hyphen that ends a quotation is a broken word.
+
 **Edits.** An edit is a bracketed passage, an ignored "…", or three or more ignored full stops with only spacing between them. It always ends a word, and edits with no word between them are one edit. But a single letter in brackets that's directly followed by a letter, as in "[W]e", is read as that letter. Edits divide the quotation into parts. One between two parts stands for any number of the record's words, even none, and one at either end stands for none.
 
 **Passages.** A passage lies in one turn. It starts with the first part, ends with the last, and has all the parts in order, without overlap. Every passage that contains no shorter one is given, in order, and they may overlap. A middle part that fits in several places takes the earliest.

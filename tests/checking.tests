@@ -129,6 +129,18 @@ test "a quotation may end where the speaker was cut off" {
     == "verbatim: Ann 5..13"
 }
 
+test "a hyphen at the edge of a word is part of it, though the lookup does without it" {
+  for (text, quotation, expected) in [
+    ("Ann: going to- [Interruption.]", "going to", "not found after 1: Ann 5..10"),
+    ("Ann: pre-\nand post-war", "pre- and post-war", "not found after 0"),
+  ] {
+    expect checked(text, quotation) == expected
+    expect Transcript.new(text).find(quotation).size == 1
+  }
+
+  expect checked("Ann: going to go", "going to-") == "verbatim: Ann 5..13"
+}
+
 test "a passage is of whole characters, even ones that fold to fewer bytes" {
   expect checked("GRO\u{1e9e} sta\u{fb00} \u{fb01}t", "groß … fit")
     == "edited: nobody 0..18, <…> omits “sta\u{fb00}” 7..13"
