@@ -16,6 +16,7 @@ import ./core/transcript
 
 pub type Transcript = transcript.Transcript
 pub type EmptyQuotation = transcript.EmptyQuotation
+pub type ForeignPassage = transcript.ForeignPassage
 pub type Rules = settings.Rules
 pub type Label = settings.Label
 pub type Brackets = settings.Brackets

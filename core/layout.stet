@@ -79,6 +79,12 @@ pub fn Layout.insertions_in(self, span: Span) -> [Insertion] {
   later[..later.find_where(each => each.span.start >= span.end) else later.size]
 }
 
+// Returns the span of the insertion that has this byte, if any does.
+pub fn Layout.insertion_at(self, at: Size) -> Span? {
+  next = try @insertions.get(@insertions.partition_point(each => each.span.end <= at))
+  if next.span.start <= at { next.span } else { none }
+}
+
 // Returns the latest heading that ends by this offset.
 pub fn Layout.heading_before(self, at: Size) -> Span? {
   claim result == @headings.last_where(heading => heading.end <= at)

@@ -11,11 +11,12 @@ import ./fates
 import ./folding { Folded }
 import ./layout { Layout, Span }
 import ./matches { Match }
-import ./passages { Verdict }
+import ./passages { Passage, Verdict }
 import ./places
 import ./quotations { Quotation }
 import ./rules { Rules }
 import ./search
+import ./sentences
 import ./words { Wording }
 
 // The rules left nothing of the quotation to look for.
@@ -23,6 +24,13 @@ pub data EmptyQuotation {}
 
 EmptyQuotation is Shown {
   fn text(self) -> Text { "the quotation has nothing in it but what the rules ignore" }
+}
+
+// The transcript doesn't have the passage's words at its span, so it came from somewhere else.
+pub data ForeignPassage {}
+
+ForeignPassage is Shown {
+  fn text(self) -> Text { "the passage isn't from this transcript" }
 }
 
 // A transcript that has been folded, and can be searched any number of times.
@@ -130,6 +138,20 @@ pub fn Transcript.check(self, quotation: Str) -> Verdict fails EmptyQuotation {
   if printed.words.is_empty() { fail EmptyQuotation {} }
 
   passages.check(@wording(), printed, printed.edits)
+}
+
+// Widens a passage to its whole sentences, so that a reader can see whether it's out of context.
+pub fn Transcript.widen(self, passage: Passage) -> Match fails ForeignPassage {
+  from self
+
+  if not @has_passage(passage) { fail ForeignPassage {} }
+
+  sentences.around(@wording(), passage.span)
+}
+
+fn Transcript.has_passage(self, passage: Passage) -> Bool {
+  @original.slice(passage.span.start, passage.span.end) == passage.text
+    and sentences.can_widen(@wording(), passage.span)
 }
 
 internal fn Transcript.wording(self) -> Wording {

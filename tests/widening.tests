@@ -1,0 +1,127 @@
+import quotefold { ForeignPassage, Match, Passage, Rules, Span, Transcript }
+
+const paged = Rules { headings: ["Col. #"] }
+
+fn at(span: Span) -> Text { "{span.start}..{span.end}" }
+
+fn describe(found: Match) -> Text {
+  var text = "{found.speaker else "nobody"} {at(found.span)} <{found.text}>"
+  for each in found.interruptions { text.add(", skips {each.kind.name} {at(each.span)}") }
+  text
+}
+
+fn passages_of(transcript: Transcript, quotation: Str) -> List<Passage> {
+  match transcript.check(quotation) {
+    :verbatim(passages) | :edited(passages) => passages
+    :not_found(mismatch) => mismatch.opening_passages
+  }
+}
+
+fn widened(text: Str, quotation: Str, rules: Rules = Rules {}) -> Text {
+  transcript = Transcript.new(text, rules)
+  passages_of(transcript, quotation).map(passage => describe(transcript.widen(passage))).join("; ")
+}
+
+// Returns just the text around the one passage of "we".
+fn sentence(text: Str, rules: Rules = paged) -> Text {
+  transcript = Transcript.new(text, rules)
+  [passage] = passages_of(transcript, "we") else panic("the text should have one “we”")
+  transcript.widen(passage).text
+}
+
+test "a passage widens to its sentence, even if it only opens a quotation that isn't found" {
+  text = "Ann: Thank you. I deny that we will resign, today or ever. Next question."
+  expect widened(text, each("we will resign", "we will stay"))
+    == "Ann 16..58 <I deny that we will resign, today or ever.>"
+  expect widened(text, "thank you") == "Ann 5..15 <Thank you.>"
+}
+
+test "a sentence runs from its first kept character to its first mark, or its last word" {
+  text = "Ann: Really?! “We will resign?” Never"
+  expect widened(text, "really") == "Ann 5..12 <Really?>"
+  expect widened(text, "will") == "Ann 17..32 <We will resign?>"
+  expect widened(text, "never") == "Ann 36..41 <Never>"
+}
+
+test "a passage widens to every sentence that it's part of" {
+  text = "Ann: We tried. It failed badly. So we will act now. Good."
+  expect widened(text, "tried … we will")
+    == "Ann 5..51 <We tried. It failed badly. So we will act now.>"
+  expect widened(text, "badly so") == "Ann 15..51 <It failed badly. So we will act now.>"
+}
+
+test "a title's full stop doesn't end a sentence, but another abbreviation's does" {
+  text =
+    "Ann: I ran a marathon. MR. Speaker, my Rt. hon. Friend spent £1.5 million on gov.uk today."
+      + " Prof. Lee agrees."
+  expect widened(text, "spent")
+    == "Ann 23..91 <MR. Speaker, my Rt. hon. Friend spent £1.5 million on gov.uk today.>"
+  expect widened(text, "agrees") == "Ann 98..109 <Lee agrees.>"
+}
+
+test "a mark in a heading or an interruption doesn't end a sentence, which lists them" {
+  said = "We will [Hon. Members: No!] not aban-\nCol. 12\ndon it [Laughter.]."
+  expect widened("Ann: Yes. [Cheers.] {said} Good.", "not", paged)
+    == "Ann 20..85 <{said}>, skips bracketed 28..47, skips heading 58..65, skips bracketed 73..84"
+}
+
+test "each passage has its own sentence, and one with no mark leaves out what follows it" {
+  expect widened("Ann: We can, and we can again. We can’t. We can [Applause.]", "we can")
+    == "Ann 5..30 <We can, and we can again.>; Ann 5..30 <We can, and we can again.>; "
+      + "Ann 43..49 <We can>"
+}
+
+test "a sentence never runs into a label or another speaker's words" {
+  expect widened("Ann: I deny\nBob: we will\nMr. Cole: ! Resign.", "we") == "Bob 17..24 <we will>"
+  expect widened("so we go-\nAnn: on.", "we") == "nobody 0..8 <so we go>"
+  expect sentence("Mr. Lee. So we\nMr. Cole. No.", Rules { speakers: [:pattern("Mr. *.")] })
+    == "So we"
+}
+
+test "only a full stop directly after the whole of a title is passed over" {
+  for title in ["hon", "RT", "mR", "Mrs", "Ms", "dr", "M.S", "M\u{ad}r\u{200e}", "ho-\nn", "“Dr"] {
+    expect sentence("So {title}. we see {title}. Lee.") == "So {title}. we see {title}. Lee."
+  }
+
+  for other in ["terms", "ter-\nms", "M r", "Rt.hon", "Mr ", "Mr”", "Mr[x]", "Drs"] {
+    expect sentence("So {other}. we see {other}. Lee.") == "we see {other}."
+  }
+
+  expect sentence("So we see Mr-\n.") == "So we see Mr-\n."
+  mark = each("?", "!", "..")
+  expect sentence("Dr{mark} we see Dr{mark} Lee.") == "we see Dr{mark}"
+}
+
+test "a mark in what's skipped after a broken word only counts if the word doesn't go on" {
+  expect sentence("10-\n!15 we aban-\n?.don it. So") == "10-\n!15 we aban-\n?.don it."
+  expect sentence("Ann: we aban-\n?.\nBob: don") == "we aban-\n?"
+}
+
+test "a mark only counts if the rules ignore it" {
+  expect sentence("No. Why? we go. On! So", Rules { keep: ".?" }) == "No. Why? we go. On!"
+  expect sentence("So we cut .5% now") == "So we cut .5% now"
+  expect sentence("So we cut 1.5% now", Rules { ignore: "." }) == "So we cut 1."
+}
+
+test "three full stops end a sentence, but an ellipsis and other scripts' stops don't" {
+  expect sentence("Well... we go... on") == "we go."
+  expect sentence("Well… so。we go؟ on। now") == "Well… so。we go؟ on। now"
+}
+
+test "a sentence is of whole characters, even ones that fold to fewer bytes" {
+  expect sentence("No. \u{212a} we GRO\u{1e9e},") == "\u{212a} we GRO\u{1e9e}"
+}
+
+test "a passage from another transcript is refused" {
+  first = Transcript.new("Ann: we,\nNo: go")
+  unlabeled = Transcript.new(first.original, Rules { speakers: [] })
+  passage = passages_of(unlabeled, "we no go")[0]
+  for other in ["", "Ann: we, Oh: go", "Ann:éwe,\nNo: go", first.original] {
+    expect Transcript.new(other).widen(passage) fails ForeignPassage {}
+  }
+
+  for ignore in ["w", "o"] {
+    other = Transcript.new(first.original, Rules { speakers: [], ignore })
+    expect other.widen(passage) fails ForeignPassage {}
+  }
+}
