@@ -184,6 +184,10 @@ fn expect_same_verdict(transcript: Transcript, expected: plain.Record, quotation
   }
 
   expect expected.check(quotation) == plain.Checked.of(verdict)
+  sentences = expected.sentences()
+  for passage in plain.passages_of(verdict) {
+    expect plain.Found.of(transcript.widen(passage)) == expected.widen(sentences, passage.span)
+  }
 }
 
 test "quotations are checked as in the plain version, under any rules" (seed: u32) {
@@ -224,6 +228,21 @@ test "passages are the plain version's, however the words, hyphens and turns are
   (transcript, expected) = (Transcript.new(text, paged), plain.Record.new(text, paged))
   for size in 1..12 {
     expect_same_verdict(transcript, expected, any_mix(words + ["…", "…", "[a]"], size, edit rng))
+  }
+}
+
+test "sentences are the plain version's, however the marks, titles and turns are mixed" (
+  seed: u32,
+) {
+  var rng = random.new(seed)
+  rules = if rng.below(2) == 0 { any_rules(edit rng) } else { paged }
+  words: List<Text> = ["we ", " we ", "Mr", "mrs", "HON", "Rt", "D", "r", "Ms", "5"]
+  marks: List<Text> = [".", ".", ".", ". ", "?", "!", " ", "’", "-\n", "\n", "[", "]"]
+  rarer: List<Text> = ["\nMr. Bo: ", "\n1. Column 2\n", "\u{200e}", "\u{1e9e}", "–\n"]
+  text = any_mix(words + words + marks + marks + rarer, 200, edit rng)
+  (transcript, expected) = (Transcript.new(text, rules), plain.Record.new(text, rules))
+  for quotation in ["we", "mr", "we … we", "r … we", "5"] {
+    expect_same_verdict(transcript, expected, quotation)
   }
 }
 

@@ -15,8 +15,8 @@ Difference is Shown {
   fn text(self) -> Text { "the plain version disagrees about {@what}" }
 }
 
-// Looks up the `quotations` and checks the `printed` ones. Returns how many matches and passages
-// were compared.
+// Looks up the `quotations`, checks the `printed` ones and widens their passages. Returns how many
+// matches and passages were compared.
 fn compare(
   text: Str,
   rules: Rules,
@@ -44,9 +44,19 @@ fn compare(
     verdict = checked(transcript, quotation)
     if verdict != expected.check(quotation) { fail Difference { what: "checking “{quotation}”" } }
     count += verdict?.passages.size else 0
+    if verdict is not none { compare_sentences(transcript, expected, quotation) }
   }
 
   count
+}
+
+fn compare_sentences(transcript: Transcript, expected: plain.Record, quotation: Str) {
+  sentences = expected.sentences()
+  for passage in plain.passages_of(transcript.check(quotation)) {
+    if plain.Found.of(transcript.widen(passage)) != expected.widen(sentences, passage.span) {
+      fail Difference { what: "widening “{quotation}” at {passage.span.start}" }
+    }
+  }
 }
 
 fn described(transcript: Transcript, quotation: Str) -> List<plain.Found>? {

@@ -1,7 +1,7 @@
 // A slow and obvious version of the package, written from the rules in README.md. It works on lists
 // of characters, and shares no code with the package.
 
-part plain_check
+part plain_check, plain_sentences
 
 import quotefold { InterruptionKind, Label, Match, Passage, Rules, Span, Verdict }
 import unicode

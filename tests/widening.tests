@@ -1,4 +1,6 @@
-import quotefold { ForeignPassage, Match, Passage, Rules, Span, Transcript }
+import quotefold { ForeignPassage, Match, Rules, Span, Transcript }
+import random
+import ./plain { passages_of }
 
 const paged = Rules { headings: ["Col. #"] }
 
@@ -10,22 +12,17 @@ fn describe(found: Match) -> Text {
   text
 }
 
-fn passages_of(transcript: Transcript, quotation: Str) -> List<Passage> {
-  match transcript.check(quotation) {
-    :verbatim(passages) | :edited(passages) => passages
-    :not_found(mismatch) => mismatch.opening_passages
-  }
-}
-
 fn widened(text: Str, quotation: Str, rules: Rules = Rules {}) -> Text {
   transcript = Transcript.new(text, rules)
-  passages_of(transcript, quotation).map(passage => describe(transcript.widen(passage))).join("; ")
+  passages_of(transcript.check(quotation))
+    .map(passage => describe(transcript.widen(passage)))
+    .join("; ")
 }
 
 // Returns just the text around the one passage of "we".
 fn sentence(text: Str, rules: Rules = paged) -> Text {
   transcript = Transcript.new(text, rules)
-  [passage] = passages_of(transcript, "we") else panic("the text should have one “we”")
+  [passage] = passages_of(transcript.check("we")) else panic("the text should have one “we”")
   transcript.widen(passage).text
 }
 
@@ -115,7 +112,7 @@ test "a sentence is of whole characters, even ones that fold to fewer bytes" {
 test "a passage from another transcript is refused" {
   first = Transcript.new("Ann: we,\nNo: go")
   unlabeled = Transcript.new(first.original, Rules { speakers: [] })
-  passage = passages_of(unlabeled, "we no go")[0]
+  passage = passages_of(unlabeled.check("we no go"))[0]
   for other in ["", "Ann: we, Oh: go", "Ann:éwe,\nNo: go", first.original] {
     expect Transcript.new(other).widen(passage) fails ForeignPassage {}
   }
@@ -124,4 +121,43 @@ test "a passage from another transcript is refused" {
     other = Transcript.new(first.original, Rules { speakers: [], ignore })
     expect other.widen(passage) fails ForeignPassage {}
   }
+}
+
+// None of these ends a sentence, and any of the endings does.
+const fillers: List<Text> = [
+  "Mr. Lee",
+  "my hon.\nFriend",
+  "£1.5",
+  "gov.uk",
+  "no [No! No.] no",
+  "aban-\nCol. 3\ndon",
+  "so\nCol. 4\nso",
+  "well… yes",
+]
+
+const endings: List<Text> = [".", "?", "!", "”.", " [Oh!]."]
+const pauses: List<Text> = [" ", "” “", "!\n", " [Cheers.] ", ".. ", "\nCol. 5\n"]
+
+// This doesn't rely on the plain version, which could share a mistaken rule.
+test "the sentences of a debate are given back as they were written" (seed: u32) {
+  var rng = random.new(seed), text = "", expected = List<(Text?, Span)>()
+  for turn in 0..4 {
+    text.add("\nMr. Member {turn}: ")
+    count = 1 + rng.below(4)
+    for k in 0..count {
+      var words = List.filled_by(rng.below(4), _ => copy fillers[rng.below(fillers.size)])
+      words.insert(rng.below(words.size + 1), "we")
+      start = text.size
+      text.add(words.join(" "))
+      is_cut_off = k == count - 1 and rng.below(2) == 0
+      if not is_cut_off { text.add(endings[rng.below(endings.size)]) }
+      expected.push(("Mr. Member {turn}", Span { start, end: text.size }))
+      text.add(if is_cut_off { "— [Order!]" } else { pauses[rng.below(pauses.size)] })
+    }
+  }
+
+  transcript = Transcript.new(text, paged)
+  all_found = passages_of(transcript.check("we")).map(passage => transcript.widen(passage))
+  expect all_found.size == expected.size
+  for k, found in all_found { expect (found.speaker, found.span) == expected[k] }
 }
