@@ -7,21 +7,22 @@ const rules = Rules { headings: ["# * Column #"] }
 
 fn report(transcript: Transcript, quotation: Str) -> Text {
   match transcript.check(quotation) {
-    :verbatim(passages) => "“{quotation}” is verbatim{describe("Said", passages)}"
-    :edited(passages) => "“{quotation}” is edited{describe("Said", passages)}"
+    :verbatim(passages) => "“{quotation}” is verbatim{describe(transcript, "Said", passages)}"
+    :edited(passages) => "“{quotation}” is edited{describe(transcript, "Said", passages)}"
     :not_found(mismatch) => {
       opening = "Only the first {mismatch.opening_words.with_noun("word", "words")}, said"
-      "“{quotation}” is not found{describe(opening, mismatch.opening_passages)}"
+      "“{quotation}” is not found{describe(transcript, opening, mismatch.opening_passages)}"
     }
   }
 }
 
 // Returns a few lines about each passage, the first of which starts with `lead`.
-fn describe(lead: Str, passages: [Passage]) -> Text {
+fn describe(transcript: Transcript, lead: Str, passages: [Passage]) -> Text {
   var text = ""
   for passage in passages {
     speaker = passage.speaker else "an unnamed speaker"
     text.add("\n  {lead} by {speaker}, at {passage.span.start}..{passage.span.end}")
+    text.add("\n    in “{one_line(transcript.widen(passage).text)}”")
     if passage.heading is some(heading) { text.add("\n    under {one_line(heading.text)}") }
     for each in passage.edits {
       omitted = each.omitted.map(words => "“{one_line(words.text)}”") else "nothing"
