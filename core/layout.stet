@@ -81,6 +81,12 @@ pub fn Layout.insertions_in(self, span: Span) -> [Insertion] {
 
 // Returns the span of the insertion that has this byte, if any does.
 pub fn Layout.insertion_at(self, at: Size) -> Span? {
+  claim (result is none) == not @insertions.any(each => each.span.start <= at < each.span.end)
+  claim if result is some(span) {
+    span.start <= at < span.end and any each in @insertions { each.span == span }
+  }
+
+  proof is_in_order(self)
   next = try @insertions.get(@insertions.partition_point(each => each.span.end <= at))
   if next.span.start <= at { next.span } else { none }
 }

@@ -95,6 +95,7 @@ spec fn lies_at(
 ) -> Bool {
   not places.is_empty()
     and record.maps(places[0].start, places[places.size - 1].end, passage.span)
+    and record.has_kept_ends(passage.span)
     and passage.edits.size == quotation.edit_count(count)
     and places.size <= quotation.parts_before(passage.edits.size)
     and every i, each in passage.edits {

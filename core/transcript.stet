@@ -131,6 +131,11 @@ pub fn Transcript.check(self, quotation: Str) -> Verdict fails EmptyQuotation {
     }
   }
 
+  // Each of them can be widened.
+  claim if succeeds {
+    every passage in result.all_passages() { @has_passage(passage) }
+  }
+
   claim never panics
   claim terminates
 
@@ -143,6 +148,21 @@ pub fn Transcript.check(self, quotation: Str) -> Verdict fails EmptyQuotation {
 // Widens a passage to its whole sentences, so that a reader can see whether it's out of context.
 pub fn Transcript.widen(self, passage: Passage) -> Match fails ForeignPassage {
   from self
+  claim fails == not @has_passage(passage)
+  claim if succeeds {
+    result.span.start <= passage.span.start
+      and passage.span.end <= result.span.end
+      and sentences.are_around(@wording(), result.span, passage.span)
+  }
+
+  // It's one speaker's, and has its own text, speaker and interruptions.
+  claim if succeeds {
+    matches.is_in_one_turn(@layout, result.span)
+      and matches.is_described(result, @original, @layout)
+  }
+
+  claim never panics
+  claim terminates
 
   if not @has_passage(passage) { fail ForeignPassage {} }
 

@@ -1,6 +1,7 @@
 // Says where the words of a folded text start and end. Folding keeps no record of that, so it's
 // read from the original, just where it's needed.
 
+import ./blocks { is_set }
 import ./characters { is_hyphen, is_letter }
 import ./fates
 import ./folding { Folded }
@@ -8,7 +9,7 @@ import ./layout { Layout, Span }
 import ./lines
 import ./matches
 import ./neighbors
-import ./position_map
+import ./position_map { PositionMap }
 import ./rules { Rules }
 import ./search { without_hyphens }
 import ./utf8
@@ -25,6 +26,16 @@ pub type Wording {
     @folded.map.original_offset(at) < @original.size
       and not @skipped.skips(@folded.map.original_offset(at))
   }
+  claim every at in 0..@folded.map.kept.size * 64 {
+    is_kept_from_start(@original, @skipped, @folded.map, at)
+  }
+
+// True if this byte was only retained if someone spoke it, and along with its character's first.
+spec fn is_kept_from_start(original: [u8], skipped: Layout, map: PositionMap, at: Int) -> Bool {
+  if is_set(map.kept, at) {
+    at < original.size and not skipped.skips(at) and is_set(map.kept, utf8.char_start(original, at))
+  }
+}
 
 internal fn Wording.new(
   original: Str,
@@ -40,6 +51,14 @@ internal fn Wording.new(
   prove every at in 0..folded.text.size { not skipped.skips(folded.map.original_offset(at)) } by {
     expected = fates.of(original, rules, skipped)
     folding.maps_back(folded, expected, at, folded.map.original_offset(at))
+  }
+
+  prove every at in 0..folded.map.kept.size * 64 {
+    is_kept_from_start(original, skipped, folded.map, at)
+  } by {
+    fates.keeps_its_place(original, rules, skipped, at)
+    fates.keeps_its_place(original, rules, skipped, at - 1)
+    fates.keeps_its_place(original, rules, skipped, at - 2)
   }
 
   Wording { original, skipped, folded }
@@ -125,9 +144,15 @@ pub spec fn Wording.maps(self, start: Size, end: Size, span: Span) -> Bool {
     and span.end == utf8.boundary_from(@original, @folded.map.original_offset(end - 1) + 1)
 }
 
+// True if the span's first and last characters were retained.
+pub spec fn Wording.has_kept_ends(self, span: Span) -> Bool {
+  is_set(@folded.map.kept, span.start)
+    and is_set(@folded.map.kept, utf8.char_start(@original, span.end - 1))
+}
+
 pub fn Wording.original_span(self, folded: Span) -> Span {
   require folded.end <= @folded.text.size
-  claim @maps(folded.start, folded.end, result)
+  claim @maps(folded.start, folded.end, result) and @has_kept_ends(result)
   claim matches.has_spoken_ends(result, @original, @skipped)
   claim if @is_in_one_turn(folded) { matches.is_in_one_turn(@skipped, result) }
   claim never panics
@@ -137,6 +162,7 @@ pub fn Wording.original_span(self, folded: Span) -> Span {
   last = @folded.map.original_offset(folded.end - 1)
   proof position_map.keeps_order(@folded.map, folded.end - 1, last, first)
   proof utf8.whole_char_around(@original, first)
+  proof utf8.whole_char_around(@original, last)
   Span {
     start: utf8.find_char_start(@original, first),
     end: utf8.next_boundary(@original, last + 1),

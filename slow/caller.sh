@@ -45,5 +45,15 @@ pub fn is_confirmed(text: Str, quotation: Str) -> Bool {
   verdict = transcript.check(quotation) catch _ { return false }
   verdict is not :not_found(_)
 }
+
+pub fn first_sentence_size(text: Str, quotation: Str) -> Size? {
+  claim never panics
+
+  transcript = Transcript.new(text)
+  verdict = transcript.check(quotation) catch _ { return none }
+  :verbatim([passage, ..]) = verdict else return none
+  found = transcript.widen(passage) catch _ { return none }
+  found.text.size
+}
 END
 stet prove --thorough
