@@ -97,19 +97,16 @@ fn find_start(record: Wording, span: Span, turn: Size) -> Size {
   claim never panics
   claim terminates
 
-  proof layout.is_in_order(record.skipped)
   turn_start = record.skipped.labels.get(turn - 1)?.end else 0
   from = last_stop(record, turn_start, span.start) else turn_start
   var start = from
   while not record.folded.map.retains(start) {
     invariant from <= start <= span.start
-    invariant every at in from..start { not is_set(record.folded.map.kept, at) }
     decreases span.start - start
 
     start += 1
   }
 
-  proof utf8.whole_char_around(record.original, start)
   start
 }
 
@@ -124,10 +121,7 @@ fn find_end(record: Wording, span: Span, turn: Size) -> Size {
 
   proof layout.is_in_order(record.skipped)
   turn_end = record.skipped.labels.get(turn)?.start else record.original.size
-  if first_stop(record, span.end, turn_end) is some(stop) {
-    proof utf8.whole_char_around(record.original, stop)
-    return stop + 1
-  }
+  if first_stop(record, span.end, turn_end) is some(stop) { return stop + 1 }
 
   spec known = utf8.char_start(record.original, span.end - 1)
   var last = turn_end - 1
@@ -141,8 +135,6 @@ fn find_end(record: Wording, span: Span, turn: Size) -> Size {
 
   proof utf8.whole_char_around(record.original, last)
   end = utf8.next_boundary(record.original, last + 1)
-  proof layout.skips_whole_chars(record.skipped, record.original, last)
-  proof layout.skips_whole_chars(record.skipped, record.original, end - 1)
   prove utf8.char_start(record.original, end - 1) == utf8.char_start(record.original, last)
   end
 }
