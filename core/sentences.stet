@@ -100,12 +100,7 @@ fn find_start(record: Wording, span: Span, turn: Size) -> Size {
   turn_start = record.skipped.labels.get(turn - 1)?.end else 0
   from = last_stop(record, turn_start, span.start) else turn_start
   var start = from
-  while not record.folded.map.retains(start) {
-    invariant from <= start <= span.start
-    decreases span.start - start
-
-    start += 1
-  }
+  while start < span.start and not record.folded.map.retains(start) { start += 1 }
 
   start
 }
@@ -156,6 +151,7 @@ fn first_stop(record: Wording, from: Size, to: Size) -> Size? {
     decreases to - at
 
     passed = passed_over(record, at + distance) else return at + distance
+    if passed.end <= at { never }
     at = passed.end
   }
 
@@ -177,6 +173,7 @@ fn last_stop(record: Wording, from: Size, to: Size) -> Size? {
     decreases end
 
     passed = passed_over(record, from + distance) else return from + distance
+    if passed.start >= end { never }
     end = passed.start
   }
 
