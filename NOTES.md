@@ -35,4 +35,4 @@ None.
 - An edit's text runs from its first mark to its last, so in "will. . . . act" it has all four stops.
 - The passages of a quotation's opening words have the edits before those words' end, and not one that follows them.
 - A title is a word as the check reads it, so the last stop of "M.S." doesn't end a sentence, and that of "Rt.hon." does. Only invisible characters may come between a title and its stop.
-- Whatever is skipped after a broken word is inside that word, so a mark there doesn't end a sentence.
+- Another transcript's passage fits this one, and is widened, if this one has its text at its span, in one turn, and keeps its first and last characters.

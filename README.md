@@ -37,13 +37,14 @@ The Minister, at 14..59
 |-|-|
 | `Transcript.new(text, rules)` | The folded transcript, to search as often as you like. The rules are optional. |
 | `check(quotation)` | The verdict on a quotation as it will be printed, by whole words and allowing for edits. It fails with `EmptyQuotation` if the quotation has no words. |
+| `widen(passage)` | The whole sentences around one of a verdict's passages, as a match. It fails with `ForeignPassage` if the passage came from another transcript and doesn't fit this one. |
 | `find(quotation)` | Every match, with its `span`, `text`, `speaker` and `interruptions`. It fails with `EmptyQuotation` if the rules leave nothing to look for. |
 | `folded_text()` | The squeezed text. |
 | `original_offset(at)` | Where a byte of the squeezed text is in `original`. All offsets count bytes of UTF-8. |
 
 `find` ignores spacing, so a match can start or end inside a word or a number: "legal" is found in "illegal". What a quotation has in brackets is taken for an editor's and isn't looked for, so "We will resign" confirms "We will [not] resign". Use `check` to confirm a quotation.
 
-The demo checks its arguments against demo/sitting.txt, and shows each verdict, the omitted words and the heading:
+The demo checks its arguments against demo/sitting.txt, and shows each verdict, the sentence, the omitted words and the heading:
 
     stet build demo/main.stet -o tmp/demo
     tmp/demo "we will not abandon a single village" "I shall resign" "I shall … agreement"
@@ -100,6 +101,34 @@ Another limit is that **a hyphen at the edge of a word is part of it.** So `goin
 
 A verdict borrows its texts from the transcript and the quotation.
 
+## Showing the whole sentence
+
+A verbatim quotation can still be out of context, so show your reader its sentence.
+
+```stet
+import press/quotefold { Transcript }
+
+fn main() {
+  transcript = Transcript.new("Ann: Thank you. I deny that we will resign. Next question.")
+  if transcript.check("we will resign") is :verbatim(passages) {
+    for passage in passages { Console.print(transcript.widen(passage).text) }
+  }
+}
+```
+```text
+I deny that we will resign.
+```
+
+`widen` takes any passage, including a not-found verdict's opening passages. It gives a match, with its `span`, `text`, `speaker` and `interruptions`. That runs from the start of the sentence that has the passage's first word to the end of the one that has its last.
+- A sentence starts at its first word's first kept character.
+- It ends just after the first ignored ".", "?" or "!" that follows in its turn. If there's none, it ends with its last word's last kept character. The next word starts the next sentence.
+- A mark doesn't count inside a word, a heading or a bracketed interruption. Words are as `check` reads them.
+- A full stop doesn't count directly after the whole word hon, Rt, Mr, Mrs, Ms or Dr, in any letter case.
+
+That has two limits:
+- **Other abbreviations cut a sentence short.** In "Prof. Lee agrees.", "agrees" widens to "Lee agrees."
+- **Other scripts' stops don't end one.** A sentence runs on past "。" or "।", perhaps to the end of its turn.
+
 ## Rules
 
 Spacing, punctuation and invisible characters are ignored, in any script. Letters, digits and symbols such as £ are kept. A line ends at LF, CR, a form feed, a vertical tab, U+0085, U+2028 or U+2029.
@@ -147,6 +176,7 @@ Two limits follow from these rules:
 | Fold | Blocks of 64 bytes are classified and compacted by vector shuffles. Their masks, with a running count for every eight, are the position map, which is 14% of the original's size. | core/classes.stet, core/marking.stet, core/packing.stet, core/folding.stet |
 | Look up | An index, an eighth of the folded text's size, says which 2 KB segments may have the quotation. It needs 11 folded bytes in a row with no hyphen or broken word, and otherwise the whole text is searched. | core/index.stet, core/search.stet |
 | Check | Each part is looked for by the same index, a place at a time, and words are told from the original just there. | core/words.stet, core/quotations.stet, core/parts.stet, core/passages.stet |
+| Widen | The original is read outward from the passage, as far as the nearest marks that count. | core/sentences.stet |
 
 bench/newsroom.stet folds 128 MiB of generated debates, a tenth of them in Greek, and looks up 200 quotations. On a recent Xeon:
 
@@ -160,6 +190,8 @@ Its peak memory is about 2.2 times the record's size, the record included.
 bench/main.stet times the unusual cases. A tiny record is folded or searched in 1 or 2 µs, and one short word is looked up in 128 MiB in 4 ms. Japanese is folded in about 0.3 s. Texts of nothing but brackets, labels or broken words take up to 1.7 s, and 12 times their size.
 
 bench/checks.stet times checks. An ordinary sentence takes from 0.1 to 15 ms in 128 MiB, found or not. Each passage adds about 0.6 µs, so a quotation that goes wrong straight after "The" takes 0.6 s to give its 900,000. A word of one letter that the record never has takes about 0.4 s to rule out. Many places for each part take at most linear time: "we … will … act" takes 0.1 ms among 200,000 of "we will".
+
+bench/sentences.stet times widening. An ordinary passage takes about 1 µs, whatever the record's size. A long sentence takes linear time: 0.3 ms for each MiB, and up to 0.4 µs for each mark that doesn't count. Each call reads its sentence afresh, so widening all 10,000 passages of one 80 KB sentence takes 0.3 s, and that grows quadratically.
 
 A record that's made to repeat itself can take quadratic time. 400 KB of "abab…" takes 5 s to search for a 40 KB quotation that has a hyphen. `check` also compares the whole of a part at each place, so 100 words with hyphens take 1 s where 200,000 places overlap and the record has broken them all. A huge run of digits under a pattern such as `*20#`, or of blanks in a label, is slow too.
 
@@ -179,6 +211,8 @@ The claims are on the calls in core/transcript.stet. They compare the fast code 
 - No passage overlaps a label, even across an edit. Its text, speaker and interruptions are as a match's, and it cites the latest of the headings that were found before it.
 - A passage has the words that were read in the quotation, whole, in order and one for one, and no others but those that its edits report as omitted. Two words can differ only by hyphens, and only if one is broken. The same goes for the opening words of a quotation that isn't found.
 - A verbatim or edited verdict has a passage, and is verbatim just if no edit was read.
+- `widen` refuses no passage that the same transcript's `check` gave. Its match contains the whole passage and overlaps no label. Its text is the original's at its span, and its speaker and interruptions are as any match's.
+- That match has the passage's whole sentences and no others, given where words end, which full stops follow a title, and the labels, headings and brackets that were found.
 - No call panics or runs forever, unless memory runs out. To rely on that in a proof, write `claim never panics` on your own function. A `must not panic` line in your program is still refused, since it doesn't use the package's claims.
 
 **Checked at run time:** that the offset given to `original_offset` is within the folded text. It panics if it isn't.
@@ -190,7 +224,8 @@ The claims are on the calls in core/transcript.stet. They compare the fast code 
 - That a broken word *is* found with a hyphen. The proofs only say that no other hyphen is optional.
 - Where a word ends, how a quotation is read into words and edits, and that a check only allows a hyphen at the very place where a word is broken.
 - That a check finds every shortest passage and no other, in order and with its middle parts earliest, and the largest number of opening words. The proofs only say that what it gives is there.
+- Whether a full stop is directly after a title, such as Mr.
 
-The plain version could share a mistaken rule, so five files in tests/ do without it. They build records whose speakers, words, interruptions or amounts are known, or typeset one record in two ways.
+The plain version could share a mistaken rule, so six files in tests/ do without it. They build records whose speakers, words, sentences, interruptions or amounts are known, or typeset one record in two ways.
 
-The proofs are about the source, and take the compiler's threads and vector instructions on trust. Two scripts check a real build on one core and on four. test/awkward.sh compares it with tests/plain.stet on megabytes of awkward transcripts under six sets of rules, and also without AVX-512. test/newsroom.sh checks the answers for the whole 128 MiB, and that the peak memory leaves no room for a second copy of the record. test/checks.sh checks the verdicts and times of bench/checks.stet. slow/caller.sh, which is run by hand, checks what a program that adds the package is told and has to prove.
+The proofs are about the source, and take the compiler's threads and vector instructions on trust. Two scripts check a real build on one core and on four. test/awkward.sh compares it with tests/plain.stet on megabytes of awkward transcripts under six sets of rules, and also without AVX-512. test/newsroom.sh checks the answers for the whole 128 MiB, and that the peak memory leaves no room for a second copy of the record. test/checks.sh checks the answers and times of bench/checks.stet, and test/sentences.sh does the same for bench/sentences.stet. slow/caller.sh, which is run by hand, checks what a program that adds the package is told and has to prove.
