@@ -197,34 +197,47 @@ A record that's made to repeat itself can take quadratic time. 400 KB of "ababâ€
 
 ## What's proved, and what's tested
 
-The claims are on the calls in core/transcript.stet. They compare the fast code with the plain version in core/fates.stet, which asks core/characters.stet about one character at a time.
+The proofs hold for every text, quotation and set of rules, on any number of cores. The main claims are in core/transcript.stet.
 
-**Proved,** for every text, quotation and set of rules, however the work is divided:
-- The folded text is the plain version's, given the labels, headings and brackets that were found.
+**Proved of folding:**
+- The folded text is the same as a plain version's, which reads one character at a time (core/fates.stet).
 - `original_offset` gives the very byte that a folded byte came from.
-- A hyphen is a broken word just where it follows a letter and has only blanks after it on its line, not counting invisible characters. Within a line, a `-` between two ASCII letters is kept, unless the rules ignore it.
-- A line has a label just where your rules would find one in that line alone, and no match overlaps a label.
-- A match's span is of whole characters, so it never splits a ligature, and it folds to the quotation. The two can differ only by hyphens that one has where the other has a broken word.
-- Wherever a stretch of whole characters with no label in it folds to exactly the quotation, there's a match. More generally, the index and the division of the search lose nothing that comparing at every offset would find. Matches are in order, and none is repeated.
-- A match's text is the original's, and its speaker comes from the latest label before it. Its interruptions are just the headings and brackets that were found within its span, in order.
-- `find` fails only if the quotation folds to nothing, and `check` just if no words were read in it.
-- No passage overlaps a label, even across an edit. Its text, speaker and interruptions are as a match's, and it cites the latest of the headings that were found before it.
-- A passage has the words that were read in the quotation, whole, in order and one for one, and no others but those that its edits report as omitted. Two words can differ only by hyphens, and only if one is broken. The same goes for the opening words of a quotation that isn't found.
-- A verbatim or edited verdict has a passage, and is verbatim just if no edit was read.
-- `widen` refuses no passage that the same transcript's `check` gave. Its match contains the whole passage and overlaps no label. Its text is the original's at its span, and its speaker and interruptions are as any match's.
-- That match has the passage's whole sentences and no others, given where words end, which full stops follow a title, and the labels, headings and brackets that were found.
-- No call panics or runs forever, unless memory runs out. To rely on that in a proof, write `claim never panics` on your own function. A `must not panic` line in your program is still refused, since it doesn't use the package's claims.
+- A hyphen is a broken word just where it follows a letter and nothing visible follows it on its line. A soft hyphen (U+00AD) doesn't count as a hyphen.
+- Within a line, a `-` between two ASCII letters is kept, unless the rules ignore it.
 
-**Checked at run time:** that the offset given to `original_offset` is within the folded text. It panics if it isn't.
+**Proved of every match, passage and widened match:**
+- It never runs over a speaker's label. Every line is tried against your rules for labels, but a label that they miss isn't one.
+- Its text is the original's at its span, and its speaker comes from the latest label before it.
+- It lists just the interruptions that were found within its span, in order.
+
+**Proved of `find`:**
+- A match is of whole characters, and folds to the same text as the quotation. The only difference allowed is a hyphen in one where the other has a broken word.
+- Wherever one speaker's words fold to exactly the same text as the quotation, there's a match. Matches are in order, and none is repeated.
+- It fails just when the quotation folds to nothing.
+
+**Proved of `check`:**
+- A passage has the words that were read in the quotation, whole, in order and one for one. It has no others, except those that it reports as omitted. The same goes for an opening passage and the opening words.
+- A word can differ from the record's only by hyphens, and only if one of the two is broken.
+- A passage cites the latest heading that was found before it.
+- A verbatim or edited verdict has a passage, and is verbatim just when no edit was read.
+- It fails just when no words were read.
+
+**Proved of `widen`:**
+- It accepts every passage that the same transcript's `check` gave.
+- Its match has the whole passage, the rest of its sentences, and no more. That means sentences by the rules above, which can be shorter than a reader's.
+
+**Proved of every call:** it never panics or runs forever, unless memory runs out or you break one of the two rules below. To rely on that in a proof, write `claim never panics` on your own function. A `must not panic` line in your program is refused, since it doesn't use the package's claims.
+
+**Checked at run time,** with a panic: the offset given to `original_offset` has to be within the folded text, and a bracket in `Brackets` can't be a space or a line end.
 
 **Only tested,** by examples and against the independent version in tests/plain.stet:
-- Whether one line reads as a label, which covers trimming the line, names, patterns and which headings outrank a name, and how a speaker's name is trimmed from it.
-- Finding the headings and the brackets. It's only proved that they're in order, and of whole characters.
-- The rest of the rules for one character: what counts as a letter, as punctuation or as a line end, how case and ligatures are folded, and when a dash, or a mark in a number, is kept.
-- That a broken word *is* found with a hyphen. The proofs only say that no other hyphen is optional.
-- Where a word ends, how a quotation is read into words and edits, and that a check only allows a hyphen at the very place where a word is broken.
-- That a check finds every shortest passage and no other, in order and with its middle parts earliest, and the largest number of opening words. The proofs only say that what it gives is there.
-- Whether a full stop is directly after a title, such as Mr.
+- **That `check` misses nothing.** So "not found" is only tested, and so are its count of opening words and the rules for which passages are given, in what order.
+- **Reading a quotation for `check`:** folding it, and dividing it into words and edits. The proofs start from the words that were read, so they wouldn't notice one that was dropped.
+- Whether a line fits a rule for labels, whether a heading outranks it, and how the speaker's name is trimmed from it.
+- Finding the headings and the brackets. The proofs start from the ones that were found.
+- Where a word ends, and whether a full stop directly follows a title, such as Mr.
+- The other rules for one character: what counts as a letter, as punctuation or as a line end, how case and ligatures are folded, and when a dash, or a mark in a number, is kept.
+- That a broken word is also found when it's quoted with a hyphen, and that `check` only allows that hyphen at the very place of the break.
 
 The plain version could share a mistaken rule, so six files in tests/ do without it. They build records whose speakers, words, sentences, interruptions or amounts are known, or typeset one record in two ways.
 
