@@ -30,3 +30,37 @@ All of it went through a caller that isn't committed.
 - 45,000 quotations with known answers, in typeset records of 0.3 and 9 MB, were all right. Those records are large enough to use the index, and some quotations had an edit or ran into the next turn.
 - About 170 cases by hand, of figures, abbreviations, labels, pasted text, empty text, other scripts and other rules, and the demo.
 - 124 MiB of prose, in many turns and in one, and 30 MB on one line. The slowest check took 13 s, with eleven tiny parts and 650,000 opening passages. Nothing panicked, except that `Brackets` refuses a space that way.
+
+## 2027-01-09, a second review, of c17ff76
+The code is as it was above, and the soft hyphen's bug is still there. The notation is the same.
+
+### Bug
+**1. If a line wraps after the hyphen of "U.S.-backed", the true quotation is denied and one with another meaning is confirmed.** The record is `Ann: The U.S.-\nbacked rebels lost.`
+
+| Quotation | The right answer | What it gave |
+|-|-|-|
+| "The U.S.-backed rebels lost" | Verbatim, and one match from `find` | Not found after 2, and no match from `find` |
+| "The U.S. backed rebels" | Not found | Verbatim |
+
+Both answers are right when the record is on one line, and when it has `US-\nbacked`. A hyphen is an ordinary place to wrap, and that shouldn't change what Ann said (NOTES.md, rule 5). Both calls also deny the true quotation at `CO₂-\nfree`, `2½-\nyear`, `A+-\nrated`, `Members’-\nonly`, `2(b)-\ntype` and `5 per cent.-\na-year`. It's the same with CR LF, with a page heading after the break, and when it's the quotation that wraps.
+
+README.md's rule for hyphens does call this one a dash. I count it as a bug even so, since the limits there only warn of a sign that's lost before a figure, and of a hyphen at a word's edge, which `find` confirms. Here neither call finds what was said.
+
+### For the owner to decide
+Each of these follows a written rule, but could hurt a user. The worst are first, and none is in the list above.
+
+1. **A figure can lose its sign or its unit within a line.** "Growth was -½%" and "Growth was ½%" confirm each other, since only 0 to 9 are digits. For the same reason "१.५ करोड़" (1.5 crore) confirms "५ करोड़" (5 crore). A figure dash (U+2012) or a full-width minus (U+FF0D) before "5%" is dropped, and "It rose 5‰" confirms "It rose 5".
+2. **One mistyped bracket gives a heckle to the speaker.** In "Ann: I deny it. [Hon. Members: We will resign!) Next.", "we will resign" is verbatim, by Ann, with no interruption. Nothing tells a caller that a record has a bracket with no partner.
+3. **`:name_and_colon` misses a name that starts with a particle,** though README.md lists de and van among the words that a name may have. In `Ann: We will\nvon der Leyen: Resign now.`, "We will … resign now" is edited, by Ann. It also misses `de Valera:` and `Bob Lee 10:32:`. And it takes the wrapped line `(I deny that we will resign): it is false.` for a label, so "I deny" isn't found.
+4. **Stray characters from a conversion split a word, and so can confirm its opposite.** "We can" is verbatim in `We can\u{92}t`, which is Windows-1252 read as Latin-1, and in "We can′t", with a prime. "legal" is verbatim in `il\u{2}\nlegal` and in `il¬\nlegal`.
+5. **Punctuation that carries the meaning isn't compared.** "I will not. Resign!" confirms "I will not resign" as verbatim, and "We’re opposed" confirms "Were opposed". Only the passage's text shows the difference.
+6. **Other wraps deny a true quotation.** Both calls deny "9/11-style" at `9/\n11-style`, and "mid–1990s" at `mid–\n1990s`. `check` alone denies `non-“essential”` at `non-\n“essential”`. With `ignore: "-"`, it also denies "well-known" at `well-\nknown`, though README.md says that a broken word is found with or without its hyphen.
+7. **An edit before an apostrophe is denied.** "[I]’m going" isn't found in "I’m going", nor "[The Minister]’s plan failed" in "Her plan failed", since the "m" or the "s" is read as a word.
+
+### What was tried
+All of it went through callers that aren't committed, which took the package by `stet add`. Nothing else was wrong, and nothing panicked.
+- 41 phrases, wrapped at each space, hyphen, dash and slash in four ways, in the record and in the quotation. Also about 70 records by hand, and README.md's three examples.
+- 1,500 known quotations in 8 MiB, with headings and nested brackets that run over lines. The answers were the same on one to four cores, from 16 tasks that shared the transcript, and with 650 patterns for the speakers. In the same record twice over, each came twice, at the right offsets.
+- 130 MiB with 650 patterns for speakers, 500 for headings, or 880 ignored characters, and quotations of 3,000 words or 1,000 parts. No call took 3 s. A 4.6 GB record was folded in 4 s, and the spans at its end were right.
+- `widen` with passages from other transcripts, and with every span of a short one, built by hand.
+- 400 records through Python, WebAssembly and JavaScript builds. They agreed on each verdict and on where `find` matched, as did eight Python threads at once.
