@@ -150,3 +150,25 @@ test "many places for each part don't make a check quadratic" {
   expect checked("Ann: {"we will ".repeat(200_000)}act.", "we … will … act")
     == "edited: Ann 1599997..1600008, <…> omits nothing, <…> omits nothing"
 }
+
+fn found_at(text: Str, quotation: Str) -> List<Text> {
+  Transcript.new(text, paged).find(quotation).map(found => at(found.span))
+}
+
+test "a soft hyphen that ends a line is a broken word" {
+  text = "Ann: It is il\u{ad}\nlegal to do so."
+  expect checked(text, "It is illegal to do so") == "verbatim: Ann 5..30"
+  expect checked(text, "il-legal") == "verbatim: Ann 11..21"
+  expect checked(text, "legal to do so") == "not found after 0"
+
+  over_page = "Ann: It is il\u{ad} \r\nPage 3\r\nlegal to do so."
+  expect checked(over_page, "It is illegal to do so") == "verbatim: Ann 5..40, skips heading 18..24"
+  expect checked(over_page, "legal to do so") == "not found after 0"
+}
+
+test "a soft hyphen breaks a quotation's word too, but nothing within a line" {
+  text = "Ann: It is illegal to re\u{ad}sign."
+  expect checked(text, "It is il\u{ad}\nlegal to resign") == "verbatim: Ann 5..30"
+  expect checked(text, "re-sign") == "not found after 0"
+  expect found_at(text, "re-sign").is_empty()
+}
