@@ -77,16 +77,33 @@ const vocabulary: List<Text> = [
   "abandon", "re-sign", "resign", "a-a-a", "aa", "Βουλής", "£1.5", "5-6",
 ]
 
-const page_breaks: List<Text> = ["\n", " \r\n  ", "\n\nPage 7\n\u{c}", "\n[Laughter.]\n"]
+const page_breaks: List<Text> = ["\n", " \r\n  ", "\n\nPage 7\n\u{c}"]
+const interrupted_breaks = page_breaks + ["\n[Laughter.]\n"]
+
+// Each is printed as a hyphen where a word is broken.
+const word_breaks: List<Text> = [
+  "-",
+  "\u{2010}",
+  "\u{2011}",
+  "\u{ad}",
+  "\u{ad}\u{ad}",
+  "\u{ad}-",
+  "-\u{ad}",
+  "\u{200e}\u{ad}\u{200e}",
+]
+
+fn any_words(edit rng: random.Rng) -> Text {
+  List.filled_by(1 + rng.below(8), _ => copy vocabulary[rng.below(vocabulary.size)]).join(" ")
+}
 
 // Returns the words with line ends at some of their spaces and hyphens, and inside some of them.
-fn wrapped(words: Str, edit rng: random.Rng) -> Text {
+fn wrapped(words: Str, breaks: [Text], edit rng: random.Rng) -> Text {
   var result = "", before = ' '
   for c in words.chars {
     is_in_word = unicode.is_letter(before) and unicode.is_letter(c)
     if (is_in_word or before is ' ' | '-') and not result.is_empty() and rng.below(4) == 0 {
-      if is_in_word { result.add("-") }
-      page_break = page_breaks[rng.below(page_breaks.size)]
+      if is_in_word { result.add(word_breaks[rng.below(word_breaks.size)]) }
+      page_break = breaks[rng.below(breaks.size)]
       result.add(page_break.replace("\n", "{any_look_alike('\n', edit rng)}"))
     }
 
@@ -99,12 +116,33 @@ fn wrapped(words: Str, edit rng: random.Rng) -> Text {
 
 test "a speech is found however it and the quotation are wrapped" (seed: u32) {
   var rng = random.new(seed)
-  words =
-    List.filled_by(1 + rng.below(8), _ => copy vocabulary[rng.below(vocabulary.size)]).join(" ")
-  said = wrapped(words, edit rng)
+  words = any_words(edit rng)
+  said = wrapped(words, interrupted_breaks, edit rng)
   transcript = Transcript.new("Ann: {said}", Rules { headings: ["Page #"] })
-  for quotation in [words, wrapped(words, edit rng)] {
+  for quotation in [words, wrapped(words, interrupted_breaks, edit rng)] {
     expect transcript.find(quotation).map(each => copy each.text) == [said]
+  }
+}
+
+fn is_verbatim(transcript: Transcript, quotation: Str) -> Bool {
+  transcript.check(quotation) is :verbatim(_)
+}
+
+test "wrapping neither denies a speech, nor confirms a piece of one of its words" (seed: u32) {
+  var rng = random.new(seed)
+  words = "So {any_words(edit rng)} too"
+  on_one_line = Transcript.new("Ann: {words}", paged)
+  typeset = Transcript.new("Ann: {wrapped(words, interrupted_breaks, edit rng)}", paged)
+  expect is_verbatim(typeset, words)
+
+  pasted = wrapped(words, page_breaks, edit rng)
+  expect is_verbatim(on_one_line, pasted) and is_verbatim(typeset, pasted)
+
+  for cut in 2..words.size - 2 {
+    head = words.slice(0, cut) else continue
+    for quotation in [head, words[cut..]] {
+      expect is_verbatim(typeset, quotation) == is_verbatim(on_one_line, quotation)
+    }
   }
 }
 
