@@ -7,7 +7,7 @@ None.
 1. Every retained byte maps back to its exact offset in the original.
 2. The folded text is the same as a plain, character by character version's.
 3. A match or a passage never runs from one speaker's words into another's, however the lines end, and even across an edit or when it's widened to its sentences.
-4. A hyphen is treated as a broken word only at the end of a line.
+4. A hyphen, soft or not, is treated as a broken word only at the end of a line.
 5. A quotation is found wherever one speaker said it, and nowhere else.
 6. A match or a passage lists every interruption and page heading that was skipped inside it.
 7. A passage's words are exactly the quotation's, whole and in order, plus those that it reports as omitted.
@@ -17,6 +17,7 @@ None.
 
 ## Other rules
 - An invisible character is one of Unicode's format characters, such as a soft hyphen or a direction mark. The rules look past them, except that a pattern sees those inside a line. A variation selector isn't one, and is kept.
+- Several soft hyphens at a line's end are one break, at the first of them. A break outranks `keep` and `ignore`.
 - Matches come in order, and may overlap.
 - Every label ends a turn, even if the same person speaks again.
 - A quotation has no labels, and its first and last lines are never headings. An inner line that fits a heading is skipped.

@@ -154,7 +154,7 @@ A heading whose pattern has a colon, with no wildcard `*` before it, outranks `:
 
 **Any label outranks brackets and all other headings,** so that a stray bracket can't join two speakers' words. If an interruption wraps as `[Hon.` and then `Members: No!]`, `:name_and_colon` starts a turn for "Members". Giving patterns for the labels avoids that.
 
-A hyphen after a letter at the end of a line is a broken word, which is found with or without the hyphen. Elsewhere a hyphen that touches a letter, a digit, a currency sign or % is kept, so "re-sign" isn't "resign", and -£5 isn't £5. Any other, or one that's doubled, is a dash, and is ignored.
+A hyphen after a letter at the end of a line is a broken word, which is found with or without the hyphen. So is a soft hyphen (U+00AD) there, which is invisible anywhere else. Another hyphen that touches a letter, a digit, a currency sign or % is kept, so "re-sign" isn't "resign", and -£5 isn't £5. Any other, or one that's doubled, is a dash, and is ignored.
 
 Two marks needn't be between digits, as long as `keep_between_digits` has them:
 - An en dash that touches a digit, a currency sign or % is kept, so –5% isn't 5%. It folds to `-`, and is never a broken word.
@@ -202,7 +202,7 @@ The proofs hold for every text, quotation and set of rules, on any number of cor
 **Proved of folding:**
 - The folded text is the same as a plain version's, which reads one character at a time (core/fates.stet).
 - `original_offset` gives the very byte that a folded byte came from.
-- A hyphen is a broken word just where it follows a letter and nothing visible follows it on its line. A soft hyphen (U+00AD) doesn't count as a hyphen.
+- A hyphen, soft or not, is a broken word just where it follows a letter and nothing visible follows it on its line. Several soft hyphens there are one break.
 - Within a line, a `-` between two ASCII letters is kept, unless the rules ignore it.
 
 **Proved of every match, passage and widened match:**

@@ -2,16 +2,17 @@
 
 import unicode
 import ./lines
-import ./neighbors { is_format, seen_before, seen_from }
+import ./neighbors { has_soft_hyphen_before, is_format, seen_before, seen_from, soft_hyphen }
 import ./rules { Rules }
 import ./utf8 { char_around }
 
 pub type Treatment = retained | ignored | broken_word
 
-// True if the character at this offset is a hyphen that follows a letter and ends its line.
+// True if the character at this offset is a hyphen, soft or not, that follows a letter and ends its
+// line. Several soft hyphens there are one break, at the first.
 pub spec fn breaks_word(text: [u8], at: Int) -> Bool {
   c = char_around(text, at)
-  c is '-' | '\u{2010}' | '\u{2011}'
+  (c is '-' | '\u{2010}' | '\u{2011}' or (c == '\u{ad}' and not has_soft_hyphen_before(text, at)))
     and is_letter(seen_before(text, at))
     and lines.ends_line(text, at + c.utf8_size())
 }
@@ -39,8 +40,9 @@ pub fn treatment(text: Str, at: Size, c: Char, rules: Rules) -> Treatment {
     result is :retained
   }
 
-  claim if not is_hyphen(c) and not is_ignored(c, rules) { result is :retained }
-  claim if is_there and not is_hyphen(c) and is_ignored(c, rules) {
+  spec is_ordinary = not is_hyphen(c) and (c != soft_hyphen or result is not :broken_word)
+  claim if is_ordinary and not is_ignored(c, rules) { result is :retained }
+  claim if is_there and is_ordinary and is_ignored(c, rules) {
     result is :ignored or (rules.keep_between_digits.chars.has(c) and is_in_number(text, at, c))
   }
 
@@ -51,10 +53,7 @@ pub fn treatment(text: Str, at: Size, c: Char, rules: Rules) -> Treatment {
   proof utf8.spells(text, at)
   proof if at > 0 { utf8.spells(text, at - 1) }
   proof if end < text.size { utf8.spells(text, end) }
-  if is_hyphen(c) and is_letter(neighbors.before(text, at)) and lines.is_at_line_end(text, end) {
-    return :broken_word
-  }
-
+  if is_word_break(text, at, c) { return :broken_word }
   if not is_ignored(c, rules) { return :retained }
   if rules.ignore.chars.has(c) { return :ignored }
   is_kept = if is_hyphen(c) {
@@ -69,6 +68,16 @@ pub fn treatment(text: Str, at: Size, c: Char, rules: Rules) -> Treatment {
   }
 
   if is_kept { :retained } else { :ignored }
+}
+
+// True if a word is broken at `c`, which is the character at this offset.
+pub inline fn is_word_break(text: Str, at: Size, c: Char) -> Bool {
+  require at + c.utf8_size() <= text.size
+
+  // If each of a run of soft hyphens looked past the others, that would take quadratic time.
+  (is_hyphen(c) or (c == soft_hyphen and not neighbors.follows_soft_hyphen(text, at)))
+    and is_letter(neighbors.before(text, at))
+    and lines.is_at_line_end(text, at + c.utf8_size())
 }
 
 // True if the hyphen in `at..end` is part of a word or a number, as in re-sign and -5. One that

@@ -7,6 +7,8 @@ import masks
 import ./blocks { ByteSet, PairSet, block_size }
 import ./characters { is_hyphen, is_ignored, is_spacing_or_punctuation }
 import ./fates { spoken_fate }
+import ./lines
+import ./neighbors { soft_hyphen }
 import ./rules { Rules }
 import ./utf8 { char_around, char_start }
 
@@ -413,6 +415,7 @@ fn list_pair_fates() -> [u16; 0x800] {
 }
 
 fn usual_pair_fate(c: Char) -> u16 {
+  if c == soft_hyphen { return unknown_pair }
   if is_spacing_or_punctuation(c) { return ignored_pair }
   folded = characters.fold(c)
   if not is_pair(folded) { return unknown_pair }
@@ -437,5 +440,8 @@ pub inline fn Classes.pair_fate(self, text: Str, at: Size) -> u16 {
   if not @has_usual_pairs or text[at] is not 0xc0..=0xdf { return unknown_pair }
   code = (Int(text[at] & 31) << 6) | Int(text[at + 1] & 63)
   proof pair_is_usual(self, text, at, code)
+
+  // Some texts have a soft hyphen after each syllable, and few of those end a line.
+  if code == Int(soft_hyphen) and lines.is_visible_at(text, at + 2) { return ignored_pair }
   usual.pair_fates[code]
 }

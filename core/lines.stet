@@ -184,6 +184,14 @@ pub fn is_at_line_end(text: Str, start: Size) -> Bool {
   true
 }
 
+// True if the character that starts here can be seen.
+pub inline fn is_visible_at(text: Str, at: Size) -> Bool {
+  claim if result and text.is_boundary(at) { not ends_line(text, at) }
+
+  proof if at < text.size { utf8.spells(text, at) }
+  text.bytes.decode_char(at) is some((c, _)) and not is_invisible(c) and not is_line_end(c)
+}
+
 // Returns the line from its first visible character. A byte order mark or a direction mark would
 // otherwise hide the label that follows it.
 pub fn without_indent(line: Str) -> Str {

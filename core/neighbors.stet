@@ -13,6 +13,8 @@ pub fn is_format(c: Char) -> Bool {
   Int(c) >= 0x80 and unicode.category(c) is :format
 }
 
+pub const soft_hyphen = '\u{ad}'
+
 pub spec fn seen_before(text: [u8], at: Int) -> Char {
   decreases at
 
@@ -25,6 +27,13 @@ pub spec fn seen_from(text: [u8], at: Int) -> Char {
 
   c = char_around(text, at)
   if at < text.size and is_format(c) { seen_from(text, at + c.utf8_size()) } else { c }
+}
+
+pub spec fn has_soft_hyphen_before(text: [u8], at: Int) -> Bool {
+  decreases at
+
+  c = char_around(text, at - 1)
+  at > 0 and is_format(c) and (c == soft_hyphen or has_soft_hyphen_before(text, at - c.utf8_size()))
 }
 
 // Returns the last character before this offset that isn't a format character.
@@ -46,6 +55,28 @@ pub fn before(text: Str, end: Size) -> Char {
   }
 
   '\n'
+}
+
+// True if there's a soft hyphen between that character and this offset.
+pub fn follows_soft_hyphen(text: Str, end: Size) -> Bool {
+  claim if text.is_boundary(end) { result == has_soft_hyphen_before(text, end) }
+  claim never panics
+  claim terminates
+
+  var at: Int = end
+  while at > 0 {
+    invariant if text.is_boundary(end) {
+      text.is_boundary(at) and has_soft_hyphen_before(text, at) == has_soft_hyphen_before(text, end)
+    }
+
+    c = char_before(text, at)
+    if not is_format(c) { return false }
+    if c == soft_hyphen { return true }
+    proof if at <= text.size { utf8.spells(text, at - 1) }
+    at -= c.utf8_size()
+  }
+
+  false
 }
 
 // Returns the first character from this offset on that isn't a format character.

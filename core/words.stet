@@ -2,13 +2,13 @@
 // read from the original, just where it's needed.
 
 import ./blocks { is_set }
-import ./characters { is_hyphen, is_letter }
+import ./characters { is_hyphen, is_letter, is_word_break }
 import ./fates
 import ./folding { Folded }
 import ./layout { Layout, Span }
 import ./lines
 import ./matches
-import ./neighbors
+import ./neighbors { soft_hyphen }
 import ./position_map { PositionMap }
 import ./rules { Rules }
 import ./search { without_hyphens }
@@ -192,16 +192,23 @@ fn Wording.is_gap_in_word(self, last: Size, next: Size) -> Bool {
   up_to_next = text.first_bytes(next)
   mark_start = neighbors.skip_formats(up_to_next, gap_start)
   (mark, width) = up_to_next.bytes.decode_char(mark_start) else return true
-  if is_hyphen(mark) {
-    // The rules can make a hyphen a bracket, which breaks no word.
-    return is_letter(neighbors.before(text, mark_start))
-      and lines.is_at_line_end(text, mark_start + width)
-      and @skipped.insertions_in(Span { start: last, end: mark_start + 1 }).is_empty()
+  if is_hyphen(mark) { return @is_broken_at(mark_start, mark) }
+  if gap_start < mark_start
+      and text.bytes[gap_start..mark_start].find_bytes("\u{ad}") is some(distance)
+      and @is_broken_at(gap_start + distance, soft_hyphen) {
+    return true
   }
 
   mark is '\'' | '‘' | '’' | '.' | ','
     and neighbors.skip_formats(up_to_next, mark_start + width) == next
     and fits_in_word(neighbors.before(text, mark_start), mark, neighbors.after(text, next))
+}
+
+// The rules can make a hyphen a bracket, which breaks no word.
+fn Wording.is_broken_at(self, at: Size, hyphen: Char) -> Bool {
+  require at + hyphen.utf8_size() <= @original.size
+
+  is_word_break(@original, at, hyphen) and @skipped.insertion_at(at) is none
 }
 
 fn fits_in_word(before: Char, mark: Char, after: Char) -> Bool {

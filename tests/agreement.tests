@@ -125,7 +125,7 @@ test "quotations are found just where the plain version finds them" (seed: u32) 
 
 test "hyphens and broken words match as in the plain version, however they're mixed" (seed: u32) {
   var rng = random.new(seed)
-  parts: List<Text> = ["a", "a", "b", "-", "-\n", "\u{2212}", " "]
+  parts: List<Text> = ["a", "a", "b", "-", "-\n", "\u{ad}", "\u{ad}\n", "\u{2212}", " "]
   text = List.filled_by(60, _ => copy parts[rng.below(parts.size)]).join("")
   transcript = Transcript.new(text)
   for size in 1..10 {
@@ -221,7 +221,7 @@ test "passages are the plain version's, however the words, hyphens and turns are
   words: List<Text> = if rng.below(2) == 0 {
     ["a ", "a ", "a ", "b ", "b ", "c "]
   } else {
-    ["a", "a ", "a ", "b", "-", "-\n", "\u{2212}", " ", "'"]
+    ["a", "a ", "a ", "b", "-", "-\n", "\u{ad}", "\u{ad}\n", "\u{2212}", " ", "'"]
   }
 
   text = any_mix(words + words + words + ["\nAnn: ", "\n7\n", "[Oh] "], 80, edit rng)

@@ -53,6 +53,7 @@ const hyphens: List<Text> = [
   "-\n",
   "-\n",
   "- \r\n",
+  "\u{ad}\n",
   "\u{2010}",
   "–",
   "\u{2212}",

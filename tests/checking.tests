@@ -172,3 +172,10 @@ test "a soft hyphen breaks a quotation's word too, but nothing within a line" {
   expect checked(text, "re-sign") == "not found after 0"
   expect found_at(text, "re-sign").is_empty()
 }
+
+test "a long run of soft hyphens doesn't take quadratic time, and only breaks a word at a line's end" {
+  run = each("\u{ad}", "\u{200e}\u{ad}").repeat(100_000)
+  text = "Ann: re{run}sign il{run}\nlegal"
+  expect checked(text, "resign il-legal") == "verbatim: Ann 5..{text.size}"
+  expect checked(text, each("re-sign", "legal")) == "not found after 0"
+}

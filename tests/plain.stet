@@ -273,7 +273,11 @@ fn seen_beside(chars: [Char], at: Int) -> [Char; 2] {
 fn is_letter(c: Char) -> Bool { unicode.category(c).label[0] is 'L' | 'M' }
 
 fn breaks_word(chars: [Char], at: Int) -> Bool {
-  is_in(chars[at], hyphens) and is_letter(seen_beside(chars, at)[0]) and ends_line(chars, at)
+  is_first_soft_hyphen = chars[at] == '\u{ad}'
+    and chars[..at].last_where(c => c == '\u{ad}' or not is_format(c)) != '\u{ad}'
+  (is_in(chars[at], hyphens) or is_first_soft_hyphen)
+    and is_letter(seen_beside(chars, at)[0])
+    and ends_line(chars, at)
 }
 
 fn ends_line(chars: [Char], at: Int) -> Bool {

@@ -83,7 +83,9 @@ fn Record.are_in_one_word(self, first: Int, second: Int) -> Bool {
   seen = indexes(first + 1, second).filter(at => not is_format(@chars[at]))
   at = seen.first() else return true
   if is_in(@chars[first], "{hyphens}–") and ends_line(@chars, first) { return true }
-  if @roles[at] is :spoken and breaks_word(@chars, at) { return true }
+  if indexes(first + 1, at + 1).any(each => @roles[each] is :spoken and breaks_word(@chars, each)) {
+    return true
+  }
 
   beside = seen_beside(@chars, at)
   seen.size == 1

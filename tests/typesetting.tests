@@ -29,12 +29,17 @@ fn expect_same_reading(text: Str, retyped: Str, rules: Rules, edit rng: random.R
 }
 
 // Returns the text with invisible characters in some of the places that `fits` allows. It's given
-// the characters on either side.
+// the characters on either side. A soft hyphen isn't put where it would break a word, and be seen.
 fn sprinkled(text: Str, fits: fn(Char, Char) -> Bool, edit rng: random.Rng) -> Text {
   var result = "", before = '\n'
-  for c in text.chars {
+  chars = text.char_list()
+  for at, c in chars {
     if fits(before, c) {
-      for _ in 0..rng.below(3) { result.add(invisibles[rng.below(invisibles.size)]) }
+      next = chars[at..].first_where(each => not each.is_space() or line_ends.chars.has(each))
+      ends_word_and_line =
+        unicode.category(before).label[0] is 'L' | 'M' and line_ends.chars.has(next else '\n')
+      choices = invisibles.filter(each => each != "\u{ad}" or not ends_word_and_line)
+      for _ in 0..rng.below(3) { result.add(choices[rng.below(choices.size)]) }
     }
 
     result.push_char(c)
@@ -131,8 +136,9 @@ fn is_verbatim(transcript: Transcript, quotation: Str) -> Bool {
 test "wrapping neither denies a speech, nor confirms a piece of one of its words" (seed: u32) {
   var rng = random.new(seed)
   words = "So {any_words(edit rng)} too"
-  on_one_line = Transcript.new("Ann: {words}", paged)
-  typeset = Transcript.new("Ann: {wrapped(words, interrupted_breaks, edit rng)}", paged)
+  rules = Rules { headings: ["Page #"] }
+  on_one_line = Transcript.new("Ann: {words}", rules)
+  typeset = Transcript.new("Ann: {wrapped(words, interrupted_breaks, edit rng)}", rules)
   expect is_verbatim(typeset, words)
 
   pasted = wrapped(words, page_breaks, edit rng)
