@@ -179,3 +179,15 @@ test "a long run of soft hyphens doesn't take quadratic time, and only breaks a 
   expect checked(text, "resign il-legal") == "verbatim: Ann 5..{text.size}"
   expect checked(text, each("re-sign", "legal")) == "not found after 0"
 }
+
+test "a decimal comma or a middle dot is part of its figure" {
+  text = "Ann: Up 2,5% to £1·5 million, or 1,500 each."
+  expect Transcript.new(text).folded_text() == "up2,5%to£1.5millionor1500each"
+  expect checked(text, "Up 2,5%") == "verbatim: Ann 5..12"
+  expect checked(text, "£1.5 million") == "verbatim: Ann 16..30"
+  expect checked(text, "1500 each") == "verbatim: Ann 35..45"
+  expect checked(text, "Up 25%") == "not found after 1: Ann 5..7"
+  expect checked(text, "to £1") == "not found after 1: Ann 13..15"
+  expect checked(text, "5 million") == "not found after 0"
+  expect found_at(text, each("Up 25%", "£15 million")).is_empty()
+}
