@@ -109,3 +109,53 @@ test "an en dash is never a broken word" {
   expect not is_found("well–\nknown", "well-known")
   expect not is_found("5–\n6", "56")
 }
+
+fn is_verbatim(transcript: Transcript, quotation: Str) -> Bool {
+  transcript.check(quotation) is :verbatim(_)
+}
+
+// One way to write a number, and what a reader takes it for.
+data Figure { typed: Text, value: Text }
+
+// Returns the same few digits with each kind of mark in each place.
+fn figures() -> List<Figure> {
+  var all = List<Figure>()
+  for (whole, value) in [
+    ("1", "1"),
+    ("15", "15"),
+    ("1555", "1555"),
+    ("1,555", "1555"),
+    ("15,555", "15555"),
+  ] {
+    all.push(Figure { typed: whole, value })
+    for places in ["5", "55", "555", "5555"] {
+      points = if places.size == 3 { ".·" } else { ".·," }
+      for point in points.chars {
+        all.push(Figure { typed: "{whole}{point}{places}", value: "{value}.{places}" })
+      }
+    }
+  }
+
+  all
+}
+
+// The record confirms the figure as it's written, and nothing that has another value.
+fn expect_just_its_value(said: Figure, others: [Figure]) {
+  transcript = Transcript.new("Ann: It is {said.typed} now")
+  expect is_verbatim(transcript, "it is {said.typed} now")
+  for other in others.filter(each => each.value != said.value) {
+    expect not is_verbatim(transcript, "is {other.typed}")
+    expect transcript.find("is {other.typed} now").is_empty()
+  }
+
+  for cut in 1..said.typed.size {
+    head = said.typed.slice(0, cut) else continue
+    expect not is_verbatim(transcript, "is {head}")
+    expect not is_verbatim(transcript, "{said.typed[cut..]} now")
+  }
+}
+
+test "a figure confirms no other value, and no piece of itself, whatever marks it has" {
+  all = figures()
+  for said in all { expect_just_its_value(said, all) }
+}
