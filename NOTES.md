@@ -30,6 +30,8 @@ None.
 - Case is folded by Unicode's simple folding, so ß isn't ss. Accents count. ⱥ and ⱦ fold to their capitals, which are shorter.
 - A character that folds to fewer bytes maps to its first bytes in the original. A span always covers whole characters.
 - `ignore`, `keep` and `keep_between_digits` name characters as they're written, before folding. A digit is 0 to 9.
+- A comma that's kept in a figure stays a comma, so 2,5 isn't 2.5, and 1,50,000 isn't 150000. Only `ignore` drops it.
+- A middle dot that `keep` names stays as it is, unless it's between digits.
 - A minus sign (U+2212) that ends its line doesn't join the words around it, as a hyphen or an en dash does.
 - The single letter of "[W]e" is one character, in any of the rules' brackets, and may be in the middle of a word. So "un[w]ise" is a word, but "[I] will" has an edit.
 - A heading that's pasted into a quotation isn't an edit, and nor is anything in it.

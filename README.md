@@ -142,7 +142,7 @@ The ligatures U+FB00 to U+FB06 are folded to their letters (ff, fi, fl, ffi, ffl
 | `brackets` | `[Brackets { open: '[', close: ']' }]` | What encloses an interruption. It may nest and run over lines, but has to close within the turn. |
 | `ignore` | `""` | More characters to ignore. This outranks the rules that keep one. |
 | `keep` | `"%"` | Spacing or punctuation to keep. |
-| `keep_between_digits` | `".:/–"` | Punctuation to keep inside a number, so that 1.5 isn't 15. |
+| `keep_between_digits` | `".·:/–"` | Punctuation to keep inside a number, so that 1.5 isn't 15. |
 
 In a pattern, `*` is any text, `#` is a whole run of digits, a space is a whole run of blanks, and a backslash makes the next character literal. Case matters. A pattern's indent is ignored, as a line's is, and a label's blank may be the end of its line.
 
@@ -156,13 +156,16 @@ A heading whose pattern has a colon, with no wildcard `*` before it, outranks `:
 
 A hyphen after a letter at the end of a line is a broken word, which is found with or without the hyphen. So is a soft hyphen (U+00AD) there, which is invisible anywhere else. Another hyphen that touches a letter, a digit, a currency sign or % is kept, so "re-sign" isn't "resign", and -£5 isn't £5. Any other, or one that's doubled, is a dash, and is ignored.
 
+A comma between digits is kept unless exactly three digits follow it, so 2,5 isn't 25, but 1,500 is 1500. If `keep_between_digits` has the comma, it's kept before three digits too. A middle dot (U+00B7) that's kept between digits folds to a full stop, so 1·5 is 1.5.
+
 Two marks needn't be between digits, as long as `keep_between_digits` has them:
 - An en dash that touches a digit, a currency sign or % is kept, so –5% isn't 5%. It folds to `-`, and is never a broken word.
 - A full stop directly before a digit is kept, so .5% isn't 5%, unless it follows a letter or another full stop, as in "No.10" and "days...6".
 
 A hyphen or an en dash directly before such a point counts as touching a digit, so -.5% isn't .5%.
 
-Two limits follow from these rules:
+These rules have limits:
+- By default, "2,500" is always read as 2500, even where it means two and a half. "£150 000" is two words, so it confirms "£150". "·5" loses its dot.
 - A sign is lost if the line wraps after it, so `growth of –` with `5%` on the next line confirms "growth of 5%", as it does with a hyphen. Nothing tells it from a dash in a sentence.
 - A sentence's en dash is kept beside a figure, so "in 1990–and" denies "in 1990 – and" and "in 1990—and". Nothing tells it from a range's.
 

@@ -6,7 +6,10 @@ import ./neighbors { has_soft_hyphen_before, is_format, seen_before, seen_from, 
 import ./rules { Rules }
 import ./utf8 { char_around }
 
-pub type Treatment = retained | ignored | broken_word
+// A `raised_point` is the middle dot of 1·5, which is retained as a full stop.
+pub type Treatment = retained | raised_point | ignored | broken_word
+
+pub const middle_dot = '·'
 
 // True if the character at this offset is a hyphen, soft or not, that follows a letter and ends its
 // line. Several soft hyphens there are one break, at the first.
@@ -19,6 +22,10 @@ pub spec fn breaks_word(text: [u8], at: Int) -> Bool {
 
 spec fn is_between_letters(text: [u8], at: Int) -> Bool {
   0 < at < text.size - 1 and text[at - 1].is_letter() and text[at + 1].is_letter()
+}
+
+pub spec fn may_be_in_number(c: Char, rules: Rules) -> Bool {
+  c == ',' or rules.keep_between_digits.chars.has(c)
 }
 
 pub spec fn is_in_number(text: [u8], at: Int, c: Char) -> Bool {
@@ -41,9 +48,13 @@ pub fn treatment(text: Str, at: Size, c: Char, rules: Rules) -> Treatment {
   }
 
   spec is_ordinary = not is_hyphen(c) and (c != soft_hyphen or result is not :broken_word)
-  claim if is_ordinary and not is_ignored(c, rules) { result is :retained }
+  claim if result is :raised_point {
+    c == middle_dot and if is_there { is_in_number(text, at, c) }
+  }
+
+  claim if is_ordinary and not is_ignored(c, rules) { result is :retained | :raised_point }
   claim if is_there and is_ordinary and is_ignored(c, rules) {
-    result is :ignored or (rules.keep_between_digits.chars.has(c) and is_in_number(text, at, c))
+    result is :ignored or (may_be_in_number(c, rules) and is_in_number(text, at, c))
   }
 
   claim never panics
@@ -54,7 +65,7 @@ pub fn treatment(text: Str, at: Size, c: Char, rules: Rules) -> Treatment {
   proof if at > 0 { utf8.spells(text, at - 1) }
   proof if end < text.size { utf8.spells(text, end) }
   if is_word_break(text, at, c) { return :broken_word }
-  if not is_ignored(c, rules) { return :retained }
+  if not is_ignored(c, rules) { return when_kept(text, at, c) }
   if rules.ignore.chars.has(c) { return :ignored }
   is_kept = if is_hyphen(c) {
     is_attached(text, at, end, rules)
@@ -64,10 +75,22 @@ pub fn treatment(text: Str, at: Size, c: Char, rules: Rules) -> Treatment {
 
   // Without this step, the proof takes a long search.
   prove if is_there and is_kept and not is_hyphen(c) {
-    rules.keep_between_digits.chars.has(c) and is_in_number(text, at, c)
+    may_be_in_number(c, rules) and is_in_number(text, at, c)
   }
 
-  if is_kept { :retained } else { :ignored }
+  if is_kept { when_kept(text, at, c) } else { :ignored }
+}
+
+inline fn when_kept(text: Str, at: Size, c: Char) -> Treatment {
+  require at + c.utf8_size() <= text.size
+
+  if c == middle_dot and is_between_digits(text, at, c) { :raised_point } else { :retained }
+}
+
+fn is_between_digits(text: Str, at: Size, c: Char) -> Bool {
+  require at + c.utf8_size() <= text.size
+
+  neighbors.before(text, at).is_digit() and neighbors.after(text, at + c.utf8_size()).is_digit()
 }
 
 // True if a word is broken at `c`, which is the character at this offset.
@@ -103,10 +126,12 @@ fn starts_number(text: Str, dash_end: Size, rules: Rules) -> Bool {
 fn is_number_mark(text: Str, at: Size, c: Char, rules: Rules) -> Bool {
   require at + c.utf8_size() <= text.size
   claim if result and text.is_boundary(at) and text.is_boundary(at + c.utf8_size()) {
-    rules.keep_between_digits.chars.has(c) and is_in_number(text, at, c)
+    may_be_in_number(c, rules) and is_in_number(text, at, c)
   }
 
-  if not rules.keep_between_digits.chars.has(c) { return false }
+  if not rules.keep_between_digits.chars.has(c) {
+    return c == ',' and is_between_digits(text, at, c) and not has_three_digits(text, at + 1)
+  }
 
   // If each of a run of format characters looked past the others, that would take quadratic time.
   if is_format(c) and text.get(at - 1) is not some('0'..='9') { return false }
@@ -115,6 +140,19 @@ fn is_number_mark(text: Str, at: Size, c: Char, rules: Rules) -> Bool {
   after = neighbors.after(text, end)
   fits_in_number(neighbors.before(text, at), c, after)
     or (c == '–' and after == '.' and starts_number(text, end, rules))
+}
+
+// True if just three digits start here, as they do after the comma of 1,500 but not that of 2,5.
+fn has_three_digits(text: Str, start: Size) -> Bool {
+  var at = start
+  for _ in 0..3 {
+    at = neighbors.skip_formats(text, at)
+    (c, width) = text.bytes.decode_char(at) else return false
+    if not c.is_digit() { return false }
+    at += width
+  }
+
+  not neighbors.after(text, at).is_digit()
 }
 
 // An en dash may be a minus sign, or in a range that wraps. A point may start a number, as in .5,

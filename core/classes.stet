@@ -5,7 +5,7 @@ part proofs/classes
 
 import masks
 import ./blocks { ByteSet, PairSet, block_size }
-import ./characters { is_hyphen, is_ignored, is_spacing_or_punctuation }
+import ./characters { is_hyphen, is_ignored, is_spacing_or_punctuation, middle_dot }
 import ./fates { spoken_fate }
 import ./lines
 import ./neighbors { soft_hyphen }
@@ -23,7 +23,8 @@ pub type Classes {
   ignored_typography: ByteSet,
   // The characters of two bytes that stay just as they are, such as small Greek letters.
   unchanged_pairs: PairSet,
-  // True if the rules name no character of two bytes, so that `pair_fates` holds for them all.
+  // True if `pair_fates` holds, since the rules name no character of two bytes but the middle dot,
+  // which it leaves undecided.
   has_usual_pairs: Bool,
   keeps_hyphens: Bool,
 }
@@ -31,7 +32,7 @@ pub type Classes {
     @ignored_ascii.has(byte) == (byte < 0x80 and is_ignored(Char(byte), @rules))
   }
   claim every byte: u8 {
-    @number_marks.has(byte) == (byte < 0x80 and @rules.keep_between_digits.chars.has(Char(byte)))
+    @number_marks.has(byte) == (byte < 0x80 and characters.may_be_in_number(Char(byte), @rules))
   }
   claim every c: Char {
     if is_typography(c) and @ignored_typography.has(last_byte(c)) {
@@ -44,7 +45,9 @@ pub type Classes {
     }
   }
   claim if @has_usual_pairs {
-    not (has_pair(@rules.ignore) or has_pair(@rules.keep) or has_pair(@rules.keep_between_digits))
+    not (names_pair(@rules.ignore)
+      or names_pair(@rules.keep)
+      or names_pair(@rules.keep_between_digits))
   }
   claim @keeps_hyphens == not @rules.ignore.chars.has('-')
 
@@ -140,10 +143,11 @@ pub fn Classes.new(take rules: Rules) -> Classes {
   }
 
   var number_marks = ByteSet.empty()
+  number_marks.add(',')
   marks = rules.keep_between_digits.char_list()
   for i, c in marks {
     invariant every byte: u8 {
-      number_marks.has(byte) == (byte < 0x80 and marks[..i].has(Char(byte)))
+      number_marks.has(byte) == (byte == ',' or (byte < 0x80 and marks[..i].has(Char(byte))))
     }
 
     if Int(c) < 0x80 { number_marks.add(u8(Int(c))) }
@@ -170,15 +174,15 @@ pub fn Classes.new(take rules: Rules) -> Classes {
     number_marks,
     ignored_typography,
     unchanged_pairs,
-    has_usual_pairs: not (has_pair(rules.ignore)
-      or has_pair(rules.keep)
-      or has_pair(rules.keep_between_digits)),
+    has_usual_pairs: not (names_pair(rules.ignore)
+      or names_pair(rules.keep)
+      or names_pair(rules.keep_between_digits)),
     keeps_hyphens: not rules.ignore.chars.has('-'),
     rules,
   }
 }
 
-fn has_pair(text: Str) -> Bool { text.chars.any(is_pair) }
+fn names_pair(text: Str) -> Bool { text.chars.any(c => is_pair(c) and c != middle_dot) }
 
 // A block, and the two bytes after it.
 pub const window_size = block_size + 2
@@ -415,7 +419,7 @@ fn list_pair_fates() -> [u16; 0x800] {
 }
 
 fn usual_pair_fate(c: Char) -> u16 {
-  if c == soft_hyphen { return unknown_pair }
+  if c == soft_hyphen or c == middle_dot { return unknown_pair }
   if is_spacing_or_punctuation(c) { return ignored_pair }
   folded = characters.fold(c)
   if not is_pair(folded) { return unknown_pair }

@@ -65,6 +65,7 @@ pub spec fn spoken_fate(text: Str, rules: Rules, at: Int) -> Fate {
 pub spec fn fate_in_char(treatment: Treatment, folded: [u8], k: Int) -> Fate {
   match treatment {
     :retained => if folded.get(k) is some(byte) { :folded(byte) } else { :dropped }
+    :raised_point => if k == 0 { :folded('.') } else { :dropped }
     :broken_word => if k == 0 { :joined } else { :dropped }
     :ignored => :dropped
   }
@@ -118,7 +119,7 @@ pub proof fn stays_utf8(text: Str, rules: Rules, skipped: Layout, start: Size, e
     stays_utf8(text, rules, skipped, start, last)
     splits(fates, start, last, end)
     folds_char(text, rules, skipped, last, c)
-    utf8_join(text_of(fates, start, last), folded_bytes(c))
+    utf8_join(text_of(fates, start, last), text_of(fates, last, end))
   }
 }
 
@@ -131,9 +132,12 @@ proof fn folds_char(text: Str, rules: Rules, skipped: Layout, start: Size, c: Ch
     c == char_around(text, start)
 
   spec fates = of(text, rules, skipped)
-  spec is_kept =
-    not skipped.skips(start) and characters.treatment(text, start, c, rules) is :retained
-  spec bytes = if is_kept { folded_bytes(c) } else { [] }
+  spec bytes = match characters.treatment(text, start, c, rules) {
+    :retained if not skipped.skips(start) => folded_bytes(c)
+    :raised_point if not skipped.skips(start) => folded_bytes('.')
+    else => []
+  }
+
   claim text_of(fates, start, start + c.utf8_size()) == bytes
 
   prove every at in start..start + c.utf8_size() { skipped.skips(at) == skipped.skips(start) }

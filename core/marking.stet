@@ -321,6 +321,10 @@ fn decide_by_rules(
     :ignored => {}
     :broken_word => joins.push(at)
     :retained => retained = fold_in_place(edit lowered[at..at + width], c)
+    :raised_point => {
+      lowered[at] = '.'
+      retained = 1
+    }
   }
 
   clear(edit kept, at + retained, at + width)

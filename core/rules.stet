@@ -18,8 +18,10 @@ pub data Rules {
   // Spacing or punctuation to keep.
   keep: Text = "%",
   // Punctuation to keep between two digits, so that 1.5 isn't taken for 15. If it has the full
-  // stop, .5 keeps its point too. If it has the en dash, –5% keeps its dash.
-  keep_between_digits: Text = ".:/–",
+  // stop, .5 keeps its point too. If it has the en dash, –5% keeps its dash. A comma between
+  // digits is kept in any case, unless just three digits follow it. If it's here, it's kept then
+  // too.
+  keep_between_digits: Text = ".·:/–",
 }
 
 // `:name_and_colon` is a label such as "Mr Speaker:" or "Ann Lee (Leeds East) (Lab):". A pattern's

@@ -46,9 +46,9 @@ test "one apostrophe or full stop between letters is inside a word" {
   expect spaced("a{mark}{mark}b a{mark} b a {mark}b a{mark}1 1{mark}a") == "a b a b a b a 1 1 a"
 }
 
-test "one comma between digits is inside a word" {
+test "one comma between digits is inside a word, whether or not it's kept" {
   expect spaced("1,500 1\u{200e},\u{200e}5 1, 5 1,,5 1,a a,b £,5 1’5")
-    == "1500 15 1 5 1 5 1 a a b £ 5 1 5"
+    == "1500 1,5 1 5 1 5 1 a a b £ 5 1 5"
 }
 
 test "a word runs on past whatever follows a broken word, or a dash that's kept at a line's end" {

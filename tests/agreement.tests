@@ -134,6 +134,28 @@ test "hyphens and broken words match as in the plain version, however they're mi
   }
 }
 
+test "figures fold as in the plain version, however their digits and marks are mixed" (seed: u32) {
+  var rng = random.new(seed)
+  parts: List<Text> = [
+    "1",
+    "5",
+    "500",
+    ",",
+    ",",
+    ".",
+    "·",
+    "-",
+    "–",
+    "%",
+    " ",
+    "\n",
+    "a",
+    "\u{200e}",
+  ]
+  text = any_mix(parts, 200, edit rng)
+  for rules in [Rules {}, any_rules(edit rng)] { expect_same_folding(text, rules) }
+}
+
 test "a match is found once, wherever a segment of the index cuts it" {
   text = "x".repeat((64 << 10) - each(2, 3, 4)) + "a-\naaa-aab-\nbbbbbbbbbbbbb"
   transcript = Transcript.new(text)

@@ -65,12 +65,18 @@ const readings: List<(Text, Text)> = [
   ("5. 5", "55"),
   ("5 – 5", "55"),
   ("a–\nb", "ab"),
+  ("2,5", "2,5"),
+  ("2,50 1", "2,501"),
+  ("2,500,000", "2500000"),
+  ("2,5000", "2,5000"),
+  ("2, 5 ,5 a,5", "255a5"),
+  (" ·5· 5 l·l", "55ll"),
 ]
 
 const signed_points: List<(Text, Text)> = [(" -.5", "-.5"), (" –.5", "-.5"), ("(\u{2011}.5", "-.5")]
 
 test "a figure reads the same wherever a block cuts it, whatever invisible characters it has" {
-  for (typed, folded) in readings + signed_points {
+  for (typed, folded) in readings + signed_points + [("1·5", "1.5")] {
     for gap in [""] + invisibles {
       spread = typed.char_list().map(c => "{c}").join(gap)
       for padding in 52..=64 {
@@ -103,6 +109,18 @@ test "a dash before a point is only kept if the point is, and the rules keep the
   )
 
   expect Transcript.new("-.5 –.5", rules).folded_text() == folded
+}
+
+test "a comma or a middle dot in a figure yields to the rules" {
+  (rules, folded) = each(
+    (Rules {}, "2,525001.5ll"),
+    (Rules { keep_between_digits: "" }, "2,5250015ll"),
+    (Rules { keep_between_digits: "," }, "2,52,50015ll"),
+    (Rules { keep: "·" }, "2,525001.5l·l"),
+    (Rules { ignore: ",·" }, "25250015ll"),
+  )
+
+  expect Transcript.new("2,5 2,500 1·5 l·l", rules).folded_text() == folded
 }
 
 test "an en dash is never a broken word" {

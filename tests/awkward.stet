@@ -3,7 +3,7 @@
 import quotefold { Brackets, Rules }
 import random
 
-const words: List<Text> = ["a", "b", "A", "no", "No", "Order", "of", "1", "25"]
+const words: List<Text> = ["a", "b", "A", "no", "No", "Order", "of", "1", "25", "1,500", "2,5"]
 
 const letters: List<Text> = [
   "É",
@@ -25,6 +25,7 @@ const letters: List<Text> = [
 const marks: List<Text> = [
   ".",
   ",",
+  "·",
   ":",
   "%",
   "|",

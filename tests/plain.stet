@@ -44,7 +44,8 @@ pub fn Record.new(text: Str, rules: Rules, is_quotation: Bool = false) -> Record
     if roles[at] is :spoken and breaks_word(chars, at) {
       if edit retained.last() is some(last) { last.is_before_break = true }
     } else if roles[at] is :spoken and is_kept(chars, at, rules) {
-      for k, byte in lower(c).bytes {
+      is_point = c == '·' and seen_beside(chars, at).all(each => each.is_digit())
+      for k, byte in lower(if is_point { '.' } else { c }).bytes {
         retained.push(Retained { byte, offset: offsets[at] + k, char_index: at })
       }
     }
@@ -300,6 +301,12 @@ fn is_kept(chars: [Char], at: Int, rules: Rules) -> Bool {
   if is_in(c, rules.keep_between_digits) {
     if c == '–' and (beside.any(is_in_amount) or is_before_point) { return true }
     if c == '.' and beside[1].is_digit() { return not is_letter(beside[0]) and beside[0] != '.' }
+  }
+
+  if c == ',' and beside.all(each => each.is_digit()) {
+    rest = chars[at + 1..]
+    figure = rest[..run_size(rest, each => each.is_digit() or is_format(each))]
+    return figure.count(each => each.is_digit()) != 3
   }
 
   if is_in(c, hyphens) {
