@@ -191,3 +191,17 @@ test "a decimal comma or a middle dot is part of its figure" {
   expect checked(text, "5 million") == "not found after 0"
   expect found_at(text, each("Up 25%", "£15 million")).is_empty()
 }
+
+test "a figure keeps its sign and its unit, even if it's a fraction" {
+  text = "Ann: It was -½%, then \u{2012}5%, then \u{ff0d}6%, then 7‰."
+  expect Transcript.new(text).folded_text() == "itwas-½%then-5%then-6%then7‰"
+  expect checked(text, "was –½% then -5% then -6% then 7‰") == "verbatim: Ann 8..51"
+  expect checked(text, "was ½%") == "not found after 1: Ann 8..11"
+  expect checked(text, each("then 5%", "then 6%", "then 7"))
+    == "not found after 1: Ann 18..22; Ann 30..34; Ann 42..46"
+}
+
+test "a figure in another script keeps its point" {
+  expect checked("Ann: १.५ करोड़", "१.५ करोड़") == "verbatim: Ann 5..28"
+  expect checked("Ann: १.५ करोड़", "५ करोड़") == "not found after 0"
+}
