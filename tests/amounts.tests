@@ -4,15 +4,23 @@ import quotefold { Rules, Transcript }
 import unicode
 import ./awkward { invisibles }
 
-// Returns the figure with each unit that's written as a sign, on either side of it.
-fn amounts(figure: Str = "1.5") -> List<Text> {
-  var units: List<Text> = ["", "%"]
-  for range in (unicode.category_ranges("Sc") else panic("Sc is the currency signs")).chunks(2) {
+fn characters_in(category: Str) -> List<Char> {
+  var all = List<Char>()
+  for range in (unicode.category_ranges(category) else panic("it's one of Unicode's")).chunks(2) {
     for code in range[0]..=range[1] {
-      if Char.of(u32(code)) is some(sign) { units.push("{sign}") }
+      if Char.of(u32(code)) is some(c) { all.push(c) }
     }
   }
 
+  all
+}
+
+const minus_signs = "-\u{2010}\u{2011}\u{2012}–\u{2212}\u{ff0d}"
+const fractions = "¼½¾⅐⅑⅒⅓⅔⅕⅖⅗⅘⅙⅚⅛⅜⅝⅞"
+
+// Returns the figure with each unit that's written as a sign, on either side of it.
+fn amounts(figure: Str = "1.5") -> List<Text> {
+  units = characters_in("Sc").map(sign => "{sign}") + ["", "%", "‰"]
   units.flat_map(unit => ["{unit}{figure}", "{figure}{unit}"])
 }
 
@@ -21,7 +29,7 @@ fn is_found(said: Str, quoted: Str) -> Bool {
 }
 
 test "an amount's minus sign is always checked" {
-  minus = each("-", "\u{2010}", "\u{2212}", "–")
+  minus = each(minus_signs.char_list())
   for amount in amounts() + amounts(".5") {
     expect is_found("{minus}{amount}", "-{amount}")
     expect not is_found("{minus}{amount}", amount)
@@ -30,7 +38,8 @@ test "an amount's minus sign is always checked" {
 }
 
 test "a range keeps its hyphen wherever the line wraps" {
-  hyphen = each("-", "-\n", "\n-", "–", "–\n", "\n–")
+  dash = each("-", "–", "\u{2012}", "\u{ff0d}")
+  hyphen = each("{dash}", "{dash}\n", "\n{dash}")
   for amount in amounts() {
     expect is_found("{amount}{hyphen}{amount}", "{amount}-{amount}")
     expect not is_found("{amount}{hyphen}{amount}", "{amount}{amount}")
@@ -168,7 +177,8 @@ fn expect_just_its_value(said: Figure, others: [Figure]) {
 
   for cut in 1..said.typed.size {
     head = said.typed.slice(0, cut) else continue
-    expect not is_verbatim(transcript, "is {head}")
+    is_dash = minus_signs.contains(head)
+    expect is_dash or not is_verbatim(transcript, "is {head}")
     expect not is_verbatim(transcript, "{said.typed[cut..]} now")
   }
 }
@@ -176,4 +186,27 @@ fn expect_just_its_value(said: Figure, others: [Figure]) {
 test "a figure confirms no other value, and no piece of itself, whatever marks it has" {
   all = figures()
   for said in all { expect_just_its_value(said, all) }
+}
+
+test "an amount confirms itself, and not its bare figure or another unit" {
+  others = ["1.5", "1.5%", "1.5‰", "£1.5"].map(typed => Figure { typed, value: typed })
+  for typed in amounts() {
+    expect_just_its_value(Figure { typed, value: typed }, others)
+  }
+}
+
+test "every script's digits, and fractions, keep their signs and marks as 0 to 9 do" {
+  for digit in characters_in("Nd") + fractions.char_list() {
+    for shape in ["5.5", "5·5", "5,5", "5,555", "5:5", ".5", "5-\n5"] {
+      expect Transcript.new(shape.replace("5", "{digit}")).folded_text()
+        == Transcript.new(shape).folded_text().replace("5", "{digit}")
+    }
+
+    unsigned = Figure { typed: "{digit},{digit}{digit}{digit}%", value: "positive" }
+    for minus in minus_signs.chars {
+      expect_just_its_value(Figure { typed: "{minus}{unsigned.typed}", value: "negative" }, [
+        unsigned,
+      ])
+    }
+  }
 }
