@@ -29,7 +29,8 @@ None.
 - U+2010 and U+2011 are hyphens too. They and the minus sign fold to `-`.
 - Case is folded by Unicode's simple folding, so ß isn't ss. Accents count. ⱥ and ⱦ fold to their capitals, which are shorter.
 - A character that folds to fewer bytes maps to its first bytes in the original. A span always covers whole characters.
-- `ignore`, `keep` and `keep_between_digits` name characters as they're written, before folding. A digit is 0 to 9.
+- `ignore`, `keep` and `keep_between_digits` name characters as they're written, before folding. So naming the en dash doesn't name the figure dash, and naming % doesn't name ‰.
+- A digit isn't folded to another script's, so ५ isn't 5. In a label, a digit is 0 to 9.
 - A comma that's kept in a figure stays a comma, so 2,5 isn't 2.5, and 1,50,000 isn't 150000. Only `ignore` drops it.
 - A middle dot that `keep` names stays as it is, unless it's between digits.
 - A minus sign (U+2212) that ends its line doesn't join the words around it, as a hyphen or an en dash does.

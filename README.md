@@ -141,10 +141,10 @@ The ligatures U+FB00 to U+FB06 are folded to their letters (ff, fi, fl, ffi, ffl
 | `headings` | `[]` | Patterns for whole lines to skip, as in `["#", "* Column #"]`. |
 | `brackets` | `[Brackets { open: '[', close: ']' }]` | What encloses an interruption. It may nest and run over lines, but has to close within the turn. |
 | `ignore` | `""` | More characters to ignore. This outranks the rules that keep one. |
-| `keep` | `"%"` | Spacing or punctuation to keep. |
-| `keep_between_digits` | `".·:/–"` | Punctuation to keep inside a number, so that 1.5 isn't 15. |
+| `keep` | `"%‰"` | Spacing or punctuation to keep. |
+| `keep_between_digits` | `".·:/–\u{2012}\u{ff0d}"` | Punctuation to keep inside a number, so that 1.5 isn't 15. |
 
-In a pattern, `*` is any text, `#` is a whole run of digits, a space is a whole run of blanks, and a backslash makes the next character literal. Case matters. A pattern's indent is ignored, as a line's is, and a label's blank may be the end of its line.
+In a pattern, `*` is any text, `#` is a whole run of the digits 0 to 9, a space is a whole run of blanks, and a backslash makes the next character literal. Case matters. A pattern's indent is ignored, as a line's is, and a label's blank may be the end of its line.
 
 `:name_and_colon` is words with capitals and then a colon, as in `The Minister for Rivers (Ann Lee):`. Its brackets may hold anything, and it may have a few small words: of, for, the, and, to, on, hon, and particles such as de and van. It's only a guess, so **give patterns if you know your record's labels:**
 - A label that it misses is read as the previous speaker's words, as any label in the middle of a line is. It misses `Minister without Portfolio:`, `[10:32] Ann Lee:`, a label that wraps before a small word, and any script that has no capitals.
@@ -153,6 +153,8 @@ In a pattern, `*` is any text, `#` is a whole run of digits, a space is a whole 
 A heading whose pattern has a colon, with no wildcard `*` before it, outranks `:name_and_colon`. So `"Floods: Funding Column #"` finds its lines, but `"*: * Column #"` leaves them to be read as labels. A label that your own pattern finds still wins. Don't start a heading's pattern with a speaker's name and colon, or that speaker's lines can be skipped as headings, and not end the turn before.
 
 **Any label outranks brackets and all other headings,** so that a stray bracket can't join two speakers' words. If an interruption wraps as `[Hon.` and then `Members: No!]`, `:name_and_colon` starts a turn for "Members". Giving patterns for the labels avoids that.
+
+In the rules for words, hyphens, dashes and figures, a digit is any script's decimal digit, or a fraction from ¼ to ¾ or ⅐ to ⅞. A superscript or a subscript isn't one. What they say of the en dash goes for the figure dash (U+2012) and the full-width minus (U+FF0D) too, and what they say of % goes for ‰.
 
 A hyphen after a letter at the end of a line is a broken word, which is found with or without the hyphen. So is a soft hyphen (U+00AD) there, which is invisible anywhere else. Another hyphen that touches a letter, a digit, a currency sign or % is kept, so "re-sign" isn't "resign", and -£5 isn't £5. Any other, or one that's doubled, is a dash, and is ignored.
 

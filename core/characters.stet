@@ -30,7 +30,7 @@ pub spec fn may_be_in_number(c: Char, rules: Rules) -> Bool {
 
 pub spec fn is_in_number(text: [u8], at: Int, c: Char) -> Bool {
   after = seen_from(text, at + c.utf8_size())
-  fits_in_number(seen_before(text, at), c, after) or (c == '–' and after == '.')
+  fits_in_number(seen_before(text, at), c, after) or (is_en_dash(c) and after == '.')
 }
 
 // Decides about `c`, which is the character at this offset.
@@ -90,7 +90,7 @@ inline fn when_kept(text: Str, at: Size, c: Char) -> Treatment {
 fn is_between_digits(text: Str, at: Size, c: Char) -> Bool {
   require at + c.utf8_size() <= text.size
 
-  neighbors.before(text, at).is_digit() and neighbors.after(text, at + c.utf8_size()).is_digit()
+  is_digit(neighbors.before(text, at)) and is_digit(neighbors.after(text, at + c.utf8_size()))
 }
 
 // True if a word is broken at `c`, which is the character at this offset.
@@ -117,7 +117,7 @@ fn is_attached(text: Str, at: Size, end: Size, rules: Rules) -> Bool {
 fn starts_number(text: Str, dash_end: Size, rules: Rules) -> Bool {
   point = neighbors.skip_formats(text, dash_end)
   point < text.size
-    and neighbors.after(text, point + 1).is_digit()
+    and is_digit(neighbors.after(text, point + 1))
     and not rules.ignore.chars.has('.')
     and (rules.keep_between_digits.chars.has('.') or rules.keep.chars.has('.'))
 }
@@ -134,12 +134,12 @@ fn is_number_mark(text: Str, at: Size, c: Char, rules: Rules) -> Bool {
   }
 
   // If each of a run of format characters looked past the others, that would take quadratic time.
-  if is_format(c) and text.get(at - 1) is not some('0'..='9') { return false }
+  if is_format(c) and not is_digit(neighbors.char_before(text, at)) { return false }
 
   end = at + c.utf8_size()
   after = neighbors.after(text, end)
   fits_in_number(neighbors.before(text, at), c, after)
-    or (c == '–' and after == '.' and starts_number(text, end, rules))
+    or (is_en_dash(c) and after == '.' and starts_number(text, end, rules))
 }
 
 // True if just three digits start here, as they do after the comma of 1,500 but not that of 2,5.
@@ -148,30 +148,37 @@ fn has_three_digits(text: Str, start: Size) -> Bool {
   for _ in 0..3 {
     at = neighbors.skip_formats(text, at)
     (c, width) = text.bytes.decode_char(at) else return false
-    if not c.is_digit() { return false }
+    if not is_digit(c) { return false }
     at += width
   }
 
-  not neighbors.after(text, at).is_digit()
+  not is_digit(neighbors.after(text, at))
 }
 
 // An en dash may be a minus sign, or in a range that wraps. A point may start a number, as in .5,
 // but not where it ends an abbreviation or an ellipsis, as in No.10.
 fn fits_in_number(before: Char, mark: Char, after: Char) -> Bool {
-  match mark {
-    '–' => is_in_amount(before) or is_in_amount(after)
-    '.' => after.is_digit() and not is_letter(before) and before != '.'
-    else => before.is_digit() and after.is_digit()
-  }
+  if is_en_dash(mark) { return is_in_amount(before) or is_in_amount(after) }
+  is_digit(after)
+    and if mark == '.' { not is_letter(before) and before != '.' } else { is_digit(before) }
 }
 
 pub fn is_hyphen(c: Char) -> Bool { c is '-' | '\u{2010}' | '\u{2011}' }
+
+// The figure dash and the full-width minus count too.
+pub fn is_en_dash(c: Char) -> Bool { c is '–' | '\u{2012}' | '\u{ff0d}' }
 
 fn is_in_word(c: Char) -> Bool { is_letter(c) or is_in_amount(c) }
 
 // A unit's sign is part of its number, as in -£5 and 5%-10%.
 fn is_in_amount(c: Char) -> Bool {
-  c.is_digit() or c == '%' or unicode.category(c) is :currency_symbol
+  is_digit(c) or c is '%' | '‰' or unicode.category(c) is :currency_symbol
+}
+
+// Any script's decimal digit counts, and so does a fraction, but not a superscript or a subscript.
+pub fn is_digit(c: Char) -> Bool {
+  if Int(c) < 0x80 { return c.is_digit() }
+  c is '¼'..='¾' | '⅐'..='⅞' or unicode.category(c) is :decimal_number
 }
 
 // An accent or a vowel sign counts, since a word can be broken after one.
@@ -235,7 +242,7 @@ pub fn fold(c: Char) -> Char {
 
   if Int(c) < 0x80 { return c.lower_ascii() }
   folded = match unicode.fold_char(c) {
-    '\u{2010}' | '\u{2011}' | '–' | '\u{2212}' => '-'
+    '\u{2010}' | '\u{2011}' | '\u{2012}' | '–' | '\u{2212}' | '\u{ff0d}' => '-'
     // These two are longer than their capitals.
     'ⱥ' => 'Ⱥ'
     'ⱦ' => 'Ⱦ'

@@ -5,7 +5,7 @@ part proofs/classes
 
 import masks
 import ./blocks { ByteSet, PairSet, block_size }
-import ./characters { is_hyphen, is_ignored, is_spacing_or_punctuation, middle_dot }
+import ./characters { is_en_dash, is_hyphen, is_ignored, is_spacing_or_punctuation, middle_dot }
 import ./fates { spoken_fate }
 import ./lines
 import ./neighbors { soft_hyphen }
@@ -19,7 +19,7 @@ pub type Classes {
   // The ASCII characters that are kept in a number.
   number_marks: ByteSet,
   // The last bytes of the quotes, dashes and spaces from U+2000 to U+203F that are ignored. It
-  // leaves out the hyphens and the en dash, which can be kept with no digit before them.
+  // leaves out the hyphens and the en dashes, which can be kept with no digit before them.
   ignored_typography: ByteSet,
   // The characters of two bytes that stay just as they are, such as small Greek letters.
   unchanged_pairs: PairSet,
@@ -36,7 +36,7 @@ pub type Classes {
   }
   claim every c: Char {
     if is_typography(c) and @ignored_typography.has(last_byte(c)) {
-      is_ignored(c, @rules) and not is_hyphen(c) and c != '–'
+      is_ignored(c, @rules) and not is_hyphen(c) and not is_en_dash(c)
     }
   }
   claim every c: Char {
@@ -55,7 +55,7 @@ const typography = 0x2000
 
 fn is_typography(c: Char) -> Bool { typography <= Int(c) < typography + 64 }
 
-// A byte that isn't ASCII may be part of a format character, which could have a digit behind it.
+// A byte that isn't ASCII may be part of a digit, or of a format character with a digit behind it.
 inline fn may_be_digit(byte: u8) -> Bool { byte.is_digit() | (byte >= 0x80) }
 
 fn is_pair(c: Char) -> Bool { c.utf8_size() == 2 }
@@ -76,7 +76,7 @@ type Usual {
   }
   claim every c: Char {
     if is_typography(c) and @ignored_typography.has(last_byte(c)) {
-      is_spacing_or_punctuation(c) and not is_hyphen(c) and c != '–'
+      is_spacing_or_punctuation(c) and not is_hyphen(c) and not is_en_dash(c)
     }
   }
   claim every c: Char {
@@ -96,7 +96,7 @@ fn Usual.new() -> Usual {
         and Char.of(typography + u32(byte & 63)) is some(c)
         and is_spacing_or_punctuation(c)
         and not is_hyphen(c)
-        and c != '–'
+        and not is_en_dash(c)
     }),
     unchanged_pairs: PairSet.new(c => not is_spacing_or_punctuation(c) and characters.fold(c) == c),
     pair_fates: list_pair_fates(),

@@ -111,7 +111,7 @@ pub fn skip_formats(text: Str, start: Size) -> Size {
   at
 }
 
-fn char_before(text: Str, at: Size) -> Char {
+pub fn char_before(text: Str, at: Size) -> Char {
   claim if text.is_boundary(at) { result == char_around(text, at - 1) }
 
   proof if 0 < at <= text.size { utf8.spells(text, at - 1) }

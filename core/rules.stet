@@ -16,12 +16,12 @@ pub data Rules {
   // Characters to ignore as well. This outranks the rules that keep a character.
   ignore: Text = "",
   // Spacing or punctuation to keep.
-  keep: Text = "%",
+  keep: Text = "%‰",
   // Punctuation to keep between two digits, so that 1.5 isn't taken for 15. If it has the full
-  // stop, .5 keeps its point too. If it has the en dash, –5% keeps its dash. A comma between
-  // digits is kept in any case, unless just three digits follow it. If it's here, it's kept then
-  // too.
-  keep_between_digits: Text = ".·:/–",
+  // stop, .5 keeps its point too. If it has the en dash, –5% keeps its dash, and likewise with the
+  // figure dash and the full-width minus. A comma between digits is kept in any case, unless just
+  // three digits follow it. If it's here, it's kept then too.
+  keep_between_digits: Text = ".·:/–\u{2012}\u{ff0d}",
 }
 
 // `:name_and_colon` is a label such as "Mr Speaker:" or "Ann Lee (Leeds East) (Lab):". A pattern's

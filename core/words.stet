@@ -2,7 +2,7 @@
 // read from the original, just where it's needed.
 
 import ./blocks { is_set }
-import ./characters { is_hyphen, is_letter, is_word_break }
+import ./characters { is_digit, is_en_dash, is_hyphen, is_letter, is_word_break }
 import ./fates
 import ./folding { Folded }
 import ./layout { Layout, Span }
@@ -187,7 +187,7 @@ fn Wording.is_gap_in_word(self, last: Size, next: Size) -> Bool {
   proof utf8.whole_char_around(text, last)
   (kept, _) = text.bytes.decode_char(utf8.find_char_start(text, last)) else never
   gap_start = utf8.next_boundary(text, last + 1)
-  if (is_hyphen(kept) or kept == '–') and lines.is_at_line_end(text, gap_start) { return true }
+  if (is_hyphen(kept) or is_en_dash(kept)) and lines.is_at_line_end(text, gap_start) { return true }
 
   up_to_next = text.first_bytes(next)
   mark_start = neighbors.skip_formats(up_to_next, gap_start)
@@ -213,7 +213,7 @@ fn Wording.is_broken_at(self, at: Size, hyphen: Char) -> Bool {
 
 fn fits_in_word(before: Char, mark: Char, after: Char) -> Bool {
   if mark == ',' {
-    before.is_digit() and after.is_digit()
+    is_digit(before) and is_digit(after)
   } else {
     is_letter(before) and is_letter(after)
   }

@@ -140,6 +140,13 @@ test "figures fold as in the plain version, however their digits and marks are m
     "1",
     "5",
     "500",
+    "½",
+    "٥",
+    "𝟓",
+    "²",
+    "\u{2012}",
+    "\u{ff0d}",
+    "‰",
     ",",
     ",",
     ".",

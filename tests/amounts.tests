@@ -210,3 +210,14 @@ test "every script's digits, and fractions, keep their signs and marks as 0 to 9
     }
   }
 }
+
+test "a superscript, a subscript or another kind of number isn't a digit" {
+  number = each("²", "₂", "⅟", "Ⅴ", "①")
+  expect Transcript.new("-{number}.{number},{number}–").folded_text()
+    == Transcript.new(number.repeat(3)).folded_text()
+}
+
+test "labels and patterns only take 0 to 9 for digits" {
+  rules = Rules { headings: ["Page #"] }
+  expect Transcript.new("Page ५\nPage 5\nAnn ५: no\nAnn 5:५", rules).folded_text() == "page५ann५no५"
+}

@@ -3,7 +3,9 @@
 import quotefold { Brackets, Rules }
 import random
 
-const words: List<Text> = ["a", "b", "A", "no", "No", "Order", "of", "1", "25", "1,500", "2,5"]
+const words: List<Text> = [
+  "a", "b", "A", "no", "No", "Order", "of", "1", "25", "1,500", "2,5", "½", "५", "²",
+]
 
 const letters: List<Text> = [
   "É",
@@ -28,6 +30,7 @@ const marks: List<Text> = [
   "·",
   ":",
   "%",
+  "‰",
   "|",
   "£",
   "$",
@@ -57,6 +60,8 @@ const hyphens: List<Text> = [
   "\u{ad}\n",
   "\u{2010}",
   "–",
+  "\u{2012}",
+  "\u{ff0d}",
   "\u{2212}",
   "-.",
   "–.",

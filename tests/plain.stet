@@ -20,6 +20,7 @@ pub fn Found.of(found: Match) -> Found {
 }
 
 const hyphens = "-\u{2010}\u{2011}"
+const en_dashes = "–\u{2012}\u{ff0d}"
 const line_ends = "\n\r\u{c}\u{b}\u{85}\u{2028}\u{2029}"
 
 pub type Record {
@@ -44,7 +45,7 @@ pub fn Record.new(text: Str, rules: Rules, is_quotation: Bool = false) -> Record
     if roles[at] is :spoken and breaks_word(chars, at) {
       if edit retained.last() is some(last) { last.is_before_break = true }
     } else if roles[at] is :spoken and is_kept(chars, at, rules) {
-      is_point = c == '·' and seen_beside(chars, at).all(each => each.is_digit())
+      is_point = c == '·' and seen_beside(chars, at).all(is_digit)
       for k, byte in lower(if is_point { '.' } else { c }).bytes {
         retained.push(Retained { byte, offset: offsets[at] + k, char_index: at })
       }
@@ -261,7 +262,14 @@ fn is_format(c: Char) -> Bool { unicode.category(c).label == "Cf" }
 
 fn is_invisible(c: Char) -> Bool { c.is_space() or is_format(c) }
 
-fn is_in_amount(c: Char) -> Bool { is_in(c, "0123456789%") or unicode.category(c).label == "Sc" }
+// Labels and patterns only know 0 to 9.
+fn is_digit(c: Char) -> Bool {
+  unicode.category(c).label == "Nd" or is_in(c, "¼½¾⅐⅑⅒⅓⅔⅕⅖⅗⅘⅙⅚⅛⅜⅝⅞")
+}
+
+fn is_in_amount(c: Char) -> Bool {
+  is_digit(c) or is_in(c, "%‰") or unicode.category(c).label == "Sc"
+}
 
 // Returns what a reader sees on each side of a character.
 fn seen_beside(chars: [Char], at: Int) -> [Char; 2] {
@@ -293,20 +301,20 @@ fn is_kept(chars: [Char], at: Int, rules: Rules) -> Bool {
   if is_in(c, rules.ignore) { return false }
   if is_in(c, rules.keep) { return true }
   is_before_point = beside[1] == '.' and is_kept_leading_point(chars, at + 1, rules)
-  if is_in(c, rules.keep_between_digits) and beside.all(each => each.is_digit()) {
+  if is_in(c, rules.keep_between_digits) and beside.all(is_digit) {
     // Of a run of format characters, only the first can be kept.
-    return not is_format(c) or chars[at - 1].is_digit()
+    return not is_format(c) or is_digit(chars[at - 1])
   }
 
   if is_in(c, rules.keep_between_digits) {
-    if c == '–' and (beside.any(is_in_amount) or is_before_point) { return true }
-    if c == '.' and beside[1].is_digit() { return not is_letter(beside[0]) and beside[0] != '.' }
+    if is_in(c, en_dashes) and (beside.any(is_in_amount) or is_before_point) { return true }
+    if c == '.' and is_digit(beside[1]) { return not is_letter(beside[0]) and beside[0] != '.' }
   }
 
-  if c == ',' and beside.all(each => each.is_digit()) {
+  if c == ',' and beside.all(is_digit) {
     rest = chars[at + 1..]
-    figure = rest[..run_size(rest, each => each.is_digit() or is_format(each))]
-    return figure.count(each => each.is_digit()) != 3
+    figure = rest[..run_size(rest, each => is_digit(each) or is_format(each))]
+    return figure.count(is_digit) != 3
   }
 
   if is_in(c, hyphens) {
@@ -320,11 +328,11 @@ fn is_kept(chars: [Char], at: Int, rules: Rules) -> Bool {
 // True if the next character to be seen is a point that's kept, with a digit after it.
 fn is_kept_leading_point(chars: [Char], from: Int, rules: Rules) -> Bool {
   at = from + run_size(chars[from..], is_format)
-  seen_beside(chars, at)[1].is_digit() and is_kept(chars, at, rules)
+  is_digit(seen_beside(chars, at)[1]) and is_kept(chars, at, rules)
 }
 
 fn lower(c: Char) -> Text {
-  if is_in(c, "{hyphens}–\u{2212}") { return "-" }
+  if is_in(c, "{hyphens}{en_dashes}\u{2212}") { return "-" }
   if ["ff", "fi", "fl", "ffi", "ffl", "st", "st"].get(Int(c) - 0xfb00) is some(letters) {
     return letters
   }

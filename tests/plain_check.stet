@@ -82,7 +82,7 @@ fn Record.are_in_one_word(self, first: Int, second: Int) -> Bool {
   if first == second { return true }
   seen = indexes(first + 1, second).filter(at => not is_format(@chars[at]))
   at = seen.first() else return true
-  if is_in(@chars[first], "{hyphens}–") and ends_line(@chars, first) { return true }
+  if is_in(@chars[first], "{hyphens}{en_dashes}") and ends_line(@chars, first) { return true }
   if indexes(first + 1, at + 1).any(each => @roles[each] is :spoken and breaks_word(@chars, each)) {
     return true
   }
@@ -90,7 +90,7 @@ fn Record.are_in_one_word(self, first: Int, second: Int) -> Bool {
   beside = seen_beside(@chars, at)
   seen.size == 1
     and ((is_in(@chars[at], "'‘’.") and beside.all(is_letter))
-      or (@chars[at] == ',' and beside.all(c => c.is_digit())))
+      or (@chars[at] == ',' and beside.all(is_digit)))
 }
 
 fn indexes(start: Int, end: Int) -> List<Int> { List.filled_by(end - start, k => start + k) }

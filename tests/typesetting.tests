@@ -64,14 +64,22 @@ test "invisible characters around a line don't hide it from a pattern" (seed: u3
 }
 
 // Each character may stand for the first of its group.
-const look_alikes: List<Text> = ["-\u{2010}\u{2011}", "'‘’", " \t\u{a0}\u{202f}", line_ends]
+const look_alikes: List<Text> = [
+  "-\u{2010}\u{2011}",
+  "–\u{2012}\u{ff0d}",
+  "'‘’",
+  " \t\u{a0}\u{202f}",
+  line_ends,
+]
 
 fn any_look_alike(c: Char, edit rng: random.Rng) -> Char {
   group = look_alikes.first_where(each => each.chars.first() == c) else return c
   rng.choice(group.char_list()) else c
 }
 
-test "it doesn't matter which hyphens, apostrophes, blanks and line ends are used" (seed: u32) {
+test "it doesn't matter which hyphens, dashes, apostrophes, blanks and line ends are used" (
+  seed: u32,
+) {
   var rng = random.new(seed)
   text = any_text(edit rng) + "\nBo O'Dell-Li (Ayr): no\nMs d'Eu: well-\nknown" + any_text(edit rng)
   retyped = Text.from_chars(text.char_list().map(c => any_look_alike(c, edit rng)))
