@@ -205,3 +205,24 @@ test "a figure in another script keeps its point" {
   expect checked("Ann: १.५ करोड़", "१.५ करोड़") == "verbatim: Ann 5..28"
   expect checked("Ann: १.५ करोड़", "५ करोड़") == "not found after 0"
 }
+
+test "a line that wraps after “U.S.-” keeps the hyphen" {
+  text = "Ann: The U.S.-\nbacked rebels lost."
+  expect checked(text, "The U.S.-backed rebels lost") == "verbatim: Ann 5..33"
+  expect found_at(text, "The U.S.-backed rebels lost") == ["5..33"]
+  expect checked(text, "The U.S. backed rebels") == "not found after 2: Ann 5..12"
+  expect found_at(text, "The U.S. backed rebels").is_empty()
+}
+
+test "a compound is confirmed whether it's the record or the quotation that wraps" {
+  wrapped = each("CO₂-\nfree", "2½-\nyear", "A+-\nrated", "Members’-\nonly", "2(b)-\ntype")
+  on_one_line = wrapped.replace("\n", "")
+  expect checked("Ann: {wrapped}", on_one_line) == "verbatim: Ann 5..{5 + wrapped.size}"
+  expect checked("Ann: {on_one_line}", wrapped) == "verbatim: Ann 5..{5 + on_one_line.size}"
+}
+
+test "a line that ends in a hyphen after other punctuation, or a blank, ends in a dash" {
+  text = "Ann: As follows:-\nRs. 500/-\neach -\nno more."
+  expect Transcript.new(text).folded_text() == "asfollowsrs500eachnomore"
+  expect checked(text, "As follows: Rs. 500 each, no more") == "verbatim: Ann 5..42"
+}
