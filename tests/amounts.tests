@@ -1,19 +1,7 @@
 // Checks that an amount is only confirmed by the same amount.
 
 import quotefold { Rules, Transcript }
-import unicode
-import ./awkward { invisibles }
-
-fn characters_in(category: Str) -> List<Char> {
-  var all = List<Char>()
-  for range in (unicode.category_ranges(category) else panic("it's one of Unicode's")).chunks(2) {
-    for code in range[0]..=range[1] {
-      if Char.of(u32(code)) is some(c) { all.push(c) }
-    }
-  }
-
-  all
-}
+import ./awkward { characters_in, invisibles }
 
 const minus_signs = "-\u{2010}\u{2011}\u{2012}–\u{2212}\u{ff0d}"
 const fractions = "¼½¾⅐⅑⅒⅓⅔⅕⅖⅗⅘⅙⅚⅛⅜⅝⅞"

@@ -2,6 +2,7 @@
 
 import quotefold { Brackets, Rules }
 import random
+import unicode
 
 const words: List<Text> = [
   "a", "b", "A", "no", "No", "Order", "of", "1", "25", "1,500", "2,5", "½", "५", "²",
@@ -73,6 +74,17 @@ const brackets: List<Text> = ["[", "]", "(", ")", "【", "】", "*", "[Laughter.
 
 pub const pieces =
   words + letters + marks + invisibles + spaces + hyphens + headings + labels + brackets
+
+pub fn characters_in(category: Str) -> List<Char> {
+  var all = List<Char>()
+  for range in (unicode.category_ranges(category) else panic("it's one of Unicode's")).chunks(2) {
+    for code in range[0]..=range[1] {
+      if Char.of(u32(code)) is some(c) { all.push(c) }
+    }
+  }
+
+  all
+}
 
 // Long enough to cross several groups of masks, and dense with whatever the rules mention.
 pub fn any_text(edit rng: random.Rng) -> Text { any_pieces(rng.below(400), edit rng) }

@@ -4,7 +4,7 @@
 import quotefold { Rules, Transcript }
 import random
 import unicode
-import ./awkward { any_excerpt, any_text, invisibles, line_ends, paged }
+import ./awkward { any_excerpt, any_text, characters_in, invisibles, line_ends, paged }
 
 fn without_invisibles(text: Str) -> Text {
   Text.from_chars(text.char_list().filter(c => unicode.category(c) is not :format))
@@ -87,7 +87,8 @@ test "it doesn't matter which hyphens, dashes, apostrophes, blanks and line ends
 }
 
 const vocabulary: List<Text> = [
-  "abandon", "re-sign", "resign", "a-a-a", "aa", "Βουλής", "£1.5", "5-6",
+  "abandon", "re-sign", "resign", "a-a-a", "aa", "Βουλής", "£1.5", "5-6", "U.S.-backed", "CO₂-free",
+  "A+-rated", "2(b)-type",
 ]
 
 const page_breaks: List<Text> = ["\n", " \r\n  ", "\n\nPage 7\n\u{c}"]
@@ -156,6 +157,33 @@ test "wrapping neither denies a speech, nor confirms a piece of one of its words
     head = words.slice(0, cut) else continue
     for quotation in [head, words[cut..]] {
       expect is_verbatim(typeset, quotation) == is_verbatim(on_one_line, quotation)
+    }
+  }
+}
+
+// A compound's first part may end in these, as well as in any letter, number or symbol.
+const closing_marks = ".'’\"”)"
+
+test "a compound reads the same if it wraps at its hyphen, whatever its first part ends in" {
+  var ends = closing_marks.char_list()
+  for category in ["Nd", "Nl", "No", "Sm", "Sc", "Sk", "So"] {
+    ends.extend(characters_in(category))
+  }
+
+  line_end = each(page_breaks)
+  for some_ends in ends.chunks(200) {
+    on_one_line = some_ends.map(end => "x{end}-y").join(" ")
+    typeset = on_one_line.replace("-", "-{line_end}")
+    expect Transcript.new(typeset, paged).folded_text() == Transcript.new(on_one_line).folded_text()
+    expect is_verbatim(Transcript.new(typeset, paged), on_one_line)
+    expect is_verbatim(Transcript.new(on_one_line, paged), typeset)
+  }
+}
+
+test "after any other punctuation, a hyphen that ends its line is a dash" {
+  for category in ["Pc", "Pd", "Ps", "Pe", "Pi", "Pf", "Po", "Zs"] {
+    for mark in characters_in(category).filter(c => not "{closing_marks}%‰".chars.has(c)) {
+      expect Transcript.new("x{mark}-\ny").folded_text() == "xy"
     }
   }
 }
