@@ -156,7 +156,7 @@ A heading whose pattern has a colon, with no wildcard `*` before it, outranks `:
 
 In the rules for words, hyphens, dashes and figures, a digit is any script's decimal digit, or a fraction from ¼ to ¾ or ⅐ to ⅞. A superscript or a subscript isn't one. What they say of the en dash goes for the figure dash (U+2012) and the full-width minus (U+FF0D) too, and what they say of % goes for ‰.
 
-A hyphen after a letter at the end of a line is a broken word, which is found with or without the hyphen. So is a soft hyphen (U+00AD) there, which is invisible anywhere else. Another hyphen that touches a letter, a digit, a currency sign or % is kept, so "re-sign" isn't "resign", and -£5 isn't £5. Any other, or one that's doubled, is a dash, and is ignored.
+A hyphen after a letter at the end of a line is a broken word, which is found with or without the hyphen. So is a soft hyphen (U+00AD) there, which is invisible anywhere else. Another hyphen that touches a letter, a digit, a currency sign or % is kept, so "re-sign" isn't "resign", and -£5 isn't £5. So is one that ends its line directly after any other number or symbol, or after one of . ' ’ " ” ), so "U.S.-backed" and "CO₂-free" can wrap at the hyphen. That isn't a broken word. Any other, or one that's doubled, is a dash, and is ignored.
 
 A comma between digits is kept unless exactly three digits follow it, so 2,5 isn't 25, but 1,500 is 1500. If `keep_between_digits` has the comma, it's kept before three digits too. A middle dot (U+00B7) that's kept between digits folds to a full stop, so 1·5 is 1.5.
 
@@ -169,6 +169,7 @@ A hyphen or an en dash directly before such a point counts as touching a digit, 
 These rules have limits:
 - By default, "2,500" is always read as 2500, even where it means two and a half. "£150 000" is two words, so it confirms "£150". "·5" loses its dot.
 - A sign is lost if the line wraps after it, so `growth of –` with `5%` on the next line confirms "growth of 5%", as it does with a hyphen. Nothing tells it from a dash in a sentence.
+- A sentence's dash is kept in `no.-` at the end of a line, and joins the next line's first word. So `no.-` with `We go` on the next line denies "no. We go". Nothing tells it from the hyphen of "U.S.-backed".
 - A sentence's en dash is kept beside a figure, so "in 1990–and" denies "in 1990 – and" and "in 1990—and". Nothing tells it from a range's.
 
 ## Speed

@@ -108,9 +108,21 @@ pub inline fn is_word_break(text: Str, at: Size, c: Char) -> Bool {
 fn is_attached(text: Str, at: Size, end: Size, rules: Rules) -> Bool {
   before = neighbors.before(text, at)
   after = neighbors.after(text, end)
-  (is_in_word(before) or is_in_word(after) or (after == '.' and starts_number(text, end, rules)))
-    and not is_hyphen(before)
-    and not is_hyphen(after)
+  if is_hyphen(before) or is_hyphen(after) { return false }
+  is_in_word(before)
+    or is_in_word(after)
+    or (after == '.' and starts_number(text, end, rules))
+    or (may_end_first_part(before) and lines.is_at_line_end(text, end))
+}
+
+// True for what isn't a letter, but may come before a compound's hyphen, as in U.S.-backed and
+// A+-rated. If the line wraps there, no letter follows to keep the hyphen.
+fn may_end_first_part(c: Char) -> Bool {
+  match unicode.category(c) {
+    :decimal_number | :letter_number | :other_number => true
+    :math_symbol | :currency_symbol | :modifier_symbol | :other_symbol => true
+    else => c is '.' | '\'' | '’' | '"' | '”' | ')'
+  }
 }
 
 // True if the point that follows a dash, which ends here, is kept and has a digit after it.

@@ -8,7 +8,7 @@ const fractions = "¼½¾⅐⅑⅒⅓⅔⅕⅖⅗⅘⅙⅚⅛⅜⅝⅞"
 
 // Returns the figure with each unit that's written as a sign, on either side of it.
 fn amounts(figure: Str = "1.5") -> List<Text> {
-  units = characters_in("Sc").map(sign => "{sign}") + ["", "%", "‰"]
+  units = characters_in(:currency_symbol).map(sign => "{sign}") + ["", "%", "‰"]
   units.flat_map(unit => ["{unit}{figure}", "{figure}{unit}"])
 }
 
@@ -184,7 +184,7 @@ test "an amount confirms itself, and not its bare figure or another unit" {
 }
 
 test "every script's digits, and fractions, keep their signs and marks as 0 to 9 do" {
-  for digit in characters_in("Nd") + fractions.char_list() {
+  for digit in characters_in(:decimal_number) + fractions.char_list() {
     for shape in ["5.5", "5·5", "5,5", "5,555", "5:5", ".5", "5-\n5"] {
       expect Transcript.new(shape.replace("5", "{digit}")).folded_text()
         == Transcript.new(shape).folded_text().replace("5", "{digit}")

@@ -75,9 +75,11 @@ const brackets: List<Text> = ["[", "]", "(", ")", "【", "】", "*", "[Laughter.
 pub const pieces =
   words + letters + marks + invisibles + spaces + hyphens + headings + labels + brackets
 
-pub fn characters_in(category: Str) -> List<Char> {
+pub fn characters_in(category: unicode.Category) -> List<Char> {
   var all = List<Char>()
-  for range in (unicode.category_ranges(category) else panic("it's one of Unicode's")).chunks(2) {
+  for range in (unicode.category_ranges(category.label) else panic("it's one of Unicode's")).chunks(
+    2
+  ) {
     for code in range[0]..=range[1] {
       if Char.of(u32(code)) is some(c) { all.push(c) }
     }

@@ -226,3 +226,8 @@ test "a line that ends in a hyphen after other punctuation, or a blank, ends in 
   expect Transcript.new(text).folded_text() == "asfollowsrs500eachnomore"
   expect checked(text, "As follows: Rs. 500 each, no more") == "verbatim: Ann 5..42"
 }
+
+test "a sentence's dash is taken for a hyphen, if it follows a full stop and ends its line" {
+  expect checked("Ann: no.-\nWe go", "no. We go") == "not found after 1: Ann 5..7"
+  expect checked("Ann: no.- We go", "no. We go") == "verbatim: Ann 5..15"
+}

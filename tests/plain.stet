@@ -319,6 +319,8 @@ fn is_kept(chars: [Char], at: Int, rules: Rules) -> Bool {
 
   if is_in(c, hyphens) {
     if beside.any(each => is_in(each, hyphens)) { return false }
+    is_number_or_symbol = unicode.category(beside[0]).label[0] is 'N' | 'S'
+    if (is_number_or_symbol or is_in(beside[0], ".'’\"”)")) and ends_line(chars, at) { return true }
     return is_before_point or beside.any(each => is_letter(each) or is_in_amount(each))
   }
 

@@ -10,6 +10,11 @@ fn without_invisibles(text: Str) -> Text {
   Text.from_chars(text.char_list().filter(c => unicode.category(c) is not :format))
 }
 
+// True if there's only spacing before the first line end.
+fn ends_line(rest: [Char]) -> Bool {
+  line_ends.chars.has(rest.first_where(c => not c.is_space() or line_ends.chars.has(c)) else '\n')
+}
+
 // Returns who said the quotation each time, and how many interruptions they had.
 fn sayings(transcript: Transcript, quotation: Str) -> List<(Text, Size)> {
   matches = transcript.find(quotation) catch _ { return [] }
@@ -35,9 +40,7 @@ fn sprinkled(text: Str, fits: fn(Char, Char) -> Bool, edit rng: random.Rng) -> T
   chars = text.char_list()
   for at, c in chars {
     if fits(before, c) {
-      next = chars[at..].first_where(each => not each.is_space() or line_ends.chars.has(each))
-      ends_word_and_line =
-        unicode.category(before).label[0] is 'L' | 'M' and line_ends.chars.has(next else '\n')
+      ends_word_and_line = unicode.category(before).label[0] is 'L' | 'M' and ends_line(chars[at..])
       choices = invisibles.filter(each => each != "\u{ad}" or not ends_word_and_line)
       for _ in 0..rng.below(3) { result.add(choices[rng.below(choices.size)]) }
     }
@@ -77,12 +80,26 @@ fn any_look_alike(c: Char, edit rng: random.Rng) -> Char {
   rng.choice(group.char_list()) else c
 }
 
+fn starts_with_final_hyphen(rest: [Char]) -> Bool {
+  seen = without_invisibles(Text.from_chars(rest)).char_list()
+  seen.first() is some('-' | '\u{2010}') and ends_line(seen[1..])
+}
+
 test "it doesn't matter which hyphens, dashes, apostrophes, blanks and line ends are used" (
   seed: u32,
 ) {
   var rng = random.new(seed)
   text = any_text(edit rng) + "\nBo O'Dell-Li (Ayr): no\nMs d'Eu: well-\nknown" + any_text(edit rng)
-  retyped = Text.from_chars(text.char_list().map(c => any_look_alike(c, edit rng)))
+  chars = text.char_list()
+  var retyped = ""
+  for at, c in chars {
+    look_alike = any_look_alike(c, edit rng)
+
+    // A hyphen that ends its line is kept after a closing quote, but not after an opening one.
+    is_told_apart = look_alike == '‘' and starts_with_final_hyphen(chars[at + 1..])
+    retyped.push_char(if is_told_apart { c } else { look_alike })
+  }
+
   expect_same_reading(text, retyped, paged, edit rng)
 }
 
@@ -166,7 +183,7 @@ const closing_marks = ".'’\"”)"
 
 test "a compound reads the same if it wraps at its hyphen, whatever its first part ends in" {
   var ends = closing_marks.char_list()
-  for category in ["Nd", "Nl", "No", "Sm", "Sc", "Sk", "So"] {
+  for category in unicode.Category.all.filter(each => each.label[0] is 'N' | 'S') {
     ends.extend(characters_in(category))
   }
 
@@ -181,7 +198,7 @@ test "a compound reads the same if it wraps at its hyphen, whatever its first pa
 }
 
 test "after any other punctuation, a hyphen that ends its line is a dash" {
-  for category in ["Pc", "Pd", "Ps", "Pe", "Pi", "Pf", "Po", "Zs"] {
+  for category in unicode.Category.all.filter(each => each.label[0] is 'P' | 'Z') {
     for mark in characters_in(category).filter(c => not "{closing_marks}%‰".chars.has(c)) {
       expect Transcript.new("x{mark}-\ny").folded_text() == "xy"
     }
