@@ -161,3 +161,10 @@ test "the sentences of a debate are given back as they were written" (seed: u32)
   expect all_found.size == expected.size
   for k, found in all_found { expect (found.speaker, found.span) == expected[k] }
 }
+
+test "a pause doesn't hide the denial from the sentence" {
+  text = "Ann: No. I deny . . . that we will resign. We tried... and failed.. So we...\nBob: Go."
+  expect widened(text, "we will resign") == "Ann 9..42 <I deny . . . that we will resign.>"
+  expect widened(text, "failed") == "Ann 43..66 <We tried... and failed.>"
+  expect widened(text, "so") == "Ann 68..73 <So we>"
+}
