@@ -123,6 +123,17 @@ test "a passage from another transcript is refused" {
   }
 }
 
+const spacings: List<Text> = ["", "", " ", "  ", "\u{a0}", "\n", "\r\n", "\u{200e}", " \u{ad}\t"]
+
+test "whatever a quotation takes for an ellipsis is a pause in the record's sentence" (seed: u32) {
+  var rng = random.new(seed)
+  stops = List.filled_by(1 + rng.below(6), _ => spacings[rng.below(spacings.size)] + ".").join("")
+  said = "I deny{stops} we go{stops} now!"
+  is_ellipsis = Transcript.new("I deny we go").check("I deny{stops} we go") is :edited(_)
+  expect is_ellipsis == (stops.count(".") >= 3)
+  expect (sentence("Ann: No. {said} So") == said) == is_ellipsis
+}
+
 // None of these ends a sentence, and any of the endings does.
 const fillers: List<Text> = [
   "Mr. Lee",
@@ -133,6 +144,8 @@ const fillers: List<Text> = [
   "aban-\nCol. 3\ndon",
   "so\nCol. 4\nso",
   "well… yes",
+  "well... yes",
+  "well . .\n. . yes",
 ]
 
 const endings: List<Text> = [".", "?", "!", "”.", " [Oh!]."]
