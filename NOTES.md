@@ -39,4 +39,5 @@ None.
 - An edit's text runs from its first mark to its last, so in "will. . . . act" it has all four stops.
 - The passages of a quotation's opening words have the edits before those words' end, and not one that follows them.
 - A title is a word as the check reads it, so the last stop of "M.S." doesn't end a sentence, and that of "Rt.hon." does. Only invisible characters may come between a title and its stop.
+- A heading, an interruption or a label between full stops isn't spacing, so it divides a pause. All four stops of "will. . . . Next" are one pause, so the sentence runs on.
 - Another transcript's passage fits this one, and is widened, if this one has its text at its span, in one turn, and keeps its first and last characters.

@@ -124,6 +124,7 @@ I deny that we will resign.
 - It ends just after the first ignored ".", "?" or "!" that follows in its turn. If there's none, it ends with its last word's last kept character. The next word starts the next sentence.
 - A mark doesn't count inside a word, a heading or a bracketed interruption. Words are as `check` reads them.
 - A full stop doesn't count directly after the whole word hon, Rt, Mr, Mrs, Ms or Dr, in any letter case.
+- Nor does one in a pause, which is three or more ignored full stops with only spacing between them, as in a quotation's edit.
 
 That has two limits:
 - **Other abbreviations cut a sentence short.** In "Prof. Lee agrees.", "agrees" widens to "Lee agrees."
@@ -241,7 +242,7 @@ The proofs hold for every text, quotation and set of rules, on any number of cor
 - **Reading a quotation for `check`:** folding it, and dividing it into words and edits. The proofs start from the words that were read, so they wouldn't notice one that was dropped.
 - Whether a line fits a rule for labels, whether a heading outranks it, and how the speaker's name is trimmed from it.
 - Finding the headings and the brackets. The proofs start from the ones that were found.
-- Where a word ends, and whether a full stop directly follows a title, such as Mr.
+- Where a word ends, and whether a full stop directly follows a title, such as Mr, or is in a pause.
 - The other rules for one character: what counts as a letter, as punctuation or as a line end, how case and ligatures are folded, and when a dash, or a mark in a number, is kept.
 - That a broken word is also found when it's quoted with a hyphen, and that `check` only allows that hyphen at the very place of the break.
 

@@ -34,6 +34,7 @@ fn main() {
   measure_sentence("no marks", "and so on ")
   measure_sentence("titles", "Mr. ")
   measure_sentence("inside words", "gov.uk ")
+  measure_sentence("one pause", ". ")
   measure_sentence("interruptions", "so [No! No!] ")
 
   broken = "aban-{" ".repeat(1 << 20)}\n{".".repeat(1 << 20)}don"

@@ -3,6 +3,7 @@
 
 import ./blocks { count_before, is_set }
 import ./layout { Span }
+import ./lines
 import ./matches { Match }
 import ./neighbors
 import ./position_map
@@ -26,7 +27,7 @@ spec fn is_stop(record: Wording, at: Int) -> Bool {
     and not is_set(record.folded.map.kept, at)
     and not record.skipped.skips(at)
     and record.is_edge(count_before(record.folded.map.kept, at))
-    and not (record.original[at] == '.' and follows_title(record, at))
+    and not (record.original[at] == '.' and (follows_title(record, at) or is_in_pause(record, at)))
 }
 
 // True if `whole` has the sentences that the span is part of, and no others.
@@ -208,7 +209,52 @@ fn passed_over(record: Wording, mark: Size) -> Span? {
     return Span { start: map.original_offset(next - 1) + 1, end: map.original_offset(next) }
   }
 
-  if record.original[mark] == '.' and follows_title(record, mark) { alone } else { none }
+  if record.original[mark] != '.' { return none }
+  if follows_title(record, mark) or is_in_pause(record, mark) { alone } else { none }
+}
+
+// True if this full stop is one of three or more that are ignored, with only spacing between them.
+// It looks at no more than two others, so a long run of them takes linear time.
+fn is_in_pause(record: Wording, stop: Size) -> Bool {
+  require stop < record.original.size
+  claim never panics
+  claim terminates
+
+  before = stop_before(record, stop)
+  after = stop_after(record, stop)
+  match (before, after) {
+    (some(_), some(_)) => true
+    (some(earlier), none) => stop_before(record, earlier) is not none
+    (none, some(later)) => stop_after(record, later) is not none
+    (none, none) => false
+  }
+}
+
+// Returns the ignored full stop that comes before this one, if there's only spacing between them.
+fn stop_before(record: Wording, stop: Size) -> Size? {
+  earlier = try Size.of(lines.without_final_invisibles(record.original.first_bytes(stop)).size - 1)
+  if are_neighboring_stops(record, earlier, stop) { earlier } else { none }
+}
+
+// Likewise returns the one that follows it.
+fn stop_after(record: Wording, stop: Size) -> Size? {
+  require stop < record.original.size
+  claim if result is some(later) { later < record.original.size }
+
+  text = record.original
+  later = text.size - lines.without_indent(text.last_bytes(text.size - stop - 1)).size
+  if are_neighboring_stops(record, stop, later) { later } else { none }
+}
+
+// True if both are full stops that were spoken and ignored, and nothing between them was skipped.
+fn are_neighboring_stops(record: Wording, first: Size, last: Size) -> Bool {
+  require first < last
+
+  span = Span { start: first, end: last + 1 }
+  [first, last].all(at => record.original.get(at) == '.' and not record.folded.map.retains(at))
+    and record.skipped.turn_of(span) is not none
+    and record.skipped.insertion_at(first) is none
+    and record.skipped.insertions_in(span).is_empty()
 }
 
 // True if a title comes before this offset, with only invisible characters between them.

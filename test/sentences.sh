@@ -12,6 +12,7 @@ one turn: 927949 widened to 830249772 bytes
 no marks: 1 widened to 16777212 bytes
 titles: 1 widened to 16777228 bytes
 inside words: 1 widened to 16777220 bytes
+one pause: 1 widened to 16777232 bytes
 interruptions: 1 widened to 16777214 bytes
 long gaps: 1 widened to 4194330 bytes
 many passages: 10000 widened to 800040000 bytes

@@ -266,7 +266,7 @@ test "sentences are the plain version's, however the marks, titles and turns are
   var rng = random.new(seed)
   rules = if rng.below(2) == 0 { any_rules(edit rng) } else { paged }
   words: List<Text> = ["we ", " we ", "Mr", "mrs", "HON", "Rt", "D", "r", "Ms", "5"]
-  marks: List<Text> = [".", ".", ".", ". ", "?", "!", " ", "’", "-\n", "\n", "[", "]"]
+  marks: List<Text> = [".", ".", ".", ". ", "..", "?", "!", " ", "’", "-\n", "\n", "[", "]"]
   rarer: List<Text> = ["\nMr. Bo: ", "\n1. Column 2\n", "\u{200e}", "\u{1e9e}", "–\n"]
   text = any_mix(words + words + marks + marks + rarer, 200, edit rng)
   (transcript, expected) = (Transcript.new(text, rules), plain.Record.new(text, rules))

@@ -148,19 +148,17 @@ fn Record.is_around_letter(self, at: Int) -> Bool {
 
 fn Record.is_in_edit(self, at: Int) -> Bool {
   if @roles[at] is :bracketed(_) { return @changed_letter(at) is none }
-  if @is_ignored(at, '…') { return true }
+  @is_ignored(at, '…') or @is_in_pause(at)
+}
 
-  before = indexes(0, at + 1).reversed()
-  after = indexes(at, @chars.size)
-  stops_before = before[..run_size(before, each => @is_stop_or_spacing(each))].filter(
-    each => @is_ignored(each, '.')
-  )
-  stops_after = after[..run_size(after, each => @is_stop_or_spacing(each))].filter(
-    each => @is_ignored(each, '.')
-  )
-  not stops_before.is_empty()
-    and not stops_after.is_empty()
-    and Set.of(stops_before + stops_after).size >= 3
+// True for one of three or more ignored full stops, and for the spacing between them.
+fn Record.is_in_pause(self, at: Int) -> Bool {
+  if not @is_stop_or_spacing(at) { return false }
+  var first = at, end = at
+  while first > 0 and @is_stop_or_spacing(first - 1) { first -= 1 }
+  while end < @chars.size and @is_stop_or_spacing(end) { end += 1 }
+  stops = indexes(first, end).filter(each => @is_ignored(each, '.'))
+  stops.size >= 3 and stops[0] <= at <= stops[stops.size - 1]
 }
 
 fn Record.is_stop_or_spacing(self, at: Int) -> Bool {

@@ -31,7 +31,7 @@ fn Record.ends_sentence(self, word: Word, at: Int) -> Bool {
   is_directly_after = @chars[word[word.size - 1].char_index + 1..at].all(is_format)
   @is_ignored(at, '?')
     or @is_ignored(at, '!')
-    or (@is_ignored(at, '.') and not (is_title and is_directly_after))
+    or (@is_ignored(at, '.') and not (is_title and is_directly_after) and not @is_in_pause(at))
 }
 
 pub fn Record.widen(self, sentences: [Sentence], passage: Span) -> Found {

@@ -100,9 +100,22 @@ test "a mark only counts if the rules ignore it" {
   expect sentence("So we cut 1.5% now", Rules { ignore: "." }) == "So we cut 1."
 }
 
-test "three full stops end a sentence, but an ellipsis and other scripts' stops don't" {
-  expect sentence("Well... we go... on") == "we go."
+test "an ellipsis doesn't end a sentence, and nor do other scripts' stops" {
+  expect sentence("Well... we go... on") == "Well... we go... on"
   expect sentence("Well… so。we go؟ on। now") == "Well… so。we go؟ on। now"
+}
+
+test "a pause is of ignored full stops in one turn, with only spacing between them" {
+  for stops in ["., ..", ". .[x].", ".\nCol. 1\n..", ".…..", "..?."] {
+    expect sentence("So{stops} we go{stops} on") == "we go."
+  }
+
+  expect sentence("So we cut. . .5%") == "So we cut."
+  expect sentence("So we go...? On") == "So we go...?"
+  expect sentence("So we go. .\n. On", Rules { speakers: [:pattern(".")] }) == "So we go."
+  expect sentence("So we go. .\n.\nOn", Rules { headings: ["."] }) == "So we go."
+  expect sentence("So\n.\n. . we go", Rules { headings: ["."] }) == "we go"
+  expect sentence("So we.\u{a0}.\u{a0}. go", Rules { keep: "\u{a0}" }) == "So we.\u{a0}.\u{a0}. go"
 }
 
 test "a sentence is of whole characters, even ones that fold to fewer bytes" {
@@ -149,7 +162,7 @@ const fillers: List<Text> = [
 ]
 
 const endings: List<Text> = [".", "?", "!", "”.", " [Oh!]."]
-const pauses: List<Text> = [" ", "” “", "!\n", " [Cheers.] ", ".. ", "\nCol. 5\n"]
+const gaps: List<Text> = [" ", "” “", "!\n", " [Cheers.] ", ". ", ",.. ", "\nCol. 5\n"]
 
 // This doesn't rely on the plain version, which could share a mistaken rule.
 test "the sentences of a debate are given back as they were written" (seed: u32) {
@@ -165,7 +178,7 @@ test "the sentences of a debate are given back as they were written" (seed: u32)
       is_cut_off = k == count - 1 and rng.below(2) == 0
       if not is_cut_off { text.add(endings[rng.below(endings.size)]) }
       expected.push(("Mr. Member {turn}", Span { start, end: text.size }))
-      text.add(if is_cut_off { "— [Order!]" } else { pauses[rng.below(pauses.size)] })
+      text.add(if is_cut_off { "— [Order!]" } else { gaps[rng.below(gaps.size)] })
     }
   }
 
