@@ -27,6 +27,7 @@ pub type Classes {
   // which it leaves undecided.
   has_usual_pairs: Bool,
   keeps_hyphens: Bool,
+  drops_thousands: Bool,
 }
   claim every byte: u8 {
     @ignored_ascii.has(byte) == (byte < 0x80 and is_ignored(Char(byte), @rules))
@@ -50,6 +51,7 @@ pub type Classes {
       or names_pair(@rules.keep_between_digits))
   }
   claim @keeps_hyphens == not @rules.ignore.chars.has('-')
+  claim @drops_thousands == not @rules.keep_between_digits.chars.has(',')
 
 const typography = 0x2000
 
@@ -178,6 +180,7 @@ pub fn Classes.new(take rules: Rules) -> Classes {
       or names_pair(rules.keep)
       or names_pair(rules.keep_between_digits)),
     keeps_hyphens: not rules.ignore.chars.has('-'),
+    drops_thousands: not rules.keep_between_digits.chars.has(','),
     rules,
   }
 }
@@ -201,6 +204,15 @@ pub spec data Chunk { text: List<u8>, start: Int }
 // The vector code reads zeros after the end of the text.
 pub spec fn Chunk.byte(self, at: Int) -> u8 { @text.get(at) else 0 }
 
+// True for a comma that plainly has just three digits after it.
+spec fn Chunk.has_thousands_comma(self, at: Int) -> Bool {
+  @byte(at) == ','
+    and @byte(at + 1).is_digit()
+    and @byte(at + 2).is_digit()
+    and @byte(at + 3).is_digit()
+    and not may_be_digit(@byte(at + 4))
+}
+
 // True if the vector code drops a quote, a dash or a space of three bytes that starts here.
 spec fn Classes.drops_typography(self, chunk: Chunk, at: Int) -> Bool {
   at > chunk.start
@@ -218,7 +230,9 @@ spec fn Classes.is_in_typography(self, chunk: Chunk, at: Int) -> Bool {
 
 spec fn Classes.may_drop_ascii(self, chunk: Chunk, at: Int) -> Bool {
   byte = chunk.byte(at)
-  is_in_number = not chunk.byte(at - 1).is_letter() and may_be_digit(chunk.byte(at + 1))
+  is_in_number = not chunk.byte(at - 1).is_letter()
+    and may_be_digit(chunk.byte(at + 1))
+    and not (@drops_thousands and chunk.has_thousands_comma(at))
   @ignored_ascii.has(byte) and byte != '-' and not (is_in_number and @number_marks.has(byte))
 }
 
@@ -333,12 +347,19 @@ inline fn Classes.read_block(
     has_bit(after_digits, k) == (at + k == chunk.start or may_be_digit(chunk.byte(at + k - 1)))
   }
 
+  thousands = if @drops_thousands { mask_thousands(first, digits) } else { 0 }
+  prove every k in 0..64 {
+    if has_bit(thousands, k) { @drops_thousands and chunk.has_thousands_comma(at + k) }
+  }
+
   // A number may start with its point, but no mark that follows a letter is part of one.
   letters = masks.bitmask_x64(k => first[k].is_letter())
-  in_numbers = @number_marks.mask(first) & ~(letters <<% 1) & ((digits >> 1) | (1 << 63))
+  in_numbers =
+    @number_marks.mask(first) & ~((letters <<% 1) | thousands) & ((digits >> 1) | (1 << 63))
   prove every k in 0..64 {
     has_bit(in_numbers, k)
       == (@number_marks.has(first[k])
+        and not has_bit(thousands, k)
         and (k == 0 or not first[k - 1].is_letter())
         and (k == 63 or may_be_digit(second[k])))
   }
@@ -370,6 +391,24 @@ inline fn Classes.read_block(
     doubtful: in_numbers | (hyphens & ~in_words) | others,
     ends_in_digit: digits >> 63,
   }
+}
+
+// Returns the mask of the commas that the block shows to have just three digits after them.
+inline fn mask_thousands(block: blocks.Block, possible_digits: u64) -> u64 {
+  claim every k in 0..64 {
+    if has_bit(result, k) {
+      k < 60
+        and block[k] == ','
+        and block[k + 1].is_digit()
+        and block[k + 2].is_digit()
+        and block[k + 3].is_digit()
+        and not has_bit(possible_digits, k + 4)
+    }
+  }
+
+  commas = masks.bitmask_x64(k => block[k] == ',')
+  digits = masks.bitmask_x64(k => block[k].is_digit())
+  commas & (digits >> 1) & (digits >> 2) & (digits >> 3) & (~possible_digits >> 4)
 }
 
 // Marks all three bytes of each character. Those in the next block are carried there.

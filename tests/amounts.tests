@@ -66,6 +66,7 @@ const readings: List<(Text, Text)> = [
   ("2,50 1", "2,501"),
   ("2,500,000", "2500000"),
   ("2,5000", "2,5000"),
+  ("2,500½", "2,500½"),
   ("2, 5 ,5 a,5", "255a5"),
   (" ·5· 5 l·l", "55ll"),
 ]
