@@ -24,6 +24,14 @@ spec fn is_between_letters(text: [u8], at: Int) -> Bool {
   0 < at < text.size - 1 and text[at - 1].is_letter() and text[at + 1].is_letter()
 }
 
+// True if three of 0 to 9 start here, and then the text ends or has something else in ASCII.
+spec fn has_three_plain_digits(text: [u8], at: Int) -> Bool {
+  text.get(at) is some('0'..='9')
+    and text.get(at + 1) is some('0'..='9')
+    and text.get(at + 2) is some('0'..='9')
+    and text.get(at + 3) is not some('0'..='9' | 0x80..=0xff)
+}
+
 pub spec fn may_be_in_number(c: Char, rules: Rules) -> Bool {
   c == ',' or rules.keep_between_digits.chars.has(c)
 }
@@ -55,6 +63,15 @@ pub fn treatment(text: Str, at: Size, c: Char, rules: Rules) -> Treatment {
   claim if is_ordinary and not is_ignored(c, rules) { result is :retained | :raised_point }
   claim if is_there and is_ordinary and is_ignored(c, rules) {
     result is :ignored or (may_be_in_number(c, rules) and is_in_number(text, at, c))
+  }
+
+  // So 1,500 is 1500.
+  claim if is_there
+      and c == ','
+      and is_ignored(c, rules)
+      and not rules.keep_between_digits.chars.has(c)
+      and has_three_plain_digits(text, at + 1) {
+    result is :ignored
   }
 
   claim never panics
@@ -141,6 +158,10 @@ fn is_number_mark(text: Str, at: Size, c: Char, rules: Rules) -> Bool {
     may_be_in_number(c, rules) and is_in_number(text, at, c)
   }
 
+  claim if result and has_three_plain_digits(text, at + 1) {
+    rules.keep_between_digits.chars.has(c)
+  }
+
   if not rules.keep_between_digits.chars.has(c) {
     return c == ',' and is_between_digits(text, at, c) and not has_three_digits(text, at + 1)
   }
@@ -156,8 +177,12 @@ fn is_number_mark(text: Str, at: Size, c: Char, rules: Rules) -> Bool {
 
 // True if just three digits start here, as they do after the comma of 1,500 but not that of 2,5.
 fn has_three_digits(text: Str, start: Size) -> Bool {
+  claim if has_three_plain_digits(text, start) { result }
+
   var at = start
-  for _ in 0..3 {
+  for count in 0..3 {
+    invariant if has_three_plain_digits(text, start) { at == start + count }
+
     at = neighbors.skip_formats(text, at)
     (c, width) = text.bytes.decode_char(at) else return false
     if not is_digit(c) { return false }

@@ -42,7 +42,7 @@ pub type Classes {
   }
   claim every c: Char {
     if is_pair(c) and @unchanged_pairs.has(Int(c)) {
-      not is_ignored(c, @rules) and characters.fold(c) == c
+      not is_ignored(c, @rules) and characters.fold(c) == c and not depends_on_neighbors(c)
     }
   }
   claim if @has_usual_pairs {
@@ -61,6 +61,13 @@ fn is_typography(c: Char) -> Bool { typography <= Int(c) < typography + 64 }
 inline fn may_be_digit(byte: u8) -> Bool { byte.is_digit() | (byte >= 0x80) }
 
 fn is_pair(c: Char) -> Bool { c.utf8_size() == 2 }
+
+// True for the characters of two bytes that no table can decide.
+fn depends_on_neighbors(c: Char) -> Bool { c == soft_hyphen or c == middle_dot }
+
+fn is_usually_unchanged(c: Char) -> Bool {
+  not is_spacing_or_punctuation(c) and characters.fold(c) == c and not depends_on_neighbors(c)
+}
 
 // Of a character that isn't ASCII.
 fn last_byte(c: Char) -> u8 { u8(0x80 + Int(c) % 64) }
@@ -82,7 +89,7 @@ type Usual {
     }
   }
   claim every c: Char {
-    if @unchanged_pairs.has(Int(c)) { not is_spacing_or_punctuation(c) and characters.fold(c) == c }
+    if @unchanged_pairs.has(Int(c)) { is_usually_unchanged(c) }
   }
   claim every c: Char {
     if is_pair(c) { @pair_fates[Int(c)] == usual_pair_fate(c) }
@@ -100,7 +107,7 @@ fn Usual.new() -> Usual {
         and not is_hyphen(c)
         and not is_en_dash(c)
     }),
-    unchanged_pairs: PairSet.new(c => not is_spacing_or_punctuation(c) and characters.fold(c) == c),
+    unchanged_pairs: PairSet.new(c => is_usually_unchanged(c)),
     pair_fates: list_pair_fates(),
   }
 }
@@ -458,7 +465,7 @@ fn list_pair_fates() -> [u16; 0x800] {
 }
 
 fn usual_pair_fate(c: Char) -> u16 {
-  if c == soft_hyphen or c == middle_dot { return unknown_pair }
+  if depends_on_neighbors(c) { return unknown_pair }
   if is_spacing_or_punctuation(c) { return ignored_pair }
   folded = characters.fold(c)
   if not is_pair(folded) { return unknown_pair }

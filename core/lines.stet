@@ -189,7 +189,9 @@ pub inline fn is_visible_at(text: Str, at: Size) -> Bool {
   claim if result and text.is_boundary(at) { not ends_line(text, at) }
 
   proof if at < text.size { utf8.spells(text, at) }
-  text.bytes.decode_char(at) is some((c, _)) and not is_invisible(c) and not is_line_end(c)
+  (c, _) = text.bytes.decode_char(at) else return false
+  prove text.is_boundary(at) and c == utf8.char_around(text, at)
+  not is_invisible(c) and not is_line_end(c)
 }
 
 // Returns the line from its first visible character. A byte order mark or a direction mark would

@@ -37,6 +37,17 @@ pub proof fn sorting_is_right(
   if classes.drops_typography(chunk, at - 2) { utf8.spells(text, at - 2) }
   if classes.drops_typography(chunk, lead - 1) { utf8.spells(text, lead - 1) }
   if classes.drops_typography(chunk, lead) { typography_is_ignored(classes, text, start, lead) }
+  if classes.may_drop_ascii(chunk, at) { ascii_is_ignored(classes, text, start, at) }
+}
+
+proof fn ascii_is_ignored(classes: Classes, text: Str, start: Size, at: Size) {
+  require at < text.size <= Size.max_items()
+  require classes.may_drop_ascii(Chunk { text, start }, at)
+  claim spoken_fate(text, classes.rules, at) is :dropped
+
+  utf8.spells(text, at)
+  if at > 0 { utf8.spells(text, at - 1) }
+  if at + 1 < text.size { utf8.spells(text, at + 1) }
 }
 
 proof fn typography_is_ignored(classes: Classes, text: Str, start: Size, at: Size) {
@@ -57,5 +68,5 @@ proof fn pair_is_usual(classes: Classes, text: Str, at: Size, code: Int) {
   claim is_pair_fate(text, classes.rules, at, usual_pair_fate(c))
 
   utf8.spells(text, at)
-  prove not classes.rules.ignore.chars.has(c)
+  prove c == middle_dot or not classes.rules.ignore.chars.has(c)
 }
