@@ -188,7 +188,6 @@ pub fn is_at_line_end(text: Str, start: Size) -> Bool {
 pub inline fn is_visible_at(text: Str, at: Size) -> Bool {
   claim if result and text.is_boundary(at) { not ends_line(text, at) }
 
-  proof if at < text.size { utf8.spells(text, at) }
   (c, _) = text.bytes.decode_char(at) else return false
   prove text.is_boundary(at) and c == utf8.char_around(text, at)
   not is_invisible(c) and not is_line_end(c)
