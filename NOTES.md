@@ -1,7 +1,8 @@
 # Notes
 
 ## Open questions about the spec
-None.
+- Should a pause run on over a page heading? For now it doesn't, as a quotation's edit doesn't. So if a page ends between the stops of "I deny . . . that", the sentence still starts at "that".
+- Should "2,500" be 2500 even if `keep_between_digits` has the comma? For now that rule keeps it, since a caller who names the comma means it as a decimal mark.
 
 ## Rules that must always hold
 1. Every retained byte maps back to its exact offset in the original.

@@ -101,6 +101,17 @@ Another limit is that **a hyphen at the edge of a word is part of it.** So `goin
 
 A verdict borrows its texts from the transcript and the quotation.
 
+**Limits.** These are confirmed, and shouldn't be, so show your reader the passage's own text:
+- **Punctuation isn't compared.** "I will not. Resign!" confirms "I will not resign", and "We’re" confirms "Were".
+- **A stray character from a conversion splits a word.** "can′t" with a prime, or with U+0092, confirms "can", and `il¬` with `legal` on the next line confirms "legal".
+- **A mistyped bracket gives a heckle to the speaker,** as in `[Hon. Members: Resign!)`. Nothing reports a bracket with no partner.
+- **A quotation's inner line goes unchecked if it fits a heading,** as a line of just "5000" does under `"#"`. The verdict doesn't say so.
+
+These are denied, and shouldn't be:
+- **An exact copy that has brackets.** "says [t]he scheme" doesn't confirm itself, since only a quotation reads "[t]" as a letter. Nor does a broken word with an interruption inside it.
+- **Some other wraps:** after the slash of "9/11", the en dash of "mid–1990s" or the hyphen of `non-“essential”`. With `ignore: "-"`, so is "well-known" where it wraps at its hyphen.
+- **An edit before an apostrophe,** as in "[I]’m" or "[The Minister]’s", since the "m" or the "s" is read as a word.
+
 ## Showing the whole sentence
 
 A verbatim quotation can still be out of context, so show your reader its sentence.
@@ -126,8 +137,9 @@ I deny that we will resign.
 - A full stop doesn't count directly after the whole word hon, Rt, Mr, Mrs, Ms or Dr, in any letter case.
 - Nor does one in a pause, which is three or more ignored full stops with only spacing between them, as in a quotation's edit.
 
-That has two limits:
-- **Other abbreviations cut a sentence short.** In "Prof. Lee agrees.", "agrees" widens to "Lee agrees."
+That has three limits:
+- **Other abbreviations cut a sentence short.** In "Prof. Lee agrees.", "agrees" widens to "Lee agrees." The stops of "U.S." and "No. 10" can hide a denial in that way.
+- **A mark in quoted speech ends a sentence.** In `I did not say “Yes! We will resign”.`, the second sentence starts at "We".
 - **Other scripts' stops don't end one.** A sentence runs on past "。" or "।", perhaps to the end of its turn.
 
 ## Rules
@@ -148,8 +160,9 @@ The ligatures U+FB00 to U+FB06 are folded to their letters (ff, fi, fl, ffi, ffl
 In a pattern, `*` is any text, `#` is a whole run of the digits 0 to 9, a space is a whole run of blanks, and a backslash makes the next character literal. Case matters. A pattern's indent is ignored, as a line's is, and a label's blank may be the end of its line.
 
 `:name_and_colon` is words with capitals and then a colon, as in `The Minister for Rivers (Ann Lee):`. Its brackets may hold anything, and it may have a few small words: of, for, the, and, to, on, hon, and particles such as de and van. It's only a guess, so **give patterns if you know your record's labels:**
-- A label that it misses is read as the previous speaker's words, as any label in the middle of a line is. It misses `Minister without Portfolio:`, `[10:32] Ann Lee:`, a label that wraps before a small word, and any script that has no capitals.
-- It takes a wrapped line of speech that starts `Government:` for a label, and also a page heading such as `Floods: Funding`, unless you spell that out.
+- A label that it misses is read as the previous speaker's words, as any label in the middle of a line is. It misses `Minister without Portfolio:`, `[10:32] Ann Lee:`, `Bob Lee 10:32:`, `1. Bob Lee:`, a name that starts with a particle, such as `von der Leyen:`, a label that wraps before a small word, and any script that has no capitals.
+- It takes a wrapped line of speech that starts `Government:` or `(I deny it):` for a label, and also a page heading such as `Floods: Funding`, unless you spell that out. The words after it then go to the wrong speaker.
+- A pattern can take speech for a label too. Under `"Mr. *."`, the wrapped line "Mr. Cole and deny it." is all a label, so its words aren't found.
 
 A heading whose pattern has a colon, with no wildcard `*` before it, outranks `:name_and_colon`. So `"Floods: Funding Column #"` finds its lines, but `"*: * Column #"` leaves them to be read as labels. A label that your own pattern finds still wins. Don't start a heading's pattern with a speaker's name and colon, or that speaker's lines can be skipped as headings, and not end the turn before.
 
@@ -198,7 +211,7 @@ bench/main.stet times the unusual cases. A tiny record is folded or searched in 
 
 bench/checks.stet times checks. An ordinary sentence takes from 0.1 to 15 ms in 128 MiB, found or not. Each passage adds about 0.6 µs, so a quotation that goes wrong straight after "The" takes 0.6 s to give its 900,000. A word of one letter that the record never has takes about 0.4 s to rule out. Many places for each part take at most linear time: "we … will … act" takes 0.1 ms among 200,000 of "we will".
 
-bench/sentences.stet times widening. An ordinary passage takes about 1 µs, whatever the record's size. A long sentence takes linear time: 0.3 ms for each MiB, and up to 0.4 µs for each mark that doesn't count. Each call reads its sentence afresh, so widening all 10,000 passages of one 80 KB sentence takes 0.3 s, and that grows quadratically.
+bench/sentences.stet times widening. An ordinary passage takes about 1 µs, whatever the record's size. A long sentence takes linear time: 0.3 ms for each MiB, and up to 0.4 µs for each mark that doesn't count. Each call reads its sentence afresh, so widening all 10,000 passages of one 80 KB sentence takes 0.3 s, and that grows quadratically. So it can take minutes in a few MB with no labels or stops, such as automatic captions.
 
 A record that's made to repeat itself can take quadratic time. 400 KB of "abab…" takes 5 s to search for a 40 KB quotation that has a hyphen. `check` also compares the whole of a part at each place, so 100 words with hyphens take 1 s where 200,000 places overlap and the record has broken them all. A huge run of digits under a pattern such as `*20#`, or of blanks in a label, is slow too.
 
