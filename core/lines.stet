@@ -233,7 +233,7 @@ pub fn without_final_blanks(line: Str) -> Str {
 }
 
 pub fn without_final_invisibles(line: Str) -> Str {
-  claim line.is_boundary(result.size)
+  claim result.size <= line.size and line.is_boundary(result.size)
   claim never panics
   claim terminates
 

@@ -232,6 +232,9 @@ fn is_in_pause(record: Wording, stop: Size) -> Bool {
 
 // Returns the ignored full stop that comes before this one, if there's only spacing between them.
 fn stop_before(record: Wording, stop: Size) -> Size? {
+  claim never panics
+  claim terminates
+
   earlier = try Size.of(lines.without_final_invisibles(record.original.first_bytes(stop)).size - 1)
   if are_neighboring_stops(record, earlier, stop) { earlier } else { none }
 }
@@ -240,6 +243,8 @@ fn stop_before(record: Wording, stop: Size) -> Size? {
 fn stop_after(record: Wording, stop: Size) -> Size? {
   require stop < record.original.size
   claim if result is some(later) { later < record.original.size }
+  claim never panics
+  claim terminates
 
   text = record.original
   later = text.size - lines.without_indent(text.last_bytes(text.size - stop - 1)).size
@@ -249,9 +254,13 @@ fn stop_after(record: Wording, stop: Size) -> Size? {
 // True if both are full stops that were spoken and ignored, and nothing between them was skipped.
 fn are_neighboring_stops(record: Wording, first: Size, last: Size) -> Bool {
   require first < last
+  claim never panics
+  claim terminates
 
+  if record.original.get(first) != '.' or record.original.get(last) != '.' { return false }
   span = Span { start: first, end: last + 1 }
-  [first, last].all(at => record.original.get(at) == '.' and not record.folded.map.retains(at))
+  not record.folded.map.retains(first)
+    and not record.folded.map.retains(last)
     and record.skipped.turn_of(span) is not none
     and record.skipped.insertion_at(first) is none
     and record.skipped.insertions_in(span).is_empty()
