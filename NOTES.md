@@ -1,9 +1,5 @@
 # Notes
 
-## Open questions about the spec
-- Should a pause run on over a page heading? For now it doesn't, as a quotation's edit doesn't. So if a page ends between the stops of "I deny . . . that", the sentence still starts at "that".
-- Should "2,500" be 2500 even if `keep_between_digits` has the comma? For now that rule keeps it, since a caller who names the comma means it as a decimal mark.
-
 ## Rules that must always hold
 1. Every retained byte maps back to its exact offset in the original.
 2. The folded text is the same as a plain, character by character version's.

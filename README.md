@@ -137,9 +137,10 @@ I deny that we will resign.
 - A full stop doesn't count directly after the whole word hon, Rt, Mr, Mrs, Ms or Dr, in any letter case.
 - Nor does one in a pause, which is three or more ignored full stops with only spacing between them, as in a quotation's edit.
 
-That has three limits:
+That has four limits:
 - **Other abbreviations cut a sentence short.** In "Prof. Lee agrees.", "agrees" widens to "Lee agrees." The stops of "U.S." and "No. 10" can hide a denial in that way.
 - **A mark in quoted speech ends a sentence.** In `I did not say “Yes! We will resign”.`, the second sentence starts at "We".
+- **A page heading divides a pause.** If a page ends between the stops of "I deny . . . that we will resign", the sentence starts at "that".
 - **Other scripts' stops don't end one.** A sentence runs on past "。" or "।", perhaps to the end of its turn.
 
 ## Rules

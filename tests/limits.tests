@@ -1,6 +1,6 @@
 // The wrong or surprising answers that README.md warns of. If one changes, so should README.md.
 
-import quotefold { Rules, Transcript }
+import quotefold { Rules, Span, Transcript }
 import ./plain { passages_of }
 
 fn verdict(said: Str, quotation: Str, rules: Rules = Rules {}) -> Text {
@@ -53,4 +53,15 @@ test "a mark in quoted speech ends a sentence" {
   transcript = Transcript.new("Ann: I did not say “Yes! We will resign”.")
   passage = passages_of(transcript.check("we will resign"))[0]
   expect transcript.widen(passage).text == "We will resign”."
+}
+
+test "a page heading divides a pause, in the record and in a quotation" {
+  transcript = Transcript.new("Ann: I deny . .\nPage 3\n. that we will resign.", Rules {
+    headings: ["Page #"],
+  })
+
+  found = transcript.widen(passages_of(transcript.check("we will resign"))[0])
+  expect found.text == "that we will resign." and found.span == Span { start: 25, end: 45 }
+  expect transcript.check("I deny . .\nPage 3\n. resign") is :not_found(mismatch)
+    and mismatch.opening_words == 2
 }
