@@ -231,3 +231,43 @@ test "a sentence's dash is taken for a hyphen, if it follows a full stop and end
   expect checked("Ann: no.-\nWe go", "no. We go") == "not found after 1: Ann 5..7"
   expect checked("Ann: no.- We go", "no. We go") == "verbatim: Ann 5..15"
 }
+
+test "a check and a lookup agree where both texts have hyphens and broken words" {
+  text = "Ann: A re-\nexamination of the well-\nknown, so-called long-term plan."
+  quotation = "re-examination of the well-known so-\ncalled"
+  expect checked(text, quotation) == "verbatim: Ann 7..52"
+  expect found_at(text, quotation) == ["7..52"]
+  expect checked(text, "re-examination … so-\ncalled long-term plan")
+    == "edited: Ann 7..67, <…> omits “of the well-\nknown” 23..41"
+  expect checked(text, "well-known socalled") == "not found after 1: Ann 30..41"
+  expect found_at(text, "well-known socalled").is_empty()
+}
+
+test "a soft hyphen that the rules keep still breaks a word at a line's end" {
+  (text, rules) = ("Ann: il\u{ad}\nlegal to re\u{ad}sign", Rules { keep: "\u{ad}" })
+  expect Transcript.new(text, rules).folded_text() == "illegaltore\u{ad}sign"
+  expect checked(text, "illegal", rules) == "verbatim: Ann 5..15"
+  expect checked(text, "illegal to resign", rules) == "not found after 2: Ann 5..18"
+}
+
+test "each comma of a figure is decided by the digits that follow it" {
+  text = "Ann: It cost 1,50,000 rupees."
+  expect Transcript.new(text).folded_text() == "itcost1,50000rupees"
+  expect checked(text, "cost 1,50,000 rupees") == "verbatim: Ann 8..28"
+  expect checked(text, "cost 150,000 rupees") == "not found after 1: Ann 8..12"
+}
+
+test "a middle dot's full stop maps back to its first byte" {
+  transcript = Transcript.new("Ann: £1·5")
+  expect transcript.folded_text() == "£1.5"
+  expect List.filled_by(5, k => transcript.original_offset(k)) == [5, 6, 7, 8, 10]
+}
+
+test "an edit has a sentence's own full stop, if that runs into its ellipsis" {
+  expect checked("Ann: No. We will. . . . Next we act. Good.", "We will. . . . act")
+    == "edited: Ann 9..35, <. . . .> omits “Next we” 24..31"
+}
+
+test "a label ends a turn, even if the same person speaks again" {
+  expect checked("Ann: We will\nAnn: resign.", "We will … resign") == "not found after 2: Ann 5..12"
+}

@@ -194,3 +194,18 @@ test "a pause doesn't hide the denial from the sentence" {
   expect widened(text, "failed") == "Ann 43..66 <We tried... and failed.>"
   expect widened(text, "so") == "Ann 68..73 <So we>"
 }
+
+test "a sentence's own full stop is part of a pause that follows it" {
+  expect widened("Ann: No. We will. . . . Next we act. Good.", "next")
+    == "Ann 9..36 <We will. . . . Next we act.>"
+}
+
+test "a label ends a sentence, even if the same person speaks again" {
+  expect widened("Ann: We will\nAnn: resign.", "We will … resign") == "Ann 5..12 <We will>"
+}
+
+test "another transcript's passage is widened if it fits this one" {
+  other = Transcript.new("Ann: We go. Now.")
+  transcript = Transcript.new("Bob: We go on.")
+  expect describe(transcript.widen(passages_of(other.check("we go"))[0])) == "Bob 5..14 <We go on.>"
+}
