@@ -30,6 +30,34 @@ pub fn Folded.has_join(self, at: Size) -> Bool {
   @joins.get(@joins.partition_point(join => join < at)) == at
 }
 
+// True if a broken word was joined after `start` and up to `end`.
+pub spec fn Folded.is_broken(self, start: Int, end: Int) -> Bool {
+  any join in @joins { start < join <= end }
+}
+
+pub spec fn Folded.joins_between(self, start: Int, end: Int) -> Int {
+  decreases end - start
+
+  if end <= start { return 0 }
+  @joins_between(start, end - 1) + Int(any join in @joins { join == end })
+}
+
+// Returns at how many offsets a broken word was joined, after `start` and up to `end`.
+pub fn Folded.count_joins(self, start: Size, end: Size) -> Size {
+  claim result == @joins_between(start, end)
+  claim result <= max(end - start, 0)
+  claim if result > 0 { @is_broken(start, end) }
+
+  var count: Size = 0
+  for at in start..end {
+    invariant count == @joins_between(start, at)
+
+    count += Int(@has_join(at + 1))
+  }
+
+  count
+}
+
 // True if the text, the joins and the masks are all what the plain version makes of these bytes.
 pub spec fn Folded.follows(self, expected: [Fate]) -> Bool {
   @text == text_of(expected, 0, expected.size)

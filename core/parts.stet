@@ -7,7 +7,8 @@ import ./folding { Folded }
 import ./index { Probe, segment_size }
 import ./layout { Span }
 import ./quotations { are_adjacent }
-import ./words { Edges, Wording, are_alike, are_same, count_joins }
+import ./search { Anchor }
+import ./words { Edges, Wording, are_alike, are_same }
 
 // Some words of a quotation, with no edit between them.
 pub type Part {
@@ -19,14 +20,11 @@ pub type Part {
   edges: List<Bool>,
   // True if the record has to have just this text, as it has no hyphen or broken word.
   is_exact: Bool,
-  // The longest stretch with no optional hyphen, and how far before it a place can start.
-  anchor: [u8],
-  min_lead: Size,
-  max_lead: Size,
+  anchor: Anchor,
   probe: Probe,
   // The record's edges at the latest places. A long part may have many places that overlap.
   seen: Edges,
-} where 0 < anchor.size and min_lead <= max_lead <= 2 * text.size
+} where anchor.max_lead <= 2 * text.size
 
 // True if it's ready to look for these words in this record.
 pub spec fn Part.is_for(self, record: Wording, quotation: Folded, words: [Span]) -> Bool {
@@ -107,7 +105,6 @@ internal fn Part.new(quotation: Folded, words: [Span], record: ProofOnly<Wording
   proved require are_adjacent(quotation, words)
   claim result.is_for(record, quotation, words)
 
-  text = quotation.text.bytes
   (first, end) = (words[0].start, words[words.size - 1].end)
   var edges = List.filled(end - first + 1, false)
   edges[0] = true
@@ -119,23 +116,16 @@ internal fn Part.new(quotation: Folded, words: [Span], record: ProofOnly<Wording
     edges[word.end - first] = true
   }
 
-  var longest = Span { start: first, end: first + 1 }, start = first
-  for at in first + 1..end {
-    if text[at] == '-' { start = at + 1 } else if quotation.has_join(at) { start = at }
-    if at + 1 - start > longest.end - longest.start { longest = Span { start, end: at + 1 } }
-  }
-
-  anchor = text[longest.start..longest.end]
+  anchor = Anchor.new(quotation, Span { start: first, end })
+  probe = Probe.new(anchor.bytes)
   Part {
     quotation,
     words,
-    text: text[first..end],
+    text: quotation.text.bytes[first..end],
     edges,
-    is_exact: anchor.size == end - first and not quotation.has_join(end),
+    is_exact: anchor.bytes.size == end - first and not quotation.has_join(end),
     anchor,
-    min_lead: text[first..longest.start].count(byte => byte != '-'),
-    max_lead: longest.start - first + count_joins(quotation, first, longest.start),
-    probe: Probe.new(anchor),
+    probe,
     seen: Edges.new(record),
   }
 }
@@ -153,8 +143,8 @@ internal fn Part.first_place(edit self, record: Wording, from: Size, to: Size) -
   while start < to {
     decreases to - start
 
-    at = try @find_anchor(record.folded, start + @min_lead, to + @max_lead)
-    start = max(start, at - @max_lead)
+    at = try @find_anchor(record.folded, start + @anchor.min_lead, to + @anchor.max_lead)
+    start = max(start, at - @anchor.max_lead)
     if @place_at(record, start) is some(place) { return place }
     start += 1
   }
@@ -190,14 +180,15 @@ fn Part.find_anchor(self, record: Folded, from: Size, to: Size) -> Size? {
   require to <= 4 * Size.max_items()
   claim if result is some(at) { from <= at < to }
 
-  text = record.text.bytes.first_items(to + @anchor.size - 1)
+  text = record.text.bytes.first_items(to + @anchor.bytes.size - 1)
   var at = from
-  while at + @anchor.size <= text.size {
+  while at + @anchor.bytes.size <= text.size {
     decreases text.size - at
 
     // Shorter steps would read the same text many times over, if the anchor is long.
-    step = segment_size + @anchor.size
-    if text[at..].first_items(step + @anchor.size - 1).find_bytes(@anchor) is some(distance) {
+    step = segment_size + @anchor.bytes.size
+    if text[at..].first_items(step + @anchor.bytes.size - 1).find_bytes(@anchor.bytes)
+        is some(distance) {
       return at + distance
     }
 

@@ -42,7 +42,7 @@ pub fn occurrences(record: Folded, quotation: Folded) -> List<Span> {
   claim never panics
   claim terminates
 
-  anchor = Anchor.new(quotation)
+  anchor = Anchor.new(quotation, whole_of(quotation))
   probe = Probe.new(anchor.bytes)
   batches = parallel.filled_by(record.index.group_count().ceil_div(batch_size), batch => {
     search_batch(record, batch, quotation, anchor, probe)
@@ -73,21 +73,65 @@ pub fn occurrences(record: Folded, quotation: Folded) -> List<Span> {
   spans
 }
 
-// The part of a quotation that's searched for, and how far before it a match can start.
-type Anchor { bytes: [u8], min_lead: Size, max_lead: Size }
+// The longest stretch of some words that has no optional hyphen. It's what is searched for, by a
+// lookup and by each part of a check alike.
+pub type Anchor {
+  pub readonly bytes: [u8],
+  // How far before it those words can start in the record.
+  pub readonly min_lead: Size,
+  pub readonly max_lead: Size,
+} where 0 < bytes.size and min_lead <= max_lead
 
-fn Anchor.new(quotation: Folded) -> Anchor {
-  require not quotation.text.is_empty()
-  claim result.is_for(quotation)
+// Returns the anchor of this span of the quotation's folded text.
+pub fn Anchor.new(quotation: Folded, wanted: Span) -> Anchor {
+  require wanted.end <= quotation.text.size
+  claim result.max_lead <= 2 * (wanted.end - wanted.start)
+  claim if wanted == whole_of(quotation) { result.is_for(quotation) }
+  claim never panics
+  claim terminates
 
-  part = longest_exact_part(quotation)
+  exact = longest_exact_stretch(quotation, wanted)
+  lead = quotation.text.bytes[wanted.start..exact.start]
 
   // Before the anchor, the record may lack any of the quotation's hyphens, or have one at any join.
   Anchor {
-    bytes: quotation.text.bytes[part.start..part.end],
-    min_lead: quotation.text.bytes[..part.start].count(byte => byte != '-'),
-    max_lead: part.start + quotation.joins.count(join => 0 < join <= part.start),
+    bytes: quotation.text.bytes[exact.start..exact.end],
+    min_lead: lead.count(byte => byte != '-'),
+    max_lead: lead.size + quotation.count_joins(wanted.start, exact.start),
   }
+}
+
+fn whole_of(quotation: Folded) -> Span {
+  require not quotation.text.is_empty()
+
+  Span { start: 0, end: quotation.text.size }
+}
+
+// True if `start..end` of what's wanted has to match byte for byte, as it has no optional hyphen.
+spec fn is_exact(quotation: Folded, wanted: Span, start: Int, end: Int) -> Bool {
+  wanted.start <= start <= end <= wanted.end <= quotation.text.size and every at in start..end {
+    at == wanted.start
+      or (quotation.text[at] != '-' and (at == start or not quotation.joins.has(at)))
+  }
+}
+
+fn longest_exact_stretch(quotation: Folded, wanted: Span) -> Span {
+  require wanted.end <= quotation.text.size
+  claim is_exact(quotation, wanted, result.start, result.end)
+  claim never panics
+  claim terminates
+
+  var longest = Span { start: wanted.start, end: wanted.start + 1 }, start = wanted.start
+  for at in wanted.start + 1..wanted.end {
+    invariant is_exact(quotation, wanted, longest.start, longest.end)
+      and is_exact(quotation, wanted, start, at)
+
+    if quotation.text[at] == '-' { start = at + 1 } else if quotation.has_join(at) { start = at }
+
+    if at + 1 - start > longest.end - longest.start { longest = Span { start, end: at + 1 } }
+  }
+
+  longest
 }
 
 fn search_batch(
@@ -236,31 +280,6 @@ fn prefetch_segment(text: [u8], segment: Size) {
   for at in 0..segment_size by cache_line { text.prefetch(segment * segment_size + at) }
 }
 
-// True if this part of the quotation has to match byte for byte, as it has no optional hyphen.
-spec fn is_exact(quotation: Folded, start: Int, end: Int) -> Bool {
-  0 <= start <= end <= quotation.text.size and every at in start..end {
-    at == 0 or (quotation.text[at] != '-' and (at == start or not quotation.joins.has(at)))
-  }
-}
-
-fn longest_exact_part(quotation: Folded) -> Span {
-  require not quotation.text.is_empty()
-  claim is_exact(quotation, result.start, result.end)
-  claim never panics
-  claim terminates
-
-  var longest = Span { start: 0, end: 1 }, start: Size = 0
-  for at in 1..quotation.text.size {
-    invariant is_exact(quotation, longest.start, longest.end) and is_exact(quotation, start, at)
-
-    if quotation.text[at] == '-' { start = at + 1 } else if quotation.has_join(at) { start = at }
-
-    if at + 1 - start > longest.end - longest.start { longest = Span { start, end: at + 1 } }
-  }
-
-  longest
-}
-
 pub spec fn without_hyphens(text: [u8]) -> [u8] { text.filter(byte => byte != '-') }
 
 // True if neither the quotation nor this stretch of the record has a broken word.
@@ -314,7 +333,7 @@ pub fn match_end(record: Folded, start: Size, quotation: Folded) -> Size? {
   }
 
   claim if result is not none {
-    has_anchor(record, start, quotation, longest_exact_part(quotation))
+    has_anchor(record, start, quotation, longest_exact_stretch(quotation, whole_of(quotation)))
   }
 
   claim never panics
@@ -324,7 +343,7 @@ pub fn match_end(record: Folded, start: Size, quotation: Folded) -> Size? {
 
   proof utf8.whole_char_around(quotation.text, 0)
   proof utf8.counts_down(record.text, start)
-  spec part = longest_exact_part(quotation)
+  spec exact = longest_exact_stretch(quotation, whole_of(quotation))
   spec var anchor_at = start
 
   // A join may stand beside other hyphens, so it counts until the next byte that isn't one.
@@ -345,23 +364,22 @@ pub fn match_end(record: Folded, start: Size, quotation: Folded) -> Size? {
     }
 
     invariant start + min_lead(quotation, index) <= at
-      and at + quotation_joins <= start + index + joins_up_to(quotation, index - 1)
-    invariant if part.start < index {
-      start + min_lead(quotation, part.start)
+      and at + quotation_joins <= start + index + quotation.joins_between(0, index - 1)
+    invariant if exact.start < index {
+      start + min_lead(quotation, exact.start)
           <= anchor_at
-          <= start + part.start + joins_up_to(quotation, part.start)
+          <= start + exact.start + quotation.joins_between(0, exact.start)
         and appears_at(
           record.text,
-          quotation.text.bytes[part.start..min(index, part.end)],
+          quotation.text.bytes[exact.start..min(index, exact.end)],
           anchor_at,
         )
     }
 
-    invariant if part.start < index <= part.end {
-      at == anchor_at + index - part.start and quotation_joins == 0
+    invariant if exact.start < index <= exact.end {
+      at == anchor_at + index - exact.start and quotation_joins == 0
     }
 
-    proof counts_join(quotation, index)
     byte = quotation.text[index]
     if quotation.has_join(index) { quotation_joins += 1 }
     if byte == '-' {
@@ -374,7 +392,7 @@ pub fn match_end(record: Folded, start: Size, quotation: Folded) -> Size? {
       (quotation_joins, is_record_joined) = (0, false)
     }
 
-    spec anchor_at = if index == part.start { at } else { anchor_at }
+    spec anchor_at = if index == exact.start { at } else { anchor_at }
     proof {
       adds_byte(quotation.text, 0, index)
       utf8.counts_down(quotation.text, index)

@@ -10,7 +10,7 @@ fn folded(text: Str) -> Folded {
 test "a segment has the matches that start in it, right up to its last byte, and no others" {
   quotation = folded(each("a", "we will not abandon"))
   size = quotation.text.size
-  anchor = Anchor.new(quotation)
+  anchor = Anchor.new(quotation, whole_of(quotation))
   for start in segment_size - size - 1..=segment_size + 1 {
     record = folded("x".repeat(start) + quotation.text + "xx")
     for segment in 0..record.text.size.ceil_div(segment_size) {

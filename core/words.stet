@@ -283,11 +283,7 @@ pub spec fn are_alike(
   printed = quotation.text.bytes[wanted.start..wanted.end]
   said == printed
     or (without_hyphens(said) == without_hyphens(printed)
-      and (is_broken(record, start, end) or is_broken(quotation, wanted.start, wanted.end)))
-}
-
-spec fn is_broken(folded: Folded, start: Int, end: Int) -> Bool {
-  any join in folded.joins { start < join <= end }
+      and (record.is_broken(start, end) or quotation.is_broken(wanted.start, wanted.end)))
 }
 
 // True if a word of the record is a word of the quotation. As in `search.match_end`, where either
@@ -307,8 +303,8 @@ pub fn are_same(record: Folded, said: Span, quotation: Folded, wanted: Span) -> 
 
     invariant without_hyphens(so_far) == without_hyphens(wanted_so_far)
     invariant so_far == wanted_so_far
-      or is_broken(record, said.start, said.end)
-      or is_broken(quotation, wanted.start, wanted.end)
+      or record.is_broken(said.start, said.end)
+      or quotation.is_broken(wanted.start, wanted.end)
     decreases said.end - at
 
     next = heard.skip(at + 1, "-")
@@ -319,21 +315,10 @@ pub fn are_same(record: Folded, said: Span, quotation: Folded, wanted: Span) -> 
     }
 
     extra = (next - at) - (next_index - index)
-    if extra < 0 and count_joins(record, at, next) == 0 { return false }
-    if extra > 0 and count_joins(quotation, index, next_index) < extra { return false }
+    if extra < 0 and record.count_joins(at, next) == 0 { return false }
+    if extra > 0 and quotation.count_joins(index, next_index) < extra { return false }
     (at, index) = (next, next_index)
   }
 
   at == said.end and index == wanted.end
-}
-
-// Returns at how many offsets a broken word was joined, after `start` and up to `end`.
-pub fn count_joins(folded: Folded, start: Size, end: Size) -> Size {
-  claim result <= max(end - start, 0)
-  claim if result > 0 { is_broken(folded, start, end) }
-
-  var count: Size = 0
-  for at in start..end { count += Int(folded.has_join(at + 1)) }
-
-  count
 }

@@ -4,11 +4,10 @@ part of search
 
 spec fn Anchor.is_for(self, quotation: Folded) -> Bool {
   if quotation.text.is_empty() { return false }
-  part = longest_exact_part(quotation)
-  @bytes == quotation.text.bytes[part.start..part.end]
-    and @min_lead == min_lead(quotation, part.start)
-    and @max_lead == part.start + joins_up_to(quotation, part.start)
-    and @min_lead <= @max_lead
+  exact = longest_exact_stretch(quotation, whole_of(quotation))
+  @bytes == quotation.text.bytes[exact.start..exact.end]
+    and @min_lead == min_lead(quotation, exact.start)
+    and @max_lead == exact.start + quotation.joins_between(0, exact.start)
 }
 
 // True if the spans have every occurrence that an anchor at this offset could belong to.
@@ -88,22 +87,13 @@ spec fn min_lead(quotation: Folded, size: Int) -> Int {
   without_hyphens(quotation.text.bytes.first_items(max(size, 0))).size
 }
 
-spec fn joins_up_to(quotation: Folded, at: Int) -> Int {
-  quotation.joins.count(join => 0 < join <= at)
-}
-
-// True if this part of the quotation is in the record, as far from `start` as its hyphens allow.
-spec fn has_anchor(record: Folded, start: Int, quotation: Folded, part: Span) -> Bool {
-  part.end <= quotation.text.size
-    and any at in start + min_lead(quotation, part.start)
-        ..=start + part.start + joins_up_to(quotation, part.start) {
-          appears_at(record.text, quotation.text.bytes[part.start..part.end], at)
+// True if this stretch of the quotation is in the record, as far from `start` as its hyphens allow.
+spec fn has_anchor(record: Folded, start: Int, quotation: Folded, exact: Span) -> Bool {
+  exact.end <= quotation.text.size
+    and any at in start + min_lead(quotation, exact.start)
+        ..=start + exact.start + quotation.joins_between(0, exact.start) {
+          appears_at(record.text, quotation.text.bytes[exact.start..exact.end], at)
         }
-}
-
-proof fn counts_join(quotation: Folded, at: Size) {
-  require at > 0
-  claim joins_up_to(quotation, at) >= joins_up_to(quotation, at - 1) + Int(quotation.joins.has(at))
 }
 
 proof fn adds_byte(text: [u8], start: Int, end: Int) {
