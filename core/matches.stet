@@ -233,13 +233,7 @@ simd fn describe_batch(
 
     if splits_ligature(starts[k], lasts[k], original, map) { continue }
     turn = turns[k] else continue
-    found = Match {
-      span,
-      text: text_at(original, span),
-      speaker: speaker(original, skipped, turn, proof_only(span)),
-      interruptions: interruptions(original, insertions[k], proof_only(skipped), proof_only(span)),
-    }
-
+    found = assemble(span, turn, insertions[k], original, skipped)
     prove are_matches([found], folded_spans[..k + 1][k..], original, map, skipped)
     proof joins(matches, [found], folded_spans[..k + 1], k, original, map, skipped)
     matches.push(found)
@@ -257,16 +251,28 @@ internal fn describe_one(span: Span, original: Str, skipped: Layout) -> Match {
   claim result.span == span and is_described(result, original, skipped)
 
   turn = skipped.turn_of(span) else never
+  assemble(span, turn, skipped.insertions_in(span), original, skipped)
+}
+
+// The span's turn and the insertions inside it are passed in, so that a batch can look them all up
+// first.
+inline fn assemble(
+  span: Span,
+  turn: Size,
+  inside: [Insertion],
+  original: Str,
+  skipped: Layout,
+) -> Match {
+  from original
+  proved require skipped.fits(original), has_spoken_ends(span, original, skipped)
+  proved require skipped.turn_of(span) == turn, inside == skipped.insertions_in(span)
+  claim result.span == span and is_described(result, original, skipped)
+
   Match {
     span,
     text: text_at(original, span),
     speaker: speaker(original, skipped, turn, proof_only(span)),
-    interruptions: interruptions(
-      original,
-      skipped.insertions_in(span),
-      proof_only(skipped),
-      proof_only(span),
-    ),
+    interruptions: interruptions(original, inside, proof_only(skipped), proof_only(span)),
   }
 }
 
