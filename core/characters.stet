@@ -10,6 +10,8 @@ import ./utf8 { char_around }
 pub type Treatment = retained | raised_point | ignored | broken_word
 
 pub const middle_dot = '·'
+const decimal_comma = ','
+const minus_sign = '\u{2212}'
 
 // True if the character at this offset is a hyphen, soft or not, that follows a letter and ends its
 // line. Several soft hyphens there are one break, at the first.
@@ -33,7 +35,7 @@ spec fn has_three_plain_digits(text: [u8], at: Int) -> Bool {
 }
 
 pub spec fn may_be_in_number(c: Char, rules: Rules) -> Bool {
-  c == ',' or rules.keep_between_digits.chars.has(c)
+  c == decimal_comma or rules.keep_between_digits.chars.has(c)
 }
 
 pub spec fn is_in_number(text: [u8], at: Int, c: Char) -> Bool {
@@ -101,13 +103,7 @@ pub fn treatment(text: Str, at: Size, c: Char, rules: Rules) -> Treatment {
 inline fn when_kept(text: Str, at: Size, c: Char) -> Treatment {
   require at + c.utf8_size() <= text.size
 
-  if c == middle_dot and is_between_digits(text, at, c) { :raised_point } else { :retained }
-}
-
-fn is_between_digits(text: Str, at: Size, c: Char) -> Bool {
-  require at + c.utf8_size() <= text.size
-
-  is_digit(neighbors.before(text, at)) and is_digit(neighbors.after(text, at + c.utf8_size()))
+  if is_raised_point(text, at, c) { :raised_point } else { :retained }
 }
 
 // True if a word is broken at `c`, which is the character at this offset.
@@ -146,12 +142,21 @@ fn may_end_first_part(c: Char) -> Bool {
 fn starts_number(text: Str, dash_end: Size, rules: Rules) -> Bool {
   point = neighbors.skip_formats(text, dash_end)
   point < text.size
-    and is_digit(neighbors.after(text, point + 1))
+    and is_figure_digit(neighbors.after(text, point + 1))
     and not rules.ignore.chars.has('.')
     and (rules.keep_between_digits.chars.has('.') or rules.keep.chars.has('.'))
 }
 
-// True for a point in a number, or another mark that the rules keep there.
+// Returns the marks that `is_number_mark` can be true for.
+pub fn number_marks(rules: Rules) -> List<Char> {
+  claim every c: Char { result.has(c) == may_be_in_number(c, rules) }
+
+  var marks = rules.keep_between_digits.char_list()
+  marks.push(decimal_comma)
+  marks
+}
+
+// True for punctuation that's kept because it's part of a number.
 fn is_number_mark(text: Str, at: Size, c: Char, rules: Rules) -> Bool {
   require at + c.utf8_size() <= text.size
   claim if result and text.is_boundary(at) and text.is_boundary(at + c.utf8_size()) {
@@ -162,12 +167,17 @@ fn is_number_mark(text: Str, at: Size, c: Char, rules: Rules) -> Bool {
     rules.keep_between_digits.chars.has(c)
   }
 
-  if not rules.keep_between_digits.chars.has(c) {
-    return c == ',' and is_between_digits(text, at, c) and not has_three_digits(text, at + 1)
-  }
+  is_named_number_mark(text, at, c, rules) or is_decimal_comma(text, at, c)
+}
+
+// True for a mark that `keep_between_digits` names, where it's in a number.
+fn is_named_number_mark(text: Str, at: Size, c: Char, rules: Rules) -> Bool {
+  require at + c.utf8_size() <= text.size
+
+  if not rules.keep_between_digits.chars.has(c) { return false }
 
   // If each of a run of format characters looked past the others, that would take quadratic time.
-  if is_format(c) and not is_digit(neighbors.char_before(text, at)) { return false }
+  if is_format(c) and not is_figure_digit(neighbors.char_before(text, at)) { return false }
 
   end = at + c.utf8_size()
   after = neighbors.after(text, end)
@@ -175,7 +185,36 @@ fn is_number_mark(text: Str, at: Size, c: Char, rules: Rules) -> Bool {
     or (is_en_dash(c) and after == '.' and starts_number(text, end, rules))
 }
 
-// True if just three digits start here, as they do after the comma of 1,500 but not that of 2,5.
+// True for the comma of 2,5, which is kept even if the rules don't name it. One with just three
+// digits after it, as in 1,500, separates thousands instead.
+fn is_decimal_comma(text: Str, at: Size, c: Char) -> Bool {
+  require at + c.utf8_size() <= text.size
+
+  c == decimal_comma and is_between_digits(text, at, c) and not has_three_digits(text, at + 1)
+}
+
+// True if 1,500 keeps its comma too. A caller who names the comma means it as a decimal mark.
+pub fn keeps_thousands_comma(rules: Rules) -> Bool {
+  claim result == rules.keep_between_digits.chars.has(',')
+
+  rules.keep_between_digits.chars.has(decimal_comma)
+}
+
+// True for the middle dot of 1·5.
+inline fn is_raised_point(text: Str, at: Size, c: Char) -> Bool {
+  require at + c.utf8_size() <= text.size
+
+  c == middle_dot and is_between_digits(text, at, c)
+}
+
+fn is_between_digits(text: Str, at: Size, c: Char) -> Bool {
+  require at + c.utf8_size() <= text.size
+
+  is_figure_digit(neighbors.before(text, at))
+    and is_figure_digit(neighbors.after(text, at + c.utf8_size()))
+}
+
+// True if just three digits start here.
 fn has_three_digits(text: Str, start: Size) -> Bool {
   claim if has_three_plain_digits(text, start) { result }
 
@@ -185,19 +224,19 @@ fn has_three_digits(text: Str, start: Size) -> Bool {
 
     at = neighbors.skip_formats(text, at)
     (c, width) = text.bytes.decode_char(at) else return false
-    if not is_digit(c) { return false }
+    if not is_figure_digit(c) { return false }
     at += width
   }
 
-  not is_digit(neighbors.after(text, at))
+  not is_figure_digit(neighbors.after(text, at))
 }
 
 // An en dash may be a minus sign, or in a range that wraps. A point may start a number, as in .5,
 // but not where it ends an abbreviation or an ellipsis, as in No.10.
 fn fits_in_number(before: Char, mark: Char, after: Char) -> Bool {
   if is_en_dash(mark) { return is_in_amount(before) or is_in_amount(after) }
-  is_digit(after)
-    and if mark == '.' { not is_letter(before) and before != '.' } else { is_digit(before) }
+  is_figure_digit(after)
+    and if mark == '.' { not is_letter(before) and before != '.' } else { is_figure_digit(before) }
 }
 
 pub fn is_hyphen(c: Char) -> Bool { c is '-' | '\u{2010}' | '\u{2011}' }
@@ -205,15 +244,18 @@ pub fn is_hyphen(c: Char) -> Bool { c is '-' | '\u{2010}' | '\u{2011}' }
 // The figure dash and the full-width minus count too.
 pub fn is_en_dash(c: Char) -> Bool { c is '–' | '\u{2012}' | '\u{ff0d}' }
 
+fn folds_to_hyphen(c: Char) -> Bool { is_hyphen(c) or is_en_dash(c) or c == minus_sign }
+
 fn is_in_word(c: Char) -> Bool { is_letter(c) or is_in_amount(c) }
 
 // A unit's sign is part of its number, as in -£5 and 5%-10%.
 fn is_in_amount(c: Char) -> Bool {
-  is_digit(c) or c is '%' | '‰' or unicode.category(c) is :currency_symbol
+  is_figure_digit(c) or c is '%' | '‰' or unicode.category(c) is :currency_symbol
 }
 
 // Any script's decimal digit counts, and so does a fraction, but not a superscript or a subscript.
-pub fn is_digit(c: Char) -> Bool {
+// Labels and patterns only know 0 to 9, as `Char.is_digit` does.
+pub fn is_figure_digit(c: Char) -> Bool {
   if Int(c) < 0x80 { return c.is_digit() }
   c is '¼'..='¾' | '⅐'..='⅞' or unicode.category(c) is :decimal_number
 }
@@ -278,8 +320,8 @@ pub fn fold(c: Char) -> Char {
   claim terminates
 
   if Int(c) < 0x80 { return c.lower_ascii() }
+  if folds_to_hyphen(c) { return '-' }
   folded = match unicode.fold_char(c) {
-    '\u{2010}' | '\u{2011}' | '\u{2012}' | '–' | '\u{2212}' | '\u{ff0d}' => '-'
     // These two are longer than their capitals.
     'ⱥ' => 'Ⱥ'
     'ⱦ' => 'Ⱦ'

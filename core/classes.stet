@@ -152,11 +152,10 @@ pub fn Classes.new(take rules: Rules) -> Classes {
   }
 
   var number_marks = ByteSet.empty()
-  number_marks.add(',')
-  marks = rules.keep_between_digits.char_list()
+  marks = characters.number_marks(rules)
   for i, c in marks {
     invariant every byte: u8 {
-      number_marks.has(byte) == (byte == ',' or (byte < 0x80 and marks[..i].has(Char(byte))))
+      number_marks.has(byte) == (byte < 0x80 and marks[..i].has(Char(byte)))
     }
 
     if Int(c) < 0x80 { number_marks.add(u8(Int(c))) }
@@ -164,7 +163,6 @@ pub fn Classes.new(take rules: Rules) -> Classes {
 
   prove every c: Char { rules.keep.chars.has(c) == keep.has(c) }
   prove every c: Char { rules.ignore.chars.has(c) == ignore.has(c) }
-  prove every c: Char { rules.keep_between_digits.chars.has(c) == marks.has(c) }
   prove every c: Char {
     is_ignored(c, rules) == (ignore.has(c) or (is_spacing_or_punctuation(c) and not keep.has(c)))
   }
@@ -187,7 +185,7 @@ pub fn Classes.new(take rules: Rules) -> Classes {
       or names_pair(rules.keep)
       or names_pair(rules.keep_between_digits)),
     keeps_hyphens: not rules.ignore.chars.has('-'),
-    drops_thousands: not rules.keep_between_digits.chars.has(','),
+    drops_thousands: not characters.keeps_thousands_comma(rules),
     rules,
   }
 }
@@ -400,7 +398,8 @@ inline fn Classes.read_block(
   }
 }
 
-// Returns the mask of the commas that the block shows to have just three digits after them.
+// Returns the mask of the commas that the block shows to have just three digits after them. They
+// can't be decimal commas, by `characters.is_decimal_comma`.
 inline fn mask_thousands(block: blocks.Block, possible_digits: u64) -> u64 {
   claim every k in 0..64 {
     if has_bit(result, k) {

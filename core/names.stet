@@ -56,7 +56,8 @@ fn possible_name(line: Str) -> Str? {
   colon = try find_colon(line)
   name = line[..colon]
   initial = neighbors.after(name, Int(name.get(0) is some('(' | '[')))
-  is_time = neighbors.before(line, colon).is_digit() and neighbors.after(line, colon + 1).is_digit()
+  is_time = is_label_digit(neighbors.before(line, colon))
+    and is_label_digit(neighbors.after(line, colon + 1))
   if unicode.is_upper(initial) and not is_time { name } else { none }
 }
 
@@ -110,8 +111,11 @@ fn is_name(name: Str) -> Bool {
 
 fn can_be_in_name(c: Char) -> Bool {
   is_mark = is_hyphen(c) or c is '.' | ',' | '\'' | '‘' | '’' | '&' | '/'
-  is_letter(c) or c.is_digit() or c.is_space() or is_mark
+  is_letter(c) or is_label_digit(c) or c.is_space() or is_mark
 }
+
+// A label only has 0 to 9, where `characters.is_figure_digit` takes any script's digits.
+fn is_label_digit(c: Char) -> Bool { c is '0'..='9' }
 
 fn starts_small_word(text: Str) -> Bool {
   (word, _) = unicode.split_prefix_where(text, c => is_letter(c) or is_format(c))

@@ -2,7 +2,7 @@
 // read from the original, just where it's needed.
 
 import ./blocks { is_set }
-import ./characters { is_digit, is_en_dash, is_hyphen, is_letter, is_word_break }
+import ./characters { is_figure_digit, is_en_dash, is_hyphen, is_letter, is_word_break }
 import ./fates
 import ./folding { Folded }
 import ./layout { Layout, Span }
@@ -213,7 +213,7 @@ fn Wording.is_broken_at(self, at: Size, hyphen: Char) -> Bool {
 
 fn fits_in_word(before: Char, mark: Char, after: Char) -> Bool {
   if mark == ',' {
-    is_digit(before) and is_digit(after)
+    is_figure_digit(before) and is_figure_digit(after)
   } else {
     is_letter(before) and is_letter(after)
   }
