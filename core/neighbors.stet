@@ -79,6 +79,18 @@ pub fn follows_soft_hyphen(text: Str, end: Size) -> Bool {
   false
 }
 
+const soft_hyphen_text: Text = "{soft_hyphen}"
+
+// Returns the offset of the first soft hyphen in `start..end`.
+pub inline fn find_soft_hyphen(text: Str, start: Size, end: Size) -> Size? {
+  require start <= end <= text.size
+  claim if result is some(at) { at + soft_hyphen.utf8_size() <= end }
+
+  // The range is nearly always empty, and then this saves a call.
+  if start == end { return none }
+  start + try text.bytes[start..end].find_bytes(soft_hyphen_text)
+}
+
 // Returns the first character from this offset on that isn't a format character.
 pub fn after(text: Str, start: Size) -> Char {
   claim if text.is_boundary(start) { result == seen_from(text, start) }

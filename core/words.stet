@@ -178,30 +178,59 @@ inline fn Wording.joins(self, last: Size, next: Size) -> Bool {
       and @skipped.turn_of(Span { start: last, end: next + 1 }) is not none)
 }
 
+// What's between two neighboring retained characters of the original, if any of it can be seen.
+// `mark` is the first such character, and only format characters come before it.
+data Gap { start: Size, mark_start: Size, mark: Char, end: Size }
+  where start <= mark_start and mark_start + mark.utf8_size() <= end
+
+// True if what's between the retained bytes at these offsets leaves them in one word.
 fn Wording.is_gap_in_word(self, last: Size, next: Size) -> Bool {
   require last < next < @original.size
   claim never panics
   claim terminates
 
-  text = @original
-  proof utf8.whole_char_around(text, last)
-  (kept, _) = text.bytes.decode_char(utf8.find_char_start(text, last)) else never
-  gap_start = utf8.next_boundary(text, last + 1)
-  if (is_hyphen(kept) or is_en_dash(kept)) and lines.is_at_line_end(text, gap_start) { return true }
+  gap = visible_gap(@original, last, next) else return true
+  is_apostrophe_or_stop_in_word(@original, gap)
+    or is_comma_in_figure(@original, gap)
+    or @follows_broken_word(gap)
+    or follows_dash_at_line_end(@original, last, gap)
+}
 
+// Returns none if there's nothing to be seen between these retained bytes.
+inline fn visible_gap(text: Str, last: Size, next: Size) -> Gap? {
+  start = utf8.next_boundary(text, last + 1)
   up_to_next = text.first_bytes(next)
-  mark_start = neighbors.skip_formats(up_to_next, gap_start)
-  (mark, width) = up_to_next.bytes.decode_char(mark_start) else return true
-  if is_hyphen(mark) { return @is_broken_at(mark_start, mark) }
-  if gap_start < mark_start
-      and text.bytes[gap_start..mark_start].find_bytes("\u{ad}") is some(distance)
-      and @is_broken_at(gap_start + distance, soft_hyphen) {
-    return true
-  }
+  mark_start = neighbors.skip_formats(up_to_next, start)
+  (mark, _) = try up_to_next.bytes.decode_char(mark_start)
+  Gap { start, mark_start, mark, end: next }
+}
 
-  mark is '\'' | '‘' | '’' | '.' | ','
-    and neighbors.skip_formats(up_to_next, mark_start + width) == next
-    and fits_in_word(neighbors.before(text, mark_start), mark, neighbors.after(text, next))
+// As in can’t and gov.uk.
+inline fn is_apostrophe_or_stop_in_word(text: Str, gap: Gap) -> Bool {
+  gap.mark is '\'' | '‘' | '’' | '.' and is_lone_mark_between(text, gap, is_letter)
+}
+
+// As in 1,500.
+inline fn is_comma_in_figure(text: Str, gap: Gap) -> Bool {
+  gap.mark == ',' and is_lone_mark_between(text, gap, is_figure_digit)
+}
+
+// True if the gap has nothing to be seen but its mark, with this kind of character on each side.
+inline fn is_lone_mark_between(text: Str, gap: Gap, is_of_kind: fn(Char) -> Bool) -> Bool {
+  neighbors.skip_formats(text.first_bytes(gap.end), gap.mark_start + gap.mark.utf8_size())
+      == gap.end
+    and is_of_kind(neighbors.before(text, gap.mark_start))
+    and is_of_kind(neighbors.after(text, gap.end))
+}
+
+// True if the gap starts with a broken word's hyphen. A soft one is a format character, so it comes
+// before the mark, which is then a blank or the line's end.
+inline fn Wording.follows_broken_word(self, gap: Gap) -> Bool {
+  require gap.end <= @original.size
+
+  if is_hyphen(gap.mark) { return @is_broken_at(gap.mark_start, gap.mark) }
+  neighbors.find_soft_hyphen(@original, gap.start, gap.mark_start) is some(at)
+    and @is_broken_at(at, soft_hyphen)
 }
 
 // The rules can make a hyphen a bracket, which breaks no word.
@@ -211,12 +240,14 @@ fn Wording.is_broken_at(self, at: Size, hyphen: Char) -> Bool {
   is_word_break(@original, at, hyphen) and @skipped.insertion_at(at) is none
 }
 
-fn fits_in_word(before: Char, mark: Char, after: Char) -> Bool {
-  if mark == ',' {
-    is_figure_digit(before) and is_figure_digit(after)
-  } else {
-    is_letter(before) and is_letter(after)
-  }
+// True if the retained byte at `last` is of a hyphen or an en dash that ends its line, as where
+// 10-15 wraps.
+inline fn follows_dash_at_line_end(text: Str, last: Size, gap: Gap) -> Bool {
+  require last < text.size
+
+  proof utf8.whole_char_around(text, last)
+  (kept, _) = text.bytes.decode_char(utf8.find_char_start(text, last)) else never
+  (is_hyphen(kept) or is_en_dash(kept)) and lines.is_at_line_end(text, gap.start)
 }
 
 // Says for each offset in a stretch of a folded text whether a word starts or ends there.
