@@ -203,19 +203,50 @@ pub fn without_indent(line: Str) -> Str {
   claim terminates
 
   if line.get(0) is some('!'..='~') { return line }
-  var at: Size = 0
-  while line.bytes.decode_char(at) is some((c, width)) and is_invisible(c) {
-    invariant line.is_boundary(at) and every i in 0..at { is_invisible(utf8.char_around(line, i)) }
+  line[skip_invisibles(line, 0)..]
+}
 
-    proof utf8.spells(line, at)
+// Returns the offset of the first thing from `start` on that can be seen, or of the text's end.
+// Unlike `skip_blanks`, it goes on past line ends.
+pub inline fn skip_invisibles(text: Str, start: Size) -> Size {
+  require text.is_boundary(start)
+  claim start <= result and text.is_boundary(result) and text.get(result) != ' '
+  claim every at in start..result { is_invisible(utf8.char_around(text, at)) }
+  claim never panics
+  claim terminates
+
+  var at = start
+  while text.bytes.decode_char(at) is some((c, width)) and is_invisible(c) {
+    invariant text.is_boundary(at)
+      and every i in start..at { is_invisible(utf8.char_around(text, i)) }
+
+    proof utf8.spells(text, at)
     prove every i in at..at + width {
-      utf8.char_start(line, i) == at and utf8.char_around(line, i) == c
+      utf8.char_start(text, i) == at and utf8.char_around(text, i) == c
     }
 
     at += width
   }
 
-  line[at..]
+  at
+}
+
+// Likewise returns where the last thing before `end` that can be seen ends, or 0.
+pub inline fn skip_invisibles_back(text: Str, end: Size) -> Size {
+  require text.is_boundary(end)
+  claim result <= end and text.is_boundary(result)
+  claim never panics
+  claim terminates
+
+  var at = end
+  while at > 0 {
+    start = utf8.find_char_start(text, at - 1)
+    (c, _) = text.bytes.decode_char(start) else never
+    if not is_invisible(c) { break }
+    at = start
+  }
+
+  at
 }
 
 // Returns the part of a line that the rules see.
@@ -237,15 +268,7 @@ pub fn without_final_invisibles(line: Str) -> Str {
   claim never panics
   claim terminates
 
-  var end: Size = line.size
-  while end > 0 {
-    start = utf8.find_char_start(line, end - 1)
-    (c, _) = line.bytes.decode_char(start) else never
-    if not is_invisible(c) { break }
-    end = start
-  }
-
-  line[..end]
+  line[..skip_invisibles_back(line, line.size)]
 }
 
 fn is_invisible(c: Char) -> Bool {

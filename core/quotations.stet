@@ -6,7 +6,8 @@ import ./classes { Classes }
 import ./conventions { Conventions }
 import ./folding { Folded }
 import ./layout { Span }
-import ./neighbors { is_format }
+import ./neighbors
+import ./pauses
 import ./position_map
 import ./rules { Rules }
 import ./utf8
@@ -211,28 +212,32 @@ fn changed_letter(text: Str, brackets: Span) -> Char? {
   }
 }
 
-// Returns the end of the ellipsis that starts here, if there is one before `limit`.
+// Returns the end of the "…" or the pause that starts here, if there is one. Its stops have to come
+// before `limit`, where the next heading or bracketed passage starts.
 fn ellipsis_end(text: Str, start: Size, limit: Size, rules: Rules) -> Size? {
   claim if result is some(after) { start < after and text.is_boundary(after) }
 
-  var at = start, end = start, stops = 0
-  while at < limit and text.bytes.decode_char(at) is some((c, width)) {
-    invariant start <= at and 0 <= stops <= at - start
+  (c, width) = try text.bytes.decode_char(start)
+  if c is not '.' | '…' or not is_ignored_at(text, start, c, rules) { return none }
+  if c == '…' { return start + width }
 
-    if c is '.' | '…' and characters.treatment(text, at, c, rules) is :ignored {
-      if c == '…' {
-        if stops == 0 { return at + width }
-        break
-      }
+  var last = start, count = 1
+  while pauses.stop_after(text, last) is some(next)
+      and next < limit
+      and is_ignored_at(text, next, '.', rules) {
+    invariant start <= last and text.get(last) == '.' and count <= last - start + 1
+    decreases text.size - last
 
-      stops += 1
-      end = at + width
-    } else if stops == 0 or not (c.is_space() or is_format(c)) {
-      break
-    }
-
-    at += width
+    last = next
+    count += 1
   }
 
-  if stops >= 3 { end } else { none }
+  proof utf8.whole_char_at(text, last)
+  if count >= pauses.min_stops { last + 1 } else { none }
+}
+
+fn is_ignored_at(text: Str, at: Size, c: Char, rules: Rules) -> Bool {
+  require at + c.utf8_size() <= text.size
+
+  characters.treatment(text, at, c, rules) is :ignored
 }

@@ -3,9 +3,9 @@
 
 import ./blocks { count_before, is_set }
 import ./layout { Span }
-import ./lines
 import ./matches { Match }
 import ./neighbors
+import ./pauses
 import ./position_map
 import ./utf8
 import ./words { Wording }
@@ -213,51 +213,38 @@ fn passed_over(record: Wording, mark: Size) -> Span? {
   if follows_title(record, mark) or is_in_pause(record, mark) { alone } else { none }
 }
 
-// True if this full stop is one of three or more that are ignored, with only spacing between them.
-// It looks at no more than two others, so a long run of them takes linear time.
+// True if this full stop is part of a pause. It looks at no more stops than it takes to tell,
+// so a long run of them takes linear time.
 fn is_in_pause(record: Wording, stop: Size) -> Bool {
-  require stop < record.original.size
-  claim never panics
-  claim terminates
-
-  before = stop_before(record, stop)
-  after = stop_after(record, stop)
-  match (before, after) {
-    (some(_), some(_)) => true
-    (some(earlier), none) => stop_before(record, earlier) is not none
-    (none, some(later)) => stop_after(record, later) is not none
-    (none, none) => false
-  }
-}
-
-// Returns the ignored full stop that comes before this one, if there's only spacing between them.
-fn stop_before(record: Wording, stop: Size) -> Size? {
-  claim never panics
-  claim terminates
-
-  earlier = try Size.of(lines.without_final_invisibles(record.original.first_bytes(stop)).size - 1)
-  if are_neighboring_stops(record, earlier, stop) { earlier } else { none }
-}
-
-// Likewise returns the one that follows it.
-fn stop_after(record: Wording, stop: Size) -> Size? {
-  require stop < record.original.size
-  claim if result is some(later) { later < record.original.size }
+  require record.original.get(stop) == '.'
   claim never panics
   claim terminates
 
   text = record.original
-  later = text.size - lines.without_indent(text.last_bytes(text.size - stop - 1)).size
-  if are_neighboring_stops(record, stop, later) { later } else { none }
+  var first = stop, last = stop, count = 1
+  while count < pauses.min_stops
+      and pauses.stop_before(text, first) is some(earlier)
+      and are_ignored_in_a_row(record, earlier, first) {
+    first = earlier
+    count += 1
+  }
+
+  while count < pauses.min_stops
+      and pauses.stop_after(text, last) is some(later)
+      and are_ignored_in_a_row(record, last, later) {
+    last = later
+    count += 1
+  }
+
+  count == pauses.min_stops
 }
 
-// True if both are full stops that were spoken and ignored, and nothing between them was skipped.
-fn are_neighboring_stops(record: Wording, first: Size, last: Size) -> Bool {
-  require first < last
+// True if both of these stops were spoken and ignored, and nothing between them was skipped.
+fn are_ignored_in_a_row(record: Wording, first: Size, last: Size) -> Bool {
+  require first < last < record.original.size
   claim never panics
   claim terminates
 
-  if record.original.get(first) != '.' or record.original.get(last) != '.' { return false }
   span = Span { start: first, end: last + 1 }
   not record.folded.map.retains(first)
     and not record.folded.map.retains(last)
