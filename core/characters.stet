@@ -167,14 +167,13 @@ fn is_number_mark(text: Str, at: Size, c: Char, rules: Rules) -> Bool {
     rules.keep_between_digits.chars.has(c)
   }
 
-  is_named_number_mark(text, at, c, rules) or is_decimal_comma(text, at, c)
+  is_named = rules.keep_between_digits.chars.has(c)
+  if is_named { stands_in_number(text, at, c, rules) } else { is_decimal_comma(text, at, c) }
 }
 
-// True for a mark that `keep_between_digits` names, where it's in a number.
-fn is_named_number_mark(text: Str, at: Size, c: Char, rules: Rules) -> Bool {
+// True if a mark that `keep_between_digits` names is in a number here.
+fn stands_in_number(text: Str, at: Size, c: Char, rules: Rules) -> Bool {
   require at + c.utf8_size() <= text.size
-
-  if not rules.keep_between_digits.chars.has(c) { return false }
 
   // If each of a run of format characters looked past the others, that would take quadratic time.
   if is_format(c) and not is_figure_digit(neighbors.char_before(text, at)) { return false }

@@ -83,7 +83,7 @@ pub type Anchor {
 } where 0 < bytes.size and min_lead <= max_lead
 
 // Returns the anchor of this span of the quotation's folded text.
-pub fn Anchor.new(quotation: Folded, wanted: Span) -> Anchor {
+pub inline fn Anchor.new(quotation: Folded, wanted: Span) -> Anchor {
   require wanted.end <= quotation.text.size
   claim result.max_lead <= 2 * (wanted.end - wanted.start)
   claim if wanted == whole_of(quotation) { result.is_for(quotation) }

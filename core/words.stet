@@ -184,7 +184,7 @@ data Gap { start: Size, mark_start: Size, mark: Char, end: Size }
   where start <= mark_start and mark_start + mark.utf8_size() <= end
 
 // True if what's between the retained bytes at these offsets leaves them in one word.
-fn Wording.is_gap_in_word(self, last: Size, next: Size) -> Bool {
+inline fn Wording.is_gap_in_word(self, last: Size, next: Size) -> Bool {
   require last < next < @original.size
   claim never panics
   claim terminates
@@ -217,8 +217,7 @@ inline fn is_comma_in_figure(text: Str, gap: Gap) -> Bool {
 
 // True if the gap has nothing to be seen but its mark, with this kind of character on each side.
 inline fn is_lone_mark_between(text: Str, gap: Gap, is_of_kind: fn(Char) -> Bool) -> Bool {
-  neighbors.skip_formats(text.first_bytes(gap.end), gap.mark_start + gap.mark.utf8_size())
-      == gap.end
+  neighbors.skip_formats(text, gap.mark_start + gap.mark.utf8_size()) >= gap.end
     and is_of_kind(neighbors.before(text, gap.mark_start))
     and is_of_kind(neighbors.after(text, gap.end))
 }
