@@ -44,7 +44,8 @@ pub spec fn Conventions.label_in(self, line: Str) -> Int? {
 }
 
 spec fn Conventions.fits(self, matcher: LabelMatcher, line: Str) -> Bool {
-  matcher.label_in(line) is not none and not (matcher is :name_and_colon and @is_title(line))
+  matcher.label_in(line) is not none
+    and not (matcher is :name_and_colon and @is_spelled_out_heading(line))
 }
 
 // The sieve hides no label.
@@ -128,7 +129,9 @@ pub fn Conventions.label_size(self, line: Str, edit known: names.Known) -> Size?
       :pattern(pattern) => pattern.prefix_size(line)
     }
 
-    if size is not none and not (matcher is :name_and_colon and @is_title(line)) { return size }
+    if size is not none and not (matcher is :name_and_colon and @is_spelled_out_heading(line)) {
+      return size
+    }
   }
 
   none
@@ -144,7 +147,7 @@ pub fn Conventions.is_heading(self, line: Str) -> Bool {
 
 // True for a heading such as "Floods: Funding", whose pattern spells it out up to its colon. That
 // outranks a guess at a name. A star before the colon could stand for any speaker, so it doesn't.
-fn Conventions.is_title(self, line: Str) -> Bool {
+fn Conventions.is_spelled_out_heading(self, line: Str) -> Bool {
   claim never panics
   claim terminates
 

@@ -141,7 +141,7 @@ internal fn fold(
         edit next,
       ),
     )
-    proof masks_join(kept[..end], first, expected, 0)
+    proof appends_masks(kept[..end], first, expected, 0)
     spec appended = start
     swap(edit ready, edit next)
     first = end
@@ -193,7 +193,7 @@ spec fn are_pieces_of(
   }
 }
 
-proof fn masks_join(kept: [u64], middle: Int, expected: [Fate], start: Int) {
+proof fn appends_masks(kept: [u64], middle: Int, expected: [Fate], start: Int) {
   require 0 <= middle <= kept.size
   require are_masks_of(kept[..middle], expected, start),
     are_masks_of(kept[middle..], expected, start + middle * 64)

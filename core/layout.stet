@@ -178,7 +178,7 @@ pub fn scan(
       invariant cuts.size > 0 and cuts[0] == 0 and cuts[cuts.size - 1] <= k * part_size
       invariant every i, each in cuts {
         each <= text.size
-          and lines.is_edge(text, each - 1)
+          and lines.is_line_end_byte(text, each - 1)
           and text.is_boundary(each)
           and (i == 0 or cuts[i - 1] <= each)
       }
@@ -212,7 +212,7 @@ pub fn scan(
     invariant are_headings_within(text, headings, 0, cuts[k])
     invariant has_labels(labels, text, conventions, kind, 0, cuts[k])
 
-    proof joins_labels(labels, part.labels, text, conventions, kind, cuts[k], cuts[k + 1])
+    proof appends_labels(labels, part.labels, text, conventions, kind, cuts[k], cuts[k + 1])
     labels.extend(part.labels)
     insertions.extend(part.insertions)
     headings.extend(part.headings)
@@ -226,7 +226,7 @@ pub fn scan(
 fn find_label_line(text: Str, from: Size, to: Size, conventions: Conventions) -> Size? {
   proved require from <= to <= text.size
   claim if result is some(start) {
-    from < start <= to and text.is_boundary(start) and lines.is_edge(text, start - 1)
+    from < start <= to and text.is_boundary(start) and lines.is_line_end_byte(text, start - 1)
   }
 
   var end = lines.find_end(text, from, to), known = names.Known.new()
@@ -311,7 +311,7 @@ inline fn sift(
   claim every line in passed { line.is_in(text) } by { lines.keeps_chars_whole(text, line.start) }
 
   prove every at in -1..end {
-    lines.is_edge(text.bytes[..end], at) == lines.is_edge(text, at)
+    lines.is_line_end_byte(text.bytes[..end], at) == lines.is_line_end_byte(text, at)
   }
 
   conventions.sieve.sift(text[..end], start, edit passed)

@@ -13,7 +13,7 @@ fn is_line_end(c: Char) -> Bool {
 }
 
 // True if this byte is part of a line end. A text reads as if it had one on each side.
-pub spec fn is_edge(text: [u8], at: Int) -> Bool {
+pub spec fn is_line_end_byte(text: [u8], at: Int) -> Bool {
   opaque
 
   claim if not 0 <= at < text.size { result }
@@ -35,7 +35,7 @@ spec fn end_size(text: [u8], at: Int) -> Int {
 // A line end can be told by its bytes.
 proof fn spells_end(text: [u8], at: Int) {
   require is_utf8(text), 0 <= at < text.size
-  claim is_edge(text, at)
+  claim is_line_end_byte(text, at)
     == (end_size(text, at) > 0 or end_size(text, at - 1) > 1 or end_size(text, at - 2) > 2)
 
   utf8.spells(text, at)
@@ -44,23 +44,23 @@ proof fn spells_end(text: [u8], at: Int) {
 // No line starts or ends inside a character, unless it's an empty one within a line end.
 pub proof fn keeps_chars_whole(text: [u8], at: Int) {
   require is_utf8(text), 0 <= at <= text.size
-  claim text.is_boundary(at) or is_edge(text, at) == is_edge(text, at - 1)
+  claim text.is_boundary(at) or is_line_end_byte(text, at) == is_line_end_byte(text, at - 1)
 }
 
 // Returns the offset of the first byte in `from..to` that's part of a line end, or else `to`.
 pub simd fn find_end(text: Str, from: Size, to: Size) -> Size {
   require from <= to <= text.size
   claim from <= result <= to
-  claim result == to or is_edge(text, result)
-  claim every at in from..result { not is_edge(text, at) }
+  claim result == to or is_line_end_byte(text, result)
+  claim every at in from..result { not is_line_end_byte(text, at) }
 
-  prove every at in from..to { may_be_in_end(text[at]) or not is_edge(text, at) } by {
+  prove every at in from..to { may_be_in_end(text[at]) or not is_line_end_byte(text, at) } by {
     spells_end(text, at)
   }
 
   var at = from
   while text.bytes[at..to].find_where(may_be_in_end) is some(distance) {
-    invariant from <= at <= to and every i in from..at { not is_edge(text, i) }
+    invariant from <= at <= to and every i in from..at { not is_line_end_byte(text, i) }
 
     at += distance
     proof utf8.spells(text, at)
@@ -97,7 +97,7 @@ internal inline fn mask_ends(text: Str, at: Size, edit carried: u64) -> u64 {
   require at + block_size + 2 <= text.size
   proved require carried == rest_of_end(text, at)
   claim carried == rest_of_end(text, at + 64)
-  claim every i in at..at + 64 { has_bit(result, i - at) == is_edge(text, i) } by {
+  claim every i in at..at + 64 { has_bit(result, i - at) == is_line_end_byte(text, i) } by {
     spells_end(text, i)
   }
 
@@ -138,16 +138,16 @@ inline fn cover(twos: u64, threes: u64, edit carried: u64) -> u64 {
 // True if `start..end` is one whole line, without its end.
 pub spec fn is_line(text: [u8], start: Int, end: Int) -> Bool {
   0 <= start <= end <= text.size
-    and is_edge(text, start - 1)
-    and is_edge(text, end)
-    and every at in start..end { not is_edge(text, at) }
+    and is_line_end_byte(text, start - 1)
+    and is_line_end_byte(text, end)
+    and every at in start..end { not is_line_end_byte(text, at) }
 }
 
 // True if the line ends here, or after nothing that can be seen.
 pub spec fn ends_line(text: [u8], at: Int) -> Bool {
   decreases text.size - at
 
-  if is_edge(text, at) { return true }
+  if is_line_end_byte(text, at) { return true }
   is_invisible(utf8.char_around(text, at)) and ends_line(text, at + utf8_width(text[at]))
 }
 

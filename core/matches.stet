@@ -163,7 +163,7 @@ internal fn describe(
   for k, batch in take batches {
     invariant are_matches(matches, folded_spans.first_items(k * batch_size), original, map, skipped)
 
-    proof joins(
+    proof appends_matches(
       matches,
       batch,
       folded_spans.first_items((k + 1) * batch_size),
@@ -178,7 +178,7 @@ internal fn describe(
   matches
 }
 
-proof fn joins(
+proof fn appends_matches(
   first: [Match],
   second: [Match],
   folded_spans: [Span],
@@ -235,7 +235,7 @@ simd fn describe_batch(
     turn = turns[k] else continue
     found = assemble(span, turn, insertions[k], original, skipped)
     prove are_matches([found], folded_spans[..k + 1][k..], original, map, skipped)
-    proof joins(matches, [found], folded_spans[..k + 1], k, original, map, skipped)
+    proof appends_matches(matches, [found], folded_spans[..k + 1], k, original, map, skipped)
     matches.push(found)
   }
 

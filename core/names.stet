@@ -4,7 +4,7 @@ import unicode
 import ./characters { is_hyphen, is_letter }
 import ./neighbors { is_format }
 
-// The words that a name or a title may have in lower case.
+// The words that a name or an office may have in lower case.
 const small_words =
   "of for the and to on hon d da de del der den di du la le van von al bin".words().list()
 

@@ -49,7 +49,7 @@ spec fn is_spelled(quotation: Folded, words: [Span], text: [u8], edges: [Bool]) 
 spec fn after_words(record: Wording, start: Int, count: Int) -> Int {
   decreases count
 
-  if count <= 0 { start } else { record.next_edge(after_words(record, start, count - 1)) }
+  if count <= 0 { start } else { record.next_word_edge(after_words(record, start, count - 1)) }
 }
 
 // True if the place is of whole words of the record, and they're these, one for one.
@@ -58,7 +58,7 @@ pub spec fn has_words(record: Wording, place: Span, quotation: Folded, words: [S
 
   claim if result { place.end <= record.folded.text.size }
 
-  record.is_edge(place.start)
+  record.is_word_edge(place.start)
     and place.end == after_words(record, place.start, words.size)
     and place.end <= record.folded.text.size
     and every k in 0..words.size { has_word(record, place.start, quotation, words, k) }
@@ -86,7 +86,7 @@ proof fn spells_words(
   count: Int,
 ) {
   require is_spelled(quotation, words, text, edges), appears_at(record.folded.text, text, start)
-  require every k, is_edge in edges { is_edge == record.is_edge(start + k) }
+  require every k, is_edge in edges { is_edge == record.is_word_edge(start + k) }
   require 0 <= count <= words.size
   decreases count
   claim after_words(record, start, count)
@@ -97,7 +97,7 @@ proof fn spells_words(
     spells_words(record, start, quotation, words, text, edges, count - 1)
     word = words[count - 1]
     to = start + word.end - words[0].start
-    prove edges[word.end - words[0].start] and record.is_edge(to)
+    prove edges[word.end - words[0].start] and record.is_word_edge(to)
   }
 }
 

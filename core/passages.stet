@@ -1,4 +1,4 @@
-// Joins the places of a quotation's parts into passages, and gives the verdict.
+// Combines the places of a quotation's parts into passages, and gives the verdict.
 
 import ./layout { Layout, Span }
 import ./matches { Interruption, Match }

@@ -26,7 +26,7 @@ spec fn is_stop(record: Wording, at: Int) -> Bool {
   record.original.get(at) is some('.' | '?' | '!')
     and not is_set(record.folded.map.kept, at)
     and not record.skipped.skips(at)
-    and record.is_edge(count_before(record.folded.map.kept, at))
+    and record.is_word_edge(count_before(record.folded.map.kept, at))
     and not (record.original[at] == '.' and (follows_title(record, at) or is_in_pause(record, at)))
 }
 

@@ -5,7 +5,7 @@ part proofs/sieve
 import masks
 import ./blocks { ByteSet, block_size, lanes_below }
 import ./layout { Span }
-import ./lines { is_edge, is_line }
+import ./lines { is_line_end_byte, is_line }
 import ./utf8
 
 pub type Sieve {
@@ -103,10 +103,10 @@ pub spec fn are_lines_in(text: [u8], found: [Span], start: Int, end: Int) -> Boo
 // Sifts some lines from `start`, which has to start one. Adds those that pass to `passed`, with
 // perhaps a few others, but no empty ones. Returns where the next line starts, or the text's size.
 internal simd fn Sieve.sift(self, text: Str, start: Size, edit passed: List<Span>) -> Size {
-  proved require start < text.size, text.is_boundary(start), is_edge(text, start - 1)
+  proved require start < text.size, text.is_boundary(start), is_line_end_byte(text, start - 1)
   proved require passed.is_empty()
   claim text.is_boundary(result)
-  claim start < result <= text.size and (result == text.size or is_edge(text, result - 1))
+  claim start < result <= text.size and (result == text.size or is_line_end_byte(text, result - 1))
   claim are_lines_in(text, passed, start, result)
   claim every line: Span {
     if start <= line.start < result
@@ -152,7 +152,9 @@ internal simd fn Sieve.sift(self, text: Str, start: Size, edit passed: List<Span
   // The last block may have stopped partway through a line end.
   if line_start >= start + stretch {
     next = utf8.next_boundary(text, line_start)
-    prove every i in line_start..next { is_edge(text, i) and not @has_hit_before(text, i) } by {
+    prove every i in line_start..next {
+      is_line_end_byte(text, i) and not @has_hit_before(text, i)
+    } by {
       lines.keeps_chars_whole(text, line_start)
     }
 
@@ -269,7 +271,7 @@ inline fn add_lines(
     rest = masks.clear_first_set_bit(rest)
     earlier = ends & lanes_below(lane)
     prove every k in 0..64 { has_bit(earlier, k) == (k < lane and has_bit(ends, k)) }
-    prove not is_edge(text, at + lane - 1)
+    prove not is_line_end_byte(text, at + lane - 1)
     first = after_last(earlier, at, line_start)
     passed.push(Span { start: first, end: at + lane })
     spec from = lane + 1

@@ -12,7 +12,7 @@ import ./folding { Folded }
 import ./layout { Layout, Span }
 import ./matches { Match }
 import ./passages { Passage, Verdict }
-import ./places
+import ./span_proofs
 import ./quotations { Quotation }
 import ./rules { Rules }
 import ./search
@@ -95,22 +95,22 @@ pub fn Transcript.find(self, quotation: Str) -> List<Match> fails EmptyQuotation
   if folded.text.is_empty() { fail EmptyQuotation {} }
 
   spans = search.occurrences(@folded, folded)
-  proof places.locates_all(@folded, @original, @classes.rules, @layout, folded, spans)
+  proof span_proofs.locates_all(@folded, @original, @classes.rules, @layout, folded, spans)
   all_found = matches.describe(spans, @original, @folded.map, @layout)
   prove every found in all_found { @has_words(found.span, folded) } by {
-    places.is_part(@fates(), found.span.start, found.span.end)
+    span_proofs.is_part(@fates(), found.span.start, found.span.end)
   }
 
   prove @misses_none(all_found, folded)
   prove every said: Span {
     if said.is_in(@original) and @words_in(said) == folded.text {
-      places.folded_offset(@fates(), said.start) < @folded.text.size
-        and @match_at(places.folded_offset(@fates(), said.start), folded) is some(span)
+      span_proofs.folded_offset(@fates(), said.start) < @folded.text.size
+        and @match_at(span_proofs.folded_offset(@fates(), said.start), folded) is some(span)
         and said.start <= span.start
         and span.end <= said.end
     }
   } by {
-    places.finds_within(@folded, @original, @classes.rules, @layout, folded, said)
+    span_proofs.finds_within(@folded, @original, @classes.rules, @layout, folded, said)
   }
 
   all_found
@@ -195,8 +195,8 @@ spec fn Transcript.words_in(self, span: Span) -> [u8] {
 // True if the span folds to the quotation. Only its hyphens can differ, and only if a word is
 // broken.
 spec fn Transcript.has_words(self, span: Span, quotation: Folded) -> Bool {
-  start = places.folded_offset(@fates(), span.start)
-  end = places.folded_offset(@fates(), span.end)
+  start = span_proofs.folded_offset(@fates(), span.start)
+  end = span_proofs.folded_offset(@fates(), span.end)
   search.reads_as(@folded, start, end, quotation, quotation.text.size)
     and search.without_hyphens(@words_in(span)) == search.without_hyphens(quotation.text)
     and (@words_in(span) == quotation.text

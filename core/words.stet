@@ -65,47 +65,49 @@ internal fn Wording.new(
 }
 
 // True if a word starts or ends at this offset of the folded text.
-pub spec fn Wording.is_edge(self, at: Int) -> Bool {
+pub spec fn Wording.is_word_edge(self, at: Int) -> Bool {
   opaque
 
   if not 0 < at < @folded.text.size or @original.size > Size.max_items() { return true }
   last = @folded.map.original_offset(at - 1)
   next = @folded.map.original_offset(at)
-  not (last < next < @original.size and @joins(last, next))
+  not (last < next < @original.size and @are_in_one_word(last, next))
 }
 
 // Returns where a word ends, given any byte of it.
-pub spec fn Wording.next_edge(self, start: Int) -> Int {
+pub spec fn Wording.next_word_edge(self, start: Int) -> Int {
   decreases @folded.text.size - start
-  claim start < result and @is_edge(result) and every at in start + 1..result { not @is_edge(at) }
+  claim start < result
+    and @is_word_edge(result)
+    and every at in start + 1..result { not @is_word_edge(at) }
 
-  if @is_edge(start + 1) { start + 1 } else { @next_edge(start + 1) }
+  if @is_word_edge(start + 1) { start + 1 } else { @next_word_edge(start + 1) }
 }
 
 // True if a word starts at this offset of the folded text.
 pub fn Wording.starts_word(self, at: Size) -> Bool {
   require at < @folded.text.size
-  claim result == @is_edge(at)
+  claim result == @is_word_edge(at)
 
   if at == 0 { return true }
   last = @folded.map.original_offset(at - 1)
-  not @joins(last, @folded.map.offset_after(at - 1, last))
+  not @are_in_one_word(last, @folded.map.offset_after(at - 1, last))
 }
 
 // Returns the end of the word that has this byte of the folded text, unless that's past `limit`.
 pub fn Wording.word_end(self, start: Size, limit: Int) -> Size? {
   require start < @folded.text.size
   claim if result is some(end) {
-    end == @next_edge(start) and start < end <= @folded.text.size
+    end == @next_word_edge(start) and start < end <= @folded.text.size
   }
 
   var last = @folded.map.original_offset(start)
   for at in start + 1..@folded.text.size {
-    invariant last == @folded.map.original_offset(at - 1) and at <= @next_edge(start)
+    invariant last == @folded.map.original_offset(at - 1) and at <= @next_word_edge(start)
 
     if at > limit { return none }
     next = @folded.map.offset_after(at - 1, last)
-    if not @joins(last, next) { return at }
+    if not @are_in_one_word(last, next) { return at }
     last = next
   }
 
@@ -170,7 +172,7 @@ pub fn Wording.original_span(self, folded: Span) -> Span {
 }
 
 // True if the neighboring retained bytes at these offsets of the original are in one word.
-inline fn Wording.joins(self, last: Size, next: Size) -> Bool {
+inline fn Wording.are_in_one_word(self, last: Size, next: Size) -> Bool {
   require last < next < @original.size
 
   next == last + 1
@@ -254,7 +256,7 @@ pub type Edges { start: Size = 0, known: List<Bool> = [] }
 
 pub spec fn Edges.are_of(self, wording: Wording) -> Bool {
   @start + @known.size <= wording.folded.text.size + 1
-    and every k, is_edge in @known { is_edge == wording.is_edge(@start + k) }
+    and every k, is_edge in @known { is_edge == wording.is_word_edge(@start + k) }
 }
 
 pub fn Edges.new(wording: ProofOnly<Wording>) -> Edges {
@@ -269,7 +271,7 @@ internal fn Edges.are_at(edit self, wording: Wording, start: Size, wanted: [Bool
   require start < start + wanted.size - 1 <= wording.folded.text.size
   proved require @are_of(wording)
   claim @are_of(wording)
-  claim result == every k, is_edge in wanted { is_edge == wording.is_edge(start + k) }
+  claim result == every k, is_edge in wanted { is_edge == wording.is_word_edge(start + k) }
 
   if not @start <= start < @start + @known.size {
     @start = start
@@ -290,7 +292,7 @@ internal fn Edges.are_at(edit self, wording: Wording, start: Size, wanted: [Bool
         and last == map.original_offset(at - 1)
 
       next = map.offset_after(at - 1, last)
-      @known.push(not wording.joins(last, next))
+      @known.push(not wording.are_in_one_word(last, next))
       last = next
     }
 

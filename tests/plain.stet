@@ -143,14 +143,14 @@ fn roles_of(chars: [Char], rules: Rules, is_quotation: Bool) -> List<Role> {
     while start < end and is_invisible(chars[start]) { start += 1 }
     while start < end and chars[end - 1].is_space() { end -= 1 }
     line = chars[start..end]
-    is_title =
+    is_spelled_out_heading =
       rules.headings.any(heading => spells_out_colon(heading) and is_heading(heading, line))
-    speakers = rules.speakers.filter(label => label is :pattern(_) or not is_title)
+    speakers = rules.speakers.filter(label => label is :pattern(_) or not is_spelled_out_heading)
     label_sizes = speakers.filter_map(label => label_size(label, line))
-    is_edge = is_quotation and (line_start == 0 or line_end == chars.size)
+    is_first_or_last = is_quotation and (line_start == 0 or line_end == chars.size)
     if not is_quotation and label_sizes.first() is some(size) {
       roles[start..start + size].fill(:label(start))
-    } else if not is_edge and rules.headings.any(heading => is_heading(heading, line)) {
+    } else if not is_first_or_last and rules.headings.any(heading => is_heading(heading, line)) {
       roles[start..end].fill(:heading(start))
     }
 

@@ -62,22 +62,23 @@ test "a pattern that's copied from the record finds its lines, however they're l
   expect_two_turns(text, rules, "Mr. LI.")
 }
 
-const title = "Floods 2 (A*B): Funding: Column 3"
+const heading = "Floods 2 (A*B): Funding: Column 3"
 
-// Returns a pattern for the title's line. It has a star in place of `start..end`, and the rest is
+// Returns a pattern for the heading's line. It has a star in place of `start..end`, and the rest is
 // spelled out.
-fn title_pattern(start: Size, end: Size) -> Text {
-  spelled_out(title[..start]) + "*" + spelled_out(title[end..]) + " of #"
+fn heading_pattern(start: Size, end: Size) -> Text {
+  spelled_out(heading[..start]) + "*" + spelled_out(heading[end..]) + " of #"
 }
 
 fn spelled_out(text: Str) -> Text { text.replace("*", `\*`).replace("2", "#") }
 
 test "a heading outranks a name and colon just when its pattern has no star before its colon" {
-  text = "Ann: Yes\n{title} of 9{each("", " \u{200e}")}\nNo{" ".repeat(80)}"
-  for start in 0..=title.size {
-    for end in start..=title.size {
-      transcript = Transcript.new(text, Rules { headings: ["Page: #", title_pattern(start, end)] })
-      is_heading = title[..start].has(':')
+  text = "Ann: Yes\n{heading} of 9{each("", " \u{200e}")}\nNo{" ".repeat(80)}"
+  for start in 0..=heading.size {
+    for end in start..=heading.size {
+      transcript =
+        Transcript.new(text, Rules { headings: ["Page: #", heading_pattern(start, end)] })
+      is_heading = heading[..start].has(':')
       expect transcript.find("yes no").size == Int(is_heading)
       expect transcript.find("no").map(each => each.speaker else "nobody")
         == [if is_heading { "Ann" } else { "Floods 2 (A*B)" }]

@@ -59,7 +59,7 @@ spec fn are_open(
 
 // True if this is the start of a line, or the end of the text.
 spec fn is_cut(text: [u8], at: Int) -> Bool {
-  at == text.size or (text.is_boundary(at) and lines.is_edge(text, at - 1))
+  at == text.size or (text.is_boundary(at) and lines.is_line_end_byte(text, at - 1))
 }
 
 spec fn has_labels(
@@ -77,7 +77,7 @@ spec fn has_labels(
   }
 }
 
-proof fn joins_labels(
+proof fn appends_labels(
   first: [Span],
   second: [Span],
   text: Str,

@@ -3,20 +3,21 @@
 part of sieve
 
 spec fn marks_edges(text: [u8], at: Int, ends: u64) -> Bool {
-  0 <= at <= text.size - 64 and every i in at..at + 64 { has_bit(ends, i - at) == is_edge(text, i) }
+  0 <= at <= text.size - 64
+    and every i in at..at + 64 { has_bit(ends, i - at) == is_line_end_byte(text, i) }
 }
 
 spec fn is_within_line(text: [u8], line_start: Int, at: Int) -> Bool {
   0 <= line_start <= at <= text.size
-    and is_edge(text, line_start - 1)
-    and every i in line_start..at { not is_edge(text, i) }
+    and is_line_end_byte(text, line_start - 1)
+    and every i in line_start..at { not is_line_end_byte(text, i) }
 }
 
 // True if there are only spaces before this offset on its line.
 spec fn is_in_indent(text: [u8], at: Int) -> Bool {
   decreases at
 
-  is_edge(text, at - 1) or (text[at - 1] == ' ' and is_in_indent(text, at - 1))
+  is_line_end_byte(text, at - 1) or (text[at - 1] == ' ' and is_in_indent(text, at - 1))
 }
 
 spec fn Sieve.starts_well(self, text: [u8], at: Int) -> Bool {
@@ -31,13 +32,13 @@ spec fn Sieve.is_hit(self, text: [u8], at: Int) -> Bool {
 spec fn Sieve.has_hit_before(self, text: [u8], at: Int) -> Bool {
   decreases at
 
-  not is_edge(text, at - 1) and (@is_hit(text, at - 1) or @has_hit_before(text, at - 1))
+  not is_line_end_byte(text, at - 1) and (@is_hit(text, at - 1) or @has_hit_before(text, at - 1))
 }
 
 // True if each line that has a hit, and whose end is in `start..end`, has been passed.
 spec fn Sieve.has_passed(self, text: [u8], passed: [Span], start: Int, end: Int) -> Bool {
   every at in start..end {
-    if is_edge(text, at) and @has_hit_before(text, at) {
+    if is_line_end_byte(text, at) and @has_hit_before(text, at) {
       any line in passed { line.end == at }
     }
   }
@@ -78,7 +79,8 @@ proof fn carries_one_lane(hits: u64, ends: u64, is_passing: u64) {
 }
 
 proof fn is_passed(sieve: Sieve, text: [u8], passed: [Span], start: Int, end: Int, line: Span) {
-  require are_lines_in(text, passed, start, end), end == text.size or is_edge(text, end - 1)
+  require are_lines_in(text, passed, start, end),
+    end == text.size or is_line_end_byte(text, end - 1)
   require sieve.has_passed(text, passed, start, if end == text.size { end + 1 } else { end })
   claim if start <= line.start < end
       and is_line(text, line.start, line.end)

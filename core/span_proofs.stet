@@ -23,7 +23,7 @@ pub proof fn is_part(expected: [Fate], start: Int, end: Int) {
   fates.splits(expected, 0, start, end)
 }
 
-// A folded byte comes from before an offset of the original if it's before that offset's place.
+// A folded byte comes from before an offset of the original if it's before its `folded_offset`.
 pub proof fn keeps_order(record: Folded, expected: [Fate], folded: Size, at: Int) {
   require record.follows(expected), folded < record.text.size, 0 <= at <= expected.size
   claim (record.map.original_offset(folded) < at) == (folded < folded_offset(expected, at))
