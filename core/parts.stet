@@ -27,13 +27,13 @@ pub type Part {
 } where anchor.max_lead <= 2 * text.size
 
 // True if it's ready to look for these words in this record.
-pub spec fn Part.is_for(self, record: Wording, quotation: Folded, words: [Span]) -> Bool {
+pub spec fn Part.is_for(self, wording: Wording, quotation: Folded, words: [Span]) -> Bool {
   opaque
 
   identical(@quotation, quotation)
     and @words == words
     and is_spelled(quotation, words, @text, @edges)
-    and @seen.are_of(record)
+    and @seen.are_of(wording)
 }
 
 spec fn is_spelled(quotation: Folded, words: [Span], text: [u8], edges: [Bool]) -> Bool {
@@ -46,30 +46,34 @@ spec fn is_spelled(quotation: Folded, words: [Span], text: [u8], edges: [Bool]) 
 }
 
 // Returns where the record's first `count` words from `start` on end.
-spec fn after_words(record: Wording, start: Int, count: Int) -> Int {
+spec fn after_words(wording: Wording, start: Int, count: Int) -> Int {
   decreases count
 
-  if count <= 0 { start } else { record.next_word_edge(after_words(record, start, count - 1)) }
+  if count <= 0 {
+    start
+  } else {
+    wording.next_word_edge(after_words(wording, start, count - 1))
+  }
 }
 
 // True if the place is of whole words of the record, and they're these, one for one.
-pub spec fn has_words(record: Wording, place: Span, quotation: Folded, words: [Span]) -> Bool {
+pub spec fn has_words(wording: Wording, place: Span, quotation: Folded, words: [Span]) -> Bool {
   opaque
 
-  claim if result { place.end <= record.folded.text.size }
+  claim if result { place.end <= wording.folded.text.size }
 
-  record.is_word_edge(place.start)
-    and place.end == after_words(record, place.start, words.size)
-    and place.end <= record.folded.text.size
-    and every k in 0..words.size { has_word(record, place.start, quotation, words, k) }
+  wording.is_word_edge(place.start)
+    and place.end == after_words(wording, place.start, words.size)
+    and place.end <= wording.folded.text.size
+    and every k in 0..words.size { has_word(wording, place.start, quotation, words, k) }
 }
 
-spec fn has_word(record: Wording, start: Int, quotation: Folded, words: [Span], k: Int) -> Bool {
+spec fn has_word(wording: Wording, start: Int, quotation: Folded, words: [Span], k: Int) -> Bool {
   0 <= k < words.size
     and are_alike(
-      record.folded,
-      after_words(record, start, k),
-      after_words(record, start, k + 1),
+      wording.folded,
+      after_words(wording, start, k),
+      after_words(wording, start, k + 1),
       quotation,
       words[k],
     )
@@ -77,7 +81,7 @@ spec fn has_word(record: Wording, start: Int, quotation: Folded, words: [Span], 
 
 // Where the record has the same bytes and the same edges, it has the same words.
 proof fn spells_words(
-  record: Wording,
+  wording: Wording,
   start: Size,
   quotation: Folded,
   words: [Span],
@@ -85,25 +89,25 @@ proof fn spells_words(
   edges: [Bool],
   count: Int,
 ) {
-  require is_spelled(quotation, words, text, edges), appears_at(record.folded.text, text, start)
-  require every k, is_edge in edges { is_edge == record.is_word_edge(start + k) }
+  require is_spelled(quotation, words, text, edges), appears_at(wording.folded.text, text, start)
+  require every k, is_edge in edges { is_edge == wording.is_word_edge(start + k) }
   require 0 <= count <= words.size
   decreases count
-  claim after_words(record, start, count)
+  claim after_words(wording, start, count)
     == if count == 0 { start } else { start + words[count - 1].end - words[0].start }
-  claim every k in 0..count { has_word(record, start, quotation, words, k) }
+  claim every k in 0..count { has_word(wording, start, quotation, words, k) }
 
   if count > 0 {
-    spells_words(record, start, quotation, words, text, edges, count - 1)
+    spells_words(wording, start, quotation, words, text, edges, count - 1)
     word = words[count - 1]
     to = start + word.end - words[0].start
-    prove edges[word.end - words[0].start] and record.is_word_edge(to)
+    prove edges[word.end - words[0].start] and wording.is_word_edge(to)
   }
 }
 
-internal fn Part.new(quotation: Folded, words: [Span], record: ProofOnly<Wording>) -> Part {
+internal fn Part.new(quotation: Folded, words: [Span], wording: ProofOnly<Wording>) -> Part {
   proved require are_adjacent(quotation, words)
-  claim result.is_for(record, quotation, words)
+  claim result.is_for(wording, quotation, words)
 
   (first, end) = (words[0].start, words[words.size - 1].end)
   var edges = List.filled(end - first + 1, false)
@@ -126,26 +130,26 @@ internal fn Part.new(quotation: Folded, words: [Span], record: ProofOnly<Wording
     is_exact: anchor.bytes.size == end - first and not quotation.has_join(end),
     anchor,
     probe,
-    seen: Edges.new(record),
+    seen: Edges.new(wording),
   }
 }
 
 // Returns the first place that starts in `from..to` of the record's folded text. It may cross a
 // label.
-internal fn Part.first_place(edit self, record: Wording, from: Size, to: Size) -> Span? {
-  require to <= record.folded.text.size
-  proved require @is_for(record, @quotation, @words)
-  claim @is_for(record, old @quotation, old @words)
+internal fn Part.first_place(edit self, wording: Wording, from: Size, to: Size) -> Span? {
+  require to <= wording.folded.text.size
+  proved require @is_for(wording, @quotation, @words)
+  claim @is_for(wording, old @quotation, old @words)
   claim if result is some(place) { from <= place.start < to }
-  claim if result is some(place) { has_words(record, place, @quotation, @words) }
+  claim if result is some(place) { has_words(wording, place, @quotation, @words) }
 
   var start = from
   while start < to {
     decreases to - start
 
-    at = try @find_anchor(record.folded, start + @anchor.min_lead, to + @anchor.max_lead)
+    at = try @find_anchor(wording.folded, start + @anchor.min_lead, to + @anchor.max_lead)
     start = max(start, at - @anchor.max_lead)
-    if @place_at(record, start) is some(place) { return place }
+    if @place_at(wording, start) is some(place) { return place }
     start += 1
   }
 
@@ -154,10 +158,10 @@ internal fn Part.first_place(edit self, record: Wording, from: Size, to: Size) -
 
 // Returns the last place that ends by `end`, given one that does. Each step halves the stretch
 // that's left, so the places in between aren't all visited.
-internal fn Part.last_place(edit self, record: Wording, known: Span, end: Size) -> Span {
-  require known.end <= end <= record.folded.text.size
-  proved require @is_for(record, @quotation, @words)
-  claim @is_for(record, old @quotation, old @words)
+internal fn Part.last_place(edit self, wording: Wording, known: Span, end: Size) -> Span {
+  require known.end <= end <= wording.folded.text.size
+  proved require @is_for(wording, @quotation, @words)
+  claim @is_for(wording, old @quotation, old @words)
   claim known.start <= result.start and result.end <= end
 
   var last = known, to = end
@@ -165,7 +169,7 @@ internal fn Part.last_place(edit self, record: Wording, known: Span, end: Size) 
     decreases to - last.start
 
     middle = (last.start + 1 + to) / 2
-    if @first_place(record, middle, to) is some(place) and place.end <= end {
+    if @first_place(wording, middle, to) is some(place) and place.end <= end {
       last = place
     } else {
       to = middle
@@ -198,38 +202,39 @@ fn Part.find_anchor(self, record: Folded, from: Size, to: Size) -> Size? {
   none
 }
 
-fn Part.place_at(edit self, record: Wording, start: Size) -> Span? {
-  require start < record.folded.text.size
-  proved require @is_for(record, @quotation, @words)
-  claim @is_for(record, old @quotation, old @words)
+fn Part.place_at(edit self, wording: Wording, start: Size) -> Span? {
+  require start < wording.folded.text.size
+  proved require @is_for(wording, @quotation, @words)
+  claim @is_for(wording, old @quotation, old @words)
   claim if result is some(place) { place.start == start }
-  claim if result is some(place) { has_words(record, place, @quotation, @words) }
+  claim if result is some(place) { has_words(wording, place, @quotation, @words) }
 
-  if record.folded.text.bytes[start..].starts_with(@text) and @seen.are_at(record, start, @edges) {
-    proof spells_words(record, start, @quotation, @words, @text, @edges, @words.size)
+  if wording.folded.text.bytes[start..].starts_with(@text)
+      and @seen.are_at(wording, start, @edges) {
+    proof spells_words(wording, start, @quotation, @words, @text, @edges, @words.size)
     return Span { start, end: start + @text.size }
   }
 
-  if @is_exact { none } else { @place_with_other_hyphens(record, start) }
+  if @is_exact { none } else { @place_with_other_hyphens(wording, start) }
 }
 
-fn Part.place_with_other_hyphens(self, record: Wording, start: Size) -> Span? {
-  require start < record.folded.text.size
+fn Part.place_with_other_hyphens(self, wording: Wording, start: Size) -> Span? {
+  require start < wording.folded.text.size
   proved require are_adjacent(@quotation, @words)
   claim if result is some(place) { place.start == start }
-  claim if result is some(place) { has_words(record, place, @quotation, @words) }
+  claim if result is some(place) { has_words(wording, place, @quotation, @words) }
 
-  if not record.starts_word(start) { return none }
+  if not wording.starts_word(start) { return none }
   var at = start
   for done, wanted in @words {
-    invariant at == after_words(record, start, done)
-      and start + done <= at <= record.folded.text.size
+    invariant at == after_words(wording, start, done)
+      and start + done <= at <= wording.folded.text.size
 
-    if at == record.folded.text.size { return none }
+    if at == wording.folded.text.size { return none }
 
     // The record's word has at most one more hyphen for each byte.
-    end = try record.word_end(at, at + 2 * (wanted.end - wanted.start))
-    if not are_same(record.folded, Span { start: at, end }, @quotation, wanted) { return none }
+    end = try wording.word_end(at, at + 2 * (wanted.end - wanted.start))
+    if not are_same(wording.folded, Span { start: at, end }, @quotation, wanted) { return none }
     at = end
   }
 

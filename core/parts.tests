@@ -7,17 +7,17 @@ import ./transcript { Transcript }
 // Returns where each place starts in the folded text, and checks that it's also found backward.
 fn starts(text: Str, printed: Str) -> List<Size> {
   whole = Transcript.new(text)
-  record = whole.wording()
+  wording = whole.wording()
   quotation = Quotation.new(printed, Conventions.new(Rules {}), Classes.new(Rules {}))
   if quotation.words.is_empty() { return [] }
 
-  var part = Part.new(quotation.folded, quotation.words, proof_only(record))
+  var part = Part.new(quotation.folded, quotation.words, proof_only(wording))
   var places = List<Span>(), from: Size = 0
-  while part.first_place(record, from, record.folded.text.size) is some(place) {
-    expect part.first_place(record, from, place.start) is none
+  while part.first_place(wording, from, wording.folded.text.size) is some(place) {
+    expect part.first_place(wording, from, place.start) is none
     if places.last() is some(previous) {
-      expect part.last_place(record, places[0], place.end - 1) == previous
-      expect part.last_place(record, places[0], place.end) == place
+      expect part.last_place(wording, places[0], place.end - 1) == previous
+      expect part.last_place(wording, places[0], place.end) == place
     }
 
     places.push(place)

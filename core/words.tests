@@ -4,8 +4,8 @@ const paged = Rules { headings: ["Page #"] }
 
 // Returns the folded text, with a space between its words.
 fn spaced(text: Str, rules: Rules = paged) -> Text {
-  record = Transcript.new(text, rules)
-  wording = record.wording()
+  transcript = Transcript.new(text, rules)
+  wording = transcript.wording()
   folded = wording.folded
   var words = List<Text>(), start: Size = 0
   while start < folded.text.size {
