@@ -1,4 +1,5 @@
 import random
+import ../tests/helpers { any_of }
 
 test "just the lines that were asked for pass, apart from those at the very end" (seed: u32) {
   var rng = random.new(seed), text = ""
@@ -16,7 +17,7 @@ test "just the lines that were asked for pass, apart from those at the very end"
     "a",
     "b",
   ]
-  while text.size < 2 * stretch + 500 { text.add(parts[rng.below(parts.size)]) }
+  while text.size < 2 * stretch + 500 { text.add(any_of(parts, edit rng)) }
 
   var sieve = Sieve.new()
   sieve.pass_containing(":")

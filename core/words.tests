@@ -1,6 +1,5 @@
+import ../tests/helpers { paged }
 import ./transcript { Transcript }
-
-const paged = Rules { headings: ["Page #"] }
 
 // Returns the folded text, with a space between its words.
 fn spaced(text: Str, rules: Rules = paged) -> Text {

@@ -3,10 +3,11 @@
 import quotefold { Rules, Transcript }
 import random
 import ../bench/debates { Language }
-import ../core/conventions { Conventions }
 import ../core/chunked
+import ../core/conventions { Conventions }
 import ../core/layout
-import ./awkward { any_excerpt, any_rules, any_shortened, any_text, paged, pieces, sample_rules }
+import ./awkward { any_excerpt, any_rules, any_shortened, any_text, pieces, sample_rules }
+import ./helpers { any_mix, any_of, paged_and_columned, passages_of }
 import ./plain
 
 fn expect_same_folding(text: Str, rules: Rules) {
@@ -106,11 +107,7 @@ fn expect_same_matches(transcript: Transcript, rules: Rules, quotation: Str) {
 
 test "quotations are found just where the plain version finds them" (seed: u32) {
   var rng = random.new(seed)
-  rules = if rng.below(2) == 0 {
-    any_rules(edit rng)
-  } else {
-    sample_rules[rng.below(sample_rules.size)]
-  }
+  rules = if rng.below(2) == 0 { any_rules(edit rng) } else { any_of(sample_rules, edit rng) }
 
   transcript = Transcript.new(any_text(edit rng), rules)
 
@@ -126,10 +123,10 @@ test "quotations are found just where the plain version finds them" (seed: u32) 
 test "hyphens and broken words match as in the plain version, however they're mixed" (seed: u32) {
   var rng = random.new(seed)
   parts: List<Text> = ["a", "a", "b", "-", "-\n", "\u{ad}", "\u{ad}\n", "\u{2212}", " "]
-  text = List.filled_by(60, _ => copy parts[rng.below(parts.size)]).join("")
+  text = any_mix(parts, 60, edit rng)
   transcript = Transcript.new(text)
   for size in 1..10 {
-    quotation = List.filled_by(size, _ => copy parts[rng.below(parts.size)]).join("")
+    quotation = any_mix(parts, size, edit rng)
     expect_same_matches(transcript, Rules {}, quotation)
   }
 }
@@ -198,11 +195,11 @@ test "debates that are long enough to be indexed are searched as in the plain ve
     Language.english
   })
 
-  transcript = Transcript.new(text, paged)
-  expect_same_matches(transcript, paged, debates.stock_phrases[1])
+  transcript = Transcript.new(text, paged_and_columned)
+  expect_same_matches(transcript, paged_and_columned, debates.stock_phrases[1])
   for size in [16, 30, 200] {
     pasted = text.last_bytes(size + rng.below(text.size - size)).first_bytes(size)
-    expect_same_matches(transcript, paged, pasted)
+    expect_same_matches(transcript, paged_and_columned, pasted)
   }
 }
 
@@ -214,18 +211,14 @@ fn expect_same_verdict(transcript: Transcript, expected: plain.Record, quotation
 
   expect expected.check(quotation) == plain.Checked.of(verdict)
   sentences = expected.sentences()
-  for passage in plain.passages_of(verdict) {
+  for passage in passages_of(verdict) {
     expect plain.Found.of(transcript.widen(passage)) == expected.widen(sentences, passage.span)
   }
 }
 
 test "quotations are checked as in the plain version, under any rules" (seed: u32) {
   var rng = random.new(seed)
-  rules = if rng.below(2) == 0 {
-    any_rules(edit rng)
-  } else {
-    sample_rules[rng.below(sample_rules.size)]
-  }
+  rules = if rng.below(2) == 0 { any_rules(edit rng) } else { any_of(sample_rules, edit rng) }
 
   text = any_text(edit rng)
   (transcript, expected) = (Transcript.new(text, rules), plain.Record.new(text, rules))
@@ -236,10 +229,6 @@ test "quotations are checked as in the plain version, under any rules" (seed: u3
       expect_same_verdict(transcript, expected, quotation)
     }
   }
-}
-
-fn any_mix(choices: [Text], count: Size, edit rng: random.Rng) -> Text {
-  List.filled_by(count, _ => copy choices[rng.below(choices.size)]).join("")
 }
 
 // With so few words, each part has many places, and the passages overlap.
@@ -254,7 +243,8 @@ test "passages are the plain version's, however the words, hyphens and turns are
   }
 
   text = any_mix(words + words + words + ["\nAnn: ", "\n7\n", "[Oh] "], 80, edit rng)
-  (transcript, expected) = (Transcript.new(text, paged), plain.Record.new(text, paged))
+  (transcript, expected) =
+    (Transcript.new(text, paged_and_columned), plain.Record.new(text, paged_and_columned))
   for size in 1..12 {
     expect_same_verdict(transcript, expected, any_mix(words + ["…", "…", "[a]"], size, edit rng))
   }
@@ -264,7 +254,7 @@ test "sentences are the plain version's, however the marks, titles and turns are
   seed: u32,
 ) {
   var rng = random.new(seed)
-  rules = if rng.below(2) == 0 { any_rules(edit rng) } else { paged }
+  rules = if rng.below(2) == 0 { any_rules(edit rng) } else { paged_and_columned }
   words: List<Text> = ["we ", " we ", "Mr", "mrs", "HON", "Rt", "D", "r", "Ms", "5"]
   marks: List<Text> = [".", ".", ".", ". ", "..", "?", "!", " ", "’", "-\n", "\n", "[", "]"]
   rarer: List<Text> = ["\nMr. Bo: ", "\n1. Column 2\n", "\u{200e}", "\u{1e9e}", "–\n"]
@@ -280,7 +270,8 @@ test "debates that are long enough to be indexed are checked as in the plain ver
 
   var rng = random.new(3)
   text = debates.generate(100_000, 100, _ => Language.english)
-  (transcript, expected) = (Transcript.new(text, paged), plain.Record.new(text, paged))
+  (transcript, expected) =
+    (Transcript.new(text, paged_and_columned), plain.Record.new(text, paged_and_columned))
   expect_same_verdict(transcript, expected, "I thank my hon. Friend … the … never")
   for _ in 0..4 {
     expect_same_verdict(transcript, expected, any_shortened(text, edit rng))

@@ -2,6 +2,7 @@
 
 import quotefold { Rules, Transcript }
 import ./awkward { characters_in, invisibles }
+import ./helpers { paged }
 
 const minus_signs = "-\u{2010}\u{2011}\u{2012}–\u{2212}\u{ff0d}"
 const fractions = "¼½¾⅐⅑⅒⅓⅔⅕⅖⅗⅘⅙⅚⅛⅜⅝⅞"
@@ -207,6 +208,5 @@ test "a superscript, a subscript or another kind of number isn't a digit" {
 }
 
 test "labels and patterns only take 0 to 9 for digits" {
-  rules = Rules { headings: ["Page #"] }
-  expect Transcript.new("Page ५\nPage 5\nAnn ५: no\nAnn 5:५", rules).folded_text() == "page५ann५no५"
+  expect Transcript.new("Page ५\nPage 5\nAnn ५: no\nAnn 5:५", paged).folded_text() == "page५ann५no५"
 }

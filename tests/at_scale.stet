@@ -4,6 +4,7 @@
 import quotefold { Rules, Transcript }
 import random
 import ./awkward { any_excerpt, any_shortened, any_text, sample_rules }
+import ./helpers { passages_of }
 import ./plain
 
 // The search is divided here, in the folded text. The other steps are divided sooner.
@@ -52,7 +53,7 @@ fn compare(
 
 fn compare_sentences(transcript: Transcript, expected: plain.Record, quotation: Str) {
   sentences = expected.sentences()
-  for passage in plain.passages_of(transcript.check(quotation)) {
+  for passage in passages_of(transcript.check(quotation)) {
     if plain.Found.of(transcript.widen(passage)) != expected.widen(sentences, passage.span) {
       fail Difference { what: "widening “{quotation}” at {passage.span.start}" }
     }

@@ -3,6 +3,7 @@
 import quotefold { Brackets, Rules }
 import random
 import unicode
+import ./helpers { any_mix, any_of, paged_and_columned }
 
 const words: List<Text> = [
   "a", "b", "A", "no", "No", "Order", "of", "1", "25", "1,500", "2,5", "½", "५", "²",
@@ -89,24 +90,19 @@ pub fn characters_in(category: unicode.Category) -> List<Char> {
 }
 
 // Long enough to cross several groups of masks, and dense with whatever the rules mention.
-pub fn any_text(edit rng: random.Rng) -> Text { any_pieces(rng.below(400), edit rng) }
-
-fn any_pieces(count: Size, edit rng: random.Rng) -> Text {
-  var text = ""
-  for _ in 0..count { text.add(pieces[rng.below(pieces.size)]) }
-  text
-}
+pub fn any_text(edit rng: random.Rng) -> Text { any_mix(pieces, rng.below(400), edit rng) }
 
 const many_brackets = [('[', ']'), ('(', ')'), ('【', '】'), ('*', '*')].map(
   ((open, close)) => Brackets { open, close }
 )
 
-pub const paged = Rules { headings: ["Page #", "#", "* Column #"] }
-
 pub const sample_rules: List<Rules> = [
-  paged,
-  Rules { headings: paged.headings + ["Floods: * #", "Ann: a*"], brackets: many_brackets },
-  Rules { ..paged, speakers: [:pattern("Q#"), :pattern("*: ")] },
+  paged_and_columned,
+  Rules {
+    headings: paged_and_columned.headings + ["Floods: * #", "Ann: a*"],
+    brackets: many_brackets,
+  },
+  Rules { ..paged_and_columned, speakers: [:pattern("Q#"), :pattern("*: ")] },
   Rules { speakers: [:name_and_colon, :pattern("A")], headings: ["Floods:*", "Ann: *"] },
   Rules { ignore: "|É%-", keep: "%’", keep_between_digits: ", " },
   Rules { ignore: "λ", keep: "-", keep_between_digits: "«’a" },
@@ -116,14 +112,14 @@ pub const sample_rules: List<Rules> = [
 pub fn any_rules(edit rng: random.Rng) -> Rules {
   chars = pieces.join("").char_list().filter(c => not c.is_space())
   Rules {
-    ..sample_rules[rng.below(sample_rules.size)],
+    ..any_of(sample_rules, edit rng),
     brackets: List.filled_by(rng.below(8), _ => Brackets {
-      open: chars[rng.below(chars.size)],
-      close: chars[rng.below(chars.size)],
+      open: any_of(chars, edit rng),
+      close: any_of(chars, edit rng),
     }),
-    ignore: any_pieces(rng.below(3), edit rng),
-    keep: any_pieces(rng.below(3), edit rng),
-    keep_between_digits: any_pieces(rng.below(6), edit rng),
+    ignore: any_mix(pieces, rng.below(3), edit rng),
+    keep: any_mix(pieces, rng.below(3), edit rng),
+    keep_between_digits: any_mix(pieces, rng.below(6), edit rng),
   }
 }
 
@@ -142,12 +138,12 @@ pub fn any_shortened(text: Str, edit rng: random.Rng) -> Text {
   said = text.last_bytes(rng.below(text.size + 1)).first_bytes(500).split(' ').list()
   var quotation = "", at = 1
   for part in 0..1 + rng.below(4) {
-    if part > 0 or rng.below(4) == 0 { quotation.add(edits[rng.below(edits.size)]) }
+    if part > 0 or rng.below(4) == 0 { quotation.add(any_of(edits, edit rng)) }
     size = 1 + rng.below(2)
     quotation.add(said[min(at, said.size)..].first_items(size).join(" "))
     at += size + rng.below(3)
   }
 
-  if rng.below(4) == 0 { quotation.add(edits[rng.below(edits.size)]) }
+  if rng.below(4) == 0 { quotation.add(any_of(edits, edit rng)) }
   quotation
 }

@@ -1,6 +1,5 @@
 import quotefold { EmptyQuotation, Excerpt, Passage, Rules, Span, Transcript }
-
-const paged = Rules { headings: ["Page #"] }
+import ./helpers { paged }
 
 fn at(span: Span) -> Text { "{span.start}..{span.end}" }
 

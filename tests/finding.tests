@@ -1,8 +1,7 @@
 import quotefold { EmptyQuotation, Rules, Span, Transcript }
+import ./helpers { columned, paged }
 
-const paged = Rules { headings: ["#", "* Column #"] }
-
-fn found(text: Str, quotation: Str, rules: Rules = paged) -> List<Text> {
+fn found(text: Str, quotation: Str, rules: Rules = columned) -> List<Text> {
   transcript = Transcript.new(text, rules)
   transcript.find(quotation).map(each => copy each.text)
 }
@@ -10,7 +9,7 @@ fn found(text: Str, quotation: Str, rules: Rules = paged) -> List<Text> {
 test "a match has its original span, its speaker and its interruptions" {
   text =
     "Ann Lee (Ayr): We will [Laughter.] not\n3 May Column 12\nraise [Hon. Members: “Oh!”] taxes."
-  transcript = Transcript.new(text, paged)
+  transcript = Transcript.new(text, columned)
   [only] = transcript.find("“we will NOT raise taxes!”") else panic("expected one match")
   expect only.span == Span { start: 15, end: text.size - 1 }
   expect only.text == text[15..text.size - 1]
@@ -148,8 +147,7 @@ test "a word processor's line end doesn't hide a label" {
 }
 
 test "a word processor's line end doesn't hide a broken word or a heading" {
-  transcript =
-    Transcript.new("Ann: aban-\u{2028}Page 12\u{2029}don", Rules { headings: ["Page #"] })
+  transcript = Transcript.new("Ann: aban-\u{2028}Page 12\u{2029}don", paged)
   expect transcript.folded_text() == "abandon"
   [only] = transcript.find(each("abandon", "aban-\u{85}don")) else panic("expected one match")
   expect only.span == Span { start: 5, end: 26 }

@@ -3,6 +3,7 @@
 
 import quotefold { Brackets, Rules, Transcript }
 import random
+import ./helpers { any_of }
 
 const openers = ['[', '(', '【', '\u{fff9}']
 const closers = [']', ')', '】', '\u{fffb}']
@@ -13,7 +14,7 @@ fn any_gap(edit rng: random.Rng) -> Text {
 
 // allow(may-not-terminate): each call has less depth left.
 fn any_interruption(pairs: [Brackets], depth: Size, edit rng: random.Rng) -> Text {
-  pair = pairs[rng.below(pairs.size)]
+  pair = any_of(pairs, edit rng)
   var text = "{pair.open}oh{any_gap(edit rng)}"
   for _ in 0..rng.below(depth + 1) {
     text.add("{any_interruption(pairs, depth - 1, edit rng)}no{any_gap(edit rng)}")
@@ -25,8 +26,8 @@ fn any_interruption(pairs: [Brackets], depth: Size, edit rng: random.Rng) -> Tex
 test "nested brackets of any pairs are skipped whole, and listed" (seed: u32) {
   var rng = random.new(seed)
   pairs = List.filled_by(1 + rng.below(5), _ => Brackets {
-    open: openers[rng.below(openers.size)],
-    close: closers[rng.below(closers.size)],
+    open: any_of(openers, edit rng),
+    close: any_of(closers, edit rng),
   })
 
   interruptions = List.filled_by(1 + rng.below(4), _ => any_interruption(pairs, 2, edit rng))

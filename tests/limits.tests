@@ -1,7 +1,7 @@
 // The wrong or surprising answers that README.md warns of. If one changes, so should README.md.
 
 import quotefold { Rules, Span, Transcript }
-import ./plain { passages_of }
+import ./helpers { passages_of }
 
 fn verdict(said: Str, quotation: Str, rules: Rules = Rules {}) -> Text {
   Transcript.new("Ann: {said}", rules).check(quotation).name

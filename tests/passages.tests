@@ -1,8 +1,9 @@
 // Builds debates whose words and turns are known, so it doesn't rely on the plain version, which
 // could share a mistaken rule.
 
-import quotefold { Passage, Rules, Span, Transcript }
+import quotefold { Passage, Span, Transcript }
 import random
+import ./helpers { any_of, paged }
 
 // Each is typeset in the first way, and quoted in the second. Many start or end as another does.
 const vocabulary: List<(Text, Text)> = [
@@ -33,7 +34,7 @@ fn any_debate(edit rng: random.Rng) -> (Text, List<Said>) {
       start = text.size
       text.add(vocabulary[word].0)
       all_said.push(Said { word, turn, span: Span { start, end: text.size } })
-      text.add(gaps[rng.below(gaps.size)])
+      text.add(any_of(gaps, edit rng))
     }
   }
 
@@ -59,7 +60,7 @@ test "a passage is one speaker's, and has just the quotation's words and those t
 ) {
   var rng = random.new(seed)
   (text, all_said) = any_debate(edit rng)
-  transcript = Transcript.new(text, Rules { headings: ["Page #"] })
+  transcript = Transcript.new(text, paged)
   for _ in 0..10 {
     // Quote some of a stretch that may run into the next turn, and sometimes get a word wrong.
     stretch = all_said[rng.below(all_said.size)..].first_items(1 + rng.below(8))

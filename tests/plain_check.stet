@@ -20,14 +20,6 @@ pub fn Checked.of(verdict: Verdict) -> Checked {
   }
 }
 
-// Returns the passages that it has, whether or not they confirm the quotation.
-pub fn passages_of(verdict: Verdict) -> [Passage] {
-  match verdict {
-    :verbatim(passages) | :edited(passages) => passages
-    :not_found(mismatch) => mismatch.opening_passages
-  }
-}
-
 fn cited(passage: Passage) -> Cited {
   Passage { span, text, speaker, interruptions, edits, heading } = passage
   Cited {

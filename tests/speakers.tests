@@ -4,6 +4,7 @@
 import quotefold { Label, Rules, Transcript }
 import random
 import ./awkward { any_excerpt, any_text, invisibles, line_ends }
+import ./helpers { any_mix, any_of }
 
 // Ann says yes, and then someone else says no.
 fn expect_two_turns(text: Str, rules: Rules, second_speaker: Str) {
@@ -18,7 +19,7 @@ test "a name's brackets may hold anything" (seed: u32) {
   for _ in 0..1 + rng.below(3) {
     chars = any_excerpt(any_text(edit rng), edit rng).char_list()
     note = Text.from_chars(chars.filter(c => not "()[]{line_ends}".chars.has(c)))
-    name.add(rng.choice([" ({note})", " [{note}]", " ({note} [{note}])"]) else "")
+    name.add(any_of([" ({note})", " [{note}]", " ({note} [{note}])"], edit rng))
   }
 
   expect_two_turns("Ann: Yes\n{name}: No", Rules {}, name)
@@ -44,15 +45,13 @@ test "nothing else starts a line, whichever bytes it shares with a line end" {
   }
 }
 
-fn any_of(choices: [Text], edit rng: random.Rng) -> Text { choices[rng.below(choices.size)] }
-
 // A user writes a pattern by copying from the record, blanks and all.
 test "a pattern that's copied from the record finds its lines, however they're laid out" (
   seed: u32,
 ) {
   var rng = random.new(seed)
   blanks: List<Text> = [" ", "  ", "\t", "\u{a0}"]
-  indent = List.filled_by(rng.below(3), _ => any_of(blanks + invisibles, edit rng)).join("")
+  indent = any_mix(blanks + invisibles, rng.below(3), edit rng)
   gap = any_of(blanks, edit rng)
   label = any_of(["Mr. LI.", "Mr. *.", "Mr*I."], edit rng) + any_of([gap, ""], edit rng)
   rules = Rules { speakers: [:pattern(indent + label)], headings: ["{indent}Page #{gap}"] }

@@ -4,7 +4,8 @@
 import quotefold { Rules, Transcript }
 import random
 import unicode
-import ./awkward { any_excerpt, any_text, characters_in, invisibles, line_ends, paged }
+import ./awkward { any_excerpt, any_text, characters_in, invisibles, line_ends }
+import ./helpers { any_of, paged, paged_and_columned }
 
 fn without_invisibles(text: Str) -> Text {
   Text.from_chars(text.char_list().filter(c => unicode.category(c) is not :format))
@@ -42,7 +43,7 @@ fn sprinkled(text: Str, fits: fn(Char, Char) -> Bool, edit rng: random.Rng) -> T
     if fits(before, c) {
       ends_word_and_line = unicode.category(before).label[0] is 'L' | 'M' and ends_line(chars[at..])
       choices = invisibles.filter(each => each != "\u{ad}" or not ends_word_and_line)
-      for _ in 0..rng.below(3) { result.add(choices[rng.below(choices.size)]) }
+      for _ in 0..rng.below(3) { result.add(any_of(choices, edit rng)) }
     }
 
     result.push_char(c)
@@ -63,7 +64,7 @@ test "invisible characters around a line don't hide it from a pattern" (seed: u3
   var rng = random.new(seed)
   text = without_invisibles(any_text(edit rng))
   retyped = sprinkled(text, (before, after) => before == '\n' or after == '\n', edit rng)
-  expect_same_reading(text, retyped, paged, edit rng)
+  expect_same_reading(text, retyped, paged_and_columned, edit rng)
 }
 
 // Each character may stand for the first of its group.
@@ -77,7 +78,7 @@ const look_alikes: List<Text> = [
 
 fn any_look_alike(c: Char, edit rng: random.Rng) -> Char {
   group = look_alikes.first_where(each => each.chars.first() == c) else return c
-  rng.choice(group.char_list()) else c
+  any_of(group.char_list(), edit rng)
 }
 
 fn starts_with_final_hyphen(rest: [Char]) -> Bool {
@@ -100,7 +101,7 @@ test "it doesn't matter which hyphens, dashes, apostrophes, blanks and line ends
     retyped.push_char(if is_told_apart { c } else { look_alike })
   }
 
-  expect_same_reading(text, retyped, paged, edit rng)
+  expect_same_reading(text, retyped, paged_and_columned, edit rng)
 }
 
 const vocabulary: List<Text> = [
@@ -124,7 +125,7 @@ const word_breaks: List<Text> = [
 ]
 
 fn any_words(edit rng: random.Rng) -> Text {
-  List.filled_by(1 + rng.below(8), _ => copy vocabulary[rng.below(vocabulary.size)]).join(" ")
+  List.filled_by(1 + rng.below(8), _ => any_of(vocabulary, edit rng)).join(" ")
 }
 
 // Returns the words with line ends at some of their spaces and hyphens, and inside some of them.
@@ -133,8 +134,8 @@ fn wrapped(words: Str, breaks: [Text], edit rng: random.Rng) -> Text {
   for c in words.chars {
     is_in_word = unicode.is_letter(before) and unicode.is_letter(c)
     if (is_in_word or before is ' ' | '-') and not result.is_empty() and rng.below(4) == 0 {
-      if is_in_word { result.add(word_breaks[rng.below(word_breaks.size)]) }
-      page_break = breaks[rng.below(breaks.size)]
+      if is_in_word { result.add(any_of(word_breaks, edit rng)) }
+      page_break = any_of(breaks, edit rng)
       result.add(page_break.replace("\n", "{any_look_alike('\n', edit rng)}"))
     }
 
@@ -149,7 +150,7 @@ test "a speech is found however it and the quotation are wrapped" (seed: u32) {
   var rng = random.new(seed)
   words = any_words(edit rng)
   said = wrapped(words, interrupted_breaks, edit rng)
-  transcript = Transcript.new("Ann: {said}", Rules { headings: ["Page #"] })
+  transcript = Transcript.new("Ann: {said}", paged)
   for quotation in [words, wrapped(words, interrupted_breaks, edit rng)] {
     expect transcript.find(quotation).map(each => copy each.text) == [said]
   }
@@ -162,9 +163,8 @@ fn is_verbatim(transcript: Transcript, quotation: Str) -> Bool {
 test "wrapping neither denies a speech, nor confirms a piece of one of its words" (seed: u32) {
   var rng = random.new(seed)
   words = "So {any_words(edit rng)} too"
-  rules = Rules { headings: ["Page #"] }
-  on_one_line = Transcript.new("Ann: {words}", rules)
-  typeset = Transcript.new("Ann: {wrapped(words, interrupted_breaks, edit rng)}", rules)
+  on_one_line = Transcript.new("Ann: {words}", paged)
+  typeset = Transcript.new("Ann: {wrapped(words, interrupted_breaks, edit rng)}", paged)
   expect is_verbatim(typeset, words)
 
   pasted = wrapped(words, page_breaks, edit rng)
@@ -191,9 +191,10 @@ test "a compound reads the same if it wraps at its hyphen, whatever its first pa
   for some_ends in ends.chunks(200) {
     on_one_line = some_ends.map(end => "x{end}-y").join(" ")
     typeset = on_one_line.replace("-", "-{line_end}")
-    expect Transcript.new(typeset, paged).folded_text() == Transcript.new(on_one_line).folded_text()
-    expect is_verbatim(Transcript.new(typeset, paged), on_one_line)
-    expect is_verbatim(Transcript.new(on_one_line, paged), typeset)
+    expect Transcript.new(typeset, paged_and_columned).folded_text()
+      == Transcript.new(on_one_line).folded_text()
+    expect is_verbatim(Transcript.new(typeset, paged_and_columned), on_one_line)
+    expect is_verbatim(Transcript.new(on_one_line, paged_and_columned), typeset)
   }
 }
 
@@ -221,7 +222,7 @@ const sorts = ligatures + ["f", "f", "i", "l", "s", "t"].map(letter => ("{letter
 test "a quotation is found just where whole characters spell it, ligatures or not" (seed: u32) {
   var rng = random.new(seed)
   indent = " ".repeat(40 + rng.below(24))
-  set = List.filled_by(12, _ => copy sorts[rng.below(sorts.size)])
+  set = List.filled_by(12, _ => any_of(sorts, edit rng))
   typeset = set.map(each => copy each.0)
   spelled = set.map(each => copy each.1)
   transcript = Transcript.new(indent + typeset.join(""))
@@ -238,7 +239,7 @@ test "a quotation is found just where whole characters spell it, ligatures or no
       }
     }
 
-    (ligature, its_letters) = ligatures[rng.below(ligatures.size)]
+    (ligature, its_letters) = any_of(ligatures, edit rng)
     for quotation in [copy letters, letters.replace(its_letters, ligature)] {
       spans = transcript.find(quotation).map(each => each.span)
       expect spans.map(span => (span.start - indent.size, span.end - indent.size)) == expected

@@ -1,8 +1,6 @@
 import quotefold { ForeignPassage, Match, Rules, Span, Transcript }
 import random
-import ./plain { passages_of }
-
-const paged = Rules { headings: ["Col. #"] }
+import ./helpers { abbreviated_columns, any_of, passages_of }
 
 fn at(span: Span) -> Text { "{span.start}..{span.end}" }
 
@@ -20,7 +18,7 @@ fn widened(text: Str, quotation: Str, rules: Rules = Rules {}) -> Text {
 }
 
 // Returns just the text around the one passage of "we".
-fn sentence(text: Str, rules: Rules = paged) -> Text {
+fn sentence(text: Str, rules: Rules = abbreviated_columns) -> Text {
   transcript = Transcript.new(text, rules)
   [passage] = passages_of(transcript.check("we")) else panic("the text should have one “we”")
   transcript.widen(passage).text
@@ -58,7 +56,7 @@ test "a title's full stop doesn't end a sentence, but another abbreviation's doe
 
 test "a mark in a heading or an interruption doesn't end a sentence, which lists them" {
   said = "We will [Hon. Members: No!] not aban-\nCol. 12\ndon it [Laughter.]."
-  expect widened("Ann: Yes. [Cheers.] {said} Good.", "not", paged)
+  expect widened("Ann: Yes. [Cheers.] {said} Good.", "not", abbreviated_columns)
     == "Ann 20..85 <{said}>, skips bracketed 28..47, skips heading 58..65, skips bracketed 73..84"
 }
 
@@ -140,7 +138,7 @@ const spacings: List<Text> = ["", "", " ", "  ", "\u{a0}", "\n", "\r\n", "\u{200
 
 test "whatever a quotation takes for an ellipsis is a pause in the record's sentence" (seed: u32) {
   var rng = random.new(seed)
-  stops = List.filled_by(1 + rng.below(6), _ => spacings[rng.below(spacings.size)] + ".").join("")
+  stops = List.filled_by(1 + rng.below(6), _ => any_of(spacings, edit rng) + ".").join("")
   said = "I deny{stops} we go{stops} now!"
   is_ellipsis = Transcript.new("I deny we go").check("I deny{stops} we go") is :edited(_)
   expect is_ellipsis == (stops.count(".") >= 3)
@@ -171,18 +169,18 @@ test "the sentences of a debate are given back as they were written" (seed: u32)
     text.add("\nMr. Member {turn}: ")
     count = 1 + rng.below(4)
     for k in 0..count {
-      var words = List.filled_by(rng.below(4), _ => copy fillers[rng.below(fillers.size)])
+      var words = List.filled_by(rng.below(4), _ => any_of(fillers, edit rng))
       words.insert(rng.below(words.size + 1), "we")
       start = text.size
       text.add(words.join(" "))
       is_cut_off = k == count - 1 and rng.below(2) == 0
-      if not is_cut_off { text.add(endings[rng.below(endings.size)]) }
+      if not is_cut_off { text.add(any_of(endings, edit rng)) }
       expected.push(("Mr. Member {turn}", Span { start, end: text.size }))
-      text.add(if is_cut_off { "— [Order!]" } else { gaps[rng.below(gaps.size)] })
+      text.add(if is_cut_off { "— [Order!]" } else { any_of(gaps, edit rng) })
     }
   }
 
-  transcript = Transcript.new(text, paged)
+  transcript = Transcript.new(text, abbreviated_columns)
   all_found = passages_of(transcript.check("we")).map(passage => transcript.widen(passage))
   expect all_found.size == expected.size
   for k, found in all_found { expect (found.speaker, found.span) == expected[k] }
