@@ -1,6 +1,7 @@
 // Checks that an amount is only confirmed by the same amount.
 
 import quotefold { Rules, Transcript }
+import ./answers { is_verbatim }
 import ./awkward { characters_in, invisibles }
 import ./helpers { paged }
 
@@ -125,10 +126,6 @@ test "a comma or a middle dot in a figure yields to the rules" {
 test "an en dash is never a broken word" {
   expect not is_found("well–\nknown", "well-known")
   expect not is_found("5–\n6", "56")
-}
-
-fn is_verbatim(transcript: Transcript, quotation: Str) -> Bool {
-  transcript.check(quotation) is :verbatim(_)
 }
 
 // One way to write a number, and what a reader takes it for.

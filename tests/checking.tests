@@ -1,36 +1,6 @@
-import quotefold { EmptyQuotation, Excerpt, Passage, Rules, Span, Transcript }
+import quotefold { EmptyQuotation, Rules, Transcript }
+import ./answers { checked, found_at }
 import ./helpers { paged }
-
-fn at(span: Span) -> Text { "{span.start}..{span.end}" }
-
-fn shown(excerpt: Excerpt) -> Text { "“{excerpt.text}” {at(excerpt.span)}" }
-
-fn describe(passage: Passage) -> Text {
-  var text = "{passage.speaker else "nobody"} {at(passage.span)}"
-  for each in passage.edits {
-    text.add(", <{each.text}> omits {each.omitted.map(words => shown(words)) else "nothing"}")
-  }
-
-  for each in passage.interruptions { text.add(", skips {each.kind.name} {at(each.span)}") }
-  if passage.heading is some(heading) { text.add(", cites {shown(heading)}") }
-  text
-}
-
-fn checked(text: Str, quotation: Str, rules: Rules = paged) -> Text {
-  transcript = Transcript.new(text, rules)
-  (verdict, passages) = match transcript.check(quotation) {
-    :verbatim(passages) => ("verbatim", passages)
-    :edited(passages) => ("edited", passages)
-    :not_found(mismatch) => ("not found after {mismatch.opening_words}", mismatch.opening_passages)
-  }
-
-  for passage in passages {
-    expect passage.text == text[passage.span.start..passage.span.end]
-  }
-
-  if passages.is_empty() { return verdict }
-  "{verdict}: {passages.map(passage => describe(passage)).join("; ")}"
-}
 
 test "only whole words confirm a quotation, though the lookup finds parts of them" {
   text = "Ann: It is illegal. We can’t re-sign, or spend £1,500 now here."
@@ -150,10 +120,6 @@ test "many places for each part don't make a check quadratic" {
     == "edited: Ann 1599997..1600008, <…> omits nothing, <…> omits nothing"
 }
 
-fn found_at(text: Str, quotation: Str) -> List<Text> {
-  Transcript.new(text, paged).find(quotation).map(found => at(found.span))
-}
-
 test "a soft hyphen that ends a line is a broken word" {
   text = "Ann: It is il\u{ad}\nlegal to do so."
   expect checked(text, "It is illegal to do so") == "verbatim: Ann 5..30"
@@ -169,7 +135,7 @@ test "a soft hyphen breaks a quotation's word too, but nothing within a line" {
   text = "Ann: It is illegal to re\u{ad}sign."
   expect checked(text, "It is il\u{ad}\nlegal to resign") == "verbatim: Ann 5..30"
   expect checked(text, "re-sign") == "not found after 0"
-  expect found_at(text, "re-sign").is_empty()
+  expect found_at(Transcript.new(text, paged), "re-sign").is_empty()
 }
 
 test "a long run of soft hyphens doesn't take quadratic time, and only breaks a word at a line's end" {
@@ -188,7 +154,7 @@ test "a decimal comma or a middle dot is part of its figure" {
   expect checked(text, "Up 25%") == "not found after 1: Ann 5..7"
   expect checked(text, "to £1") == "not found after 1: Ann 13..15"
   expect checked(text, "5 million") == "not found after 0"
-  expect found_at(text, each("Up 25%", "£15 million")).is_empty()
+  expect found_at(Transcript.new(text, paged), each("Up 25%", "£15 million")).is_empty()
 }
 
 test "a figure keeps its sign and its unit, even if it's a fraction" {
@@ -208,9 +174,9 @@ test "a figure in another script keeps its point" {
 test "a line that wraps after “U.S.-” keeps the hyphen" {
   text = "Ann: The U.S.-\nbacked rebels lost."
   expect checked(text, "The U.S.-backed rebels lost") == "verbatim: Ann 5..33"
-  expect found_at(text, "The U.S.-backed rebels lost") == ["5..33"]
+  expect found_at(Transcript.new(text, paged), "The U.S.-backed rebels lost") == ["5..33"]
   expect checked(text, "The U.S. backed rebels") == "not found after 2: Ann 5..12"
-  expect found_at(text, "The U.S. backed rebels").is_empty()
+  expect found_at(Transcript.new(text, paged), "The U.S. backed rebels").is_empty()
 }
 
 test "a compound is confirmed whether it's the record or the quotation that wraps" {
@@ -235,11 +201,11 @@ test "a check and a lookup agree where both texts have hyphens and broken words"
   text = "Ann: A re-\nexamination of the well-\nknown, so-called long-term plan."
   quotation = "re-examination of the well-known so-\ncalled"
   expect checked(text, quotation) == "verbatim: Ann 7..52"
-  expect found_at(text, quotation) == ["7..52"]
+  expect found_at(Transcript.new(text, paged), quotation) == ["7..52"]
   expect checked(text, "re-examination … so-\ncalled long-term plan")
     == "edited: Ann 7..67, <…> omits “of the well-\nknown” 23..41"
   expect checked(text, "well-known socalled") == "not found after 1: Ann 30..41"
-  expect found_at(text, "well-known socalled").is_empty()
+  expect found_at(Transcript.new(text, paged), "well-known socalled").is_empty()
 }
 
 test "a soft hyphen that the rules keep still breaks a word at a line's end" {

@@ -1,10 +1,6 @@
 import quotefold { EmptyQuotation, Rules, Span, Transcript }
+import ./answers { found, found_at }
 import ./helpers { columned, paged }
-
-fn found(text: Str, quotation: Str, rules: Rules = columned) -> List<Text> {
-  transcript = Transcript.new(text, rules)
-  transcript.find(quotation).map(each => copy each.text)
-}
 
 test "a match has its original span, its speaker and its interruptions" {
   text =
@@ -155,30 +151,26 @@ test "a word processor's line end doesn't hide a broken word or a heading" {
     == [(:heading, Span { start: 13, end: 20 })]
 }
 
-fn spans(transcript: Transcript, quotation: Str) -> List<(Size, Size)> {
-  transcript.find(quotation).map(each => (each.span.start, each.span.end))
-}
-
 test "an en dash or a point before a figure is part of it" {
   transcript = Transcript.new("Ann: growth of –5%, then a rise of .5%")
   expect transcript.folded_text() == "growthof-5%thenariseof.5%"
-  expect spans(transcript, each("growth of 5%", "a rise of 5%")) == []
-  expect spans(transcript, "growth of -5%") == [(5, 20)]
-  expect spans(transcript, "a rise of .5%") == [(27, 40)]
+  expect found_at(transcript, each("growth of 5%", "a rise of 5%")) == []
+  expect found_at(transcript, "growth of -5%") == ["5..20"]
+  expect found_at(transcript, "a rise of .5%") == ["27..40"]
 }
 
 test "a dash before a leading point is a minus sign" {
   transcript = Transcript.new("Ann: growth of -.5%, then –.5%")
   expect transcript.folded_text() == "growthof-.5%then-.5%"
-  expect spans(transcript, each("growth of .5%", "then .5%")) == []
-  expect spans(transcript, "growth of –.5%") == [(5, 19)]
+  expect found_at(transcript, each("growth of .5%", "then .5%")) == []
+  expect found_at(transcript, "growth of –.5%") == ["5..19"]
 }
 
 test "an en dash after a figure is kept, even at the end of a line" {
   transcript = Transcript.new("Ann: 10–\n15 days, 5%–10%")
-  expect spans(transcript, "1015 days") == []
-  expect spans(transcript, "10-15 days") == [(5, 18)]
-  expect spans(transcript, "5%-10%") == [(20, 28)]
+  expect found_at(transcript, "1015 days") == []
+  expect found_at(transcript, "10-15 days") == ["5..18"]
+  expect found_at(transcript, "5%-10%") == ["20..28"]
 }
 
 test "a ligature is its letters, and a match has all of them or none" {
@@ -186,9 +178,9 @@ test "a ligature is its letters, and a match has all of them or none" {
   expect transcript.folded_text() == "thefinaloffice"
   expect List.filled_by(14, at => transcript.original_offset(at))
     == [5, 6, 7, 9, 10, 12, 13, 14, 16, 17, 18, 19, 20, 21]
-  expect spans(transcript, "the final office") == [(5, 22)]
-  expect spans(transcript, "\u{fb01}nal") == [(9, 15)]
-  expect spans(transcript, each("inal", "final off")) == []
+  expect found_at(transcript, "the final office") == ["5..22"]
+  expect found_at(transcript, "\u{fb01}nal") == ["9..15"]
+  expect found_at(transcript, each("inal", "final off")) == []
 }
 
 test "a heading that's spelled out up to its colon isn't a speaker" {

@@ -1,6 +1,5 @@
 import quotefold { Brackets, Rules, Transcript }
-
-fn folded(text: Str, rules: Rules = Rules {}) -> Text { Transcript.new(text, rules).folded_text() }
+import ./answers { folded }
 
 test "case is folded, and spacing and punctuation go" {
   expect folded("") == ""

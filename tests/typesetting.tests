@@ -4,6 +4,7 @@
 import quotefold { Rules, Transcript }
 import random
 import unicode
+import ./answers { is_verbatim }
 import ./awkward { any_excerpt, any_text, characters_in, invisibles, line_ends }
 import ./helpers { any_of, paged, paged_and_columned }
 
@@ -154,10 +155,6 @@ test "a speech is found however it and the quotation are wrapped" (seed: u32) {
   for quotation in [words, wrapped(words, interrupted_breaks, edit rng)] {
     expect transcript.find(quotation).map(each => copy each.text) == [said]
   }
-}
-
-fn is_verbatim(transcript: Transcript, quotation: Str) -> Bool {
-  transcript.check(quotation) is :verbatim(_)
 }
 
 test "wrapping neither denies a speech, nor confirms a piece of one of its words" (seed: u32) {

@@ -1,28 +1,7 @@
-import quotefold { ForeignPassage, Match, Rules, Span, Transcript }
+import quotefold { ForeignPassage, Rules, Span, Transcript }
 import random
+import ./answers { describe_match, sentence, widened }
 import ./helpers { abbreviated_columns, any_of, passages_of }
-
-fn at(span: Span) -> Text { "{span.start}..{span.end}" }
-
-fn describe(found: Match) -> Text {
-  var text = "{found.speaker else "nobody"} {at(found.span)} <{found.text}>"
-  for each in found.interruptions { text.add(", skips {each.kind.name} {at(each.span)}") }
-  text
-}
-
-fn widened(text: Str, quotation: Str, rules: Rules = Rules {}) -> Text {
-  transcript = Transcript.new(text, rules)
-  passages_of(transcript.check(quotation))
-    .map(passage => describe(transcript.widen(passage)))
-    .join("; ")
-}
-
-// Returns just the text around the one passage of "we".
-fn sentence(text: Str, rules: Rules = abbreviated_columns) -> Text {
-  transcript = Transcript.new(text, rules)
-  [passage] = passages_of(transcript.check("we")) else panic("the text should have one “we”")
-  transcript.widen(passage).text
-}
 
 test "a passage widens to its sentence, even if it only opens a quotation that isn't found" {
   text = "Ann: Thank you. I deny that we will resign, today or ever. Next question."
@@ -205,5 +184,6 @@ test "a label ends a sentence, even if the same person speaks again" {
 test "another transcript's passage is widened if it fits this one" {
   other = Transcript.new("Ann: We go. Now.")
   transcript = Transcript.new("Bob: We go on.")
-  expect describe(transcript.widen(passages_of(other.check("we go"))[0])) == "Bob 5..14 <We go on.>"
+  expect describe_match(transcript.widen(passages_of(other.check("we go"))[0]))
+    == "Bob 5..14 <We go on.>"
 }
