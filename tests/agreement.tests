@@ -7,14 +7,12 @@ import ../core/chunked
 import ../core/conventions { Conventions }
 import ../core/layout
 import ./awkward { any_excerpt, any_rules, any_shortened, any_text, pieces, sample_rules }
-import ./helpers { any_mix, any_of, paged_and_columned, passages_of }
+import ./comparison { Comparison }
+import ./helpers { any_mix, any_of, paged_and_columned }
 import ./plain
 
 fn expect_same_folding(text: Str, rules: Rules) {
-  transcript = Transcript.new(text, rules)
-  expected = plain.Record.new(text, rules).retained
-  expect transcript.folded_text().bytes == expected.map(each => each.byte)
-  for at, retained in expected { expect transcript.original_offset(at) == retained.offset }
+  expect Comparison.new(text, rules).fold() succeeds
 
   // A small text is folded in one chunk, so cut it up as a large one would be.
   conventions = Conventions.new(rules)
@@ -95,28 +93,18 @@ test "every character of the common scripts folds as in the plain version" {
   expect_same_folding(text, Rules { ignore: "λΣ£-‐“", keep: "«—\u{a0}", keep_between_digits: "·…" })
 }
 
-fn expect_same_matches(transcript: Transcript, rules: Rules, quotation: Str) {
-  expected = plain.Record.new(transcript.original, rules).find(quotation)
-  matches = transcript.find(quotation) catch _ {
-    expect expected is none
-    return
-  }
-
-  expect expected == matches.map(found => plain.Found.of(found))
-}
-
 test "quotations are found just where the plain version finds them" (seed: u32) {
   var rng = random.new(seed)
   rules = if rng.below(2) == 0 { any_rules(edit rng) } else { any_of(sample_rules, edit rng) }
 
-  transcript = Transcript.new(any_text(edit rng), rules)
+  both = Comparison.new(any_text(edit rng), rules)
 
   // An excerpt of the folded text nearly always occurs, and often runs on into another speaker's
   // words.
-  expect_same_matches(transcript, rules, any_excerpt(transcript.folded_text(), edit rng))
-  pasted = any_excerpt(transcript.original, edit rng)
+  expect both.find(any_excerpt(both.transcript.folded_text(), edit rng)) succeeds
+  pasted = any_excerpt(both.transcript.original, edit rng)
   for quotation in [pasted, pasted.replace("-\n", "-"), pasted.replace("-", "-\n")] {
-    expect_same_matches(transcript, rules, quotation)
+    expect both.find(quotation) succeeds
   }
 }
 
@@ -124,10 +112,10 @@ test "hyphens and broken words match as in the plain version, however they're mi
   var rng = random.new(seed)
   parts: List<Text> = ["a", "a", "b", "-", "-\n", "\u{ad}", "\u{ad}\n", "\u{2212}", " "]
   text = any_mix(parts, 60, edit rng)
-  transcript = Transcript.new(text)
+  both = Comparison.new(text)
   for size in 1..10 {
     quotation = any_mix(parts, size, edit rng)
-    expect_same_matches(transcript, Rules {}, quotation)
+    expect both.find(quotation) succeeds
   }
 }
 
@@ -162,10 +150,8 @@ test "figures fold as in the plain version, however their digits and marks are m
 
 test "a match is found once, wherever a segment of the index cuts it" {
   text = "x".repeat((64 << 10) - each(2, 3, 4)) + "a-\naaa-aab-\nbbbbbbbbbbbbb"
-  transcript = Transcript.new(text)
-  for quotation in ["a-aa", "aab-bbbbbbbbbbbb"] {
-    expect_same_matches(transcript, Rules {}, quotation)
-  }
+  both = Comparison.new(text)
+  for quotation in ["a-aa", "aab-bbbbbbbbbbbb"] { expect both.find(quotation) succeeds }
 }
 
 // The search is divided at every 4 MiB of the folded text. Here anchors on both sides lead back to
@@ -195,24 +181,11 @@ test "debates that are long enough to be indexed are searched as in the plain ve
     Language.english
   })
 
-  transcript = Transcript.new(text, paged_and_columned)
-  expect_same_matches(transcript, paged_and_columned, debates.stock_phrases[1])
+  both = Comparison.new(text, paged_and_columned)
+  expect both.find(debates.stock_phrases[1]) succeeds
   for size in [16, 30, 200] {
     pasted = text.last_bytes(size + rng.below(text.size - size)).first_bytes(size)
-    expect_same_matches(transcript, paged_and_columned, pasted)
-  }
-}
-
-fn expect_same_verdict(transcript: Transcript, expected: plain.Record, quotation: Str) {
-  verdict = transcript.check(quotation) catch _ {
-    expect expected.check(quotation) is none
-    return
-  }
-
-  expect expected.check(quotation) == plain.Checked.of(verdict)
-  sentences = expected.sentences()
-  for passage in passages_of(verdict) {
-    expect plain.Found.of(transcript.widen(passage)) == expected.widen(sentences, passage.span)
+    expect both.find(pasted) succeeds
   }
 }
 
@@ -221,12 +194,12 @@ test "quotations are checked as in the plain version, under any rules" (seed: u3
   rules = if rng.below(2) == 0 { any_rules(edit rng) } else { any_of(sample_rules, edit rng) }
 
   text = any_text(edit rng)
-  (transcript, expected) = (Transcript.new(text, rules), plain.Record.new(text, rules))
+  both = Comparison.new(text, rules)
   for _ in 0..3 {
-    expect_same_verdict(transcript, expected, any_excerpt(text, edit rng))
+    expect both.check(any_excerpt(text, edit rng)) succeeds
     pasted = any_shortened(text, edit rng)
     for quotation in [pasted, pasted.replace("-\n", "-"), pasted.replace("-", "-\n")] {
-      expect_same_verdict(transcript, expected, quotation)
+      expect both.check(quotation) succeeds
     }
   }
 }
@@ -243,10 +216,9 @@ test "passages are the plain version's, however the words, hyphens and turns are
   }
 
   text = any_mix(words + words + words + ["\nAnn: ", "\n7\n", "[Oh] "], 80, edit rng)
-  (transcript, expected) =
-    (Transcript.new(text, paged_and_columned), plain.Record.new(text, paged_and_columned))
+  both = Comparison.new(text, paged_and_columned)
   for size in 1..12 {
-    expect_same_verdict(transcript, expected, any_mix(words + ["…", "…", "[a]"], size, edit rng))
+    expect both.check(any_mix(words + ["…", "…", "[a]"], size, edit rng)) succeeds
   }
 }
 
@@ -259,10 +231,8 @@ test "sentences are the plain version's, however the marks, titles and turns are
   marks: List<Text> = [".", ".", ".", ". ", "..", "?", "!", " ", "’", "-\n", "\n", "[", "]"]
   rarer: List<Text> = ["\nMr. Bo: ", "\n1. Column 2\n", "\u{200e}", "\u{1e9e}", "–\n"]
   text = any_mix(words + words + marks + marks + rarer, 200, edit rng)
-  (transcript, expected) = (Transcript.new(text, rules), plain.Record.new(text, rules))
-  for quotation in ["we", "mr", "we … we", "r … we", "5"] {
-    expect_same_verdict(transcript, expected, quotation)
-  }
+  both = Comparison.new(text, rules)
+  for quotation in ["we", "mr", "we … we", "r … we", "5"] { expect both.check(quotation) succeeds }
 }
 
 test "debates that are long enough to be indexed are checked as in the plain version" {
@@ -270,10 +240,7 @@ test "debates that are long enough to be indexed are checked as in the plain ver
 
   var rng = random.new(3)
   text = debates.generate(100_000, 100, _ => Language.english)
-  (transcript, expected) =
-    (Transcript.new(text, paged_and_columned), plain.Record.new(text, paged_and_columned))
-  expect_same_verdict(transcript, expected, "I thank my hon. Friend … the … never")
-  for _ in 0..4 {
-    expect_same_verdict(transcript, expected, any_shortened(text, edit rng))
-  }
+  both = Comparison.new(text, paged_and_columned)
+  expect both.check("I thank my hon. Friend … the … never") succeeds
+  for _ in 0..4 { expect both.check(any_shortened(text, edit rng)) succeeds }
 }

@@ -4,17 +4,10 @@
 import quotefold { Rules, Transcript }
 import random
 import ./awkward { any_excerpt, any_shortened, any_text, sample_rules }
-import ./helpers { passages_of }
-import ./plain
+import ./comparison { Comparison }
 
 // The search is divided here, in the folded text. The other steps are divided sooner.
 const search_share = 4 << 20
-
-data Difference { what: Text }
-
-Difference is Shown {
-  fn text(self) -> Text { "the plain version disagrees about {@what}" }
-}
 
 // Looks up the `quotations`, checks the `printed` ones and widens their passages. Returns how many
 // matches and passages were compared.
@@ -24,50 +17,13 @@ fn compare(
   printed: [Text],
   quotations: fn(Transcript) -> List<Text>,
 ) -> Size {
-  transcript = Transcript.new(text, rules)
-  expected = plain.Record.new(text, rules)
-  if transcript.folded_text().bytes != expected.retained.map(each => each.byte) {
-    fail Difference { what: "the folded text" }
-  }
-
-  for at, retained in expected.retained {
-    if transcript.original_offset(at) != retained.offset { fail Difference { what: "byte {at}" } }
-  }
+  both = Comparison.new(text, rules)
+  both.fold()
 
   var count: Size = 0
-  for quotation in quotations(transcript) {
-    found = described(transcript, quotation)
-    if found != expected.find(quotation) { fail Difference { what: "“{quotation}”" } }
-    count += found?.size else 0
-  }
-
-  for quotation in printed {
-    verdict = checked(transcript, quotation)
-    if verdict != expected.check(quotation) { fail Difference { what: "checking “{quotation}”" } }
-    count += verdict?.passages.size else 0
-    if verdict is not none { compare_sentences(transcript, expected, quotation) }
-  }
-
+  for quotation in quotations(both.transcript) { count += both.find(quotation) }
+  for quotation in printed { count += both.check(quotation) }
   count
-}
-
-fn compare_sentences(transcript: Transcript, expected: plain.Record, quotation: Str) {
-  sentences = expected.sentences()
-  for passage in passages_of(transcript.check(quotation)) {
-    if plain.Found.of(transcript.widen(passage)) != expected.widen(sentences, passage.span) {
-      fail Difference { what: "widening “{quotation}” at {passage.span.start}" }
-    }
-  }
-}
-
-fn described(transcript: Transcript, quotation: Str) -> List<plain.Found>? {
-  matches = transcript.find(quotation) catch _ { return none }
-  matches.map(found => plain.Found.of(found))
-}
-
-fn checked(transcript: Transcript, quotation: Str) -> plain.Checked? {
-  verdict = transcript.check(quotation) catch _ { return none }
-  plain.Checked.of(verdict)
 }
 
 fn excerpts(transcript: Transcript, edit rng: random.Rng) -> List<Text> {
