@@ -113,7 +113,7 @@ pub fn after(text: Str, start: Size) -> Char {
 }
 
 // Returns the offset of that character, or of the text's end.
-pub inline fn skip_formats(text: Str, start: Size) -> Size {
+pub fn skip_formats(text: Str, start: Size) -> Size {
   claim result >= start
   claim if text.get(start) is some(0..=0x7f) { result == start }
   claim never panics

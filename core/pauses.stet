@@ -13,7 +13,7 @@ pub const min_stops = 3
 
 // Returns the next full stop after the one at this offset, if there's only spacing between them.
 // Spacing is whatever can't be seen, so a pause may run over lines.
-pub inline fn stop_after(text: Str, stop: Size) -> Size? {
+pub fn stop_after(text: Str, stop: Size) -> Size? {
   require text.get(stop) == '.'
   claim if result is some(later) { stop < later < text.size and text[later] == '.' }
 
@@ -23,7 +23,7 @@ pub inline fn stop_after(text: Str, stop: Size) -> Size? {
 }
 
 // Likewise returns the one that comes before it.
-pub inline fn stop_before(text: Str, stop: Size) -> Size? {
+pub fn stop_before(text: Str, stop: Size) -> Size? {
   require text.get(stop) == '.'
   claim if result is some(earlier) { earlier < stop and text.get(earlier) == '.' }
 
