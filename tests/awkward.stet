@@ -123,6 +123,20 @@ pub fn any_rules(edit rng: random.Rng) -> Rules {
   }
 }
 
+// Each character may stand for the first of its group.
+const look_alikes: List<Text> = [
+  "-\u{2010}\u{2011}",
+  "–\u{2012}\u{ff0d}",
+  "'‘’",
+  " \t\u{a0}\u{202f}",
+  line_ends,
+]
+
+pub fn any_look_alike(c: Char, edit rng: random.Rng) -> Char {
+  group = look_alikes.first_where(each => each.chars.first() == c) else return c
+  any_of(group.char_list(), edit rng)
+}
+
 // Returns a few characters from anywhere in the text.
 pub fn any_excerpt(text: Str, edit rng: random.Rng) -> Str {
   from text

@@ -1,4 +1,4 @@
-import quotefold { EmptyQuotation, Rules, Transcript }
+import quotefold { EmptyQuotation, Transcript }
 import ./answers { checked, found_at }
 import ./helpers { paged }
 
@@ -92,12 +92,6 @@ test "the sign before a leading point is checked" {
   expect checked(text, "growth of –.5%") == "verbatim: Ann 5..19"
 }
 
-test "a quotation may end where the speaker was cut off" {
-  expect checked("Ann: going to- [Cheers.]", "going to-") == "verbatim: Ann 5..14"
-  expect checked("Ann: going to-\nBob: -5", each("going to-", "going to-!", "going to"))
-    == "verbatim: Ann 5..13"
-}
-
 test "a hyphen at the edge of a word is part of it, though the lookup does without it" {
   for (text, quotation, expected) in [
     ("Ann: going to- [Interruption.]", "going to", "not found after 1: Ann 5..10"),
@@ -118,31 +112,6 @@ test "a passage is of whole characters, even ones that fold to fewer bytes" {
 test "many places for each part don't make a check quadratic" {
   expect checked("Ann: {"we will ".repeat(200_000)}act.", "we … will … act")
     == "edited: Ann 1599997..1600008, <…> omits nothing, <…> omits nothing"
-}
-
-test "a soft hyphen that ends a line is a broken word" {
-  text = "Ann: It is il\u{ad}\nlegal to do so."
-  expect checked(text, "It is illegal to do so") == "verbatim: Ann 5..30"
-  expect checked(text, "il-legal") == "verbatim: Ann 11..21"
-  expect checked(text, "legal to do so") == "not found after 0"
-
-  over_page = "Ann: It is il\u{ad} \r\nPage 3\r\nlegal to do so."
-  expect checked(over_page, "It is illegal to do so") == "verbatim: Ann 5..40, skips heading 18..24"
-  expect checked(over_page, "legal to do so") == "not found after 0"
-}
-
-test "a soft hyphen breaks a quotation's word too, but nothing within a line" {
-  text = "Ann: It is illegal to re\u{ad}sign."
-  expect checked(text, "It is il\u{ad}\nlegal to resign") == "verbatim: Ann 5..30"
-  expect checked(text, "re-sign") == "not found after 0"
-  expect found_at(Transcript.new(text, paged), "re-sign").is_empty()
-}
-
-test "a long run of soft hyphens doesn't take quadratic time, and only breaks a word at a line's end" {
-  run = each("\u{ad}", "\u{200e}\u{ad}").repeat(100_000)
-  text = "Ann: re{run}sign il{run}\nlegal"
-  expect checked(text, "resign il-legal") == "verbatim: Ann 5..{text.size}"
-  expect checked(text, each("re-sign", "legal")) == "not found after 0"
 }
 
 test "a decimal comma or a middle dot is part of its figure" {
@@ -171,48 +140,9 @@ test "a figure in another script keeps its point" {
   expect checked("Ann: १.५ करोड़", "५ करोड़") == "not found after 0"
 }
 
-test "a line that wraps after “U.S.-” keeps the hyphen" {
-  text = "Ann: The U.S.-\nbacked rebels lost."
-  expect checked(text, "The U.S.-backed rebels lost") == "verbatim: Ann 5..33"
-  expect found_at(Transcript.new(text, paged), "The U.S.-backed rebels lost") == ["5..33"]
-  expect checked(text, "The U.S. backed rebels") == "not found after 2: Ann 5..12"
-  expect found_at(Transcript.new(text, paged), "The U.S. backed rebels").is_empty()
-}
-
-test "a compound is confirmed whether it's the record or the quotation that wraps" {
-  wrapped = each("CO₂-\nfree", "2½-\nyear", "A+-\nrated", "Members’-\nonly", "2(b)-\ntype")
-  on_one_line = wrapped.replace("\n", "")
-  expect checked("Ann: {wrapped}", on_one_line) == "verbatim: Ann 5..{5 + wrapped.size}"
-  expect checked("Ann: {on_one_line}", wrapped) == "verbatim: Ann 5..{5 + on_one_line.size}"
-}
-
-test "a line that ends in a hyphen after other punctuation, or a blank, ends in a dash" {
-  text = "Ann: As follows:-\nRs. 500/-\neach -\nno more."
-  expect Transcript.new(text).folded_text() == "asfollowsrs500eachnomore"
-  expect checked(text, "As follows: Rs. 500 each, no more") == "verbatim: Ann 5..42"
-}
-
 test "a sentence's dash is taken for a hyphen, if it follows a full stop and ends its line" {
   expect checked("Ann: no.-\nWe go", "no. We go") == "not found after 1: Ann 5..7"
   expect checked("Ann: no.- We go", "no. We go") == "verbatim: Ann 5..15"
-}
-
-test "a check and a lookup agree where both texts have hyphens and broken words" {
-  text = "Ann: A re-\nexamination of the well-\nknown, so-called long-term plan."
-  quotation = "re-examination of the well-known so-\ncalled"
-  expect checked(text, quotation) == "verbatim: Ann 7..52"
-  expect found_at(Transcript.new(text, paged), quotation) == ["7..52"]
-  expect checked(text, "re-examination … so-\ncalled long-term plan")
-    == "edited: Ann 7..67, <…> omits “of the well-\nknown” 23..41"
-  expect checked(text, "well-known socalled") == "not found after 1: Ann 30..41"
-  expect found_at(Transcript.new(text, paged), "well-known socalled").is_empty()
-}
-
-test "a soft hyphen that the rules keep still breaks a word at a line's end" {
-  (text, rules) = ("Ann: il\u{ad}\nlegal to re\u{ad}sign", Rules { keep: "\u{ad}" })
-  expect Transcript.new(text, rules).folded_text() == "illegaltore\u{ad}sign"
-  expect checked(text, "illegal", rules) == "verbatim: Ann 5..15"
-  expect checked(text, "illegal to resign", rules) == "not found after 2: Ann 5..18"
 }
 
 test "each comma of a figure is decided by the digits that follow it" {

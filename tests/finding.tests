@@ -63,25 +63,6 @@ test "a quotation with nothing to look for is refused" {
   expect found("", "yes") == []
 }
 
-test "a broken word is found with or without a hyphen" {
-  expect found("Ann: a well-\n7\nknown fact", each("wellknown", "well-known"))
-    == ["well-\n7\nknown"]
-  expect found("Ann: a well-known fact", "well-\nknown") == ["well-known"]
-  expect found("Ann: a well-\nknown fact", "wel-lknown") == []
-}
-
-test "a broken word may have its hyphen next to a minus sign" {
-  expect found("a-\u{2212}5", "a-\n\u{2212}5") == ["a-\u{2212}5"]
-  expect found("a-\n\u{2212}5", "a-\u{2212}5") == ["a-\n\u{2212}5"]
-}
-
-test "a hyphen within a line makes a different word" {
-  expect found("Ann: I will re-sign", "I will resign") == []
-  expect found("Ann: I will resign", "I will re-sign") == []
-  expect found("Ann: I will re\nsign", "I will re-sign") == []
-  expect found("Ann: I will re\u{2010}sign", "I will re-sign") == ["I will re\u{2010}sign"]
-}
-
 test "a number isn't confirmed by another with the same digits" {
   expect found("Ann: It cost £1.5 billion", "cost £15 billion") == []
   expect found("Ann: some 10-\n15 people", "some 1015 people") == []

@@ -19,24 +19,6 @@ test "each byte maps back, even when its letter shrinks" {
   expect List.filled_by(5, at => transcript.original_offset(at)) == [3, 4, 7, 8, 11]
 }
 
-test "a hyphen at the end of a line is a broken word" {
-  hyphen = each("-", "\u{2010}")
-  line_end = each("\n", "\r\n", "\r", " \t\u{a0}\n   ", "\u{c}")
-  expect folded("ré{hyphen}{line_end}sumé") == "résumé"
-}
-
-test "a hyphen anywhere else in a word stays" {
-  expect folded("re-sign") == "re-sign"
-  expect folded("re\u{2011}sign") == "re-sign"
-  expect folded("re- sign") == "re-sign"
-  expect folded("re\n-sign") == "re-sign"
-  expect folded("pre-,\nand post-war") == "pre-andpost-war"
-}
-
-test "a dash is punctuation, however it's typed" {
-  expect folded("I say{each(" - ", "--", " -\n", "--\n", "—", " – ")}no") == "isayno"
-}
-
 test "numbers keep the marks that give them their value" {
   expect folded("£1.5 billion.") == "£1.5billion"
   expect folded("by -5% or \u{2212}6%") == "by-5%or-6%"

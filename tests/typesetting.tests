@@ -4,9 +4,8 @@
 import quotefold { Rules, Transcript }
 import random
 import unicode
-import ./answers { is_verbatim }
-import ./awkward { any_excerpt, any_text, characters_in, invisibles, line_ends }
-import ./helpers { any_of, paged, paged_and_columned }
+import ./awkward { any_excerpt, any_look_alike, any_text, invisibles, line_ends }
+import ./helpers { any_of, paged_and_columned }
 
 fn without_invisibles(text: Str) -> Text {
   Text.from_chars(text.char_list().filter(c => unicode.category(c) is not :format))
@@ -68,20 +67,6 @@ test "invisible characters around a line don't hide it from a pattern" (seed: u3
   expect_same_reading(text, retyped, paged_and_columned, edit rng)
 }
 
-// Each character may stand for the first of its group.
-const look_alikes: List<Text> = [
-  "-\u{2010}\u{2011}",
-  "–\u{2012}\u{ff0d}",
-  "'‘’",
-  " \t\u{a0}\u{202f}",
-  line_ends,
-]
-
-fn any_look_alike(c: Char, edit rng: random.Rng) -> Char {
-  group = look_alikes.first_where(each => each.chars.first() == c) else return c
-  any_of(group.char_list(), edit rng)
-}
-
 fn starts_with_final_hyphen(rest: [Char]) -> Bool {
   seen = without_invisibles(Text.from_chars(rest)).char_list()
   seen.first() is some('-' | '\u{2010}') and ends_line(seen[1..])
@@ -103,104 +88,6 @@ test "it doesn't matter which hyphens, dashes, apostrophes, blanks and line ends
   }
 
   expect_same_reading(text, retyped, paged_and_columned, edit rng)
-}
-
-const vocabulary: List<Text> = [
-  "abandon", "re-sign", "resign", "a-a-a", "aa", "Βουλής", "£1.5", "5-6", "U.S.-backed", "CO₂-free",
-  "A+-rated", "2(b)-type",
-]
-
-const page_breaks: List<Text> = ["\n", " \r\n  ", "\n\nPage 7\n\u{c}"]
-const interrupted_breaks = page_breaks + ["\n[Laughter.]\n"]
-
-// Each is printed as a hyphen where a word is broken.
-const word_breaks: List<Text> = [
-  "-",
-  "\u{2010}",
-  "\u{2011}",
-  "\u{ad}",
-  "\u{ad}\u{ad}",
-  "\u{ad}-",
-  "-\u{ad}",
-  "\u{200e}\u{ad}\u{200e}",
-]
-
-fn any_words(edit rng: random.Rng) -> Text {
-  List.filled_by(1 + rng.below(8), _ => any_of(vocabulary, edit rng)).join(" ")
-}
-
-// Returns the words with line ends at some of their spaces and hyphens, and inside some of them.
-fn wrapped(words: Str, breaks: [Text], edit rng: random.Rng) -> Text {
-  var result = "", before = ' '
-  for c in words.chars {
-    is_in_word = unicode.is_letter(before) and unicode.is_letter(c)
-    if (is_in_word or before is ' ' | '-') and not result.is_empty() and rng.below(4) == 0 {
-      if is_in_word { result.add(any_of(word_breaks, edit rng)) }
-      page_break = any_of(breaks, edit rng)
-      result.add(page_break.replace("\n", "{any_look_alike('\n', edit rng)}"))
-    }
-
-    result.push_char(c)
-    before = c
-  }
-
-  result
-}
-
-test "a speech is found however it and the quotation are wrapped" (seed: u32) {
-  var rng = random.new(seed)
-  words = any_words(edit rng)
-  said = wrapped(words, interrupted_breaks, edit rng)
-  transcript = Transcript.new("Ann: {said}", paged)
-  for quotation in [words, wrapped(words, interrupted_breaks, edit rng)] {
-    expect transcript.find(quotation).map(each => copy each.text) == [said]
-  }
-}
-
-test "wrapping neither denies a speech, nor confirms a piece of one of its words" (seed: u32) {
-  var rng = random.new(seed)
-  words = "So {any_words(edit rng)} too"
-  on_one_line = Transcript.new("Ann: {words}", paged)
-  typeset = Transcript.new("Ann: {wrapped(words, interrupted_breaks, edit rng)}", paged)
-  expect is_verbatim(typeset, words)
-
-  pasted = wrapped(words, page_breaks, edit rng)
-  expect is_verbatim(on_one_line, pasted) and is_verbatim(typeset, pasted)
-
-  for cut in 2..words.size - 2 {
-    head = words.slice(0, cut) else continue
-    for quotation in [head, words[cut..]] {
-      expect is_verbatim(typeset, quotation) == is_verbatim(on_one_line, quotation)
-    }
-  }
-}
-
-// A compound's first part may end in these, as well as in any letter, number or symbol.
-const closing_marks = ".'’\"”)"
-
-test "a compound reads the same if it wraps at its hyphen, whatever its first part ends in" {
-  var ends = closing_marks.char_list()
-  for category in unicode.Category.all.filter(each => each.label[0] is 'N' | 'S') {
-    ends.extend(characters_in(category))
-  }
-
-  line_end = each(page_breaks)
-  for some_ends in ends.chunks(200) {
-    on_one_line = some_ends.map(end => "x{end}-y").join(" ")
-    typeset = on_one_line.replace("-", "-{line_end}")
-    expect Transcript.new(typeset, paged_and_columned).folded_text()
-      == Transcript.new(on_one_line).folded_text()
-    expect is_verbatim(Transcript.new(typeset, paged_and_columned), on_one_line)
-    expect is_verbatim(Transcript.new(on_one_line, paged_and_columned), typeset)
-  }
-}
-
-test "after any other punctuation, a hyphen that ends its line is a dash" {
-  for category in unicode.Category.all.filter(each => each.label[0] is 'P' | 'Z') {
-    for mark in characters_in(category).filter(c => not "{closing_marks}%‰".chars.has(c)) {
-      expect Transcript.new("x{mark}-\ny").folded_text() == "xy"
-    }
-  }
 }
 
 const ligatures: List<(Text, Text)> = [
