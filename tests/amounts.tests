@@ -1,9 +1,99 @@
 // Checks that an amount is only confirmed by the same amount.
 
 import quotefold { Rules, Transcript }
-import ./answers { is_verbatim }
+import ./answers { checked, folded, found, found_at, is_verbatim }
 import ./awkward { characters_in, invisibles }
 import ./helpers { paged }
+
+test "numbers keep the marks that give them their value" {
+  expect folded("£1.5 billion.") == "£1.5billion"
+  expect folded("by -5% or \u{2212}6%") == "by-5%or-6%"
+  expect folded("10-\n15, 10–15") == "10-1510-15"
+  expect folded("1,000 in 1990. 2 more") == "1000in19902more"
+  expect folded("1,5 und 1.000", Rules { keep_between_digits: "," }) == "1,5und1000"
+}
+
+test "an abbreviation's point, an ellipsis and a spaced dash aren't part of a number" {
+  expect folded("Ann: at No.10 – 5 days...6 days") == "atno105days6days"
+}
+
+test "a number isn't confirmed by another with the same digits" {
+  expect found("Ann: It cost £1.5 billion", "cost £15 billion") == []
+  expect found("Ann: some 10-\n15 people", "some 1015 people") == []
+}
+
+test "a hyphen beside a currency or percent sign is part of the number" {
+  expect found("Ann: It stands at -£5 billion", "stands at £5 billion") == []
+  expect found("Ann: It stands at £5 billion", "stands at -£5 billion") == []
+  expect found("Ann: by 5%-\n10% a year", "5%-10%") == ["5%-\n10%"]
+}
+
+test "an en dash or a point before a figure is part of it" {
+  transcript = Transcript.new("Ann: growth of –5%, then a rise of .5%")
+  expect transcript.folded_text() == "growthof-5%thenariseof.5%"
+  expect found_at(transcript, each("growth of 5%", "a rise of 5%")) == []
+  expect found_at(transcript, "growth of -5%") == ["5..20"]
+  expect found_at(transcript, "a rise of .5%") == ["27..40"]
+}
+
+test "a dash before a leading point is a minus sign" {
+  transcript = Transcript.new("Ann: growth of -.5%, then –.5%")
+  expect transcript.folded_text() == "growthof-.5%then-.5%"
+  expect found_at(transcript, each("growth of .5%", "then .5%")) == []
+  expect found_at(transcript, "growth of –.5%") == ["5..19"]
+}
+
+test "the sign before a leading point is checked" {
+  text = "Ann: growth of -.5%, then –.5%"
+  expect checked(text, "growth of .5%") == "not found after 2: Ann 5..14"
+  expect checked(text, "growth of –.5%") == "verbatim: Ann 5..19"
+}
+
+test "an en dash after a figure is kept, even at the end of a line" {
+  transcript = Transcript.new("Ann: 10–\n15 days, 5%–10%")
+  expect found_at(transcript, "1015 days") == []
+  expect found_at(transcript, "10-15 days") == ["5..18"]
+  expect found_at(transcript, "5%-10%") == ["20..28"]
+}
+
+test "a decimal comma or a middle dot is part of its figure" {
+  text = "Ann: Up 2,5% to £1·5 million, or 1,500 each."
+  expect Transcript.new(text).folded_text() == "up2,5%to£1.5millionor1500each"
+  expect checked(text, "Up 2,5%") == "verbatim: Ann 5..12"
+  expect checked(text, "£1.5 million") == "verbatim: Ann 16..30"
+  expect checked(text, "1500 each") == "verbatim: Ann 35..45"
+  expect checked(text, "Up 25%") == "not found after 1: Ann 5..7"
+  expect checked(text, "to £1") == "not found after 1: Ann 13..15"
+  expect checked(text, "5 million") == "not found after 0"
+  expect found_at(Transcript.new(text, paged), each("Up 25%", "£15 million")).is_empty()
+}
+
+test "each comma of a figure is decided by the digits that follow it" {
+  text = "Ann: It cost 1,50,000 rupees."
+  expect Transcript.new(text).folded_text() == "itcost1,50000rupees"
+  expect checked(text, "cost 1,50,000 rupees") == "verbatim: Ann 8..28"
+  expect checked(text, "cost 150,000 rupees") == "not found after 1: Ann 8..12"
+}
+
+test "a middle dot's full stop maps back to its first byte" {
+  transcript = Transcript.new("Ann: £1·5")
+  expect transcript.folded_text() == "£1.5"
+  expect List.filled_by(5, k => transcript.original_offset(k)) == [5, 6, 7, 8, 10]
+}
+
+test "a figure keeps its sign and its unit, even if it's a fraction" {
+  text = "Ann: It was -½%, then \u{2012}5%, then \u{ff0d}6%, then 7‰."
+  expect Transcript.new(text).folded_text() == "itwas-½%then-5%then-6%then7‰"
+  expect checked(text, "was –½% then -5% then -6% then 7‰") == "verbatim: Ann 8..51"
+  expect checked(text, "was ½%") == "not found after 1: Ann 8..11"
+  expect checked(text, each("then 5%", "then 6%", "then 7"))
+    == "not found after 1: Ann 18..22; Ann 30..34; Ann 42..46"
+}
+
+test "a figure in another script keeps its point" {
+  expect checked("Ann: १.५ करोड़", "१.५ करोड़") == "verbatim: Ann 5..28"
+  expect checked("Ann: १.५ करोड़", "५ करोड़") == "not found after 0"
+}
 
 const minus_signs = "-\u{2010}\u{2011}\u{2012}–\u{2212}\u{ff0d}"
 const fractions = "¼½¾⅐⅑⅒⅓⅔⅕⅖⅗⅘⅙⅚⅛⅜⅝⅞"

@@ -1,6 +1,5 @@
 import quotefold { EmptyQuotation, Transcript }
-import ./answers { checked, found_at }
-import ./helpers { paged }
+import ./answers { checked }
 
 test "only whole words confirm a quotation, though the lookup finds parts of them" {
   text = "Ann: It is illegal. We can’t re-sign, or spend £1,500 now here."
@@ -86,12 +85,6 @@ test "a heading inside an interruption is cited" {
     == "edited: Ann 5..38, <…> omits nothing, skips bracketed 9..30"
 }
 
-test "the sign before a leading point is checked" {
-  text = "Ann: growth of -.5%, then –.5%"
-  expect checked(text, "growth of .5%") == "not found after 2: Ann 5..14"
-  expect checked(text, "growth of –.5%") == "verbatim: Ann 5..19"
-}
-
 test "a hyphen at the edge of a word is part of it, though the lookup does without it" {
   for (text, quotation, expected) in [
     ("Ann: going to- [Interruption.]", "going to", "not found after 1: Ann 5..10"),
@@ -114,48 +107,9 @@ test "many places for each part don't make a check quadratic" {
     == "edited: Ann 1599997..1600008, <…> omits nothing, <…> omits nothing"
 }
 
-test "a decimal comma or a middle dot is part of its figure" {
-  text = "Ann: Up 2,5% to £1·5 million, or 1,500 each."
-  expect Transcript.new(text).folded_text() == "up2,5%to£1.5millionor1500each"
-  expect checked(text, "Up 2,5%") == "verbatim: Ann 5..12"
-  expect checked(text, "£1.5 million") == "verbatim: Ann 16..30"
-  expect checked(text, "1500 each") == "verbatim: Ann 35..45"
-  expect checked(text, "Up 25%") == "not found after 1: Ann 5..7"
-  expect checked(text, "to £1") == "not found after 1: Ann 13..15"
-  expect checked(text, "5 million") == "not found after 0"
-  expect found_at(Transcript.new(text, paged), each("Up 25%", "£15 million")).is_empty()
-}
-
-test "a figure keeps its sign and its unit, even if it's a fraction" {
-  text = "Ann: It was -½%, then \u{2012}5%, then \u{ff0d}6%, then 7‰."
-  expect Transcript.new(text).folded_text() == "itwas-½%then-5%then-6%then7‰"
-  expect checked(text, "was –½% then -5% then -6% then 7‰") == "verbatim: Ann 8..51"
-  expect checked(text, "was ½%") == "not found after 1: Ann 8..11"
-  expect checked(text, each("then 5%", "then 6%", "then 7"))
-    == "not found after 1: Ann 18..22; Ann 30..34; Ann 42..46"
-}
-
-test "a figure in another script keeps its point" {
-  expect checked("Ann: १.५ करोड़", "१.५ करोड़") == "verbatim: Ann 5..28"
-  expect checked("Ann: १.५ करोड़", "५ करोड़") == "not found after 0"
-}
-
 test "a sentence's dash is taken for a hyphen, if it follows a full stop and ends its line" {
   expect checked("Ann: no.-\nWe go", "no. We go") == "not found after 1: Ann 5..7"
   expect checked("Ann: no.- We go", "no. We go") == "verbatim: Ann 5..15"
-}
-
-test "each comma of a figure is decided by the digits that follow it" {
-  text = "Ann: It cost 1,50,000 rupees."
-  expect Transcript.new(text).folded_text() == "itcost1,50000rupees"
-  expect checked(text, "cost 1,50,000 rupees") == "verbatim: Ann 8..28"
-  expect checked(text, "cost 150,000 rupees") == "not found after 1: Ann 8..12"
-}
-
-test "a middle dot's full stop maps back to its first byte" {
-  transcript = Transcript.new("Ann: £1·5")
-  expect transcript.folded_text() == "£1.5"
-  expect List.filled_by(5, k => transcript.original_offset(k)) == [5, 6, 7, 8, 10]
 }
 
 test "an edit has a sentence's own full stop, if that runs into its ellipsis" {

@@ -63,11 +63,6 @@ test "a quotation with nothing to look for is refused" {
   expect found("", "yes") == []
 }
 
-test "a number isn't confirmed by another with the same digits" {
-  expect found("Ann: It cost £1.5 billion", "cost £15 billion") == []
-  expect found("Ann: some 10-\n15 people", "some 1015 people") == []
-}
-
 // This doesn't rely on the plain version, which could share a mistaken rule.
 test "nothing around a label lets a match cross it" {
   fillers: List<Text> = ["", "-", "[", "]", "(", ":", "\n", "\n7\n", " Column 1\n"]
@@ -109,12 +104,6 @@ test "a colon in a label's brackets doesn't hide the label" {
   expect transcript.find("resign").map(each => "{each.speaker else "nobody"}:") == [label]
 }
 
-test "a hyphen beside a currency or percent sign is part of the number" {
-  expect found("Ann: It stands at -£5 billion", "stands at £5 billion") == []
-  expect found("Ann: It stands at £5 billion", "stands at -£5 billion") == []
-  expect found("Ann: by 5%-\n10% a year", "5%-10%") == ["5%-\n10%"]
-}
-
 test "a word processor's line end doesn't hide a label" {
   (line_end, start) = each(("\u{2028}", 20), ("\u{2029}", 20), ("\u{85}", 19), ("\u{b}", 18))
   transcript = Transcript.new("Ann: We will{line_end}Bob: Resign!")
@@ -130,28 +119,6 @@ test "a word processor's line end doesn't hide a broken word or a heading" {
   expect only.span == Span { start: 5, end: 26 }
   expect only.interruptions.map(each => (each.kind, each.span))
     == [(:heading, Span { start: 13, end: 20 })]
-}
-
-test "an en dash or a point before a figure is part of it" {
-  transcript = Transcript.new("Ann: growth of –5%, then a rise of .5%")
-  expect transcript.folded_text() == "growthof-5%thenariseof.5%"
-  expect found_at(transcript, each("growth of 5%", "a rise of 5%")) == []
-  expect found_at(transcript, "growth of -5%") == ["5..20"]
-  expect found_at(transcript, "a rise of .5%") == ["27..40"]
-}
-
-test "a dash before a leading point is a minus sign" {
-  transcript = Transcript.new("Ann: growth of -.5%, then –.5%")
-  expect transcript.folded_text() == "growthof-.5%then-.5%"
-  expect found_at(transcript, each("growth of .5%", "then .5%")) == []
-  expect found_at(transcript, "growth of –.5%") == ["5..19"]
-}
-
-test "an en dash after a figure is kept, even at the end of a line" {
-  transcript = Transcript.new("Ann: 10–\n15 days, 5%–10%")
-  expect found_at(transcript, "1015 days") == []
-  expect found_at(transcript, "10-15 days") == ["5..18"]
-  expect found_at(transcript, "5%-10%") == ["20..28"]
 }
 
 test "a ligature is its letters, and a match has all of them or none" {

@@ -19,18 +19,6 @@ test "each byte maps back, even when its letter shrinks" {
   expect List.filled_by(5, at => transcript.original_offset(at)) == [3, 4, 7, 8, 11]
 }
 
-test "numbers keep the marks that give them their value" {
-  expect folded("£1.5 billion.") == "£1.5billion"
-  expect folded("by -5% or \u{2212}6%") == "by-5%or-6%"
-  expect folded("10-\n15, 10–15") == "10-1510-15"
-  expect folded("1,000 in 1990. 2 more") == "1000in19902more"
-  expect folded("1,5 und 1.000", Rules { keep_between_digits: "," }) == "1,5und1000"
-}
-
-test "an abbreviation's point, an ellipsis and a spaced dash aren't part of a number" {
-  expect folded("Ann: at No.10 – 5 days...6 days") == "atno105days6days"
-}
-
 test "a heading goes, even from the middle of a broken word" {
   rules = Rules { headings: ["Page #", "#"] }
   expect folded("govern-\n\n  12 \n\u{c}Page 13\r\nment", rules) == "government"
