@@ -1,3 +1,5 @@
+// Checks the verdicts, passages and edits that `check` gives.
+
 import quotefold { EmptyQuotation, Transcript }
 import ./answers { checked }
 
@@ -36,6 +38,11 @@ test "an editor's brackets are edits, except around a word's changed letter" {
       + "<[sic]> omits nothing"
   expect checked(text, "[W]e will") == "verbatim: Ann 9..16"
   expect checked(text, "[H]e will") == "not found after 0"
+}
+
+test "an edit has a sentence's own full stop, if that runs into its ellipsis" {
+  expect checked("Ann: No. We will. . . . Next we act. Good.", "We will. . . . act")
+    == "edited: Ann 9..35, <. . . .> omits “Next we” 24..31"
 }
 
 test "an edit at either end omits nothing" {
@@ -110,13 +117,4 @@ test "many places for each part don't make a check quadratic" {
 test "a sentence's dash is taken for a hyphen, if it follows a full stop and ends its line" {
   expect checked("Ann: no.-\nWe go", "no. We go") == "not found after 1: Ann 5..7"
   expect checked("Ann: no.- We go", "no. We go") == "verbatim: Ann 5..15"
-}
-
-test "an edit has a sentence's own full stop, if that runs into its ellipsis" {
-  expect checked("Ann: No. We will. . . . Next we act. Good.", "We will. . . . act")
-    == "edited: Ann 9..35, <. . . .> omits “Next we” 24..31"
-}
-
-test "a label ends a turn, even if the same person speaks again" {
-  expect checked("Ann: We will\nAnn: resign.", "We will … resign") == "not found after 2: Ann 5..12"
 }

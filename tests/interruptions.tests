@@ -1,9 +1,41 @@
-// Builds speeches whose interruptions are known, so it doesn't rely on the plain version, which
-// could share a mistaken rule.
+// Checks that headings and bracketed passages are skipped.
 
 import quotefold { Brackets, Rules, Transcript }
 import random
+import ./answers { folded }
 import ./helpers { any_of }
+
+test "a heading goes, even from the middle of a broken word" {
+  rules = Rules { headings: ["Page #", "#"] }
+  expect folded("govern-\n\n  12 \n\u{c}Page 13\r\nment", rules) == "government"
+  expect folded("Page 13 says 12\nPage after page", rules) == "page13says12pageafterpage"
+}
+
+test "brackets go with all that's in them" {
+  expect folded("We [Hon. Members: “No!”] will [a [b]\nc] act (soon)") == "wewillactsoon"
+  round = Rules { brackets: [Brackets { open: '(', close: ')' }] }
+  expect folded("Wir\n(Zuruf von der SPD: Nein!)\nhandeln [so]", round) == "wirhandelnso"
+}
+
+test "a bracket with no partner in its turn hides nothing" {
+  expect folded("a] b [c [d] e") == "abce"
+  expect folded("Ann: yes [or\nBob: no] more") == "yesornomore"
+}
+
+test "an invisible bracket counts at the start of a line too" {
+  annotated = Rules { brackets: [Brackets { open: '\u{fff9}', close: '\u{fffb}' }] }
+  expect folded("We will\n\u{fff9}not\u{fffb} act", annotated) == "wewillact"
+  expect folded("We will \u{fff9}not\n\u{fffb}\nact", annotated) == "wewillact"
+  expect folded("We will \u{fff9}not\n\u{fffb}Bob: act", annotated) == "wewillact"
+}
+
+test "two pairs of brackets may share a character" {
+  square = Brackets { open: '[', close: ']' }
+  same_open = Rules { brackets: [square, Brackets { open: '[', close: ')' }] }
+  expect folded("We [Laughter.) will", same_open) == "wewill"
+  same_close = Rules { brackets: [square, Brackets { open: '(', close: ']' }] }
+  expect folded("We [Mr Li (Ayr] rose] will", same_close) == "wewill"
+}
 
 const openers = ['[', '(', '【', '\u{fff9}']
 const closers = [']', ')', '】', '\u{fffb}']
@@ -23,6 +55,7 @@ fn any_interruption(pairs: [Brackets], depth: Size, edit rng: random.Rng) -> Tex
   "{text}{pair.close}"
 }
 
+// This doesn't rely on the plain version, which could share a mistaken rule.
 test "nested brackets of any pairs are skipped whole, and listed" (seed: u32) {
   var rng = random.new(seed)
   pairs = List.filled_by(1 + rng.below(5), _ => Brackets {

@@ -1,10 +1,72 @@
-// Builds debates whose turns are known, so it doesn't rely on the plain version, which could share
-// a mistaken rule.
+// Checks which lines have labels, and whose words follow them.
 
-import quotefold { Label, Rules, Transcript }
+import quotefold { Label, Rules, Span, Transcript }
 import random
+import ./answers { checked, folded, found }
 import ./awkward { any_excerpt, any_text, invisibles, line_ends }
 import ./helpers { any_mix, any_of }
+
+test "speakers' labels go" {
+  expect folded("Mr Speaker: Order.\n  Ann Lee (Ayr) (Lab): I say: no") == "orderisayno"
+  expect folded("Mr Speaker: Order.", Rules { speakers: [] }) == "mrspeakerorder"
+  expect folded("Mr. LEE of Ohio. I rise.", Rules { speakers: [:pattern("Mr. *.")] }) == "irise"
+}
+
+test "a label that's only a star takes a whole character" {
+  expect folded("Éa\n議b\ncd", Rules { speakers: [:pattern("*")] }) == "abd"
+}
+
+test "a label's pattern may start or end with a blank" {
+  indented = Rules { speakers: [:pattern("  Mr. *.")] }
+  expect folded("  Mr. LEE. We will\n  Mr. LI. Resign", indented) == "wewillresign"
+  spaced = Rules { speakers: [:pattern("Mr. *. ")] }
+  expect folded("Mr. LEE. We will\nMr. LI. \nResign", spaced) == "wewillresign"
+}
+
+test "a label ends a turn, even if the same person speaks again" {
+  expect checked("Ann: We will\nAnn: resign.", "We will … resign") == "not found after 2: Ann 5..12"
+}
+
+// This doesn't rely on the plain version, which could share a mistaken rule.
+test "nothing around a label lets a match cross it" {
+  fillers: List<Text> = ["", "-", "[", "]", "(", ":", "\n", "\n7\n", " Column 1\n"]
+  for before in fillers {
+    for after in fillers {
+      for last in fillers {
+        text = "Ann: yes{before}\nBob:{after}{last}no"
+        for quotation in ["yes no", "yes-no", "yes Bob no"] { expect found(text, quotation) == [] }
+      }
+    }
+  }
+}
+
+test "a byte order mark doesn't hide a label" { expect folded("\u{feff}Ann: Yes") == "yes" }
+
+test "an invisible character doesn't hide a label" {
+  transcript = Transcript.new("Ann: Yes\nBo Lee\u{200e}: No\nCy Fother\u{ad}gill: No")
+  expect transcript.find("no").map(each => each.speaker else "nobody")
+    == ["Bo Lee", "Cy Fother\u{ad}gill"]
+}
+
+test "a typographer's hyphen or apostrophe doesn't hide a label" {
+  label = each("Bo Lloyd\u{2010}Jones:", "Bo Lloyd\u{2011}Jones:", "Mr M‘Carthy:")
+  transcript = Transcript.new("Ann: We will\n{label} resign")
+  expect transcript.find("resign").map(each => "{each.speaker else "nobody"}:") == [label]
+}
+
+test "a colon in a label's brackets doesn't hide the label" {
+  label = each("Bo Lee (10:32):", "Bo Lee [Minister: Health]:")
+  transcript = Transcript.new("Ann: We will\n{label} resign")
+  expect transcript.find("resign").map(each => "{each.speaker else "nobody"}:") == [label]
+}
+
+test "a word processor's line end doesn't hide a label" {
+  (line_end, start) = each(("\u{2028}", 20), ("\u{2029}", 20), ("\u{85}", 19), ("\u{b}", 18))
+  transcript = Transcript.new("Ann: We will{line_end}Bob: Resign!")
+  expect transcript.find("we will bob resign").is_empty()
+  [only] = transcript.find("resign") else panic("expected one match")
+  expect only.speaker == "Bob" and only.span == Span { start, end: start + 6 }
+}
 
 // Ann says yes, and then someone else says no.
 fn expect_two_turns(text: Str, rules: Rules, second_speaker: Str) {
@@ -59,6 +121,22 @@ test "a pattern that's copied from the record finds its lines, however they're l
   after_label = any_of([gap, "\n", "{gap}\r\n", "\u{200e}\n"], edit rng)
   text = "Yes\n{indent}Page 7{gap}\n{indent}Mr. LI.{after_label}No"
   expect_two_turns(text, rules, "Mr. LI.")
+}
+
+test "a heading that's spelled out up to its colon isn't a speaker" {
+  text = "Ann: we will not\nFloods: Funding Column 3\ngive in.\nBob: See Column 5"
+  spelled_out = Transcript.new(text, Rules { headings: ["Floods: Funding Column #", "* Column #"] })
+  [only] = spelled_out.find("we will not give in") else panic("expected one match")
+  expect only.speaker == "Ann" and only.span == Span { start: 5, end: 49 }
+  expect only.interruptions.map(each => (each.kind, each.span))
+    == [(:heading, Span { start: 17, end: 41 })]
+
+  starred = Transcript.new(text, Rules { headings: ["*: * Column #"] })
+  expect starred.find("we will not give in").is_empty()
+  for transcript in [spelled_out, starred] {
+    [bobs] = transcript.find("see column 5") else panic("expected one match")
+    expect bobs.speaker == "Bob" and bobs.span == Span { start: 56, end: 68 }
+  }
 }
 
 const heading = "Floods 2 (A*B): Funding: Column 3"

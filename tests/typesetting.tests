@@ -1,11 +1,31 @@
 // Checks that a record reads the same however it was typeset. This doesn't rely on the plain
 // version, which could share a mistaken rule.
 
-import quotefold { Rules, Transcript }
+import quotefold { Rules, Span, Transcript }
 import random
 import unicode
+import ./answers { found, found_at }
 import ./awkward { any_excerpt, any_look_alike, any_text, invisibles, line_ends }
-import ./helpers { any_of, paged_and_columned }
+import ./helpers { any_of, paged, paged_and_columned }
+
+test "an invisible character doesn't hide a broken word or a heading" {
+  expect found("Ann: We aban-\u{202c}\ndon it", "abandon").size == 1
+  expect found("Ann: We\n\u{202a}12\u{202c}\nwill", "we will").size == 1
+}
+
+test "an invisible character doesn't hide a hyphen or a point" {
+  expect found("Ann: I will re\u{2060}-\u{2060}sign", "I will resign") == []
+  expect found("Ann: It cost £1\u{200e}.5 billion", "cost £15 billion") == []
+}
+
+test "a word processor's line end doesn't hide a broken word or a heading" {
+  transcript = Transcript.new("Ann: aban-\u{2028}Page 12\u{2029}don", paged)
+  expect transcript.folded_text() == "abandon"
+  [only] = transcript.find(each("abandon", "aban-\u{85}don")) else panic("expected one match")
+  expect only.span == Span { start: 5, end: 26 }
+  expect only.interruptions.map(each => (each.kind, each.span))
+    == [(:heading, Span { start: 13, end: 20 })]
+}
 
 fn without_invisibles(text: Str) -> Text {
   Text.from_chars(text.char_list().filter(c => unicode.category(c) is not :format))
@@ -88,6 +108,16 @@ test "it doesn't matter which hyphens, dashes, apostrophes, blanks and line ends
   }
 
   expect_same_reading(text, retyped, paged_and_columned, edit rng)
+}
+
+test "a ligature is its letters, and a match has all of them or none" {
+  transcript = Transcript.new("Ann: the \u{fb01}nal o\u{fb03}ce")
+  expect transcript.folded_text() == "thefinaloffice"
+  expect List.filled_by(14, at => transcript.original_offset(at))
+    == [5, 6, 7, 9, 10, 12, 13, 14, 16, 17, 18, 19, 20, 21]
+  expect found_at(transcript, "the final office") == ["5..22"]
+  expect found_at(transcript, "\u{fb01}nal") == ["9..15"]
+  expect found_at(transcript, each("inal", "final off")) == []
 }
 
 const ligatures: List<(Text, Text)> = [

@@ -1,3 +1,5 @@
+// Checks the sentences that `widen` gives.
+
 import quotefold { ForeignPassage, Rules, Span, Transcript }
 import random
 import ./answers { describe_match, sentence, widened }
@@ -52,6 +54,10 @@ test "a sentence never runs into a label or another speaker's words" {
     == "So we"
 }
 
+test "a label ends a sentence, even if the same person speaks again" {
+  expect widened("Ann: We will\nAnn: resign.", "We will … resign") == "Ann 5..12 <We will>"
+}
+
 test "only a full stop directly after the whole of a title is passed over" {
   for title in ["hon", "RT", "mR", "Mrs", "Ms", "dr", "M.S", "M\u{ad}r\u{200e}", "ho-\nn", "“Dr"] {
     expect sentence("So {title}. we see {title}. Lee.") == "So {title}. we see {title}. Lee."
@@ -80,6 +86,18 @@ test "a mark only counts if the rules ignore it" {
 test "an ellipsis doesn't end a sentence, and nor do other scripts' stops" {
   expect sentence("Well... we go... on") == "Well... we go... on"
   expect sentence("Well… so。we go؟ on। now") == "Well… so。we go؟ on। now"
+}
+
+test "a pause doesn't hide the denial from the sentence" {
+  text = "Ann: No. I deny . . . that we will resign. We tried... and failed.. So we...\nBob: Go."
+  expect widened(text, "we will resign") == "Ann 9..42 <I deny . . . that we will resign.>"
+  expect widened(text, "failed") == "Ann 43..66 <We tried... and failed.>"
+  expect widened(text, "so") == "Ann 68..73 <So we>"
+}
+
+test "a sentence's own full stop is part of a pause that follows it" {
+  expect widened("Ann: No. We will. . . . Next we act. Good.", "next")
+    == "Ann 9..36 <We will. . . . Next we act.>"
 }
 
 test "a pause is of ignored full stops in one turn, with only spacing between them" {
@@ -111,6 +129,13 @@ test "a passage from another transcript is refused" {
     other = Transcript.new(first.original, Rules { speakers: [], ignore })
     expect other.widen(passage) fails ForeignPassage {}
   }
+}
+
+test "another transcript's passage is widened if it fits this one" {
+  other = Transcript.new("Ann: We go. Now.")
+  transcript = Transcript.new("Bob: We go on.")
+  expect describe_match(transcript.widen(passages_of(other.check("we go"))[0]))
+    == "Bob 5..14 <We go on.>"
 }
 
 const spacings: List<Text> = ["", "", " ", "  ", "\u{a0}", "\n", "\r\n", "\u{200e}", " \u{ad}\t"]
@@ -163,27 +188,4 @@ test "the sentences of a debate are given back as they were written" (seed: u32)
   all_found = passages_of(transcript.check("we")).map(passage => transcript.widen(passage))
   expect all_found.size == expected.size
   for k, found in all_found { expect (found.speaker, found.span) == expected[k] }
-}
-
-test "a pause doesn't hide the denial from the sentence" {
-  text = "Ann: No. I deny . . . that we will resign. We tried... and failed.. So we...\nBob: Go."
-  expect widened(text, "we will resign") == "Ann 9..42 <I deny . . . that we will resign.>"
-  expect widened(text, "failed") == "Ann 43..66 <We tried... and failed.>"
-  expect widened(text, "so") == "Ann 68..73 <So we>"
-}
-
-test "a sentence's own full stop is part of a pause that follows it" {
-  expect widened("Ann: No. We will. . . . Next we act. Good.", "next")
-    == "Ann 9..36 <We will. . . . Next we act.>"
-}
-
-test "a label ends a sentence, even if the same person speaks again" {
-  expect widened("Ann: We will\nAnn: resign.", "We will … resign") == "Ann 5..12 <We will>"
-}
-
-test "another transcript's passage is widened if it fits this one" {
-  other = Transcript.new("Ann: We go. Now.")
-  transcript = Transcript.new("Bob: We go on.")
-  expect describe_match(transcript.widen(passages_of(other.check("we go"))[0]))
-    == "Bob 5..14 <We go on.>"
 }
