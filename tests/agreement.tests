@@ -9,10 +9,10 @@ import ../core/layout
 import ./awkward { any_excerpt, any_rules, any_shortened, any_text, pieces, sample_rules }
 import ./helpers { any_mix, any_of, paged_and_columned }
 import ./plain
-import ./comparison
+import ./comparison { Comparison }
 
 fn expect_same_folding(text: Str, rules: Rules) {
-  expect comparison.Comparison.new(text, rules).fold() succeeds
+  expect Comparison.new(text, rules).fold() succeeds
 
   // A small text is folded in one chunk, so cut it up as a large one would be.
   conventions = Conventions.new(rules)
@@ -97,7 +97,7 @@ test "quotations are found just where the plain version finds them" (seed: u32) 
   var rng = random.new(seed)
   rules = if rng.below(2) == 0 { any_rules(edit rng) } else { any_of(sample_rules, edit rng) }
 
-  both = comparison.Comparison.new(any_text(edit rng), rules)
+  both = Comparison.new(any_text(edit rng), rules)
 
   // An excerpt of the folded text nearly always occurs, and often runs on into another speaker's
   // words.
@@ -112,7 +112,7 @@ test "hyphens and broken words match as in the plain version, however they're mi
   var rng = random.new(seed)
   parts: List<Text> = ["a", "a", "b", "-", "-\n", "\u{ad}", "\u{ad}\n", "\u{2212}", " "]
   text = any_mix(parts, 60, edit rng)
-  both = comparison.Comparison.new(text)
+  both = Comparison.new(text)
   for size in 1..10 {
     quotation = any_mix(parts, size, edit rng)
     expect both.find(quotation) succeeds
@@ -150,7 +150,7 @@ test "figures fold as in the plain version, however their digits and marks are m
 
 test "a match is found once, wherever a segment of the index cuts it" {
   text = "x".repeat((64 << 10) - each(2, 3, 4)) + "a-\naaa-aab-\nbbbbbbbbbbbbb"
-  both = comparison.Comparison.new(text)
+  both = Comparison.new(text)
   for quotation in ["a-aa", "aab-bbbbbbbbbbbb"] { expect both.find(quotation) succeeds }
 }
 
@@ -181,7 +181,7 @@ test "debates that are long enough to be indexed are searched as in the plain ve
     Language.english
   })
 
-  both = comparison.Comparison.new(text, paged_and_columned)
+  both = Comparison.new(text, paged_and_columned)
   expect both.find(debates.stock_phrases[1]) succeeds
   for size in [16, 30, 200] {
     pasted = text.last_bytes(size + rng.below(text.size - size)).first_bytes(size)
@@ -194,7 +194,7 @@ test "quotations are checked as in the plain version, under any rules" (seed: u3
   rules = if rng.below(2) == 0 { any_rules(edit rng) } else { any_of(sample_rules, edit rng) }
 
   text = any_text(edit rng)
-  both = comparison.Comparison.new(text, rules)
+  both = Comparison.new(text, rules)
   for _ in 0..3 {
     expect both.check(any_excerpt(text, edit rng)) succeeds
     pasted = any_shortened(text, edit rng)
@@ -216,7 +216,7 @@ test "passages are the plain version's, however the words, hyphens and turns are
   }
 
   text = any_mix(words + words + words + ["\nAnn: ", "\n7\n", "[Oh] "], 80, edit rng)
-  both = comparison.Comparison.new(text, paged_and_columned)
+  both = Comparison.new(text, paged_and_columned)
   for size in 1..12 {
     expect both.check(any_mix(words + ["…", "…", "[a]"], size, edit rng)) succeeds
   }
@@ -231,7 +231,7 @@ test "sentences are the plain version's, however the marks, titles and turns are
   marks: List<Text> = [".", ".", ".", ". ", "..", "?", "!", " ", "’", "-\n", "\n", "[", "]"]
   rarer: List<Text> = ["\nMr. Bo: ", "\n1. Column 2\n", "\u{200e}", "\u{1e9e}", "–\n"]
   text = any_mix(words + words + marks + marks + rarer, 200, edit rng)
-  both = comparison.Comparison.new(text, rules)
+  both = Comparison.new(text, rules)
   for quotation in ["we", "mr", "we … we", "r … we", "5"] { expect both.check(quotation) succeeds }
 }
 
@@ -240,7 +240,7 @@ test "debates that are long enough to be indexed are checked as in the plain ver
 
   var rng = random.new(3)
   text = debates.generate(100_000, 100, _ => Language.english)
-  both = comparison.Comparison.new(text, paged_and_columned)
+  both = Comparison.new(text, paged_and_columned)
   expect both.check("I thank my hon. Friend … the … never") succeeds
   for _ in 0..4 { expect both.check(any_shortened(text, edit rng)) succeeds }
 }

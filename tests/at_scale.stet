@@ -4,7 +4,7 @@
 import quotefold { Rules, Transcript }
 import random
 import ./awkward { any_excerpt, any_shortened, any_text, sample_rules }
-import ./comparison
+import ./comparison { Comparison }
 
 // The search is divided here, in the folded text. The other steps are divided sooner.
 const search_share = 4 << 20
@@ -17,7 +17,7 @@ fn compare(
   printed: [Text],
   quotations: fn(Transcript) -> List<Text>,
 ) -> Size {
-  both = comparison.Comparison.new(text, rules)
+  both = Comparison.new(text, rules)
   both.fold()
 
   var count: Size = 0
