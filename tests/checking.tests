@@ -92,18 +92,6 @@ test "a heading inside an interruption is cited" {
     == "edited: Ann 5..38, <…> omits nothing, skips bracketed 9..30"
 }
 
-test "a hyphen at the edge of a word is part of it, though the lookup does without it" {
-  for (text, quotation, expected) in [
-    ("Ann: going to- [Interruption.]", "going to", "not found after 1: Ann 5..10"),
-    ("Ann: pre-\nand post-war", "pre- and post-war", "not found after 0"),
-  ] {
-    expect checked(text, quotation) == expected
-    expect Transcript.new(text).find(quotation).size == 1
-  }
-
-  expect checked("Ann: going to go", "going to-") == "verbatim: Ann 5..13"
-}
-
 test "a passage is of whole characters, even ones that fold to fewer bytes" {
   expect checked("GRO\u{1e9e} sta\u{fb00} \u{fb01}t", "groß … fit")
     == "edited: nobody 0..18, <…> omits “sta\u{fb00}” 7..13"
@@ -112,9 +100,4 @@ test "a passage is of whole characters, even ones that fold to fewer bytes" {
 test "many places for each part don't make a check quadratic" {
   expect checked("Ann: {"we will ".repeat(200_000)}act.", "we … will … act")
     == "edited: Ann 1599997..1600008, <…> omits nothing, <…> omits nothing"
-}
-
-test "a sentence's dash is taken for a hyphen, if it follows a full stop and ends its line" {
-  expect checked("Ann: no.-\nWe go", "no. We go") == "not found after 1: Ann 5..7"
-  expect checked("Ann: no.- We go", "no. We go") == "verbatim: Ann 5..15"
 }

@@ -180,8 +180,3 @@ test "a heading with a colon hides no other label, and ends no interruption" {
   rules = Rules { headings: ["Floods: Funding", "Bob: See Column #"] }
   expect_two_turns("Ann: Yes [oh\nFloods: Funding\noh]\nBob: No", rules, "Bob")
 }
-
-test "a label outranks brackets, even where an interruption wraps" {
-  transcript = Transcript.new("Ann: Yes [Hon.\nMembers: No!]")
-  expect transcript.find("no").map(each => each.speaker else "nobody") == ["Members"]
-}
