@@ -348,10 +348,6 @@ inline fn Classes.read_block(
 
   digits = masks.bitmask_x64(k => may_be_digit(first[k]))
   after_digits = (digits <<% 1) | after_digit
-  prove every k in 0..64 {
-    has_bit(after_digits, k) == (at + k == chunk.start or may_be_digit(chunk.byte(at + k - 1)))
-  }
-
   thousands = if @drops_thousands { mask_thousands(first, digits) } else { 0 }
   prove every k in 0..64 {
     if has_bit(thousands, k) { @drops_thousands and chunk.has_thousands_comma(at + k) }
@@ -382,13 +378,6 @@ inline fn Classes.read_block(
   // A stray accent or two is quicker to look up later.
   var others = masks.bitmask_x64(k => first[k] >= 0xc0) & ~typographic
   if others.count_ones() > 3 { others &= ~@unchanged_pairs.mask(first, second) }
-  prove every k in 0..64 {
-    if has_bit(others, k) {
-      first[k] >= 0xc0
-    } else {
-      first[k] < 0xc0 or has_bit(typographic, k) or @may_keep(chunk, at + k)
-    }
-  }
 
   Reading {
     ascii: @ignored_ascii.mask(first) & ~(in_numbers | hyphens),

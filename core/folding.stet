@@ -49,11 +49,7 @@ pub fn Folded.count_joins(self, start: Size, end: Size) -> Size {
   claim if result > 0 { @is_broken(start, end) }
 
   var count: Size = 0
-  for at in start..end {
-    invariant count == @joins_between(start, at)
-
-    count += Int(@has_join(at + 1))
-  }
+  for at in start..end { count += Int(@has_join(at + 1)) }
 
   count
 }

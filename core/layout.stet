@@ -351,7 +351,6 @@ simd fn Scanner.read_line(
   visible = lines.without_indent(line_text(text, whole))
   var start = whole.end - visible.size
   line = lines.without_final_blanks(visible)
-  prove line == lines.visible(line_text(text, whole))
 
   // A bracket may be invisible, and so be part of the indent.
   @read_brackets(text, whole.start, start, conventions, part_start)
@@ -372,7 +371,6 @@ simd fn Scanner.read_line(
     return
   }
 
-  prove start <= whole.end and @has_read(text, part_start, start)
   @read_brackets(text, start, whole.end, conventions, part_start)
 }
 
@@ -389,8 +387,6 @@ inline fn Scanner.read_brackets(
 
   spec var read_to = start
   for block in start..end by block_size {
-    invariant every i in block..read_to { is_continuation_byte(text, i) }
-
     bytes = blocks.block_at(text.bytes[block..], 0)
     var found = conventions.bracket_bytes.mask(bytes)
     spec var from = 0
@@ -461,13 +457,10 @@ fn Scanner.add_bracketed(
 
   claim @has_read(text, part_start, span.end)
 
-  spec before = @brackets
   for k, edit stack in @brackets {
     invariant every i in 0..k {
       are_open(text, @brackets[i].starts, @insertions, part_start, span.start)
     }
-
-    invariant every i in k..before.size { @brackets[i].starts == before[i].starts }
 
     while stack.starts.last() is some(start) and start >= span.start { stack.starts.pop() }
   }

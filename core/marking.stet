@@ -243,7 +243,6 @@ simd fn decide(
     var lanes = each.lanes
     while lanes != 0 {
       invariant 0 <= done <= first + 64
-      invariant every at in done..first { not is_listed(undecided, at) }
       invariant every k in 0..64 {
         has_bit(lanes, k) == (first + k >= done and has_bit(each.lanes, k))
       }

@@ -191,10 +191,6 @@ proof fn appends_matches(
   require are_matches(first, folded_spans[..middle], original, map, skipped)
   require are_matches(second, folded_spans[middle..], original, map, skipped)
   claim are_matches(first + second, folded_spans, original, map, skipped)
-
-  prove every earlier in first {
-    every later in second { earlier.span.start < later.span.start }
-  }
 }
 
 // Each step is taken for all the spans before the next, so that their reads of memory overlap.

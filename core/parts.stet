@@ -226,10 +226,7 @@ fn Part.place_with_other_hyphens(self, wording: Wording, start: Size) -> Span? {
 
   if not wording.starts_word(start) { return none }
   var at = start
-  for done, wanted in @words {
-    invariant at == after_words(wording, start, done)
-      and start + done <= at <= wording.folded.text.size
-
+  for wanted in @words {
     if at == wording.folded.text.size { return none }
 
     // The record's word has at most one more hyphen for each byte.

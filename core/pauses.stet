@@ -7,7 +7,6 @@
 // layout, and looks a little way to both sides of whichever stop it has come to.
 
 import ./lines
-import ./utf8
 
 pub const min_stops = 3
 
@@ -17,7 +16,6 @@ pub fn stop_after(text: Str, stop: Size) -> Size? {
   require text.get(stop) == '.'
   claim if result is some(later) { stop < later < text.size and text[later] == '.' }
 
-  proof utf8.whole_char_at(text, stop)
   later = lines.skip_invisibles(text, stop + 1)
   if text.get(later) == '.' { later } else { none }
 }

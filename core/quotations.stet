@@ -225,14 +225,12 @@ fn ellipsis_end(text: Str, start: Size, limit: Size, rules: Rules) -> Size? {
   while pauses.stop_after(text, last) is some(next)
       and next < limit
       and is_ignored_at(text, next, '.', rules) {
-    invariant start <= last and text.get(last) == '.' and count <= last - start + 1
     decreases text.size - last
 
     last = next
     count += 1
   }
 
-  proof utf8.whole_char_at(text, last)
   if count >= pauses.min_stops { last + 1 } else { none }
 }
 

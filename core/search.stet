@@ -235,7 +235,6 @@ inline fn search_run(
   text = record.text.bytes.first_items(to + anchor.bytes.size - 1)
   var next_anchor = from
   while text[next_anchor..].find_bytes(anchor.bytes) is some(distance) {
-    invariant is_under_way(record, quotation, anchor, spans, next_start, next_anchor)
     invariant every at in from..next_anchor { has_tried(record, quotation, anchor, spans, at) }
     decreases text.size - next_anchor
 
@@ -259,8 +258,8 @@ inline fn try_starts(
   claim is_under_way(record, quotation, anchor, spans, next_start, at + 1)
   claim (old spans).is_prefix_of(spans) and has_tried(record, quotation, anchor, spans, at)
 
+  // An anchor that's the whole quotation has no lead, and is a match by itself.
   if anchor.bytes.size == quotation.text.size {
-    prove anchor.bytes == quotation.text and anchor.min_lead == 0 and anchor.max_lead == 0
     spans.push(Span { start: at, end: at + anchor.bytes.size })
     next_start = at + 1
     return

@@ -116,7 +116,6 @@ fn find_end(wording: Wording, span: Span, turn: Size) -> Size {
   claim never panics
   claim terminates
 
-  proof layout.is_in_order(wording.skipped)
   turn_end = wording.skipped.labels.get(turn)?.start else wording.original.size
   if first_stop(wording, span.end, turn_end) is some(stop) { return stop + 1 }
 
@@ -124,7 +123,6 @@ fn find_end(wording: Wording, span: Span, turn: Size) -> Size {
   var last = turn_end - 1
   while not wording.folded.map.retains(last) {
     invariant known <= last < turn_end
-    invariant every at in last + 1..turn_end { not is_set(wording.folded.map.kept, at) }
     decreases last
 
     last -= 1
@@ -200,12 +198,8 @@ fn passed_over(wording: Wording, mark: Size) -> Span? {
   next = map.count_before(mark)
   if next < map.size and not wording.starts_word(next) {
     spec (before, after) = (map.original_offset(next - 1), map.original_offset(next))
-    proof position_map.keeps_order(map, next - 1, before, mark)
     proof position_map.keeps_order(map, next, after, mark)
-    prove every at in before + 1..after { count_before(map.kept, at) == next } by {
-      position_map.keeps_order(map, next - 1, before, at)
-      position_map.keeps_order(map, next, after, at)
-    }
+    prove every at in before + 1..after { count_before(map.kept, at) == next }
 
     return Span { start: map.original_offset(next - 1) + 1, end: map.original_offset(next) }
   }

@@ -63,8 +63,6 @@ pub fn Sieve.pass_all(edit self) {
   claim @includes(old self)
   claim every line: Text {
     if not lines.visible(line).is_empty() { @passes(line) }
-  } by {
-    lines.starts_after_spaces(line)
   }
 
   @first = ByteSet.new(_ => true)

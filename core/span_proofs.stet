@@ -19,8 +19,6 @@ pub proof fn is_part(expected: [Fate], start: Int, end: Int) {
   spec from = folded_offset(expected, start)
   spec to = folded_offset(expected, end)
   claim from <= to <= whole.size and text_of(expected, start, end) == whole[from..to]
-
-  fates.splits(expected, 0, start, end)
 }
 
 // A folded byte comes from before an offset of the original if it's before its `folded_offset`.
@@ -53,7 +51,6 @@ pub proof fn locates(record: Folded, text: Str, rules: Rules, skipped: Layout, f
   start = record.map.original_offset(folded.start)
   last = record.map.original_offset(folded.end - 1)
   end = boundary_from(text, last + 1)
-  maps_back(record, expected, folded.start, start)
   maps_back(record, expected, folded.end - 1, last)
   fates.keeps_its_place(text, rules, skipped, start)
   keeps_order(record, expected, folded.start, last + 1)

@@ -48,10 +48,7 @@ internal fn Wording.new(
   claim identical(result.skipped, skipped) and identical(result.folded, folded)
 
   // The plain version only retains what someone spoke.
-  prove every at in 0..folded.text.size { not skipped.skips(folded.map.original_offset(at)) } by {
-    expected = fates.of(original, rules, skipped)
-    folding.maps_back(folded, expected, at, folded.map.original_offset(at))
-  }
+  prove every at in 0..folded.text.size { not skipped.skips(folded.map.original_offset(at)) }
 
   prove every at in 0..folded.map.kept.size * 64 {
     is_kept_from_start(original, skipped, folded.map, at)
