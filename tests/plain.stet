@@ -1,5 +1,5 @@
-// A slow and obvious version of the package, written from the rules in README.md. It works on lists
-// of characters, and shares no code with the package.
+// A slow and obvious version of the package, written from the rules in REFERENCE.md. It works on
+// lists of characters, and shares no code with the package.
 
 part plain_check, plain_sentences
 

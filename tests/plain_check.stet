@@ -1,5 +1,5 @@
-// A slow and obvious version of `check`, written from the rules in README.md. It lists every word
-// of the record, and tries every one as the start of a passage.
+// A slow and obvious version of `check`, written from the rules in REFERENCE.md. It lists every
+// word of the record, and tries every one as the start of a passage.
 
 part of plain
 

@@ -1,4 +1,4 @@
-// A slow and obvious version of `widen`, written from the rules in README.md. It lists every
+// A slow and obvious version of `widen`, written from the rules in REFERENCE.md. It lists every
 // sentence of the record, a word at a time.
 
 part of plain
