@@ -15,6 +15,8 @@ pub const min_stops = 3
 pub fn stop_after(text: Str, stop: Size) -> Size? {
   require text.get(stop) == '.'
   claim if result is some(later) { stop < later < text.size and text[later] == '.' }
+  claim never panics
+  claim terminates
 
   later = lines.skip_invisibles(text, stop + 1)
   if text.get(later) == '.' { later } else { none }
@@ -24,6 +26,8 @@ pub fn stop_after(text: Str, stop: Size) -> Size? {
 pub fn stop_before(text: Str, stop: Size) -> Size? {
   require text.get(stop) == '.'
   claim if result is some(earlier) { earlier < stop and text.get(earlier) == '.' }
+  claim never panics
+  claim terminates
 
   earlier = lines.skip_invisibles_back(text, stop) - 1
   if text.get(earlier) == '.' { earlier } else { none }
